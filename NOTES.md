@@ -1,0 +1,60 @@
+# Notes
+
+## Open questions
+- **May a typo be taken back?** The brief says that readings can't fall. Taken to the letter, typing
+  45 for 4.5 would spoil the board until the plan renews. So a person can take back their latest
+  reading for one hour after they enter it, and the one before it then stands again. Setting
+  `take_back_window` to 0 turns that off.
+- **May last cycle shape an estimate?** The brief says that readings don't carry over. No reading
+  does, but a person's pace last cycle is the first guess at their pace in this one.
+
+## Rules that always hold
+
+### Who may see and do what
+| Person | May see | May do |
+|-|-|-|
+| A visitor | The sign-in form | Create an account |
+| Someone on no plan | Invitations to their own address | Start a plan, or accept or decline an invitation |
+| A member | Their own plan's board, readings, heavy days and people's names | Enter their own readings, flag their own heavy days, and leave |
+| The account holder | The same, and the addresses that they've invited | The same, and set the allowance and renewal day, invite and remove people, hand the plan over, and close it once they're alone on it |
+| The site's staff and admins | Accounts, but nothing of a plan that they aren't on | Disable accounts |
+
+### Readings
+- A new reading replaces my earlier total for the cycle. It's never added to it.
+- My readings never fall within a cycle.
+- A reading counts only in the cycle that it was taken in. Everyone starts the next with none.
+- A reading that's an hour old is never changed or removed, unless the plan is closed.
+- Only I can enter or take back my readings and my heavy days. The account holder can't.
+
+### The forecast
+- An estimate is always shown apart from readings, and is marked as one.
+- "Known" is the sum of everyone's latest readings, and holds no estimate.
+- The forecast never says that less has been used than is known.
+- It never says that the data should last if the top of its range reaches the allowance.
+- The person it names is the one whose use since their last reading is most in doubt.
+
+### The plan
+- Only the account holder changes the allowance or the renewal day.
+- Nobody gets onto a plan unless they started it, or were invited and accepted.
+- Only I or the account holder can take me off a plan, and the holder is always on it.
+- Nobody outside my plan sees anything of it, apart from an invitation's plan and sender.
+
+## Other rules that a user would notice
+- A person is on one plan at a time. A plan has up to 10 people, counting those invited.
+- A cycle starts at midnight in the plan's time zone. In a month that's too short for the renewal
+  day, it renews on the last day.
+- Amounts are in GB to two places, up to 10,000. A GB is 1,000 MB.
+- A reading can be dated an earlier day of this cycle, but not before the person's latest one. It
+  then counts as taken at noon. A person can enter up to 500 readings in a cycle.
+- A reading typed for one cycle is refused if the plan has renewed before it arrives.
+- The page asks before it saves a reading that's far above the estimate.
+- A new allowance applies to the whole of this cycle. Past cycles keep theirs.
+- A new renewal day or time zone moves this cycle's dates. If that would leave one of its readings
+  outside them, the cycle is closed and a fresh one starts with no readings. The page asks first.
+- Someone who is invited counts in the estimate before they join, since their phone is using data.
+- An invitation sends no mail. It waits for whoever signs in with that address, until it's withdrawn.
+- When someone leaves, their readings still count for that cycle, and nothing more is estimated for
+  them. Closing a plan deletes all of its figures.
+- A heavy day is today or within the next 60 days. Each person has one flag for a day, so a second
+  replaces the first. Once a reading covers that day, the reading counts in its place.
+- Nobody is named while every person's use is known to within 0.05 GB.
