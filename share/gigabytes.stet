@@ -1,0 +1,17 @@
+// Amounts of data as people type and read them.
+
+pub type Gb = Decimal(2)
+
+// A form shows the message that follows each `where`.
+pub type Allowance = Gb where 0 < it <= 10_000, "Enter an allowance from 0.01 to 10,000 GB."
+
+// Writes an exact amount with no trailing zeros, as in "4.5 GB".
+pub fn exact(amount: Gb) -> Text {
+  (whole, hundredths) = (amount.units / 100, amount.units % 100)
+  if hundredths == 0 { return "{whole.with_commas()} GB" }
+  if hundredths % 10 == 0 { return "{whole.with_commas()}.{hundredths / 10} GB" }
+  "{whole.with_commas()}.{hundredths.zero_pad(2)} GB"
+}
+
+expect exact(0) == "0 GB" and exact(1200) == "1,200 GB"
+expect exact(4.5) == "4.5 GB" and exact(4.05) == "4.05 GB"
