@@ -3,7 +3,9 @@
 
 import calls
 import server/backend { User }
+import ../share/cycle { Cycle }
 import ./state { Plan, State }
+import ./wall_clock { wall_time }
 
 // A caller who is on a plan. Only this module can make one, so a query can't skip the check, or ask
 // as someone else.
@@ -17,6 +19,24 @@ pub fn find_viewer(db: State, user: User) -> Viewer? {
 
   plan_id = (try db.memberships.get(user.id)).plan_id
   Viewer { id: user.id, plan_id, plan: try db.plans.get(plan_id) }
+}
+
+pub fn member(db: State, user: User) -> Viewer {
+  find_viewer(db, user) else fail calls.not_found("You aren't on a plan.")
+}
+
+pub fn holder(db: State, user: User) -> Viewer {
+  viewer = member(db, user)
+  if not viewer.is_holder() { fail calls.forbidden("Only the account holder can do that.") }
+  viewer
+}
+
+pub fn Viewer.is_holder(self) -> Bool { @plan.holder_id == @id }
+
+// The cycle that's running now, which may not have been saved yet.
+pub fn Viewer.cycle(self, db: State, now: Moment) -> Cycle {
+  latest = db.cycles.get(@plan_id) else panic("a plan starts with a cycle")
+  latest.as_of(wall_time(now, @plan.terms.zone).day, @plan.terms)
 }
 
 pub fn check_on_no_plan(db: State, user: User) {

@@ -1,10 +1,27 @@
 // Starting a plan, and its terms.
-import calls
+import calls { Edit }
 import tzdata
-import server/backend { Tx, User }
+import server/backend { Now, Tx, User }
+import ../share/cycle { Cycle, cycle_around }
 import ../share/terms { Terms }
 import ./access
+import ./account
 import ./state { Membership, Plan, State }
+import ./wall_clock { wall_time }
+
+pub data Overview { terms: Terms, cycle: Cycle, holder_name: Text, is_holder: Bool }
+
+export query has_plan(user: User, db: State) -> Bool { access.find_viewer(db, user) is not none }
+
+export query overview(user: User, db: State, now: Now) -> Overview {
+  viewer = access.member(db, user)
+  Overview {
+    terms: viewer.plan.terms,
+    cycle: viewer.cycle(db, now),
+    holder_name: account.name_of(db, viewer.plan.holder_id),
+    is_holder: viewer.is_holder(),
+  }
+}
 
 // Returns none for someone who is on no plan.
 export query my_terms(user: User, db: State) -> Terms? { access.find_viewer(db, user)?.plan.terms }
@@ -18,6 +35,17 @@ export mutation start(user: User, edit db: State, edit tx: Tx, terms: Terms) {
   plan_id = tx.new_id()
   db.plans.insert(plan_id, Plan { holder_id: user.id, terms })
   db.memberships.insert(user.id, Membership { plan_id })
+  db.cycles.insert(plan_id, cycle_around(wall_time(tx.now, terms.zone).day, terms, 1))
+}
+
+export mutation set_terms(user: User, edit db: State, edit tx: Tx, change: Edit<Terms>) -> Terms {
+  viewer = access.holder(db, user)
+  terms = change.over(viewer.plan.terms)
+  check_zone(terms.zone)
+  number = viewer.cycle(db, tx.now).number
+  db.save_cycle(viewer.plan_id, cycle_around(wall_time(tx.now, terms.zone).day, terms, number))
+  db.plans.put(viewer.plan_id, Plan { ..viewer.plan, terms })
+  terms
 }
 
 fn check_zone(name: Str) {

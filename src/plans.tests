@@ -1,4 +1,4 @@
-import test_tabs { css, open_tab }
+import test_tabs { css, open_tab, wait }
 import server/scenarios { TestClient, anonymous }
 import ./account { join_by_form, joined }
 import ./main { play }
@@ -6,7 +6,7 @@ import ./main { play }
 // A scene starts on March 1, so this plan has 1 GB for each day of its first cycle.
 pub const family_terms = Terms { name: "The Parks", allowance: 31, renewal_day: 1, zone: "UTC" }
 
-pub fn holder(name: Str, terms: Terms = family_terms) -> TestClient {
+pub fn with_plan(name: Str, terms: Terms = family_terms) -> TestClient {
   client = joined(name)
   client.send(Server.plans.start(terms))
   client
@@ -29,10 +29,48 @@ test "someone signs up and starts a plan, after a mistake" with scenarios, test_
 
 test "a second plan, an unknown zone and a visitor are refused" with scenarios {
   play(() => {
-    expect holder("ann").send(Server.plans.start(family_terms)) fails e
+    expect with_plan("ann").send(Server.plans.start(family_terms)) fails e
       and e.message.contains("already on a plan")
     expect joined("bo").send(Server.plans.start(Terms { ..family_terms, zone: "Mars" })) fails e
       and e.message == "Choose a time zone from the list."
     expect anonymous().send(Server.plans.start(family_terms)) fails e and e.kind is :signed_out
+  })
+}
+
+test "the account holder corrects the allowance and the renewal day" with scenarios, test_tabs {
+  play(() => {
+    ann = with_plan("ann")
+    tab = ann.open_tab("/plan")
+    expect tab.is_visible("This cycle runs Mar 1 – Mar 31.")
+    tab.type("Allowance in GB", "50")
+    tab.type("Renews on day", "20")
+    tab.click("Save")
+    expect tab.is_visible("This cycle runs Feb 20 – Mar 19.")
+    expect ann.send(Server.plans.overview()).cycle.allowance == 50
+  })
+}
+
+test "terms from an out-of-date form don't undo a newer change" with scenarios {
+  play(() => {
+    ann = with_plan("ann")
+    _ = ann.send(Server.plans.set_terms(Edit.of(family_terms, Terms {
+      ..family_terms,
+      allowance: 50,
+    })))
+
+    stale = Edit.of(family_terms, Terms { ..family_terms, renewal_day: 5 })
+    expect ann.send(Server.plans.set_terms(stale)) fails _
+    expect ann.send(Server.plans.overview()).terms == Terms { ..family_terms, allowance: 50 }
+  })
+}
+
+test "a plan renews at midnight in its own zone" with test_tabs, scenarios {
+  play(() => {
+    // It's just after 18:00 on March 1 in Tokyo.
+    ann = with_plan("ann", Terms { ..family_terms, renewal_day: 2, zone: "Asia/Tokyo" })
+    wait(5h + 50m)
+    expect "{ann.send(Server.plans.overview()).cycle.starts}" == "2027-02-02"
+    wait(10m)
+    expect "{ann.send(Server.plans.overview()).cycle.starts}" == "2027-03-02"
   })
 }

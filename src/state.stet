@@ -3,8 +3,10 @@
 import server/members
 import server/saved_state
 import server/store
+import ../share/cycle { Cycle }
 import ../share/terms { Terms }
 import ./roles { Role }
+import ./wall_clock { wall_time }
 
 // A form shows the message that follows each `where`.
 pub type UserName = Text
@@ -26,6 +28,10 @@ pub type State {
 
   // By user id, so nobody can be on two plans.
   pub memberships: store.Table<Text, Membership, store.InMemory, MembershipIndexes> = store.Table(),
+
+  // Each plan's latest cycle, by plan id. Nothing runs at a renewal, so this may have ended.
+  pub cycles: store.Table<Text, Cycle> = store.Table(),
+  pub past_cycles: store.Table<(Text, Int), Cycle> = store.Table(),  // by plan id and number
 }
 
 pub State is store.Tables
@@ -52,7 +58,7 @@ pub State is saved_state.Stored {
   // nothing is saved. state.tests breaks each one on purpose.
   fn rules(before: State, after: State, edit tx: saved_state.Tx) {
     // A new table won't compile until it's listed here. Give it a rule, or write `name: _`.
-    State { names, plans, memberships } = after
+    State { names, plans, memberships, cycles, past_cycles } = after
 
     only_own_name = names.all_changes(before.names, (member_id, _, _) => member_id == tx.user_id)
     tx.guard_rule(
@@ -69,9 +75,33 @@ pub State is saved_state.Stored {
     })
 
     tx.guard_rule("nobody gets onto a plan unless they start it", only_own_joining)
+
+    only_renewals = cycles.all_changes(before.cycles, (plan_id, old_cycle, new_cycle) => {
+      plan = before.plans.get(plan_id) else return true
+      today = wall_time(tx.now, plan.terms.zone).day
+      plan.holder_id == tx.user_id
+        or (old_cycle is some(ended) and new_cycle == ended.as_of(today, plan.terms))
+    })
+
+    tx.guard_rule("only the account holder changes a cycle's dates or allowance", only_renewals)
+
+    past_is_fixed = past_cycles.all_changes(before.past_cycles, ((plan_id, _), old_cycle, _) => {
+      old_cycle is none or not plans.has(plan_id)
+    })
+
+    tx.guard_rule("a past cycle never changes while its plan is open", past_is_fixed)
   }
 }
 
 pub fn State.is_on_plan(self, user_id: Str, plan_id: Str) -> Bool {
   @memberships.get(user_id) is some(membership) and membership.plan_id == plan_id
+}
+
+// Makes `cycle` the plan's latest, and keeps the one that it follows.
+pub fn State.save_cycle(edit self, plan_id: Str, cycle: Cycle) {
+  if @cycles.get(plan_id) is some(ended) and ended.number != cycle.number {
+    @past_cycles.insert((plan_id, ended.number), ended)
+  }
+
+  @cycles.put(plan_id, cycle)
 }

@@ -1,20 +1,31 @@
 // These tests break each rule in `State.rules` on purpose. The mutations never do, so nothing else
 // would notice if a rule were weakened or removed.
 
+import ../share/cycle { cycle_around, date }
+
 const family_terms = Terms { name: "Family", allowance: 31, renewal_day: 1, zone: "UTC" }
+
+fn march() -> Cycle { cycle_around(date("2027-03-01"), family_terms, 2) }
 
 // Ann holds the plan "p", and Bo is on it. Cy is on no plan.
 fn family() -> State {
   var db = State {}
   db.plans.insert("p", Plan { holder_id: "ann", terms: family_terms })
   for user_id in ["ann", "bo"] { db.memberships.insert(user_id, Membership { plan_id: "p" }) }
+  db.cycles.insert("p", march())
+  db.past_cycles.insert(("p", 1), cycle_around(date("2027-02-01"), family_terms, 1))
   db
 }
 
 // Returns whether the rules let `user_id` make this edit to the family.
-fn is_allowed(user_id: Str, role: Int = 0, make_edit: fn(edit State)) -> Bool {
+fn is_allowed(
+  user_id: Str,
+  role: Int = 0,
+  on: Str = "2027-03-10",
+  make_edit: fn(edit State),
+) -> Bool {
   before = family()
-  var after = copy before, tx = saved_state.fake_tx(user_id, Moment.epoch(), role)
+  var after = copy before, tx = saved_state.fake_tx(user_id, date(on).start_of_day(), role)
   make_edit(edit after)
   saved_state.run_rules(before, after, edit tx)
   tx.broken_rule is none
@@ -37,4 +48,18 @@ test "nobody lets themselves onto a plan, or is put on one" {
   expect not is_allowed(each("ann", "cy"), db => {
     db.memberships.put("cy", Membership { plan_id: "p" })
   })
+}
+
+test "a member can only move a cycle on, once it has ended" {
+  expect is_allowed("ann", db => db.cycles.put("p", Cycle { ..march(), allowance: 50 }))
+  expect not is_allowed("bo", db => db.cycles.put("p", Cycle { ..march(), allowance: 50 }))
+
+  april = cycle_around(date("2027-04-01"), family_terms, 3)
+  expect not is_allowed("bo", db => db.save_cycle("p", april))
+  expect is_allowed("bo", on: "2027-04-01", db => db.save_cycle("p", april))
+}
+
+test "a past cycle never changes" {
+  expect not is_allowed("ann", db => db.past_cycles.put(("p", 1), march()))
+  expect not is_allowed("ann", db => db.past_cycles.remove(("p", 1)))
 }

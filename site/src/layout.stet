@@ -4,6 +4,7 @@ import router
 import widgets/dialog
 import widgets/toasts
 import ../../src/account
+import ../../src/plans
 import ./sign_in { SignInAgain }
 
 // Goes around every screen.
@@ -26,6 +27,7 @@ pub view Plain(children: view()) in Layout { <main class="flow narrow">children(
 // Goes around the screens that need an account.
 pub view Shell(children: view()) in Layout {
   live name = await Server.account.my_name()
+  live has_plan = await Server.plans.has_plan()
 
   task live { await Server.follow_changes() }
 
@@ -34,6 +36,9 @@ pub view Shell(children: view()) in Layout {
       <a class="brand" href="/"><Icon name={icons.signal}/>"Will the Data Last"</a>
       <nav>
         <NavLink to="/"><Icon name={icons.chart_line}/>"Board"</NavLink>
+        if @has_plan {
+          <NavLink to="/plan"><Icon name={icons.users}/>"Plan"</NavLink>
+        }
         <NavLink to="/account"><Icon name={icons.circle_user}/>"Account"</NavLink>
       </nav>
       <div class="row">

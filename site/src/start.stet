@@ -1,9 +1,9 @@
 // What someone sees until they're on a plan.
 import locale
-import text_search
 import widgets/combobox
 import ../../src/plans
 import ./layout { Field }
+import ./zones
 
 pub view Start() {
   <div class="stack focused">
@@ -33,7 +33,7 @@ view ZoneField() {
   var own_zone = locale.zone_name() else "UTC"
   var typed = ""
   live names = Server.plans.zone_names()
-  live options = @names.map(all => matching_zones(all, @typed))
+  live options = @names.map(all => zones.matching(all, @typed))
 
   <div>
     <label>
@@ -41,18 +41,10 @@ view ZoneField() {
       <combobox.SearchableSelect
         name="zone"
         options={@options}
-        initial={zone_option(@own_zone)}
+        initial={zones.option(@own_zone)}
         on.search={@typed = value}
         required
       />
     </label>
   </div>
-}
-
-fn matching_zones(names: [Text], typed: Str) -> List<combobox.Option> {
-  names.map(name => zone_option(name)).filter(option => text_search.contains(option.label, typed))
-}
-
-fn zone_option(name: Str) -> combobox.Option {
-  combobox.Option { value: name, label: name.replace("_", " ") }
 }

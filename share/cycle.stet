@@ -1,0 +1,46 @@
+// A cycle is the stretch from one renewal to the next. Its times are those on the wall clock in the
+// plan's zone, so every day has 24 hours.
+import json { Json }
+import time { Date }
+import ./gigabytes { Allowance }
+import ./terms { RenewalDay, Terms }
+
+// `renews` is the first day of the next cycle. Readings are saved under `number`, which stays the
+// same if the account holder corrects the dates.
+pub data Cycle { number: Int, starts: Date, renews: Date, allowance: Allowance }
+
+// Everyone on a plan may see all of its cycle.
+pub Cycle is Json
+
+// Returns the cycle that `today` is in, going by the calendar alone.
+pub fn cycle_around(today: Date, terms: Terms, number: Int) -> Cycle {
+  this_month = renewal_near(today, 0, terms.renewal_day)
+  (starts, renews) = if this_month <= today {
+    (this_month, renewal_near(today, 1, terms.renewal_day))
+  } else {
+    (renewal_near(today, -1, terms.renewal_day), this_month)
+  }
+
+  Cycle { number, starts, renews, allowance: terms.allowance }
+}
+
+// A month that's too short for the renewal day renews on its last.
+fn renewal_near(today: Date, months_on: Int, day: RenewalDay) -> Date {
+  (today.plus_months(months_on) else panic("the year is from 1 to 9998")).with_day(day)
+}
+
+// Returns this cycle while it lasts, and after that the one that has taken its place.
+pub fn Cycle.as_of(self, today: Date, terms: Terms) -> Cycle {
+  if today < @renews { self } else { cycle_around(today, terms, @number + 1) }
+}
+
+pub fn Cycle.has(self, day: Date) -> Bool { @starts <= day and day < @renews }
+
+pub fn Cycle.length(self) -> Int { time.days_between(@starts, @renews) }
+
+// The first day is day 0.
+pub fn Cycle.day(self, index: Int) -> Date {
+  @starts.plus_days(index) else panic("the year is from 1 to 9998")
+}
+
+pub fn Cycle.last_day(self) -> Date { @day(@length() - 1) }

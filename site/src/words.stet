@@ -1,0 +1,8 @@
+// How the page writes dates.
+import locale
+import time { Date }
+import ../../share/cycle { Cycle }
+
+pub fn day(date: Date) -> Text { locale.date(date, :month_and_day) }
+
+pub fn dates(cycle: Cycle) -> Text { "{day(cycle.starts)} – {day(cycle.last_day())}" }

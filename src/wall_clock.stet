@@ -1,0 +1,10 @@
+// The time where a family lives. An hour is as fine as the forecast needs.
+import time { Date }
+import tzdata
+
+pub data WallTime { day: Date, hour: time.Hour }
+
+pub fn wall_time(now: Moment, zone: Str) -> WallTime {
+  local = (tzdata.load(zone) else panic("a plan's zone is checked as it's saved")).to_local(now)
+  WallTime { day: local.date, hour: local.time.hour }
+}
