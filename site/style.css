@@ -16,3 +16,4 @@ fieldset[name=code] { display: contents }
 .focused { width: 100%; max-width: 34rem; margin-inline: auto; --gap: 1.25rem }
 .pair { display: grid; grid-template-columns: 1fr 1fr; gap: 1rem; align-items: start }
 .panels { display: grid; grid-template-columns: repeat(auto-fit, minmax(min(100%, 24rem), 1fr)); gap: 1.25rem; align-items: start }
+.offer { border-color: var(--ring); background: var(--selected) }

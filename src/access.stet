@@ -2,9 +2,9 @@
 // test the user themselves.
 
 import calls
-import server/backend { User }
+import server/backend { Tx, User }
 import ../share/cycle { Cycle }
-import ./state { Plan, State }
+import ./state { Invitation, Plan, State }
 import ./wall_clock { wall_time }
 
 // A caller who is on a plan. Only this module can make one, so a query can't skip the check, or ask
@@ -37,6 +37,23 @@ pub fn Viewer.is_holder(self) -> Bool { @plan.holder_id == @id }
 pub fn Viewer.cycle(self, db: State, now: Moment) -> Cycle {
   latest = db.cycles.get(@plan_id) else panic("a plan starts with a cycle")
   latest.as_of(wall_time(now, @plan.terms.zone).day, @plan.terms)
+}
+
+pub fn Viewer.member_ids(self, db: State) -> List<Text> {
+  db.memberships.all_with_key(it => it.plan, @plan_id).keys()
+}
+
+// The plan's unanswered invitations, by id.
+pub fn Viewer.invitations(self, db: State) -> Map<Text, Invitation> {
+  db.invitations.all_with_key(it => it.plan, @plan_id).to_map()
+}
+
+pub fn own_invitation(db: State, tx: Tx, id: Str) -> Invitation {
+  if db.invitations.get(id) is some(invitation) and invitation.email == state.address_of(tx) {
+    return invitation
+  }
+
+  fail calls.not_found("That invitation has been withdrawn.")
 }
 
 pub fn check_on_no_plan(db: State, user: User) {

@@ -4,6 +4,7 @@ import server/scenarios { anonymous }
 import server/two_worlds
 import ../share/terms { Terms }
 import ./account { joined, signed_in }
+import ./invitations { address, relative }
 import ./main { play }
 import ./people { invited }
 import ./plans { family_terms, with_plan }
@@ -35,6 +36,19 @@ test "only staff can tell what a member's email address is" with scenarios {
   })
 }
 
+test "only the account holder can tell which address they've invited" with scenarios {
+  set_time_limit(5m)
+  two_worlds.run(play, worlds => {
+    ann = with_plan("ann")
+    _ = worlds.secretly_either(
+      owner: ann,
+      outsiders: [relative(ann, "bo"), with_plan("cy"), anonymous()],
+      () => ann.post_call(Server.invitations.invite("Gran", address("gran"))),
+      () => ann.post_call(Server.invitations.invite("Gran", address("nana"))),
+    )
+  })
+}
+
 // List what a lower role may use after `except`, so that a route that's added later is refused too.
 const only_for_admins = """
   /_calls/people/* except /_calls/people/list /_calls/people/invite /_calls/people/withdraw
@@ -50,12 +64,14 @@ fn set_up_users(name: Str) -> Customer {
     name: "The {name}s",
   })))
 
+  member = relative(user, "kid-{name}")
+  user.send(Server.invitations.invite("Gran {name}", address("gran-{name}")))
   (signed_out, admin) = (joined("old-{name}"), signed_in("admin"))
   expect signed_out.post("/_calls/sign_out", "").status() == 204
   ((clerk, _), (leaver, leaver_id)) =
     (invited("clerk-{name}", :staff), invited("left-{name}", :staff))
   Customer {
-    people: [user],
+    people: [user, member],
     staff: [copy admin, copy clerk],  // They may see every user's data.
     staff_only: ["/_calls/people/*"],
     refused: [(signed_out, "/_calls/account/my_name"), (clerk, only_for_admins)],

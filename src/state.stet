@@ -21,6 +21,17 @@ pub MembershipIndexes is store.Indexes<Text, Membership> {
   fn add_keys(edit self, _user_id: Text, membership: Membership) { @plan.add(membership.plan_id) }
 }
 
+// `name` is what the family sees until the invitation is accepted. `email` is in lower case.
+pub data Invitation { plan_id: Text, name: UserName, email: Text }
+pub data InvitationIndexes { plan: store.Index<Text>, email: store.Index<Text> }
+
+pub InvitationIndexes is store.Indexes<Text, Invitation> {
+  fn add_keys(edit self, _id: Text, invitation: Invitation) {
+    @plan.add(invitation.plan_id)
+    @email.add(invitation.email)
+  }
+}
+
 pub type State {
   // By user id. Show these to others, and not email addresses.
   pub names: store.Table<Text, UserName> = store.Table(),
@@ -28,6 +39,7 @@ pub type State {
 
   // By user id, so nobody can be on two plans.
   pub memberships: store.Table<Text, Membership, store.InMemory, MembershipIndexes> = store.Table(),
+  pub invitations: store.Table<Text, Invitation, store.InMemory, InvitationIndexes> = store.Table(),
 
   // Each plan's latest cycle, by plan id. Nothing runs at a renewal, so this may have ended.
   pub cycles: store.Table<Text, Cycle> = store.Table(),
@@ -58,7 +70,7 @@ pub State is saved_state.Stored {
   // nothing is saved. state.tests breaks each one on purpose.
   fn rules(before: State, after: State, edit tx: saved_state.Tx) {
     // A new table won't compile until it's listed here. Give it a rule, or write `name: _`.
-    State { names, plans, memberships, cycles, past_cycles } = after
+    State { names, plans, memberships, invitations, cycles, past_cycles } = after
 
     only_own_name = names.all_changes(before.names, (member_id, _, _) => member_id == tx.user_id)
     tx.guard_rule(
@@ -69,12 +81,21 @@ pub State is saved_state.Stored {
     only_holder = plans.all_old_rows(before.plans, plan => plan.holder_id == tx.user_id)
     tx.guard_rule("only the account holder changes a plan", only_holder)
 
-    only_own_joining = memberships.all_changes(before.memberships, (user_id, _, membership) => {
-      joined = membership else return true
-      user_id == tx.user_id and not before.plans.has(joined.plan_id)
+    only_holder_invites = invitations.all_changes(before.invitations, (_, _, invitation) => {
+      sent = invitation else return true
+      before.is_held_by(sent.plan_id, tx.user_id)
     })
 
-    tx.guard_rule("nobody gets onto a plan unless they start it", only_own_joining)
+    tx.guard_rule("only the account holder invites someone", only_holder_invites)
+
+    only_by_invitation = memberships.all_changes(before.memberships, (user_id, _, membership) => {
+      joined = membership else return true
+      user_id == tx.user_id
+        and (not before.plans.has(joined.plan_id)
+          or before.has_invited(joined.plan_id, address_of(tx)))
+    })
+
+    tx.guard_rule("nobody gets onto a plan unless they start it or accept", only_by_invitation)
 
     only_renewals = cycles.all_changes(before.cycles, (plan_id, old_cycle, new_cycle) => {
       plan = before.plans.get(plan_id) else return true
@@ -96,6 +117,17 @@ pub State is saved_state.Stored {
 pub fn State.is_on_plan(self, user_id: Str, plan_id: Str) -> Bool {
   @memberships.get(user_id) is some(membership) and membership.plan_id == plan_id
 }
+
+pub fn State.is_held_by(self, plan_id: Str, user_id: Str) -> Bool {
+  @plans.get(plan_id) is some(plan) and plan.holder_id == user_id
+}
+
+fn State.has_invited(self, plan_id: Str, address: Str) -> Bool {
+  @invitations.all_with_key(it => it.email, address).values().any(sent => sent.plan_id == plan_id)
+}
+
+// The confirmed email address of whoever is making a change.
+pub fn address_of(tx: saved_state.Tx) -> Text { tx.members.get(tx.user_id)?.name else "" }
 
 // Makes `cycle` the plan's latest, and keeps the one that it follows.
 pub fn State.save_cycle(edit self, plan_id: Str, cycle: Cycle) {

@@ -63,3 +63,9 @@ test "a past cycle never changes" {
   expect not is_allowed("ann", db => db.past_cycles.put(("p", 1), march()))
   expect not is_allowed("ann", db => db.past_cycles.remove(("p", 1)))
 }
+
+test "only the account holder invites someone" {
+  invitation = Invitation { plan_id: "p", name: "Cy", email: "cy@example.com" }
+  expect is_allowed("ann", db => db.invitations.put("i", invitation))
+  expect not is_allowed(each("bo", "cy"), db => db.invitations.put("i", invitation))
+}

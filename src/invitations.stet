@@ -1,0 +1,66 @@
+// The way onto a plan. The account holder invites an address, and whoever has shown that it's
+// theirs can accept.
+import calls
+import email { Email }
+import server/backend { Tx, User }
+import ./access
+import ./account { UserName }
+import ./state { database, Invitation, Membership, State }
+
+const max_people = 10
+
+// An invitation as the person who is invited sees it.
+pub data Offer { key id: Text, plan_name: Text, holder_name: Text }
+
+export query mine(user: User) -> List<Offer> {
+  db = database.state()
+  address = database.members().get(user.id)?.name else ""
+  db.invitations.all_with_key(it => it.email, address).map(row => {
+    plan = db.plans.get(row.value().plan_id) else panic("a plan's invitations go with it")
+    Offer {
+      id: row.key(),
+      plan_name: plan.terms.name,
+      holder_name: account.name_of(db, plan.holder_id),
+    }
+  })
+}
+
+// The reply is the same whether or not the address has an account.
+export mutation invite(user: User, edit db: State, edit tx: Tx, name: UserName, email: Email) {
+  viewer = access.holder(db, user)
+  address = "{email}".lower_ascii()
+  (member_ids, invited) = (viewer.member_ids(db), viewer.invitations(db))
+  if member_ids.any(id => tx.members.get(id)?.name == address) {
+    fail calls.invalid("They're already on the plan.", field: "email")
+  }
+
+  if invited.any((_, invitation) => invitation.email == address) {
+    fail calls.invalid("You've already invited that address.", field: "email")
+  }
+
+  if member_ids.size + invited.size >= max_people {
+    fail calls.invalid("A plan can have up to {max_people} people, counting those invited.")
+  }
+
+  db.invitations.insert(tx.new_id(), Invitation { plan_id: viewer.plan_id, name, email: address })
+}
+
+export mutation withdraw(user: User, edit db: State, id: Text) {
+  if not access.holder(db, user).invitations(db).has(id) {
+    fail calls.not_found("That invitation has already been answered or withdrawn.")
+  }
+
+  db.invitations.remove(id)
+}
+
+export mutation accept(user: User, edit db: State, edit tx: Tx, id: Text) {
+  invitation = access.own_invitation(db, tx, id)
+  access.check_on_no_plan(db, user)
+  db.invitations.remove(id)
+  db.memberships.insert(user.id, Membership { plan_id: invitation.plan_id })
+}
+
+export mutation decline(_user: User, edit db: State, edit tx: Tx, id: Text) {
+  _ = access.own_invitation(db, tx, id)
+  db.invitations.remove(id)
+}
