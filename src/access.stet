@@ -39,6 +39,12 @@ pub fn Viewer.cycle(self, db: State, now: Moment) -> Cycle {
   latest.as_of(wall_time(now, @plan.terms.zone).day, @plan.terms)
 }
 
+// Fails unless `person_id` is someone else on the viewer's plan.
+pub fn Viewer.check_relative(self, db: State, person_id: Str) {
+  if person_id == @id { fail calls.invalid("Choose someone other than yourself.") }
+  if not db.is_on_plan(person_id, @plan_id) { fail calls.not_found("They aren't on your plan.") }
+}
+
 pub fn Viewer.member_ids(self, db: State) -> List<Text> {
   db.memberships.all_with_key(it => it.plan, @plan_id).keys()
 }

@@ -1,9 +1,10 @@
 import calls { Edit }
 import server/access_test { Customer }
-import server/scenarios { anonymous }
+import server/scenarios { TestClient, anonymous }
 import server/two_worlds
 import ../share/terms { Terms }
 import ./account { joined, signed_in }
+import ./family { own_id }
 import ./invitations { address, relative }
 import ./main { play }
 import ./people { invited }
@@ -55,26 +56,44 @@ const only_for_admins = """
   /_calls/people/set_disabled
   """
 
+const only_for_holders = """
+  /_calls/plans/set_terms /_calls/invitations/invite /_calls/invitations/withdraw
+  /_calls/family/* except /_calls/family/everyone /_calls/family/leave
+  """
+
 // This is called for each of two users, on one server. If the test can't make an export work, it
 // prints a line to add here, and a release waits for that.
 fn set_up_users(name: Str) -> Customer {
-  user = with_plan(name, Terms { ..family_terms, name: "The {name} family" })
-  _ = user.send(Server.plans.set_terms(Edit.of(user.send(Server.plans.overview()).terms, Terms {
-    ..family_terms,
-    name: "The {name}s",
-  })))
-
-  member = relative(user, "kid-{name}")
-  user.send(Server.invitations.invite("Gran {name}", address("gran-{name}")))
   (signed_out, admin) = (joined("old-{name}"), signed_in("admin"))
   expect signed_out.post("/_calls/sign_out", "").status() == 204
-  ((clerk, _), (leaver, leaver_id)) =
-    (invited("clerk-{name}", :staff), invited("left-{name}", :staff))
+  (clerk, _) = invited("clerk-{name}", :staff)
+  (leaver, leaver_id) = invited("left-{name}", :staff)
+  admin.send(Server.people.invite("New {name}", "new-{name}@example.com", :member))
+
+  (user, member, undecided) = set_up_family(name)
+  removed = relative(user, "ex-{name}")
   Customer {
-    people: [user, member],
-    staff: [copy admin, copy clerk],  // They may see every user's data.
+    people: [copy user, copy member, undecided],
+    staff: [copy admin, copy clerk],  // They may see every user's account.
     staff_only: ["/_calls/people/*"],
-    refused: [(signed_out, "/_calls/account/my_name"), (clerk, only_for_admins)],
-    leavers: [(leaver, admin.new_call(Server.people.set_disabled(leaver_id, true)))],
+    refused: [
+      (signed_out, "/_calls/account/my_name"),
+      (clerk, only_for_admins),
+      (member, only_for_holders),
+    ],
+    leavers: [
+      (leaver, admin.new_call(Server.people.set_disabled(leaver_id, true))),
+      (copy removed, user.new_call(Server.family.remove(own_id(removed)))),
+    ],
   }
+}
+
+// Returns the account holder, a member, and someone who hasn't answered their invitation.
+fn set_up_family(name: Str) -> (TestClient, TestClient, TestClient) {
+  user = with_plan(name, Terms { ..family_terms, name: "The {name} family" })
+  terms = user.send(Server.plans.overview()).terms
+  _ = user.send(Server.plans.set_terms(Edit.of(terms, Terms { ..terms, name: "The {name}s" })))
+  member = relative(user, "kid-{name}")
+  user.send(Server.invitations.invite("Gran {name}", address("gran-{name}")))
+  (user, member, joined("gran-{name}"))
 }

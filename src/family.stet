@@ -1,8 +1,9 @@
-// The people on a plan.
+// The people on a plan, and the ways off it.
+import calls
 import server/backend { User }
 import ./access
 import ./account
-import ./state { State }
+import ./state { Plan, State }
 
 pub data Relative { key id: Text, name: Text, is_holder: Bool, is_me: Bool }
 
@@ -27,4 +28,33 @@ export query everyone(user: User, db: State) -> Family {
   })
 
   Family { members, invited }
+}
+
+export mutation remove(user: User, edit db: State, person_id: Text) {
+  access.holder(db, user).check_relative(db, person_id)
+  db.memberships.remove(person_id)
+}
+
+export mutation hand_over(user: User, edit db: State, person_id: Text) {
+  viewer = access.holder(db, user)
+  viewer.check_relative(db, person_id)
+  db.plans.put(viewer.plan_id, Plan { ..viewer.plan, holder_id: person_id })
+}
+
+export mutation leave(user: User, edit db: State) {
+  if access.member(db, user).is_holder() {
+    fail calls.invalid("Make someone else the account holder before you leave.")
+  }
+
+  db.memberships.remove(user.id)
+}
+
+export mutation close(user: User, edit db: State) {
+  viewer = access.holder(db, user)
+  if viewer.member_ids(db).size > 1 {
+    fail calls.invalid("Others are on this plan. Remove them first, or hand it over and leave.")
+  }
+
+  db.memberships.remove(user.id)
+  db.delete_plan(viewer.plan_id)
 }

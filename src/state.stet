@@ -97,6 +97,24 @@ pub State is saved_state.Stored {
 
     tx.guard_rule("nobody gets onto a plan unless they start it or accept", only_by_invitation)
 
+    only_own_leaving = memberships.all_changes(before.memberships, (user_id, membership, _) => {
+      left = membership else return true
+      user_id == tx.user_id or before.is_held_by(left.plan_id, tx.user_id)
+    })
+
+    tx.guard_rule("only they or the account holder take someone off a plan", only_own_leaving)
+
+    holder_is_on_plan = plans.all_changes(before.plans, (plan_id, _, plan) => {
+      open = plan else return true
+      after.is_on_plan(open.holder_id, plan_id)
+    })
+      and memberships.all_changes(before.memberships, (user_id, membership, _) => {
+        left = membership else return true
+        not after.is_held_by(left.plan_id, user_id)
+      })
+
+    tx.guard_rule("the account holder is always on the plan", holder_is_on_plan)
+
     only_renewals = cycles.all_changes(before.cycles, (plan_id, old_cycle, new_cycle) => {
       plan = before.plans.get(plan_id) else return true
       today = wall_time(tx.now, plan.terms.zone).day
@@ -136,4 +154,11 @@ pub fn State.save_cycle(edit self, plan_id: Str, cycle: Cycle) {
   }
 
   @cycles.put(plan_id, cycle)
+}
+
+pub fn State.delete_plan(edit self, plan_id: Str) {
+  @plans.remove(plan_id)
+  @cycles.remove(plan_id)
+  for id in @invitations.all_with_key(it => it.plan, plan_id).keys() { @invitations.remove(id) }
+  for key in @past_cycles.all().under(plan_id).keys() { @past_cycles.remove(key) }
 }

@@ -69,3 +69,18 @@ test "only the account holder invites someone" {
   expect is_allowed("ann", db => db.invitations.put("i", invitation))
   expect not is_allowed(each("bo", "cy"), db => db.invitations.put("i", invitation))
 }
+
+test "only they or the account holder take someone off a plan" {
+  expect is_allowed(each("ann", "bo"), db => db.memberships.remove("bo"))
+  expect not is_allowed("cy", db => db.memberships.remove("bo"))
+}
+
+test "the account holder is always on the plan" {
+  expect not is_allowed("ann", db => db.memberships.remove("ann"))
+  expect not is_allowed("ann", db => db.plans.put("p", Plan {
+    holder_id: "cy",
+    terms: family_terms,
+  }))
+
+  expect is_allowed("ann", db => db.plans.put("p", Plan { holder_id: "bo", terms: family_terms }))
+}

@@ -1,18 +1,46 @@
 // The people on a plan, and the account holder's form for inviting more.
 import avatar { Avatar }
+import widgets/dialog
 import ../../src/family { Family, Invitee, Relative }
 import ../../src/invitations
 import ./copy_button { CopyButton }
 import ./layout { Field }
 
-pub view FamilyList(family: Family) {
+pub view FamilyList(family: Family, is_holder: Bool) {
   <ul class="list family" tabindex="-1">
-    for relative in family.members { <RelativeRow relative={relative}/> }
+    for relative in family.members {
+      <RelativeRow relative={relative} may_manage={is_holder and not relative.is_me}/>
+    }
     for invitee in family.invited { <InviteeRow invitee={invitee}/> }
   </ul>
 }
 
-view RelativeRow(relative: Relative) {
+view RelativeRow(relative: Relative, may_manage: Bool) {
+  action hand_over() {
+    skip if running
+
+    is_sure = await dialog.confirm(
+      "Make {relative.name} the account holder?",
+      detail: "They'll set the allowance and invite people, and you'll be a member.",
+      accept: "Hand over",
+    )
+
+    if is_sure { await Server.family.hand_over(relative.id) }
+  }
+
+  action remove() {
+    skip if running
+
+    is_sure = await dialog.confirm(
+      "Remove {relative.name} from the plan?",
+      detail: "Their readings still count until the plan renews.",
+      accept: "Remove",
+      is_destructive: true,
+    )
+
+    if is_sure { await Server.family.remove(relative.id) }
+  }
+
   <li>
     <Avatar name={relative.name}/>
     <div>
@@ -22,6 +50,18 @@ view RelativeRow(relative: Relative) {
         if relative.is_me { " (you)" }
       </small>
     </div>
+    if may_manage {
+      <button
+        class="ghost small"
+        aria-label="Make {relative.name} the holder"
+        on.click={hand_over()}
+      >
+        "Make holder"
+      </button>
+      <button class="ghost small" aria-label="Remove {relative.name}" on.click={remove()}>
+        "Remove"
+      </button>
+    }
   </li>
 }
 

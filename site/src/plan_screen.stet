@@ -1,4 +1,6 @@
 // The plan's terms and its people, which its account holder can change.
+import router
+import widgets/dialog
 import ../../share/gigabytes
 import ../../src/family
 import ../../src/plans { Overview }
@@ -19,7 +21,7 @@ view PlanScreen() at "/plan" in Shell {
   <div class="panels">
     <section class="card stack">
       <h2>"Who shares it"</h2>
-      <FamilyList family={@family}/>
+      <FamilyList family={@family} is_holder={@plan.is_holder}/>
       if @plan.is_holder { <InviteForm/> }
     </section>
     <section class="card stack">
@@ -27,6 +29,43 @@ view PlanScreen() at "/plan" in Shell {
       if @plan.is_holder { <TermsForm terms={@plan.terms}/> } else { <TermsSummary plan={@plan}/> }
     </section>
   </div>
+  <div class="row">
+    if not @plan.is_holder {
+      <button class="ghost danger" on.click={leave()}>"Leave this plan"</button>
+    } else if @family.members.size == 1 {
+      <button class="ghost danger" on.click={close()}>"Close this plan"</button>
+    }
+  </div>
+}
+
+action leave() {
+  skip if running
+
+  detail = "Your readings still count until it renews. To come back, you'll need a new invitation."
+  if await dialog.confirm(
+    "Leave this plan?",
+    detail: detail,
+    accept: "Leave",
+    is_destructive: true,
+  ) {
+    await Server.family.leave()
+    router.push("/")
+  }
+}
+
+action close() {
+  skip if running
+
+  detail = "All of its readings and invitations will be deleted. That can't be undone."
+  if await dialog.confirm(
+    "Close this plan?",
+    detail: detail,
+    accept: "Close it",
+    is_destructive: true,
+  ) {
+    await Server.family.close()
+    router.push("/")
+  }
 }
 
 view TermsSummary(plan: Overview) {

@@ -33,7 +33,7 @@ pub view Start(offers: [Offer]) {
   </div>
 }
 
-view OfferCard(offer: Offer) {
+pub view OfferCard(offer: Offer) {
   <section class="card stack offer">
     <h2>"{offer.holder_name} has invited you to {offer.plan_name}"</h2>
     <p class="muted">"Everyone on the plan will see your name and the figures that you enter."</p>

@@ -1,0 +1,61 @@
+import test_tabs { becomes_true, css }
+import server/scenarios { TestClient }
+import ./account { joined }
+import ./invitations { address, relative }
+import ./main { play }
+import ./plans { with_plan }
+
+pub fn own_id(client: TestClient) -> Text {
+  members = client.send(Server.family.everyone()).members
+  copy (members.first_where(it => it.is_me) else panic("not listed")).id
+}
+
+test "the holder hands the plan over, and then leaves it" with scenarios, test_tabs {
+  play(() => {
+    ann = with_plan("ann")
+    (bo, tab) = (relative(ann, "bo"), ann.open_tab("/plan"))
+    expect not tab.is_visible("Leave this plan") and not tab.is_visible("Close this plan")
+    expect ann.send(Server.family.leave()) fails e and e.message.contains("Make someone else")
+    expect ann.send(Server.family.close()) fails e and e.message.contains("Others are on")
+    tab.click("Make bo the holder")
+    tab.click("Hand over")
+    expect bo.send(Server.plans.overview()).is_holder
+    tab.click("Leave this plan")
+    tab.click("Leave")
+    expect tab.is_visible("Set up your family's plan")
+    expect bo.send(Server.family.everyone()).members.map(it => it.name) == ["bo"]
+  })
+}
+
+test "someone who is removed loses the plan, even on an open screen" with scenarios, test_tabs {
+  play(() => {
+    ann = with_plan("ann")
+    (bos_tab, anns_tab) = (relative(ann, "bo").open_tab("/plan"), ann.open_tab("/plan"))
+    anns_tab.click("Remove bo")
+    anns_tab.click("Remove")
+    expect anns_tab.texts(css(".family strong")) == ["ann"]
+    expect becomes_true(5s, () => bos_tab.is_visible("You aren't on a plan."))
+  })
+}
+
+test "the holder can only remove or promote someone else on their own plan" with scenarios {
+  play(() => {
+    (ann, cy) = (with_plan("ann"), with_plan("cy"))
+    for id in [own_id(ann), own_id(relative(cy, "di"))] {
+      expect ann.send(Server.family.remove(id)) fails e and e.kind is :invalid | :not_found
+      expect ann.send(Server.family.hand_over(id)) fails e and e.kind is :invalid | :not_found
+    }
+  })
+}
+
+test "closing a plan ends its invitations" with scenarios, test_tabs {
+  play(() => {
+    (ann, bo) = (with_plan("ann"), joined("bo"))
+    ann.send(Server.invitations.invite("Bo", address("bo")))
+    tab = ann.open_tab("/plan")
+    tab.click("Close this plan")
+    tab.click("Close it")
+    expect tab.is_visible("Set up your family's plan")
+    expect bo.send(Server.invitations.mine()).is_empty()
+  })
+}
