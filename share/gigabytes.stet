@@ -4,6 +4,7 @@ pub type Gb = Decimal(2)
 
 // A form shows the message that follows each `where`.
 pub type Allowance = Gb where 0 < it <= 10_000, "Enter an allowance from 0.01 to 10,000 GB."
+pub type Total = Gb where 0 <= it <= 10_000, "Enter a total from 0 to 10,000 GB."
 
 // Writes an exact amount with no trailing zeros, as in "4.5 GB".
 pub fn exact(amount: Gb) -> Text {

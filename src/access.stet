@@ -3,22 +3,36 @@
 
 import calls
 import server/backend { Tx, User }
+import server/private_rows { Private, Reader }
 import ../share/cycle { Cycle }
 import ./state { Invitation, Plan, State }
-import ./wall_clock { wall_time }
+import ./tally { Tally }
+import ./wall_clock { WallTime }
 
 // A caller who is on a plan. Only this module can make one, so a query can't skip the check, or ask
 // as someone else.
-pub check Viewer { pub readonly id: Text, pub readonly plan_id: Text, pub readonly plan: Plan }
+pub check Viewer {
+  pub readonly id: Text,
+  pub readonly plan_id: Text,
+  pub readonly plan: Plan,
+  reader: Reader,
+}
 
 // Returns none if the user is on no plan.
 pub fn find_viewer(db: State, user: User) -> Viewer? {
   claim if result is some(found) {
-    found.id == user.id and db.is_on_plan(user.id, found.plan_id)
+    found.id == user.id
+      and found.reader.owner == found.plan_id
+      and db.is_on_plan(user.id, found.plan_id)
   }
 
   plan_id = (try db.memberships.get(user.id)).plan_id
-  Viewer { id: user.id, plan_id, plan: try db.plans.get(plan_id) }
+  Viewer {
+    id: user.id,
+    plan_id,
+    plan: try db.plans.get(plan_id),
+    reader: private_rows.read_as(plan_id),
+  }
 }
 
 pub fn member(db: State, user: User) -> Viewer {
@@ -33,10 +47,14 @@ pub fn holder(db: State, user: User) -> Viewer {
 
 pub fn Viewer.is_holder(self) -> Bool { @plan.holder_id == @id }
 
+pub fn Viewer.wall_time(self, now: Moment) -> WallTime {
+  wall_clock.wall_time(now, @plan.terms.zone)
+}
+
 // The cycle that's running now, which may not have been saved yet.
 pub fn Viewer.cycle(self, db: State, now: Moment) -> Cycle {
   latest = db.cycles.get(@plan_id) else panic("a plan starts with a cycle")
-  latest.as_of(wall_time(now, @plan.terms.zone).day, @plan.terms)
+  latest.as_of(@wall_time(now).day, @plan.terms)
 }
 
 // Fails unless `person_id` is someone else on the viewer's plan.
@@ -66,4 +84,26 @@ pub fn check_on_no_plan(db: State, user: User) {
   if db.memberships.has(user.id) {
     fail calls.invalid("You're already on a plan. Leave it before you take up another.")
   }
+}
+
+// ## Readings
+// Everyone on a plan may see all of its readings, but can only change their own.
+
+pub fn Viewer.own_tally(self, db: State, cycle: Cycle) -> Tally {
+  state.tally_in(db.tallies.get((@plan_id, cycle.number, @id)), @reader)
+}
+
+pub fn Viewer.save_own_tally(self, edit db: State, cycle: Cycle, own: Tally) {
+  db.tallies.put((@plan_id, cycle.number, @id), Private(@plan_id, own))
+}
+
+// By user id. This has anyone who has left since their reading, too.
+pub fn Viewer.tallies(self, db: State, cycle_number: Int) -> Map<Text, Tally> {
+  var found = Map<Text, Tally>()
+  for row in db.tallies.all().under((@plan_id, cycle_number)) {
+    theirs = state.tally_in(row.value(), @reader)
+    if not theirs.readings.is_empty() { found[row.key().2] = theirs }
+  }
+
+  found
 }

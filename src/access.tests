@@ -9,6 +9,7 @@ import ./invitations { address, relative }
 import ./main { play }
 import ./people { invited }
 import ./plans { family_terms, with_plan }
+import ./readings { report }
 
 // This fails if a user can see or change what's another's, or use what's only for staff. It finds
 // each export by itself. What's meant to be shared is listed here.
@@ -94,6 +95,8 @@ fn set_up_family(name: Str) -> (TestClient, TestClient, TestClient) {
   terms = user.send(Server.plans.overview()).terms
   _ = user.send(Server.plans.set_terms(Edit.of(terms, Terms { ..terms, name: "The {name}s" })))
   member = relative(user, "kid-{name}")
+  report(user, 1.25)
+  report(member, 2.5)
   user.send(Server.invitations.invite("Gran {name}", address("gran-{name}")))
   (user, member, joined("gran-{name}"))
 }

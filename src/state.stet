@@ -1,11 +1,13 @@
 // What the server saves, and the rules that it follows. Rows are held in memory, and each change is
 // synced to a log on disk before the reply is sent.
 import server/members
+import server/private_rows { Private, Reader }
 import server/saved_state
 import server/store
 import ../share/cycle { Cycle }
 import ../share/terms { Terms }
 import ./roles { Role }
+import ./tally { Tally }
 import ./wall_clock { wall_time }
 
 // A form shows the message that follows each `where`.
@@ -44,6 +46,9 @@ pub type State {
   // Each plan's latest cycle, by plan id. Nothing runs at a renewal, so this may have ended.
   pub cycles: store.Table<Text, Cycle> = store.Table(),
   pub past_cycles: store.Table<(Text, Int), Cycle> = store.Table(),  // by plan id and number
+
+  // By plan id, cycle number and user id. Each row's owner is its plan.
+  pub tallies: store.Table<(Text, Int, Text), Private<Tally>> = store.Table(),
 }
 
 pub State is store.Tables
@@ -70,7 +75,7 @@ pub State is saved_state.Stored {
   // nothing is saved. state.tests breaks each one on purpose.
   fn rules(before: State, after: State, edit tx: saved_state.Tx) {
     // A new table won't compile until it's listed here. Give it a rule, or write `name: _`.
-    State { names, plans, memberships, invitations, cycles, past_cycles } = after
+    State { names, plans, memberships, invitations, cycles, past_cycles, tallies } = after
 
     only_own_name = names.all_changes(before.names, (member_id, _, _) => member_id == tx.user_id)
     tx.guard_rule(
@@ -129,6 +134,29 @@ pub State is saved_state.Stored {
     })
 
     tx.guard_rule("a past cycle never changes while its plan is open", past_is_fixed)
+
+    only_own_readings = tallies.all_changes(before.tallies, ((plan_id, _, user_id), _, stored) => {
+      if stored is none and not plans.has(plan_id) { return true }
+      user_id == tx.user_id and before.is_on_plan(user_id, plan_id) and stored?.owner == plan_id
+    })
+
+    tx.guard_rule("people only enter their own readings", only_own_readings)
+
+    in_own_cycle = tallies.all_changes(before.tallies, ((plan_id, number, _), _, stored) => {
+      cycle = cycles.get(plan_id) else return stored is none
+      readings = tally_in(stored, private_rows.read_as(plan_id)).readings
+      number == cycle.number and readings.all(reading => cycle.has(reading.taken.day))
+    })
+
+    tx.guard_rule("a reading is only saved in the cycle that it was taken in", in_own_cycle)
+
+    settled_stay = tallies.all_changes(before.tallies, ((plan_id, _, _), old_row, new_row) => {
+      reader = private_rows.read_as(plan_id)
+      not plans.has(plan_id)
+        or tally_in(old_row, reader).is_kept_by(tally_in(new_row, reader), tx.now)
+    })
+
+    tx.guard_rule("a reading that's an hour old is never changed or removed", settled_stay)
   }
 }
 
@@ -147,6 +175,12 @@ fn State.has_invited(self, plan_id: Str, address: Str) -> Bool {
 // The confirmed email address of whoever is making a change.
 pub fn address_of(tx: saved_state.Tx) -> Text { tx.members.get(tx.user_id)?.name else "" }
 
+// Someone who has no row has no readings.
+pub fn tally_in(stored: Private<Tally>?, reader: Reader) -> Tally {
+  row = stored else return Tally {}
+  row.read(reader) else Tally {}
+}
+
 // Makes `cycle` the plan's latest, and keeps the one that it follows.
 pub fn State.save_cycle(edit self, plan_id: Str, cycle: Cycle) {
   if @cycles.get(plan_id) is some(ended) and ended.number != cycle.number {
@@ -161,4 +195,5 @@ pub fn State.delete_plan(edit self, plan_id: Str) {
   @cycles.remove(plan_id)
   for id in @invitations.all_with_key(it => it.plan, plan_id).keys() { @invitations.remove(id) }
   for key in @past_cycles.all().under(plan_id).keys() { @past_cycles.remove(key) }
+  for key in @tallies.all().under(plan_id).keys() { @tallies.remove(key) }
 }

@@ -2,18 +2,32 @@
 // would notice if a rule were weakened or removed.
 
 import ../share/cycle { cycle_around, date }
+import ../share/gigabytes { Total }
+import ./tally { Reading }
+import ./wall_clock { WallTime }
 
 const family_terms = Terms { name: "Family", allowance: 31, renewal_day: 1, zone: "UTC" }
 
 fn march() -> Cycle { cycle_around(date("2027-03-01"), family_terms, 2) }
 
-// Ann holds the plan "p", and Bo is on it. Cy is on no plan.
+fn reading(total: Total, day: Str) -> Reading {
+  Reading {
+    total,
+    taken: WallTime { day: date(day), hour: 0 },
+    entered_at: date(day).start_of_day(),
+  }
+}
+
+fn row_of(readings: [Reading]) -> Private<Tally> { Private("p", Tally { readings }) }
+
+// Ann holds the plan "p", and Bo is on it, with one reading. Cy is on no plan.
 fn family() -> State {
   var db = State {}
   db.plans.insert("p", Plan { holder_id: "ann", terms: family_terms })
   for user_id in ["ann", "bo"] { db.memberships.insert(user_id, Membership { plan_id: "p" }) }
   db.cycles.insert("p", march())
   db.past_cycles.insert(("p", 1), cycle_around(date("2027-02-01"), family_terms, 1))
+  db.tallies.insert(("p", 2, "bo"), row_of([reading(3, "2027-03-05")]))
   db
 }
 
@@ -83,4 +97,31 @@ test "the account holder is always on the plan" {
   }))
 
   expect is_allowed("ann", db => db.plans.put("p", Plan { holder_id: "bo", terms: family_terms }))
+}
+
+test "people only enter their own readings, on their own plan" {
+  both = row_of([reading(3, "2027-03-05"), reading(4, "2027-03-10")])
+  expect is_allowed("bo", db => db.tallies.put(("p", 2, "bo"), both))
+  expect not is_allowed("ann", db => db.tallies.put(("p", 2, "bo"), both))
+  expect not is_allowed("cy", db => db.tallies.put(("p", 2, "cy"), both))
+}
+
+test "a reading is only saved in the cycle that it was taken in" {
+  expect is_allowed("ann", db => db.tallies.put(("p", 2, "ann"), row_of([
+    reading(1, "2027-03-01"),
+  ])))
+  outside = row_of([reading(1, each("2027-02-28", "2027-04-01"))])
+  expect not is_allowed("ann", db => db.tallies.put(("p", each(1, 2, 3), "ann"), outside))
+}
+
+test "a reading that's an hour old is never changed or removed" {
+  replaced = each(row_of([]), row_of([reading(2, "2027-03-05")]))
+  expect is_allowed("bo", on: "2027-03-05", db => db.tallies.put(("p", 2, "bo"), replaced))
+  expect not is_allowed("bo", db => db.tallies.put(("p", 2, "bo"), replaced))
+}
+
+test "closing a plan leaves none of its rows" {
+  var db = family()
+  db.delete_plan("p")
+  expect db.plans.size() + db.cycles.size() + db.past_cycles.size() + db.tallies.size() == 0
 }

@@ -4,6 +4,9 @@ import tzdata
 
 pub data WallTime { day: Date, hour: time.Hour }
 
+// Counts from the start of 1970, so that times can be compared and subtracted.
+pub fn WallTime.hours(self) -> Int { @day.day_number() * 24 + @hour }
+
 pub fn wall_time(now: Moment, zone: Str) -> WallTime {
   local = (tzdata.load(zone) else panic("a plan's zone is checked as it's saved")).to_local(now)
   WallTime { day: local.date, hour: local.time.hour }

@@ -1,0 +1,95 @@
+// Entering a reading, and taking back a typo. Neither takes a person's id, since people only enter
+// their own figures.
+import calls { CallError, Seen }
+import time { Date }
+import server/backend { Now, Tx, User }
+import ../share/cycle { Cycle }
+import ../share/gigabytes { Total }
+import ./access
+import ./state { State }
+import ./tally { Reading, Refusal, Tally, max_readings }
+import ./wall_clock { WallTime }
+
+// `number` counts a person's readings in this cycle.
+pub data Latest { number: Int, total: Total, day: Date }
+
+pub data OwnReading { latest: Latest, may_take_back: Bool }
+
+// Returns none until the user has a reading in this cycle.
+export query mine(user: User, db: State, now: Now) -> OwnReading? {
+  viewer = try access.find_viewer(db, user)
+  own = viewer.own_tally(db, viewer.cycle(db, now))
+  OwnReading { latest: try latest_of(own), may_take_back: own.without_latest(now) is not none }
+}
+
+fn latest_of(own: Tally) -> Latest? {
+  reading = try own.readings.last()
+  Latest { number: own.readings.size, total: reading.total, day: reading.taken.day }
+}
+
+// `cycle_start` says which cycle the person had on their screen. Without it, a total that was typed
+// just before midnight could land in the next cycle. `day` is none for a reading that's taken now.
+export mutation enter(
+  user: User,
+  edit db: State,
+  edit tx: Tx,
+  cycle_start: Date,
+  total: Total,
+  day: Date?,
+) {
+  viewer = access.member(db, user)
+  cycle = viewer.cycle(db, tx.now)
+  if cycle.starts != cycle_start {
+    fail calls.invalid("A new cycle has begun since this was typed. Check your phone again.")
+  }
+
+  earlier = viewer.own_tally(db, cycle)
+  taken = time_taken(day, viewer.wall_time(tx.now), cycle, earlier)
+  updated = earlier.with_reading(Reading { total, taken, entered_at: tx.now }) catch refusal {
+    fail explained(refusal, earlier)
+  }
+
+  db.save_cycle(viewer.plan_id, cycle)
+  viewer.save_own_tally(edit db, cycle, updated)
+}
+
+// A reading from an earlier day counts as taken at noon, or with that day's last if that's later.
+fn time_taken(chosen: Date?, now: WallTime, cycle: Cycle, earlier: Tally) -> WallTime {
+  day = chosen else now.day
+  if day > now.day {
+    fail calls.invalid("That day hasn't come yet.", field: "day")
+  }
+
+  if not cycle.has(day) {
+    fail calls.invalid("That day was in an earlier cycle, so it no longer counts.", field: "day")
+  }
+
+  hour = if day == now.day { now.hour } else { 12 }
+  if earlier.readings.last() is some(latest) and latest.taken.day == day {
+    return WallTime { day, hour: max(hour, latest.taken.hour) }
+  }
+
+  WallTime { day, hour }
+}
+
+fn explained(refusal: Refusal, earlier: Tally) -> CallError {
+  match refusal {
+    :lower => calls.invalid(
+      "Your last reading was {gigabytes.exact(earlier.total())}, and a total can't fall until the plan renews. Enter all that you've used in this cycle.",
+      field: "total",
+    )
+    :older => calls.invalid("You already have a reading from a later day.", field: "day")
+    :too_many =>
+      calls.invalid("You've entered {max_readings} readings, which is all that a cycle holds.")
+  }
+}
+
+export mutation take_back(user: User, edit db: State, edit tx: Tx, seen: Seen<Latest>) {
+  viewer = access.member(db, user)
+  cycle = viewer.cycle(db, tx.now)
+  own = viewer.own_tally(db, cycle)
+  seen.check_unchanged(latest_of(own) else fail calls.invalid("You have no reading in this cycle."))
+  rest = own.without_latest(tx.now)
+    else fail calls.invalid("A reading can only be taken back in the hour after it's entered.")
+  viewer.save_own_tally(edit db, cycle, rest)
+}

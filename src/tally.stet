@@ -1,0 +1,54 @@
+// One person's readings in one cycle.
+import ../share/gigabytes { Total }
+import ./wall_clock { WallTime }
+
+// How long a person has to notice a typo.
+pub const take_back_window = 1h
+
+pub const max_readings = 500
+
+// `total` is the running total that their phone showed at `taken`.
+pub data Reading { total: Total, taken: WallTime, entered_at: Moment }
+
+pub fn Reading.is_settled(self, now: Moment) -> Bool { now - @entered_at >= take_back_window }
+
+// The oldest reading is first. Since this is on the type, a tally that falls can't be saved.
+pub data Tally { readings: List<Reading> = [] } where never_falls(@readings)
+
+fn never_falls(readings: [Reading]) -> Bool {
+  for i in 1..readings.size {
+    if readings[i].total < readings[i - 1].total { return false }
+  }
+
+  true
+}
+
+// All that the person is known to have used.
+pub fn Tally.total(self) -> Total { @readings.last()?.total else 0 }
+
+pub type Refusal = lower | older | too_many
+
+pub fn Tally.with_reading(self, reading: Reading) -> Tally fails Refusal {
+  if @readings.last() is some(latest) {
+    if reading.total < latest.total { fail Refusal.lower }
+    if reading.taken.hours() < latest.taken.hours() { fail Refusal.older }
+  }
+
+  if @readings.size >= max_readings { fail Refusal.too_many }
+  Tally { readings: @readings + [reading] }
+}
+
+// Returns none if there's no reading, or it's too late to take it back.
+pub fn Tally.without_latest(self, now: Moment) -> Tally? {
+  if (try @readings.last()).is_settled(now) { return none }
+  Tally { readings: @readings[..@readings.size - 1] }
+}
+
+// Whether `later` still has each of these readings that can no longer be taken back.
+pub fn Tally.is_kept_by(self, later: Tally, now: Moment) -> Bool {
+  for i, reading in @readings {
+    if reading.is_settled(now) and later.readings.get(i) != reading { return false }
+  }
+
+  true
+}
