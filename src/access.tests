@@ -58,7 +58,8 @@ const only_for_admins = """
   """
 
 const only_for_holders = """
-  /_calls/plans/set_terms /_calls/invitations/invite /_calls/invitations/withdraw
+  /_calls/plans/set_terms /_calls/plans/would_restart
+  /_calls/invitations/invite /_calls/invitations/withdraw
   /_calls/family/* except /_calls/family/everyone /_calls/family/leave
   """
 

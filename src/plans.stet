@@ -4,7 +4,7 @@ import tzdata
 import server/backend { Now, Tx, User }
 import ../share/cycle { Cycle, cycle_around }
 import ../share/terms { Terms }
-import ./access
+import ./access { Viewer }
 import ./account
 import ./state { Membership, Plan, State }
 import ./wall_clock { wall_time }
@@ -42,10 +42,25 @@ export mutation set_terms(user: User, edit db: State, edit tx: Tx, change: Edit<
   viewer = access.holder(db, user)
   terms = change.over(viewer.plan.terms)
   check_zone(terms.zone)
-  number = viewer.cycle(db, tx.now).number
-  db.save_cycle(viewer.plan_id, cycle_around(wall_time(tx.now, terms.zone).day, terms, number))
+  db.save_cycle(viewer.plan_id, cycle_under(terms, db, viewer, tx.now))
   db.plans.put(viewer.plan_id, Plan { ..viewer.plan, terms })
   terms
+}
+
+// Whether these terms would close the cycle that's running, so that the page can ask first.
+export query would_restart(user: User, db: State, now: Now, terms: Terms) -> Bool {
+  viewer = access.holder(db, user)
+  check_zone(terms.zone)
+  cycle_under(terms, db, viewer, now).number != viewer.cycle(db, now).number
+}
+
+// New terms move the running cycle's dates. But a reading only counts in the cycle that it was
+// taken in, so if one would be left outside the new dates, a fresh cycle starts instead.
+fn cycle_under(terms: Terms, db: State, viewer: Viewer, now: Moment) -> Cycle {
+  number = viewer.cycle(db, now).number
+  moved = cycle_around(wall_time(now, terms.zone).day, terms, number)
+  has_all_readings = viewer.tallies(db, number).all((_, tally) => tally.is_within(moved))
+  if has_all_readings { moved } else { Cycle { ..moved, number: number + 1 } }
 }
 
 fn check_zone(name: Str) {

@@ -87,3 +87,23 @@ test "a reading is saved once, even if it's sent again after the server is kille
     expect latest(ann) == Latest { number: 1, total: 2, day: date("2027-03-01") }
   })
 }
+
+test "a new renewal day keeps the readings, unless it leaves one behind" with scenarios, test_tabs {
+  play(() => {
+    ann = with_plan("ann", Terms { ..family_terms, renewal_day: 10 })
+    report(ann, 5, day: "2027-02-20")
+    tab = ann.open_tab("/plan")
+    tab.type("Renews on day", "20")
+    tab.click("Save")
+    expect tab.is_visible("This cycle runs Feb 20 – Mar 19.") and latest(ann).total == 5
+
+    tab.type("Renews on day", "21")
+    tab.click("Save")
+    tab.click("Cancel")
+    expect latest(ann).total == 5
+    tab.click("Save")
+    tab.click("Start afresh")
+    expect tab.is_visible("This cycle runs Feb 21 – Mar 20.")
+    expect ann.send(Server.readings.mine()) is none
+  })
+}

@@ -144,11 +144,18 @@ pub State is saved_state.Stored {
 
     in_own_cycle = tallies.all_changes(before.tallies, ((plan_id, number, _), _, stored) => {
       cycle = cycles.get(plan_id) else return stored is none
-      readings = tally_in(stored, private_rows.read_as(plan_id)).readings
-      number == cycle.number and readings.all(reading => cycle.has(reading.taken.day))
+      number == cycle.number and tally_in(stored, private_rows.read_as(plan_id)).is_within(cycle)
     })
 
     tx.guard_rule("a reading is only saved in the cycle that it was taken in", in_own_cycle)
+
+    dates_hold_readings = cycles.all_changes(before.cycles, (plan_id, _, new_cycle) => {
+      cycle = new_cycle else return true
+      rows = tallies.all().under((plan_id, cycle.number)).values()
+      rows.all(row => tally_in(row, private_rows.read_as(plan_id)).is_within(cycle))
+    })
+
+    tx.guard_rule("new dates never carry a reading into another cycle", dates_hold_readings)
 
     settled_stay = tallies.all_changes(before.tallies, ((plan_id, _, _), old_row, new_row) => {
       reader = private_rows.read_as(plan_id)

@@ -114,6 +114,16 @@ test "a reading is only saved in the cycle that it was taken in" {
   expect not is_allowed("ann", db => db.tallies.put(("p", each(1, 2, 3), "ann"), outside))
 }
 
+test "new dates never carry a reading into another cycle" {
+  expect is_allowed("ann", db => db.cycles.put("p", Cycle {
+    ..march(),
+    starts: date("2027-03-05"),
+  }))
+
+  later = Cycle { ..march(), starts: date("2027-03-06") }
+  expect not is_allowed("ann", db => db.cycles.put("p", later))
+}
+
 test "a reading that's an hour old is never changed or removed" {
   replaced = each(row_of([]), row_of([reading(2, "2027-03-05")]))
   expect is_allowed("bo", on: "2027-03-05", db => db.tallies.put(("p", 2, "bo"), replaced))

@@ -1,4 +1,5 @@
 // One person's readings in one cycle.
+import ../share/cycle { Cycle }
 import ../share/gigabytes { Total }
 import ./wall_clock { WallTime }
 
@@ -25,6 +26,10 @@ fn never_falls(readings: [Reading]) -> Bool {
 
 // All that the person is known to have used.
 pub fn Tally.total(self) -> Total { @readings.last()?.total else 0 }
+
+pub fn Tally.is_within(self, cycle: Cycle) -> Bool {
+  @readings.all(reading => cycle.has(reading.taken.day))
+}
 
 pub type Refusal = lower | older | too_many
 

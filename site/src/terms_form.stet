@@ -1,5 +1,6 @@
 import editing { Draft }
 import widgets/combobox
+import widgets/dialog
 import widgets/toasts
 import ../../share/terms { Terms }
 import ../../src/plans
@@ -15,6 +16,7 @@ pub view TermsForm(terms: Terms) {
     edits={edit @draft}
     key={1}
     on.submit={
+      if @draft.value() is some(typed) and not await is_agreed(typed) { return }
       await Server.plans.set_terms(form)
       toasts.show("The plan has been saved.", kind: :success)
     }
@@ -38,4 +40,14 @@ pub view TermsForm(terms: Terms) {
     </div>
     <footer><button class="primary">"Save"</button></footer>
   </form>
+}
+
+fn is_agreed(terms: Terms) -> Bool {
+  if not await Server.plans.would_restart(terms) { return true }
+  await dialog.confirm(
+    "Start a fresh cycle?",
+    detail: "With these dates, the plan has renewed since some of the readings were taken. All of them will move to History, and everyone will need to enter a new one.",
+    accept: "Start afresh",
+    is_destructive: true,
+  )
 }
