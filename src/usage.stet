@@ -1,0 +1,77 @@
+// What one phone has probably used since its last reading. Times here are hours since the cycle
+// began, and amounts are in MB.
+
+// A first guess at someone's pace weighs as much as this many hours of their own readings.
+const guess_weight = 72
+
+// A pace may be off by this much with no reading, and by less as readings cover more of the cycle.
+const most_doubt_percent = 60
+const least_doubt_percent = 15
+
+pub data Sample { hour: Size, used: Size }
+
+// A heavy day's extra data, which is spread evenly over its hours.
+pub data Burst { from: Size, until: Size, extra: Size } where from < until
+
+// `samples` are the readings, oldest first. `usual_pace` is the first guess, in MB a day.
+pub data Phone {
+  samples: List<Sample> = [],
+  bursts: List<Burst> = [],
+  usual_pace: Size = 0,
+  has_left: Bool = false,
+}
+
+// Data that no reading has shown. It may be more or less than `likely` by up to `doubt`.
+pub data Estimate { likely: Size = 0, doubt: Size = 0 } where doubt <= likely
+
+// Every phone's total is 0 as a cycle begins.
+fn Phone.latest(self) -> Sample { @samples.last() else Sample { hour: 0, used: 0 } }
+
+pub fn Phone.known(self) -> Size { @latest().used }
+
+// MB on an ordinary day. Heavy days that the latest reading covers are left out, so that one film
+// doesn't become a habit. They may not have happened, so they explain at most half of the total.
+pub fn Phone.pace(self) -> Size {
+  if @has_left { return 0 }
+  latest = @latest()
+  ordinary = latest.used - min(@extra_between(0, latest.hour), latest.used / 2)
+  (ordinary * 24 + @usual_pace * guess_weight) / (latest.hour + guess_weight)
+}
+
+fn Phone.doubt_percent(self) -> Int {
+  spread = most_doubt_percent - least_doubt_percent
+  least_doubt_percent + spread * guess_weight / (@latest().hour + guess_weight)
+}
+
+pub fn Phone.extra_between(self, from: Size, until: Size) -> Size {
+  @bursts.sum(burst => burst.extra_between(from, until))
+}
+
+fn Burst.extra_between(self, from: Size, until: Size) -> Size {
+  hours = max(0, min(until, @until) - max(from, @from))
+  @extra * hours / (@until - @from)
+}
+
+// What's used between the latest reading and `hour`. A heavy day may be off by half.
+pub fn Phone.unseen_by(self, hour: Size) -> Estimate {
+  since = @latest().hour
+  if @has_left or hour <= since { return Estimate {} }
+  ordinary = @pace() * (hour - since) / 24
+  extra = @extra_between(since, hour)
+  Estimate { likely: ordinary + extra, doubt: ordinary * @doubt_percent() / 100 + extra / 2 }
+}
+
+// What readings show was used by `hour`, if it was used steadily between one and the next.
+pub fn Phone.seen_by(self, hour: Size) -> Int {
+  var earlier = Sample { hour: 0, used: 0 }
+  for sample in @samples {
+    if hour < sample.hour {
+      rise = (sample.used - earlier.used) * (hour - earlier.hour) / (sample.hour - earlier.hour)
+      return earlier.used + rise
+    }
+
+    earlier = sample
+  }
+
+  earlier.used
+}

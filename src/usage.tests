@@ -1,0 +1,39 @@
+// Read 6 GB after 9 days, with a first guess of 1 GB a day. That's 9 GB over 12 days.
+const steady = Phone { samples: [Sample { hour: 216, used: 6000 }], usual_pace: 1000 }
+
+test "a pace blends the latest reading with the first guess" {
+  expect steady.pace() == 750
+  expect Phone { usual_pace: 1000 }.pace() == 1000
+}
+
+test "an estimate starts at the latest reading, and grows with the silence" {
+  expect steady.unseen_by(each(0, 216)) == Estimate {}
+  expect steady.unseen_by(216 + 96) == Estimate { likely: 3000, doubt: 780 }  // 26% of 4 days
+}
+
+test "with no reading, all of the cycle so far is estimated, with the most doubt" {
+  expect Phone { usual_pace: 1000 }.unseen_by(48) == Estimate { likely: 2000, doubt: 1200 }
+}
+
+test "a heavy day adds its extra as it passes" {
+  phone = Phone { ..steady, bursts: [Burst { from: 240, until: 264, extra: 2000 }] }
+  expect phone.unseen_by(240).likely == 750
+  expect phone.unseen_by(252).likely == 1125 + 1000
+  expect phone.unseen_by(312) == Estimate { likely: 5000, doubt: 1780 }
+}
+
+test "a heavy day that a reading covers isn't counted again, or taken for a habit" {
+  phone = Phone { ..steady, bursts: [Burst { from: 24, until: 48, extra: 1200 }] }
+  expect phone.pace() == 650 and phone.unseen_by(240).likely == 650
+  expect Phone { ..steady, bursts: [Burst { from: 24, until: 48, extra: 9000 }] }.pace() == 500
+}
+
+test "nothing is estimated for someone who has left" {
+  gone = Phone { ..steady, has_left: true }
+  expect gone.known() == 6000 and gone.pace() == 0 and gone.unseen_by(700) == Estimate {}
+}
+
+test "use is spread evenly between readings" {
+  phone = Phone { samples: [Sample { hour: 10, used: 100 }, Sample { hour: 20, used: 500 }] }
+  expect [0, 5, 10, 15, 20, 99].map(hour => phone.seen_by(hour)) == [0, 50, 100, 300, 500, 500]
+}
