@@ -6,6 +6,11 @@ pub type Gb = Decimal(2)
 pub type Allowance = Gb where 0 < it <= 10_000, "Enter an allowance from 0.01 to 10,000 GB."
 pub type Total = Gb where 0 <= it <= 10_000, "Enter a total from 0 to 10,000 GB."
 
+// The forecast works in whole MB.
+pub fn in_mb(amount: Total) -> Size { amount.units * 10 }
+
+pub fn from_mb(mb: Int) -> Gb { Gb.units((mb + 5) / 10) }
+
 // Writes an exact amount with no trailing zeros, as in "4.5 GB".
 pub fn exact(amount: Gb) -> Text {
   (whole, hundredths) = (amount.units / 100, amount.units % 100)

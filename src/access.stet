@@ -57,6 +57,11 @@ pub fn Viewer.cycle(self, db: State, now: Moment) -> Cycle {
   latest.as_of(@wall_time(now).day, @plan.terms)
 }
 
+pub fn Viewer.saved_cycle(self, db: State, number: Int) -> Cycle? {
+  if db.cycles.get(@plan_id) is some(latest) and latest.number == number { return latest }
+  db.past_cycles.get((@plan_id, number))
+}
+
 // Fails unless `person_id` is someone else on the viewer's plan.
 pub fn Viewer.check_relative(self, db: State, person_id: Str) {
   if person_id == @id { fail calls.invalid("Choose someone other than yourself.") }
@@ -89,9 +94,11 @@ pub fn check_on_no_plan(db: State, user: User) {
 // ## Readings
 // Everyone on a plan may see all of its readings, but can only change their own.
 
-pub fn Viewer.own_tally(self, db: State, cycle: Cycle) -> Tally {
-  state.tally_in(db.tallies.get((@plan_id, cycle.number, @id)), @reader)
+pub fn Viewer.tally_of(self, db: State, cycle: Cycle, user_id: Str) -> Tally {
+  state.tally_in(db.tallies.get((@plan_id, cycle.number, user_id)), @reader)
 }
+
+pub fn Viewer.own_tally(self, db: State, cycle: Cycle) -> Tally { @tally_of(db, cycle, @id) }
 
 pub fn Viewer.save_own_tally(self, edit db: State, cycle: Cycle, own: Tally) {
   db.tallies.put((@plan_id, cycle.number, @id), Private(@plan_id, own))
