@@ -7,7 +7,7 @@ pub type Allowance = Gb where 0 < it <= 10_000, "Enter an allowance from 0.01 to
 pub type Total = Gb where 0 <= it <= 10_000, "Enter a total from 0 to 10,000 GB."
 
 // The forecast works in whole MB.
-pub fn in_mb(amount: Total) -> Size { amount.units * 10 }
+pub fn in_mb(amount: Gb) -> Int { amount.units * 10 }
 
 pub fn from_mb(mb: Int) -> Gb { Gb.units((mb + 5) / 10) }
 
@@ -19,5 +19,12 @@ pub fn exact(amount: Gb) -> Text {
   "{whole.with_commas()}.{hundredths.zero_pad(2)} GB"
 }
 
+// Writes an estimate's GB to one place. It's rounded up, so that it can't show less than is known.
+pub fn rough(mb: Int) -> Text {
+  tenths = mb.ceil_div(100)
+  "{(tenths / 10).with_commas()}.{tenths % 10}"
+}
+
+expect [0, 1, 4000, 4040].map(rough) == ["0.0", "0.1", "4.0", "4.1"]
 expect exact(0) == "0 GB" and exact(1200) == "1,200 GB"
 expect exact(4.5) == "4.5 GB" and exact(4.05) == "4.05 GB"

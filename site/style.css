@@ -2,7 +2,20 @@
 
 @palette { color: #2457d6; gray: cool }
 
-:root { --radius: 12px }
+/* Readings are always solid blue, and estimates striped purple. */
+:root {
+  --radius: 12px;
+  --known: light-dark(#2457d6, #6c9bff);
+  --known-text: light-dark(#1d49b8, #93b6ff);
+  --estimated: light-dark(#b146c9, #d98bec);
+  --estimated-text: light-dark(#8f2aa6, #e3a8f2);
+}
+
+.known-fill { background: var(--known) }
+.estimated-fill { background: repeating-linear-gradient(135deg, var(--estimated) 0 2px, color-mix(in srgb, var(--estimated) 20%, transparent) 2px 5px) }
+.swatch { display: inline-block; width: .75em; height: .75em; margin-inline-end: .4em; border-radius: 3px }
+.swatch:not(.known-fill, .estimated-fill) { background: var(--accent) }
+
 
 .sign-in { width: 100%; max-width: 24rem; margin-inline: auto }
 .signed-out { visibility: hidden }
@@ -17,3 +30,9 @@ fieldset[name=code] { display: contents }
 .pair { display: grid; grid-template-columns: 1fr 1fr; gap: 1rem; align-items: start }
 .panels { display: grid; grid-template-columns: repeat(auto-fit, minmax(min(100%, 24rem), 1fr)); gap: 1.25rem; align-items: start }
 .offer { border-color: var(--ring); background: var(--selected) }
+
+.board { display: grid; grid-template-columns: minmax(0, 1fr); gap: 1.25rem }
+.board > .stack { align-content: start }
+@media (width >= 56rem) {
+  .board { grid-template-columns: minmax(0, 1fr) 22rem }
+}

@@ -1,4 +1,5 @@
-import test_tabs { wait }
+import calls { Edit }
+import test_tabs { becomes_true, css, wait }
 import server/scenarios { TestClient }
 import ../share/cycle { date }
 import ../share/terms { Terms }
@@ -76,5 +77,66 @@ test "a new cycle has no readings, and starts from each person's last pace"
     expect board.outlook.pace == 406  // (9000 + 3 × 1000) / 29.5
     report(ann, 0)
     expect board_of(ann).outlook.pace == 406
+  })
+}
+
+// ## Through the page
+
+test "the page shows readings apart from estimates, and names Bo" with scenarios, test_tabs {
+  play(() => {
+    (ann, bo) = mid_cycle()
+    tab = ann.open_tab("/")
+    expect tab.is_visible("28 GB for Feb 17 – Mar 16 · renews in 16 days")
+    expect tab.texts(css(".figures dd"))
+      == ["9.5 GB", "from readings", "≈ 4.7 GB", "give or take 1.5 GB", "≈ 13.8 GB", "of 28 GB"]
+    expect tab.texts(css(".budget .estimated")) == ["≈ 1.2 GB", "≈ 0.8 GB"]
+    expect tab.attribute(css(".verdict .bar .known-fill"), "style") == "width: 33.92%;"
+    expect tab.attribute(css(".verdict .bar .estimated-fill"), "style") == "width: 16.45%;"
+
+    expect tab.texts(css(".everyone strong")) == ["bo", "ann (you)"]
+    expect tab.texts(css(".everyone .who small")) == ["Read 8 days ago", "Read 2 days ago"]
+    expect tab.texts(css(".everyone .known")) == ["1.5 GB", "8 GB"]
+    expect tab.texts(css(".everyone .estimated")) == ["≈ 3.2 GB", "≈ 1.5 GB"]
+
+    expect tab.texts(css(".named strong")) == ["bo"]
+    expect tab.is_visible(
+      "A fresh reading would settle ±1.1 GB of the ±1.5 GB that's in doubt today."
+    )
+    expect tab.texts(css(".doubts .number")) == ["±1.1 GB", "±0.4 GB"]
+    tab.click("Copy a reminder")
+    expect tab.copied() is some(text) and text.starts_with("Hi bo, ")
+
+    report(bo, 3)
+    expect becomes_true(5s, () => tab.texts(css(".named strong")) == ["Yours"])
+    expect tab.texts(css(".figures .known")) == ["11 GB"]
+  })
+}
+
+fn set_allowance(holder: TestClient, allowance: gigabytes.Allowance) {
+  terms = holder.send(Server.plans.overview()).terms
+  _ = holder.send(Server.plans.set_terms(Edit.of(terms, Terms { ..terms, allowance })))
+}
+
+// The allowance also sets the first guess at each pace, so each case has its own figures.
+test "the page has words for each verdict" with scenarios, test_tabs {
+  (allowance, headline, detail) = each(
+    (Gb.units(950), "The data has run out", "The readings alone reach the allowance."),
+    (Gb.units(1000), "It has probably run out", "That's only an estimate"),
+    (Gb.units(1400), "It may run out tomorrow", "it would be gone by Mar 4."),
+    (Gb.units(2800), "It may run out around Mar 14", "as early as Mar 10, or with luck last"),
+    (
+      Gb.units(3500),
+      "It's going to be close",
+      "about 2.1 GB to spare, but it could run out as early as Mar 13.",
+    ),
+    (Gb.units(5600), "The data should last", "about 18.1 GB to spare when it renews on Mar 17."),
+  )
+
+  play(() => {
+    (ann, _) = mid_cycle()
+    set_allowance(ann, allowance)
+    tab = ann.open_tab("/")
+    expect tab.texts(css(".answer h2")) == [headline]
+    expect tab.texts(css(".answer p"))[0].contains(detail)
   })
 }

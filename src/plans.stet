@@ -23,9 +23,6 @@ export query overview(user: User, db: State, now: Now) -> Overview {
   }
 }
 
-// Returns none for someone who is on no plan.
-export query my_terms(user: User, db: State) -> Terms? { access.find_viewer(db, user)?.plan.terms }
-
 export query zone_names(_user: User) -> List<Text> { tzdata.names() }
 
 // Whoever starts a plan is its account holder.

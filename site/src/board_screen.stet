@@ -1,19 +1,42 @@
 // The first screen: the family's board, or for someone who is on no plan, the way onto one.
+import time
 import ../../share/gigabytes
+import ../../src/board { Board }
 import ../../src/invitations
-import ../../src/plans
 import ./layout { Shell }
+import ./people_cards { MostNeeded, PeopleCard }
 import ./start { OfferCard, Start }
+import ./verdict_card { VerdictCard }
+import ./words
 
 view BoardScreen() at "/" in Shell {
-  live terms = await Server.plans.my_terms()
+  live board = await Server.board.current()
   live offers = await Server.invitations.mine()
 
-  if @terms is some(terms) {
+  if @board is some(board) {
     for offer in @offers { <OfferCard offer={offer}/> }
-    <h1>{terms.name}</h1>
-    <p>"{gigabytes.exact(terms.allowance)} a month"</p>
+    <Heading board={board}/>
+    <div class="board">
+      <VerdictCard board={board}/>
+      <PeopleCard board={board}/>
+      <MostNeeded board={board}/>
+    </div>
   } else {
     <Start offers={@offers}/>
   }
+}
+
+view Heading(board: Board) {
+  days_left = time.days_between(board.today, board.cycle.renews)
+  renewal = if days_left == 1 { "tomorrow" } else { "in {days_left} days" }
+
+  <header>
+    <hgroup>
+      <h1>{board.plan_name}</h1>
+      <p>
+        "{gigabytes.exact(board.cycle.allowance)} for {words.dates(board.cycle)} · renews {renewal}"
+      </p>
+    </hgroup>
+    if board.should_invite { <a class="button" href="/plan">"Invite your family"</a> }
+  </header>
 }

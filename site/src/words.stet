@@ -6,3 +6,8 @@ import ../../share/cycle { Cycle }
 pub fn day(date: Date) -> Text { locale.date(date, :month_and_day) }
 
 pub fn dates(cycle: Cycle) -> Text { "{day(cycle.starts)} – {day(cycle.last_day())}" }
+
+pub fn ago(date: Date, today: Date) -> Text {
+  days = time.days_between(date, today)
+  if days <= 0 { "today" } else if days == 1 { "yesterday" } else { "{days} days ago" }
+}
