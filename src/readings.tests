@@ -1,4 +1,4 @@
-import test_tabs { wait }
+import test_tabs { BrowserTab, becomes_true, css, wait }
 import server/scenarios { TestClient, kill, start }
 import ../share/cycle { date }
 import ../share/terms { Terms }
@@ -105,5 +105,97 @@ test "a new renewal day keeps the readings, unless it leaves one behind" with sc
     tab.click("Start afresh")
     expect tab.is_visible("This cycle runs Feb 21 – Mar 20.")
     expect ann.send(Server.readings.mine()) is none
+  })
+}
+
+// ## Through the page
+
+fn save_by_form(tab: BrowserTab, total: Str) {
+  tab.type(css("#total"), total)
+  tab.click("Save my reading")
+}
+
+fn known_total(tab: BrowserTab) -> Text { copy tab.texts(css(".figures .known"))[0] }
+
+test "someone enters readings in MB and GB, and is told why a lower one is refused"
+    with scenarios, test_tabs {
+  play(() => {
+    tab = with_plan("ann", Terms { ..family_terms, renewal_day: 25 }).open_tab("/")
+    expect tab.is_visible("Waiting for a first reading")
+    tab.type("Unit", "MB")
+    tab.type("As of", "Sat, Feb 27")
+    save_by_form(tab, "846")
+    expect tab.is_visible("A new one replaces your 0.85 GB from 2 days ago.")
+    expect tab.texts(css("select[name=day] option")) == ["Right now", "Sun, Feb 28", "Sat, Feb 27"]
+
+    save_by_form(tab, "2.5")
+    expect known_total(tab) == "2.5 GB" and tab.value(css("#total")) == ""
+    save_by_form(tab, "2")
+    expect tab.has_text(css(".field-error"), "Your last reading was 2.5 GB")
+    save_by_form(tab, "-1")
+    expect tab.is_visible("Enter a total from 0 to 10,000 GB.") and known_total(tab) == "2.5 GB"
+  })
+}
+
+test "the page asks about a likely typo, which can be taken back for an hour"
+    with scenarios, test_tabs {
+  play(() => {
+    tab = with_plan("ann").open_tab("/")
+    save_by_form(tab, "0.4")
+    save_by_form(tab, "45")
+    tab.click("Cancel")
+    expect known_total(tab) == "0.4 GB"
+    save_by_form(tab, "45")
+    tab.click("Yes, save it")
+    expect tab.is_visible("The data has run out")
+    tab.click("Typo? Take it back")
+    expect known_total(tab) == "0.4 GB"
+    tab.hide()
+    wait(1h)
+    tab.show()
+    expect not tab.is_visible("Typo? Take it back")
+  })
+}
+
+test "a reading whose reply is lost is saved once" with scenarios, test_tabs {
+  play(() => {
+    ann = with_plan("ann")
+    tab = ann.open_tab("/")
+    tab.set_network(:lost_reply(1), only: "/_calls/readings/enter")
+    save_by_form(tab, "1.5")
+    expect becomes_true(1m, () => known_total(tab) == "1.5 GB" and tab.value(css("#total")) == "")
+    expect latest(ann).number == 1
+  })
+}
+
+test "a total that's left in the field overnight doesn't reach the next cycle"
+    with scenarios, test_tabs {
+  play(() => {
+    tab = with_plan("ann", Terms { ..family_terms, renewal_day: 2 }).open_tab("/")
+    tab.type(css("#total"), "2")
+    tab.hide()
+    wait(15h)
+    tab.show()
+    expect tab.is_visible("Total used since Mar 2") and tab.value(css("#total")) == ""
+    tab.reload()
+    expect tab.value(css("#total")) == ""
+  })
+}
+
+test "whichever of two devices is slower, the higher reading stands" with scenarios, test_tabs {
+  is_lower_late = each(true, false)
+  play(() => {
+    ann = with_plan("ann")
+    (tab, bos_tab) = (ann.open_tab("/"), relative(ann, "bo").open_tab("/"))
+    for slow in [tab, bos_tab] {
+      slow.set_network(:late_request(5s), only: "/_calls/readings/enter")
+    }
+
+    save_by_form(tab, if is_lower_late { "1" } else { "2" })
+    save_by_form(bos_tab, "0.5")
+    report(ann, if is_lower_late { 2 } else { 1 })
+    wait(10s)
+    expect known_total(tab) == "2.5 GB" and known_total(bos_tab) == "2.5 GB"
+    expect tab.has_text(css("#reading"), "Your last reading was 2 GB") == is_lower_late
   })
 }

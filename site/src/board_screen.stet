@@ -3,14 +3,17 @@ import time
 import ../../share/gigabytes
 import ../../src/board { Board }
 import ../../src/invitations
+import ../../src/readings
 import ./layout { Shell }
 import ./people_cards { MostNeeded, PeopleCard }
+import ./reading_card { ReadingCard }
 import ./start { OfferCard, Start }
 import ./verdict_card { VerdictCard }
 import ./words
 
 view BoardScreen() at "/" in Shell {
   live board = await Server.board.current()
+  live own_reading = await Server.readings.mine()
   live offers = await Server.invitations.mine()
 
   if @board is some(board) {
@@ -18,6 +21,7 @@ view BoardScreen() at "/" in Shell {
     <Heading board={board}/>
     <div class="board">
       <VerdictCard board={board}/>
+      <ReadingCard board={board} own={@own_reading}/>
       <PeopleCard board={board}/>
       <MostNeeded board={board}/>
     </div>

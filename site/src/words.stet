@@ -5,6 +5,8 @@ import ../../share/cycle { Cycle }
 
 pub fn day(date: Date) -> Text { locale.date(date, :month_and_day) }
 
+pub fn weekday_and_day(date: Date) -> Text { "{locale.date(date, :short_weekday)}, {day(date)}" }
+
 pub fn dates(cycle: Cycle) -> Text { "{day(cycle.starts)} – {day(cycle.last_day())}" }
 
 pub fn ago(date: Date, today: Date) -> Text {
