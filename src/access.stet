@@ -2,10 +2,11 @@
 // test the user themselves.
 
 import calls
+import time { Date }
 import server/backend { Tx, User }
 import server/private_rows { Private, Reader }
 import ../share/cycle { Cycle }
-import ./state { Invitation, Plan, State }
+import ./state { HeavyDay, Invitation, Plan, State }
 import ./tally { Tally }
 import ./wall_clock { WallTime }
 
@@ -110,6 +111,29 @@ pub fn Viewer.tallies(self, db: State, cycle_number: Int) -> Map<Text, Tally> {
   for row in db.tallies.all().under((@plan_id, cycle_number)) {
     theirs = state.tally_in(row.value(), @reader)
     if not theirs.readings.is_empty() { found[row.key().2] = theirs }
+  }
+
+  found
+}
+
+// ## Heavy days
+// These too are seen by everyone on the plan, and changed only by whoever flagged them.
+
+pub fn Viewer.own_heavy_day(self, db: State, day: Date) -> HeavyDay? {
+  (try db.heavy_days.get((@plan_id, day, @id))).read(@reader)
+}
+
+pub fn Viewer.save_own_heavy_day(self, edit db: State, day: Date, own: HeavyDay) {
+  db.heavy_days.put((@plan_id, day, @id), Private(@plan_id, own))
+}
+
+// By day and user id, soonest first. This leaves out anyone who has left.
+pub fn Viewer.heavy_days_from(self, db: State, first: Date) -> Map<(Date, Text), HeavyDay> {
+  var found = Map<(Date, Text), HeavyDay>()
+  for row in db.heavy_days.all().under(@plan_id).from((@plan_id, first)) {
+    (_, day, user_id) = row.key()
+    if not db.is_on_plan(user_id, @plan_id) { continue }
+    if row.value().read(@reader) is some(saved) { found[(day, user_id)] = saved }
   }
 
   found

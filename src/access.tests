@@ -2,10 +2,12 @@ import calls { Edit }
 import server/access_test { Customer }
 import server/scenarios { TestClient, anonymous }
 import server/two_worlds
+import ../share/cycle { date }
 import ../share/terms { Terms }
 import ./account { joined, signed_in }
 import ./family { own_id }
-import ./invitations { address, relative }
+import ./heavy_days { Flag, flag_day }
+import ./invitations { address, first_offer, relative }
 import ./main { play }
 import ./people { invited }
 import ./plans { family_terms, with_plan }
@@ -51,6 +53,34 @@ test "only the account holder can tell which address they've invited" with scena
   })
 }
 
+test "nobody outside a plan can tell what has been read or flagged" with scenarios {
+  set_time_limit(5m)
+  is_reading = each(true, false)
+  two_worlds.run(
+    play,
+    worlds => {
+      (ann, invitee) = (with_plan("ann"), joined("cy"))
+      ann.send(Server.invitations.invite("Cy", address("cy")))
+      leaver = relative(ann, "bo")
+      leaver.send(Server.family.leave())
+      _ = worlds.secretly(
+        owner: ann,
+        outsiders: [invitee, leaver, with_plan("di"), signed_in("admin"), anonymous()],
+        () => if is_reading {
+          ann.post_call(Server.readings.enter(date("2027-03-01"), 2.5, none))
+        } else {
+          ann.post_call(Server.heavy_days.add(Flag {
+            day: date("2027-03-09"),
+            extra: 3,
+            note: "trip",
+          }))
+        },
+      )
+    },
+    except: ["POST /_calls/invitations/accept"],
+  )  // Accepting is the way in.
+}
+
 // List what a lower role may use after `except`, so that a route that's added later is refused too.
 const only_for_admins = """
   /_calls/people/* except /_calls/people/list /_calls/people/invite /_calls/people/withdraw
@@ -72,8 +102,9 @@ fn set_up_users(name: Str) -> Customer {
   (leaver, leaver_id) = invited("left-{name}", :staff)
   admin.send(Server.people.invite("New {name}", "new-{name}@example.com", :member))
 
-  (user, member, undecided) = set_up_family(name)
+  user = with_plan(name, Terms { ..family_terms, name: "The {name} family" })
   removed = relative(user, "ex-{name}")
+  (member, undecided) = set_up_family(user, name)
   Customer {
     people: [copy user, copy member, undecided],
     staff: [copy admin, copy clerk],  // They may see every user's account.
@@ -90,14 +121,23 @@ fn set_up_users(name: Str) -> Customer {
   }
 }
 
-// Returns the account holder, a member, and someone who hasn't answered their invitation.
-fn set_up_family(name: Str) -> (TestClient, TestClient, TestClient) {
-  user = with_plan(name, Terms { ..family_terms, name: "The {name} family" })
+// Returns a member, and someone who hasn't answered their invitation. Between them, they send each
+// request that the test can't work out for itself.
+fn set_up_family(user: TestClient, name: Str) -> (TestClient, TestClient) {
   terms = user.send(Server.plans.overview()).terms
   _ = user.send(Server.plans.set_terms(Edit.of(terms, Terms { ..terms, name: "The {name}s" })))
-  member = relative(user, "kid-{name}")
   report(user, 1.25)
-  report(member, 2.5)
+  flag_day(user, "2027-03-20", 3, "{name}'s trip")
+  with_plan("aunt-{name}").send(Server.invitations.invite(name, address(name)))
+
+  undecided = with_plan("gran-{name}")
+  undecided.send(Server.family.close())
   user.send(Server.invitations.invite("Gran {name}", address("gran-{name}")))
-  (user, member, joined("gran-{name}"))
+
+  member = relative(user, "kid-{name}")
+  report(member, 2.5)
+  member.send(Server.family.leave())
+  user.send(Server.invitations.invite("Kid {name}", address("kid-{name}")))
+  member.send(Server.invitations.accept(first_offer(member)))
+  (member, undecided)
 }

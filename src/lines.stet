@@ -1,11 +1,12 @@
 // Turns what's saved about a plan into the phones that the forecast adds up.
+import time { Date }
 import ../share/cycle { Cycle }
 import ../share/gigabytes { in_mb }
 import ./access { Viewer }
 import ./account
-import ./state { State }
+import ./state { HeavyDay, State }
 import ./tally { Tally }
-import ./usage { Phone, Sample }
+import ./usage { Burst, Phone, Sample }
 import ./wall_clock { WallTime }
 
 pub type Standing = member | invited | left
@@ -16,13 +17,19 @@ pub data Line { id: Text, name: Text, standing: Standing, tally: Tally, phone: P
 pub fn on_plan(db: State, viewer: Viewer, cycle: Cycle) -> List<Line> {
   (member_ids, invited) = (viewer.member_ids(db), viewer.invitations(db))
   tallies = viewer.tallies(db, cycle.number)
+  heavy_days = viewer.heavy_days_from(db, cycle.starts)
   even_share = in_mb(cycle.allowance) / cycle.length() / (member_ids.size + invited.size)
 
   var lines = List<Line>()
   for id in member_ids {
     tally = tallies.get(id) else Tally {}
     usual_pace = pace_last_cycle(db, viewer, cycle, id, even_share)
-    phone = Phone { samples: samples(tally, cycle), usual_pace }
+    phone = Phone {
+      samples: samples(tally, cycle),
+      bursts: bursts(heavy_days, id, cycle),
+      usual_pace,
+    }
+
     lines.push(Line { id, name: account.name_of(db, id), standing: :member, tally, phone })
   }
 
@@ -49,6 +56,22 @@ fn pace_last_cycle(db: State, viewer: Viewer, cycle: Cycle, id: Str, even_share:
 
 fn samples(tally: Tally, cycle: Cycle) -> List<Sample> {
   tally.readings.map(it => Sample { hour: hour_in(cycle, it.taken), used: in_mb(it.total) })
+}
+
+fn bursts(heavy_days: Map<(Date, Text), HeavyDay>, id: Str, cycle: Cycle) -> List<Burst> {
+  var own = List<Burst>()
+  for key, heavy in heavy_days {
+    (day, user_id) = key
+    if user_id != id or not cycle.has(day) { continue }
+    midnight = hour_in(cycle, WallTime { day, hour: 0 })
+    own.push(Burst {
+      from: midnight + heavy.from_hour,
+      until: midnight + 24,
+      extra: in_mb(heavy.extra),
+    })
+  }
+
+  own
 }
 
 // A time is only before its cycle if the server's clock has been set back.

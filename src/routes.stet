@@ -5,6 +5,7 @@ import ./account
 import ./account_mail
 import ./board
 import ./family
+import ./heavy_days
 import ./invitations
 import ./people
 import ./plans
@@ -24,6 +25,7 @@ pub fn add(edit router: backend.Router) {
   account.add_routes(edit router)
   board.add_routes(edit router)
   family.add_routes(edit router)
+  heavy_days.add_routes(edit router)
   invitations.add_routes(edit router)
   people.add_routes(edit router)
   plans.add_routes(edit router)

@@ -1,10 +1,12 @@
 // What the server saves, and the rules that it follows. Rows are held in memory, and each change is
 // synced to a log on disk before the reply is sent.
+import time { Date }
 import server/members
 import server/private_rows { Private, Reader }
 import server/saved_state
 import server/store
 import ../share/cycle { Cycle }
+import ../share/gigabytes { Extra }
 import ../share/terms { Terms }
 import ./roles { Role }
 import ./tally { Tally }
@@ -34,6 +36,11 @@ pub InvitationIndexes is store.Indexes<Text, Invitation> {
   }
 }
 
+pub type Note = Text where it.char_count() <= 80, "Keep the note to 80 characters."
+
+// `from_hour` is 0 unless it was flagged on the day itself.
+pub data HeavyDay { extra: Extra, note: Note, from_hour: time.Hour }
+
 pub type State {
   // By user id. Show these to others, and not email addresses.
   pub names: store.Table<Text, UserName> = store.Table(),
@@ -49,6 +56,9 @@ pub type State {
 
   // By plan id, cycle number and user id. Each row's owner is its plan.
   pub tallies: store.Table<(Text, Int, Text), Private<Tally>> = store.Table(),
+
+  // By plan id, day and user id. Each row's owner is its plan.
+  pub heavy_days: store.Table<(Text, Date, Text), Private<HeavyDay>> = store.Table(),
 }
 
 pub State is store.Tables
@@ -75,7 +85,8 @@ pub State is saved_state.Stored {
   // nothing is saved. state.tests breaks each one on purpose.
   fn rules(before: State, after: State, edit tx: saved_state.Tx) {
     // A new table won't compile until it's listed here. Give it a rule, or write `name: _`.
-    State { names, plans, memberships, invitations, cycles, past_cycles, tallies } = after
+    State { names, plans, memberships, invitations, cycles, past_cycles, tallies, heavy_days } =
+      after
 
     only_own_name = names.all_changes(before.names, (member_id, _, _) => member_id == tx.user_id)
     tx.guard_rule(
@@ -164,6 +175,16 @@ pub State is saved_state.Stored {
     })
 
     tx.guard_rule("a reading that's an hour old is never changed or removed", settled_stay)
+
+    only_own_flags = heavy_days.all_changes(
+      before.heavy_days,
+      ((plan_id, _, user_id), _, stored) => {
+        if stored is none and not plans.has(plan_id) { return true }
+        user_id == tx.user_id and before.is_on_plan(user_id, plan_id)
+      },
+    )
+
+    tx.guard_rule("people only flag their own heavy days", only_own_flags)
   }
 }
 
@@ -203,4 +224,5 @@ pub fn State.delete_plan(edit self, plan_id: Str) {
   for id in @invitations.all_with_key(it => it.plan, plan_id).keys() { @invitations.remove(id) }
   for key in @past_cycles.all().under(plan_id).keys() { @past_cycles.remove(key) }
   for key in @tallies.all().under(plan_id).keys() { @tallies.remove(key) }
+  for key in @heavy_days.all().under(plan_id).keys() { @heavy_days.remove(key) }
 }

@@ -130,8 +130,19 @@ test "a reading that's an hour old is never changed or removed" {
   expect not is_allowed("bo", db => db.tallies.put(("p", 2, "bo"), replaced))
 }
 
+const film = HeavyDay { extra: 3, note: "A film", from_hour: 0 }
+
+test "people only flag their own heavy days, on their own plan" {
+  day = date("2027-03-12")
+  expect is_allowed("bo", db => db.heavy_days.put(("p", day, "bo"), Private("p", film)))
+  expect not is_allowed("ann", db => db.heavy_days.put(("p", day, "bo"), Private("p", film)))
+  expect not is_allowed("cy", db => db.heavy_days.put(("p", day, "cy"), Private("p", film)))
+}
+
 test "closing a plan leaves none of its rows" {
   var db = family()
+  db.heavy_days.put(("p", date("2027-03-12"), "bo"), Private("p", film))
   db.delete_plan("p")
+  expect db.heavy_days.size() == 0
   expect db.plans.size() + db.cycles.size() + db.past_cycles.size() + db.tallies.size() == 0
 }

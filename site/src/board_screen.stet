@@ -2,8 +2,10 @@
 import time
 import ../../share/gigabytes
 import ../../src/board { Board }
+import ../../src/heavy_days
 import ../../src/invitations
 import ../../src/readings
+import ./heavy_days_card { HeavyDaysCard }
 import ./layout { Shell }
 import ./people_cards { MostNeeded, PeopleCard }
 import ./reading_card { ReadingCard }
@@ -14,6 +16,7 @@ import ./words
 view BoardScreen() at "/" in Shell {
   live board = await Server.board.current()
   live own_reading = await Server.readings.mine()
+  live flags = await Server.heavy_days.upcoming()
   live offers = await Server.invitations.mine()
 
   if @board is some(board) {
@@ -24,6 +27,7 @@ view BoardScreen() at "/" in Shell {
       <ReadingCard board={board} own={@own_reading}/>
       <PeopleCard board={board}/>
       <MostNeeded board={board}/>
+      <HeavyDaysCard board={board} flags={@flags}/>
     </div>
   } else {
     <Start offers={@offers}/>

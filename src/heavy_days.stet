@@ -1,0 +1,60 @@
+// Days on which someone expects to use more than usual.
+import calls { Seen }
+import time { Date }
+import server/backend { Now, User }
+import ../share/gigabytes { Extra }
+import ./access
+import ./account
+import ./state { HeavyDay, State }
+
+const days_to_flag_ahead = 60
+
+pub type Note = state.Note
+
+pub data Flag { day: Date, extra: Extra, note: Note }
+
+pub data ListedFlag { key id: Text, flag: Flag, name: Text, is_mine: Bool }
+
+// Today's and later ones, soonest first.
+export query upcoming(user: User, db: State, now: Now) -> List<ListedFlag> {
+  viewer = access.find_viewer(db, user) else return []
+  today = viewer.wall_time(now).day
+  viewer.heavy_days_from(db, today).map(((day, person_id), saved) => ListedFlag {
+    id: "{day} {person_id}",
+    flag: shown(day, saved),
+    name: account.name_of(db, person_id),
+    is_mine: person_id == viewer.id,
+  })
+}
+
+fn shown(day: Date, saved: HeavyDay) -> Flag { Flag { day, extra: saved.extra, note: saved.note } }
+
+// This replaces any flag that the user has for that day.
+export mutation add(user: User, edit db: State, now: Now, flag: Flag) {
+  viewer = access.member(db, user)
+  clock = viewer.wall_time(now)
+  days_ahead = time.days_between(clock.day, flag.day)
+  if days_ahead < 0 {
+    fail calls.invalid("That day has passed. Enter a new reading instead.", field: "day")
+  }
+
+  if days_ahead > days_to_flag_ahead {
+    fail calls.invalid("Choose a day within the next {days_to_flag_ahead} days.", field: "day")
+  }
+
+  from_hour = viewer.own_heavy_day(db, flag.day)?.from_hour
+    else if days_ahead == 0 { clock.hour } else { 0 }
+  viewer.save_own_heavy_day(edit db, flag.day, HeavyDay {
+    extra: flag.extra,
+    note: flag.note,
+    from_hour,
+  })
+}
+
+export mutation remove(user: User, edit db: State, seen: Seen<Flag>) {
+  viewer = access.member(db, user)
+  day = seen.value.day
+  saved = viewer.own_heavy_day(db, day) else fail calls.not_found("You haven't flagged that day.")
+  seen.check_unchanged(shown(day, saved))
+  db.heavy_days.remove((viewer.plan_id, day, viewer.id))
+}

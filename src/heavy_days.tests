@@ -1,0 +1,72 @@
+import test_tabs { css, wait }
+import server/scenarios { TestClient }
+import ../share/cycle { date }
+import ./board { board_of, mid_cycle }
+import ./main { play }
+import ./readings { report }
+import ./family
+
+pub fn flag_day(client: TestClient, day: Str, extra: Extra, note: Note = "") {
+  client.send(Server.heavy_days.add(Flag { day: date(day), extra, note }))
+}
+
+fn final_total(client: TestClient) -> Int { board_of(client).outlook.at_renewal.likely }
+
+test "a flag brings the run-out forward, until it's removed" with scenarios, test_tabs {
+  play(() => {
+    (ann, bo) = mid_cycle()
+    flag_day(ann, "2027-03-17", 9)
+    tab = bo.open_tab("/")
+    tab.click("Flag a heavy day")
+    tab.type("Day", "2027-02-28")
+    tab.type("Extra GB", "4")
+    tab.type("What for? (optional)", "Coach trip")
+    tab.click("Flag it")
+    expect tab.is_visible("That day has passed. Enter a new reading instead.")
+    tab.type("Day", "2027-03-05")
+    tab.click("Flag it")
+
+    expect tab.texts(css(".heavy-days li p")) == ["bo, ≈ 4.0 GB extra", "ann, ≈ 9.0 GB extra"]
+    expect tab.texts(css(".heavy-days li div small")) == ["Coach trip", "After the plan renews"]
+    expect tab.is_visible("It may run out around Mar 10")
+    expect tab.texts(css(".figures .known")) == ["9.5 GB"] and final_total(bo) == 31_202 + 4000
+
+    expect not tab.is_visible("Remove your flag for Mar 17")
+    tab.click("Remove your flag for Mar 5")
+    expect tab.is_visible("It may run out around Mar 14")
+  })
+}
+
+test "a second flag replaces the first, and only its owner removes it" with scenarios, test_tabs {
+  play(() => {
+    (ann, bo) = mid_cycle()
+    flag_day(bo, "2027-03-05", 4)
+    seen = Seen.of(bo.send(Server.heavy_days.upcoming())[0].flag)
+    expect ann.send(Server.heavy_days.remove(seen)) fails e and e.kind is :not_found
+    flag_day(bo, "2027-03-05", 1)
+    expect bo.send(Server.heavy_days.remove(seen)) fails e and e.message.contains("changed since")
+    expect final_total(ann) == 31_202 + 1000
+
+    flag_day(bo, "2027-04-30", 1)
+    expect flag_day(bo, "2027-05-01", 1) fails e and e.message.contains("next 60 days")
+    bo.send(Server.family.leave())
+    expect ann.send(Server.heavy_days.upcoming()).is_empty()
+  })
+}
+
+test "today's flag counts from now, until a reading takes its place" with scenarios, test_tabs {
+  play(() => {
+    (ann, _) = mid_cycle()
+    flag_day(ann, "2027-03-01", 6)
+    expect board_of(ann).most_needed?.name == "bo" and final_total(ann) == 31_202 + 6000
+
+    wait(12h)
+    board = board_of(ann)
+    expect board.most_needed?.name == "ann" and board.people[0].unseen.likely == 1757 + 6000
+    expect ann.send(Server.heavy_days.upcoming()).is_empty()
+
+    report(ann, 15)
+    expect board_of(ann).outlook.unseen.likely == 3400  // All of that is Bo's.
+    expect board_of(ann).people[1].pace == 656          // (15,000 − 6000 + 3 × 500) / 16
+  })
+}
