@@ -34,5 +34,6 @@ fieldset[name=code] { display: contents }
 .board { display: grid; grid-template-columns: minmax(0, 1fr); gap: 1.25rem }
 .board > .stack { align-content: start }
 @media (width >= 56rem) {
-  .board { grid-template-columns: minmax(0, 1fr) 22rem }
+  .board { grid-template-columns: minmax(0, 1fr) 22rem; grid-auto-flow: dense }
+  .board > .most-needed { grid-column: 2 }
 }

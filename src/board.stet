@@ -5,6 +5,7 @@ import server/backend { Now, User }
 import ../share/cycle { Cycle }
 import ../share/gigabytes { Gb, Total, in_mb }
 import ./access
+import ./course { Course }
 import ./forecast { Pool, Range, Verdict }
 import ./lines { Line, Standing }
 import ./state { State }
@@ -41,6 +42,7 @@ pub data Board {
   today: Date,
   known: Gb,
   outlook: Outlook,
+  course: Course,
   people: List<Person>,
   most_needed: Person?,
   should_invite: Bool,
@@ -65,6 +67,7 @@ export query current(user: User, db: State, now: Now) -> Board? {
     today: clock.day,
     known: gigabytes.from_mb(pool.known()),
     outlook: outlook(pool, cycle),
+    course: course.of(pool),
     people: people.sorted_by(it => -it.unseen.doubt),
     most_needed: pool.most_needed().map(i => people[i]),
     should_invite: viewer.is_holder() and people.size == 1,

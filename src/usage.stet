@@ -29,6 +29,10 @@ fn Phone.latest(self) -> Sample { @samples.last() else Sample { hour: 0, used: 0
 
 pub fn Phone.known(self) -> Size { @latest().used }
 
+pub fn Phone.known_at(self, hour: Size) -> Size {
+  @samples.last_where(sample => sample.hour <= hour)?.used else 0
+}
+
 // MB on an ordinary day. Heavy days that the latest reading covers are left out, so that one film
 // doesn't become a habit. They may not have happened, so they explain at most half of the total.
 pub fn Phone.pace(self) -> Size {

@@ -5,6 +5,7 @@ import ../../src/board { Board }
 import ../../src/heavy_days
 import ../../src/invitations
 import ../../src/readings
+import ./chart_card { ChartCard }
 import ./heavy_days_card { HeavyDaysCard }
 import ./layout { Shell }
 import ./people_cards { MostNeeded, PeopleCard }
@@ -25,8 +26,9 @@ view BoardScreen() at "/" in Shell {
     <div class="board">
       <VerdictCard board={board}/>
       <ReadingCard board={board} own={@own_reading}/>
-      <PeopleCard board={board}/>
       <MostNeeded board={board}/>
+      <ChartCard board={board} flags={@flags}/>
+      <PeopleCard board={board}/>
       <HeavyDaysCard board={board} flags={@flags}/>
     </div>
   } else {

@@ -1,0 +1,50 @@
+import test_tabs { BrowserTab, css }
+import server/scenarios
+import ./board { mid_cycle }
+import ./heavy_days { flag_day }
+import ./main { play }
+
+fn points_of(tab: BrowserTab, shape: Str) -> Text { tab.attribute(css(shape), "points") else "" }
+
+// The drawing is 1000 by 400. It spans 672 hours, and 41,116 MB, which is a tenth over the range.
+test "the chart draws readings as steps, and the forecast from now on" with scenarios, test_tabs {
+  play(() => {
+    tab = mid_cycle().0.open_tab("/")
+
+    // 2 GB at hour 60, 3.5 at hour 108 and 9.5 at hour 252, until hour 300.
+    expect points_of(tab, ".known-area")
+      == "0,400 89,400 89,381 160,381 160,366 375,366 375,308 446,308 446,400"
+    expect points_of(tab, ".likely-area").ends_with(" 446,263 446,400")  // 14,106 MB
+    forecast = points_of(tab, "polyline.forecast")
+    expect forecast.starts_with("446,263 ") and forecast.ends_with(" 1000,97")  // 31,202 MB
+    expect points_of(tab, ".band").contains(" 1000,37 1000,157 ")  // 37,379 and 25,025 MB
+    expect tab.attribute(css("line.allowance"), "y1") == "128"
+
+    expect tab.texts(css(".y-label")) == ["0 GB", "10 GB", "20 GB", "30 GB", "40 GB"]
+    expect tab.texts(css(".x-label")) == ["Feb 17", "Feb 24", "Mar 3", "Mar 10"]
+    expect tab.texts(css(".run-out")) == ["≈ Mar 14"]
+    expect tab.attribute(css(".run-out"), "style") == "left: 89.58%; bottom: 68.1%;"  // hour 602
+  })
+}
+
+test "the arrow keys read the chart out a day at a time" with scenarios, test_tabs {
+  play(() => {
+    tab = mid_cycle().0.open_tab("/")
+    expect tab.is_visible(
+      "By the end of Mar 16: ≈ 31.3 GB (25.1 to 37.4), of which 9.5 GB is known."
+    )
+    for _ in 0..26 { tab.press_in(css(".plot"), "left") }
+
+    // That's four fifths of the way to Ann's first 2 GB, and four ninths of the way to Bo's 1.5.
+    expect tab.is_visible("By the end of Feb 18: ≈ 2.3 GB, of which 0 GB is known.")
+  })
+}
+
+test "only this cycle's heavy days are marked" with scenarios, test_tabs {
+  play(() => {
+    (ann, _) = mid_cycle()
+    flag_day(ann, "2027-03-03", 1)
+    flag_day(ann, "2027-03-17", 1)
+    expect ann.open_tab("/").attribute(css(".plot .flag"), "style") == "left: 51.78%;"
+  })
+}
