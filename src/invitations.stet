@@ -14,7 +14,7 @@ pub data Offer { key id: Text, plan_name: Text, holder_name: Text }
 
 export query mine(user: User) -> List<Offer> {
   db = database.state()
-  address = database.members().get(user.id)?.name else ""
+  address = state.address_of(database.members(), user.id)
   db.invitations.all_with_key(it => it.email, address).map(row => {
     plan = db.plans.get(row.value().plan_id) else panic("a plan's invitations go with it")
     Offer {
@@ -30,7 +30,7 @@ export mutation invite(user: User, edit db: State, edit tx: Tx, name: UserName, 
   viewer = access.holder(db, user)
   address = "{email}".lower_ascii()
   (member_ids, invited) = (viewer.member_ids(db), viewer.invitations(db))
-  if member_ids.any(id => tx.members.get(id)?.name == address) {
+  if member_ids.any(id => state.address_of(tx.members, id) == address) {
     fail calls.invalid("They're already on the plan.", field: "email")
   }
 

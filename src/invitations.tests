@@ -54,6 +54,15 @@ test "an invitation only works for its address, and only until it's withdrawn" w
   })
 }
 
+test "capitals in an account's address make no difference" with scenarios {
+  play(() => {
+    ann = with_plan("ann")
+    expect relative(ann, "Bo").send(Server.plans.has_plan())
+    expect ann.send(Server.invitations.invite("Bo", address("bo"))) fails e
+      and e.message == "They're already on the plan."
+  })
+}
+
 test "someone on another plan can decline, but can't accept" with scenarios {
   play(() => {
     (ann, bo) = (with_plan("ann"), with_plan("bo"))

@@ -108,7 +108,7 @@ pub State is saved_state.Stored {
       joined = membership else return true
       user_id == tx.user_id
         and (not before.plans.has(joined.plan_id)
-          or before.has_invited(joined.plan_id, address_of(tx)))
+          or before.has_invited(joined.plan_id, address_of(tx.members, user_id)))
     })
 
     tx.guard_rule("nobody gets onto a plan unless they start it or accept", only_by_invitation)
@@ -200,8 +200,10 @@ fn State.has_invited(self, plan_id: Str, address: Str) -> Bool {
   @invitations.all_with_key(it => it.email, address).values().any(sent => sent.plan_id == plan_id)
 }
 
-// The confirmed email address of whoever is making a change.
-pub fn address_of(tx: saved_state.Tx) -> Text { tx.members.get(tx.user_id)?.name else "" }
+// A person's confirmed email address, as invitations have it. Their account keeps any capitals.
+pub fn address_of(accounts: members.Members, user_id: Str) -> Text {
+  (accounts.get(user_id)?.name else "").lower_ascii()
+}
 
 // Someone who has no row has no readings.
 pub fn tally_in(stored: Private<Tally>?, reader: Reader) -> Tally {
