@@ -79,7 +79,8 @@ pub fn Viewer.invitations(self, db: State) -> Map<Text, Invitation> {
 }
 
 pub fn own_invitation(db: State, tx: Tx, id: Str) -> Invitation {
-  if db.invitations.get(id) is some(invitation) and invitation.email == state.address_of(tx.members, tx.user_id) {
+  if db.invitations.get(id) is some(invitation)
+      and invitation.email == state.address_of(tx.members, tx.user_id) {
     return invitation
   }
 

@@ -6,6 +6,7 @@ import ./account_mail
 import ./board
 import ./family
 import ./heavy_days
+import ./history
 import ./invitations
 import ./people
 import ./plans
@@ -26,6 +27,7 @@ pub fn add(edit router: backend.Router) {
   board.add_routes(edit router)
   family.add_routes(edit router)
   heavy_days.add_routes(edit router)
+  history.add_routes(edit router)
   invitations.add_routes(edit router)
   people.add_routes(edit router)
   plans.add_routes(edit router)

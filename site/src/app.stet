@@ -5,6 +5,7 @@ import site
 import ./layout { Plain }
 import ./account_screen
 import ./board_screen
+import ./history_screen
 import ./people_screen
 import ./plan_screen
 import ./reset_screens

@@ -32,7 +32,12 @@ pub view ChartCard(board: Board, flags: [ListedFlag]) {
       on.keydown.left.prevent={point_at(@shown_day - 1)}
       on.keydown.right.prevent={point_at(@shown_day + 1)}
     >
-      <Drawing course={board.course} scale={@scale} allowance={in_mb(board.cycle.allowance)} pointed={@pointed}/>
+      <Drawing
+        course={board.course}
+        scale={@scale}
+        allowance={in_mb(board.cycle.allowance)}
+        pointed={@pointed}
+      />
       <Axes board={board} scale={@scale}/>
       <Marks board={board} scale={@scale} flags={flags}/>
     </div>
@@ -62,7 +67,13 @@ view Drawing(course: Course, scale: Scale, allowance: Int, pointed: Int?) {
 
   <svg viewBox="0 0 {plot.width} {plot.height}" preserveAspectRatio="none" aria-hidden="true">
     <defs>
-      <pattern id="stripes" width="9" height="9" patternUnits="userSpaceOnUse" patternTransform="rotate(45)">
+      <pattern
+        id="stripes"
+        width="9"
+        height="9"
+        patternUnits="userSpaceOnUse"
+        patternTransform="rotate(45)"
+      >
         <rect class="stripe-ground" width="9" height="9"/>
         <rect class="stripe" width="3" height="9"/>
       </pattern>
@@ -85,10 +96,14 @@ view Drawing(course: Course, scale: Scale, allowance: Int, pointed: Int?) {
 // Words are laid over the drawing and aren't part of it, so that they don't stretch with it.
 view Axes(board: Board, scale: Scale) {
   for mb in scale.ticks() key mb {
-    <span class="y-label" style.bottom="{percent(mb, scale.top)}%">{gigabytes.exact(gigabytes.from_mb(mb))}</span>
+    <span class="y-label" style.bottom="{percent(mb, scale.top)}%">
+      {gigabytes.exact(gigabytes.from_mb(mb))}
+    </span>
   }
   for day in 0..board.cycle.length() - 3 by 7 {
-    <span class="x-label" style.left="{percent(day * 24, scale.hours)}%">{words.day(board.cycle.day(day))}</span>
+    <span class="x-label" style.left="{percent(day * 24, scale.hours)}%">
+      {words.day(board.cycle.day(day))}
+    </span>
   }
 }
 
@@ -97,8 +112,12 @@ view Marks(board: Board, scale: Scale, flags: [ListedFlag]) {
   level = percent(allowance, scale.top)
 
   <span class="now-label" style.left="{percent(board.course.now, scale.hours)}%">"Now"</span>
-  <span class="allowance-label" style.bottom="{level}%">"{gigabytes.exact(board.cycle.allowance)} allowance"</span>
-  if board.outlook.verdict is :runs_out and board.outlook.run_out.likely is some(day) and plot.crossing(board.course.points, allowance) is some(hour) {
+  <span class="allowance-label" style.bottom="{level}%">
+    "{gigabytes.exact(board.cycle.allowance)} allowance"
+  </span>
+  if board.outlook.verdict is :runs_out
+      and board.outlook.run_out.likely is some(day)
+      and plot.crossing(board.course.points, allowance) is some(hour) {
     <span class="run-out" style.left="{percent(hour, scale.hours)}%" style.bottom="{level}%">
       <span>"≈ {words.day(day)}"</span>
     </span>

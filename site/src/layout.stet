@@ -37,6 +37,7 @@ pub view Shell(children: view()) in Layout {
       <nav>
         <NavLink to="/"><Icon name={icons.chart_line}/>"Board"</NavLink>
         if @has_plan {
+          <NavLink to="/history"><Icon name={icons.history}/>"History"</NavLink>
           <NavLink to="/plan"><Icon name={icons.users}/>"Plan"</NavLink>
         }
         <NavLink to="/account"><Icon name={icons.circle_user}/>"Account"</NavLink>

@@ -1,0 +1,43 @@
+import calls { Edit }
+import test_tabs { css, wait }
+import server/scenarios { kill, start }
+import ../share/terms { Terms }
+import ./board { mid_cycle }
+import ./invitations { relative }
+import ./main { play }
+import ./plans { family_terms, with_plan }
+import ./readings { report }
+
+test "this cycle's readings are listed, newest first" with scenarios, test_tabs {
+  play(() => {
+    tab = mid_cycle().1.open_tab("/")
+    tab.click("History")
+    expect tab.texts(css(".this-cycle td")).chunks(4).map(row => row.join(" | ")) == [
+      "ann | Sat, Feb 27 | 8 GB | 6 GB",
+      "bo | Sun, Feb 21 | 1.5 GB | 1.5 GB",
+      "ann | Fri, Feb 19 | 2 GB | 2 GB",
+    ]
+    expect tab.is_visible("A cycle is listed here once the plan has renewed.")
+  })
+}
+
+test "a past cycle keeps its last readings and its allowance" with scenarios, test_tabs {
+  play(() => {
+    ann = with_plan("ann", Terms { ..family_terms, renewal_day: 2 })
+    report(ann, 2, day: "2027-02-10")
+    report(ann, 7, day: "2027-02-26")
+    report(relative(ann, "bo"), 9.25)
+    wait(15h)
+    expect ann.send(Server.history.past_cycles()).map(it => it.known) == [16.25]
+
+    terms = ann.send(Server.plans.overview()).terms
+    _ = ann.send(Server.plans.set_terms(Edit.of(terms, Terms { ..terms, allowance: 50 })))
+    kill()
+    start([])
+    tab = ann.open_tab("/history")
+    expect tab.is_visible("Nobody has entered a reading yet.")
+    expect tab.is_visible("Feb 2 – Mar 1, 2027")
+    expect tab.texts(css(".past-cycles td p")) == ["bo: 9.25 GB on Mar 1", "ann: 7 GB on Feb 26"]
+    expect tab.texts(css(".past-cycles td"))[2..] == ["16.25 GB", "31 GB"]
+  })
+}
