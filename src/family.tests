@@ -59,3 +59,14 @@ test "closing a plan ends its invitations" with scenarios, test_tabs {
     expect bo.send(Server.invitations.mine()).is_empty()
   })
 }
+
+test "the family sees a new name" with scenarios, test_tabs {
+  play(() => {
+    ann = with_plan("ann")
+    tab = relative(ann, "bo").open_tab("/account")
+    tab.type("What your family calls you", "Bobby")
+    tab.click("Change name")
+    expect ann.send(Server.family.everyone()).members.map(it => it.name).sorted()
+      == ["Bobby", "ann"]
+  })
+}

@@ -1,18 +1,44 @@
 // A user's own account.
+import editing { Draft }
+import widgets/toasts
 import ../../src/account
 import ./layout { Field, Shell }
 
 view AccountScreen() at "/account" in Shell {
   live is_staff = await Server.account.is_staff()
-  var is_changed = false
+  live name = await Server.account.my_name()
 
-  <title>"Your account"</title>
+  <title>"Your account · Will the Data Last"</title>
   <header>
     <h1>"Your account"</h1>
     if @is_staff { <a class="button" href="/people">"People"</a> }
   </header>
+  <div class="panels">
+    <section class="card stack"><h2>"Name"</h2><NameForm name={@name}/></section>
+    <section class="card stack"><h2>"Password"</h2><PasswordForm/></section>
+  </div>
+}
+
+view NameForm(name: account.UserName) {
+  var draft = Draft.of(name)
+
   <form
-    class="card"
+    edits={edit @draft}
+    key={1}
+    on.submit={
+      await Server.account.rename(form)
+      toasts.show("Your name has been changed.", kind: :success)
+    }
+  >
+    <Field label="What your family calls you" value={edit @draft} required/>
+    <button>"Change name"</button>
+  </form>
+}
+
+view PasswordForm() {
+  var is_changed = false
+
+  <form
     on.submit={
       @is_changed = false
       await Server.account.change_password(form)
@@ -34,7 +60,7 @@ view AccountScreen() at "/account" in Shell {
       required
       autocomplete="new-password"
     />
-    <button class="primary">"Change password"</button>
+    <button>"Change password"</button>
     <p role="status">
       if @is_changed { "Your password has been changed." }
     </p>
