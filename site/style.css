@@ -37,3 +37,9 @@ fieldset[name=code] { display: contents }
   .board { grid-template-columns: minmax(0, 1fr) 22rem; grid-auto-flow: dense }
   .board > .most-needed { grid-column: 2 }
 }
+
+.card > h2 + form { margin-top: 0 }
+.list > li { column-gap: .75rem }
+label [role=combobox] { width: 100% }
+.row-buttons { display: flex; gap: .25rem; margin-inline-start: auto }
+.brand > svg { overflow: visible; border-radius: .5rem }

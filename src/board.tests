@@ -100,7 +100,7 @@ test "the page shows readings apart from estimates, and names Bo" with scenarios
 
     expect tab.texts(css(".named strong")) == ["bo"]
     expect tab.is_visible(
-      "A fresh reading would settle ±1.1 GB of the ±1.5 GB that's in doubt today."
+      "A fresh reading would settle ±1.1 GB of today's doubt, which is ±1.5 GB in all."
     )
     expect tab.texts(css(".doubts .number")) == ["±1.1 GB", "±0.4 GB"]
     tab.click("Copy a reminder")

@@ -21,6 +21,8 @@ line, polyline { fill: none; vector-effect: non-scaling-stroke }
 .plot > .allowance-label { left: .25rem; padding: 0 .25rem; margin-bottom: 2px; color: var(--foreground); background: var(--card); font-weight: 600 }
 .plot > .flag { bottom: .25rem; translate: -50%; color: var(--estimated-text) }
 
+/* A reading from this hour has no width yet as a step, so a dot shows the level. */
+.known-now { width: .75rem; height: .75rem; translate: -50% 50%; border: 2px solid var(--card); border-radius: 50%; background: var(--known) }
 .run-out { width: .875rem; height: .875rem; translate: -50% 50%; border: 2px solid var(--card); border-radius: 50%; background: var(--destructive) }
 .run-out span { position: absolute; right: 0; bottom: 1rem; padding: 0 .5rem; border-radius: 1rem; font-weight: 650; color: var(--destructive); background: var(--destructive-soft) }
 

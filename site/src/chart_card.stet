@@ -112,6 +112,11 @@ view Marks(board: Board, scale: Scale, flags: [ListedFlag]) {
   level = percent(allowance, scale.top)
 
   <span class="now-label" style.left="{percent(board.course.now, scale.hours)}%">"Now"</span>
+  <span
+    class="known-now"
+    style.left="{percent(board.course.now, scale.hours)}%"
+    style.bottom="{percent(in_mb(board.known), scale.top)}%"
+  ></span>
   <span class="allowance-label" style.bottom="{level}%">
     "{gigabytes.exact(board.cycle.allowance)} allowance"
   </span>

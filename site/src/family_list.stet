@@ -51,16 +51,18 @@ view RelativeRow(relative: Relative, may_manage: Bool) {
       </small>
     </div>
     if may_manage {
-      <button
-        class="ghost small"
-        aria-label="Make {relative.name} the holder"
-        on.click={hand_over()}
-      >
-        "Make holder"
-      </button>
-      <button class="ghost small" aria-label="Remove {relative.name}" on.click={remove()}>
-        "Remove"
-      </button>
+      <span class="row-buttons">
+        <button
+          class="ghost small"
+          aria-label="Make {relative.name} the holder"
+          on.click={hand_over()}
+        >
+          "Make holder"
+        </button>
+        <button class="ghost small" aria-label="Remove {relative.name}" on.click={remove()}>
+          "Remove"
+        </button>
+      </span>
     }
   </li>
 }
@@ -75,20 +77,22 @@ view InviteeRow(invitee: Invitee) {
       </small>
     </div>
     if invitee.email is some(address) {
-      <CopyButton
-        class="small"
-        aria-label="Copy a message for {invitee.name}"
-        message="Hi {invitee.name}, please join our phone plan's board, so we can see if the data will last. Sign up as {address} at"
-      >
-        "Copy message"
-      </CopyButton>
-      <button
-        class="ghost small"
-        aria-label="Withdraw the invitation to {invitee.name}"
-        on.click={await Server.invitations.withdraw(invitee.id)}
-      >
-        "Withdraw"
-      </button>
+      <span class="row-buttons">
+        <CopyButton
+          class="small"
+          aria-label="Copy a message for {invitee.name}"
+          message="Hi {invitee.name}, please join our phone plan's board, so we can see if the data will last. Sign up as {address} at"
+        >
+          "Copy message"
+        </CopyButton>
+        <button
+          class="ghost small"
+          aria-label="Withdraw the invitation to {invitee.name}"
+          on.click={await Server.invitations.withdraw(invitee.id)}
+        >
+          "Withdraw"
+        </button>
+      </span>
     }
   </li>
 }
@@ -108,6 +112,6 @@ pub view InviteForm() {
     <p class="muted">
       "No mail is sent. Copy the message and text it to them, and they'll find your invitation when they sign in."
     </p>
-    <footer><button>"Invite"</button></footer>
+    <button>"Invite"</button>
   </form>
 }

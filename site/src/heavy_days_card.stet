@@ -61,6 +61,7 @@ view FlagRow(listed: ListedFlag, is_next_cycle: Bool) {
 
 view FlagDialog(today: Date, on.close) {
   <dialog.Dialog aria-label="Flag a heavy day" on.close={on.close()}>
+    // allow(unchecked-edit): the form only suggests tomorrow, and shows nothing that's saved.
     <form
       on.submit={
         await Server.heavy_days.add(form)

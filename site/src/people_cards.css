@@ -25,3 +25,7 @@ strong { overflow-wrap: anywhere }
 .doubts li:not(.most) { color: var(--muted-foreground) }
 .doubts div span { display: block; height: .5rem; border-radius: 1rem; background: var(--estimated); opacity: .35 }
 .doubts .most div span { opacity: 1 }
+
+.most-needed > :global(button) { width: 100% }
+details { font-size: .875rem }
+details p { margin-top: .5rem; color: var(--muted-foreground) }

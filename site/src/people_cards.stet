@@ -66,7 +66,7 @@ pub view MostNeeded(board: Board) {
         </div>
       </div>
       <p>
-        "A fresh reading would settle ±{rough(person.unseen.doubt)} GB of the ±{rough(board.outlook.unseen.doubt)} GB that's in doubt today."
+        "A fresh reading would settle ±{rough(person.unseen.doubt)} GB of today's doubt, which is ±{rough(board.outlook.unseen.doubt)} GB in all."
       </p>
       <DoubtBars people={board.people} most={person}/>
       if not person.is_me {
@@ -77,6 +77,13 @@ pub view MostNeeded(board: Board) {
     } else {
       <p class="empty">"Nobody's, for now. There's hardly any use that a reading hasn't shown."</p>
     }
+    <details>
+      <summary>"How is this worked out?"</summary>
+      <p>
+        "Each person is taken to have kept up their pace since their last reading, plus any heavy days. Until there are readings, the pace is last cycle's, or an even share of the allowance."
+      </p>
+      <p>"Doubt grows with a longer silence, a faster pace and fewer days of readings to go on."</p>
+    </details>
   </section>
 }
 

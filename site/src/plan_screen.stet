@@ -14,10 +14,12 @@ view PlanScreen() at "/plan" in Shell {
   live family = await Server.family.everyone()
 
   <title>"Plan · Will the Data Last"</title>
-  <hgroup>
-    <h1>{@plan.terms.name}</h1>
-    <p>"This cycle runs {words.dates(@plan.cycle)}."</p>
-  </hgroup>
+  <header>
+    <hgroup>
+      <h1>{@plan.terms.name}</h1>
+      <p>"This cycle runs {words.dates(@plan.cycle)}."</p>
+    </hgroup>
+  </header>
   <div class="panels">
     <section class="card stack">
       <h2>"Who shares it"</h2>

@@ -38,7 +38,7 @@ pub view TermsForm(terms: Terms) {
         />
       </label>
     </div>
-    <footer><button class="primary">"Save"</button></footer>
+    <button class="primary">"Save"</button>
   </form>
 }
 

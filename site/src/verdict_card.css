@@ -11,5 +11,5 @@
 .figures div { display: grid; grid-row: span 3; grid-template-rows: subgrid }
 .figures dt, .figures dd { margin: 0; font-size: .8125rem; color: var(--muted-foreground) }
 .figures dt + dd { font-size: clamp(1.0625rem, 3.5vw, 1.625rem); white-space: nowrap }
-.budget { padding-top: 1rem; border-top: 1px solid var(--border) }
-.large:global(.bar) { height: 1.5rem; border-radius: .5rem }
+.budget { max-width: none; padding-top: 1rem; border-top: 1px solid var(--border) }
+.large:global(.bar) { margin: 0; height: 2rem; border-radius: .5rem }
