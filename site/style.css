@@ -43,3 +43,6 @@ fieldset[name=code] { display: contents }
 label [role=combobox] { width: 100% }
 .row-buttons { display: flex; gap: .25rem; margin-inline-start: auto }
 .brand > svg { overflow: visible; border-radius: .5rem }
+.family > li { flex-wrap: wrap; align-items: center }
+.family > li > div { flex: 1 1 6rem }
+.family > li > div:has(+ .row-buttons svg) { flex-basis: 12rem }

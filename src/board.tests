@@ -126,7 +126,7 @@ test "the page has words for each verdict" with scenarios, test_tabs {
     (Gb.units(2800), "It may run out around Mar 14", "as early as Mar 10, or with luck last"),
     (
       Gb.units(3500),
-      "It's going to be close",
+      "It could be close",
       "about 2.1 GB to spare, but it could run out as early as Mar 13.",
     ),
     (Gb.units(5600), "The data should last", "about 18.1 GB to spare when it renews on Mar 17."),

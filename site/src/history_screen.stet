@@ -84,7 +84,7 @@ view CycleTable(cycles: List<PastCycle>) {
 }
 
 view FinalReadings(past: PastCycle) {
-  <div>
+  <div class="final-readings">
     for last in past.readings {
       <p>
         "{last.name}: {gigabytes.exact(last.total)} "

@@ -58,7 +58,7 @@ fn headline(board: Board) -> Text {
     :used_up => "The data has run out"
     :probably_used_up => "It has probably run out"
     :runs_out => "It may run out {when(board.outlook.run_out.likely, board, "around")}"
-    :close => "It's going to be close"
+    :close => "It could be close"
     :lasts => "The data should last"
   }
 }
