@@ -14,6 +14,8 @@ pub Cycle is Json
 
 // Returns the cycle that `today` is in, going by the calendar alone.
 pub fn cycle_around(today: Date, terms: Terms, number: Int) -> Cycle {
+  claim result.starts <= today < result.renews
+
   this_month = renewal_near(today, 0, terms.renewal_day)
   (starts, renews) = if this_month <= today {
     (this_month, renewal_near(today, 1, terms.renewal_day))

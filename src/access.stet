@@ -103,6 +103,7 @@ pub fn Viewer.tally_of(self, db: State, cycle: Cycle, user_id: Str) -> Tally {
 pub fn Viewer.own_tally(self, db: State, cycle: Cycle) -> Tally { @tally_of(db, cycle, @id) }
 
 pub fn Viewer.save_own_tally(self, edit db: State, cycle: Cycle, own: Tally) {
+  db.save_cycle(@plan_id, cycle)
   db.tallies.put((@plan_id, cycle.number, @id), Private(@plan_id, own))
 }
 

@@ -88,10 +88,9 @@ fn person(line: Line, hour: Size, viewer_id: Str) -> Person {
 }
 
 fn outlook(pool: Pool, cycle: Cycle) -> Outlook {
-  so_far = pool.total_by(pool.now)
   Outlook {
     verdict: pool.verdict(),
-    unseen: Estimate { likely: so_far.likely - pool.known(), doubt: so_far.high - so_far.likely },
+    unseen: pool.unseen_by(pool.now),
     at_renewal: pool.at_renewal(),
     run_out: RunOut {
       earliest: pool.run_out_day(it => it.high).map(day => cycle.day(day)),

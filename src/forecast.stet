@@ -1,6 +1,6 @@
 // Adds up a family's phones. As in usage.stet, times are hours since the cycle began, and amounts
 // are in MB.
-import ./usage { Phone }
+import ./usage { Estimate, Phone }
 
 // Nobody is asked for a reading that would settle less than this.
 const least_doubt_to_ask = 50
@@ -20,18 +20,27 @@ pub type Verdict =
 
 pub fn Pool.known(self) -> Int { @phones.sum(phone => phone.known()) }
 
-// The readings, and what has probably been used after them, by an hour from now on.
-pub fn Pool.total_by(self, hour: Size) -> Range {
-  var total = Range { low: 0, likely: 0, high: 0 }
+// Doubts are simply added, since a family's busy weeks tend to come together.
+pub fn Pool.unseen_by(self, hour: Size) -> Estimate {
+  var sum = Estimate {}
   for phone in @phones {
+    invariant sum.doubt <= sum.likely
+
     unseen = phone.unseen_by(hour)
-    likely = phone.known() + unseen.likely
-    total.low += likely - unseen.doubt
-    total.likely += likely
-    total.high += likely + unseen.doubt
+    sum = Estimate { likely: sum.likely + unseen.likely, doubt: sum.doubt + unseen.doubt }
   }
 
-  total
+  sum
+}
+
+// The readings, and what has probably been used after them, by an hour from now on.
+pub fn Pool.total_by(self, hour: Size) -> Range {
+  // No part of the forecast is below what's known.
+  claim @known() <= result.low <= result.likely <= result.high
+
+  unseen = @unseen_by(hour)
+  likely = @known() + unseen.likely
+  Range { low: likely - unseen.doubt, likely, high: likely + unseen.doubt }
 }
 
 pub fn Pool.at_renewal(self) -> Range { @total_by(@days * 24) }
@@ -44,6 +53,15 @@ pub fn Pool.course_at(self, hour: Size) -> Range {
 }
 
 pub fn Pool.verdict(self) -> Verdict {
+  spec has_readings = any phone in @phones { not phone.samples.is_empty() }
+  claim (result is :no_readings) == not has_readings
+
+  // An estimate alone never says that the data has run out, or hides that it has.
+  claim (result is :used_up) == (has_readings and @known() >= @allowance)
+
+  // Nobody is told that it should last while any of the range reaches the allowance.
+  claim if result is :lasts { @at_renewal().high < @allowance }
+
   if @phones.all(phone => phone.samples.is_empty()) { return :no_readings }
   if @known() >= @allowance { return :used_up }
   if @total_by(@now).likely >= @allowance { return :probably_used_up }
@@ -63,13 +81,24 @@ pub fn Pool.run_out_day(self, part: fn(Range) -> Int) -> Int? {
 
 // The position of the phone whose fresh reading would settle the most doubt.
 pub fn Pool.most_needed(self) -> Int? {
-  var needed: Int? = none, most = least_doubt_to_ask
-  for i, phone in @phones {
-    doubt = phone.unseen_by(@now).doubt
-    if doubt > most { (needed, most) = (some(i), doubt) }
+  claim if result is some(i) {
+    0 <= i < @phones.size
+      and (every other in @phones {
+        other.unseen_by(@now).doubt <= @phones[i].unseen_by(@now).doubt
+      })
   }
 
-  needed
+  claim (result is none)
+    == (every phone in @phones { phone.unseen_by(@now).doubt <= least_doubt_to_ask })
+
+  // Nobody is chased who has left, or has only just given a reading.
+  claim if result is some(i) {
+    not @phones[i].has_left and (if @phones[i].samples.last() is some(last) { last.hour < @now })
+  }
+
+  doubts = @phones.map(phone => phone.unseen_by(@now).doubt)
+  most = try doubts.max()
+  if most > least_doubt_to_ask { doubts.find(most) } else { none }
 }
 
 pub fn Pool.pace(self) -> Int { @phones.sum(phone => phone.pace()) }

@@ -49,12 +49,14 @@ export mutation enter(
     fail explained(refusal, earlier)
   }
 
-  db.save_cycle(viewer.plan_id, cycle)
+  prove every it in updated.readings { earlier.readings.has(it) or cycle.has(it.taken.day) }
   viewer.save_own_tally(edit db, cycle, updated)
 }
 
 // A reading from an earlier day counts as taken at noon, or with that day's last if that's later.
 fn time_taken(chosen: Date?, now: WallTime, cycle: Cycle, earlier: Tally) -> WallTime {
+  claim if succeeds { cycle.has(result.day) }
+
   day = chosen else now.day
   if day > now.day {
     fail calls.invalid("That day hasn't come yet.", field: "day")

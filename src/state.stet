@@ -9,8 +9,8 @@ import ../share/cycle { Cycle }
 import ../share/gigabytes { Extra }
 import ../share/terms { Terms }
 import ./roles { Role }
+import ./rules
 import ./tally { Tally }
-import ./wall_clock { wall_time }
 
 // A form shows the message that follows each `where`.
 pub type UserName = Text
@@ -84,107 +84,97 @@ pub State is saved_state.Stored {
   // This runs after every change, whichever mutation, job or sign-up made it. If a rule is broken,
   // nothing is saved. state.tests breaks each one on purpose.
   fn rules(before: State, after: State, edit tx: saved_state.Tx) {
-    // A new table won't compile until it's listed here. Give it a rule, or write `name: _`.
-    State { names, plans, memberships, invitations, cycles, past_cycles, tallies, heavy_days } =
-      after
+    // A new table won't compile until it's listed here, as a reminder to give it a rule.
+    State {
+      names,
+      plans: _,
+      memberships: _,
+      invitations: _,
+      cycles: _,
+      past_cycles: _,
+      tallies: _,
+      heavy_days: _,
+    } = after
 
-    only_own_name = names.all_changes(before.names, (member_id, _, _) => member_id == tx.user_id)
+    (actor, now) = (copy tx.user_id, tx.now)
+
+    // These are proved for every mutation, including any that's added later.
+    kept_plans = tx.keeps_rule(
+      "only the account holder changes a plan",
+      rules.only_holder_changes_plan(before, after, actor),
+    )
+    proved require kept_plans
+
+    kept_invitations = tx.keeps_rule(
+      "only the account holder invites someone",
+      rules.only_holder_invites(before, after, actor),
+    )
+    proved require kept_invitations
+
+    kept_leaving = tx.keeps_rule(
+      "only they or the account holder take someone off a plan",
+      rules.only_self_or_holder_removes(before, after, actor),
+    )
+    proved require kept_leaving
+
+    kept_readings = tx.keeps_rule(
+      "people only enter their own readings",
+      rules.only_own_readings(before, after, actor),
+    )
+    proved require kept_readings
+
+    kept_settled = tx.keeps_rule(
+      "a reading that's an hour old is never changed or removed",
+      rules.settled_readings_stay(before, after, now),
+    )
+    proved require kept_settled
+
+    kept_heavy_days = tx.keeps_rule(
+      "people only flag their own heavy days",
+      rules.only_own_heavy_days(before, after, actor),
+    )
+    proved require kept_heavy_days
+
+    kept_cycles = tx.keeps_rule(
+      "only the account holder changes a cycle's dates or allowance",
+      rules.only_holder_changes_cycle(before, after, actor, now),
+    )
+    proved require kept_cycles
+
+    kept_past = tx.keeps_rule(
+      "a past cycle never changes while its plan is open",
+      rules.past_cycles_stay(before, after),
+    )
+    proved require kept_past
+
+    kept_joining = tx.keeps_rule(
+      "nobody gets onto a plan unless they start it or accept",
+      rules.joins_by_invitation(before, after, actor, address_of(tx.members, actor)),
+    )
+    proved require kept_joining
+
+    kept_holder = tx.keeps_rule(
+      "the account holder is always on the plan",
+      rules.holder_stays_on_plan(before, after),
+    )
+    proved require kept_holder
+
+    kept_in_cycle = tx.keeps_rule(
+      "a reading is only saved in the cycle that it was taken in",
+      rules.readings_are_in_their_cycle(before, after),
+    )
+    proved require kept_in_cycle
+
+    // These are only checked, at every change.
+    only_own_name = names.all_changes(before.names, (member_id, _, _) => member_id == actor)
     tx.guard_rule(
       "only staff can set someone else's name",
       only_own_name or tx.role >= Role.staff.rank(),
     )
-
-    only_holder = plans.all_old_rows(before.plans, plan => plan.holder_id == tx.user_id)
-    tx.guard_rule("only the account holder changes a plan", only_holder)
-
-    only_holder_invites = invitations.all_changes(before.invitations, (_, _, invitation) => {
-      sent = invitation else return true
-      before.is_held_by(sent.plan_id, tx.user_id)
-    })
-
-    tx.guard_rule("only the account holder invites someone", only_holder_invites)
-
-    only_by_invitation = memberships.all_changes(before.memberships, (user_id, _, membership) => {
-      joined = membership else return true
-      user_id == tx.user_id
-        and (not before.plans.has(joined.plan_id)
-          or before.has_invited(joined.plan_id, address_of(tx.members, user_id)))
-    })
-
-    tx.guard_rule("nobody gets onto a plan unless they start it or accept", only_by_invitation)
-
-    only_own_leaving = memberships.all_changes(before.memberships, (user_id, membership, _) => {
-      left = membership else return true
-      user_id == tx.user_id or before.is_held_by(left.plan_id, tx.user_id)
-    })
-
-    tx.guard_rule("only they or the account holder take someone off a plan", only_own_leaving)
-
-    holder_is_on_plan = plans.all_changes(before.plans, (plan_id, _, plan) => {
-      open = plan else return true
-      after.is_on_plan(open.holder_id, plan_id)
-    })
-      and memberships.all_changes(before.memberships, (user_id, membership, _) => {
-        left = membership else return true
-        not after.is_held_by(left.plan_id, user_id)
-      })
-
-    tx.guard_rule("the account holder is always on the plan", holder_is_on_plan)
-
-    only_renewals = cycles.all_changes(before.cycles, (plan_id, old_cycle, new_cycle) => {
-      plan = before.plans.get(plan_id) else return true
-      today = wall_time(tx.now, plan.terms.zone).day
-      plan.holder_id == tx.user_id
-        or (old_cycle is some(ended) and new_cycle == ended.as_of(today, plan.terms))
-    })
-
-    tx.guard_rule("only the account holder changes a cycle's dates or allowance", only_renewals)
-
-    past_is_fixed = past_cycles.all_changes(before.past_cycles, ((plan_id, _), old_cycle, _) => {
-      old_cycle is none or not plans.has(plan_id)
-    })
-
-    tx.guard_rule("a past cycle never changes while its plan is open", past_is_fixed)
-
-    only_own_readings = tallies.all_changes(before.tallies, ((plan_id, _, user_id), _, stored) => {
-      if stored is none and not plans.has(plan_id) { return true }
-      user_id == tx.user_id and before.is_on_plan(user_id, plan_id) and stored?.owner == plan_id
-    })
-
-    tx.guard_rule("people only enter their own readings", only_own_readings)
-
-    in_own_cycle = tallies.all_changes(before.tallies, ((plan_id, number, _), _, stored) => {
-      cycle = cycles.get(plan_id) else return stored is none
-      number == cycle.number and tally_in(stored, private_rows.read_as(plan_id)).is_within(cycle)
-    })
-
-    tx.guard_rule("a reading is only saved in the cycle that it was taken in", in_own_cycle)
-
-    dates_hold_readings = cycles.all_changes(before.cycles, (plan_id, _, new_cycle) => {
-      cycle = new_cycle else return true
-      rows = tallies.all().under((plan_id, cycle.number)).values()
-      rows.all(row => tally_in(row, private_rows.read_as(plan_id)).is_within(cycle))
-    })
-
-    tx.guard_rule("new dates never carry a reading into another cycle", dates_hold_readings)
-
-    settled_stay = tallies.all_changes(before.tallies, ((plan_id, _, _), old_row, new_row) => {
-      reader = private_rows.read_as(plan_id)
-      not plans.has(plan_id)
-        or tally_in(old_row, reader).is_kept_by(tally_in(new_row, reader), tx.now)
-    })
-
-    tx.guard_rule("a reading that's an hour old is never changed or removed", settled_stay)
-
-    only_own_flags = heavy_days.all_changes(
-      before.heavy_days,
-      ((plan_id, _, user_id), _, stored) => {
-        if stored is none and not plans.has(plan_id) { return true }
-        user_id == tx.user_id and before.is_on_plan(user_id, plan_id)
-      },
+    tx.guard_rule(
+      "new dates never carry a reading into another cycle",
+      rules.new_dates_hold_readings(before, after),
     )
-
-    tx.guard_rule("people only flag their own heavy days", only_own_flags)
   }
 }
 
@@ -194,10 +184,6 @@ pub fn State.is_on_plan(self, user_id: Str, plan_id: Str) -> Bool {
 
 pub fn State.is_held_by(self, plan_id: Str, user_id: Str) -> Bool {
   @plans.get(plan_id) is some(plan) and plan.holder_id == user_id
-}
-
-fn State.has_invited(self, plan_id: Str, address: Str) -> Bool {
-  @invitations.all_with_key(it => it.email, address).values().any(sent => sent.plan_id == plan_id)
 }
 
 // A person's confirmed email address, as invitations have it. Their account keeps any capitals.

@@ -17,6 +17,8 @@ pub fn Reading.is_settled(self, now: Moment) -> Bool { now - @entered_at >= take
 pub data Tally { readings: List<Reading> = [] } where never_falls(@readings)
 
 fn never_falls(readings: [Reading]) -> Bool {
+  claim result == (every i in 1..readings.size { readings[i - 1].total <= readings[i].total })
+
   for i in 1..readings.size {
     if readings[i].total < readings[i - 1].total { return false }
   }
@@ -34,6 +36,17 @@ pub fn Tally.is_within(self, cycle: Cycle) -> Bool {
 pub type Refusal = lower | older | too_many
 
 pub fn Tally.with_reading(self, reading: Reading) -> Tally fails Refusal {
+  // The new total replaces the old one, and is never added to it or lower than it.
+  claim if succeeds {
+    result.total() == reading.total and result.total() >= @total()
+  }
+
+  claim if succeeds { result.readings == @readings + [reading] }
+  claim succeeds
+    == (reading.total >= @total()
+      and @readings.size < max_readings
+      and (if @readings.last() is some(last) { last.taken.hours() <= reading.taken.hours() }))
+
   if @readings.last() is some(latest) {
     if reading.total < latest.total { fail Refusal.lower }
     if reading.taken.hours() < latest.taken.hours() { fail Refusal.older }
@@ -51,6 +64,10 @@ pub fn Tally.without_latest(self, now: Moment) -> Tally? {
 
 // Whether `later` still has each of these readings that can no longer be taken back.
 pub fn Tally.is_kept_by(self, later: Tally, now: Moment) -> Bool {
+  claim result == (every i, it in @readings {
+    now - it.entered_at < take_back_window or later.readings.get(i) == it
+  })
+
   for i, reading in @readings {
     if reading.is_settled(now) and later.readings.get(i) != reading { return false }
   }

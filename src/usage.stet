@@ -22,12 +22,16 @@ pub data Phone {
 }
 
 // Data that no reading has shown. It may be more or less than `likely` by up to `doubt`.
-pub data Estimate { likely: Size = 0, doubt: Size = 0 } where doubt <= likely
+pub data Estimate { likely: Size = 0, doubt: Size = 0 }
 
 // Every phone's total is 0 as a cycle begins.
 fn Phone.latest(self) -> Sample { @samples.last() else Sample { hour: 0, used: 0 } }
 
-pub fn Phone.known(self) -> Size { @latest().used }
+pub fn Phone.known(self) -> Size {
+  claim result == (@samples.last()?.used else 0)
+
+  @latest().used
+}
 
 pub fn Phone.known_at(self, hour: Size) -> Size {
   @samples.last_where(sample => sample.hour <= hour)?.used else 0
@@ -58,6 +62,11 @@ fn Burst.extra_between(self, from: Size, until: Size) -> Size {
 
 // What's used between the latest reading and `hour`. A heavy day may be off by half.
 pub fn Phone.unseen_by(self, hour: Size) -> Estimate {
+  claim result.doubt <= result.likely
+
+  // Nothing is guessed about a time that a reading covers.
+  claim if @samples.last() is some(last) and hour <= last.hour { result == Estimate {} }
+
   since = @latest().hour
   if @has_left or hour <= since { return Estimate {} }
   ordinary = @pace() * (hour - since) / 24

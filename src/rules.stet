@@ -1,0 +1,111 @@
+// What every change to the saved data has to satisfy. `State.rules` asks each of these, and
+// state.tests breaks each on purpose. `actor` is the user who is making the change.
+import server/private_rows
+import ./state { State, tally_in }
+import ./wall_clock { wall_time }
+
+// ## Plans and their people
+
+pub fn only_holder_changes_plan(before: State, after: State, actor: Str) -> Bool {
+  after.plans.all_old_rows(before.plans, plan => plan.holder_id == actor)
+}
+
+pub fn only_holder_invites(before: State, after: State, actor: Str) -> Bool {
+  after.invitations.all_changes(before.invitations, (_, _, invitation) => {
+    sent = invitation else return true
+    before.is_held_by(sent.plan_id, actor)
+  })
+}
+
+// `address` is the actor's.
+pub fn joins_by_invitation(before: State, after: State, actor: Str, address: Str) -> Bool {
+  after.memberships.all_changes(before.memberships, (user_id, _, membership) => {
+    joined = membership else return true
+    offers = before.invitations.all_with_key(it => it.email, address).values()
+    is_invited = offers.any(offer => offer.plan_id == joined.plan_id)
+    user_id == actor and (is_invited or not before.plans.has(joined.plan_id))
+  })
+}
+
+pub fn only_self_or_holder_removes(before: State, after: State, actor: Str) -> Bool {
+  after.memberships.all_changes(before.memberships, (user_id, membership, _) => {
+    left = membership else return true
+    user_id == actor or before.is_held_by(left.plan_id, actor)
+  })
+}
+
+pub fn holder_stays_on_plan(before: State, after: State) -> Bool {
+  new_holders_are_on = after.plans.all_changes(before.plans, (plan_id, _, plan) => {
+    open = plan else return true
+    after.is_on_plan(open.holder_id, plan_id)
+  })
+
+  no_holder_left = after.memberships.all_changes(before.memberships, (user_id, membership, _) => {
+    left = membership else return true
+    not after.is_held_by(left.plan_id, user_id)
+  })
+
+  new_holders_are_on and no_holder_left
+}
+
+// ## Cycles
+
+// Anyone's reading may be the first after a renewal, and so be what saves the next cycle.
+pub fn only_holder_changes_cycle(before: State, after: State, actor: Str, now: Moment) -> Bool {
+  after.cycles.all_changes(before.cycles, (plan_id, old_cycle, new_cycle) => {
+    plan = before.plans.get(plan_id) else return true
+    today = wall_time(now, plan.terms.zone).day
+    plan.holder_id == actor
+      or (old_cycle is some(ended) and new_cycle == ended.as_of(today, plan.terms))
+  })
+}
+
+pub fn past_cycles_stay(before: State, after: State) -> Bool {
+  after.past_cycles.all_changes(before.past_cycles, ((plan_id, _), old_cycle, _) => {
+    old_cycle is none or not after.plans.has(plan_id)
+  })
+}
+
+pub fn new_dates_hold_readings(before: State, after: State) -> Bool {
+  after.cycles.all_changes(before.cycles, (plan_id, _, new_cycle) => {
+    cycle = new_cycle else return true
+    rows = after.tallies.all().under((plan_id, cycle.number)).values()
+    rows.all(row => tally_in(row, private_rows.read_as(plan_id)).is_within(cycle))
+  })
+}
+
+// ## People's figures
+// Closing a plan deletes these, whoever's they are.
+
+pub fn only_own_readings(before: State, after: State, actor: Str) -> Bool {
+  after.tallies.all_changes(before.tallies, ((plan_id, _, user_id), _, stored) => {
+    if stored is none and not after.plans.has(plan_id) { return true }
+    user_id == actor and before.is_on_plan(actor, plan_id) and stored?.owner == plan_id
+  })
+}
+
+pub fn readings_are_in_their_cycle(before: State, after: State) -> Bool {
+  after.tallies.all_changes(before.tallies, ((plan_id, number, _), old_row, new_row) => {
+    if new_row is none { return true }
+    cycle = after.cycles.get(plan_id) else return false
+    reader = private_rows.read_as(plan_id)
+    earlier = tally_in(old_row, reader).readings
+    number == cycle.number
+      and tally_in(new_row, reader).readings.all(it => earlier.has(it) or cycle.has(it.taken.day))
+  })
+}
+
+pub fn settled_readings_stay(before: State, after: State, now: Moment) -> Bool {
+  after.tallies.all_changes(before.tallies, ((plan_id, _, _), old_row, new_row) => {
+    if not after.plans.has(plan_id) { return true }
+    reader = private_rows.read_as(plan_id)
+    tally_in(old_row, reader).is_kept_by(tally_in(new_row, reader), now)
+  })
+}
+
+pub fn only_own_heavy_days(before: State, after: State, actor: Str) -> Bool {
+  after.heavy_days.all_changes(before.heavy_days, ((plan_id, _, user_id), _, stored) => {
+    if stored is none and not after.plans.has(plan_id) { return true }
+    user_id == actor and before.is_on_plan(actor, plan_id)
+  })
+}
