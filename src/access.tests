@@ -5,6 +5,7 @@ import server/two_worlds
 import ../share/cycle { date }
 import ../share/terms { Terms }
 import ./account { joined, signed_in }
+import ./board { Person, board_of }
 import ./family { own_id }
 import ./heavy_days { Flag, flag_day }
 import ./invitations { address, first_offer, relative }
@@ -50,6 +51,17 @@ test "only the account holder can tell which address they've invited" with scena
       () => ann.post_call(Server.invitations.invite("Gran", address("gran"))),
       () => ann.post_call(Server.invitations.invite("Gran", address("nana"))),
     )
+  })
+}
+
+test "an invitation doesn't tell its sender whether the address has an account" with scenarios {
+  play(() => {
+    _ = joined("gran")
+    (ann, cy) = (with_plan("ann"), with_plan("cy"))
+    ann.send(Server.invitations.invite("Gran", address("gran")))
+    cy.send(Server.invitations.invite("Gran", address("nobody")))
+    (known, unknown) = (board_of(ann).people[1], board_of(cy).people[1])
+    expect known == Person { ..unknown, id: known.id }
   })
 }
 

@@ -4,7 +4,7 @@ import server/scenarios { TestClient }
 import ../share/cycle { date }
 import ../share/terms { Terms }
 import ./family { own_id }
-import ./invitations { address, relative }
+import ./invitations { address, first_offer, relative }
 import ./main { play }
 import ./plans { family_terms, with_plan }
 import ./readings { report }
@@ -62,6 +62,20 @@ test "someone who has left is counted for what they read, and no more" with scen
     expect board.known == 9.5 and board.most_needed?.name == "ann"
     expect board.people[1].standing is :left and board.people[1].unseen == Estimate {}
     expect bo.send(Server.board.current()) is none
+  })
+}
+
+test "someone who leaves and comes back is counted once" with scenarios {
+  play(() => {
+    ann = with_plan("ann")
+    bo = relative(ann, "Bo")
+    report(bo, 2)
+    bo.send(Server.family.leave())
+    ann.send(Server.invitations.invite("Bo", address("bo")))
+    expect board_of(ann).people.size == 2 and board_of(ann).known == 2
+    bo.send(Server.invitations.accept(first_offer(bo)))
+    expect board_of(ann).people.size == 2 and board_of(ann).known == 2
+    expect report(bo, 1) fails e and e.message.starts_with("Your last reading was 2 GB")
   })
 }
 

@@ -42,7 +42,13 @@ export mutation invite(user: User, edit db: State, edit tx: Tx, name: UserName, 
     fail calls.invalid("A plan can have up to {max_people} people, counting those invited.")
   }
 
-  db.invitations.insert(tx.new_id(), Invitation { plan_id: viewer.plan_id, name, email: address })
+  user_id = tx.members.by_name(address)?.id
+  db.invitations.insert(tx.new_id(), Invitation {
+    plan_id: viewer.plan_id,
+    name,
+    email: address,
+    user_id,
+  })
 }
 
 export mutation withdraw(user: User, edit db: State, id: Text) {

@@ -33,13 +33,15 @@ pub fn on_plan(db: State, viewer: Viewer, cycle: Cycle) -> List<Line> {
     lines.push(Line { id, name: account.name_of(db, id), standing: :member, tally, phone })
   }
 
+  // Someone who left and has been asked back may have readings already.
   for id, invitation in invited {
-    phone = Phone { usual_pace: even_share }
-    lines.push(Line { id, name: invitation.name, standing: :invited, tally: Tally {}, phone })
+    tally = tallies.get(invitation.user_id else "") else Tally {}
+    phone = Phone { samples: samples(tally, cycle), usual_pace: even_share }
+    lines.push(Line { id, name: invitation.name, standing: :invited, tally, phone })
   }
 
   for id, tally in tallies {
-    if member_ids.has(id) { continue }
+    if member_ids.has(id) or invited.any((_, invitation) => invitation.user_id == id) { continue }
     phone = Phone { samples: samples(tally, cycle), has_left: true }
     lines.push(Line { id, name: account.name_of(db, id), standing: :left, tally, phone })
   }

@@ -26,7 +26,8 @@ pub MembershipIndexes is store.Indexes<Text, Membership> {
 }
 
 // `name` is what the family sees until the invitation is accepted. `email` is in lower case.
-pub data Invitation { plan_id: Text, name: UserName, email: Text }
+// `user_id` is the account that had that address when they were invited, if any did.
+pub data Invitation { plan_id: Text, name: UserName, email: Text, user_id: Text? = none }
 pub data InvitationIndexes { plan: store.Index<Text>, email: store.Index<Text> }
 
 pub InvitationIndexes is store.Indexes<Text, Invitation> {
