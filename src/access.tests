@@ -1,5 +1,6 @@
 import calls { Edit }
 import server/access_test { Customer }
+import server/request_search
 import server/scenarios { TestClient, anonymous }
 import server/two_worlds
 import ../share/cycle { date }
@@ -91,6 +92,13 @@ test "nobody outside a plan can tell what has been read or flagged" with scenari
     },
     except: ["POST /_calls/invitations/accept"],
   )  // Accepting is the way in.
+}
+
+// This sends generated requests, moves the clock and restarts the server. It fails on a 500, which
+// is what a mutation gets if it leaves a refusal to `State.rules`.
+test "no request breaks a rule" (seed: request_search.Seed) with scenarios {
+  set_time_limit(5m)
+  request_search.run(play, seed, set_up_users)
 }
 
 // List what a lower role may use after `except`, so that a route that's added later is refused too.

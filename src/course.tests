@@ -1,8 +1,12 @@
 import test_tabs { BrowserTab, css }
 import server/scenarios
+import ../share/gigabytes { Allowance, Total }
+import ../share/terms { Terms }
 import ./board { mid_cycle }
 import ./heavy_days { flag_day }
 import ./main { play }
+import ./plans { family_terms, with_plan }
+import ./readings { report }
 
 fn points_of(tab: BrowserTab, shape: Str) -> Text { tab.attribute(css(shape), "points") else "" }
 
@@ -46,5 +50,21 @@ test "only this cycle's heavy days are marked" with scenarios, test_tabs {
     flag_day(ann, "2027-03-03", 1)
     flag_day(ann, "2027-03-17", 1)
     expect ann.open_tab("/").attribute(css(".plot .flag"), "style") == "left: 51.78%;"
+  })
+}
+
+test "the board is drawn for the smallest and largest figures, on a first and a last day"
+    with scenarios, test_tabs {
+  allowance: Allowance = each(0.01, 10_000)
+  total: Total = each(0, 10_000)
+  renewal_day = each(1, 2)
+  play(() => {
+    ann = with_plan("ann", Terms { ..family_terms, allowance, renewal_day })
+    report(ann, total)
+    flag_day(ann, "2027-03-01", 1000)
+    tab = ann.open_tab("/")
+    expect tab.texts(css(".figures .known")) == [gigabytes.exact(total)]
+    expect tab.is_visible("The data has run out") == (total > 0)
+    expect tab.count(css("polyline.forecast")) == 1 and tab.count(css(".y-label")) >= 2
   })
 }

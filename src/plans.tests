@@ -1,6 +1,6 @@
-import test_tabs { css, open_tab, wait }
+import test_tabs { css, open_blank_tab, open_tab, wait }
 import server/scenarios { TestClient, anonymous }
-import ./account { join_by_form, joined }
+import ./account { join_by_form, joined, sign_in_by_form }
 import ./main { play }
 
 // A scene starts on March 1, so this plan has 1 GB for each day of its first cycle.
@@ -72,5 +72,25 @@ test "a plan renews at midnight in its own zone" with test_tabs, scenarios {
     expect "{ann.send(Server.plans.overview()).cycle.starts}" == "2027-02-02"
     wait(10m)
     expect "{ann.send(Server.plans.overview()).cycle.starts}" == "2027-03-02"
+  })
+}
+
+test "the time zone starts as the device's, and can be picked by typing" with scenarios, test_tabs {
+  play(() => {
+    (ann, tab) = (joined("ann"), open_blank_tab())
+    tab.set_time_zone("America/New_York")
+    tab.visit("/")
+    sign_in_by_form(tab, "ann", "a-password")
+    tab.type("Plan name", "The Parks")
+    tab.type("Allowance in GB", "40")
+    tab.type("Renews on day", "12")
+    tab.click("Start the plan")
+    expect ann.send(Server.plans.overview()).terms.zone == "America/New_York"
+
+    tab.click("Plan")
+    tab.type("Time zone", "los ang")
+    tab.click("America/Los Angeles")
+    tab.click("Save")
+    expect ann.send(Server.plans.overview()).terms.zone == "America/Los_Angeles"
   })
 }
