@@ -4,7 +4,7 @@
 - **May a typo be taken back?** The brief says that readings can't fall. Taken to the letter, typing
   45 for 4.5 would spoil the board until the plan renews. So a person can take back their latest
   reading for one hour after they enter it, and the one before it then stands again. Setting
-  `take_back_window` to 0 turns that off.
+  `take_back_window` in src/tally.stet to `0s` turns that off.
 - **May last cycle shape an estimate?** The brief says that readings don't carry over. No reading
   does, but a person's pace last cycle is the first guess at their pace in this one.
 
@@ -16,7 +16,7 @@
 | A visitor | The sign-in form | Create an account |
 | Someone on no plan | Invitations to their own address | Start a plan, or accept or decline an invitation |
 | A member | Their own plan's board, readings, heavy days and people's names | Enter their own readings, flag their own heavy days, and leave |
-| The account holder | The same, and the addresses that they've invited | The same, and set the allowance and renewal day, invite and remove people, hand the plan over, and close it once they're alone on it |
+| The account holder | The same, and the addresses that are invited | The same, and set the allowance and renewal day, invite and remove people, hand the plan over, and close it once they're alone on it |
 | The site's staff and admins | Accounts, but nothing of a plan that they aren't on | Disable accounts |
 
 ### Readings
@@ -58,3 +58,5 @@
 - A heavy day is today or within the next 60 days. Each person has one flag for a day, so a second
   replaces the first. Once a reading covers that day, the reading counts in its place.
 - Nobody is named while every person's use is known to within 0.05 GB.
+- An estimate of use is rounded up to 0.1 GB, and what's left is rounded down.
+- History shows the last 24 cycles, apart from any that had no readings.
