@@ -27,7 +27,7 @@ Proved of the functions that decide (src/tally.stet, src/forecast.stet):
 
 Checked as each change is saved: a person's saved readings never fall, and new dates never carry a reading into another cycle. The compiler checks that saved readings and heavy days can only be opened for a member of their plan, or by those rules.
 
-Only tested: the size of each estimate, the run-out dates, which cycle is running, gathering the right readings for the forecast, that outsiders learn nothing, and everything on the page.
+Only tested: the size of each estimate, the run-out dates, which cycle is running, the small helpers that the rules share with the code (such as who is on a plan), gathering the right readings for the forecast, that outsiders learn nothing, and everything on the page.
 
 ## The code
 - src/state.stet is the saved data, and src/access.stet says who may see and do what.

@@ -51,6 +51,7 @@ test "someone who is invited counts before they join" with scenarios, test_tabs 
     board = board_of(ann)
     expect board.known == 9.5 and board.most_needed?.name == "Gran"
     expect board.people[0].unseen.likely == 4162  // 333 MB a day
+    expect ann.open_tab("/").texts(css(".named small")) == ["Hasn't joined yet"]
   })
 }
 
@@ -62,6 +63,7 @@ test "someone who has left is counted for what they read, and no more" with scen
     expect board.known == 9.5 and board.most_needed?.name == "ann"
     expect board.people[1].standing is :left and board.people[1].unseen == Estimate {}
     expect bo.send(Server.board.current()) is none
+    expect ann.open_tab("/").texts(css(".who small")) == ["Read 2 days ago", "Has left the plan"]
   })
 }
 
@@ -111,6 +113,11 @@ test "the page shows readings apart from estimates, and names Bo" with scenarios
     expect tab.texts(css(".everyone .who small")) == ["Read 8 days ago", "Read 2 days ago"]
     expect tab.texts(css(".everyone .known")) == ["1.5 GB", "8 GB"]
     expect tab.texts(css(".everyone .estimated")) == ["≈ 3.2 GB", "≈ 1.5 GB"]
+
+    // Ann's 9406 MB is the whole width.
+    bos_bar = ".everyone li:first-child .bar"
+    expect tab.attribute(css("{bos_bar} .known-fill"), "style") == "width: 15.94%;"
+    expect tab.attribute(css("{bos_bar} .estimated-fill"), "style") == "width: 34.02%;"
 
     expect tab.texts(css(".named strong")) == ["bo"]
     expect tab.is_visible(

@@ -23,6 +23,7 @@ test "the chart draws readings as steps, and the forecast from now on" with scen
     expect forecast.starts_with("446,263 ") and forecast.ends_with(" 1000,97")  // 31,202 MB
     expect points_of(tab, ".band").contains(" 1000,37 1000,157 ")  // 37,379 and 25,025 MB
     expect tab.attribute(css("line.allowance"), "y1") == "128"
+    expect tab.attribute(css(".known-now"), "style") == "left: 44.64%; bottom: 23.1%;"
 
     expect tab.texts(css(".y-label")) == ["0 GB", "10 GB", "20 GB", "30 GB", "40 GB"]
     expect tab.texts(css(".x-label")) == ["Feb 17", "Feb 24", "Mar 3", "Mar 10"]
@@ -41,6 +42,14 @@ test "the arrow keys read the chart out a day at a time" with scenarios, test_ta
 
     // That's four fifths of the way to Ann's first 2 GB, and four ninths of the way to Bo's 1.5.
     expect tab.is_visible("By the end of Feb 18: ≈ 2.3 GB, of which 0 GB is known.")
+  })
+}
+
+test "pointing at the chart reads out the day that's under the pointer" with scenarios, test_tabs {
+  play(() => {
+    tab = mid_cycle().0.open_tab("/")
+    tab.point_at(css(".plot"), tab.bounding_box(css(".plot")).width * 26.5 / 28.0, 20.0)
+    expect tab.has_text(css(".readout"), "By the end of Mar 15:")
   })
 }
 

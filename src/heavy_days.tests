@@ -70,3 +70,13 @@ test "today's flag counts from now, until a reading takes its place" with scenar
     expect board_of(ann).people[1].pace == 656          // (15,000 − 6000 + 3 × 500) / 16
   })
 }
+
+test "raising a flag on its day keeps the hours that have passed" with scenarios, test_tabs {
+  play(() => {
+    (ann, _) = mid_cycle()
+    flag_day(ann, "2027-03-01", 3)
+    wait(6h)
+    flag_day(ann, "2027-03-01", 6)
+    expect board_of(ann).people[0].unseen.likely == 1581 + 3000
+  })
+}

@@ -10,9 +10,12 @@ import ./readings { report }
 
 test "this cycle's readings are listed, newest first" with scenarios, test_tabs {
   play(() => {
-    tab = mid_cycle().1.open_tab("/")
+    (ann, bo) = mid_cycle()
+    report(ann, 8.25)
+    tab = bo.open_tab("/")
     tab.click("History")
     expect tab.texts(css(".this-cycle td")).chunks(4).map(row => row.join(" | ")) == [
+      "ann | Mon, Mar 1 | 8.25 GB | 0.25 GB",
       "ann | Sat, Feb 27 | 8 GB | 6 GB",
       "bo | Sun, Feb 21 | 1.5 GB | 1.5 GB",
       "ann | Fri, Feb 19 | 2 GB | 2 GB",
@@ -29,6 +32,7 @@ test "a past cycle keeps its last readings and its allowance" with scenarios, te
     report(relative(ann, "bo"), 9.25)
     wait(15h)
     expect ann.send(Server.history.past_cycles()).map(it => it.known) == [16.25]
+    expect with_plan("cy").send(Server.history.past_cycles()).is_empty()
 
     terms = ann.send(Server.plans.overview()).terms
     _ = ann.send(Server.plans.set_terms(Edit.of(terms, Terms { ..terms, allowance: 50 })))

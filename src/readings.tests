@@ -59,6 +59,17 @@ test "a reading can be from an earlier day, but not before the latest or in the 
   })
 }
 
+test "an evening's reading can be corrected upward the next morning" with scenarios, test_tabs {
+  play(() => {
+    ann = with_plan("ann")
+    wait(11h)
+    report(ann, 1)
+    wait(12h)
+    report(ann, 1.5, day: "2027-03-01")
+    expect latest(ann) == Latest { number: 2, total: 1.5, day: date("2027-03-01") }
+  })
+}
+
 test "a typo can be taken back once, and only for an hour" with scenarios, test_tabs {
   play(() => {
     ann = with_plan("ann")
