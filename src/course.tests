@@ -50,6 +50,9 @@ test "pointing at the chart reads out the day that's under the pointer" with sce
     tab = mid_cycle().0.open_tab("/")
     tab.point_at(css(".plot"), tab.bounding_box(css(".plot")).width * 26.5 / 28.0, 20.0)
     expect tab.has_text(css(".readout"), "By the end of Mar 15:")
+    tab.finger_down(css(".plot"), 5.0, 20.0)
+    tab.finger_up()
+    expect tab.has_text(css(".readout"), "By the end of Feb 17:")
   })
 }
 

@@ -18,6 +18,10 @@ pub view ChartCard(board: Board, flags: [ListedFlag]) {
 
   fn point_at(day: Int) { @pointed = day.clamp(0, @last_day) }
 
+  fn point_across(fraction: F64) {
+    @pointed = (fraction * F64(@last_day + 1)).to_int_clamped(0, @last_day)
+  }
+
   <section class="card stack chart">
     <h2>"Where it's heading"</h2>
     <Readout board={board} day={@shown_day}/>
@@ -26,8 +30,9 @@ pub view ChartCard(board: Board, flags: [ListedFlag]) {
       tabindex="0"
       role="group"
       aria-label="Chart of this cycle. The arrow keys move from day to day."
-      on.pointermove={point_at((event.x / event.width * F64(@last_day + 1)).to_int_clamped(0, 31))}
-      on.pointerleave={@pointed = none}
+      on.pointerdown={point_across(event.x / event.width)}
+      on.pointermove={point_across(event.x / event.width)}
+      on.pointerleave={if not event.touch { @pointed = none }}
       on.blur={@pointed = none}
       on.keydown.left.prevent={point_at(@shown_day - 1)}
       on.keydown.right.prevent={point_at(@shown_day + 1)}
