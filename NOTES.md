@@ -17,7 +17,7 @@
 | Someone on no plan | Invitations to their own address | Start a plan, or accept or decline an invitation |
 | A member | Their own plan's board, readings, heavy days and people's names | Enter their own readings, flag their own heavy days, and leave |
 | The account holder | The same, and the addresses that are invited | The same, and set the allowance and renewal day, invite and remove people, hand the plan over, and close it once they're alone on it |
-| The site's staff and admins | Accounts, but nothing of a plan that they aren't on | Disable accounts |
+| The site's staff and admins | Accounts, but nothing of a plan that they aren't on | Invite and disable accounts. Admins also give the site's roles |
 
 ### Readings
 - A new reading replaces my earlier total for the cycle. It's never added to it.

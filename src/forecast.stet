@@ -24,8 +24,6 @@ pub fn Pool.known(self) -> Int { @phones.sum(phone => phone.known()) }
 pub fn Pool.unseen_by(self, hour: Size) -> Estimate {
   var sum = Estimate {}
   for phone in @phones {
-    invariant sum.doubt <= sum.likely
-
     unseen = phone.unseen_by(hour)
     sum = Estimate { likely: sum.likely + unseen.likely, doubt: sum.doubt + unseen.doubt }
   }

@@ -49,6 +49,7 @@ export mutation enter(
     fail explained(refusal, earlier)
   }
 
+  // This step leads the prover to the rule that a reading is only saved in its own cycle.
   prove every it in updated.readings { earlier.readings.has(it) or cycle.has(it.taken.day) }
   viewer.save_own_tally(edit db, cycle, updated)
 }
