@@ -5,6 +5,10 @@
   45 for 4.5 would spoil the board until the plan renews. So a person can take back their latest
   reading for one hour after they enter it, and the one before it then stands again. Setting
   `take_back_window` in src/tally.stet to `0s` turns that off.
+- **May a closed cycle be reopened?** If the holder mistypes the renewal day and agrees to start
+  afresh, going back would give the old dates with every total at 0. Since readings can't fall and a
+  past cycle never changes, that's refused until those dates are over. Meanwhile the holder can
+  choose a neighboring day. Reopening the old cycle would be kinder, but would bend those rules.
 - **May last cycle shape an estimate?** The brief says that readings don't carry over. No reading
   does, but a person's pace last cycle is the first guess at their pace in this one.
 
@@ -21,7 +25,8 @@
 
 ### Readings
 - A new reading replaces my earlier total for the cycle. It's never added to it.
-- My readings never fall within a cycle.
+- My readings never fall within a cycle. Nor does a cycle start over: no two of a plan's cycles have
+  the same first day, or the same number.
 - A reading counts only in the cycle that it was taken in. Everyone starts the next with none.
 - A reading that's an hour old is never changed or removed, unless the plan is closed.
 - Only I can enter or take back my readings and my heavy days. The account holder can't.
@@ -51,6 +56,8 @@
 - A new allowance applies to the whole of this cycle. Past cycles keep theirs.
 - A new renewal day or time zone moves this cycle's dates. If that would leave one of its readings
   outside them, the cycle is closed and a fresh one starts with no readings. The page asks first.
+- A new renewal day or time zone is refused if this cycle would then start on the same day as a
+  closed one, or end before a closed one began. The refusal says from which day it can be made.
 - Someone who is invited counts in the estimate before they join, since their phone is using data.
 - An invitation sends no mail. It waits for whoever signs in with that address, until it's withdrawn.
 - When someone leaves, their readings still count for that cycle, and nothing more is estimated for

@@ -63,6 +63,13 @@ pub fn Viewer.saved_cycle(self, db: State, number: Int) -> Cycle? {
   db.past_cycles.get((@plan_id, number))
 }
 
+// The oldest is first.
+pub fn Viewer.saved_cycles(self, db: State) -> List<Cycle> {
+  var saved = db.past_cycles.all().under(@plan_id).values()
+  if db.cycles.get(@plan_id) is some(latest) { saved.push(latest) }
+  saved
+}
+
 // Fails unless `person_id` is someone else on the viewer's plan.
 pub fn Viewer.check_relative(self, db: State, person_id: Str) {
   if person_id == @id { fail calls.invalid("Choose someone other than yourself.") }

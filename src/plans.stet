@@ -1,6 +1,7 @@
 // Starting a plan, and its terms.
 import calls { Edit }
 import tzdata
+import zone
 import server/backend { Now, Tx, User }
 import ../share/cycle { Cycle, cycle_around }
 import ../share/terms { Terms }
@@ -54,10 +55,29 @@ export query would_restart(user: User, db: State, now: Now, terms: Terms) -> Boo
 // New terms move the running cycle's dates. But a reading only counts in the cycle that it was
 // taken in, so if one would be left outside the new dates, a fresh cycle starts instead.
 fn cycle_under(terms: Terms, db: State, viewer: Viewer, now: Moment) -> Cycle {
-  number = viewer.cycle(db, now).number
-  moved = cycle_around(wall_time(now, terms.zone).day, terms, number)
-  has_all_readings = viewer.tallies(db, number).all((_, tally) => tally.is_within(moved))
-  if has_all_readings { moved } else { Cycle { ..moved, number: number + 1 } }
+  running = viewer.cycle(db, now)
+  moved = cycle_around(wall_time(now, terms.zone).day, terms, running.number)
+  if moved.starts == running.starts and moved.renews == running.renews { return moved }
+
+  has_all_readings = viewer.tallies(db, running.number).all((_, tally) => tally.is_within(moved))
+  next = if has_all_readings { moved } else { Cycle { ..moved, number: running.number + 1 } }
+  for saved in viewer.saved_cycles(db) {
+    if saved.number != next.number { check_not_repeated(saved, next) }
+  }
+
+  next
+}
+
+// A closed cycle keeps its readings, so if its first day began another, everyone's total since that
+// day would fall to 0. A new time zone can turn the date back, so the day may also be still to
+// come.
+fn check_not_repeated(closed: Cycle, next: Cycle) {
+  if closed.starts == next.starts or closed.starts >= next.renews {
+    day = zone.format("%b %-d", next.renews.start_of_day())
+    fail calls.invalid(
+      "That would start a closed cycle over, without its readings. You can make this change from {day}."
+    )
+  }
 }
 
 fn check_zone(name: Str) {

@@ -12,6 +12,11 @@ pub fn with_plan(name: Str, terms: Terms = family_terms) -> TestClient {
   client
 }
 
+pub fn change_terms(holder: TestClient, terms: Terms) {
+  saved = holder.send(Server.plans.overview()).terms
+  _ = holder.send(Server.plans.set_terms(Edit.of(saved, terms)))
+}
+
 test "someone signs up and starts a plan, after a mistake" with scenarios, test_tabs {
   play(() => {
     tab = open_tab("/")

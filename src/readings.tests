@@ -5,7 +5,7 @@ import ../share/terms { Terms }
 import ./account { joined }
 import ./invitations { relative }
 import ./main { play }
-import ./plans { family_terms, with_plan }
+import ./plans { change_terms, family_terms, with_plan }
 
 // Enters a reading in the cycle that's running, as taken now or on `day`.
 pub fn report(client: TestClient, total: Total, day: Str? = none) {
@@ -116,6 +116,55 @@ test "a new renewal day keeps the readings, unless it leaves one behind" with sc
     tab.click("Start afresh")
     expect tab.is_visible("This cycle runs Feb 21 – Mar 20.")
     expect ann.send(Server.readings.mine()) is none
+  })
+}
+
+// ## Dates that come back
+// Each of these once gave a cycle that had readings a second run, with every total at 0.
+
+test "the renewal day can't go back to a closed cycle's, until those dates are over"
+    with scenarios, test_tabs {
+  play(() => {
+    terms = Terms { ..family_terms, renewal_day: 3 }
+    ann = with_plan("ann", terms)
+    report(ann, 5, day: "2027-02-20")
+    change_terms(ann, Terms { ..terms, renewal_day: 21 })
+    expect change_terms(ann, terms) fails e and e.message.ends_with("from Mar 3.")
+
+    tab = ann.open_tab("/plan")
+    tab.type("Renews on day", "3")
+    tab.click("Save")
+    expect tab.screen().contains("That would start a closed cycle over")
+    expect tab.is_visible("This cycle runs Feb 21 – Mar 20.")
+    tab.close()
+
+    wait(39h)
+    change_terms(ann, terms)
+    expect ann.send(Server.plans.overview()).cycle.starts == date("2027-03-03")
+  })
+}
+
+// It's March 1 in UTC, and February 28 in Honolulu for one more hour.
+test "a new time zone can't go back over a renewal" with scenarios, test_tabs {
+  play(() => {
+    ann = with_plan("ann")
+    report(ann, 5)
+    honolulu = Terms { ..family_terms, zone: "Pacific/Honolulu" }
+    expect change_terms(ann, honolulu) fails e and e.message.ends_with("from Mar 1.")
+    wait(1h)
+    change_terms(ann, honolulu)
+    expect latest(ann).total == 5
+  })
+}
+
+test "a new time zone can't bring back the cycle that has just ended" with scenarios, test_tabs {
+  play(() => {
+    terms = Terms { ..family_terms, renewal_day: 2 }
+    ann = with_plan("ann", terms)
+    report(ann, 5)
+    wait(15h)
+    expect change_terms(ann, Terms { ..terms, zone: "America/New_York" }) fails e
+      and e.message.ends_with("from Mar 2.")
   })
 }
 

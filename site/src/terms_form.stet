@@ -46,7 +46,7 @@ fn is_agreed(terms: Terms) -> Bool {
   if not await Server.plans.would_restart(terms) { return true }
   await dialog.confirm(
     "Start a fresh cycle?",
-    detail: "With these dates, the plan has renewed since some of the readings were taken. All of them will move to History, and everyone will need to enter a new one.",
+    detail: "With these dates, the plan has renewed since some of the readings were taken. All of them will move to History, and everyone will need to enter a new one. You won't be able to go back to this cycle's dates.",
     accept: "Start afresh",
     is_destructive: true,
   )
