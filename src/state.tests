@@ -31,112 +31,129 @@ fn family() -> State {
   db
 }
 
-// Returns whether the rules let `user_id` make this edit to the family.
-fn is_allowed(
+// Returns the name of the first rule that `user_id` would break by making this edit to the family.
+// The tests compare names, so that one rule can't cover for another that has been weakened.
+fn broken_rule(
   user_id: Str,
   role: Int = 0,
   on: Str = "2027-03-10",
   make_edit: fn(edit State),
-) -> Bool {
+) -> Text? {
   before = family()
   var after = copy before, tx = saved_state.fake_tx(user_id, date(on).start_of_day(), role)
   make_edit(edit after)
   saved_state.run_rules(before, after, edit tx)
-  tx.broken_rule is none
+  tx.broken_rule.map(broken => "{broken.text()}")
 }
 
 test "only staff can set someone else's name" {
-  expect is_allowed("ann", db => db.names.put("ann", "Ann"))
-  expect not is_allowed("bo", db => db.names.put("ann", "Ann"))
-  expect is_allowed("bo", Role.staff.rank(), db => db.names.put("ann", "Ann"))
+  expect broken_rule("ann", db => db.names.put("ann", "Ann")) is none
+  expect broken_rule("bo", db => db.names.put("ann", "Ann"))
+    == "only staff can set someone else's name"
+  expect broken_rule("bo", Role.staff.rank(), db => db.names.put("ann", "Ann")) is none
 }
 
+// ## Plans and their people
+
+// Saves new terms, and the cycle that they put March 10 in.
+fn set_terms(edit db: State, terms: Terms, number: Int = 2) {
+  db.plans.put("p", Plan { holder_id: "ann", terms })
+  db.save_cycle("p", cycle_around(date("2027-03-10"), terms, number))
+}
+
+const bigger = Terms { ..family_terms, allowance: 50 }
+
 test "only the account holder changes a plan" {
-  bigger = Plan { holder_id: "ann", terms: Terms { ..family_terms, allowance: 50 } }
-  expect is_allowed("ann", db => db.plans.put("p", bigger))
-  expect not is_allowed(each("bo", "cy"), db => db.plans.put("p", bigger))
-  expect not is_allowed("bo", db => db.plans.put("p", Plan { ..bigger, holder_id: "bo" }))
+  rule = "only the account holder changes a plan"
+  expect broken_rule("ann", db => set_terms(edit db, bigger)) is none
+  expect broken_rule(each("bo", "cy"), db => set_terms(edit db, bigger)) == rule
+  expect broken_rule("bo", db => db.plans.put("p", Plan { holder_id: "bo", terms: bigger })) == rule
 }
 
 test "nobody lets themselves onto a plan, or is put on one" {
-  expect not is_allowed(each("ann", "cy"), db => {
-    db.memberships.put("cy", Membership { plan_id: "p" })
-  })
-}
-
-test "a member can only move a cycle on, once it has ended" {
-  expect is_allowed("ann", db => db.cycles.put("p", Cycle { ..march(), allowance: 50 }))
-  expect not is_allowed("bo", db => db.cycles.put("p", Cycle { ..march(), allowance: 50 }))
-
-  april = cycle_around(date("2027-04-01"), family_terms, 3)
-  expect not is_allowed("bo", db => db.save_cycle("p", april))
-  expect is_allowed("bo", on: "2027-04-01", db => db.save_cycle("p", april))
-}
-
-test "a past cycle never changes" {
-  expect not is_allowed("ann", db => db.past_cycles.put(("p", 1), march()))
-  expect not is_allowed("ann", db => db.past_cycles.remove(("p", 1)))
+  expect broken_rule(each("ann", "cy"), db => db.memberships.put("cy", Membership { plan_id: "p" }))
+    == "nobody gets onto a plan unless they start it or accept"
 }
 
 test "only the account holder invites someone" {
   invitation = Invitation { plan_id: "p", name: "Cy", email: "cy@example.com" }
-  expect is_allowed("ann", db => db.invitations.put("i", invitation))
-  expect not is_allowed(each("bo", "cy"), db => db.invitations.put("i", invitation))
+  expect broken_rule("ann", db => db.invitations.put("i", invitation)) is none
+  expect broken_rule(each("bo", "cy"), db => db.invitations.put("i", invitation))
+    == "only the account holder invites someone"
 }
 
 test "only they or the account holder take someone off a plan" {
-  expect is_allowed(each("ann", "bo"), db => db.memberships.remove("bo"))
-  expect not is_allowed("cy", db => db.memberships.remove("bo"))
+  expect broken_rule(each("ann", "bo"), db => db.memberships.remove("bo")) is none
+  expect broken_rule("cy", db => db.memberships.remove("bo"))
+    == "only they or the account holder take someone off a plan"
 }
+
+fn held_by(holder_id: Str) -> Plan { Plan { holder_id, terms: family_terms } }
 
 test "the account holder is always on the plan" {
-  expect not is_allowed("ann", db => db.memberships.remove("ann"))
-  expect not is_allowed("ann", db => db.plans.put("p", Plan {
-    holder_id: "cy",
-    terms: family_terms,
-  }))
-
-  expect is_allowed("ann", db => db.plans.put("p", Plan { holder_id: "bo", terms: family_terms }))
+  rule = "the account holder is always on the plan"
+  expect broken_rule("ann", db => db.memberships.remove("ann")) == rule
+  expect broken_rule("ann", db => db.plans.put("p", held_by("cy"))) == rule
+  expect broken_rule("ann", db => db.plans.put("p", held_by("bo"))) is none
 }
 
-test "people only enter their own readings, on their own plan" {
-  both = row_of([reading(3, "2027-03-05"), reading(4, "2027-03-10")])
-  expect is_allowed("bo", db => db.tallies.put(("p", 2, "bo"), both))
-  expect not is_allowed("ann", db => db.tallies.put(("p", 2, "bo"), both))
-  expect not is_allowed("cy", db => db.tallies.put(("p", 2, "cy"), both))
+// ## Cycles
+
+test "a member can only move a cycle on, once it has ended" {
+  rule = "only the account holder changes a cycle's dates or allowance"
+  expect broken_rule("bo", db => db.cycles.put("p", Cycle { ..march(), allowance: 50 })) == rule
+
+  april = cycle_around(date("2027-04-01"), family_terms, 3)
+  expect broken_rule("bo", db => db.save_cycle("p", april)) == rule
+  expect broken_rule("bo", on: "2027-04-01", db => db.save_cycle("p", april)) is none
 }
 
-test "a reading is only saved in the cycle that it was taken in" {
-  expect is_allowed("ann", db => db.tallies.put(("p", 2, "ann"), row_of([
-    reading(1, "2027-03-01"),
-  ])))
-  outside = row_of([reading(1, each("2027-02-28", "2027-04-01"))])
-  expect not is_allowed("ann", db => db.tallies.put(("p", each(1, 2, 3), "ann"), outside))
+test "a past cycle never changes" {
+  rule = "a past cycle never changes while its plan is open"
+  expect broken_rule("ann", db => db.past_cycles.put(("p", 1), march())) == rule
+  expect broken_rule("ann", db => db.past_cycles.remove(("p", 1))) == rule
 }
 
 test "new dates never carry a reading into another cycle" {
-  expect is_allowed("ann", db => db.cycles.put("p", Cycle {
-    ..march(),
-    starts: date("2027-03-05"),
-  }))
+  expect broken_rule("ann", db => set_terms(edit db, Terms { ..family_terms, renewal_day: 5 }))
+    is none
+  expect broken_rule("ann", db => set_terms(edit db, Terms { ..family_terms, renewal_day: 6 }))
+    == "new dates never carry a reading into another cycle"
+}
 
-  later = Cycle { ..march(), starts: date("2027-03-06") }
-  expect not is_allowed("ann", db => db.cycles.put("p", later))
+// ## People's figures
+
+test "people only enter their own readings, on their own plan" {
+  rule = "people only enter their own readings"
+  both = row_of([reading(3, "2027-03-05"), reading(4, "2027-03-10")])
+  expect broken_rule("bo", db => db.tallies.put(("p", 2, "bo"), both)) is none
+  expect broken_rule("ann", db => db.tallies.put(("p", 2, "bo"), both)) == rule
+  expect broken_rule("cy", db => db.tallies.put(("p", 2, "cy"), both)) == rule
+}
+
+test "a reading is only saved in the cycle that it was taken in" {
+  inside = row_of([reading(1, "2027-03-01")])
+  expect broken_rule("ann", db => db.tallies.put(("p", 2, "ann"), inside)) is none
+  outside = row_of([reading(1, each("2027-02-28", "2027-04-01"))])
+  expect broken_rule("ann", db => db.tallies.put(("p", each(1, 2, 3), "ann"), outside))
+    == "a reading is only saved in the cycle that it was taken in"
 }
 
 test "a reading that's an hour old is never changed or removed" {
   replaced = each(row_of([]), row_of([reading(2, "2027-03-05")]))
-  expect is_allowed("bo", on: "2027-03-05", db => db.tallies.put(("p", 2, "bo"), replaced))
-  expect not is_allowed("bo", db => db.tallies.put(("p", 2, "bo"), replaced))
+  expect broken_rule("bo", on: "2027-03-05", db => db.tallies.put(("p", 2, "bo"), replaced)) is none
+  expect broken_rule("bo", db => db.tallies.put(("p", 2, "bo"), replaced))
+    == "a reading that's an hour old is never changed or removed"
 }
 
 const film = HeavyDay { extra: 3, note: "A film", from_hour: 0 }
 
 test "people only flag their own heavy days, on their own plan" {
-  day = date("2027-03-12")
-  expect is_allowed("bo", db => db.heavy_days.put(("p", day, "bo"), Private("p", film)))
-  expect not is_allowed("ann", db => db.heavy_days.put(("p", day, "bo"), Private("p", film)))
-  expect not is_allowed("cy", db => db.heavy_days.put(("p", day, "cy"), Private("p", film)))
+  (day, row) = (date("2027-03-12"), Private("p", film))
+  rule = "people only flag their own heavy days"
+  expect broken_rule("bo", db => db.heavy_days.put(("p", day, "bo"), row)) is none
+  expect broken_rule("ann", db => db.heavy_days.put(("p", day, "bo"), row)) == rule
+  expect broken_rule("cy", db => db.heavy_days.put(("p", day, "cy"), row)) == rule
 }
 
 test "closing a plan leaves none of its rows" {
