@@ -1,6 +1,7 @@
 // What every change to the saved data has to satisfy. `State.rules` asks each of these, and
 // state.tests breaks each on purpose. `actor` is the user who is making the change.
 import server/private_rows
+import ../share/cycle { Cycle, cycle_around }
 import ./state { State, tally_in }
 import ./wall_clock { wall_time }
 
@@ -60,6 +61,53 @@ pub fn only_holder_changes_cycle(before: State, after: State, actor: Str, now: M
   })
 }
 
+// If a cycle and its plan's terms disagreed, it could end early and be followed by its own dates.
+pub fn cycles_follow_terms(before: State, after: State, now: Moment) -> Bool {
+  new_cycles_do = after.cycles.all_changes(before.cycles, (plan_id, _, _) => {
+    cycle_follows_terms(after, plan_id, now)
+  })
+
+  new_terms_do = after.plans.all_changes(before.plans, (plan_id, old_plan, new_plan) => {
+    old_plan?.terms == new_plan?.terms or cycle_follows_terms(after, plan_id, now)
+  })
+
+  new_cycles_do and new_terms_do
+}
+
+fn cycle_follows_terms(db: State, plan_id: Str, now: Moment) -> Bool {
+  plan = db.plans.get(plan_id) else return not db.cycles.has(plan_id)
+  cycle = db.cycles.get(plan_id) else return false
+  cycle == cycle_around(wall_time(now, plan.terms.zone).day, plan.terms, cycle.number)
+}
+
+// Readings are saved under a cycle's number, so a new number puts every total back to 0.
+pub fn cycles_close_for_a_reason(before: State, after: State, now: Moment) -> Bool {
+  after.cycles.all_changes(before.cycles, (plan_id, old_cycle, new_cycle) => {
+    closed = old_cycle else return true
+    next = new_cycle else return true
+    if next.number == closed.number { return true }
+    plan = before.plans.get(plan_id) else return false
+    is_over = closed.renews <= wall_time(now, plan.terms.zone).day
+    next.number > closed.number
+      and after.past_cycles.get((plan_id, closed.number)) == closed
+      and (is_over or not has_readings_within(before, plan_id, closed.number, next))
+  })
+}
+
+// Every earlier cycle began before the saved one ends, so one that follows it needs no search.
+pub fn no_cycle_starts_over(before: State, after: State) -> Bool {
+  after.cycles.all_changes(before.cycles, (plan_id, old_cycle, new_cycle) => {
+    cycle = new_cycle else return true
+    if old_cycle is some(saved) {
+      if saved.renews <= cycle.starts { return true }
+      if cycle == Cycle { ..saved, allowance: cycle.allowance } { return true }
+    }
+
+    past = after.past_cycles.all().under(plan_id).values()
+    past.all(closed => closed.starts != cycle.starts and closed.starts < cycle.renews)
+  })
+}
+
 pub fn past_cycles_stay(before: State, after: State) -> Bool {
   after.past_cycles.all_changes(before.past_cycles, ((plan_id, _), old_cycle, _) => {
     old_cycle is none or not after.plans.has(plan_id)
@@ -69,9 +117,14 @@ pub fn past_cycles_stay(before: State, after: State) -> Bool {
 pub fn new_dates_hold_readings(before: State, after: State) -> Bool {
   after.cycles.all_changes(before.cycles, (plan_id, _, new_cycle) => {
     cycle = new_cycle else return true
-    rows = after.tallies.all().under((plan_id, cycle.number)).values()
-    rows.all(row => tally_in(row, private_rows.read_as(plan_id)).is_within(cycle))
+    has_readings_within(after, plan_id, cycle.number, cycle)
   })
+}
+
+// Whether every reading that's saved under this number was taken on one of `dates`.
+fn has_readings_within(db: State, plan_id: Str, number: Int, dates: Cycle) -> Bool {
+  rows = db.tallies.all().under((plan_id, number)).values()
+  rows.all(row => tally_in(row, private_rows.read_as(plan_id)).is_within(dates))
 }
 
 // ## People's figures

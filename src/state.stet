@@ -176,6 +176,15 @@ pub State is saved_state.Stored {
       "new dates never carry a reading into another cycle",
       rules.new_dates_hold_readings(before, after),
     )
+    tx.guard_rule(
+      "a cycle is saved with today's dates, by its plan's terms",
+      rules.cycles_follow_terms(before, after, now),
+    )
+    tx.guard_rule(
+      "a cycle only closes when it's over, or new dates leave a reading out",
+      rules.cycles_close_for_a_reason(before, after, now),
+    )
+    tx.guard_rule("no cycle starts over", rules.no_cycle_starts_over(before, after))
   }
 }
 

@@ -37,12 +37,12 @@ fn broken_rule(
   user_id: Str,
   role: Int = 0,
   on: Str = "2027-03-10",
+  from: State = family(),
   make_edit: fn(edit State),
 ) -> Text? {
-  before = family()
-  var after = copy before, tx = saved_state.fake_tx(user_id, date(on).start_of_day(), role)
+  var after = copy from, tx = saved_state.fake_tx(user_id, date(on).start_of_day(), role)
   make_edit(edit after)
-  saved_state.run_rules(before, after, edit tx)
+  saved_state.run_rules(from, after, edit tx)
   tx.broken_rule.map(broken => "{broken.text()}")
 }
 
@@ -119,6 +119,62 @@ test "new dates never carry a reading into another cycle" {
     is none
   expect broken_rule("ann", db => set_terms(edit db, Terms { ..family_terms, renewal_day: 6 }))
     == "new dates never carry a reading into another cycle"
+}
+
+test "a cycle is saved with today's dates, by its plan's terms" {
+  rule = "a cycle is saved with today's dates, by its plan's terms"
+
+  // The first would end at once, and the board would go on to March again with no readings.
+  wrong = each(Cycle { ..march(), renews: date("2027-03-10") }, Cycle { ..march(), allowance: 50 })
+  expect broken_rule("ann", db => db.cycles.put("p", wrong)) == rule
+  expect broken_rule("ann", db => db.cycles.remove("p")) == rule
+  expect broken_rule("cy", db => db.cycles.put("nobody's", march())) == rule
+  expect broken_rule("ann", db => db.plans.put("p", Plan { holder_id: "ann", terms: bigger }))
+    == rule
+}
+
+test "a cycle only closes when it's over, or new dates leave a reading out" {
+  rule = "a cycle only closes when it's over, or new dates leave a reading out"
+  (fifth, sixth) = (Terms { ..bigger, renewal_day: 5 }, Terms { ..bigger, renewal_day: 6 })
+  expect broken_rule("ann", db => set_terms(edit db, sixth, number: 3)) is none
+
+  // A new number for the very same dates, or for others that still have Bo's reading.
+  expect broken_rule("ann", db => set_terms(edit db, each(family_terms, fifth), number: 3)) == rule
+
+  // A past cycle's number, or one that's older still.
+  expect broken_rule("ann", db => set_terms(edit db, sixth, number: each(0, 1))) == rule
+
+  // The cycle that's closed has to be kept.
+  april = cycle_around(date("2027-04-01"), family_terms, 3)
+  expect broken_rule("bo", on: "2027-04-01", db => db.cycles.put("p", april)) == rule
+}
+
+test "no cycle starts over" {
+  rule = "no cycle starts over"
+
+  // At midnight on March 1 in UTC, it's still February in Honolulu.
+  honolulu = Terms { ..family_terms, zone: "Pacific/Honolulu" }
+  expect broken_rule("ann", on: "2027-03-01", db => {
+    db.plans.put("p", Plan { holder_id: "ann", terms: honolulu })
+    db.save_cycle("p", cycle_around(date("2027-02-28"), honolulu, 3))
+  }) == rule
+
+  // The holder has started afresh from March 6, and goes back to the 1st.
+  var restarted = family()
+  set_terms(edit restarted, Terms { ..family_terms, renewal_day: 6 }, number: 3)
+  expect broken_rule("ann", from: restarted, db => set_terms(edit db, family_terms, number: 3))
+    == rule
+  expect broken_rule("ann", from: restarted, db => {
+    set_terms(edit db, Terms { ..family_terms, renewal_day: 7 }, number: 3)
+  }) is none
+
+  // With no February saved, it's the renewal to come that would repeat March.
+  var young = family()
+  young.past_cycles.remove(("p", 1))
+  expect broken_rule("ann", on: "2027-03-01", from: young, db => {
+    db.plans.put("p", Plan { holder_id: "ann", terms: honolulu })
+    db.save_cycle("p", cycle_around(date("2027-02-28"), honolulu, 3))
+  }) == rule
 }
 
 // ## People's figures
