@@ -11,6 +11,14 @@ pub fn only_holder_changes_plan(before: State, after: State, actor: Str) -> Bool
   after.plans.all_old_rows(before.plans, plan => plan.holder_id == actor)
 }
 
+// Closing a plan deletes everyone's figures.
+pub fn holder_closes_alone(before: State, after: State, actor: Str) -> Bool {
+  after.plans.all_changes(before.plans, (plan_id, _, plan) => {
+    if plan is not none { return true }
+    before.memberships.all_with_key(it => it.plan, plan_id).keys().all(id => id == actor)
+  })
+}
+
 pub fn only_holder_invites(before: State, after: State, actor: Str) -> Bool {
   after.invitations.all_changes(before.invitations, (_, _, invitation) => {
     sent = invitation else return true
@@ -18,13 +26,20 @@ pub fn only_holder_invites(before: State, after: State, actor: Str) -> Bool {
   })
 }
 
-// `address` is the actor's.
+// Here and below, `address` is the actor's.
+pub fn only_holder_or_invitee_ends_invitation(before: State, after: State, actor: Str, address: Str) -> Bool {
+  after.invitations.all_old_rows(before.invitations, sent => {
+    sent.email == address or before.is_held_by(sent.plan_id, actor)
+  })
+}
+
 pub fn joins_by_invitation(before: State, after: State, actor: Str, address: Str) -> Bool {
   after.memberships.all_changes(before.memberships, (user_id, _, membership) => {
     joined = membership else return true
     offers = before.invitations.all_with_key(it => it.email, address).values()
     is_invited = offers.any(offer => offer.plan_id == joined.plan_id)
-    user_id == actor and (is_invited or not before.plans.has(joined.plan_id))
+    has_started_it = not before.plans.has(joined.plan_id) and after.is_held_by(joined.plan_id, actor)
+    user_id == actor and (is_invited or has_started_it)
   })
 }
 
@@ -105,6 +120,14 @@ pub fn no_cycle_starts_over(before: State, after: State) -> Bool {
 
     past = after.past_cycles.all().under(plan_id).values()
     past.all(closed => closed.starts != cycle.starts and closed.starts < cycle.renews)
+  })
+}
+
+pub fn past_cycles_really_ran(before: State, after: State) -> Bool {
+  after.past_cycles.all_changes(before.past_cycles, ((plan_id, number), _, new_cycle) => {
+    closed = new_cycle else return true
+    running = after.cycles.get(plan_id) else return false
+    before.cycles.get(plan_id) == closed and number == closed.number and number != running.number
   })
 }
 

@@ -98,6 +98,7 @@ pub State is saved_state.Stored {
     } = after
 
     (actor, now) = (copy tx.user_id, tx.now)
+    address = address_of(tx.members, actor)
 
     // These are proved for every mutation, including any that's added later.
     kept_plans = tx.keeps_rule(
@@ -111,6 +112,18 @@ pub State is saved_state.Stored {
       rules.only_holder_invites(before, after, actor),
     )
     proved require kept_invitations
+
+    kept_closing = tx.keeps_rule(
+      "a plan is only closed once its holder is alone on it",
+      rules.holder_closes_alone(before, after, actor),
+    )
+    proved require kept_closing
+
+    kept_offers = tx.keeps_rule(
+      "only the account holder or whoever is invited ends an invitation",
+      rules.only_holder_or_invitee_ends_invitation(before, after, actor, address),
+    )
+    proved require kept_offers
 
     kept_leaving = tx.keeps_rule(
       "only they or the account holder take someone off a plan",
@@ -148,9 +161,15 @@ pub State is saved_state.Stored {
     )
     proved require kept_past
 
+    kept_history = tx.keeps_rule(
+      "only the cycle that was running becomes a past one",
+      rules.past_cycles_really_ran(before, after),
+    )
+    proved require kept_history
+
     kept_joining = tx.keeps_rule(
       "nobody gets onto a plan unless they start it or accept",
-      rules.joins_by_invitation(before, after, actor, address_of(tx.members, actor)),
+      rules.joins_by_invitation(before, after, actor, address),
     )
     proved require kept_joining
 

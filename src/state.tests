@@ -70,16 +70,50 @@ test "only the account holder changes a plan" {
   expect broken_rule("bo", db => db.plans.put("p", Plan { holder_id: "bo", terms: bigger })) == rule
 }
 
+test "a plan is only closed once its holder is alone on it" {
+  rule = "a plan is only closed once its holder is alone on it"
+  is_bo_removed_too = each(false, true)
+  expect broken_rule("ann", db => {
+    if is_bo_removed_too { db.memberships.remove("bo") }
+    close(edit db)
+  }) == rule
+
+  var alone = family()
+  alone.memberships.remove("bo")
+  expect broken_rule("ann", from: alone, db => close(edit db)) is none
+}
+
+fn close(edit db: State) {
+  db.memberships.remove("ann")
+  db.delete_plan("p")
+}
+
 test "nobody lets themselves onto a plan, or is put on one" {
-  expect broken_rule(each("ann", "cy"), db => db.memberships.put("cy", Membership { plan_id: "p" }))
+  joined = Membership { plan_id: each("p", "nobody's") }
+  expect broken_rule(each("ann", "cy"), db => db.memberships.put("cy", joined))
     == "nobody gets onto a plan unless they start it or accept"
 }
 
+const invitation = Invitation { plan_id: "p", name: "Di", email: "di@example.com" }
+
 test "only the account holder invites someone" {
-  invitation = Invitation { plan_id: "p", name: "Cy", email: "cy@example.com" }
   expect broken_rule("ann", db => db.invitations.put("i", invitation)) is none
   expect broken_rule(each("bo", "cy"), db => db.invitations.put("i", invitation))
     == "only the account holder invites someone"
+}
+
+// These users have no accounts, so the scenes in invitations.tests have the person who is invited.
+test "only the account holder or whoever is invited ends an invitation" {
+  rule = "only the account holder or whoever is invited ends an invitation"
+  var inviting = family()
+  inviting.invitations.insert("i", invitation)
+  expect broken_rule("ann", from: inviting, db => db.invitations.remove("i")) is none
+  expect broken_rule(each("bo", "cy"), from: inviting, db => db.invitations.remove("i")) == rule
+
+  // Nor can another plan's holder save their own over it.
+  inviting.plans.insert("q", held_by("cy"))
+  theirs = Invitation { ..invitation, plan_id: "q" }
+  expect broken_rule("cy", from: inviting, db => db.invitations.put("i", theirs)) == rule
 }
 
 test "only they or the account holder take someone off a plan" {
@@ -112,6 +146,14 @@ test "a past cycle never changes" {
   rule = "a past cycle never changes while its plan is open"
   expect broken_rule("ann", db => db.past_cycles.put(("p", 1), march())) == rule
   expect broken_rule("ann", db => db.past_cycles.remove(("p", 1))) == rule
+}
+
+test "only the cycle that was running becomes a past one" {
+  rule = "only the cycle that was running becomes a past one"
+  january = cycle_around(date("2027-01-01"), family_terms, 0)
+  made_up = each(january, march())
+  expect broken_rule(each("ann", "cy"), db => db.past_cycles.put(("p", made_up.number), made_up))
+    == rule
 }
 
 test "new dates never carry a reading into another cycle" {
