@@ -70,6 +70,16 @@ test "an evening's reading can be corrected upward the next morning" with scenar
   })
 }
 
+test "a reading can be entered just after the plan's clock has gone back" with scenarios {
+  play(() => {
+    ann = with_plan("ann")
+    report(ann, 1)
+    change_terms(ann, Terms { ..family_terms, zone: "America/New_York" })
+    report(ann, 2)
+    expect latest(ann) == Latest { number: 2, total: 2, day: date("2027-03-01") }
+  })
+}
+
 test "a typo can be taken back once, and only for an hour" with scenarios, test_tabs {
   play(() => {
     ann = with_plan("ann")

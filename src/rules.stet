@@ -171,6 +171,32 @@ pub fn readings_are_in_their_cycle(before: State, after: State) -> Bool {
   })
 }
 
+// An `entered_at` in the future would let a reading be taken back long after its hour.
+pub fn readings_are_not_postdated(before: State, after: State, now: Moment) -> Bool {
+  after.tallies.all_changes(before.tallies, ((plan_id, _, _), old_row, new_row) => {
+    plan = after.plans.get(plan_id) else return new_row is none
+    clock = wall_time(now, plan.terms.zone)
+    reader = private_rows.read_as(plan_id)
+    earlier = tally_in(old_row, reader).readings
+    tally_in(new_row, reader).readings.all(it => {
+      // If the clocks have gone back, it may share the hour of the reading that it follows.
+      is_past = it.taken.hours() <= clock.hours()
+        or (it.taken.day == clock.day and it.taken == earlier.last()?.taken)
+      earlier.has(it) or (it.entered_at == now and is_past)
+    })
+  })
+}
+
+// The rule below limits taking back to the first hour.
+pub fn totals_never_fall(before: State, after: State) -> Bool {
+  after.tallies.all_changes(before.tallies, ((plan_id, _, _), old_row, new_row) => {
+    if not after.plans.has(plan_id) { return true }
+    reader = private_rows.read_as(plan_id)
+    (earlier, later) = (tally_in(old_row, reader), tally_in(new_row, reader))
+    later.total() >= earlier.total() or later.readings == earlier.readings[..earlier.readings.size - 1]
+  })
+}
+
 pub fn settled_readings_stay(before: State, after: State, now: Moment) -> Bool {
   after.tallies.all_changes(before.tallies, ((plan_id, _, _), old_row, new_row) => {
     if not after.plans.has(plan_id) { return true }
@@ -183,5 +209,12 @@ pub fn only_own_heavy_days(before: State, after: State, actor: Str) -> Bool {
   after.heavy_days.all_changes(before.heavy_days, ((plan_id, _, user_id), _, stored) => {
     if stored is none and not after.plans.has(plan_id) { return true }
     user_id == actor and before.is_on_plan(actor, plan_id)
+  })
+}
+
+// A row's owner decides who can open it.
+pub fn heavy_days_are_their_plans(before: State, after: State) -> Bool {
+  after.heavy_days.all_changes(before.heavy_days, ((plan_id, _, _), _, stored) => {
+    stored is none or stored?.owner == plan_id
   })
 }

@@ -143,6 +143,18 @@ pub State is saved_state.Stored {
     )
     proved require kept_settled
 
+    kept_totals = tx.keeps_rule(
+      "a total only falls when its latest reading is taken back",
+      rules.totals_never_fall(before, after),
+    )
+    proved require kept_totals
+
+    kept_owners = tx.keeps_rule(
+      "a heavy day can only be opened by its own plan",
+      rules.heavy_days_are_their_plans(before, after),
+    )
+    proved require kept_owners
+
     kept_heavy_days = tx.keeps_rule(
       "people only flag their own heavy days",
       rules.only_own_heavy_days(before, after, actor),
@@ -184,6 +196,12 @@ pub State is saved_state.Stored {
       rules.readings_are_in_their_cycle(before, after),
     )
     proved require kept_in_cycle
+
+    kept_times = tx.keeps_rule(
+      "a reading is never dated later than now",
+      rules.readings_are_not_postdated(before, after, now),
+    )
+    proved require kept_times
 
     // These are only checked, at every change.
     only_own_name = names.all_changes(before.names, (member_id, _, _) => member_id == actor)

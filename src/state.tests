@@ -230,18 +230,44 @@ test "people only enter their own readings, on their own plan" {
 }
 
 test "a reading is only saved in the cycle that it was taken in" {
+  rule = "a reading is only saved in the cycle that it was taken in"
   inside = row_of([reading(1, "2027-03-01")])
-  expect broken_rule("ann", db => db.tallies.put(("p", 2, "ann"), inside)) is none
+  expect broken_rule("ann", on: "2027-03-01", db => db.tallies.put(("p", 2, "ann"), inside)) is none
   outside = row_of([reading(1, each("2027-02-28", "2027-04-01"))])
-  expect broken_rule("ann", db => db.tallies.put(("p", each(1, 2, 3), "ann"), outside))
-    == "a reading is only saved in the cycle that it was taken in"
+  expect broken_rule("ann", db => db.tallies.put(("p", each(1, 2, 3), "ann"), outside)) == rule
+}
+
+// Returns the rule that Bo breaks by saving these as his readings.
+fn broken_by_readings(on: Str, readings: [Reading]) -> Text? {
+  broken_rule("bo", on: on, db => db.tallies.put(("p", 2, "bo"), row_of(readings)))
+}
+
+test "a reading is never dated later than now" {
+  (first, fresh) = (reading(3, "2027-03-05"), reading(4, "2027-03-10"))
+  backdated = Reading { ..fresh, taken: WallTime { day: date("2027-03-09"), hour: 23 } }
+  expect broken_by_readings("2027-03-10", [first, each(fresh, backdated)]) is none
+
+  postdated = each(
+    Reading { ..fresh, taken: WallTime { day: date("2027-03-11"), hour: 0 } },
+    Reading { ..fresh, taken: WallTime { day: date("2027-03-10"), hour: 1 } },
+    Reading { ..fresh, entered_at: fresh.entered_at + 1ms },
+    Reading { ..fresh, entered_at: fresh.entered_at - 1ms },
+  )
+  expect broken_by_readings("2027-03-10", [first, postdated])
+    == "a reading is never dated later than now"
 }
 
 test "a reading that's an hour old is never changed or removed" {
-  replaced = each(row_of([]), row_of([reading(2, "2027-03-05")]))
-  expect broken_rule("bo", on: "2027-03-05", db => db.tallies.put(("p", 2, "bo"), replaced)) is none
-  expect broken_rule("bo", db => db.tallies.put(("p", 2, "bo"), replaced))
+  replaced: List<Reading> = each([], [reading(4, "2027-03-05")], [reading(2, "2027-03-05")])
+  expect broken_by_readings("2027-03-10", replaced)
     == "a reading that's an hour old is never changed or removed"
+}
+
+test "a total only falls when its latest reading is taken back" {
+  expect broken_by_readings("2027-03-05", []) is none
+  expect broken_by_readings("2027-03-05", [reading(4, "2027-03-05")]) is none
+  expect broken_by_readings("2027-03-05", [reading(2, "2027-03-05")])
+    == "a total only falls when its latest reading is taken back"
 }
 
 const film = HeavyDay { extra: 3, note: "A film", from_hour: 0 }
@@ -252,6 +278,15 @@ test "people only flag their own heavy days, on their own plan" {
   expect broken_rule("bo", db => db.heavy_days.put(("p", day, "bo"), row)) is none
   expect broken_rule("ann", db => db.heavy_days.put(("p", day, "bo"), row)) == rule
   expect broken_rule("cy", db => db.heavy_days.put(("p", day, "cy"), row)) == rule
+}
+
+test "a row can only be opened by its own plan" {
+  day = date("2027-03-12")
+  expect broken_rule("bo", db => db.heavy_days.put(("p", day, "bo"), Private("q", film)))
+    == "a heavy day can only be opened by its own plan"
+  theirs = Private("q", Tally { readings: [reading(1, "2027-03-10")] })
+  expect broken_rule("ann", db => db.tallies.put(("p", 2, "ann"), theirs))
+    == "people only enter their own readings"
 }
 
 test "closing a plan leaves none of its rows" {
