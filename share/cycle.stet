@@ -16,6 +16,12 @@ pub Cycle is Json
 pub fn cycle_around(today: Date, terms: Terms, number: Int) -> Cycle {
   claim result.starts <= today < result.renews
 
+  // It runs from one month's renewal day to the next month's.
+  claim terms.renews_on(result.starts) and terms.renews_on(result.renews)
+  claim result.renews.year * 12 + result.renews.month
+    == result.starts.year * 12 + result.starts.month + 1
+  claim result.number == number and result.allowance == terms.allowance
+
   this_month = renewal_near(today, 0, terms.renewal_day)
   (starts, renews) = if this_month <= today {
     (this_month, renewal_near(today, 1, terms.renewal_day))
@@ -33,6 +39,15 @@ fn renewal_near(today: Date, months_on: Int, day: RenewalDay) -> Date {
 
 // Returns this cycle while it lasts, and after that the one that has taken its place.
 pub fn Cycle.as_of(self, today: Date, terms: Terms) -> Cycle {
+  // A cycle lasts until the day that it renews, and the next has none of its days.
+  claim if today < @renews {
+    result == self
+  } else {
+    result.number == @number + 1 and result.has(today)
+  }
+
+  claim if today >= @renews and terms.renews_on(@renews) { result.starts >= @renews }
+
   if today < @renews { self } else { cycle_around(today, terms, @number + 1) }
 }
 

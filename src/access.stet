@@ -17,7 +17,7 @@ pub check Viewer {
   pub readonly plan_id: Text,
   pub readonly plan: Plan,
   reader: Reader,
-}
+} where reader.owner == plan_id
 
 // Returns none if the user is on no plan.
 pub fn find_viewer(db: State, user: User) -> Viewer? {
@@ -65,6 +65,12 @@ pub fn Viewer.saved_cycle(self, db: State, number: Int) -> Cycle? {
 
 // The oldest is first.
 pub fn Viewer.saved_cycles(self, db: State) -> List<Cycle> {
+  claim every number: Int {
+    if db.past_cycles.row((@plan_id, number)) is some(past) { result.has(past) }
+  }
+
+  claim if db.cycles.row(@plan_id) is some(latest) { result.has(latest) }
+
   var saved = db.past_cycles.all().under(@plan_id).values()
   if db.cycles.get(@plan_id) is some(latest) { saved.push(latest) }
   saved
@@ -116,8 +122,27 @@ pub fn Viewer.save_own_tally(self, edit db: State, cycle: Cycle, own: Tally) {
 
 // By user id. This has anyone who has left since their reading, too.
 pub fn Viewer.tallies(self, db: State, cycle_number: Int) -> Map<Text, Tally> {
+  // It has everyone who has a reading in that cycle, with just their own readings, and nobody else.
+  claim every user_id: Text {
+    saved = db.readings_of(@plan_id, cycle_number, user_id)
+    if result.get(user_id) is some(theirs) {
+      theirs.readings == saved and saved.size > 0
+    } else {
+      saved.size == 0
+    }
+  }
+
   var found = Map<Text, Tally>()
   for row in db.tallies.all().under((@plan_id, cycle_number)) {
+    invariant every user_id: Text {
+      saved = db.readings_of(@plan_id, cycle_number, user_id)
+      if found.get(user_id) is some(theirs) {
+        theirs.readings == saved and saved.size > 0
+      } else {
+        saved.size == 0 or _rest.rows_left().has((@plan_id, cycle_number, user_id))
+      }
+    }
+
     theirs = state.tally_in(row.value(), @reader)
     if not theirs.readings.is_empty() { found[row.key().2] = theirs }
   }

@@ -7,6 +7,7 @@ import ../share/cycle { Cycle, cycle_around }
 import ../share/terms { Terms }
 import ./access { Viewer }
 import ./account
+import ./invariants
 import ./state { Membership, Plan, State }
 import ./wall_clock { wall_time }
 
@@ -40,7 +41,21 @@ export mutation set_terms(user: User, edit db: State, edit tx: Tx, change: Edit<
   viewer = access.holder(db, user)
   terms = change.over(viewer.plan.terms)
   check_zone(terms.zone)
-  db.save_cycle(viewer.plan_id, cycle_under(terms, db, viewer, tx.now))
+  running = viewer.cycle(db, tx.now)
+  next = cycle_under(terms, running, db, viewer, tx.now)
+  spec was_valid = invariants.is_valid(db)
+  db.save_cycle(viewer.plan_id, next)
+
+  // These steps lead the prover to the rules for a cycle's new dates.
+  prove if was_valid { db.has_readings_within(viewer.plan_id, next.number, next) }
+  prove if was_valid and next != Cycle { ..running, allowance: next.allowance } {
+    every number: Int {
+      if db.past_cycles.row((viewer.plan_id, number)) is some(closed) {
+        closed.starts != next.starts and closed.starts < next.renews
+      }
+    }
+  }
+
   db.plans.put(viewer.plan_id, Plan { ..viewer.plan, terms })
   terms
 }
@@ -49,34 +64,44 @@ export mutation set_terms(user: User, edit db: State, edit tx: Tx, change: Edit<
 export query would_restart(user: User, db: State, now: Now, terms: Terms) -> Bool {
   viewer = access.holder(db, user)
   check_zone(terms.zone)
-  cycle_under(terms, db, viewer, now).number != viewer.cycle(db, now).number
+  running = viewer.cycle(db, now)
+  cycle_under(terms, running, db, viewer, now).number != running.number
 }
 
 // New terms move the running cycle's dates. But a reading only counts in the cycle that it was
 // taken in, so if one would be left outside the new dates, a fresh cycle starts instead.
-fn cycle_under(terms: Terms, db: State, viewer: Viewer, now: Moment) -> Cycle {
-  running = viewer.cycle(db, now)
-  moved = cycle_around(wall_time(now, terms.zone).day, terms, running.number)
-  if moved.starts == running.starts and moved.renews == running.renews { return moved }
+fn cycle_under(terms: Terms, running: Cycle, db: State, viewer: Viewer, now: Moment) -> Cycle {
+  // It keeps its number just when it keeps all of its readings.
+  claim if succeeds {
+    keeps_readings = db.has_readings_within(viewer.plan_id, running.number, result)
+    result.number == if keeps_readings { running.number } else { running.number + 1 }
+  }
 
+  moved = cycle_around(wall_time(now, terms.zone).day, terms, running.number)
   has_all_readings = viewer.tallies(db, running.number).all((_, tally) => tally.is_within(moved))
   next = if has_all_readings { moved } else { Cycle { ..moved, number: running.number + 1 } }
-  for saved in viewer.saved_cycles(db) {
-    if saved.number != next.number { check_not_repeated(saved, next) }
+  if next != Cycle { ..running, allowance: next.allowance } {
+    check_no_repeat(next, viewer.saved_cycles(db))
   }
 
   next
 }
 
 // A closed cycle keeps its readings, so if its first day began another, everyone's total since that
-// day would fall to 0. A new time zone can turn the date back, so the day may also be still to
-// come.
-fn check_not_repeated(closed: Cycle, next: Cycle) {
-  if closed.starts == next.starts or closed.starts >= next.renews {
-    day = zone.format("%b %-d", next.renews.start_of_day())
-    fail calls.invalid(
-      "That would start a closed cycle over, without its readings. You can make this change from {day}."
-    )
+// day would fall to 0. That day may also be still to come, if a new time zone turns the date back.
+fn check_no_repeat(next: Cycle, saved: [Cycle]) {
+  claim succeeds == every closed in saved {
+    closed.number == next.number or (closed.starts != next.starts and closed.starts < next.renews)
+  }
+
+  for closed in saved {
+    if closed.number == next.number { continue }
+    if closed.starts == next.starts or closed.starts >= next.renews {
+      day = zone.format("%b %-d", next.renews.start_of_day())
+      fail calls.invalid(
+        "That would start a closed cycle over, without its readings. You can make this change from {day}."
+      )
+    }
   }
 }
 

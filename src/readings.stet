@@ -6,6 +6,7 @@ import server/backend { Now, Tx, User }
 import ../share/cycle { Cycle }
 import ../share/gigabytes { Total }
 import ./access
+import ./invariants
 import ./state { State }
 import ./tally { Reading, Refusal, Tally, max_readings }
 import ./wall_clock { WallTime }
@@ -49,14 +50,31 @@ export mutation enter(
     fail explained(refusal, earlier)
   }
 
-  // This step leads the prover to the rule that a reading is only saved in its own cycle.
+  // These steps lead the prover to the rules for a new reading's time.
   prove every it in updated.readings { earlier.readings.has(it) or cycle.has(it.taken.day) }
+  prove every it in updated.readings {
+    earlier.readings.has(it) or (it.entered_at == tx.now and it.taken == taken)
+  }
+
+  // If this is what saves the next cycle, nobody else has a reading in it.
+  spec is_renewal = invariants.is_valid(db) and db.cycles.row(viewer.plan_id) != cycle
+  prove if is_renewal {
+    every user_id: Text {
+      db.tallies.row((viewer.plan_id, cycle.number, user_id)) is none
+    }
+  }
+
   viewer.save_own_tally(edit db, cycle, updated)
+  prove if is_renewal { db.has_readings_within(viewer.plan_id, cycle.number, cycle) }
 }
 
 // A reading from an earlier day counts as taken at noon, or with that day's last if that's later.
 fn time_taken(chosen: Date?, now: WallTime, cycle: Cycle, earlier: Tally) -> WallTime {
   claim if succeeds { cycle.has(result.day) }
+  claim if succeeds {
+    result.hours() <= now.hours()
+      or (result.day == now.day and result == earlier.readings.last()?.taken)
+  }
 
   day = chosen else now.day
   if day > now.day {

@@ -27,7 +27,12 @@ pub fn only_holder_invites(before: State, after: State, actor: Str) -> Bool {
 }
 
 // Here and below, `address` is the actor's.
-pub fn only_holder_or_invitee_ends_invitation(before: State, after: State, actor: Str, address: Str) -> Bool {
+pub fn only_holder_or_invitee_ends_invitation(
+  before: State,
+  after: State,
+  actor: Str,
+  address: Str,
+) -> Bool {
   after.invitations.all_old_rows(before.invitations, sent => {
     sent.email == address or before.is_held_by(sent.plan_id, actor)
   })
@@ -38,7 +43,8 @@ pub fn joins_by_invitation(before: State, after: State, actor: Str, address: Str
     joined = membership else return true
     offers = before.invitations.all_with_key(it => it.email, address).values()
     is_invited = offers.any(offer => offer.plan_id == joined.plan_id)
-    has_started_it = not before.plans.has(joined.plan_id) and after.is_held_by(joined.plan_id, actor)
+    has_started_it =
+      not before.plans.has(joined.plan_id) and after.is_held_by(joined.plan_id, actor)
     user_id == actor and (is_invited or has_started_it)
   })
 }
@@ -109,6 +115,18 @@ pub fn cycles_close_for_a_reason(before: State, after: State, now: Moment) -> Bo
   })
 }
 
+// No two of a plan's cycles have the same first day, and nor will one that a renewal brings.
+pub spec fn first_days_differ(db: State, plan_id: Str) -> Bool {
+  latest = db.cycles.row(plan_id) else return true
+  latest.starts < latest.renews and every number: Int {
+    if db.past_cycles.row((plan_id, number)) is some(past) {
+      past.starts != latest.starts and past.starts < latest.renews and every other: Int {
+        other == number or db.past_cycles.row((plan_id, other))?.starts != past.starts
+      }
+    }
+  }
+}
+
 // Every earlier cycle began before the saved one ends, so one that follows it needs no search.
 pub fn no_cycle_starts_over(before: State, after: State) -> Bool {
   after.cycles.all_changes(before.cycles, (plan_id, old_cycle, new_cycle) => {
@@ -118,9 +136,26 @@ pub fn no_cycle_starts_over(before: State, after: State) -> Bool {
       if cycle == Cycle { ..saved, allowance: cycle.allowance } { return true }
     }
 
-    past = after.past_cycles.all().under(plan_id).values()
-    past.all(closed => closed.starts != cycle.starts and closed.starts < cycle.renews)
+    repeats_no_past_cycle(after, plan_id, cycle)
   })
+}
+
+fn repeats_no_past_cycle(db: State, plan_id: Str, cycle: Cycle) -> Bool {
+  claim result == every number: Int {
+    if db.past_cycles.row((plan_id, number)) is some(closed) {
+      closed.starts != cycle.starts and closed.starts < cycle.renews
+    }
+  }
+
+  for key in db.past_cycles.keys_in(:under(plan_id)) {
+    closed = db.past_cycles.get(key) else continue
+    if closed.starts == cycle.starts or closed.starts >= cycle.renews {
+      prove db.past_cycles.row((plan_id, key.1)) == closed
+      return false
+    }
+  }
+
+  true
 }
 
 pub fn past_cycles_really_ran(before: State, after: State) -> Bool {
@@ -146,8 +181,16 @@ pub fn new_dates_hold_readings(before: State, after: State) -> Bool {
 
 // Whether every reading that's saved under this number was taken on one of `dates`.
 fn has_readings_within(db: State, plan_id: Str, number: Int, dates: Cycle) -> Bool {
-  rows = db.tallies.all().under((plan_id, number)).values()
-  rows.all(row => tally_in(row, private_rows.read_as(plan_id)).is_within(dates))
+  claim result == db.has_readings_within(plan_id, number, dates)
+
+  for key in db.tallies.keys_in(:under((plan_id, number))) {
+    if not tally_in(db.tallies.get(key), private_rows.read_as(plan_id)).is_within(dates) {
+      prove any it in db.readings_of(plan_id, number, key.2) { not dates.has(it.taken.day) }
+      return false
+    }
+  }
+
+  true
 }
 
 // ## People's figures
@@ -193,7 +236,8 @@ pub fn totals_never_fall(before: State, after: State) -> Bool {
     if not after.plans.has(plan_id) { return true }
     reader = private_rows.read_as(plan_id)
     (earlier, later) = (tally_in(old_row, reader), tally_in(new_row, reader))
-    later.total() >= earlier.total() or later.readings == earlier.readings[..earlier.readings.size - 1]
+    later.total() >= earlier.total()
+      or later.readings == earlier.readings[..earlier.readings.size - 1]
   })
 }
 

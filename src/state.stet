@@ -8,9 +8,10 @@ import server/store
 import ../share/cycle { Cycle }
 import ../share/gigabytes { Extra }
 import ../share/terms { Terms }
+import ./invariants
 import ./roles { Role }
 import ./rules
-import ./tally { Tally }
+import ./tally { Reading, Tally }
 
 // A form shows the message that follows each `where`.
 pub type UserName = Text
@@ -203,33 +204,76 @@ pub State is saved_state.Stored {
     )
     proved require kept_times
 
-    // These are only checked, at every change.
+    kept_terms = tx.keeps_rule(
+      "a cycle is saved with today's dates, by its plan's terms",
+      rules.cycles_follow_terms(before, after, now),
+    )
+    proved require kept_terms
+
+    // The proofs of these rest on the invariants below.
+    dates_hold = rules.new_dates_hold_readings(before, after)
+    tx.guard_rule("new dates never carry a reading into another cycle", dates_hold)
+
+    closes_fairly = rules.cycles_close_for_a_reason(before, after, now)
+    tx.guard_rule(
+      "a cycle only closes when it's over, or new dates leave a reading out",
+      closes_fairly,
+    )
+
+    none_starts_over = rules.no_cycle_starts_over(before, after)
+    tx.guard_rule("no cycle starts over", none_starts_over)
+
+    if not tx.skips_proof {
+      proved require if invariants.is_valid(before) { dates_hold }
+      proved require if invariants.is_valid(before) { closes_fairly }
+      proved require if invariants.is_valid(before) { none_starts_over }
+
+      // This is what those are for. It's never run, since it's about all of a plan's cycles.
+      proved require every plan_id: Text {
+        if invariants.is_valid(before) and rules.first_days_differ(before, plan_id) {
+          rules.first_days_differ(after, plan_id)
+        }
+      }
+    }
+
+    // This is only checked, at every change.
     only_own_name = names.all_changes(before.names, (member_id, _, _) => member_id == actor)
     tx.guard_rule(
       "only staff can set someone else's name",
       only_own_name or tx.role >= Role.staff.rank(),
     )
-    tx.guard_rule(
-      "new dates never carry a reading into another cycle",
-      rules.new_dates_hold_readings(before, after),
+  }
+
+  // These run after every change too, and on all of the rows when a new release starts.
+  fn invariants(before: State, after: State, edit checks: saved_state.Checks) {
+    checks.guard_rule(
+      "a cycle ends on its plan's renewal day",
+      invariants.cycles_end_on_renewal_days(before, after),
     )
-    tx.guard_rule(
-      "a cycle is saved with today's dates, by its plan's terms",
-      rules.cycles_follow_terms(before, after, now),
+    proved require if invariants.is_valid(before) and checks.have_passed() {
+      invariants.cycles_have_plans(after)
+    }
+
+    checks.guard_rule(
+      "a plan's latest cycle has its highest number",
+      invariants.latest_cycle_has_highest_number(before, after),
     )
-    tx.guard_rule(
-      "a cycle only closes when it's over, or new dates leave a reading out",
-      rules.cycles_close_for_a_reason(before, after, now),
-    )
-    tx.guard_rule("no cycle starts over", rules.no_cycle_starts_over(before, after))
+    proved require if invariants.is_valid(before) and checks.have_passed() {
+      invariants.past_cycles_are_earlier(after) and invariants.no_readings_are_ahead(after)
+    }
   }
 }
 
 pub fn State.is_on_plan(self, user_id: Str, plan_id: Str) -> Bool {
+  // The rules and the code both call this and the next, so only these claims would notice a slip.
+  claim result == (@memberships.row(user_id)?.plan_id == plan_id)
+
   @memberships.get(user_id) is some(membership) and membership.plan_id == plan_id
 }
 
 pub fn State.is_held_by(self, plan_id: Str, user_id: Str) -> Bool {
+  claim result == (@plans.row(plan_id)?.holder_id == user_id)
+
   @plans.get(plan_id) is some(plan) and plan.holder_id == user_id
 }
 
@@ -240,8 +284,29 @@ pub fn address_of(accounts: members.Members, user_id: Str) -> Text {
 
 // Someone who has no row has no readings.
 pub fn tally_in(stored: Private<Tally>?, reader: Reader) -> Tally {
+  claim if stored is some(row) and row.read(reader) is some(saved) {
+    result == saved
+  } else {
+    result.readings.is_empty()
+  }
+
   row = stored else return Tally {}
   row.read(reader) else Tally {}
+}
+
+// For claims: the readings that are saved for one person in one cycle, oldest first.
+pub spec fn State.readings_of(self, plan_id: Str, number: Int, user_id: Str) -> [Reading] {
+  row = @tallies.row((plan_id, number, user_id)) else return []
+  if row.read(private_rows.read_as(plan_id)) is some(saved) { saved.readings } else { [] }
+}
+
+// For claims: whether every reading that's saved under this number was taken on one of `dates`.
+pub spec fn State.has_readings_within(self, plan_id: Str, number: Int, dates: Cycle) -> Bool {
+  every user_id: Text {
+    every it in @readings_of(plan_id, number, user_id) {
+      dates.starts <= it.taken.day < dates.renews
+    }
+  }
 }
 
 // Makes `cycle` the plan's latest, and keeps the one that it follows.
@@ -254,10 +319,23 @@ pub fn State.save_cycle(edit self, plan_id: Str, cycle: Cycle) {
 }
 
 pub fn State.delete_plan(edit self, plan_id: Str) {
+  // It removes all of this plan's past cycles, readings and heavy days, and none of another's.
+  claim every key: (Text, Int) {
+    @past_cycles.row(key) == if key.0 == plan_id { none } else { (old @past_cycles).row(key) }
+  }
+
+  claim every key: (Text, Int, Text) {
+    @tallies.row(key) == if key.0 == plan_id { none } else { (old @tallies).row(key) }
+  }
+
+  claim every key: (Text, Date, Text) {
+    @heavy_days.row(key) == if key.0 == plan_id { none } else { (old @heavy_days).row(key) }
+  }
+
   @plans.remove(plan_id)
   @cycles.remove(plan_id)
   for id in @invitations.all_with_key(it => it.plan, plan_id).keys() { @invitations.remove(id) }
-  for key in @past_cycles.all().under(plan_id).keys() { @past_cycles.remove(key) }
-  for key in @tallies.all().under(plan_id).keys() { @tallies.remove(key) }
-  for key in @heavy_days.all().under(plan_id).keys() { @heavy_days.remove(key) }
+  _ = @past_cycles.remove_range(:under(plan_id))
+  _ = @tallies.remove_range(:under(plan_id))
+  _ = @heavy_days.remove_range(:under(plan_id))
 }

@@ -296,3 +296,25 @@ test "closing a plan leaves none of its rows" {
   expect db.heavy_days.size() == 0
   expect db.plans.size() + db.cycles.size() + db.past_cycles.size() + db.tallies.size() == 0
 }
+
+// ## Invariants
+// The rules above refuse these changes first, so the rows are tested as a start would find them.
+
+test "a cycle ends on its plan's renewal day" {
+  var db = family()
+  expect invariants.cycles_end_on_renewal_days(State {}, db)
+  db.cycles.put(each("p", "nobody's"), Cycle { ..march(), renews: date("2027-03-31") })
+  expect not invariants.cycles_end_on_renewal_days(State {}, db)
+}
+
+test "a plan's latest cycle has its highest number" {
+  var db = family()
+  expect invariants.latest_cycle_has_highest_number(State {}, db)
+  match each(0..3) {
+    0 => db.past_cycles.put(("p", 2), march())
+    1 => db.past_cycles.put(("p", 0), march())
+    else => db.tallies.put(("p", 3, "bo"), row_of([reading(1, "2027-04-01")]))
+  }
+
+  expect not invariants.latest_cycle_has_highest_number(State {}, db)
+}

@@ -27,7 +27,15 @@ fn never_falls(readings: [Reading]) -> Bool {
 }
 
 // All that the person is known to have used.
-pub fn Tally.total(self) -> Total { @readings.last()?.total else 0 }
+pub fn Tally.total(self) -> Total {
+  claim if @readings.is_empty() {
+    result == 0
+  } else {
+    result == @readings[@readings.size - 1].total
+  }
+
+  @readings.last()?.total else 0
+}
 
 pub fn Tally.is_within(self, cycle: Cycle) -> Bool {
   @readings.all(reading => cycle.has(reading.taken.day))
@@ -36,6 +44,9 @@ pub fn Tally.is_within(self, cycle: Cycle) -> Bool {
 pub type Refusal = lower | older | too_many
 
 pub fn Tally.with_reading(self, reading: Reading) -> Tally fails Refusal {
+  // A tally that fell would panic as it's built, so this proves that none is.
+  claim never panics
+
   // The new total replaces the old one, and is never added to it or lower than it.
   claim if succeeds {
     result.total() == reading.total and result.total() >= @total()
@@ -58,6 +69,11 @@ pub fn Tally.with_reading(self, reading: Reading) -> Tally fails Refusal {
 
 // Returns none if there's no reading, or it's too late to take it back.
 pub fn Tally.without_latest(self, now: Moment) -> Tally? {
+  claim never panics
+  claim (result is not none)
+    == (@readings.last() is some(last) and now - last.entered_at < take_back_window)
+  claim if result is some(rest) { rest.readings == @readings[..@readings.size - 1] }
+
   if (try @readings.last()).is_settled(now) { return none }
   Tally { readings: @readings[..@readings.size - 1] }
 }

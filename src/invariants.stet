@@ -1,0 +1,79 @@
+// How the saved rows agree with one another. `State.invariants` asks each of these after every
+// change, and of all the rows when a new release starts. state.tests breaks each on purpose.
+import ./state { State }
+
+// What the proofs of the rules may take for granted. The functions below add up to this.
+pub spec fn is_valid(db: State) -> Bool {
+  cycles_have_plans(db) and past_cycles_are_earlier(db) and no_readings_are_ahead(db)
+}
+
+pub spec fn cycles_have_plans(db: State) -> Bool {
+  every plan_id: Text {
+    if db.cycles.row(plan_id) is some(cycle) {
+      db.plans.row(plan_id) is some(plan) and plan.terms.renews_on(cycle.renews)
+    }
+  }
+}
+
+pub spec fn past_cycles_are_earlier(db: State) -> Bool {
+  every key: (Text, Int) {
+    if db.past_cycles.row(key) is some(past) {
+      db.cycles.row(key.0) is some(cycle) and past.number == key.1 and key.1 < cycle.number
+    }
+  }
+}
+
+pub spec fn no_readings_are_ahead(db: State) -> Bool {
+  every key: (Text, Int, Text) {
+    if db.tallies.row(key) is not none {
+      db.cycles.row(key.0) is some(cycle) and key.1 <= cycle.number
+    }
+  }
+}
+
+pub proof fn new_state_is_valid() { claim is_valid(State {}) }
+
+// This and the other public one are inline, so that the proof about a start can look inside them.
+pub inline fn cycles_end_on_renewal_days(before: State, after: State) -> Bool {
+  after.plans.all_changes(before.plans, (plan_id, _, _) => ends_on_renewal_day(after, plan_id))
+    and after.cycles.all_changes(
+      before.cycles,
+      (plan_id, _, _) => ends_on_renewal_day(after, plan_id),
+    )
+}
+
+fn ends_on_renewal_day(db: State, plan_id: Str) -> Bool {
+  cycle = db.cycles.get(plan_id) else return true
+  db.plans.get(plan_id) is some(plan) and plan.terms.renews_on(cycle.renews)
+}
+
+// So a new cycle's number is never a past one's, and it starts with no readings.
+pub inline fn latest_cycle_has_highest_number(before: State, after: State) -> Bool {
+  past_are_lower =
+    after.past_cycles.all_changes(before.past_cycles, (key, _, _) => is_earlier(after, key))
+  none_are_ahead =
+    after.tallies.all_changes(before.tallies, (key, _, _) => is_not_ahead(after, key))
+  none_went_back = after.cycles.all_changes(before.cycles, (plan_id, old_cycle, new_cycle) => {
+    earlier = old_cycle else return true
+    if new_cycle is some(cycle) { return cycle.number >= earlier.number }
+    not has_cycle_rows(after, plan_id)
+  })
+
+  past_are_lower and none_are_ahead and none_went_back
+}
+
+fn has_cycle_rows(db: State, plan_id: Str) -> Bool {
+  claim result or every key: (Text, Int) { key.0 != plan_id or db.past_cycles.row(key) is none }
+  claim result or every key: (Text, Int, Text) { key.0 != plan_id or db.tallies.row(key) is none }
+
+  db.past_cycles.count_under(plan_id) > 0 or db.tallies.count_under(plan_id) > 0
+}
+
+fn is_earlier(db: State, key: (Text, Int)) -> Bool {
+  past = db.past_cycles.get(key) else return true
+  db.cycles.get(key.0) is some(cycle) and past.number == key.1 and key.1 < cycle.number
+}
+
+fn is_not_ahead(db: State, key: (Text, Int, Text)) -> Bool {
+  not db.tallies.has(key) or (db.cycles.get(key.0) is some(cycle) and key.1 <= cycle.number)
+}
