@@ -51,7 +51,12 @@ pub fn Cycle.as_of(self, today: Date, terms: Terms) -> Cycle {
   if today < @renews { self } else { cycle_around(today, terms, @number + 1) }
 }
 
-pub fn Cycle.has(self, day: Date) -> Bool { @starts <= day and day < @renews }
+pub fn Cycle.has(self, day: Date) -> Bool {
+  // Many claims call this, so only its own would notice a slip in it.
+  claim result == (@starts <= day < @renews)
+
+  @starts <= day and day < @renews
+}
 
 pub fn Cycle.length(self) -> Int { time.days_between(@starts, @renews) }
 

@@ -4,12 +4,15 @@ import time { Date }
 import server/backend { Now, User }
 import ../share/cycle { Cycle }
 import ../share/gigabytes { Gb, Total, in_mb }
-import ./access
+import ./access { Viewer }
 import ./course { Course }
 import ./forecast { Pool, Range, Verdict }
-import ./lines { Line, Standing }
+import ./known { known_mb }
+import ./lines { Line, Standing, listed_mb }
 import ./state { State }
+import ./tally { Reading }
 import ./usage { Estimate }
+import ./wall_clock { WallTime, wall_time }
 
 pub data LastReading { total: Total, day: Date }
 
@@ -50,9 +53,66 @@ pub data Board {
 
 // Returns none for someone who is on no plan.
 export query current(user: User, db: State, now: Now) -> Board? {
+  // Everyone on a plan gets its board, and nobody else gets one.
+  spec membership = db.memberships.row(user.id)
+  claim succeeds
+    and (result is not none) == (membership is some(own) and db.plans.row(own.plan_id) is not none)
+
+  claim if succeeds and result is some(board) and membership is some(own) {
+    shows_running_cycle(board, db, own.plan_id, now)
+  }
+
+  // "Known" is the sum of everyone's latest readings in that cycle, and so has no estimate in it.
+  claim if succeeds and result is some(board) and membership is some(own) {
+    board.known.units * 10 == known_mb(db, own.plan_id, board.cycle.number)
+  }
+
+  // The readings that are listed add up to it, and each is that person's latest.
+  claim if succeeds and result is some(board) {
+    board.people.sum(read_mb) == board.known.units * 10
+  }
+
+  claim if succeeds and result is some(board) and membership is some(own) {
+    every it in board.people {
+      shows_latest_reading(it, db, own.plan_id, board.cycle.number)
+    }
+  }
+
+  // Every member is listed, so none can be passed over for the person who is named.
+  claim if succeeds and result is some(board) and membership is some(own) {
+    every user_id: Text {
+      if db.is_on_plan(user_id, own.plan_id) {
+        any it in board.people { it.id == user_id }
+      }
+    }
+  }
+
+  claim if succeeds and result is some(board) { names_most_in_doubt(board) }
+  claim if succeeds and result is some(board) {
+    is_honest(board.outlook, board.known.units * 10, board.cycle.allowance.units * 10)
+  }
+
   viewer = try access.find_viewer(db, user)
   (cycle, clock) = (viewer.cycle(db, now), viewer.wall_time(now))
-  on_plan = lines.on_plan(db, viewer, cycle)
+  board_for(viewer, lines.on_plan(db, viewer, cycle), cycle, clock)
+}
+
+fn board_for(viewer: Viewer, on_plan: [Line], cycle: Cycle, clock: WallTime) -> Board {
+  proved require every line in on_plan { line.agrees() }
+  claim result.cycle == cycle and result.today == clock.day
+  claim result.known.units * 10 == listed_mb(on_plan)
+  claim result.people.sum(read_mb) == result.known.units * 10
+  claim every it in result.people {
+    any line in on_plan { shows(it, line) }
+  }
+
+  claim every line in on_plan {
+    any it in result.people { shows(it, line) }
+  }
+
+  claim names_most_in_doubt(result)
+  claim is_honest(result.outlook, result.known.units * 10, cycle.allowance.units * 10)
+
   pool = Pool {
     phones: on_plan.map(line => line.phone),
     allowance: in_mb(cycle.allowance),
@@ -61,6 +121,15 @@ export query current(user: User, db: State, now: Now) -> Board? {
   }
 
   people = on_plan.map(line => person(line, pool.now, viewer.id))
+
+  // The pool and the list are made from the same lines, and the sum needs no rounding.
+  prove pool.phones.sum(phone => phone.known()) == listed_mb(on_plan)
+  prove listed_mb(on_plan)
+    == 10 * on_plan.sum(line => line.tally.readings.last()?.total.units else 0)
+  prove every i in 0..people.size {
+    shows(people[i], on_plan[i]) and people[i].unseen == pool.phones[i].unseen_by(pool.now)
+  }
+
   Board {
     plan_name: viewer.plan.terms.name,
     cycle,
@@ -88,6 +157,10 @@ fn person(line: Line, hour: Size, viewer_id: Str) -> Person {
 }
 
 fn outlook(pool: Pool, cycle: Cycle) -> Outlook {
+  claim if pool.allowance > 0 {
+    is_honest(result, pool.phones.sum(phone => phone.known()), pool.allowance)
+  }
+
   Outlook {
     verdict: pool.verdict(),
     unseen: pool.unseen_by(pool.now),
@@ -100,4 +173,61 @@ fn outlook(pool: Pool, cycle: Cycle) -> Outlook {
     pace: pool.pace(),
     daily_budget: pool.daily_budget(),
   }
+}
+
+// ## For the claims above
+
+spec fn shows(listed: Person, line: Line) -> Bool {
+  listed.id == line.id
+    and listed.standing == line.standing
+    and is_latest(listed.reading, line.tally.readings)
+}
+
+spec fn shows_running_cycle(board: Board, db: State, plan_id: Str, now: Moment) -> Bool {
+  plan = db.plans.row(plan_id) else return false
+  saved = db.cycles.row(plan_id) else return false
+  board.today == wall_time(now, plan.terms.zone).day
+    and board.cycle == saved.as_of(board.today, plan.terms)
+}
+
+spec fn read_mb(listed: Person) -> Int {
+  if listed.reading is some(it) { it.total.units * 10 } else { 0 }
+}
+
+// Someone who is invited goes by their invitation's id, and may have read before leaving.
+spec fn shows_latest_reading(listed: Person, db: State, plan_id: Str, number: Int) -> Bool {
+  if listed.standing is :invited {
+    invitation = db.invitations.row(listed.id) else return false
+    invitation.plan_id == plan_id
+      and (listed.reading is none
+        or is_latest(listed.reading, db.readings_of(plan_id, number, invitation.user_id else "")))
+  } else {
+    is_latest(listed.reading, db.readings_of(plan_id, number, listed.id))
+  }
+}
+
+spec fn is_latest(shown: LastReading?, saved: [Reading]) -> Bool {
+  latest = saved.last() else return shown is none
+  shown is some(it) and it.total == latest.total and it.day == latest.taken.day
+}
+
+// Nobody is named while everyone's use is known to within 0.05 GB.
+spec fn names_most_in_doubt(board: Board) -> Bool {
+  if board.most_needed is some(named) {
+    board.people.has(named)
+      and named.standing is not :left
+      and named.unseen.doubt > 50
+      and every other in board.people { other.unseen.doubt <= named.unseen.doubt }
+  } else {
+    every other in board.people { other.unseen.doubt <= 50 }
+  }
+}
+
+// It never puts use below what's known, or says that the data should last when it may not.
+spec fn is_honest(shown: Outlook, known: Int, allowance: Int) -> Bool {
+  range = shown.at_renewal
+  known <= range.low <= range.likely <= range.high
+    and shown.unseen.doubt <= shown.unseen.likely
+    and (shown.verdict is :used_up) == (known >= allowance)
+    and (if shown.verdict is :lasts { range.high < allowance })
 }

@@ -38,6 +38,18 @@ export mutation enter(
   total: Total,
   day: Date?,
 ) {
+  // What was typed becomes the person's latest reading, after those that they had.
+  claim if succeeds {
+    db.memberships.row(user.id) is some(own)
+      and db.cycles.row(own.plan_id) is some(running)
+      and running.starts == cycle_start
+      and is_added(
+        total,
+        (old db).readings_of(own.plan_id, running.number, user.id),
+        db.readings_of(own.plan_id, running.number, user.id),
+      )
+  }
+
   viewer = access.member(db, user)
   cycle = viewer.cycle(db, tx.now)
   if cycle.starts != cycle_start {
@@ -50,13 +62,14 @@ export mutation enter(
     fail explained(refusal, earlier)
   }
 
-  // These steps lead the prover to the rules for a new reading's time.
+  // These steps lead the prover to the rules for a new reading, and for those before it.
+  prove earlier.is_kept_by(updated, tx.now)
   prove every it in updated.readings { earlier.readings.has(it) or cycle.has(it.taken.day) }
   prove every it in updated.readings {
     earlier.readings.has(it) or (it.entered_at == tx.now and it.taken == taken)
   }
 
-  // If this is what saves the next cycle, nobody else has a reading in it.
+  // If this is what saves the next cycle, it's the only reading there.
   spec is_renewal = invariants.is_valid(db) and db.cycles.row(viewer.plan_id) != cycle
   prove if is_renewal {
     every user_id: Text {
@@ -64,8 +77,26 @@ export mutation enter(
     }
   }
 
+  prove if is_renewal {
+    updated.readings.size == 1 and cycle.has(updated.readings[0].taken.day)
+  }
+
   viewer.save_own_tally(edit db, cycle, updated)
+  prove if is_renewal {
+    every user_id: Text {
+      user_id == user.id or db.readings_of(viewer.plan_id, cycle.number, user_id).is_empty()
+    }
+  }
+
+  prove db.readings_of(viewer.plan_id, cycle.number, user.id) == updated.readings
   prove if is_renewal { db.has_readings_within(viewer.plan_id, cycle.number, cycle) }
+}
+
+spec fn is_added(total: Total, earlier: [Reading], later: [Reading]) -> Bool {
+  later.size == earlier.size + 1
+    and earlier.is_prefix_of(later)
+    and later[earlier.size].total == total
+    and total >= (earlier.last()?.total else 0)
 }
 
 // A reading from an earlier day counts as taken at noon, or with that day's last if that's later.
@@ -112,5 +143,8 @@ export mutation take_back(user: User, edit db: State, edit tx: Tx, seen: Seen<La
   seen.check_unchanged(latest_of(own) else fail calls.invalid("You have no reading in this cycle."))
   rest = own.without_latest(tx.now)
     else fail calls.invalid("A reading can only be taken back in the hour after it's entered.")
+
+  // This shows the prover that the rules for a new reading have none to judge.
+  prove every it in rest.readings { own.readings.has(it) }
   viewer.save_own_tally(edit db, cycle, rest)
 }

@@ -302,6 +302,7 @@ pub spec fn State.readings_of(self, plan_id: Str, number: Int, user_id: Str) -> 
 
 // For claims: whether every reading that's saved under this number was taken on one of `dates`.
 pub spec fn State.has_readings_within(self, plan_id: Str, number: Int, dates: Cycle) -> Bool {
+  opaque
   every user_id: Text {
     every it in @readings_of(plan_id, number, user_id) {
       dates.starts <= it.taken.day < dates.renews

@@ -11,3 +11,8 @@ pub fn wall_time(now: Moment, zone: Str) -> WallTime {
   local = (tzdata.load(zone) else panic("a plan's zone is checked as it's saved")).to_local(now)
   WallTime { day: local.date, hour: local.time.hour }
 }
+
+// The rules compare times by their hours, so those have to be in the calendar's order.
+pub proof fn hours_are_in_order(a: WallTime, b: WallTime) {
+  claim (a.hours() < b.hours()) == (a.day < b.day or (a.day == b.day and a.hour < b.hour))
+}
