@@ -1,0 +1,282 @@
+// Plays generated days in a family's life on the real server and on a plain model, and compares
+// them after each step. The model is written from NOTES.md, and calls none of the app's code. It
+// also says which requests have to be accepted, which no rule about saved data can.
+import calls { Edit, Seen }
+import test_tabs { wait }
+import time { Date }
+import server/scenarios { TestClient, kill, start }
+import ../share/gigabytes { Gb }
+import ../share/terms { Terms }
+import ./account { signed_in }
+import ./board { Board, board_of }
+import ./history
+import ./invitations { address, first_offer, relative }
+import ./main { play }
+import ./plans { change_terms, family_terms, with_plan }
+import ./readings
+import ./family
+
+// There are few of each, so that steps often collide. Ann is the account holder.
+type Who = ann | bo | cy
+type SmallTotal = Int where 0 <= it <= 4
+
+table Back  | days: Int {
+  today     | 0
+  yesterday | 1
+  last_week | 7
+  tomorrow  | -1
+}
+
+table Pause | minutes: Int {
+  short     | 40
+  overnight | 15 * 60
+  days      | 4 * 24 * 60
+  weeks     | 13 * 24 * 60
+}
+
+table Renewal | day: Int {
+  first       | 1
+  second      | 2
+  middle      | 15
+  late        | 28
+  last        | 31
+}
+
+// None of these has daylight saving time.
+table Place | zone: Str          | offset: Int {
+  utc       | "UTC"              | 0
+  honolulu  | "Pacific/Honolulu" | -10
+  tokyo     | "Asia/Tokyo"       | 9
+}
+
+type Step =
+  | enter(Who, SmallTotal, Back)
+  | enter_now(Who, SmallTotal)
+  | take_back(Who)
+  | pause(Pause)
+  | set_renewal(Renewal)
+  | set_place(Place)
+  | move_on(Who)  // A member leaves, a leaver is invited back, and someone who is invited accepts.
+  | restart
+
+type Steps = List<Step> where it.size <= 24
+
+// ## The model
+
+type Status = member | left | invited
+data Entry { who: Who, total: Int, day: Date, entered_at: Moment }
+
+// A cycle that passes with no reading and no change of terms leaves no trace.
+data Period { starts: Date, renews: Date, entries: List<Entry> = [], is_used: Bool = false }
+
+data Model {
+  renewal: Renewal,
+  place: Place = :utc,
+  statuses: List<Status> = [:member, :member, :member],
+  running: Period,
+  closed: List<Period> = [],
+}
+
+fn today_in(place: Place) -> Date { time.date(Clock.now() + 1h * place.offset) }
+fn plus(day: Date, days: Int) -> Date { day.plus_days(days) else panic("too far off") }
+
+fn is_renewal(day: Date, renewal: Renewal) -> Bool {
+  day.day == renewal.day or (day.day < renewal.day and plus(day, 1).day == 1)
+}
+
+fn period_around(today: Date, renewal: Renewal) -> Period {
+  var starts = today, renews = plus(today, 1)
+  while not is_renewal(starts, renewal) { starts = plus(starts, -1) }
+  while not is_renewal(renews, renewal) { renews = plus(renews, 1) }
+  Period { starts, renews }
+}
+
+fn Period.latest(self, who: Who) -> Entry? { copy try @entries.last_where(it => it.who == who) }
+fn Period.known(self) -> Int { Who.all.sum(who => @latest(who)?.total else 0) }
+
+fn Model.renew(edit self) {
+  if today_in(@place) < @running.renews { return }
+  if @running.is_used { @closed.push(@running) }
+  @running = period_around(today_in(@place), @renewal)
+}
+
+// This and the next two return whether the request is accepted.
+fn Model.enter(edit self, who: Who, total: Int, day: Date) -> Bool {
+  if @statuses[Int(who)] is not :member { return false }
+  if day < @running.starts or day > today_in(@place) { return false }
+  if @running.entries.any(it => it.who == who and (it.total > total or it.day > day)) {
+    return false
+  }
+
+  @running.entries.push(Entry { who, total, day, entered_at: Clock.now() })
+  @running.is_used = true
+  true
+}
+
+fn Model.take_back(edit self, who: Who) -> Bool {
+  at = @running.entries.find_last_where(it => it.who == who) else return false
+  if Clock.now() - @running.entries[at].entered_at >= 1h { return false }
+  _ = @running.entries.remove(at)
+  true
+}
+
+fn Model.set_terms(edit self, renewal: Renewal, place: Place) -> Bool {
+  var next = period_around(today_in(place), renewal), closed = copy @closed
+  if @running.entries.all(it => next.starts <= it.day < next.renews) {
+    next.entries = @running.entries
+  } else {
+    closed.push(@running)
+  }
+
+  if closed.any(it => it.starts == next.starts or it.starts >= next.renews) { return false }
+  next.is_used = true
+  self = Model { renewal, place, statuses: @statuses, running: next, closed }
+  true
+}
+
+// ## The server
+
+fn terms_for(renewal: Renewal, place: Place) -> Terms {
+  Terms { ..family_terms, allowance: 10, renewal_day: renewal.day, zone: place.zone }
+}
+
+// A broken rule or a panic isn't a refusal, and fails the test.
+fn is_accepted(send: fn() fails calls.CallError) -> Bool {
+  send() catch e {
+    expect e.kind is :invalid | :not_found
+    return false
+  }
+
+  true
+}
+
+fn take_step(step: Step, edit model: Model, edit clients: List<TestClient>) {
+  match step {
+    :enter(who, total, back) => {
+      day = plus(today_in(model.place), -back.days)
+      call = Server.readings.enter(model.running.starts, Gb.units(total * 100), day)
+      expect is_accepted(() => clients[Int(who)].send(call)) == model.enter(who, total, day)
+    }
+    :enter_now(who, total) => {
+      call = Server.readings.enter(model.running.starts, Gb.units(total * 100), none)
+      expect is_accepted(() => clients[Int(who)].send(call))
+        == model.enter(who, total, today_in(model.place))
+    }
+    :take_back(who) => if clients[Int(who)].send(Server.readings.mine()) is some(own) {
+      call = Server.readings.take_back(Seen.of(own.latest))
+      expect is_accepted(() => clients[Int(who)].send(call)) == model.take_back(who)
+    }
+    :pause(pause) => {
+      wait(1m * pause.minutes)
+      model.renew()
+      clients = Who.all.map(who => signed_in(who.name))  // A session only lasts for 30 days.
+    }
+    :set_renewal(renewal) => set_terms(edit model, clients[0], renewal, model.place)
+    :set_place(place) => set_terms(edit model, clients[0], model.renewal, place)
+    :move_on(who) => if who is not :ann { move_on(edit model.statuses[Int(who)], who, clients) }
+    :restart => {
+      kill()
+      start([])
+    }
+  }
+}
+
+fn set_terms(edit model: Model, holder: TestClient, take renewal: Renewal, take place: Place) {
+  expect is_accepted(() => change_terms(holder, terms_for(renewal, place)))
+    == model.set_terms(renewal, place)
+}
+
+fn move_on(edit status: Status, who: Who, clients: [TestClient]) {
+  client = clients[Int(who)]
+  match status {
+    :member => client.send(Server.family.leave())
+    :left => clients[0].send(Server.invitations.invite(who.name, address(who.name)))
+    :invited => client.send(Server.invitations.accept(first_offer(client)))
+  }
+
+  status = match status {
+    :member => :left
+    :left => :invited
+    :invited => :member
+  }
+}
+
+fn compare(model: Model, clients: [TestClient]) {
+  board = board_of(clients[0])
+  expect (board.cycle.starts, board.cycle.renews) == (model.running.starts, model.running.renews)
+  expect board.known.units == model.running.known() * 100
+  for who in Who.all {
+    (status, latest) = (model.statuses[Int(who)], model.running.latest(who))
+    listed = board.people.filter(it => it.name == who.name)
+    expect listed.size == if status is :left and latest is none { 0 } else { 1 }
+    expect listed.all(it => it.standing.name == status.name)
+    expect listed.first()?.reading.map(it => (it.total.units, it.day))
+      == latest.map(it => (it.total * 100, it.day))
+    expect clients[Int(who)].send(Server.board.current())?.known
+      == if status is :member { some(board.known) } else { none }
+  }
+
+  expect clients[0].send(Server.history.this_cycle()).size == model.running.entries.size
+  expect clients[0].send(Server.history.past_cycles()).map(it => (it.starts, it.known.units))
+    == model.closed.reversed()
+      .filter(it => not it.entries.is_empty())
+      .map(it => (it.starts, it.known() * 100))
+  expect_parts_agree(board)
+}
+
+// No claim covers the chart or the run-out dates.
+fn expect_parts_agree(board: Board) {
+  (points, outlook) = (board.course.points, board.outlook)
+  expect points.all(it => it.known.units * 10 <= it.total.low <= it.total.likely <= it.total.high)
+  expect points.last()?.known == board.known and points.last()?.total == outlook.at_renewal
+  expect outlook.unseen.likely == board.people.sum(it => it.unseen.likely)
+  expect (outlook.run_out.earliest is not none) == (outlook.at_renewal.high >= 10_000)
+  expect (outlook.run_out.likely is not none) == (outlook.at_renewal.likely >= 10_000)
+}
+
+fn play_steps(renewal: Renewal, steps: [Step]) {
+  play(() => {
+    ann = with_plan("ann", terms_for(renewal, :utc))
+    var clients: List<TestClient> = [copy ann, relative(ann, "bo"), relative(ann, "cy")]
+    running = Period { ..period_around(today_in(:utc), renewal), is_used: true }
+    var model = Model { renewal, running }
+    for step in steps {
+      take_step(step, edit model, edit clients)
+      compare(model, clients)
+    }
+  })
+}
+
+test "the server agrees with a plain model" (renewal: Renewal, steps: Steps)
+    with scenarios, test_tabs {
+  set_time_limit(5m)
+  play_steps(renewal, steps)
+}
+
+// Generated steps seldom get this far.
+test "the server agrees with the model through fresh starts, renewals and a change of zone"
+    with scenarios, test_tabs {
+  play_steps(:second, [
+    :enter(:bo, 2, :last_week),
+    :enter_now(:cy, 3),
+    :set_renewal(:last),
+    :set_renewal(:second),
+    :enter_now(:bo, 1),
+    :move_on(:bo),
+    :move_on(:bo),
+    :set_renewal(:first),
+    :set_place(:honolulu),
+    :pause(:weeks),
+    :move_on(:bo),
+    :enter_now(:bo, 4),
+    :take_back(:bo),
+    :pause(:weeks),
+    :pause(:days),
+    :pause(:overnight),
+    :restart,
+    :set_place(:honolulu),
+    :enter_now(:ann, 1),
+    :set_place(:tokyo),
+    :set_renewal(:second),
+  ])
+}
