@@ -1,4 +1,4 @@
-import calls { Edit }
+import calls { Edit, Seen }
 import server/access_test { Customer }
 import server/request_search
 import server/scenarios { TestClient, anonymous }
@@ -13,7 +13,7 @@ import ./invitations { address, first_offer, relative }
 import ./main { play }
 import ./people { invited }
 import ./plans { family_terms, with_plan }
-import ./readings { report }
+import ./readings { Latest, report }
 
 // This fails if a user can see or change what's another's, or use what's only for staff. It finds
 // each export by itself. What's meant to be shared is listed here.
@@ -92,6 +92,35 @@ test "nobody outside a plan can tell what has been read or flagged" with scenari
     },
     except: ["POST /_calls/invitations/accept"],
   )  // Accepting is the way in.
+}
+
+// The new renewal day leaves Ann's reading behind, so the secret is a past cycle too.
+test "nobody outside a plan can tell what its terms are, or that a cycle has closed"
+    with scenarios {
+  set_time_limit(5m)
+  two_worlds.run(
+    play,
+    worlds => {
+      terms = Terms { ..family_terms, renewal_day: 20 }
+      (ann, invitee, di) = (with_plan("ann", terms), joined("cy"), with_plan("di", terms))
+      ann.send(Server.invitations.invite("Cy", address("cy")))
+      report(ann, 2.5, day: "2027-02-25")
+      change = Edit.of(terms, Terms { ..terms, allowance: 47, renewal_day: 27 })
+      _ = worlds.secretly(
+        owner: ann,
+        outsiders: [copy invitee, copy di, signed_in("admin"), anonymous()],
+        () => ann.post_call(Server.plans.set_terms(change)),
+      )
+
+      // The test can't make up these two requests, whose parts have to agree.
+      anns_reading = Seen.of(Latest { number: 1, total: 2.5, day: date("2027-02-25") })
+      for outsider in [invitee, di] {
+        _ = outsider.post_call(Server.plans.set_terms(change))
+        _ = outsider.post_call(Server.readings.take_back(anns_reading))
+      }
+    },
+    except: ["POST /_calls/invitations/accept"],
+  )
 }
 
 // This sends generated requests, moves the clock and restarts the server. It fails on a 500, which

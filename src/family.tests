@@ -1,7 +1,8 @@
+import tasks
 import test_tabs { becomes_true, css }
 import server/scenarios { TestClient }
 import ./account { joined }
-import ./invitations { address, relative }
+import ./invitations { address, first_offer, relative }
 import ./main { play }
 import ./plans { with_plan }
 
@@ -69,4 +70,20 @@ test "the family sees a new name" with scenarios, test_tabs {
     expect ann.send(Server.family.everyone()).members.map(it => it.name).sorted()
       == ["Bobby", "ann"]
   })
+}
+
+test "if a plan is closed as its invitation is accepted, just one of them works" with scenarios {
+  simulate(only: [], () => play(() => {
+    (ann, bo) = (with_plan("ann"), joined("bo"))
+    ann.send(Server.invitations.invite("Bo", address("bo")))
+    offer = first_offer(bo)
+    statuses = tasks.all(
+      () => ann.post_call(Server.family.close()).status(),
+      () => bo.post_call(Server.invitations.accept(offer)).status(),
+    )
+
+    is_open = ann.send(Server.plans.has_plan())
+    expect statuses == if is_open { (400, 200) } else { (200, 404) }
+    expect bo.send(Server.plans.has_plan()) == is_open
+  }))
 }

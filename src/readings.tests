@@ -1,3 +1,4 @@
+import tasks
 import test_tabs { BrowserTab, becomes_true, css, wait }
 import server/scenarios { TestClient, kill, start }
 import ../share/cycle { date }
@@ -6,6 +7,7 @@ import ./account { joined }
 import ./invitations { relative }
 import ./main { play }
 import ./plans { change_terms, family_terms, with_plan }
+import ./history
 
 // Enters a reading in the cycle that's running, as taken now or on `day`.
 pub fn report(client: TestClient, total: Total, day: Str? = none) {
@@ -127,6 +129,24 @@ test "a new renewal day keeps the readings, unless it leaves one behind" with sc
     expect tab.is_visible("This cycle runs Feb 21 – Mar 20.")
     expect ann.send(Server.readings.mine()) is none
   })
+}
+
+test "a reading that arrives with a new renewal day is kept in the cycle that it was typed for"
+    with scenarios {
+  simulate(only: [], () => play(() => {
+    terms = Terms { ..family_terms, renewal_day: 20 }
+    ann = with_plan("ann", terms)
+    bo = relative(ann, "bo")
+    (is_saved, _) = tasks.all(
+      () => bo.post_call(Server.readings.enter(date("2027-02-20"), 2, date("2027-02-25"))).status()
+        == 200,
+      () => change_terms(ann, Terms { ..terms, renewal_day: 27 }),
+    )
+
+    expect bo.send(Server.readings.mine()) is none
+    expect bo.send(Server.history.past_cycles()).map(it => it.known.units)
+      == if is_saved { [200] } else { [] }
+  }))
 }
 
 // ## Dates that come back
