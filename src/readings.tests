@@ -1,3 +1,4 @@
+import calls { Edit }
 import tasks
 import test_tabs { BrowserTab, becomes_true, css, wait }
 import server/scenarios { TestClient, kill, start }
@@ -137,10 +138,11 @@ test "a reading that arrives with a new renewal day is kept in the cycle that it
     terms = Terms { ..family_terms, renewal_day: 20 }
     ann = with_plan("ann", terms)
     bo = relative(ann, "bo")
+    change = Edit.of(terms, Terms { ..terms, renewal_day: 27 })
     (is_saved, _) = tasks.all(
       () => bo.post_call(Server.readings.enter(date("2027-02-20"), 2, date("2027-02-25"))).status()
         == 200,
-      () => change_terms(ann, Terms { ..terms, renewal_day: 27 }),
+      () => ann.send(Server.plans.set_terms(change)),
     )
 
     expect bo.send(Server.readings.mine()) is none
