@@ -2,7 +2,7 @@
 // change, and of all the rows when a new release starts. state.tests breaks each on purpose.
 import ./state { State }
 
-// What the proofs of the rules may take for granted. The functions below add up to this.
+// What the proofs of the rules may take for granted. The first two invariants add up to this.
 pub spec fn is_valid(db: State) -> Bool {
   cycles_have_plans(db) and past_cycles_are_earlier(db) and no_readings_are_ahead(db)
 }
@@ -33,7 +33,7 @@ pub spec fn no_readings_are_ahead(db: State) -> Bool {
 
 pub proof fn new_state_is_valid() { claim is_valid(State {}) }
 
-// This and the other public one are inline, so that the proof about a start can look inside them.
+// This and `latest_cycle_has_highest_number` are inline, so that the proof of a start can see in.
 pub inline fn cycles_end_on_renewal_days(before: State, after: State) -> Bool {
   after.plans.all_changes(before.plans, (plan_id, _, _) => ends_on_renewal_day(after, plan_id))
     and after.cycles.all_changes(
@@ -76,4 +76,14 @@ fn is_earlier(db: State, key: (Text, Int)) -> Bool {
 
 fn is_not_ahead(db: State, key: (Text, Int, Text)) -> Bool {
   not db.tallies.has(key) or (db.cycles.get(key.0) is some(cycle) and key.1 <= cycle.number)
+}
+
+// Those above already see to its cycles and readings.
+pub fn closed_plans_leave_nothing(before: State, after: State) -> Bool {
+  after.plans.all_changes(before.plans, (plan_id, _, plan) => {
+    plan is not none
+      or (after.memberships.count_by(it => it.plan, plan_id) == 0
+        and after.invitations.count_by(it => it.plan, plan_id) == 0
+        and after.heavy_days.count_under(plan_id) == 0)
+  })
 }

@@ -261,6 +261,12 @@ pub State is saved_state.Stored {
     proved require if invariants.is_valid(before) and checks.have_passed() {
       invariants.past_cycles_are_earlier(after) and invariants.no_readings_are_ahead(after)
     }
+
+    // This is only checked.
+    checks.guard_rule(
+      "a closed plan leaves nothing behind",
+      invariants.closed_plans_leave_nothing(before, after),
+    )
   }
 }
 

@@ -298,7 +298,7 @@ test "closing a plan leaves none of its rows" {
 }
 
 // ## Invariants
-// The rules above refuse these changes first, so the rows are tested as a start would find them.
+// The rules above would refuse the first two's changes, so they test rows as a start finds them.
 
 test "a cycle ends on its plan's renewal day" {
   var db = family()
@@ -317,4 +317,22 @@ test "a plan's latest cycle has its highest number" {
   }
 
   expect not invariants.latest_cycle_has_highest_number(State {}, db)
+}
+
+test "a closed plan leaves nothing behind" {
+  var alone = family()
+  alone.memberships.remove("bo")
+  alone.invitations.insert("i", invitation)
+  alone.heavy_days.insert(("p", date("2027-03-12"), "ann"), Private("p", film))
+  expect broken_rule("ann", from: alone, db => close(edit db)) is none
+
+  left_behind = each(0..3)
+  expect broken_rule("ann", from: alone, db => {
+    close(edit db)
+    match left_behind {
+      0 => db.memberships.put("ann", Membership { plan_id: "p" })
+      1 => db.invitations.put("i", invitation)
+      else => db.heavy_days.put(("p", date("2027-03-12"), "ann"), Private("p", film))
+    }
+  }) == "a closed plan leaves nothing behind"
 }
