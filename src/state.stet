@@ -210,7 +210,7 @@ pub State is saved_state.Stored {
     )
     proved require kept_terms
 
-    // The proofs of these rest on the invariants below.
+    // These are proved too. Their proofs rest on the invariants below, which each mutation keeps.
     dates_hold = rules.new_dates_hold_readings(before, after)
     tx.guard_rule("new dates never carry a reading into another cycle", dates_hold)
 
@@ -224,6 +224,7 @@ pub State is saved_state.Stored {
     tx.guard_rule("no cycle starts over", none_starts_over)
 
     if not tx.skips_proof {
+      proved require if invariants.is_valid(before) { invariants.is_valid(after) }
       proved require if invariants.is_valid(before) { dates_hold }
       proved require if invariants.is_valid(before) { closes_fairly }
       proved require if invariants.is_valid(before) { none_starts_over }

@@ -219,6 +219,18 @@ test "no cycle starts over" {
   }) == rule
 }
 
+// An earlier release could save this, and the family mustn't be locked out by it.
+test "a plan whose cycle did start over can still be used" {
+  var repeated = family()
+  repeated.save_cycle("p", Cycle { ..march(), number: 3 })
+  expect invariants.cycles_end_on_renewal_days(State {}, repeated)
+  expect invariants.latest_cycle_has_highest_number(State {}, repeated)
+  expect broken_rule("ann", from: repeated, db => set_terms(edit db, bigger, number: 3)) is none
+  april = cycle_around(date("2027-04-01"), family_terms, 4)
+  expect broken_rule("bo", on: "2027-04-01", from: repeated, db => db.save_cycle("p", april))
+    is none
+}
+
 // ## People's figures
 
 test "people only enter their own readings, on their own plan" {
