@@ -28,6 +28,8 @@
 - My readings never fall within a cycle. Nor does a cycle start over: no two of a plan's cycles have
   the same first day, or the same number.
 - A reading counts only in the cycle that it was taken in. Everyone starts the next with none.
+- A reading is never dated later than when it's entered, except that it may share the hour of my
+  last one if the plan's clock has gone back.
 - A reading that's an hour old is never changed or removed, unless the plan is closed.
 - Only I can enter or take back my readings and my heavy days. The account holder can't.
 
@@ -42,6 +44,8 @@
 - Only the account holder changes the allowance or the renewal day.
 - Nobody gets onto a plan unless they started it, or were invited and accepted.
 - Only I or the account holder can take me off a plan, and the holder is always on it.
+- Only the account holder or whoever is invited can end an invitation.
+- A plan is only closed once its holder is alone on it. Until then, its past cycles never change.
 - Nobody outside my plan sees anything of it, apart from an invitation's plan and sender.
 
 ## Other rules that a user would notice
@@ -56,6 +60,7 @@
 - A new allowance applies to the whole of this cycle. Past cycles keep theirs.
 - A new renewal day or time zone moves this cycle's dates. If that would leave one of its readings
   outside them, the cycle is closed and a fresh one starts with no readings. The page asks first.
+  The fresh cycle's dates may overlap the closed one's.
 - A new renewal day or time zone is refused if this cycle would then start on the same day as a
   closed one, or end before a closed one began. The refusal says from which day it can be made.
 - Someone who is invited counts in the estimate before they join, since their phone is using data.

@@ -14,23 +14,40 @@ Each person is taken to have kept up their pace since their last reading, plus a
 Those percentages are rules of thumb. They haven't been fitted to real use, so the range isn't a statistical guarantee.
 
 ## What's proved, and what's only tested
-Proved for every mutation, and checked again at each change (src/rules.stet):
-- People only enter their own readings and heavy days, on their own plan.
-- A reading is only saved in the cycle that it was taken in. Once it's an hour old, it's never changed or removed, unless the plan is closed.
-- Only the account holder changes the plan or invites someone, and they're always on it.
-- Nobody gets onto a plan unless they start it or accept an invitation to their address. Only they or the holder take them off it.
+**Proved for every mutation,** and checked again as each change is saved (src/rules.stet):
+- People only enter their own readings and heavy days, on their own plan, and those rows belong to that plan.
+- A person's total in a cycle only falls when they take back their latest reading. A reading that's an hour old is never changed or removed, unless the plan is closed.
+- A reading is only saved in the cycle that it was taken in, and new dates never carry it into another.
+- A reading is never dated later than the time when it's saved. If the plan's clock has gone back within the day, it may share the hour of the one before it.
+- A cycle is saved with today's dates, by its plan's terms. It only closes when it's over, or when new dates leave one of its readings out. Only then is it added to the past cycles, which never change while the plan is open.
+- No cycle starts over: no two of a plan's cycles have the same number, or the same first day. Dates can still overlap, so a fresh cycle with another first day does start from 0. Two first days that an earlier release repeated are left as they are.
+- Only the account holder changes the plan or invites someone, and they're always on it. They can only close it once they're alone on it.
+- Nobody gets onto a plan unless they start it or accept an invitation to their address. Only they or the holder take them off it, or end that invitation.
 
-Proved of the functions that decide (src/tally.stet, src/forecast.stet):
-- An accepted reading replaces the person's total, and a lower one is refused.
-- The forecast's range never goes below what's known. It says that the data has run out just when the readings reach the allowance, and never says that it should last if the top of the range does.
-- Nobody has more in doubt than the person who is named.
+The proofs about cycles take the saved rows to agree with one another (src/invariants.stet). Every mutation is proved to keep that true, and a new release checks it before it starts.
 
-Checked as each change is saved: a person's saved readings never fall, and new dates never carry a reading into another cycle. The compiler checks that saved readings and heavy days can only be opened for a member of their plan, or by those rules.
+**Proved of the board that the server sends** (src/board.stet), whatever rows are saved:
+- Everyone on a plan gets its board for the running cycle, and nobody else gets one.
+- "Known" is the sum of everyone's latest saved readings in that cycle, counting those who have left. The readings that are listed add up to it, and each is that person's latest.
+- Every member is listed. Nobody who is listed has more in doubt than the person who is named, and someone is named just when anyone's doubt is over 0.05 GB.
+- The range at the renewal never goes below what's known. The board says that the data has run out just when the readings reach the allowance, and never says that it should last if the top of that range does.
 
-Only tested: the size of each estimate, the run-out dates, which cycle is running, the small helpers that the rules share with the code (such as who is on a plan), gathering the right readings for the forecast, that outsiders learn nothing, and everything on the page.
+**Proved of single functions:** an accepted reading is saved as it was typed, as that person's latest (src/readings.stet). Nothing in src/tally.stet builds a list of readings that falls. A cycle runs from one month's renewal day to the next month's (share/cycle.stet). Closing a plan deletes its readings, heavy days and past cycles, and no other plan's (src/state.stet).
+
+Those proofs are about calls that return, so they don't rule out a panic. They trust Stet's store and sign-in, and stop at the reply.
+
+**Checked as the program runs:** only staff set someone else's name, a closed plan leaves no members or invitations, and any list of readings that's built or loaded never falls. The compiler checks that saved readings and heavy days can only be opened for a member of their plan, or by the rules.
+
+**Only tested:**
+- That a fair request is accepted. src/model.tests compares the server with a plain model for that, over generated weeks of readings, renewals and new terms.
+- What day and hour it is in a plan's time zone, and which address is a person's. The rules share those helpers with the code.
+- The size of each estimate and its doubt, the run-out dates, the chart, History, and that everyone who is invited is listed.
+- The limits on people and on a heavy day's date, and who may manage accounts.
+- That outsiders learn nothing of a plan's readings, heavy days or terms. src/access.tests plays a scene with and without each secret, and lists any request that it couldn't make up.
+- Everything on the page, including that estimates are shown apart from readings.
 
 ## The code
-- src/state.stet is the saved data, and src/access.stet says who may see and do what.
+- src/state.stet is the saved data, and src/access.stet says who may see and do what. src/known.stet defines "Known" for the proofs.
 - src/lines.stet turns that data into phones, src/usage.stet estimates one, and src/forecast.stet adds them up.
 - site/src/ is the page, and share/ is what both sides use. The .tests files in src/ open the page for several people at once.
 
