@@ -1,8 +1,10 @@
 import test_tabs { css, wait }
 import server/scenarios { TestClient }
 import ../share/cycle { date }
+import ../share/terms { Terms }
 import ./board { board_of, mid_cycle }
 import ./main { play }
+import ./plans { family_terms, with_plan }
 import ./readings { report }
 import ./family
 
@@ -78,5 +80,19 @@ test "raising a flag on its day keeps the hours that have passed" with scenarios
     wait(6h)
     flag_day(ann, "2027-03-01", 6)
     expect board_of(ann).people[0].unseen.likely == 1581 + 3000
+  })
+}
+
+// An even share is 642 MB a day, and the second reading is 345 hours into the cycle.
+test "a heavy day that didn't happen doesn't make the data last" with scenarios, test_tabs {
+  play(() => {
+    ann = with_plan("ann", Terms { ..family_terms, allowance: 18, renewal_day: 17 })
+    report(ann, 9.5)
+    flag_day(ann, "2027-03-02", 7)
+    wait(48h)
+    report(ann, 10)
+    outlook = board_of(ann).outlook
+    expect outlook.verdict == :runs_out
+    expect outlook.pace == 657  // (10,000 − 500 + 3 × 642) / 17.375
   })
 }
