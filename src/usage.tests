@@ -37,3 +37,55 @@ test "use is spread evenly between readings" {
   phone = Phone { samples: [Sample { hour: 10, used: 100 }, Sample { hour: 20, used: 500 }] }
   expect [0, 5, 10, 15, 20, 99].map(hour => phone.seen_by(hour)) == [0, 50, 100, 300, 500, 500]
 }
+
+// ## Generated days
+
+type Amount = Int where 0 <= it <= 9
+
+// Amounts are in 100 MB for each half of the day. A reading is at noon or at midnight.
+data Day { ordinary: Amount, flagged: Amount, has_happened: Bool, is_read: [Bool; 2] }
+type Days = List<Day> where it.size <= 8
+
+fn phone_after(days: [Day]) -> Phone {
+  var phone = Phone { usual_pace: 500 }, used = 0
+  for i, day in days {
+    if day.flagged > 0 {
+      phone.bursts.push(Burst { from: i * 24, until: i * 24 + 24, extra: day.flagged * 200 })
+    }
+
+    for half, is_read in day.is_read {
+      used += 100 * (day.ordinary + if day.has_happened { day.flagged } else { 0 })
+      if is_read {
+        phone.samples.push(Sample { hour: i * 24 + half * 12 + 12, used })
+      }
+    }
+  }
+
+  phone
+}
+
+// The pace of a phone that has no flags, and had used this much at `phone`'s latest reading.
+fn pace_with_total(phone: Phone, used: Size) -> Size {
+  Phone { samples: [Sample { hour: phone.latest().hour, used }], usual_pace: 500 }.pace()
+}
+
+test "what's used between two readings with no heavy day always counts in the pace" (days: Days) {
+  phone = phone_after(days)
+  var earlier = Sample { hour: 0, used: 0 }, surely_ordinary = 0
+  for sample in phone.samples {
+    if not phone.bursts.any(it => it.from < sample.hour and earlier.hour < it.until) {
+      surely_ordinary += sample.used - earlier.used
+    }
+
+    earlier = sample
+  }
+
+  expect pace_with_total(phone, surely_ordinary) <= phone.pace()
+  expect phone.pace() <= pace_with_total(phone, phone.known())
+}
+
+test "heavy days that went as flagged are left out of the pace, up to half the total" (days: Days) {
+  phone = phone_after(days.map(day => Day { ..day, has_happened: true }))
+  ordinary = phone_after(days.map(day => Day { ..day, flagged: 0 })).known()
+  expect phone.pace() == pace_with_total(phone, max(ordinary, phone.known() / 2))
+}
