@@ -13,7 +13,8 @@ pub data Sample { hour: Size, used: Size }
 // A heavy day's extra data, which is spread evenly over its hours.
 pub data Burst { from: Size, until: Size, extra: Size } where from < until
 
-// `samples` are the readings, oldest first. `usual_pace` is the first guess, in MB a day.
+// `samples` are the readings. They and `bursts` are in order of time. `usual_pace` is the first
+// guess, in MB a day.
 pub data Phone {
   samples: List<Sample> = [],
   bursts: List<Burst> = [],
@@ -34,7 +35,7 @@ pub fn Phone.known(self) -> Size {
 }
 
 pub fn Phone.known_at(self, hour: Size) -> Size {
-  @samples.last_where(sample => sample.hour <= hour)?.used else 0
+  @samples[..@samples.partition_point(sample => sample.hour <= hour)].last()?.used else 0
 }
 
 // MB on an ordinary day. Heavy days that the latest reading covers are left out, so that one film
@@ -42,8 +43,23 @@ pub fn Phone.known_at(self, hour: Size) -> Size {
 pub fn Phone.pace(self) -> Size {
   if @has_left { return 0 }
   latest = @latest()
-  ordinary = latest.used - min(@extra_between(0, latest.hour), latest.used / 2)
+  ordinary = latest.used - min(@extra_seen(), latest.used / 2)
   (ordinary * 24 + @usual_pace * guess_weight) / (latest.hour + guess_weight)
+}
+
+// How much of the latest reading the heavy days can explain. Each has to fit between the readings
+// on either side of it, above what the earlier heavy days have taken.
+fn Phone.extra_seen(self) -> Int {
+  var seen = 0, level = 0
+  for burst in @bursts {
+    next = @samples.get(@samples.partition_point(it => it.hour < burst.until)) else @latest()
+    level = max(level, @known_at(burst.from))
+    part = min(burst.extra_between(0, next.hour), @known_at(next.hour) - level)
+    seen += part
+    level += part
+  }
+
+  seen
 }
 
 fn Phone.doubt_percent(self) -> Int {

@@ -28,6 +28,12 @@ test "a heavy day that a reading covers isn't counted again, or taken for a habi
   expect Phone { ..steady, bursts: [Burst { from: 24, until: 48, extra: 9000 }] }.pace() == 500
 }
 
+test "a reading that's corrected within its hour still shows a heavy day" {
+  too_low = Sample { hour: 216, used: 100 }
+  bursts = [Burst { from: 24, until: 48, extra: 1200 }]
+  expect Phone { ..steady, samples: [too_low] + steady.samples, bursts }.pace() == 650
+}
+
 test "nothing is estimated for someone who has left" {
   gone = Phone { ..steady, has_left: true }
   expect gone.known() == 6000 and gone.pace() == 0 and gone.unseen_by(700) == Estimate {}
