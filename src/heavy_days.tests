@@ -96,3 +96,14 @@ test "a heavy day that didn't happen doesn't make the data last" with scenarios,
     expect outlook.pace == 657  // (10,000 − 500 + 3 × 642) / 17.375
   })
 }
+
+test "last cycle's heavy day doesn't become this cycle's habit" with scenarios, test_tabs {
+  play(() => {
+    ann = with_plan("ann", Terms { ..family_terms, renewal_day: 3 })
+    flag_day(ann, "2027-03-01", 10)
+    wait(27h)
+    report(ann, 24)
+    wait(12h)
+    expect board_of(ann).outlook.pace == 557  // (24,000 − 10,000 + 3 × 1000) / 30.5
+  })
+}
