@@ -1,10 +1,11 @@
 import test_tabs { css, wait }
 import server/scenarios { TestClient }
 import ../share/cycle { date }
+import ../share/gigabytes { Gb }
 import ../share/terms { Terms }
 import ./board { board_of, mid_cycle }
 import ./main { play }
-import ./plans { family_terms, with_plan }
+import ./plans { change_terms, family_terms, with_plan }
 import ./readings { report }
 import ./family
 
@@ -105,5 +106,33 @@ test "last cycle's heavy day doesn't become this cycle's habit" with scenarios, 
     report(ann, 24)
     wait(12h)
     expect board_of(ann).outlook.pace == 557  // (24,000 − 10,000 + 3 × 1000) / 30.5
+  })
+}
+
+type WholeGb = Int where 0 <= it <= 9
+data DayOfUse { flagged: WholeGb, rise: WholeGb? }
+
+// The allowance is changed with the cycle's length, so that an even share stays 1 GB a day.
+test "a renewal doesn't change a pace" (days: [DayOfUse; 4]) with scenarios, test_tabs {
+  play(() => {
+    terms = Terms { ..family_terms, allowance: 28, renewal_day: 5 }
+    ann = with_plan("ann", terms)
+    var total = 0, last_pace = 0
+    for i, day in days {
+      if day.flagged > 0 {
+        flag_day(ann, "2027-03-0{i + 1}", Gb.units(day.flagged * 100))
+      }
+
+      if day.rise is some(rise) {
+        total += rise
+        report(ann, Gb.units(total * 100))
+      }
+
+      last_pace = board_of(ann).outlook.pace
+      wait(24h)
+    }
+
+    change_terms(ann, Terms { ..terms, allowance: 31 })
+    expect board_of(ann).outlook.pace == last_pace
   })
 }
