@@ -26,7 +26,8 @@ pub fn on_plan(db: State, viewer: Viewer, cycle: Cycle) -> List<Line> {
   }
 
   (member_ids, invited) = (viewer.member_ids(db), viewer.invitations(db))
-  heavy_days = viewer.heavy_days_from(db, cycle.starts)
+  last_cycle = viewer.saved_cycle(db, cycle.number - 1)
+  heavy_days = viewer.heavy_days_from(db, min(cycle.starts, last_cycle?.starts else cycle.starts))
   even_share = in_mb(cycle.allowance) / cycle.length() / (member_ids.size + invited.size)
 
   // Each tally is taken out of this as it's given a line.
@@ -47,13 +48,15 @@ pub fn on_plan(db: State, viewer: Viewer, cycle: Cycle) -> List<Line> {
     }
 
     tally = unlisted.swap_remove(id) else Tally {}
-    usual_pace = pace_last_cycle(db, viewer, cycle, id, even_share)
-    phone = Phone {
-      samples: samples(tally, cycle),
-      bursts: bursts(heavy_days, id, cycle),
-      usual_pace,
+
+    // This is all that's taken from an earlier cycle. With no reading there, it's the even share.
+    usual_pace = if last_cycle is some(last) {
+      phone_in(last, id, viewer.tally_of(db, last, id), heavy_days, even_share).pace()
+    } else {
+      even_share
     }
 
+    phone = phone_in(cycle, id, tally, heavy_days, usual_pace)
     lines.push(Line { id, name: account.name_of(db, id), standing: :member, tally, phone })
   }
 
@@ -83,11 +86,14 @@ pub fn on_plan(db: State, viewer: Viewer, cycle: Cycle) -> List<Line> {
   lines + leavers
 }
 
-// This is all that's taken from an earlier cycle. It's `even_share` for someone who had no reading.
-fn pace_last_cycle(db: State, viewer: Viewer, cycle: Cycle, id: Str, even_share: Size) -> Size {
-  last_cycle = viewer.saved_cycle(db, cycle.number - 1) else return even_share
-  tally = viewer.tally_of(db, last_cycle, id)
-  Phone { samples: samples(tally, last_cycle), usual_pace: even_share }.pace()
+fn phone_in(
+  cycle: Cycle,
+  member_id: Str,
+  tally: Tally,
+  heavy_days: Map<(Date, Text), HeavyDay>,
+  usual_pace: Size,
+) -> Phone {
+  Phone { samples: samples(tally, cycle), bursts: bursts(heavy_days, member_id, cycle), usual_pace }
 }
 
 fn samples(tally: Tally, cycle: Cycle) -> List<Sample> {
