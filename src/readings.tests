@@ -83,6 +83,18 @@ test "a reading can be entered just after the plan's clock has gone back" with s
   })
 }
 
+// It's March 1 in UTC, and still February 28 in Honolulu.
+test "a reading can be entered when a new time zone has turned the date back" with scenarios {
+  play(() => {
+    terms = Terms { ..family_terms, renewal_day: 15 }
+    ann = with_plan("ann", terms)
+    report(ann, 1)
+    change_terms(ann, Terms { ..terms, zone: "Pacific/Honolulu" })
+    report(ann, 2)
+    expect latest(ann) == Latest { number: 2, total: 2, day: date("2027-03-01") }
+  })
+}
+
 test "a typo can be taken back once, and only for an hour" with scenarios, test_tabs {
   play(() => {
     ann = with_plan("ann")
