@@ -100,10 +100,13 @@ fn Model.renew(edit self) {
   @running = period_around(today_in(@place), @renewal)
 }
 
-// This and the next two return whether the request is accepted.
-fn Model.enter(edit self, who: Who, total: Int, day: Date) -> Bool {
+// This and the next two return whether the request is accepted. `chosen` is none for a reading
+// that's taken now, which is never refused for its date.
+fn Model.enter(edit self, who: Who, total: Int, chosen: Date?) -> Bool {
+  today = today_in(@place)
   if @statuses[Int(who)] is not :member { return false }
-  if day < @running.starts or day > today_in(@place) { return false }
+  if chosen is some(day) and (day < @running.starts or day > today) { return false }
+  day = chosen else max(today, @running.latest(who)?.day else today)
   if @running.entries.any(it => it.who == who and (it.total > total or it.day > day)) {
     return false
   }
@@ -159,8 +162,7 @@ fn take_step(step: Step, edit model: Model, edit clients: List<TestClient>) {
     }
     :enter_now(who, total) => {
       call = Server.readings.enter(model.running.starts, Gb.units(total * 100), none)
-      expect is_accepted(() => clients[Int(who)].send(call))
-        == model.enter(who, total, today_in(model.place))
+      expect is_accepted(() => clients[Int(who)].send(call)) == model.enter(who, total, none)
     }
     :take_back(who) => if clients[Int(who)].send(Server.readings.mine()) is some(own) {
       call = Server.readings.take_back(Seen.of(own.latest))
@@ -278,5 +280,18 @@ test "the server agrees with the model through fresh starts, renewals and a chan
     :enter_now(:ann, 1),
     :set_place(:tokyo),
     :set_renewal(:second),
+  ])
+}
+
+test "the server agrees with the model when the date goes back" with scenarios, test_tabs {
+  play_steps(:middle, [
+    :enter_now(:bo, 1),
+    :set_place(:honolulu),
+    :enter_now(:bo, 2),
+    :enter(:bo, 3, :today),
+    :enter_now(:cy, 1),
+    :take_back(:bo),
+    :pause(:overnight),
+    :enter_now(:bo, 3),
   ])
 }

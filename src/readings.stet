@@ -102,6 +102,12 @@ spec fn is_added(total: Total, earlier: [Reading], later: [Reading]) -> Bool {
 // A reading from an earlier day counts as taken at noon, or with that day's last if that's later.
 fn time_taken(chosen: Date?, now: WallTime, cycle: Cycle, earlier: Tally) -> WallTime {
   claim if succeeds { cycle.has(result.day) }
+
+  // Whatever the clock has done, a reading that's taken now is never refused for its date.
+  claim if chosen is none and cycle.has(now.day) and earlier.is_within(cycle) {
+    succeeds and (if earlier.readings.last() is some(last) { last.taken.hours() <= result.hours() })
+  }
+
   claim if succeeds {
     result.hours() <= now.hours()
       or (result.day == now.day and result == earlier.readings.last()?.taken)
