@@ -28,8 +28,8 @@
 - My readings never fall within a cycle. Nor does a cycle start over: no two of a plan's cycles have
   the same first day, or the same number.
 - A reading counts only in the cycle that it was taken in. Everyone starts the next with none.
-- A reading is never dated later than when it's entered, except that it may share the hour of my
-  last one if the plan's clock has gone back.
+- A reading is never dated later than when it's entered, except that it may share the day and hour
+  of my last one if the plan's clock has gone back.
 - A reading that's an hour old is never changed or removed, unless the plan is closed.
 - Only I can enter or take back my readings and my heavy days. The account holder can't.
 

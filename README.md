@@ -18,7 +18,7 @@ Those percentages are rules of thumb. They haven't been fitted to real use, so t
 - People only enter their own readings and heavy days, on their own plan, and those rows belong to that plan.
 - A person's total in a cycle only falls when they take back their latest reading. A reading that's an hour old is never changed or removed, unless the plan is closed.
 - A reading is only saved in the cycle that it was taken in, and new dates never carry it into another.
-- A reading is never dated later than the time when it's saved. If the plan's clock has gone back within the day, it may share the hour of the one before it.
+- A reading is never dated later than the time when it's saved. If the plan's clock has gone back, it may share the day and hour of the one before it.
 - A cycle is saved with today's dates, by its plan's terms. It only closes when it's over, or when new dates leave one of its readings out. Only then is it added to the past cycles, which never change while the plan is open.
 - No cycle starts over: no two of a plan's cycles have the same number, or the same first day. Dates can still overlap, so a fresh cycle with another first day does start from 0. Two first days that an earlier release repeated are left as they are.
 - Only the account holder changes the plan or invites someone, and they're always on it. They can only close it once they're alone on it.

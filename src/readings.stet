@@ -100,17 +100,16 @@ spec fn is_added(total: Total, earlier: [Reading], later: [Reading]) -> Bool {
 }
 
 // A reading from an earlier day counts as taken at noon, or with that day's last if that's later.
+// If the plan's clock has gone back, one that's taken now shares the hour of the last.
 fn time_taken(chosen: Date?, now: WallTime, cycle: Cycle, earlier: Tally) -> WallTime {
   claim if succeeds { cycle.has(result.day) }
+  claim if succeeds {
+    result.hours() <= now.hours() or result == earlier.readings.last()?.taken
+  }
 
   // Whatever the clock has done, a reading that's taken now is never refused for its date.
   claim if chosen is none and cycle.has(now.day) and earlier.is_within(cycle) {
     succeeds and (if earlier.readings.last() is some(last) { last.taken.hours() <= result.hours() })
-  }
-
-  claim if succeeds {
-    result.hours() <= now.hours()
-      or (result.day == now.day and result == earlier.readings.last()?.taken)
   }
 
   day = chosen else now.day
@@ -118,16 +117,18 @@ fn time_taken(chosen: Date?, now: WallTime, cycle: Cycle, earlier: Tally) -> Wal
     fail calls.invalid("That day hasn't come yet.", field: "day")
   }
 
-  if not cycle.has(day) {
+  var taken = WallTime { day, hour: if day == now.day { now.hour } else { 12 } }
+  if earlier.readings.last() is some(latest)
+      and latest.taken.hours() > taken.hours()
+      and (chosen is none or latest.taken.day == day) {
+    taken = latest.taken
+  }
+
+  if not cycle.has(taken.day) {
     fail calls.invalid("That day was in an earlier cycle, so it no longer counts.", field: "day")
   }
 
-  hour = if day == now.day { now.hour } else { 12 }
-  if earlier.readings.last() is some(latest) and latest.taken.day == day {
-    return WallTime { day, hour: max(hour, latest.taken.hour) }
-  }
-
-  WallTime { day, hour }
+  taken
 }
 
 fn explained(refusal: Refusal, earlier: Tally) -> CallError {

@@ -223,8 +223,7 @@ pub fn readings_are_not_postdated(before: State, after: State, now: Moment) -> B
     earlier = tally_in(old_row, reader).readings
     tally_in(new_row, reader).readings.all(it => {
       // If the clocks have gone back, it may share the hour of the reading that it follows.
-      is_past = it.taken.hours() <= clock.hours()
-        or (it.taken.day == clock.day and it.taken == earlier.last()?.taken)
+      is_past = it.taken.hours() <= clock.hours() or it.taken == earlier.last()?.taken
       earlier.has(it) or (it.entered_at == now and is_past)
     })
   })

@@ -269,6 +269,15 @@ test "a reading is never dated later than now" {
     == "a reading is never dated later than now"
 }
 
+test "once the date has gone back, a reading is no later than the one before it" {
+  first = reading(3, "2027-03-05")
+  shared = Reading { ..first, total: 4, entered_at: date("2027-03-04").start_of_day() }
+  expect broken_by_readings("2027-03-04", [first, shared]) is none
+  later = Reading { ..shared, taken: WallTime { day: first.taken.day, hour: 1 } }
+  expect broken_by_readings("2027-03-04", [first, later])
+    == "a reading is never dated later than now"
+}
+
 test "a reading that's an hour old is never changed or removed" {
   replaced: List<Reading> = each([], [reading(4, "2027-03-05")], [reading(2, "2027-03-05")])
   expect broken_by_readings("2027-03-10", replaced)
