@@ -45,6 +45,7 @@ export mutation enter(
       and running.starts == cycle_start
       and is_added(
         total,
+        day,
         (old db).readings_of(own.plan_id, running.number, user.id),
         db.readings_of(own.plan_id, running.number, user.id),
       )
@@ -92,17 +93,21 @@ export mutation enter(
   prove if is_renewal { db.has_readings_within(viewer.plan_id, cycle.number, cycle) }
 }
 
-spec fn is_added(total: Total, earlier: [Reading], later: [Reading]) -> Bool {
+spec fn is_added(total: Total, day: Date?, earlier: [Reading], later: [Reading]) -> Bool {
   later.size == earlier.size + 1
     and earlier.is_prefix_of(later)
     and later[earlier.size].total == total
+    and (day is none or later[earlier.size].taken.day == day)
     and total >= (earlier.last()?.total else 0)
 }
 
 // A reading from an earlier day counts as taken at noon, or with that day's last if that's later.
 // If the plan's clock has gone back, one that's taken now shares the hour of the last.
 fn time_taken(chosen: Date?, now: WallTime, cycle: Cycle, earlier: Tally) -> WallTime {
-  claim if succeeds { cycle.has(result.day) }
+  claim if succeeds {
+    cycle.has(result.day) and (chosen is none or result.day == chosen)
+  }
+
   claim if succeeds {
     result.hours() <= now.hours() or result == earlier.readings.last()?.taken
   }
