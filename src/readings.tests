@@ -163,6 +163,27 @@ test "a reading that arrives with a new renewal day is kept in the cycle that it
   }))
 }
 
+test "a reading that arrives as new dates are being saved doesn't close the cycle unasked"
+    with scenarios, test_tabs {
+  play(() => {
+    ann = with_plan("ann", Terms { ..family_terms, renewal_day: 10 })
+    (bo, tab) = (relative(ann, "bo"), ann.open_tab("/plan"))
+    report(ann, 5)
+    tab.set_network(:late_request(1s), only: "/_calls/plans/set_terms")
+    tab.type("Renews on day", "21")
+    tab.click("Save")
+    report(bo, 2, day: "2027-02-15")
+    wait(5s)
+    expect ann.send(Server.readings.mine())?.latest.total == 5
+    expect tab.has_text(css(".form-error"), "Save again")
+
+    tab.set_network(:ok)
+    tab.click("Save")
+    tab.click("Start afresh")
+    expect tab.is_visible("This cycle runs Feb 21 – Mar 20.")
+  })
+}
+
 // ## Dates that come back
 // Each of these once gave a cycle that had readings a second run, with every total at 0.
 
