@@ -37,7 +37,22 @@ export mutation start(user: User, edit db: State, edit tx: Tx, terms: Terms) {
   db.cycles.insert(plan_id, cycle_around(wall_time(tx.now, terms.zone).day, terms, 1))
 }
 
-export mutation set_terms(user: User, edit db: State, edit tx: Tx, change: Edit<Terms>) -> Terms {
+// `may_restart` is whether the holder has agreed to close the cycle that's running.
+export mutation set_terms(
+  user: User,
+  edit db: State,
+  edit tx: Tx,
+  change: Edit<Terms>,
+  may_restart: Bool = false,
+) -> Terms {
+  // Unless they have, it goes on under the same number, and so with the same readings.
+  claim if succeeds and not may_restart and (old db).memberships.row(user.id) is some(own) {
+    (old db).plans.row(own.plan_id) is some(plan)
+      and (old db).cycles.row(own.plan_id) is some(saved)
+      and db.cycles.row(own.plan_id)?.number
+        == saved.as_of(wall_time(old tx.now, plan.terms.zone).day, plan.terms).number
+  }
+
   viewer = access.holder(db, user)
   terms = change.over(viewer.plan.terms)
   check_zone(terms.zone)
