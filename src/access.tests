@@ -109,13 +109,13 @@ test "nobody outside a plan can tell what its terms are, or that a cycle has clo
       _ = worlds.secretly(
         owner: ann,
         outsiders: [copy invitee, copy di, signed_in("admin"), anonymous()],
-        () => ann.post_call(Server.plans.set_terms(change)),
+        () => ann.post_call(Server.plans.set_terms(change, may_restart: true)),
       )
 
       // The test can't make up these two requests, whose parts have to agree.
       anns_reading = Seen.of(Latest { number: 1, total: 2.5, day: date("2027-02-25") })
       for outsider in [invitee, di] {
-        _ = outsider.post_call(Server.plans.set_terms(change))
+        _ = outsider.post_call(Server.plans.set_terms(change, may_restart: true))
         _ = outsider.post_call(Server.readings.take_back(anns_reading))
       }
     },

@@ -58,6 +58,10 @@ export mutation set_terms(
   check_zone(terms.zone)
   running = viewer.cycle(db, tx.now)
   next = cycle_under(terms, running, db, viewer, tx.now)
+  if next.number != running.number and not may_restart {
+    fail calls.invalid("These dates would now leave out a reading. Save again to decide on that.")
+  }
+
   spec was_valid = invariants.is_valid(db)
   db.save_cycle(viewer.plan_id, next)
 

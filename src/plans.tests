@@ -12,9 +12,10 @@ pub fn with_plan(name: Str, terms: Terms = family_terms) -> TestClient {
   client
 }
 
+// The holder agrees to a fresh cycle, if it comes to that.
 pub fn change_terms(holder: TestClient, terms: Terms) {
   saved = holder.send(Server.plans.overview()).terms
-  _ = holder.send(Server.plans.set_terms(Edit.of(saved, terms)))
+  _ = holder.send(Server.plans.set_terms(Edit.of(saved, terms), may_restart: true))
 }
 
 test "someone signs up and starts a plan, after a mistake" with scenarios, test_tabs {

@@ -154,7 +154,7 @@ test "a reading that arrives with a new renewal day is kept in the cycle that it
     (is_saved, _) = tasks.all(
       () => bo.post_call(Server.readings.enter(date("2027-02-20"), 2, date("2027-02-25"))).status()
         == 200,
-      () => ann.send(Server.plans.set_terms(change)),
+      () => ann.send(Server.plans.set_terms(change, may_restart: true)),
     )
 
     expect bo.send(Server.readings.mine()) is none

@@ -16,8 +16,9 @@ pub view TermsForm(terms: Terms) {
     edits={edit @draft}
     key={1}
     on.submit={
-      if @draft.value() is some(typed) and not await is_agreed(typed) { return }
-      await Server.plans.set_terms(form)
+      restarts = @draft.value() is some(typed) and await Server.plans.would_restart(typed)
+      if restarts and not await is_agreed() { return }
+      await Server.plans.set_terms(form, may_restart: restarts)
       toasts.show("The plan has been saved.", kind: :success)
     }
   >
@@ -42,8 +43,7 @@ pub view TermsForm(terms: Terms) {
   </form>
 }
 
-fn is_agreed(terms: Terms) -> Bool {
-  if not await Server.plans.would_restart(terms) { return true }
+fn is_agreed() -> Bool {
   await dialog.confirm(
     "Start a fresh cycle?",
     detail: "With these dates, the plan has renewed since some of the readings were taken. All of them will move to History, and everyone will need to enter a new one. You won't be able to go back to this cycle's dates.",
