@@ -184,6 +184,23 @@ test "a reading that arrives as new dates are being saved doesn't close the cycl
   })
 }
 
+test "the holder is asked before new dates take in readings that won't count"
+    with scenarios, test_tabs {
+  play(() => {
+    ann = with_plan("ann", Terms { ..family_terms, renewal_day: 2 })
+    report(ann, 30)
+    wait(15h)
+    tab = ann.open_tab("/plan")
+    tab.type("Renews on day", "10")
+    tab.click("Save")
+    expect tab.is_visible("This cycle runs Mar 2 – Apr 1.")
+    expect tab.is_visible("Leave earlier readings out?")
+    tab.click("Change the dates")
+    expect tab.is_visible("This cycle runs Feb 10 – Mar 9.")
+    expect ann.send(Server.history.past_cycles()).map(it => it.known) == [30]
+  })
+}
+
 // ## Dates that come back
 // Each of these once gave a cycle that had readings a second run, with every total at 0.
 
