@@ -137,6 +137,17 @@ fn Model.set_terms(edit self, renewal: Renewal, place: Place) -> Bool {
   true
 }
 
+// The readings that were taken on one of the running cycle's days, and aren't counted in it.
+fn Model.uncounted(self) -> List<Entry> {
+  @closed.flat_map(it => copy it.entries).filter(it => @running.starts <= it.day < @running.renews)
+}
+
+// Whether a reading has stopped counting, or newly falls within the dates without being counted.
+fn Model.loses_readings_since(self, before: Model) -> Bool {
+  @running.entries != before.running.entries
+    or @uncounted().any(it => not before.uncounted().has(it))
+}
+
 // ## The server
 
 fn terms_for(renewal: Renewal, place: Place) -> Terms {
@@ -183,9 +194,14 @@ fn take_step(step: Step, edit model: Model, edit clients: List<TestClient>) {
   }
 }
 
+// The terms are first sent with no agreement, which has to work just when nothing would be lost.
 fn set_terms(edit model: Model, holder: TestClient, take renewal: Renewal, take place: Place) {
-  expect is_accepted(() => change_terms(holder, terms_for(renewal, place)))
-    == model.set_terms(renewal, place)
+  (before, terms) = (copy model, terms_for(renewal, place))
+  is_allowed = model.set_terms(renewal, place)
+  unagreed = Server.plans.set_terms(Edit.of(terms_for(before.renewal, before.place), terms))
+  expect is_accepted(() => { _ = holder.send(unagreed) })
+    == (is_allowed and not model.loses_readings_since(before))
+  expect is_accepted(() => change_terms(holder, terms)) == is_allowed
 }
 
 fn move_on(edit status: Status, who: Who, clients: [TestClient]) {
@@ -293,5 +309,18 @@ test "the server agrees with the model when the date goes back" with scenarios, 
     :take_back(:bo),
     :pause(:overnight),
     :enter_now(:bo, 3),
+  ])
+}
+
+test "the server agrees with the model when new dates overlap a closed cycle"
+    with scenarios, test_tabs {
+  play_steps(:second, [
+    :enter(:bo, 2, :last_week),
+    :pause(:overnight),
+    :set_renewal(:late),
+    :set_renewal(:middle),
+    :enter_now(:bo, 1),
+    :set_place(:tokyo),
+    :set_renewal(:first),
   ])
 }
