@@ -59,8 +59,10 @@
 - The page asks before it saves a reading that's far above the estimate.
 - A new allowance applies to the whole of this cycle. Past cycles keep theirs.
 - A new renewal day or time zone moves this cycle's dates. If that would leave one of its readings
-  outside them, the cycle is closed and a fresh one starts with no readings. The page asks first.
-  The fresh cycle's dates may overlap the closed one's.
+  outside them, the cycle is closed and a fresh one starts with no readings.
+- New dates may overlap a closed cycle's, and its readings still don't count in them.
+- The holder is asked before new dates close a cycle, or take in a closed cycle's readings. If that
+  only comes about while the change is on its way, it's refused, and they're asked when they retry.
 - A new renewal day or time zone is refused if this cycle would then start on the same day as a
   closed one, or end before a closed one began. The refusal says from which day it can be made.
 - Someone who is invited counts in the estimate before they join, since their phone is using data.

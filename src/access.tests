@@ -109,13 +109,13 @@ test "nobody outside a plan can tell what its terms are, or that a cycle has clo
       _ = worlds.secretly(
         owner: ann,
         outsiders: [copy invitee, copy di, signed_in("admin"), anonymous()],
-        () => ann.post_call(Server.plans.set_terms(change, may_restart: true)),
+        () => ann.post_call(Server.plans.set_terms(change, agreed: :closes_cycle)),
       )
 
       // The test can't make up these two requests, whose parts have to agree.
       anns_reading = Seen.of(Latest { number: 1, total: 2.5, day: date("2027-02-25") })
       for outsider in [invitee, di] {
-        _ = outsider.post_call(Server.plans.set_terms(change, may_restart: true))
+        _ = outsider.post_call(Server.plans.set_terms(change, agreed: :closes_cycle))
         _ = outsider.post_call(Server.readings.take_back(anns_reading))
       }
     },
@@ -137,7 +137,7 @@ const only_for_admins = """
   """
 
 const only_for_holders = """
-  /_calls/plans/set_terms /_calls/plans/would_restart
+  /_calls/plans/set_terms /_calls/plans/loss_from
   /_calls/invitations/invite /_calls/invitations/withdraw
   /_calls/family/* except /_calls/family/everyone /_calls/family/leave
   """

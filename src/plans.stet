@@ -37,16 +37,21 @@ export mutation start(user: User, edit db: State, edit tx: Tx, terms: Terms) {
   db.cycles.insert(plan_id, cycle_around(wall_time(tx.now, terms.zone).day, terms, 1))
 }
 
-// `may_restart` is whether the holder has agreed to close the cycle that's running.
+// How new dates can leave readings uncounted. The holder has to agree to either.
+pub type Loss =
+  | closes_cycle     // The running cycle's readings all become history.
+  | overlaps_closed  // The dates take in a day that has a reading in a closed cycle.
+
+// `agreed` is the loss that the holder was asked about. A reading may have come in since.
 export mutation set_terms(
   user: User,
   edit db: State,
   edit tx: Tx,
   change: Edit<Terms>,
-  may_restart: Bool = false,
+  agreed: Loss? = none,
 ) -> Terms {
-  // Unless they have, it goes on under the same number, and so with the same readings.
-  claim if succeeds and not may_restart and (old db).memberships.row(user.id) is some(own) {
+  // Unless they agree to close it, the cycle keeps its number, and so its readings.
+  claim if succeeds and agreed != :closes_cycle and (old db).memberships.row(user.id) is some(own) {
     (old db).plans.row(own.plan_id) is some(plan)
       and (old db).cycles.row(own.plan_id) is some(saved)
       and db.cycles.row(own.plan_id)?.number
@@ -58,7 +63,7 @@ export mutation set_terms(
   check_zone(terms.zone)
   running = viewer.cycle(db, tx.now)
   next = cycle_under(terms, running, db, viewer, tx.now)
-  if next.number != running.number and not may_restart {
+  if loss_between(running, next, db, viewer) is some(loss) and loss != agreed {
     fail calls.invalid("These dates would now leave out a reading. Save again to decide on that.")
   }
 
@@ -79,12 +84,28 @@ export mutation set_terms(
   terms
 }
 
-// Whether these terms would close the cycle that's running, so that the page can ask first.
-export query would_restart(user: User, db: State, now: Now, terms: Terms) -> Bool {
+// What these terms would lose, so that the page can ask first.
+export query loss_from(user: User, db: State, now: Now, terms: Terms) -> Loss? {
   viewer = access.holder(db, user)
   check_zone(terms.zone)
   running = viewer.cycle(db, now)
-  cycle_under(terms, running, db, viewer, now).number != running.number
+  loss_between(running, cycle_under(terms, running, db, viewer, now), db, viewer)
+}
+
+fn loss_between(running: Cycle, next: Cycle, db: State, viewer: Viewer) -> Loss? {
+  claim (result == :closes_cycle) == (next.number != running.number)
+
+  if next.number != running.number { return :closes_cycle }
+  for saved in viewer.saved_cycles(db) {
+    if saved.renews <= next.starts { continue }
+    for _, tally in viewer.tallies(db, saved.number) {
+      if tally.readings.any(it => next.has(it.taken.day) and not running.has(it.taken.day)) {
+        return :overlaps_closed
+      }
+    }
+  }
+
+  none
 }
 
 // New terms move the running cycle's dates. But a reading only counts in the cycle that it was

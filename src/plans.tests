@@ -12,10 +12,11 @@ pub fn with_plan(name: Str, terms: Terms = family_terms) -> TestClient {
   client
 }
 
-// The holder agrees to a fresh cycle, if it comes to that.
+// The holder agrees to whatever they're asked.
 pub fn change_terms(holder: TestClient, terms: Terms) {
   saved = holder.send(Server.plans.overview()).terms
-  _ = holder.send(Server.plans.set_terms(Edit.of(saved, terms), may_restart: true))
+  agreed = holder.send(Server.plans.loss_from(terms))
+  _ = holder.send(Server.plans.set_terms(Edit.of(saved, terms), agreed: agreed))
 }
 
 test "someone signs up and starts a plan, after a mistake" with scenarios, test_tabs {

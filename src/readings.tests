@@ -154,7 +154,7 @@ test "a reading that arrives with a new renewal day is kept in the cycle that it
     (is_saved, _) = tasks.all(
       () => bo.post_call(Server.readings.enter(date("2027-02-20"), 2, date("2027-02-25"))).status()
         == 200,
-      () => ann.send(Server.plans.set_terms(change, may_restart: true)),
+      () => ann.send(Server.plans.set_terms(change, agreed: :closes_cycle)),
     )
 
     expect bo.send(Server.readings.mine()) is none
@@ -198,6 +198,17 @@ test "the holder is asked before new dates take in readings that won't count"
     tab.click("Change the dates")
     expect tab.is_visible("This cycle runs Feb 10 – Mar 9.")
     expect ann.send(Server.history.past_cycles()).map(it => it.known) == [30]
+  })
+}
+
+test "agreeing to an overlap isn't agreeing to close the cycle" with scenarios {
+  play(() => {
+    terms = Terms { ..family_terms, renewal_day: 10 }
+    ann = with_plan("ann", terms)
+    report(ann, 5, day: "2027-02-15")
+    change = Edit.of(terms, Terms { ..terms, renewal_day: 21 })
+    expect ann.send(Server.plans.set_terms(change, agreed: :overlaps_closed)) fails e
+      and e.message.contains("Save again")
   })
 }
 

@@ -3,7 +3,7 @@ import widgets/combobox
 import widgets/dialog
 import widgets/toasts
 import ../../share/terms { Terms }
-import ../../src/plans
+import ../../src/plans { Loss }
 import ./layout { Field }
 import ./zones
 
@@ -16,9 +16,9 @@ pub view TermsForm(terms: Terms) {
     edits={edit @draft}
     key={1}
     on.submit={
-      restarts = @draft.value() is some(typed) and await Server.plans.would_restart(typed)
-      if restarts and not await is_agreed() { return }
-      await Server.plans.set_terms(form, may_restart: restarts)
+      loss = if @draft.value() is some(typed) { await Server.plans.loss_from(typed) } else { none }
+      if loss is some(kind) and not await is_agreed(kind) { return }
+      await Server.plans.set_terms(form, agreed: loss)
       toasts.show("The plan has been saved.", kind: :success)
     }
   >
@@ -43,11 +43,18 @@ pub view TermsForm(terms: Terms) {
   </form>
 }
 
-fn is_agreed() -> Bool {
-  await dialog.confirm(
-    "Start a fresh cycle?",
-    detail: "With these dates, the plan has renewed since some of the readings were taken. All of them will move to History, and everyone will need to enter a new one. You won't be able to go back to this cycle's dates.",
-    accept: "Start afresh",
-    is_destructive: true,
-  )
+fn is_agreed(loss: Loss) -> Bool {
+  match loss {
+    :closes_cycle => await dialog.confirm(
+      "Start a fresh cycle?",
+      detail: "With these dates, the plan has renewed since some of the readings were taken. All of them will move to History, and everyone will need to enter a new one. You won't be able to go back to this cycle's dates.",
+      accept: "Start afresh",
+      is_destructive: true,
+    )
+    :overlaps_closed => await dialog.confirm(
+      "Leave earlier readings out?",
+      detail: "These dates take in readings that are already in History. Those won't count in this cycle, so the board will show too little until everyone has entered a new one.",
+      accept: "Change the dates",
+    )
+  }
 }
