@@ -1,10 +1,10 @@
 import tasks
-import test_tabs { becomes_true, css }
+import test_tabs { becomes_true, css, wait }
 import server/scenarios { TestClient }
 import ./account { joined }
 import ./invitations { address, first_offer, relative }
 import ./main { play }
-import ./plans { with_plan }
+import ./plans { family_terms, with_plan }
 
 pub fn own_id(client: TestClient) -> Text {
   members = client.send(Server.family.everyone()).members
@@ -86,4 +86,33 @@ test "if a plan is closed as its invitation is accepted, just one of them works"
     expect statuses == if is_open { (400, 200) } else { (200, 404) }
     expect bo.send(Server.plans.has_plan()) == is_open
   }))
+}
+
+// The question is left open on one device, while Ann moves to another plan on a second.
+test "agreeing to close or leave one plan does nothing to the next" with scenarios, test_tabs {
+  is_holder = each(true, false)
+  play(() => {
+    ann = if is_holder { with_plan("ann") } else { relative(with_plan("bo"), "ann") }
+    (ask, agree) = if is_holder {
+      ("Close this plan", "Close it")
+    } else {
+      ("Leave this plan", "Leave")
+    }
+
+    (stale, other) = (ann.open_tab("/plan"), ann.open_tab("/plan"))
+    stale.click(ask)
+    other.click(ask)
+    other.click(agree)
+    if is_holder {
+      ann.send(Server.plans.start(family_terms))
+    } else {
+      with_plan("cy").send(Server.invitations.invite("Ann", address("ann")))
+      ann.send(Server.invitations.accept(first_offer(ann)))
+    }
+
+    wait(2s)
+    stale.click(agree)
+    expect ann.send(Server.plans.has_plan())
+    expect stale.screen().contains("You're no longer on that plan.")
+  })
 }
