@@ -12,7 +12,7 @@ import ./heavy_days { Flag, flag_day }
 import ./invitations { address, first_offer, relative }
 import ./main { play }
 import ./people { invited }
-import ./plans { family_terms, with_plan }
+import ./plans { family_terms, own_plan, with_plan }
 import ./readings { Latest, report }
 
 // This fails if a user can see or change what's another's, or use what's only for staff. It finds
@@ -75,7 +75,7 @@ test "nobody outside a plan can tell what has been read or flagged" with scenari
       (ann, invitee) = (with_plan("ann"), joined("cy"))
       ann.send(Server.invitations.invite("Cy", address("cy")))
       leaver = relative(ann, "bo")
-      leaver.send(Server.family.leave())
+      leaver.send(Server.family.leave(own_plan(leaver)))
       _ = worlds.secretly(
         owner: ann,
         outsiders: [invitee, leaver, with_plan("di"), signed_in("admin"), anonymous()],
@@ -180,12 +180,12 @@ fn set_up_family(user: TestClient, name: Str) -> (TestClient, TestClient) {
   with_plan("aunt-{name}").send(Server.invitations.invite(name, address(name)))
 
   undecided = with_plan("gran-{name}")
-  undecided.send(Server.family.close())
+  undecided.send(Server.family.close(own_plan(undecided)))
   user.send(Server.invitations.invite("Gran {name}", address("gran-{name}")))
 
   member = relative(user, "kid-{name}")
   report(member, 2.5)
-  member.send(Server.family.leave())
+  member.send(Server.family.leave(own_plan(member)))
   user.send(Server.invitations.invite("Kid {name}", address("kid-{name}")))
   member.send(Server.invitations.accept(first_offer(member)))
   (member, undecided)

@@ -6,7 +6,7 @@ import ../share/terms { Terms }
 import ./family { own_id }
 import ./invitations { address, first_offer, relative }
 import ./main { play }
-import ./plans { family_terms, with_plan }
+import ./plans { family_terms, own_plan, with_plan }
 import ./readings { report }
 
 pub fn board_of(client: TestClient) -> Board {
@@ -72,7 +72,7 @@ test "someone who leaves and comes back is counted once" with scenarios {
     ann = with_plan("ann")
     bo = relative(ann, "Bo")
     report(bo, 2)
-    bo.send(Server.family.leave())
+    bo.send(Server.family.leave(own_plan(bo)))
     ann.send(Server.invitations.invite("Bo", address("bo")))
     expect board_of(ann).people.size == 2 and board_of(ann).known == 2
     bo.send(Server.invitations.accept(first_offer(bo)))

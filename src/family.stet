@@ -41,7 +41,10 @@ export mutation hand_over(user: User, edit db: State, person_id: Text) {
   db.plans.put(viewer.plan_id, Plan { ..viewer.plan, holder_id: person_id })
 }
 
-export mutation leave(user: User, edit db: State) {
+// Here and below, `plan_id` is the plan that the person had on their screen.
+export mutation leave(user: User, edit db: State, plan_id: Text) {
+  claim if succeeds { (old db).is_on_plan(user.id, plan_id) }
+
   if access.member(db, user).is_holder() {
     fail calls.invalid("Make someone else the account holder before you leave.")
   }
@@ -49,7 +52,11 @@ export mutation leave(user: User, edit db: State) {
   db.memberships.remove(user.id)
 }
 
-export mutation close(user: User, edit db: State) {
+export mutation close(user: User, edit db: State, plan_id: Text) {
+  claim every other: Text {
+    other == plan_id or db.plans.row(other) == (old db).plans.row(other)
+  }
+
   viewer = access.holder(db, user)
   if viewer.member_ids(db).size > 1 {
     fail calls.invalid("Others are on this plan. Remove them first, or hand it over and leave.")

@@ -4,7 +4,7 @@ import server/scenarios { TestClient }
 import ./account { joined }
 import ./invitations { address, first_offer, relative }
 import ./main { play }
-import ./plans { family_terms, with_plan }
+import ./plans { family_terms, own_plan, with_plan }
 
 pub fn own_id(client: TestClient) -> Text {
   members = client.send(Server.family.everyone()).members
@@ -16,8 +16,10 @@ test "the holder hands the plan over, and then leaves it" with scenarios, test_t
     ann = with_plan("ann")
     (bo, tab) = (relative(ann, "bo"), ann.open_tab("/plan"))
     expect not tab.is_visible("Leave this plan") and not tab.is_visible("Close this plan")
-    expect ann.send(Server.family.leave()) fails e and e.message.contains("Make someone else")
-    expect ann.send(Server.family.close()) fails e and e.message.contains("Others are on")
+    expect ann.send(Server.family.leave(own_plan(ann))) fails e
+      and e.message.contains("Make someone else")
+    expect ann.send(Server.family.close(own_plan(ann))) fails e
+      and e.message.contains("Others are on")
     tab.click("Make bo the holder")
     tab.click("Hand over")
     expect bo.send(Server.plans.overview()).is_holder
@@ -76,9 +78,9 @@ test "if a plan is closed as its invitation is accepted, just one of them works"
   simulate(only: [], () => play(() => {
     (ann, bo) = (with_plan("ann"), joined("bo"))
     ann.send(Server.invitations.invite("Bo", address("bo")))
-    offer = first_offer(bo)
+    (plan_id, offer) = (own_plan(ann), first_offer(bo))
     statuses = tasks.all(
-      () => ann.post_call(Server.family.close()).status(),
+      () => ann.post_call(Server.family.close(plan_id)).status(),
       () => bo.post_call(Server.invitations.accept(offer)).status(),
     )
 

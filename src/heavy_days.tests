@@ -5,7 +5,7 @@ import ../share/gigabytes { Gb }
 import ../share/terms { Terms }
 import ./board { board_of, mid_cycle }
 import ./main { play }
-import ./plans { change_terms, family_terms, with_plan }
+import ./plans { change_terms, family_terms, own_plan, with_plan }
 import ./readings { report }
 import ./family
 
@@ -52,7 +52,7 @@ test "a second flag replaces the first, and only its owner removes it" with scen
 
     flag_day(bo, "2027-04-30", 1)
     expect flag_day(bo, "2027-05-01", 1) fails e and e.message.contains("next 60 days")
-    bo.send(Server.family.leave())
+    bo.send(Server.family.leave(own_plan(bo)))
     expect ann.send(Server.heavy_days.upcoming()).is_empty()
   })
 }

@@ -12,7 +12,7 @@ import ./board { Board, board_of }
 import ./history
 import ./invitations { address, first_offer, relative }
 import ./main { play }
-import ./plans { change_terms, family_terms, with_plan }
+import ./plans { change_terms, family_terms, own_plan, with_plan }
 import ./readings
 import ./family
 
@@ -207,7 +207,7 @@ fn set_terms(edit model: Model, holder: TestClient, take renewal: Renewal, take 
 fn move_on(edit status: Status, who: Who, clients: [TestClient]) {
   client = clients[Int(who)]
   match status {
-    :member => client.send(Server.family.leave())
+    :member => client.send(Server.family.leave(own_plan(client)))
     :left => clients[0].send(Server.invitations.invite(who.name, address(who.name)))
     :invited => client.send(Server.invitations.accept(first_offer(client)))
   }

@@ -11,13 +11,14 @@ import ./invariants
 import ./state { Membership, Plan, State }
 import ./wall_clock { wall_time }
 
-pub data Overview { terms: Terms, cycle: Cycle, holder_name: Text, is_holder: Bool }
+pub data Overview { id: Text, terms: Terms, cycle: Cycle, holder_name: Text, is_holder: Bool }
 
 export query has_plan(user: User, db: State) -> Bool { access.find_viewer(db, user) is not none }
 
 export query overview(user: User, db: State, now: Now) -> Overview {
   viewer = access.member(db, user)
   Overview {
+    id: viewer.plan_id,
     terms: viewer.plan.terms,
     cycle: viewer.cycle(db, now),
     holder_name: account.name_of(db, viewer.plan.holder_id),

@@ -12,6 +12,8 @@ pub fn with_plan(name: Str, terms: Terms = family_terms) -> TestClient {
   client
 }
 
+pub fn own_plan(client: TestClient) -> Text { copy client.send(Server.plans.overview()).id }
+
 // The holder agrees to whatever they're asked.
 pub fn change_terms(holder: TestClient, terms: Terms) {
   saved = holder.send(Server.plans.overview()).terms

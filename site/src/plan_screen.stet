@@ -33,14 +33,14 @@ view PlanScreen() at "/plan" in Shell {
   </div>
   <div class="row">
     if not @plan.is_holder {
-      <button class="ghost danger" on.click={leave()}>"Leave this plan"</button>
+      <button class="ghost danger" on.click={leave(@plan.id)}>"Leave this plan"</button>
     } else if @family.members.size == 1 {
-      <button class="ghost danger" on.click={close()}>"Close this plan"</button>
+      <button class="ghost danger" on.click={close(@plan.id)}>"Close this plan"</button>
     }
   </div>
 }
 
-action leave() {
+action leave(plan_id: Text) {
   skip if running
 
   detail = "Your readings still count until it renews. To come back, you'll need a new invitation."
@@ -50,12 +50,12 @@ action leave() {
     accept: "Leave",
     is_destructive: true,
   ) {
-    await Server.family.leave()
+    await Server.family.leave(plan_id)
     router.push("/")
   }
 }
 
-action close() {
+action close(plan_id: Text) {
   skip if running
 
   detail = "All of its readings and invitations will be deleted. That can't be undone."
@@ -65,7 +65,7 @@ action close() {
     accept: "Close it",
     is_destructive: true,
   ) {
-    await Server.family.close()
+    await Server.family.close(plan_id)
     router.push("/")
   }
 }
