@@ -76,6 +76,11 @@ pub fn Viewer.saved_cycles(self, db: State) -> List<Cycle> {
   saved
 }
 
+// A screen or a question may have been open since before the viewer moved to another plan.
+pub fn Viewer.check_plan(self, shown_id: Str) {
+  if shown_id != @plan_id { fail calls.not_found("You're no longer on that plan.") }
+}
+
 // Fails unless `person_id` is someone else on the viewer's plan.
 pub fn Viewer.check_relative(self, db: State, person_id: Str) {
   if person_id == @id { fail calls.invalid("Choose someone other than yourself.") }

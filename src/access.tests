@@ -112,11 +112,12 @@ test "nobody outside a plan can tell what its terms are, or that a cycle has clo
         () => ann.post_call(Server.plans.set_terms(change, agreed: :closes_cycle)),
       )
 
-      // The test can't make up these two requests, whose parts have to agree.
+      // The test can't make up these requests, whose parts have to agree.
       anns_reading = Seen.of(Latest { number: 1, total: 2.5, day: date("2027-02-25") })
       for outsider in [invitee, di] {
         _ = outsider.post_call(Server.plans.set_terms(change, agreed: :closes_cycle))
         _ = outsider.post_call(Server.readings.take_back(anns_reading))
+        _ = outsider.post_call(Server.family.leave(own_plan(ann)))
       }
     },
     except: ["POST /_calls/invitations/accept"],

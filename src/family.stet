@@ -45,7 +45,9 @@ export mutation hand_over(user: User, edit db: State, person_id: Text) {
 export mutation leave(user: User, edit db: State, plan_id: Text) {
   claim if succeeds { (old db).is_on_plan(user.id, plan_id) }
 
-  if access.member(db, user).is_holder() {
+  viewer = access.member(db, user)
+  viewer.check_plan(plan_id)
+  if viewer.is_holder() {
     fail calls.invalid("Make someone else the account holder before you leave.")
   }
 
@@ -58,6 +60,7 @@ export mutation close(user: User, edit db: State, plan_id: Text) {
   }
 
   viewer = access.holder(db, user)
+  viewer.check_plan(plan_id)
   if viewer.member_ids(db).size > 1 {
     fail calls.invalid("Others are on this plan. Remove them first, or hand it over and leave.")
   }

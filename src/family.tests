@@ -20,6 +20,7 @@ test "the holder hands the plan over, and then leaves it" with scenarios, test_t
       and e.message.contains("Make someone else")
     expect ann.send(Server.family.close(own_plan(ann))) fails e
       and e.message.contains("Others are on")
+    expect bo.send(Server.family.close(own_plan(bo))) fails e and e.kind is :forbidden
     tab.click("Make bo the holder")
     tab.click("Hand over")
     expect bo.send(Server.plans.overview()).is_holder
