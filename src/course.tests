@@ -1,4 +1,4 @@
-import test_tabs { BrowserTab, css }
+import test_tabs { BrowserTab, css, wait }
 import server/scenarios
 import ../share/gigabytes { Allowance, Total }
 import ../share/terms { Terms }
@@ -42,6 +42,18 @@ test "the arrow keys read the chart out a day at a time" with scenarios, test_ta
 
     // That's four fifths of the way to Ann's first 2 GB, and four ninths of the way to Bo's 1.5.
     expect tab.is_visible("By the end of Feb 18: ≈ 2.3 GB, of which 0 GB is known.")
+  })
+}
+
+test "a reading just after midnight isn't read out as known the day before"
+    with scenarios, test_tabs {
+  play(() => {
+    ann = with_plan("ann")
+    wait(15h + 40m)
+    report(ann, 3)
+    tab = ann.open_tab("/")
+    for _ in 0..30 { tab.press_in(css(".plot"), "left") }
+    expect tab.is_visible("By the end of Mar 1: ≈ 3.0 GB, of which 0 GB is known.")
   })
 }
 
