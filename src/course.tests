@@ -1,9 +1,10 @@
 import test_tabs { BrowserTab, css, wait }
 import server/scenarios
-import ../share/gigabytes { Allowance, Total }
+import ../share/gigabytes { Allowance, Gb, Total }
 import ../share/terms { Terms }
 import ./board { mid_cycle }
 import ./heavy_days { flag_day }
+import ./history
 import ./main { play }
 import ./plans { family_terms, with_plan }
 import ./readings { report }
@@ -54,6 +55,25 @@ test "a reading just after midnight isn't read out as known the day before"
     tab = ann.open_tab("/")
     for _ in 0..30 { tab.press_in(css(".plot"), "left") }
     expect tab.is_visible("By the end of Mar 1: ≈ 3.0 GB, of which 0 GB is known.")
+  })
+}
+
+// Each pause is in hours, and a scene starts at 09:00. So these reach both sides of midnight.
+test "what's read out as known on a day is what History has by then" with scenarios, test_tabs {
+  pauses = [each(0, 14, 15, 16), each(0, 1, 24)]
+  play(() => {
+    ann = with_plan("ann")
+    for i, pause in pauses {
+      wait(1h * pause)
+      report(ann, Gb.units(i * 100 + 100))
+    }
+
+    (tab, entries) = (ann.open_tab("/"), ann.send(Server.history.this_cycle()))
+    for day in reverse 1..=31 {
+      known: Gb = entries.first_where(it => it.day.day <= day)?.total else 0
+      expect tab.texts(css(".readout .known")) == [gigabytes.exact(known)]
+      tab.press_in(css(".plot"), "left")
+    }
   })
 }
 
