@@ -55,7 +55,11 @@ pub view ChartCard(board: Board, flags: [ListedFlag]) {
 }
 
 view Readout(board: Board, day: Int) {
-  point = board.course.points.first_where(it => it.hour == (day + 1) * 24) else return
+  midnight = (day + 1) * 24
+  point = board.course.points.first_where(it => it.hour == midnight) else return
+
+  // What's known at that point includes readings from the first hour of the next day.
+  before = board.course.points.last_where(it => it.hour < midnight) else return
 
   <p class="readout" aria-live="polite">
     "By the end of {words.day(board.cycle.day(day))}: "
@@ -63,7 +67,7 @@ view Readout(board: Board, day: Int) {
     if point.total.low < point.total.high {
       " ({rough(point.total.low)} to {rough(point.total.high)})"
     }
-    ", of which " <Known amount={point.known}/> " is known."
+    ", of which " <Known amount={before.known}/> " is known."
   </p>
 }
 
