@@ -28,6 +28,15 @@ test "a heavy day that a reading covers isn't counted again, or taken for a habi
   expect Phone { ..steady, bursts: [Burst { from: 24, until: 48, extra: 9000 }] }.pace() == 500
 }
 
+test "two heavy days can't both explain the same rise" {
+  samples = [Sample { hour: 120, used: 4800 }] + steady.samples
+  bursts = [
+    Burst { from: 144, until: 168, extra: 1200 },
+    Burst { from: 168, until: 192, extra: 1200 },
+  ]
+  expect Phone { ..steady, samples, bursts }.pace() == 650
+}
+
 test "a reading that's corrected within its hour still shows a heavy day" {
   too_low = Sample { hour: 216, used: 100 }
   bursts = [Burst { from: 24, until: 48, extra: 1200 }]
