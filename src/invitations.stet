@@ -60,6 +60,9 @@ export mutation withdraw(user: User, edit db: State, id: Text) {
 }
 
 export mutation accept(user: User, edit db: State, edit tx: Tx, id: Text) {
+  // The rules would let it stay, and then someone who was removed could accept it again.
+  claim if succeeds { db.invitations.row(id) is none }
+
   invitation = access.own_invitation(db, tx, id)
   access.check_on_no_plan(db, user)
   db.invitations.remove(id)
