@@ -1,10 +1,24 @@
 # Notes
 
 ## Open questions
+- **Should the estimate for someone who leaves be kept?** Their readings still count, but what they
+  probably used between their last one and leaving is dropped. If Bo leaves after 8 silent days,
+  3.2 GB goes from the board, and "may run out" turns into "should last" where "could be close"
+  would be right. The alternative is to save when they left, and estimate up to then.
+- **Should a closed cycle's readings count in new dates that include them?** They don't. If Ann read
+  30 GB on March 1, and the renewal day is corrected from the 2nd to the 10th a day later, the cycle
+  from February 10 starts at 0 and accepts 1 GB from her. The holder is asked first, but by the
+  calendar that's a reading that fell. The alternatives are to bring those readings back, or to
+  refuse the change until the dates are clear of them.
+- **Is a new renewal day a correction, or did the plan really renew?** It's taken as a correction
+  whenever every reading is within the new dates. So 25 GB that was typed on March 1 as "used since
+  February 2" becomes "used since March 1" if the day is changed to the 1st, and can't be lowered.
+  If the carrier did renew, that carries a reading over. The alternative is to ask the holder which.
 - **May a typo be taken back?** The brief says that readings can't fall. Taken to the letter, typing
   45 for 4.5 would spoil the board until the plan renews. So a person can take back their latest
   reading for one hour after they enter it, and the one before it then stands again. Setting
-  `take_back_window` in src/tally.stet to `0s` turns that off.
+  `take_back_window` in src/tally.stet to `0s` turns that off. The hour ends early if the cycle
+  does, so a typo just before a renewal stays, and shapes that person's next first guess.
 - **May a closed cycle be reopened?** If the holder mistypes the renewal day and agrees to start
   afresh, going back would give the old dates with every total at 0. Since readings can't fall and a
   past cycle never changes, that's refused until those dates are over. Meanwhile the holder can
@@ -67,8 +81,9 @@
   closed one, or end before a closed one began. The refusal says from which day it can be made.
 - Someone who is invited counts in the estimate before they join, since their phone is using data.
 - An invitation sends no mail. It waits for whoever signs in with that address, until it's withdrawn.
-- When someone leaves, their readings still count for that cycle, and nothing more is estimated for
-  them. Closing a plan deletes all of its figures.
+- Only an ASCII address can be invited, though an account can be made with one such as josé@….
+- When someone leaves, their readings still count for that cycle, and nothing is estimated for them,
+  even for the days before they left. Closing a plan deletes all of its figures.
 - A heavy day is today or within the next 60 days. Each person has one flag for a day, so a second
   replaces the first. Once a reading covers that day, the reading counts in its place.
 - Nobody is named while every person's use is known to within 0.05 GB.

@@ -17,10 +17,10 @@ Those percentages are rules of thumb. They haven't been fitted to real use, so t
 **Proved for every mutation,** and checked again as each change is saved (src/rules.stet):
 - People only enter their own readings and heavy days, on their own plan, and those rows belong to that plan.
 - A person's total in a cycle only falls when they take back their latest reading. A reading that's an hour old is never changed or removed, unless the plan is closed.
-- A reading is only saved in the cycle that it was taken in, and new dates never carry it into another.
+- A reading is only saved in the cycle that it was taken in, and its day always stays within that cycle's dates. The holder can move those dates around it, so its total may have been typed for another first day.
 - A reading is never dated later than the time when it's saved. If the plan's clock has gone back, it may share the day and hour of the one before it.
 - A cycle is saved with today's dates, by its plan's terms. It only closes when it's over, or when new dates leave one of its readings out. Only then is it added to the past cycles, which never change while the plan is open.
-- No cycle starts over: no two of a plan's cycles have the same number, or the same first day. Dates can still overlap, so a fresh cycle with another first day does start from 0. Two first days that an earlier release repeated are left as they are.
+- No cycle starts over: no two of a plan's cycles have the same number, or the same first day. Dates can still overlap, and a closed cycle's readings never count in a later one, so a total for the same day can be lower there. Two first days that an earlier release repeated are left as they are.
 - Only the account holder changes the plan or invites someone, and they're always on it. They can only close it once they're alone on it.
 - Nobody gets onto a plan unless they start it or accept an invitation to their address. Only they or the holder take them off it, or end that invitation.
 
@@ -32,7 +32,7 @@ The proofs about cycles take the saved rows to agree with one another (src/invar
 - Every member is listed. Nobody who is listed has more in doubt than the person who is named, and someone is named just when anyone's doubt is over 0.05 GB.
 - The range at the renewal never goes below what's known. The board says that the data has run out just when the readings reach the allowance, and never says that it should last if the top of that range does.
 
-**Proved of single functions:** an accepted reading is saved as it was typed, as that person's latest (src/readings.stet). Nothing in src/tally.stet builds a list of readings that falls. A cycle runs from one month's renewal day to the next month's (share/cycle.stet). Closing a plan deletes its readings, heavy days and past cycles, and no other plan's (src/state.stet).
+**Proved of single functions:** an accepted reading is saved with the total and any day that were chosen, as that person's latest, and the time that's given to one that's taken now is never before their last (src/readings.stet). New terms only close the running cycle if the call says that the holder has agreed to that (src/plans.stet). Leaving or closing only acts on the plan that the call names (src/family.stet), and accepting an invitation uses it up. Nothing in src/tally.stet builds a list of readings that falls. A cycle runs from one month's renewal day to the next month's (share/cycle.stet). Closing a plan deletes its readings, heavy days and past cycles, and no other plan's (src/state.stet).
 
 Those proofs are about calls that return, so they don't rule out a panic. They trust Stet's store and sign-in, and stop at the reply.
 
@@ -41,7 +41,9 @@ Those proofs are about calls that return, so they don't rule out a panic. They t
 **Only tested:**
 - That a fair request is accepted. src/model.tests compares the server with a plain model for that, over generated weeks of readings, renewals and new terms.
 - What day and hour it is in a plan's time zone, and which address is a person's. The rules share those helpers with the code.
-- The size of each estimate and its doubt, the run-out dates, the chart, History, and that everyone who is invited is listed.
+- The size of each estimate and its doubt. The proofs would hold if all of them were 0, so it's tests that keep the board from saying "should last" too readily.
+- The run-out dates, the chart, History, and that everyone who is invited is listed.
+- That the holder is asked before new dates take in a closed cycle's readings.
 - The limits on people and on a heavy day's date, and who may manage accounts.
 - That outsiders learn nothing of a plan's readings, heavy days or terms. src/access.tests plays a scene with and without each secret, and lists any request that it couldn't make up.
 - Everything on the page, including that estimates are shown apart from readings.
