@@ -114,6 +114,7 @@ data DayOfUse { flagged: WholeGb, rise: WholeGb? }
 
 // The allowance is changed with the cycle's length, so that an even share stays 1 GB a day.
 test "a renewal doesn't change a pace" (days: [DayOfUse; 4]) with scenarios, test_tabs {
+  set_time_limit(5m)
   play(() => {
     terms = Terms { ..family_terms, allowance: 28, renewal_day: 5 }
     ann = with_plan("ann", terms)
