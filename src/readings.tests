@@ -290,6 +290,22 @@ test "someone enters readings in MB and GB, and is told why a lower one is refus
   })
 }
 
+test "a negative total is refused in either unit, however small" with scenarios, test_tabs {
+  (unit, typed) = (each("MB", "GB"), each("-3", "-0.01"))
+  play(() => {
+    ann = with_plan("ann")
+    tab = ann.open_tab("/")
+    tab.type("Unit", unit)
+    save_by_form(tab, typed)
+    expect ann.send(Server.readings.mine()) is none
+    expect tab.is_visible("Enter a total from 0 to 10,000 GB.")
+
+    tab.type("Unit", "MB")
+    save_by_form(tab, "3")
+    expect latest(ann) == Latest { number: 1, total: 0, day: date("2027-03-01") }
+  })
+}
+
 test "the page asks about a likely typo, which can be taken back for an hour"
     with scenarios, test_tabs {
   play(() => {
