@@ -65,8 +65,8 @@ view ReadingForm(board: Board, since: Date) {
 
 // `total` is in the unit that was chosen. Returns false if the person thought better of it.
 fn save(board: Board, total: Gb, unit: Unit, day: Date?) -> Bool {
-  amount = Total.of(if unit is :gb { total } else { total.div(1000, :half_up) })
-    else fail calls.invalid("Enter a total from 0 to 10,000 GB.", field: "total")
+  amount =
+    in_gb(total, unit) else fail calls.invalid("Enter a total from 0 to 10,000 GB.", field: "total")
 
   if is_surprising(amount, board) {
     is_sure = await dialog.confirm(
@@ -81,6 +81,14 @@ fn save(board: Board, total: Gb, unit: Unit, day: Date?) -> Bool {
   await Server.readings.enter(board.cycle.starts, amount, day)
   toasts.show("Your total is now {gigabytes.exact(amount)}.", kind: :success)
   true
+}
+
+// Returns none if what was typed can't be a total.
+fn in_gb(typed: Gb, unit: Unit) -> Total? {
+  claim if typed < 0 { result is none }
+  claim if 0 <= typed <= (if unit is :gb { 10_000 } else { 10_000_000 }) { result is not none }
+
+  Total.of(if unit is :gb { typed } else { typed.div(1000, :half_up) })
 }
 
 // This catches a lost decimal point, or MB that are entered as GB.
