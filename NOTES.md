@@ -66,7 +66,8 @@
 - A person is on one plan at a time. A plan has up to 10 people, counting those invited.
 - A cycle starts at midnight in the plan's time zone. In a month that's too short for the renewal
   day, it renews on the last day.
-- Amounts are in GB to two places, up to 10,000. A GB is 1,000 MB.
+- Amounts are in GB to two places, up to 10,000. A GB is 1,000 MB. A total in MB is rounded to the
+  nearest 0.01 GB, but a negative one is always refused.
 - A reading can be dated an earlier day of this cycle, but not before the person's latest one. It
   then counts as taken at noon. A person can enter up to 500 readings in a cycle.
 - A reading typed for one cycle is refused if the plan has renewed before it arrives.

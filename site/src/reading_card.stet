@@ -88,6 +88,7 @@ fn in_gb(typed: Gb, unit: Unit) -> Total? {
   claim if typed < 0 { result is none }
   claim if 0 <= typed <= (if unit is :gb { 10_000 } else { 10_000_000 }) { result is not none }
 
+  if typed < 0 { return none }  // Rounding would turn a few MB below zero into 0 GB.
   Total.of(if unit is :gb { typed } else { typed.div(1000, :half_up) })
 }
 
