@@ -4,6 +4,7 @@ import server/scenarios { TestClient }
 import ../share/cycle { date }
 import ../share/terms { Terms }
 import ./family { own_id }
+import ./history
 import ./invitations { address, first_offer, relative }
 import ./main { play }
 import ./plans { family_terms, own_plan, with_plan }
@@ -93,6 +94,22 @@ test "a new cycle has no readings, and starts from each person's last pace"
     expect board.outlook.pace == 406  // (9000 + 3 × 1000) / 29.5
     report(ann, 0)
     expect board_of(ann).outlook.pace == 406
+  })
+}
+
+test "a typo just before a renewal is held to the allowance in the next forecast"
+    with scenarios, test_tabs {
+  play(() => {
+    ann = with_plan("ann", Terms { ..family_terms, allowance: 40, renewal_day: 2 })
+    bo = relative(ann, "bo")
+    wait(14h + 40m)
+    report(ann, 450)
+    wait(30m)
+    report(bo, 0)
+    board = board_of(ann)
+    expect board.people.map(it => it.pace).sorted() == [645, 1290]
+    expect board.outlook.at_renewal.likely == 59_985
+    expect ann.send(Server.history.past_cycles()).map(it => it.known) == [450]
   })
 }
 
