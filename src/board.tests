@@ -113,6 +113,27 @@ test "a typo just before a renewal is held to the allowance in the next forecast
   })
 }
 
+// The new allowance is set after the renewal, and the new cycle has 31 days.
+test "a first guess is last cycle's pace, up to the whole of this cycle's allowance" (
+  total: Total,
+  allowance: gigabytes.Allowance,
+) with scenarios, test_tabs {
+  set_time_limit(5m)
+  play(() => {
+    ann = with_plan("ann", Terms { ..family_terms, renewal_day: 2 })
+    report(ann, total)
+    wait(15h)
+    set_allowance(ann, allowance)
+
+    // The reading was taken after 657 hours.
+    whole = in_mb(allowance) / 31
+    last_pace = (in_mb(total) * 24 + whole * 72) / (657 + 72)
+    outlook = board_of(ann).outlook
+    expect outlook.at_renewal.likely <= in_mb(allowance)
+    expect outlook.pace == min(last_pace, whole)
+  })
+}
+
 // ## Through the page
 
 test "the page shows readings apart from estimates, and names Bo" with scenarios, test_tabs {
