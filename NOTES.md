@@ -14,17 +14,10 @@
   whenever every reading is within the new dates. So 25 GB that was typed on March 1 as "used since
   February 2" becomes "used since March 1" if the day is changed to the 1st, and can't be lowered.
   If the carrier did renew, that carries a reading over. The alternative is to ask the holder which.
-- **May a typo be taken back?** The brief says that readings can't fall. Taken to the letter, typing
-  45 for 4.5 would spoil the board until the plan renews. So a person can take back their latest
-  reading for one hour after they enter it, and the one before it then stands again. Setting
-  `take_back_window` in src/tally.stet to `0s` turns that off. The hour ends early if the cycle
-  does, so a typo just before a renewal stays, and shapes that person's next first guess.
 - **May a closed cycle be reopened?** If the holder mistypes the renewal day and agrees to start
   afresh, going back would give the old dates with every total at 0. Since readings can't fall and a
   past cycle never changes, that's refused until those dates are over. Meanwhile the holder can
   choose a neighboring day. Reopening the old cycle would be kinder, but would bend those rules.
-- **May last cycle shape an estimate?** The brief says that readings don't carry over. No reading
-  does, but a person's pace last cycle is the first guess at their pace in this one.
 
 ## Rules that always hold
 
@@ -71,6 +64,8 @@
 - A reading can be dated an earlier day of this cycle, but not before the person's latest one. It
   then counts as taken at noon. A person can enter up to 500 readings in a cycle.
 - A reading typed for one cycle is refused if the plan has renewed before it arrives.
+- A person can take back their latest reading for an hour after they enter it, and the one before it
+  then stands again. The hour ends early if the cycle does, so a typo can stay in History.
 - The page asks before it saves a reading that's far above the estimate.
 - A new allowance applies to the whole of this cycle. Past cycles keep theirs.
 - A new renewal day or time zone moves this cycle's dates. If that would leave one of its readings
@@ -82,7 +77,6 @@
   closed one, or end before a closed one began. The refusal says from which day it can be made.
 - Someone who is invited counts in the estimate before they join, since their phone is using data.
 - An invitation sends no mail. It waits for whoever signs in with that address, until it's withdrawn.
-- Only an ASCII address can be invited, though an account can be made with one such as josé@….
 - When someone leaves, their readings still count for that cycle, and nothing is estimated for them,
   even for the days before they left. Closing a plan deletes all of its figures.
 - A heavy day is today or within the next 60 days. Each person has one flag for a day, so a second

@@ -6,10 +6,10 @@ A board for a family that shares mobile data. Everyone types in their own phone'
     stet test           # runs the tests
     stet prove          # proves the claims
 
-It needs no settings. Create an account, with the code that the terminal prints in place of a mail, and start a plan. That makes you its account holder, and you invite the others from the Plan screen. One server can hold many families. NOTES.md has the rules, and who may do what.
+It needs no settings. Create an account, with the code that the terminal prints in place of a mail, and start a plan. That makes you its account holder, and you invite the others from the Plan screen. Only an ASCII address can be invited, though an account can be made with one such as josé@example.com. One server can hold many families. NOTES.md has the rules, and who may do what.
 
 ## How it estimates
-Each person is taken to have kept up their pace since their last reading, plus any heavy days that they've flagged. A pace is their total so far, blended with three days of a first guess, which is their pace last cycle or else an even share of the allowance. Heavy days are left out of that total, but only as far as the readings on either side leave room for them, and never more than half of it. A pace is allowed to be off by 60% with no reading, and by about 20% near a cycle's end. A heavy day may be off by half. Whoever has the most GB in doubt today is named.
+Each person is taken to have kept up their pace since their last reading, plus any heavy days that they've flagged. A pace is their total so far, blended with three days of a first guess, which is their pace last cycle or else an even share of the allowance. A first guess from last cycle is at most this cycle's whole allowance divided by its days, so a typo that's left in History can't run away with the forecast. Heavy days are left out of that total, but only as far as the readings on either side leave room for them, and never more than half of it. A pace is allowed to be off by 60% with no reading, and by about 20% near a cycle's end. A heavy day may be off by half. Whoever has the most GB in doubt today is named.
 
 Those percentages are rules of thumb. They haven't been fitted to real use, so the range isn't a statistical guarantee.
 

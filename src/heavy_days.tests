@@ -113,7 +113,8 @@ type WholeGb = Int where 0 <= it <= 9
 data DayOfUse { flagged: WholeGb, rise: WholeGb? }
 
 // The allowance is changed with the cycle's length, so that an even share stays 1 GB a day.
-test "a renewal doesn't change a pace" (days: [DayOfUse; 4]) with scenarios, test_tabs {
+test "a renewal doesn't change a pace that the allowance could bear" (days: [DayOfUse; 4])
+    with scenarios, test_tabs {
   set_time_limit(5m)
   play(() => {
     terms = Terms { ..family_terms, allowance: 28, renewal_day: 5 }
@@ -134,6 +135,6 @@ test "a renewal doesn't change a pace" (days: [DayOfUse; 4]) with scenarios, tes
     }
 
     change_terms(ann, Terms { ..terms, allowance: 31 })
-    expect board_of(ann).outlook.pace == last_pace
+    expect board_of(ann).outlook.pace == min(last_pace, 1000)
   })
 }

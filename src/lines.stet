@@ -28,7 +28,8 @@ pub fn on_plan(db: State, viewer: Viewer, cycle: Cycle) -> List<Line> {
   (member_ids, invited) = (viewer.member_ids(db), viewer.invitations(db))
   last_cycle = viewer.saved_cycle(db, cycle.number - 1)
   heavy_days = viewer.heavy_days_from(db, min(cycle.starts, last_cycle?.starts else cycle.starts))
-  even_share = in_mb(cycle.allowance) / cycle.length() / (member_ids.size + invited.size)
+  daily_allowance = in_mb(cycle.allowance) / cycle.length()
+  even_share = daily_allowance / (member_ids.size + invited.size)
 
   // Each tally is taken out of this as it's given a line.
   var unlisted = viewer.tallies(db, cycle.number)
@@ -50,8 +51,10 @@ pub fn on_plan(db: State, viewer: Viewer, cycle: Cycle) -> List<Line> {
     tally = unlisted.swap_remove(id) else Tally {}
 
     // This is all that's taken from an earlier cycle. With no reading there, it's the even share.
+    // It's limited because that cycle may have ended on a typo.
     usual_pace = if last_cycle is some(last) {
-      phone_in(last, id, viewer.tally_of(db, last, id), heavy_days, even_share).pace()
+      last_phone = phone_in(last, id, viewer.tally_of(db, last, id), heavy_days, even_share)
+      min(last_phone.pace(), daily_allowance)
     } else {
       even_share
     }
