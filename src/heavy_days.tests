@@ -4,6 +4,7 @@ import ../share/cycle { date }
 import ../share/gigabytes { Gb }
 import ../share/terms { Terms }
 import ./board { board_of, mid_cycle }
+import ./invitations { relative }
 import ./main { play }
 import ./plans { change_terms, family_terms, own_plan, with_plan }
 import ./readings { report }
@@ -81,6 +82,28 @@ test "raising a flag on its day keeps the hours that have passed" with scenarios
     wait(6h)
     flag_day(ann, "2027-03-01", 6)
     expect board_of(ann).people[0].unseen.likely == 1581 + 3000
+  })
+}
+
+test "raising today's flag after a reading adds use to come, and lowering it undoes that"
+    with scenarios, test_tabs {
+  play(() => {
+    ann = with_plan("ann", Terms { ..family_terms, allowance: 40 })
+    _ = relative(ann, "bo")
+    wait(24h * 9)
+    flag_day(ann, "2027-03-10", 1)
+    wait(11h)
+    report(ann, 6)
+    before = board_of(ann)
+    expect before.outlook.at_renewal.likely == 38_135
+
+    flag_day(ann, "2027-03-10", 8)
+    raised = board_of(ann).outlook
+    expect raised.at_renewal.likely == 45_135
+    expect raised.verdict is :runs_out and raised.pace == before.outlook.pace
+
+    flag_day(ann, "2027-03-10", 1)
+    expect board_of(ann) == before
   })
 }
 
