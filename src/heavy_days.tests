@@ -161,3 +161,75 @@ test "a renewal doesn't change a pace that the allowance could bear" (days: [Day
     expect board_of(ann).outlook.pace == min(last_pace, 1000)
   })
 }
+
+// ## Generated hours
+
+type Hours = Int where 1 <= it <= 9
+
+// A scene starts at 09:00 in UTC, when the first of these is still in the day before.
+table Place | zone: Str {
+  honolulu  | "Pacific/Honolulu"
+  new_york  | "America/New_York"
+  tokyo     | "Asia/Tokyo"
+}
+
+type Step = pause(Hours) | read(WholeGb) | flag(WholeGb) | move(Place) | start_afresh
+type Steps = List<Step> where it.size <= 8
+
+fn own_flag(client: TestClient, day: Date) -> Gb {
+  client.send(Server.heavy_days.upcoming()).first_where(it => it.flag.day == day)?.flag.extra else 0
+}
+
+fn take_step(ann: TestClient, step: Step) {
+  (board, terms) = (board_of(ann), ann.send(Server.plans.overview()).terms)
+  match step {
+    :pause(hours) => wait(1h * hours)
+    :read(rise) => report(ann, board.known + Gb.units(rise * 100))
+    :flag(extra) => flag_day(ann, "{board.today}", Gb.units(extra * 100 + 50))
+    :move(place) => change_terms(ann, Terms { ..terms, zone: place.zone })
+    :start_afresh => change_terms(ann, Terms { ..terms, renewal_day: 20 })
+  }
+}
+
+fn expect_raise_is_to_come(ann: TestClient, days_ahead: Int) {
+  before = board_of(ann)
+  day = before.today.plus_days(days_ahead) else panic("too far off")
+  flagged = own_flag(ann, day)
+  flag_day(ann, "{day}", flagged + 4)
+  (was, raised) = (before.outlook, board_of(ann).outlook)
+  expect raised.at_renewal.likely == was.at_renewal.likely + 4000
+  expect raised.at_renewal.low >= was.at_renewal.low
+  expect raised.at_renewal.high >= was.at_renewal.high
+  expect raised.pace == was.pace and raised.unseen == was.unseen
+
+  if flagged > 0 {
+    flag_day(ann, "{day}", flagged)
+  } else {
+    ann.send(Server.heavy_days.remove(Seen.of(Flag { day, extra: 4, note: "" })))
+  }
+
+  expect board_of(ann) == before
+}
+
+fn play_steps(steps: [Step]) {
+  play(() => {
+    ann = with_plan("ann", Terms { ..family_terms, allowance: 100, renewal_day: 10 })
+    report(ann, 1, day: "2027-02-15")
+    for step in steps {
+      take_step(ann, step)
+      for days_ahead in 0..=1 { expect_raise_is_to_come(ann, days_ahead) }
+    }
+  })
+}
+
+test "whatever came before, a raise adds just its amount, all of it still to come" (steps: Steps)
+    with scenarios, test_tabs {
+  set_time_limit(5m)
+  play_steps(steps)
+}
+
+test "a raise doesn't explain a reading that the plan's clock has gone back over"
+    with scenarios, test_tabs {
+  place = each(Place.honolulu, Place.new_york)
+  play_steps([:flag(1), :read(9), :move(place), :start_afresh, :read(1)])
+}
