@@ -44,6 +44,7 @@
 - An estimate is always shown apart from readings, and is marked as one.
 - "Known" is the sum of everyone's latest readings, and holds no estimate.
 - The forecast never says that less has been used than is known.
+- Raising a flag never lowers the forecast.
 - It never says that the data should last if the top of its range reaches the allowance.
 - The person it names is the one whose use since their last reading is most in doubt.
 
@@ -81,6 +82,9 @@
   even for the days before they left. Closing a plan deletes all of its figures.
 - A heavy day is today or within the next 60 days. Each person has one flag for a day, so a second
   replaces the first. Once a reading covers that day, the reading counts in its place.
+- Whatever is added to today's flag is use to come, spread from that hour until midnight. It never
+  explains an earlier reading, so if the plan's clock has gone back, it starts from that reading's
+  hour. Lowering a flag undoes the latest raise first.
 - Nobody is named while every person's use is known to within 0.05 GB.
 - An estimate of use is rounded up to 0.1 GB, and what's left is rounded down.
 - History shows the last 24 cycles, apart from any that had no readings.

@@ -3,9 +3,10 @@ import calls { Seen }
 import time { Date }
 import server/backend { Now, User }
 import ../share/gigabytes { Extra }
-import ./access
+import ./access { Viewer }
 import ./account
-import ./state { HeavyDay, State }
+import ./state { HeavyDay, Raise, State }
+import ./wall_clock { WallTime }
 
 const days_to_flag_ahead = 60
 
@@ -42,13 +43,39 @@ export mutation add(user: User, edit db: State, now: Now, flag: Flag) {
     fail calls.invalid("Choose a day within the next {days_to_flag_ahead} days.", field: "day")
   }
 
-  from_hour = viewer.own_heavy_day(db, flag.day)?.from_hour
-    else if days_ahead == 0 { clock.hour } else { 0 }
+  from_hour = first_hour_to_come(flag.day, db, viewer, now)
+  saved = viewer.own_heavy_day(db, flag.day)
+    else HeavyDay { extra: flag.extra, note: flag.note, from_hour }
   viewer.save_own_heavy_day(edit db, flag.day, HeavyDay {
+    ..saved,
     extra: flag.extra,
     note: flag.note,
-    from_hour,
+    raises: raises_to(flag.extra, saved, from_hour),
   })
+}
+
+// What's added to a flag mustn't explain a reading that's already in, even one that the plan's
+// clock has gone back over. Last cycle's count too, since they set the first guess.
+fn first_hour_to_come(day: Date, db: State, viewer: Viewer, now: Moment) -> Size {
+  running = viewer.cycle(db, now)
+  var first = viewer.wall_time(now).hours()
+  for cycle in [running, viewer.saved_cycle(db, running.number - 1) else running] {
+    if viewer.own_tally(db, cycle).readings.last() is some(latest) {
+      first = max(first, latest.taken.hours())
+    }
+  }
+
+  max(0, first - WallTime { day, hour: 0 }.hours())
+}
+
+// Lowering a flag undoes its latest raises. Two raises in the same hour are one.
+fn raises_to(extra: Extra, saved: HeavyDay, from_hour: Size) -> List<Raise> {
+  var raises = saved.raises.filter(it => it.above < extra)
+  if extra > saved.extra and from_hour != (raises.last()?.from_hour else saved.from_hour) {
+    raises.push(Raise { above: saved.extra, from_hour })
+  }
+
+  raises
 }
 
 export mutation remove(user: User, edit db: State, seen: Seen<Flag>) {

@@ -75,13 +75,40 @@ test "today's flag counts from now, until a reading takes its place" with scenar
   })
 }
 
-test "raising a flag on its day keeps the hours that have passed" with scenarios, test_tabs {
+// It's noon when the first 3 GB is flagged. Ann's pace accounts for 1669 MB by 21:00.
+test "each raise is spread from its own hour, and the latest is undone first"
+    with scenarios, test_tabs {
   play(() => {
     (ann, _) = mid_cycle()
     flag_day(ann, "2027-03-01", 3)
     wait(6h)
     flag_day(ann, "2027-03-01", 6)
-    expect board_of(ann).people[0].unseen.likely == 1581 + 3000
+    expect board_of(ann).people[0].unseen.likely == 1581 + 1500
+    wait(2h)
+    flag_day(ann, "2027-03-01", 10)
+    wait(1h)
+    expect board_of(ann).people[0].unseen.likely == 1669 + 2250 + 1500 + 1000
+
+    flag_day(ann, "2027-03-01", 8)
+    expect board_of(ann).people[0].unseen.likely == 1669 + 2250 + 1500 + 500
+    flag_day(ann, "2027-03-01", 5)
+    expect board_of(ann).people[0].unseen.likely == 1669 + 2250 + 1000
+    flag_day(ann, "2027-03-01", 2)
+    expect board_of(ann).people[0].unseen.likely == 1669 + 1500
+  })
+}
+
+test "a raise explains none of an earlier reading, even once a later one covers it"
+    with scenarios, test_tabs {
+  play(() => {
+    ann = with_plan("ann")
+    flag_day(ann, "2027-03-01", 1)
+    wait(11h)
+    report(ann, 6)
+    flag_day(ann, "2027-03-01", 8)
+    wait(4h)
+    report(ann, 6.5)
+    expect board_of(ann).outlook.pace == 2000  // (6500 − 1000 − 500 + 3 × 1000) / 4
   })
 }
 

@@ -112,14 +112,20 @@ fn bursts(heavy_days: Map<(Date, Text), HeavyDay>, id: Str, cycle: Cycle) -> Lis
     (day, user_id) = key
     if user_id != id or not cycle.has(day) { continue }
     midnight = hour_in(cycle, WallTime { day, hour: 0 })
-    own.push(Burst {
-      from: midnight + heavy.from_hour,
-      until: midnight + 24,
-      extra: in_mb(heavy.extra),
-    })
+    var from = midnight + heavy.from_hour, below = 0
+    for raise in heavy.raises {
+      own.push(until_midnight(from, in_mb(raise.above) - below))
+      (from, below) = (midnight + raise.from_hour, in_mb(raise.above))
+    }
+
+    own.push(until_midnight(from, in_mb(heavy.extra) - below))
   }
 
-  own
+  own.sorted_by(it => it.from)
+}
+
+fn until_midnight(from: Size, extra: Size) -> Burst {
+  Burst { from, until: (from / 24 + 1) * 24, extra }
 }
 
 // A time is only before its cycle if the server's clock has been set back.

@@ -40,8 +40,13 @@ pub InvitationIndexes is store.Indexes<Text, Invitation> {
 
 pub type Note = Text where it.char_count() <= 80, "Keep the note to 80 characters."
 
-// `from_hour` is 0 unless it was flagged on the day itself.
-pub data HeavyDay { extra: Extra, note: Note, from_hour: time.Hour }
+// `extra` is all that's flagged, and `raises` say how it got there, oldest first. `from_hour` counts
+// from the day's start. It's 0 unless it was flagged on the day itself, and is only past the day's
+// end if the plan's date had gone back.
+pub data HeavyDay { extra: Extra, note: Note, from_hour: Size, raises: List<Raise> = [] }
+
+// What's flagged over `above`, up to any later raise, is used from `from_hour` on.
+pub data Raise { above: Extra, from_hour: Size }
 
 pub type State {
   // By user id. Show these to others, and not email addresses.

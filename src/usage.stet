@@ -10,7 +10,7 @@ const least_doubt_percent = 15
 
 pub data Sample { hour: Size, used: Size }
 
-// A heavy day's extra data, which is spread evenly over its hours.
+// A heavy day's extra data, or one raise of it, which is spread evenly over its hours.
 pub data Burst { from: Size, until: Size, extra: Size } where from < until
 
 // `samples` are the readings. They and `bursts` are in order of time. `usual_pace` is the first
