@@ -3,6 +3,7 @@ import test_tabs { becomes_true, css, wait }
 import server/scenarios { TestClient }
 import ../share/cycle { date }
 import ../share/terms { Terms }
+import ./account { signed_in }
 import ./family { own_id }
 import ./history
 import ./invitations { address, first_offer, relative }
@@ -12,6 +13,10 @@ import ./readings { report }
 
 pub fn board_of(client: TestClient) -> Board {
   client.send(Server.board.current()) else panic("they're on no plan")
+}
+
+pub fn listed(client: TestClient, name: Str) -> Person? {
+  copy try board_of(client).people.first_where(it => it.name == name)
 }
 
 // Returns Ann and Bo at noon on March 1, which is 12.5 days into a cycle of 28. An even share of
@@ -65,6 +70,38 @@ test "someone who has left is counted for what they read, and no more" with scen
     expect board.people[1].standing is :left and board.people[1].unseen == Estimate {}
     expect bo.send(Server.board.current()) is none
     expect ann.open_tab("/").texts(css(".who small")) == ["Read 2 days ago", "Has left the plan"]
+  })
+}
+
+test "what someone probably used before leaving stays on the board until it renews"
+    with scenarios, test_tabs {
+  is_removed = each(false, true)
+  play(() => {
+    ann = with_plan("ann", Terms { ..family_terms, allowance: 20 })
+    bo = relative(ann, "bo")
+    wait(24h * 9)
+    report(ann, 3)
+    report(bo, 4)
+    wait(24h * 8)
+    report(ann, 6.5)
+    bos = Estimate { likely: 3208, doubt: 802 }
+    expect listed(ann, "bo")?.unseen == bos
+
+    if is_removed {
+      ann.send(Server.family.remove(own_id(bo)))
+    } else {
+      bo.send(Server.family.leave(own_plan(bo)))
+    }
+
+    board = board_of(ann)
+    expect board.outlook.at_renewal.likely == 19_335
+    expect board.outlook.at_renewal.high == 21_318 and board.outlook.verdict is :close
+    expect board.known == 10.5 and board.most_needed is none
+
+    wait(24h * 7)
+    expect listed(ann, "bo")?.unseen == bos and board_of(ann).most_needed?.name == "ann"
+    wait(24h * 7)
+    expect listed(signed_in("ann"), "bo") is none
   })
 }
 
