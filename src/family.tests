@@ -1,10 +1,15 @@
 import tasks
 import test_tabs { becomes_true, css, wait }
 import server/scenarios { TestClient }
+import ../share/gigabytes { Gb, in_mb }
+import ../share/terms { Terms }
 import ./account { joined }
+import ./board { Board, board_of, listed }
+import ./heavy_days { flag_day }
 import ./invitations { address, first_offer, relative }
 import ./main { play }
 import ./plans { family_terms, own_plan, with_plan }
+import ./readings { report }
 
 pub fn own_id(client: TestClient) -> Text {
   members = client.send(Server.family.everyone()).members
@@ -117,5 +122,59 @@ test "agreeing to close or leave one plan does nothing to the next" with scenari
     stale.click(agree)
     expect ann.send(Server.plans.has_plan())
     expect stale.screen().contains("You're no longer on that plan.")
+  })
+}
+
+// ## Generated leavings
+
+type Who = ann | bo | cy
+type Hours = Int where 1 <= it <= 40
+type WholeGb = Int where 1 <= it <= 5
+type Step = pause(Hours) | read(Who, WholeGb) | flag(Who, WholeGb, is_today: Bool) | invite
+type Steps = List<Step> where it.size <= 8
+
+fn take_step(step: Step, clients: [TestClient]) {
+  board = board_of(clients[0])
+  match step {
+    :pause(hours) => wait(1h * hours)
+    :read(who, rise) => {
+      earlier: Gb = listed(clients[0], who.name)?.reading?.total else 0
+      report(clients[Int(who)], earlier + Gb.units(rise * 100))
+    }
+    :flag(who, extra, is_today) => {
+      day = board.today.plus_days(if is_today { 0 } else { 1 }) else panic("too far off")
+      flag_day(clients[Int(who)], "{day}", Gb.units(extra * 100))
+    }
+    :invite => if board.people.size < 5 {
+      clients[0].send(Server.invitations.invite("Kid", address("kid{board.people.size}")))
+    }
+  }
+}
+
+fn used_so_far(board: Board) -> Int { in_mb(board.known) + board.outlook.unseen.likely }
+
+// The plan renews 15 hours in, so that some of the steps fall in last cycle.
+test "leaving never lowers the use so far, and the leaver's estimate then stands" (steps: Steps)
+    with scenarios, test_tabs {
+  set_time_limit(5m)
+  play(() => {
+    ann = with_plan("ann", Terms { ..family_terms, renewal_day: 2 })
+    clients: List<TestClient> = [copy ann, relative(ann, "bo"), relative(ann, "cy")]
+    for step in steps { take_step(step, clients) }
+    wait(16h)
+
+    (before, bos) = (board_of(ann), listed(ann, "bo")?.unseen)
+    clients[1].send(Server.family.leave(own_plan(ann)))
+    between = board_of(ann)
+    expect used_so_far(between) >= used_so_far(before)
+    expect listed(ann, "bo")?.unseen == bos
+
+    cys = listed(ann, "cy")?.unseen
+    ann.send(Server.family.remove(own_id(clients[2])))
+    expect used_so_far(board_of(ann)) >= used_so_far(between)
+
+    wait(50h)
+    expect listed(ann, "bo")?.unseen == bos and listed(ann, "cy")?.unseen == cys
+    expect board_of(ann).most_needed?.standing != :left
   })
 }

@@ -73,6 +73,7 @@ data Model {
   renewal: Renewal,
   place: Place = :utc,
   statuses: List<Status> = [:member, :member, :member],
+  left_on: List<Date?> = [none, none, none],
   running: Period,
   closed: List<Period> = [],
 }
@@ -133,7 +134,7 @@ fn Model.set_terms(edit self, renewal: Renewal, place: Place) -> Bool {
 
   if closed.any(it => it.starts == next.starts or it.starts >= next.renews) { return false }
   next.is_used = true
-  self = Model { renewal, place, statuses: @statuses, running: next, closed }
+  self = Model { renewal, place, statuses: @statuses, left_on: @left_on, running: next, closed }
   true
 }
 
@@ -186,7 +187,10 @@ fn take_step(step: Step, edit model: Model, edit clients: List<TestClient>) {
     }
     :set_renewal(renewal) => set_terms(edit model, clients[0], renewal, model.place)
     :set_place(place) => set_terms(edit model, clients[0], model.renewal, place)
-    :move_on(who) => if who is not :ann { move_on(edit model.statuses[Int(who)], who, clients) }
+    :move_on(who) => if who is not :ann {
+      move_on(edit model.statuses[Int(who)], who, clients)
+      if model.statuses[Int(who)] is :left { model.left_on[Int(who)] = today_in(model.place) }
+    }
     :restart => {
       kill()
       start([])
@@ -226,7 +230,9 @@ fn compare(model: Model, clients: [TestClient]) {
   for who in Who.all {
     (status, latest) = (model.statuses[Int(who)], model.running.latest(who))
     listed = board.people.filter(it => it.name == who.name)
-    expect listed.size == if status is :left and latest is none { 0 } else { 1 }
+    has_just_left = model.left_on[Int(who)] is some(day) and day >= model.running.starts
+    expect listed.size
+      == if status is not :left or has_just_left or latest is not none { 1 } else { 0 }
     expect listed.all(it => it.standing.name == status.name)
     expect listed.first()?.reading.map(it => (it.total.units, it.day))
       == latest.map(it => (it.total * 100, it.day))
