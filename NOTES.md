@@ -1,10 +1,6 @@
 # Notes
 
 ## Open questions
-- **Should the estimate for someone who leaves be kept?** Their readings still count, but what they
-  probably used between their last one and leaving is dropped. If Bo leaves after 8 silent days,
-  3.2 GB goes from the board, and "may run out" turns into "should last" where "could be close"
-  would be right. The alternative is to save when they left, and estimate up to then.
 - **Should a closed cycle's readings count in new dates that include them?** They don't. If Ann read
   30 GB on March 1, and the renewal day is corrected from the 2nd to the 10th a day later, the cycle
   from February 10 starts at 0 and accepts 1 GB from her. The holder is asked first, but by the
@@ -46,7 +42,9 @@
 - The forecast never says that less has been used than is known.
 - Raising a flag never lowers the forecast.
 - It never says that the data should last if the top of its range reaches the allowance.
-- The person it names is the one whose use since their last reading is most in doubt.
+- The person it names is the one whose use since their last reading is most in doubt, among those
+  who haven't left.
+- Someone's leaving never lowers what the board says has been used so far.
 
 ### The plan
 - Only the account holder changes the allowance or the renewal day.
@@ -78,13 +76,18 @@
   closed one, or end before a closed one began. The refusal says from which day it can be made.
 - Someone who is invited counts in the estimate before they join, since their phone is using data.
 - An invitation sends no mail. It waits for whoever signs in with that address, until it's withdrawn.
-- When someone leaves, their readings still count for that cycle, and nothing is estimated for them,
-  even for the days before they left. Closing a plan deletes all of its figures.
+- Someone who leaves or is removed stays listed for that cycle, even with no reading. Their readings
+  still count, and they're estimated up to the hour they left, with their doubt and their heavy days
+  until then. Their even share stays what it was for that many people, while the others' grows.
+- A leaver who is invited back is estimated as any invited person is. If that invitation is withdrawn
+  or declined, they're estimated up to the hour they left again, and nothing is added for it.
+- Nothing is estimated for someone who left before the app began to save that hour.
+- Closing a plan deletes all of its figures.
 - A heavy day is today or within the next 60 days. Each person has one flag for a day, so a second
   replaces the first. Once a reading covers that day, the reading counts in its place.
 - Whatever is added to today's flag is use to come, spread from that hour until midnight. It never
   explains an earlier reading, so if the plan's clock has gone back, it starts from that reading's
   hour. Lowering a flag undoes the latest raise first.
-- Nobody is named while every person's use is known to within 0.05 GB.
+- Nobody is named while the use of everyone who hasn't left is known to within 0.05 GB.
 - An estimate of use is rounded up to 0.1 GB, and what's left is rounded down.
 - History shows the last 24 cycles, apart from any that had no readings.

@@ -9,7 +9,7 @@ A board for a family that shares mobile data. Everyone types in their own phone'
 It needs no settings. Create an account, with the code that the terminal prints in place of a mail, and start a plan. That makes you its account holder, and you invite the others from the Plan screen. Only an ASCII address can be invited, though an account can be made with one such as josé@example.com. One server can hold many families. NOTES.md has the rules, and who may do what.
 
 ## How it estimates
-Each person is taken to have kept up their pace since their last reading, plus any heavy days that they've flagged. A pace is their total so far, blended with three days of a first guess, which is their pace last cycle or else an even share of the allowance. A first guess from last cycle is at most this cycle's whole allowance divided by its days, so a typo that's left in History can't run away with the forecast. Heavy days are left out of that total, but only as far as the readings on either side leave room for them, and never more than half of it. A pace is allowed to be off by 60% with no reading, and by about 20% near a cycle's end. A heavy day may be off by half. Whoever has the most GB in doubt today is named.
+Each person is taken to have kept up their pace since their last reading, plus any heavy days that they've flagged. A pace is their total so far, blended with three days of a first guess, which is their pace last cycle or else an even share of the allowance. A first guess from last cycle is at most this cycle's whole allowance divided by its days, so a typo that's left in History can't run away with the forecast. Heavy days are left out of that total, but only as far as the readings on either side leave room for them, and never more than half of it. A pace is allowed to be off by 60% with no reading, and by about 20% near a cycle's end. A heavy day may be off by half. Someone who has left is estimated up to the hour they left. Of the rest, whoever has the most GB in doubt today is named.
 
 Those percentages are rules of thumb. They haven't been fitted to real use, so the range isn't a statistical guarantee.
 
@@ -23,26 +23,28 @@ Those percentages are rules of thumb. They haven't been fitted to real use, so t
 - No cycle starts over: no two of a plan's cycles have the same number, or the same first day. Dates can still overlap, and a closed cycle's readings never count in a later one, so a total for the same day can be lower there. Two first days that an earlier release repeated are left as they are.
 - Only the account holder changes the plan or invites someone, and they're always on it. They can only close it once they're alone on it.
 - Nobody gets onto a plan unless they start it or accept an invitation to their address. Only they or the holder take them off it, or end that invitation.
+- When someone goes off an open plan, that hour is saved, and only their leaving again changes it.
 
 The proofs about cycles take the saved rows to agree with one another (src/invariants.stet). Every mutation is proved to keep that true, and a new release checks it before it starts.
 
 **Proved of the board that the server sends** (src/board.stet), whatever rows are saved:
 - Everyone on a plan gets its board for the running cycle, and nobody else gets one.
 - "Known" is the sum of everyone's latest saved readings in that cycle, counting those who have left. The readings that are listed add up to it, and each is that person's latest.
-- Every member is listed. Nobody who is listed has more in doubt than the person who is named, and someone is named just when anyone's doubt is over 0.05 GB.
+- Every member is listed. Someone who has left is never named. None of the others has more in doubt than the person who is, and someone is named just when one of them has over 0.05 GB in doubt.
 - The range at the renewal never goes below what's known. The board says that the data has run out just when the readings reach the allowance, and never says that it should last if the top of that range does.
 
 **Proved of single functions:** an accepted reading is saved with the total and any day that were chosen, as that person's latest, and the time that's given to one that's taken now is never before their last (src/readings.stet). New terms only close the running cycle if the call says that the holder has agreed to that (src/plans.stet). Leaving or closing only acts on the plan that the call names (src/family.stet), and accepting an invitation uses it up. Nothing in src/tally.stet builds a list of readings that falls. A cycle runs from one month's renewal day to the next month's (share/cycle.stet). Closing a plan deletes its readings, heavy days and past cycles, and no other plan's (src/state.stet).
 
 Those proofs are about calls that return, so they don't rule out a panic. They trust Stet's store and sign-in, and stop at the reply.
 
-**Checked as the program runs:** only staff set someone else's name, a closed plan leaves no members or invitations, and any list of readings that's built or loaded never falls. The compiler checks that saved readings and heavy days can only be opened for a member of their plan, or by the rules.
+**Checked as the program runs:** only staff set someone else's name, a closed plan leaves no members, invitations or record of who left, and any list of readings that's built or loaded never falls. The compiler checks that saved readings and heavy days can only be opened for a member of their plan, or by the rules.
 
 **Only tested:**
 - That a fair request is accepted. src/model.tests compares the server with a plain model for that, over generated weeks of readings, renewals and new terms.
 - What day and hour it is in a plan's time zone, and which address is a person's. The rules share those helpers with the code.
 - The size of each estimate and its doubt. The proofs would hold if all of them were 0, so it's tests that keep the board from saying "should last" too readily.
-- The run-out dates, the chart, History, and that everyone who is invited is listed.
+- The run-out dates, the chart, History, and that everyone who is invited or has just left is listed.
+- That leaving never lowers the use so far, that raising a flag never lowers the forecast, and the limit on a first guess. Each is tried on generated cases.
 - That the holder is asked before new dates take in a closed cycle's readings.
 - The limits on people and on a heavy day's date, and who may manage accounts.
 - That outsiders learn nothing of a plan's readings, heavy days or terms. src/access.tests plays a scene with and without each secret, and lists any request that it couldn't make up.

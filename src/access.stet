@@ -6,7 +6,7 @@ import time { Date }
 import server/backend { Tx, User }
 import server/private_rows { Private, Reader }
 import ../share/cycle { Cycle }
-import ./state { HeavyDay, Invitation, Plan, State }
+import ./state { Departure, HeavyDay, Invitation, Plan, State }
 import ./tally { Tally }
 import ./wall_clock { WallTime }
 
@@ -96,6 +96,25 @@ pub fn Viewer.invitations(self, db: State) -> Map<Text, Invitation> {
   db.invitations.all_with_key(it => it.plan, @plan_id).to_map()
 }
 
+// Someone who is invited is already using the data.
+pub fn Viewer.headcount(self, db: State) -> Size { @member_ids(db).size + @invitations(db).size }
+
+pub fn Viewer.take_off_plan(self, edit db: State, person_id: Str, now: Moment) {
+  departure = Departure { at: @wall_time(now), headcount: @headcount(db) }
+  db.departures.put((@plan_id, person_id), departure)
+  db.memberships.remove(person_id)
+}
+
+// By user id. Some of them may have come back since.
+pub fn Viewer.departures_from(self, db: State, first: Date) -> Map<Text, Departure> {
+  var found = Map<Text, Departure>()
+  for row in db.departures.all().under(@plan_id) {
+    if row.value().at.day >= first { found[row.key().1] = row.value() }
+  }
+
+  found
+}
+
 pub fn own_invitation(db: State, tx: Tx, id: Str) -> Invitation {
   if db.invitations.get(id) is some(invitation)
       and invitation.email == state.address_of(tx.members, tx.user_id) {
@@ -166,12 +185,11 @@ pub fn Viewer.save_own_heavy_day(self, edit db: State, day: Date, own: HeavyDay)
   db.heavy_days.put((@plan_id, day, @id), Private(@plan_id, own))
 }
 
-// By day and user id, soonest first. This leaves out anyone who has left.
+// By day and user id, soonest first. This has anyone who has left, too.
 pub fn Viewer.heavy_days_from(self, db: State, first: Date) -> Map<(Date, Text), HeavyDay> {
   var found = Map<(Date, Text), HeavyDay>()
   for row in db.heavy_days.all().under(@plan_id).from((@plan_id, first)) {
     (_, day, user_id) = row.key()
-    if not db.is_on_plan(user_id, @plan_id) { continue }
     if row.value().read(@reader) is some(saved) { found[(day, user_id)] = saved }
   }
 

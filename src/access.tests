@@ -15,6 +15,13 @@ import ./people { invited }
 import ./plans { family_terms, own_plan, with_plan }
 import ./readings { Latest, report }
 
+// For tests of rows that only an earlier release could have saved.
+pub fn viewer_in(db: State, id: Str) -> Viewer {
+  plan_id = (db.memberships.get(id) else panic("they're on no plan")).plan_id
+  plan = db.plans.get(plan_id) else panic("there's no such plan")
+  Viewer { id, plan_id, plan, reader: private_rows.read_as(plan_id) }
+}
+
 // This fails if a user can see or change what's another's, or use what's only for staff. It finds
 // each export by itself. What's meant to be shared is listed here.
 test "each route keeps users apart" with scenarios {

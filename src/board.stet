@@ -139,7 +139,7 @@ fn board_for(viewer: Viewer, on_plan: [Line], cycle: Cycle, clock: WallTime) -> 
     course: course.of(pool),
     people: people.sorted_by(it => -it.unseen.doubt),
     most_needed: pool.most_needed().map(i => people[i]),
-    should_invite: viewer.is_holder() and people.size == 1,
+    should_invite: viewer.is_holder() and people.all(it => it.is_me or (it.standing is :left and it.reading is none)),
   }
 }
 
@@ -211,15 +211,15 @@ spec fn is_latest(shown: LastReading?, saved: [Reading]) -> Bool {
   shown is some(it) and it.total == latest.total and it.day == latest.taken.day
 }
 
-// Nobody is named while everyone's use is known to within 0.05 GB.
+// Nobody is named while everyone's use is known to within 0.05 GB, apart from those who have left.
 spec fn names_most_in_doubt(board: Board) -> Bool {
   if board.most_needed is some(named) {
     board.people.has(named)
       and named.standing is not :left
       and named.unseen.doubt > 50
-      and every other in board.people { other.unseen.doubt <= named.unseen.doubt }
+      and every other in board.people { other.standing is :left or other.unseen.doubt <= named.unseen.doubt }
   } else {
-    every other in board.people { other.unseen.doubt <= 50 }
+    every other in board.people { other.standing is :left or other.unseen.doubt <= 50 }
   }
 }
 

@@ -5,6 +5,7 @@ import ../share/cycle { date }
 import ../share/terms { Terms }
 import ./account { signed_in }
 import ./family { own_id }
+import ./heavy_days { flag_day }
 import ./history
 import ./invitations { address, first_offer, relative }
 import ./main { play }
@@ -61,15 +62,48 @@ test "someone who is invited counts before they join" with scenarios, test_tabs 
   })
 }
 
-test "someone who has left is counted for what they read, and no more" with scenarios, test_tabs {
+test "someone who has left is shown with their estimate, but never named" with scenarios, test_tabs {
   play(() => {
     (ann, bo) = mid_cycle()
+    flag_day(bo, "2027-03-05", 4)
     ann.send(Server.family.remove(own_id(bo)))
     board = board_of(ann)
     expect board.known == 9.5 and board.most_needed?.name == "ann"
-    expect board.people[1].standing is :left and board.people[1].unseen == Estimate {}
+    expect board.people[0].standing is :left
+    expect board.people[0].unseen == Estimate { likely: 3200, doubt: 1056 }
     expect bo.send(Server.board.current()) is none
-    expect ann.open_tab("/").texts(css(".who small")) == ["Read 2 days ago", "Has left the plan"]
+
+    // Ann's first guess is now 1000 MB. Bo's pace and his flag are no longer to come.
+    expect board.outlook.pace == 814  // (8000 + 3 × 1000) / 13.5
+    expect board.outlook.daily_budget == 882  // (28,000 − 9500 − 3200 − 2 × 814) / 15.5
+
+    tab = ann.open_tab("/")
+    expect tab.texts(css(".everyone .who small")) == ["Has left the plan", "Read 2 days ago"]
+    expect tab.texts(css(".everyone .estimated")) == ["≈ 3.2 GB", "≈ 1.7 GB"]
+    expect tab.texts(css(".named strong")) == ["Yours"]
+    report(ann, 9)
+    expect becomes_true(5s, () => tab.has_text(css(".most-needed"), "so their estimate stands"))
+  })
+}
+
+test "a leaver who is invited back is estimated once, and as before if that falls through"
+    with scenarios, test_tabs {
+  is_declined = each(false, true)
+  play(() => {
+    ann = with_plan("ann")
+    bo = relative(ann, "bo")
+    wait(15h)
+    bo.send(Server.family.leave(own_plan(bo)))
+    wait(24h)
+    before = board_of(ann)
+    expect listed(ann, "bo")?.unseen.likely == 500 and before.should_invite
+
+    for name in ["bo", "cy"] { ann.send(Server.invitations.invite(name, address(name))) }
+    expect board_of(ann).people.map(it => it.unseen.likely) == [666, 666, 666]
+
+    if is_declined { bo.send(Server.invitations.decline(first_offer(bo))) }
+    for it in ann.send(Server.family.everyone()).invited { ann.send(Server.invitations.withdraw(it.id)) }
+    expect board_of(ann) == before
   })
 }
 

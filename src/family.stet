@@ -1,6 +1,6 @@
 // The people on a plan, and the ways off it.
 import calls
-import server/backend { User }
+import server/backend { Tx, User }
 import ./access
 import ./account
 import ./state { Plan, State }
@@ -30,9 +30,10 @@ export query everyone(user: User, db: State) -> Family {
   Family { members, invited }
 }
 
-export mutation remove(user: User, edit db: State, person_id: Text) {
-  access.holder(db, user).check_relative(db, person_id)
-  db.memberships.remove(person_id)
+export mutation remove(user: User, edit db: State, edit tx: Tx, person_id: Text) {
+  viewer = access.holder(db, user)
+  viewer.check_relative(db, person_id)
+  viewer.take_off_plan(edit db, person_id, tx.now)
 }
 
 export mutation hand_over(user: User, edit db: State, person_id: Text) {
@@ -42,7 +43,7 @@ export mutation hand_over(user: User, edit db: State, person_id: Text) {
 }
 
 // Here and below, `plan_id` is the plan that the person had on their screen.
-export mutation leave(user: User, edit db: State, plan_id: Text) {
+export mutation leave(user: User, edit db: State, edit tx: Tx, plan_id: Text) {
   claim if succeeds { (old db).is_on_plan(user.id, plan_id) }
 
   viewer = access.member(db, user)
@@ -51,7 +52,7 @@ export mutation leave(user: User, edit db: State, plan_id: Text) {
     fail calls.invalid("Make someone else the account holder before you leave.")
   }
 
-  db.memberships.remove(user.id)
+  viewer.take_off_plan(edit db, user.id, tx.now)
 }
 
 export mutation close(user: User, edit db: State, plan_id: Text) {

@@ -77,24 +77,25 @@ pub fn Pool.run_out_day(self, part: fn(Range) -> Int) -> Int? {
   none
 }
 
-// The position of the phone whose fresh reading would settle the most doubt.
+// The position of the phone whose fresh reading would settle the most doubt. Someone who has left
+// can't give one.
 pub fn Pool.most_needed(self) -> Int? {
   claim if result is some(i) {
     0 <= i < @phones.size
       and (every other in @phones {
-        other.unseen_by(@now).doubt <= @phones[i].unseen_by(@now).doubt
+        other.has_left() or other.unseen_by(@now).doubt <= @phones[i].unseen_by(@now).doubt
       })
   }
 
   claim (result is none)
-    == (every phone in @phones { phone.unseen_by(@now).doubt <= least_doubt_to_ask })
+    == (every phone in @phones { phone.has_left() or phone.unseen_by(@now).doubt <= least_doubt_to_ask })
 
   // Nobody is chased who has left, or has only just given a reading.
   claim if result is some(i) {
-    not @phones[i].has_left and (if @phones[i].samples.last() is some(last) { last.hour < @now })
+    not @phones[i].has_left() and (if @phones[i].samples.last() is some(last) { last.hour < @now })
   }
 
-  doubts = @phones.map(phone => phone.unseen_by(@now).doubt)
+  doubts = @phones.map(phone => if phone.has_left() { 0 } else { phone.unseen_by(@now).doubt })
   most = try doubts.max()
   if most > least_doubt_to_ask { doubts.find(most) } else { none }
 }

@@ -16,11 +16,13 @@ pub data Flag { day: Date, extra: Extra, note: Note }
 
 pub data ListedFlag { key id: Text, flag: Flag, name: Text, is_mine: Bool }
 
-// Today's and later ones, soonest first.
+// Today's and later ones, soonest first. This leaves out anyone who has left.
 export query upcoming(user: User, db: State, now: Now) -> List<ListedFlag> {
   viewer = access.find_viewer(db, user) else return []
   today = viewer.wall_time(now).day
-  viewer.heavy_days_from(db, today).map(((day, person_id), saved) => ListedFlag {
+  var flags = viewer.heavy_days_from(db, today)
+  flags.retain(((_, person_id), _) => db.is_on_plan(person_id, viewer.plan_id))
+  flags.map(((day, person_id), saved) => ListedFlag {
     id: "{day} {person_id}",
     flag: shown(day, saved),
     name: account.name_of(db, person_id),

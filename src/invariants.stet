@@ -84,6 +84,7 @@ pub fn closed_plans_leave_nothing(before: State, after: State) -> Bool {
     plan is not none
       or (after.memberships.count_by(it => it.plan, plan_id) == 0
         and after.invitations.count_by(it => it.plan, plan_id) == 0
+        and after.departures.count_under(plan_id) == 0
         and after.heavy_days.count_under(plan_id) == 0)
   })
 }

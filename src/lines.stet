@@ -5,7 +5,7 @@ import ../share/gigabytes { in_mb }
 import ./access { Viewer }
 import ./account
 import ./known { known_mb, latest_mb }
-import ./state { HeavyDay, State }
+import ./state { Departure, HeavyDay, State }
 import ./tally { Tally }
 import ./usage { Burst, Phone, Sample }
 import ./wall_clock { WallTime }
@@ -28,13 +28,11 @@ pub fn on_plan(db: State, viewer: Viewer, cycle: Cycle) -> List<Line> {
   (member_ids, invited) = (viewer.member_ids(db), viewer.invitations(db))
   last_cycle = viewer.saved_cycle(db, cycle.number - 1)
   heavy_days = viewer.heavy_days_from(db, min(cycle.starts, last_cycle?.starts else cycle.starts))
-  daily_allowance = in_mb(cycle.allowance) / cycle.length()
-  even_share = daily_allowance / (member_ids.size + invited.size)
+  (headcount, departures) = (viewer.headcount(db), viewer.departures_from(db, cycle.starts))
 
   // Each tally is taken out of this as it's given a line.
-  var unlisted = viewer.tallies(db, cycle.number)
+  var unlisted = tallies_to_list(db, viewer, cycle, departures)
   spec all_tallies = unlisted
-  proof known.adds_up(unlisted, db, viewer.plan_id, cycle.number)
   var lines = List<Line>()
   for done, id in member_ids {
     invariant listed_mb(lines) + unlisted_mb(unlisted) == unlisted_mb(all_tallies)
@@ -49,17 +47,8 @@ pub fn on_plan(db: State, viewer: Viewer, cycle: Cycle) -> List<Line> {
     }
 
     tally = unlisted.swap_remove(id) else Tally {}
-
-    // This is all that's taken from an earlier cycle. With no reading there, it's the even share.
-    // It's limited because that cycle may have ended on a typo.
-    usual_pace = if last_cycle is some(last) {
-      last_phone = phone_in(last, id, viewer.tally_of(db, last, id), heavy_days, even_share)
-      min(last_phone.pace(), daily_allowance)
-    } else {
-      even_share
-    }
-
-    phone = phone_in(cycle, id, tally, heavy_days, usual_pace)
+    guess = first_guess(db, viewer, cycle, id, heavy_days, headcount)
+    phone = phone_in(cycle, id, tally, heavy_days, guess)
     lines.push(Line { id, name: account.name_of(db, id), standing: :member, tally, phone })
   }
 
@@ -72,7 +61,7 @@ pub fn on_plan(db: State, viewer: Viewer, cycle: Cycle) -> List<Line> {
     invariant members.is_prefix_of(lines)
 
     tally = unlisted.swap_remove(invitation.user_id else "") else Tally {}
-    phone = Phone { samples: samples(tally, cycle), usual_pace: even_share }
+    phone = Phone { samples: samples(tally, cycle), usual_pace: even_share(cycle, headcount) }
     lines.push(Line { id, name: invitation.name, standing: :invited, tally, phone })
   }
 
@@ -81,12 +70,64 @@ pub fn on_plan(db: State, viewer: Viewer, cycle: Cycle) -> List<Line> {
     name: account.name_of(db, id),
     standing: :left,
     tally,
-    phone: Phone { samples: samples(tally, cycle), has_left: true },
+    phone: if departures.get(id) is some(departure) {
+      guess = first_guess(db, viewer, cycle, id, heavy_days, departure.headcount)
+      Phone {
+        ..phone_in(cycle, id, tally, heavy_days, guess),
+        left_at: hour_in(cycle, departure.at),
+      }
+    } else {
+      // An earlier release didn't save when they left, so nothing is estimated.
+      Phone { samples: samples(tally, cycle), left_at: 0 }
+    },
   })
 
   prove listed_mb(leavers) == unlisted_mb(unlisted)
   prove every line in leavers { is_faithful(line, db, viewer.plan_id, cycle.number) }
   lines + leavers
+}
+
+// Everyone's readings, and an empty tally for anyone who left without one.
+fn tallies_to_list(
+  db: State,
+  viewer: Viewer,
+  cycle: Cycle,
+  departures: Map<Text, Departure>,
+) -> Map<Text, Tally> {
+  claim unlisted_mb(result) == known_mb(db, viewer.plan_id, cycle.number)
+  claim holds_readings(result, db, viewer.plan_id, cycle.number)
+
+  var tallies = viewer.tallies(db, cycle.number)
+  proof known.adds_up(tallies, db, viewer.plan_id, cycle.number)
+  for id, _ in departures {
+    invariant unlisted_mb(tallies) == known_mb(db, viewer.plan_id, cycle.number)
+    invariant holds_readings(tallies, db, viewer.plan_id, cycle.number)
+
+    if not tallies.has(id) { tallies[id] = Tally {} }
+  }
+
+  tallies
+}
+
+// In MB a day.
+fn even_share(cycle: Cycle, headcount: Size) -> Size {
+  in_mb(cycle.allowance) / cycle.length() / headcount
+}
+
+// This is all that's taken from an earlier cycle. With no reading there, it's the even share. It's
+// limited to the whole allowance, since that cycle may have ended on a typo.
+fn first_guess(
+  db: State,
+  viewer: Viewer,
+  cycle: Cycle,
+  id: Str,
+  heavy_days: Map<(Date, Text), HeavyDay>,
+  headcount: Size,
+) -> Size {
+  share = even_share(cycle, headcount)
+  last = viewer.saved_cycle(db, cycle.number - 1) else return share
+  last_pace = phone_in(last, id, viewer.tally_of(db, last, id), heavy_days, share).pace()
+  min(last_pace, in_mb(cycle.allowance) / cycle.length())
 }
 
 fn phone_in(
@@ -141,6 +182,13 @@ spec fn unlisted_mb(tallies: Map<Text, Tally>) -> Int {
   tallies.values().sum(it => latest_mb(it.readings))
 }
 
+spec fn holds_readings(tallies: Map<Text, Tally>, db: State, plan_id: Str, number: Int) -> Bool {
+  every user_id: Text {
+    saved = db.readings_of(plan_id, number, user_id)
+    if tallies.get(user_id) is some(theirs) { theirs.readings == saved } else { saved.size == 0 }
+  }
+}
+
 // The line has that person's saved readings.
 pub spec fn is_faithful(line: Line, db: State, plan_id: Str, number: Int) -> Bool {
   readings = line.tally.readings
@@ -159,5 +207,5 @@ pub spec fn is_faithful(line: Line, db: State, plan_id: Str, number: Int) -> Boo
 // Its phone knows just what its latest reading says.
 pub spec fn Line.agrees(self) -> Bool {
   (@phone.samples.last()?.used else 0) == latest_mb(@tally.readings)
-    and @phone.has_left == (@standing is :left)
+    and @phone.has_left() == (@standing is :left)
 }

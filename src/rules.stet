@@ -56,6 +56,22 @@ pub fn only_self_or_holder_removes(before: State, after: State, actor: Str) -> B
   })
 }
 
+// Without that hour, nothing would be estimated for them.
+pub fn departures_are_saved(before: State, after: State, now: Moment) -> Bool {
+  each_is_saved = after.memberships.all_changes(before.memberships, (user_id, membership, _) => {
+    left = membership else return true
+    plan = after.plans.get(left.plan_id) else return true
+    after.departures.get((left.plan_id, user_id))?.at == wall_time(now, plan.terms.zone)
+  })
+
+  others_stand = after.departures.all_changes(before.departures, ((plan_id, user_id), _, row) => {
+    if not after.plans.has(plan_id) { return row is none }
+    before.is_on_plan(user_id, plan_id) and not after.is_on_plan(user_id, plan_id)
+  })
+
+  each_is_saved and others_stand
+}
+
 pub fn holder_stays_on_plan(before: State, after: State) -> Bool {
   new_holders_are_on = after.plans.all_changes(before.plans, (plan_id, _, plan) => {
     open = plan else return true

@@ -12,6 +12,7 @@ import ./invariants
 import ./roles { Role }
 import ./rules
 import ./tally { Reading, Tally }
+import ./wall_clock { WallTime }
 
 // A form shows the message that follows each `where`.
 pub type UserName = Text
@@ -25,6 +26,10 @@ pub data MembershipIndexes { plan: store.Index<Text> }
 pub MembershipIndexes is store.Indexes<Text, Membership> {
   fn add_keys(edit self, _user_id: Text, membership: Membership) { @plan.add(membership.plan_id) }
 }
+
+// When someone left or was removed. `headcount` is how many shared the plan until then, counting
+// them and anyone invited, so that their even share doesn't change as others come and go.
+pub data Departure { at: WallTime, headcount: Size }
 
 // `name` is what the family sees until the invitation is accepted. `email` is in lower case.
 // `user_id` is the account that had that address when they were invited, if any did.
@@ -40,9 +45,9 @@ pub InvitationIndexes is store.Indexes<Text, Invitation> {
 
 pub type Note = Text where it.char_count() <= 80, "Keep the note to 80 characters."
 
-// `extra` is all that's flagged, and `raises` say how it got there, oldest first. `from_hour` counts
-// from the day's start. It's 0 unless it was flagged on the day itself, and is only past the day's
-// end if the plan's date had gone back.
+// `extra` is all that's flagged, and `raises` say how it got there, oldest first. `from_hour`
+// counts from the day's start. It's 0 unless it was flagged on the day itself, and is only past the
+// day's end if the plan's date had gone back.
 pub data HeavyDay { extra: Extra, note: Note, from_hour: Size, raises: List<Raise> = [] }
 
 // What's flagged over `above`, up to any later raise, is used from `from_hour` on.
@@ -56,6 +61,9 @@ pub type State {
   // By user id, so nobody can be on two plans.
   pub memberships: store.Table<Text, Membership, store.InMemory, MembershipIndexes> = store.Table(),
   pub invitations: store.Table<Text, Invitation, store.InMemory, InvitationIndexes> = store.Table(),
+
+  // By plan id and user id. It's their latest, and stays if they come back.
+  pub departures: store.Table<(Text, Text), Departure> = store.Table(),
 
   // Each plan's latest cycle, by plan id. Nothing runs at a renewal, so this may have ended.
   pub cycles: store.Table<Text, Cycle> = store.Table(),
@@ -97,6 +105,7 @@ pub State is saved_state.Stored {
       plans: _,
       memberships: _,
       invitations: _,
+      departures: _,
       cycles: _,
       past_cycles: _,
       tallies: _,
@@ -136,6 +145,12 @@ pub State is saved_state.Stored {
       rules.only_self_or_holder_removes(before, after, actor),
     )
     proved require kept_leaving
+
+    kept_departures = tx.keeps_rule(
+      "the hour that someone leaves is saved, and then stands",
+      rules.departures_are_saved(before, after, now),
+    )
+    proved require kept_departures
 
     kept_readings = tx.keeps_rule(
       "people only enter their own readings",
@@ -348,6 +363,7 @@ pub fn State.delete_plan(edit self, plan_id: Str) {
   @plans.remove(plan_id)
   @cycles.remove(plan_id)
   for id in @invitations.all_with_key(it => it.plan, plan_id).keys() { @invitations.remove(id) }
+  _ = @departures.remove_range(:under(plan_id))
   _ = @past_cycles.remove_range(:under(plan_id))
   _ = @tallies.remove_range(:under(plan_id))
   _ = @heavy_days.remove_range(:under(plan_id))

@@ -8,7 +8,7 @@ import ./wall_clock { WallTime }
 
 const family_terms = Terms { name: "Family", allowance: 31, renewal_day: 1, zone: "UTC" }
 
-fn march() -> Cycle { cycle_around(date("2027-03-01"), family_terms, 2) }
+pub fn march() -> Cycle { cycle_around(date("2027-03-01"), family_terms, 2) }
 
 fn reading(total: Total, day: Str) -> Reading {
   Reading {
@@ -21,7 +21,7 @@ fn reading(total: Total, day: Str) -> Reading {
 fn row_of(readings: [Reading]) -> Private<Tally> { Private("p", Tally { readings }) }
 
 // Ann holds the plan "p", and Bo is on it, with one reading. Cy is on no plan.
-fn family() -> State {
+pub fn family() -> State {
   var db = State {}
   db.plans.insert("p", Plan { holder_id: "ann", terms: family_terms })
   for user_id in ["ann", "bo"] { db.memberships.insert(user_id, Membership { plan_id: "p" }) }
@@ -117,16 +117,37 @@ test "only the account holder or whoever is invited ends an invitation" {
 }
 
 test "only they or the account holder take someone off a plan" {
-  expect broken_rule(each("ann", "bo"), db => db.memberships.remove("bo")) is none
-  expect broken_rule("cy", db => db.memberships.remove("bo"))
+  expect broken_rule(each("ann", "bo"), db => take_off(edit db, "bo")) is none
+  expect broken_rule("cy", db => take_off(edit db, "bo"))
     == "only they or the account holder take someone off a plan"
+}
+
+fn departure(day: Str = "2027-03-10") -> Departure {
+  Departure { at: WallTime { day: date(day), hour: 0 }, headcount: 2 }
+}
+
+fn take_off(edit db: State, user_id: Str, on: Str = "2027-03-10") {
+  db.memberships.remove(user_id)
+  db.departures.put(("p", user_id), departure(on))
+}
+
+test "the hour that someone leaves is saved, and then stands" {
+  rule = "the hour that someone leaves is saved, and then stands"
+  expect broken_rule("bo", db => db.memberships.remove("bo")) == rule
+  expect broken_rule("bo", db => take_off(edit db, "bo", on: "2027-03-09")) == rule
+
+  var alone = family()
+  take_off(edit alone, "bo", on: "2027-03-09")
+  expect broken_rule("ann", from: alone, db => db.departures.remove(("p", "bo"))) == rule
+  key = each(("p", "ann"), ("p", "bo"), ("p", "cy"), ("nobody's", "cy"))
+  expect broken_rule("ann", from: alone, db => db.departures.put(key, departure())) == rule
 }
 
 fn held_by(holder_id: Str) -> Plan { Plan { holder_id, terms: family_terms } }
 
 test "the account holder is always on the plan" {
   rule = "the account holder is always on the plan"
-  expect broken_rule("ann", db => db.memberships.remove("ann")) == rule
+  expect broken_rule("ann", db => take_off(edit db, "ann")) == rule
   expect broken_rule("ann", db => db.plans.put("p", held_by("cy"))) == rule
   expect broken_rule("ann", db => db.plans.put("p", held_by("bo"))) is none
 }
@@ -342,17 +363,18 @@ test "a plan's latest cycle has its highest number" {
 
 test "a closed plan leaves nothing behind" {
   var alone = family()
-  alone.memberships.remove("bo")
+  take_off(edit alone, "bo")
   alone.invitations.insert("i", invitation)
   alone.heavy_days.insert(("p", date("2027-03-12"), "ann"), Private("p", film))
   expect broken_rule("ann", from: alone, db => close(edit db)) is none
 
-  left_behind = each(0..3)
+  left_behind = each(0..4)
   expect broken_rule("ann", from: alone, db => {
     close(edit db)
     match left_behind {
       0 => db.memberships.put("ann", Membership { plan_id: "p" })
       1 => db.invitations.put("i", invitation)
+      2 => db.departures.put(("p", "bo"), departure())
       else => db.heavy_days.put(("p", date("2027-03-12"), "ann"), Private("p", film))
     }
   }) == "a closed plan leaves nothing behind"

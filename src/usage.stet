@@ -14,12 +14,12 @@ pub data Sample { hour: Size, used: Size }
 pub data Burst { from: Size, until: Size, extra: Size } where from < until
 
 // `samples` are the readings. They and `bursts` are in order of time. `usual_pace` is the first
-// guess, in MB a day.
+// guess, in MB a day. Nothing is used after `left_at`, when its owner left the plan.
 pub data Phone {
   samples: List<Sample> = [],
   bursts: List<Burst> = [],
   usual_pace: Size = 0,
-  has_left: Bool = false,
+  left_at: Size? = none,
 }
 
 // Data that no reading has shown. It may be more or less than `likely` by up to `doubt`.
@@ -38,10 +38,16 @@ pub fn Phone.known_at(self, hour: Size) -> Size {
   @samples[..@samples.partition_point(sample => sample.hour <= hour)].last()?.used else 0
 }
 
-// MB on an ordinary day. Heavy days that the latest reading covers are left out, so that one film
-// doesn't become a habit. They may not have happened, so they explain at most half of the total.
+pub fn Phone.has_left(self) -> Bool { @left_at is not none }
+
+// MB on an ordinary day from now on.
 pub fn Phone.pace(self) -> Size {
-  if @has_left { return 0 }
+  if @has_left() { 0 } else { @pace_on_plan() }
+}
+
+// Heavy days that the latest reading covers are left out, so that one film doesn't become a habit.
+// They may not have happened, so they explain at most half of the total.
+fn Phone.pace_on_plan(self) -> Size {
   latest = @latest()
   ordinary = latest.used - min(@extra_seen(), latest.used / 2)
   (ordinary * 24 + @usual_pace * guess_weight) / (latest.hour + guess_weight)
@@ -67,8 +73,10 @@ fn Phone.doubt_percent(self) -> Int {
   least_doubt_percent + spread * guess_weight / (@latest().hour + guess_weight)
 }
 
+fn Phone.on_plan_until(self, hour: Size) -> Size { min(hour, @left_at else hour) }
+
 pub fn Phone.extra_between(self, from: Size, until: Size) -> Size {
-  @bursts.sum(burst => burst.extra_between(from, until))
+  @bursts.sum(burst => burst.extra_between(from, @on_plan_until(until)))
 }
 
 fn Burst.extra_between(self, from: Size, until: Size) -> Size {
@@ -83,10 +91,10 @@ pub fn Phone.unseen_by(self, hour: Size) -> Estimate {
   // Nothing is guessed about a time that a reading covers.
   claim if @samples.last() is some(last) and hour <= last.hour { result == Estimate {} }
 
-  since = @latest().hour
-  if @has_left or hour <= since { return Estimate {} }
-  ordinary = @pace() * (hour - since) / 24
-  extra = @extra_between(since, hour)
+  (since, until) = (@latest().hour, @on_plan_until(hour))
+  if until <= since { return Estimate {} }
+  ordinary = @pace_on_plan() * (until - since) / 24
+  extra = @extra_between(since, until)
   Estimate { likely: ordinary + extra, doubt: ordinary * @doubt_percent() / 100 + extra / 2 }
 }
 

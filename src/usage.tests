@@ -43,9 +43,15 @@ test "a reading that's corrected within its hour still shows a heavy day" {
   expect Phone { ..steady, samples: [too_low] + steady.samples, bursts }.pace() == 650
 }
 
-test "nothing is estimated for someone who has left" {
-  gone = Phone { ..steady, has_left: true }
-  expect gone.known() == 6000 and gone.pace() == 0 and gone.unseen_by(700) == Estimate {}
+test "someone who has left is estimated up to that hour, with their heavy days until then" {
+  bursts = [
+    Burst { from: 240, until: 264, extra: 2000 },
+    Burst { from: 288, until: 312, extra: 9000 },
+  ]
+  gone = Phone { ..steady, bursts, left_at: 252 }
+  expect gone.known() == 6000 and gone.pace() == 0 and gone.unseen_by(240).likely == 750
+  expect gone.unseen_by(each(252, 700)) == Estimate { likely: 1125 + 1000, doubt: 292 + 500 }
+  expect gone.extra_between(252, 700) == 0
 }
 
 test "use is spread evenly between readings" {
