@@ -5,6 +5,7 @@ import server/scenarios { TestClient, kill, start }
 import ../share/cycle { date }
 import ../share/terms { Terms }
 import ./account { joined }
+import ./board { board_of }
 import ./invitations { relative }
 import ./main { play }
 import ./plans { change_terms, family_terms, with_plan }
@@ -209,6 +210,74 @@ test "agreeing to an overlap isn't agreeing to close the cycle" with scenarios {
     change = Edit.of(terms, Terms { ..terms, renewal_day: 21 })
     expect ann.send(Server.plans.set_terms(change, agreed: :overlaps_closed)) fails e
       and e.message.contains("Save again")
+  })
+}
+
+// ## A wrong day, or a renewal
+
+const on_the_second = Terms { ..family_terms, allowance: 40, renewal_day: 2 }
+
+fn save_renewal_day(holder: TestClient, day: Str) -> BrowserTab {
+  tab = holder.open_tab("/plan")
+  tab.type("Renews on day", day)
+  tab.click("Save")
+  tab
+}
+
+// Returns Ann, and her page as it asks about her 25 GB.
+fn asked_about_first_day() -> (TestClient, BrowserTab) {
+  ann = with_plan("ann", on_the_second)
+  _ = relative(ann, "bo")
+  report(ann, 25)
+  tab = save_renewal_day(ann, "1")
+  expect tab.is_visible("This cycle runs Feb 2 – Mar 1.")
+  expect tab.is_visible("Was the day wrong, or has the plan renewed?")
+  (ann, tab)
+}
+
+test "if the plan really renewed, its readings go to History" with scenarios, test_tabs {
+  play(() => {
+    (ann, tab) = asked_about_first_day()
+    tab.click("The plan renewed")
+    expect tab.is_visible("This cycle runs Mar 1 – Mar 31.") and board_of(ann).known == 0
+    expect ann.send(Server.history.past_cycles()).map(it => it.known) == [25]
+    report(ann, 0.3)
+  })
+}
+
+test "if the day was wrong, the readings stay" with scenarios, test_tabs {
+  play(() => {
+    (ann, tab) = asked_about_first_day()
+    tab.click("The day was wrong")
+    expect tab.is_visible("This cycle runs Mar 1 – Mar 31.") and board_of(ann).known == 25
+    expect ann.send(Server.history.past_cycles()).is_empty()
+    expect report(ann, 0.3) fails e and e.message.starts_with("Your last reading was 25 GB")
+  })
+}
+
+test "with no answer nothing is saved, and the holder is asked again" with scenarios, test_tabs {
+  is_escaped = each(false, true)
+  play(() => {
+    (ann, tab) = asked_about_first_day()
+    if is_escaped { tab.press("escape") } else { tab.click("Cancel") }
+    expect ann.send(Server.plans.overview()).terms == on_the_second and board_of(ann).known == 25
+    tab.click("Save")
+    expect tab.is_visible("Was the day wrong, or has the plan renewed?")
+  })
+}
+
+test "a first reading that arrives as a later day is being saved isn't carried over unasked"
+    with scenarios, test_tabs {
+  play(() => {
+    ann = with_plan("ann", on_the_second)
+    (bo, tab) = (relative(ann, "bo"), ann.open_tab("/plan"))
+    tab.set_network(:late_request(1s), only: "/_calls/plans/set_terms")
+    tab.type("Renews on day", "1")
+    tab.click("Save")
+    report(bo, 25)
+    wait(5s)
+    expect ann.send(Server.plans.overview()).terms == on_the_second
+    expect tab.has_text(css(".form-error"), "Save again")
   })
 }
 
