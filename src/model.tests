@@ -143,9 +143,11 @@ fn Model.uncounted(self) -> List<Entry> {
   @closed.flat_map(it => copy it.entries).filter(it => @running.starts <= it.day < @running.renews)
 }
 
-// Whether a reading has stopped counting, or newly falls within the dates without being counted.
-fn Model.loses_readings_since(self, before: Model) -> Bool {
+// Whether a reading has stopped counting, has been given a later first day, or newly falls within
+// the dates without being counted.
+fn Model.needs_answer_since(self, before: Model) -> Bool {
   @running.entries != before.running.entries
+    or (@running.starts > before.running.starts and not @running.entries.is_empty())
     or @uncounted().any(it => not before.uncounted().has(it))
 }
 
@@ -198,13 +200,13 @@ fn take_step(step: Step, edit model: Model, edit clients: List<TestClient>) {
   }
 }
 
-// The terms are first sent with no agreement, which has to work just when nothing would be lost.
+// The terms are first sent with no agreement, which has to work just when there's nothing to ask.
 fn set_terms(edit model: Model, holder: TestClient, take renewal: Renewal, take place: Place) {
   (before, terms) = (copy model, terms_for(renewal, place))
   is_allowed = model.set_terms(renewal, place)
   unagreed = Server.plans.set_terms(Edit.of(terms_for(before.renewal, before.place), terms))
   expect is_accepted(() => { _ = holder.send(unagreed) })
-    == (is_allowed and not model.loses_readings_since(before))
+    == (is_allowed and not model.needs_answer_since(before))
   expect is_accepted(() => change_terms(holder, terms)) == is_allowed
 }
 
@@ -328,5 +330,14 @@ test "the server agrees with the model when new dates overlap a closed cycle"
     :enter_now(:bo, 1),
     :set_place(:tokyo),
     :set_renewal(:first),
+  ])
+}
+
+test "the server agrees with the model when the first day moves later" with scenarios, test_tabs {
+  play_steps(:second, [
+    :set_renewal(:middle),
+    :enter_now(:bo, 2),
+    :set_renewal(:late),
+    :enter_now(:bo, 1),
   ])
 }

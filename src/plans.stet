@@ -41,6 +41,7 @@ export mutation start(user: User, edit db: State, edit tx: Tx, terms: Terms) {
 // How new dates can leave readings uncounted. The holder has to agree to either.
 pub type Loss =
   | closes_cycle     // The running cycle's readings all become history.
+  | keeps_readings   // The first day was wrong, so they stay under a later one.
   | overlaps_closed  // The dates take in a day that has a reading in a closed cycle.
 
 // `agreed` is the loss that the holder was asked about. A reading may have come in since.
@@ -57,6 +58,15 @@ export mutation set_terms(
       and (old db).cycles.row(own.plan_id) is some(saved)
       and db.cycles.row(own.plan_id)?.number
         == saved.as_of(wall_time(old tx.now, plan.terms.zone).day, plan.terms).number
+  }
+
+  // No total is given a later first day than it was typed for, unless they say that it was wrong.
+  claim if succeeds and agreed != :keeps_readings and (old db).memberships.row(user.id) is some(own) {
+    (old db).cycles.row(own.plan_id) is some(saved)
+      and db.cycles.row(own.plan_id) is some(next)
+      and (next.number != saved.number or next.starts <= saved.starts or every user_id: Text {
+        db.readings_of(own.plan_id, next.number, user_id).is_empty()
+      })
   }
 
   viewer = access.holder(db, user)

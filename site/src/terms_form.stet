@@ -51,6 +51,7 @@ fn is_agreed(loss: Loss) -> Bool {
       accept: "Start afresh",
       is_destructive: true,
     )
+    :keeps_readings => false
     :overlaps_closed => await dialog.confirm(
       "Leave earlier readings out?",
       detail: "These dates take in readings that are already in History. Those won't count in this cycle, so the board will show too little until everyone has entered a new one.",
