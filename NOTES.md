@@ -6,10 +6,6 @@
   from February 10 starts at 0 and accepts 1 GB from her. The holder is asked first, but by the
   calendar that's a reading that fell. The alternatives are to bring those readings back, or to
   refuse the change until the dates are clear of them.
-- **Is a new renewal day a correction, or did the plan really renew?** It's taken as a correction
-  whenever every reading is within the new dates. So 25 GB that was typed on March 1 as "used since
-  February 2" becomes "used since March 1" if the day is changed to the 1st, and can't be lowered.
-  If the carrier did renew, that carries a reading over. The alternative is to ask the holder which.
 - **May a closed cycle be reopened?** If the holder mistypes the renewal day and agrees to start
   afresh, going back would give the old dates with every total at 0. Since readings can't fall and a
   past cycle never changes, that's refused until those dates are over. Meanwhile the holder can
@@ -69,9 +65,13 @@
 - A new allowance applies to the whole of this cycle. Past cycles keep theirs.
 - A new renewal day or time zone moves this cycle's dates. If that would leave one of its readings
   outside them, the cycle is closed and a fresh one starts with no readings.
+- If they move the first day later, and the cycle's readings are all within them, the holder says
+  which happened. If the day was wrong, the readings stay. If the plan really renewed, they go to
+  History and everyone starts with none.
 - New dates may overlap a closed cycle's, and its readings still don't count in them.
-- The holder is asked before new dates close a cycle, or take in a closed cycle's readings. If that
-  only comes about while the change is on its way, it's refused, and they're asked when they retry.
+- The holder is asked before new dates close a cycle, give its readings a later first day, or take in
+  a closed cycle's readings. If that only comes about while the change is on its way, it's refused,
+  and they're asked when they retry.
 - A new renewal day or time zone is refused if this cycle would then start on the same day as a
   closed one, or end before a closed one began. The refusal says from which day it can be made.
 - Someone who is invited counts in the estimate before they join, since their phone is using data.

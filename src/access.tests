@@ -145,7 +145,7 @@ const only_for_admins = """
   """
 
 const only_for_holders = """
-  /_calls/plans/set_terms /_calls/plans/loss_from
+  /_calls/plans/set_terms /_calls/plans/choices_for
   /_calls/invitations/invite /_calls/invitations/withdraw
   /_calls/family/* except /_calls/family/everyone /_calls/family/leave
   """

@@ -139,7 +139,8 @@ fn board_for(viewer: Viewer, on_plan: [Line], cycle: Cycle, clock: WallTime) -> 
     course: course.of(pool),
     people: people.sorted_by(it => -it.unseen.doubt),
     most_needed: pool.most_needed().map(i => people[i]),
-    should_invite: viewer.is_holder() and people.all(it => it.is_me or (it.standing is :left and it.reading is none)),
+    should_invite: viewer.is_holder()
+      and people.all(it => it.is_me or (it.standing is :left and it.reading is none)),
   }
 }
 
@@ -217,7 +218,9 @@ spec fn names_most_in_doubt(board: Board) -> Bool {
     board.people.has(named)
       and named.standing is not :left
       and named.unseen.doubt > 50
-      and every other in board.people { other.standing is :left or other.unseen.doubt <= named.unseen.doubt }
+      and every other in board.people {
+        other.standing is :left or other.unseen.doubt <= named.unseen.doubt
+      }
   } else {
     every other in board.people { other.standing is :left or other.unseen.doubt <= 50 }
   }

@@ -62,7 +62,8 @@ test "someone who is invited counts before they join" with scenarios, test_tabs 
   })
 }
 
-test "someone who has left is shown with their estimate, but never named" with scenarios, test_tabs {
+test "someone who has left is shown with their estimate, but never named"
+    with scenarios, test_tabs {
   play(() => {
     (ann, bo) = mid_cycle()
     flag_day(bo, "2027-03-05", 4)
@@ -74,7 +75,7 @@ test "someone who has left is shown with their estimate, but never named" with s
     expect bo.send(Server.board.current()) is none
 
     // Ann's first guess is now 1000 MB. Bo's pace and his flag are no longer to come.
-    expect board.outlook.pace == 814  // (8000 + 3 × 1000) / 13.5
+    expect board.outlook.pace == 814          // (8000 + 3 × 1000) / 13.5
     expect board.outlook.daily_budget == 882  // (28,000 − 9500 − 3200 − 2 × 814) / 15.5
 
     tab = ann.open_tab("/")
@@ -102,7 +103,10 @@ test "a leaver who is invited back is estimated once, and as before if that fall
     expect board_of(ann).people.map(it => it.unseen.likely) == [666, 666, 666]
 
     if is_declined { bo.send(Server.invitations.decline(first_offer(bo))) }
-    for it in ann.send(Server.family.everyone()).invited { ann.send(Server.invitations.withdraw(it.id)) }
+    for it in ann.send(Server.family.everyone()).invited {
+      ann.send(Server.invitations.withdraw(it.id))
+    }
+
     expect board_of(ann) == before
   })
 }

@@ -87,8 +87,9 @@ pub fn Pool.most_needed(self) -> Int? {
       })
   }
 
-  claim (result is none)
-    == (every phone in @phones { phone.has_left() or phone.unseen_by(@now).doubt <= least_doubt_to_ask })
+  claim (result is none) == (every phone in @phones {
+    phone.has_left() or phone.unseen_by(@now).doubt <= least_doubt_to_ask
+  })
 
   // Nobody is chased who has left, or has only just given a reading.
   claim if result is some(i) {

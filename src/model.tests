@@ -55,6 +55,7 @@ type Step =
   | take_back(Who)
   | pause(Pause)
   | set_renewal(Renewal)
+  | renew_on(Renewal)  // The same, but if Ann is asked, she says that the plan really renewed.
   | set_place(Place)
   | move_on(Who)  // A member leaves, a leaver is invited back, and someone who is invited accepts.
   | restart
@@ -124,9 +125,11 @@ fn Model.take_back(edit self, who: Who) -> Bool {
   true
 }
 
-fn Model.set_terms(edit self, renewal: Renewal, place: Place) -> Bool {
+fn Model.set_terms(edit self, renewal: Renewal, place: Place, has_renewed: Bool) -> Bool {
   var next = period_around(today_in(place), renewal), closed = copy @closed
-  if @running.entries.all(it => next.starts <= it.day < next.renews) {
+  is_asked = next.starts > @running.starts and not @running.entries.is_empty()
+  if @running.entries.all(it => next.starts <= it.day < next.renews)
+      and not (is_asked and has_renewed) {
     next.entries = @running.entries
   } else {
     closed.push(@running)
@@ -188,6 +191,7 @@ fn take_step(step: Step, edit model: Model, edit clients: List<TestClient>) {
       clients = Who.all.map(who => signed_in(who.name))  // A session only lasts for 30 days.
     }
     :set_renewal(renewal) => set_terms(edit model, clients[0], renewal, model.place)
+    :renew_on(renewal) => set_terms(edit model, clients[0], renewal, model.place, has_renewed: true)
     :set_place(place) => set_terms(edit model, clients[0], model.renewal, place)
     :move_on(who) => if who is not :ann {
       move_on(edit model.statuses[Int(who)], who, clients)
@@ -201,13 +205,19 @@ fn take_step(step: Step, edit model: Model, edit clients: List<TestClient>) {
 }
 
 // The terms are first sent with no agreement, which has to work just when there's nothing to ask.
-fn set_terms(edit model: Model, holder: TestClient, take renewal: Renewal, take place: Place) {
+fn set_terms(
+  edit model: Model,
+  holder: TestClient,
+  take renewal: Renewal,
+  take place: Place,
+  has_renewed: Bool = false,
+) {
   (before, terms) = (copy model, terms_for(renewal, place))
-  is_allowed = model.set_terms(renewal, place)
+  is_allowed = model.set_terms(renewal, place, has_renewed)
   unagreed = Server.plans.set_terms(Edit.of(terms_for(before.renewal, before.place), terms))
   expect is_accepted(() => { _ = holder.send(unagreed) })
     == (is_allowed and not model.needs_answer_since(before))
-  expect is_accepted(() => change_terms(holder, terms)) == is_allowed
+  expect is_accepted(() => change_terms(holder, terms, has_renewed: has_renewed)) == is_allowed
 }
 
 fn move_on(edit status: Status, who: Who, clients: [TestClient]) {
@@ -338,6 +348,8 @@ test "the server agrees with the model when the first day moves later" with scen
     :set_renewal(:middle),
     :enter_now(:bo, 2),
     :set_renewal(:late),
+    :enter_now(:bo, 1),
+    :renew_on(:first),
     :enter_now(:bo, 1),
   ])
 }

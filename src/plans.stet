@@ -38,19 +38,19 @@ export mutation start(user: User, edit db: State, edit tx: Tx, terms: Terms) {
   db.cycles.insert(plan_id, cycle_around(wall_time(tx.now, terms.zone).day, terms, 1))
 }
 
-// How new dates can leave readings uncounted. The holder has to agree to either.
-pub type Loss =
+// What new dates can do to readings. Each needs the holder's agreement.
+pub type Outcome =
   | closes_cycle     // The running cycle's readings all become history.
   | keeps_readings   // The first day was wrong, so they stay under a later one.
   | overlaps_closed  // The dates take in a day that has a reading in a closed cycle.
 
-// `agreed` is the loss that the holder was asked about. A reading may have come in since.
+// `agreed` is what the holder chose when they were asked. A reading may have come in since.
 export mutation set_terms(
   user: User,
   edit db: State,
   edit tx: Tx,
   change: Edit<Terms>,
-  agreed: Loss? = none,
+  agreed: Outcome? = none,
 ) -> Terms {
   // Unless they agree to close it, the cycle keeps its number, and so its readings.
   claim if succeeds and agreed != :closes_cycle and (old db).memberships.row(user.id) is some(own) {
@@ -61,23 +61,29 @@ export mutation set_terms(
   }
 
   // No total is given a later first day than it was typed for, unless they say that it was wrong.
-  claim if succeeds and agreed != :keeps_readings and (old db).memberships.row(user.id) is some(own) {
+  claim if succeeds
+      and agreed != :keeps_readings
+      and (old db).memberships.row(user.id) is some(own) {
     (old db).cycles.row(own.plan_id) is some(saved)
       and db.cycles.row(own.plan_id) is some(next)
-      and (next.number != saved.number or next.starts <= saved.starts or every user_id: Text {
-        db.readings_of(own.plan_id, next.number, user_id).is_empty()
-      })
+      and (next.number != saved.number
+        or next.starts <= saved.starts
+        or every user_id: Text { db.readings_of(own.plan_id, next.number, user_id).is_empty() })
   }
 
   viewer = access.holder(db, user)
   terms = change.over(viewer.plan.terms)
   check_zone(terms.zone)
   running = viewer.cycle(db, tx.now)
-  next = cycle_under(terms, running, db, viewer, tx.now)
-  if loss_between(running, next, db, viewer) is some(loss) and loss != agreed {
-    fail calls.invalid("These dates would now leave out a reading. Save again to decide on that.")
+  moved = cycle_around(wall_time(tx.now, terms.zone).day, terms, running.number)
+  choices = choices_between(running, moved, db, viewer)
+  is_chosen = agreed is some(outcome) and choices.has(outcome)
+  if not is_chosen and not choices.is_empty() {
+    fail calls.invalid("These dates would now affect a reading. Save again to decide on that.")
   }
 
+  is_fresh = is_chosen and agreed == :closes_cycle
+  next = if is_fresh { Cycle { ..moved, number: running.number + 1 } } else { moved }
   spec was_valid = invariants.is_valid(db)
   db.save_cycle(viewer.plan_id, next)
 
@@ -95,47 +101,43 @@ export mutation set_terms(
   terms
 }
 
-// What these terms would lose, so that the page can ask first.
-export query loss_from(user: User, db: State, now: Now, terms: Terms) -> Loss? {
+// What the holder has to choose from before these terms are saved. It's empty if there's nothing to
+// ask.
+export query choices_for(user: User, db: State, now: Now, terms: Terms) -> List<Outcome> {
   viewer = access.holder(db, user)
   check_zone(terms.zone)
   running = viewer.cycle(db, now)
-  loss_between(running, cycle_under(terms, running, db, viewer, now), db, viewer)
+  moved = cycle_around(wall_time(now, terms.zone).day, terms, running.number)
+  choices_between(running, moved, db, viewer)
 }
 
-fn loss_between(running: Cycle, next: Cycle, db: State, viewer: Viewer) -> Loss? {
-  claim (result == :closes_cycle) == (next.number != running.number)
+// New terms move the running cycle's dates. But a reading only counts in the cycle that it was
+// taken in, so if one would be left outside the new dates, a fresh cycle has to start.
+fn choices_between(running: Cycle, moved: Cycle, db: State, viewer: Viewer) -> List<Outcome> {
+  tallies = viewer.tallies(db, running.number)
+  if not tallies.all((_, tally) => tally.is_within(moved)) {
+    check_no_repeat(Cycle { ..moved, number: running.number + 1 }, viewer.saved_cycles(db))
+    return [:closes_cycle]
+  }
 
-  if next.number != running.number { return :closes_cycle }
+  if moved == Cycle { ..running, allowance: moved.allowance } { return [] }
+  check_no_repeat(moved, viewer.saved_cycles(db))
+
+  // Only the holder knows whether these totals were counted from the new first day.
+  if moved.starts > running.starts and not tallies.is_empty() {
+    return [:keeps_readings, :closes_cycle]
+  }
+
   for saved in viewer.saved_cycles(db) {
-    if saved.renews <= next.starts { continue }
+    if saved.renews <= moved.starts { continue }
     for _, tally in viewer.tallies(db, saved.number) {
-      if tally.readings.any(it => next.has(it.taken.day) and not running.has(it.taken.day)) {
-        return :overlaps_closed
+      if tally.readings.any(it => moved.has(it.taken.day) and not running.has(it.taken.day)) {
+        return [:overlaps_closed]
       }
     }
   }
 
-  none
-}
-
-// New terms move the running cycle's dates. But a reading only counts in the cycle that it was
-// taken in, so if one would be left outside the new dates, a fresh cycle starts instead.
-fn cycle_under(terms: Terms, running: Cycle, db: State, viewer: Viewer, now: Moment) -> Cycle {
-  // It keeps its number just when it keeps all of its readings.
-  claim if succeeds {
-    keeps_readings = db.has_readings_within(viewer.plan_id, running.number, result)
-    result.number == if keeps_readings { running.number } else { running.number + 1 }
-  }
-
-  moved = cycle_around(wall_time(now, terms.zone).day, terms, running.number)
-  has_all_readings = viewer.tallies(db, running.number).all((_, tally) => tally.is_within(moved))
-  next = if has_all_readings { moved } else { Cycle { ..moved, number: running.number + 1 } }
-  if next != Cycle { ..running, allowance: next.allowance } {
-    check_no_repeat(next, viewer.saved_cycles(db))
-  }
-
-  next
+  []
 }
 
 // A closed cycle keeps its readings, so if its first day began another, everyone's total since that

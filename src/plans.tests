@@ -14,10 +14,12 @@ pub fn with_plan(name: Str, terms: Terms = family_terms) -> TestClient {
 
 pub fn own_plan(client: TestClient) -> Text { copy client.send(Server.plans.overview()).id }
 
-// The holder agrees to whatever they're asked.
-pub fn change_terms(holder: TestClient, terms: Terms) {
+// The holder agrees to whatever they're asked. Given a choice, they say that the day was wrong,
+// unless `has_renewed`.
+pub fn change_terms(holder: TestClient, terms: Terms, has_renewed: Bool = false) {
   saved = holder.send(Server.plans.overview()).terms
-  agreed = holder.send(Server.plans.loss_from(terms))
+  choices = holder.send(Server.plans.choices_for(terms))
+  agreed = copy (if has_renewed { choices.last() } else { choices.first() })
   _ = holder.send(Server.plans.set_terms(Edit.of(saved, terms), agreed: agreed))
 }
 

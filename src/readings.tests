@@ -132,6 +132,7 @@ test "a new renewal day keeps the readings, unless it leaves one behind" with sc
     tab = ann.open_tab("/plan")
     tab.type("Renews on day", "20")
     tab.click("Save")
+    tab.click("The day was wrong")
     expect tab.is_visible("This cycle runs Feb 20 – Mar 19.") and latest(ann).total == 5
 
     tab.type("Renews on day", "21")
@@ -173,6 +174,7 @@ test "a reading that arrives as new dates are being saved doesn't close the cycl
     tab.set_network(:late_request(1s), only: "/_calls/plans/set_terms")
     tab.type("Renews on day", "21")
     tab.click("Save")
+    tab.click("The day was wrong")
     report(bo, 2, day: "2027-02-15")
     wait(5s)
     expect ann.send(Server.readings.mine())?.latest.total == 5

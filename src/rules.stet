@@ -127,7 +127,17 @@ pub fn cycles_close_for_a_reason(before: State, after: State, now: Moment) -> Bo
     is_over = closed.renews <= wall_time(now, plan.terms.zone).day
     next.number > closed.number
       and after.past_cycles.get((plan_id, closed.number)) == closed
-      and (is_over or not has_readings_within(before, plan_id, closed.number, next))
+      and (is_over
+        or not has_readings_within(before, plan_id, closed.number, next)
+        or (next.starts > closed.starts and has_readings(before, plan_id, closed.number)))
+  })
+}
+
+fn has_readings(db: State, plan_id: Str, number: Int) -> Bool {
+  claim result or every user_id: Text { db.readings_of(plan_id, number, user_id).is_empty() }
+
+  db.tallies.keys_in(:under((plan_id, number))).any(key => {
+    not tally_in(db.tallies.get(key), private_rows.read_as(plan_id)).readings.is_empty()
   })
 }
 

@@ -236,7 +236,7 @@ pub State is saved_state.Stored {
 
     closes_fairly = rules.cycles_close_for_a_reason(before, after, now)
     tx.guard_rule(
-      "a cycle only closes when it's over, or new dates leave a reading out",
+      "a cycle only closes when it's over, or new dates move from under a reading",
       closes_fairly,
     )
 

@@ -196,13 +196,22 @@ test "a cycle is saved with today's dates, by its plan's terms" {
     == rule
 }
 
-test "a cycle only closes when it's over, or new dates leave a reading out" {
-  rule = "a cycle only closes when it's over, or new dates leave a reading out"
+test "a cycle only closes when it's over, or new dates move from under a reading" {
+  rule = "a cycle only closes when it's over, or new dates move from under a reading"
   (fifth, sixth) = (Terms { ..bigger, renewal_day: 5 }, Terms { ..bigger, renewal_day: 6 })
-  expect broken_rule("ann", db => set_terms(edit db, sixth, number: 3)) is none
+  for later in [fifth, sixth] {
+    expect broken_rule("ann", db => set_terms(edit db, later, number: 3)) is none
+  }
 
-  // A new number for the very same dates, or for others that still have Bo's reading.
-  expect broken_rule("ann", db => set_terms(edit db, each(family_terms, fifth), number: 3)) == rule
+  // A new number for the very same dates, or for earlier ones that still have Bo's reading.
+  for terms in [family_terms, Terms { ..bigger, renewal_day: 20 }] {
+    expect broken_rule("ann", db => set_terms(edit db, terms, number: 3)) == rule
+  }
+
+  // A later first day for a cycle that has no readings.
+  var unread = family()
+  unread.tallies.remove(("p", 2, "bo"))
+  expect broken_rule("ann", from: unread, db => set_terms(edit db, fifth, number: 3)) == rule
 
   // A past cycle's number, or one that's older still.
   expect broken_rule("ann", db => set_terms(edit db, sixth, number: each(0, 1))) == rule

@@ -36,7 +36,11 @@ view PersonRow(person: Person, today: Date, scale: Int) {
       <small>"reading"</small>
     </div>
     <div class="amount">
-      if person.standing is :left and person.unseen.likely == 0 { "–" } else { <Estimated mb={person.unseen.likely}/> }
+      if person.standing is :left and person.unseen.likely == 0 {
+        "–"
+      } else {
+        <Estimated mb={person.unseen.likely}/>
+      }
       <small>"probably since"</small>
     </div>
     <Bar known={known_mb(person)} estimated={person.unseen.likely} scale={scale}/>
@@ -75,7 +79,9 @@ pub view MostNeeded(board: Board) {
         </CopyButton>
       }
     } else if board.people.any(person => person.standing is :left and person.unseen.likely > 0) {
-      <p class="empty">"Nobody's, for now. Someone who has left can't give one, so their estimate stands."</p>
+      <p class="empty">
+        "Nobody's, for now. Someone who has left can't give one, so their estimate stands."
+      </p>
     } else {
       <p class="empty">"Nobody's, for now. There's hardly any use that a reading hasn't shown."</p>
     }

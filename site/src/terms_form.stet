@@ -3,22 +3,39 @@ import widgets/combobox
 import widgets/dialog
 import widgets/toasts
 import ../../share/terms { Terms }
-import ../../src/plans { Loss }
+import ../../src/plans { Outcome }
 import ./layout { Field }
 import ./zones
 
 pub view TermsForm(terms: Terms) {
   var draft = Draft.of(terms)
   var typed_zone = ""
+  var is_asking = false
+  var answer: Outcome? = none
   live zone_names = Server.plans.zone_names()
+
+  // Returns none if the holder cancels.
+  fn choose(choices: List<Outcome>) -> Outcome? {
+    if choices is [only] {
+      return if await is_agreed(only) { only } else { none }
+    }
+
+    @is_asking = true
+    await until not @is_asking
+    @answer
+  }
 
   <form
     edits={edit @draft}
     key={1}
     on.submit={
-      loss = if @draft.value() is some(typed) { await Server.plans.loss_from(typed) } else { none }
-      if loss is some(kind) and not await is_agreed(kind) { return }
-      await Server.plans.set_terms(form, agreed: loss)
+      var agreed: Outcome? = none
+      if @draft.value() is some(typed) {
+        choices = await Server.plans.choices_for(typed)
+        if not choices.is_empty() { agreed = await choose(choices) else return }
+      }
+
+      await Server.plans.set_terms(form, agreed: agreed)
       toasts.show("The plan has been saved.", kind: :success)
     }
   >
@@ -41,17 +58,44 @@ pub view TermsForm(terms: Terms) {
     </div>
     <button class="primary">"Save"</button>
   </form>
+  if @is_asking {
+    <RenewalQuestion
+      on.answer={
+        @answer = value
+        @is_asking = false
+      }
+    />
+  }
 }
 
-fn is_agreed(loss: Loss) -> Bool {
-  match loss {
+// dialog.confirm has only two answers, and Escape mustn't be taken for either of these.
+view RenewalQuestion(on.answer: Outcome?) {
+  <dialog.AlertDialog
+    aria-label="Was the day wrong, or has the plan renewed?"
+    on.close={on.answer(none)}
+  >
+    <h2>"Was the day wrong, or has the plan renewed?"</h2>
+    <p>"This cycle will start later than it did when its readings were entered."</p>
+    <p>
+      "If the day was wrong, they stay as they are. If the plan really renewed, they move to History, and everyone starts with none."
+    </p>
+    <footer>
+      <button on.click={on.answer(none)}>"Cancel"</button>
+      <button on.click={on.answer(:keeps_readings)}>"The day was wrong"</button>
+      <button on.click={on.answer(:closes_cycle)}>"The plan renewed"</button>
+    </footer>
+  </dialog.AlertDialog>
+}
+
+fn is_agreed(outcome: Outcome) -> Bool {
+  match outcome {
     :closes_cycle => await dialog.confirm(
       "Start a fresh cycle?",
       detail: "With these dates, the plan has renewed since some of the readings were taken. All of them will move to History, and everyone will need to enter a new one. You won't be able to go back to this cycle's dates.",
       accept: "Start afresh",
       is_destructive: true,
     )
-    :keeps_readings => false
+    :keeps_readings => panic("that's never the only choice")
     :overlaps_closed => await dialog.confirm(
       "Leave earlier readings out?",
       detail: "These dates take in readings that are already in History. Those won't count in this cycle, so the board will show too little until everyone has entered a new one.",
