@@ -283,6 +283,80 @@ test "a first reading that arrives as a later day is being saved isn't carried o
   })
 }
 
+// ## An earlier first day
+
+fn past_cycles(client: TestClient) -> List<Text> {
+  client.send(Server.history.past_cycles()).map(past => {
+    "{past.starts} to {past.last_day}: {past.readings.map(it => "{it.name} {it.total}").join(", ")}"
+  })
+}
+
+test "a late correction brings back the readings within its dates" with scenarios, test_tabs {
+  play(() => {
+    ann = with_plan("ann", on_the_second)
+    bo = relative(ann, "bo")
+    report(ann, 2, day: "2027-02-05")
+    report(ann, 30)
+    wait(24h)
+    report(bo, 6)
+    tab = save_renewal_day(ann, "10")
+    expect tab.is_visible("Bring earlier readings back?")
+    tab.click("Cancel")
+    expect board_of(ann).known == 6
+
+    tab.click("Save")
+    tab.click("Bring them back")
+    expect tab.is_visible("This cycle runs Feb 10 – Mar 9.") and board_of(ann).known == 36
+    expect report(ann, 1) fails e and e.message.starts_with("Your last reading was 30 GB")
+    tab.click("History")
+    expect tab.texts(css(".this-cycle td")).chunks(4).map(row => row.join(" | "))
+      == ["bo | Tue, Mar 2 | 6 GB | 6 GB", "ann | Mon, Mar 1 | 30 GB | 30 GB"]
+    expect tab.texts(css(".past-cycles td"))[0] == "Feb 2 – Feb 9, 2027"
+    expect tab.texts(css(".past-cycles td p")) == ["ann: 2 GB on Feb 5"]
+  })
+}
+
+test "a correction that would make a total fall is refused, until the day that it names"
+    with scenarios, test_tabs {
+  play(() => {
+    ann = with_plan("ann", on_the_second)
+    _ = relative(ann, "bo")
+    report(ann, 30)
+    wait(24h)
+    report(ann, 1)
+    tab = save_renewal_day(ann, "10")
+    expect tab.has_text(css(".form-error"), "ann's total would fall")
+    expect tab.has_text(css(".form-error"), "You can make this change from Mar 10.")
+    expect tab.is_visible("This cycle runs Mar 2 – Apr 1.") and board_of(ann).known == 1
+    expect past_cycles(ann) == ["2027-02-02 to 2027-03-01: ann 30.00"]
+    tab.close()
+
+    on_the_tenth = Terms { ..on_the_second, renewal_day: 10 }
+    wait(24h * 7)
+    expect change_terms(ann, on_the_tenth) fails e and e.message.ends_with("from Mar 10.")
+    wait(15h)
+    change_terms(ann, on_the_tenth)
+  })
+}
+
+test "a mistyped day can be put back, which reopens its cycle" with scenarios, test_tabs {
+  play(() => {
+    terms = Terms { ..on_the_second, renewal_day: 10 }
+    ann = with_plan("ann", terms)
+    bo = relative(ann, "bo")
+    report(ann, 5, day: "2027-02-15")
+    report(bo, 12)
+    change_terms(ann, Terms { ..terms, renewal_day: 20 })
+    expect board_of(ann).known == 0
+
+    tab = save_renewal_day(ann, "10")
+    tab.click("Bring them back")
+    expect tab.is_visible("This cycle runs Feb 10 – Mar 9.") and board_of(ann).known == 17
+    expect past_cycles(ann).is_empty()
+    expect report(bo, 11) fails e and e.message.starts_with("Your last reading was 12 GB")
+  })
+}
+
 // ## Dates that come back
 // Each of these once gave a cycle that had readings a second run, with every total at 0.
 
