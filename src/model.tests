@@ -65,7 +65,7 @@ type Steps = List<Step> where it.size <= 24
 // ## The model
 
 type Status = member | left | invited
-data Entry { who: Who, total: Int, day: Date, entered_at: Moment }
+data Entry { who: Who, total: Int, day: Date, hour: Int, entered_at: Moment }
 
 // A cycle that passes with no reading and no change of terms leaves no trace.
 data Period { starts: Date, renews: Date, entries: List<Entry> = [], is_used: Bool = false }
@@ -96,6 +96,13 @@ fn period_around(today: Date, renewal: Renewal) -> Period {
 fn Period.latest(self, who: Who) -> Entry? { copy try @entries.last_where(it => it.who == who) }
 fn Period.known(self) -> Int { Who.all.sum(who => @latest(who)?.total else 0) }
 
+fn Period.has_a_fall(self) -> Bool {
+  Who.all.any(who => {
+    totals = @entries.filter(it => it.who == who).map(it => it.total)
+    totals != totals.sorted()
+  })
+}
+
 fn Model.renew(edit self) {
   if today_in(@place) < @running.renews { return }
   if @running.is_used { @closed.push(@running) }
@@ -113,7 +120,12 @@ fn Model.enter(edit self, who: Who, total: Int, chosen: Date?) -> Bool {
     return false
   }
 
-  @running.entries.push(Entry { who, total, day, entered_at: Clock.now() })
+  var hour = if day == today { (Clock.now().ms() / 3_600_000 + @place.offset) % 24 } else { 12 }
+  if @running.latest(who) is some(latest) and latest.day == day {
+    hour = if chosen is none and day > today { latest.hour } else { max(hour, latest.hour) }
+  }
+
+  @running.entries.push(Entry { who, total, day, hour, entered_at: Clock.now() })
   @running.is_used = true
   true
 }
@@ -128,7 +140,18 @@ fn Model.take_back(edit self, who: Who) -> Bool {
 fn Model.set_terms(edit self, renewal: Renewal, place: Place, has_renewed: Bool) -> Bool {
   var next = period_around(today_in(place), renewal), closed = copy @closed
   is_asked = next.starts > @running.starts and not @running.entries.is_empty()
-  if @running.entries.all(it => next.starts <= it.day < next.renews)
+  if next.starts < @running.starts {
+    next.entries = (closed.flat_map(it => copy it.entries) + @running.entries)
+      .filter(it => it.day >= next.starts)
+      .sorted_by(it => (it.day, it.hour))
+    if next.entries.any(it => it.day >= next.renews) or next.has_a_fall() { return false }
+    for edit period in closed {
+      period.entries.retain(it => it.day < next.starts)
+      period.renews = min(period.renews, next.starts)
+    }
+
+    closed.retain(it => not it.entries.is_empty())
+  } else if @running.entries.all(it => next.starts <= it.day < next.renews)
       and not (is_asked and has_renewed) {
     next.entries = @running.entries
   } else {
@@ -141,17 +164,10 @@ fn Model.set_terms(edit self, renewal: Renewal, place: Place, has_renewed: Bool)
   true
 }
 
-// The readings that were taken on one of the running cycle's days, and aren't counted in it.
-fn Model.uncounted(self) -> List<Entry> {
-  @closed.flat_map(it => copy it.entries).filter(it => @running.starts <= it.day < @running.renews)
-}
-
-// Whether a reading has stopped counting, has been given a later first day, or newly falls within
-// the dates without being counted.
+// Whether a reading has stopped counting, counts again, or has been given a later first day.
 fn Model.needs_answer_since(self, before: Model) -> Bool {
-  @running.entries != before.running.entries
+  @running.entries.size != before.running.entries.size
     or (@running.starts > before.running.starts and not @running.entries.is_empty())
-    or @uncounted().any(it => not before.uncounted().has(it))
 }
 
 // ## The server
@@ -252,11 +268,17 @@ fn compare(model: Model, clients: [TestClient]) {
       == if status is :member { some(board.known) } else { none }
   }
 
-  expect clients[0].send(Server.history.this_cycle()).size == model.running.entries.size
-  expect clients[0].send(Server.history.past_cycles()).map(it => (it.starts, it.known.units))
+  entries = clients[0].send(Server.history.this_cycle()).reversed()
+  for who in Who.all {
+    expect entries.filter(it => it.name == who.name).map(it => (it.day, it.total.units))
+      == model.running.entries.filter(it => it.who == who).map(it => (it.day, it.total * 100))
+  }
+
+  past = clients[0].send(Server.history.past_cycles())
+  expect past.map(it => (it.starts, plus(it.last_day, 1), it.known.units))
     == model.closed.reversed()
       .filter(it => not it.entries.is_empty())
-      .map(it => (it.starts, it.known() * 100))
+      .map(it => (it.starts, it.renews, it.known() * 100))
   expect_parts_agree(board)
 }
 
@@ -351,5 +373,54 @@ test "the server agrees with the model when the first day moves later" with scen
     :enter_now(:bo, 1),
     :renew_on(:first),
     :enter_now(:bo, 1),
+  ])
+}
+
+// ## Dates that keep moving
+
+type Move =
+  | read(Who, SmallTotal, Back)
+  | day(Renewal, has_renewed: Bool)
+  | zone(Place)
+  | pause(Pause)
+
+type Moves = List<Move> where 6 <= it.size <= 16
+
+// With fewer kinds of step, far more of these bring readings back.
+test "the server agrees with the model as the dates keep moving" (renewal: Renewal, moves: Moves)
+    with scenarios, test_tabs {
+  set_time_limit(5m)
+  play_steps(renewal, moves.map(move => match move {
+    :read(who, total, back) => if back is :tomorrow {
+      Step.enter_now(who, total)
+    } else {
+      Step.enter(who, total, back)
+    }
+    :day(day, has_renewed) => if has_renewed { Step.renew_on(day) } else { Step.set_renewal(day) }
+    :zone(place) => Step.set_place(place)
+    :pause(pause) => Step.pause(pause)
+  }))
+}
+
+test "the server agrees with the model when several closed cycles come back at once"
+    with scenarios, test_tabs {
+  play_steps(:second, [
+    :enter(:bo, 1, :last_week),
+    :enter_now(:bo, 3),
+    :enter_now(:cy, 1),
+    :move_on(:cy),
+    :renew_on(:middle),
+    :enter(:bo, 2, :yesterday),
+    :renew_on(:late),
+    :enter_now(:bo, 4),
+    :renew_on(:first),
+    :enter_now(:bo, 3),
+    :set_renewal(:second),
+    :take_back(:bo),
+    :set_renewal(:second),
+    :take_back(:bo),
+    :restart,
+    :pause(:days),
+    :set_renewal(:late),
   ])
 }
