@@ -1,15 +1,7 @@
 # Notes
 
 ## Open questions
-- **Should a closed cycle's readings count in new dates that include them?** They don't. If Ann read
-  30 GB on March 1, and the renewal day is corrected from the 2nd to the 10th a day later, the cycle
-  from February 10 starts at 0 and accepts 1 GB from her. The holder is asked first, but by the
-  calendar that's a reading that fell. The alternatives are to bring those readings back, or to
-  refuse the change until the dates are clear of them.
-- **May a closed cycle be reopened?** If the holder mistypes the renewal day and agrees to start
-  afresh, going back would give the old dates with every total at 0. Since readings can't fall and a
-  past cycle never changes, that's refused until those dates are over. Meanwhile the holder can
-  choose a neighboring day. Reopening the old cycle would be kinder, but would bend those rules.
+None.
 
 ## Rules that always hold
 
@@ -26,10 +18,13 @@
 - A new reading replaces my earlier total for the cycle. It's never added to it.
 - My readings never fall within a cycle. Nor does a cycle start over: no two of a plan's cycles have
   the same first day, or the same number.
-- A reading counts only in the cycle that it was taken in. Everyone starts the next with none.
+- Each reading counts in exactly one cycle, whose dates hold its day. Everyone starts the next with
+  none.
+- A change of dates never alters, loses or doubles anyone's reading.
 - A reading is never dated later than when it's entered, except that it may share the day and hour
   of my last one if the plan's clock has gone back.
-- A reading that's an hour old is never changed or removed, unless the plan is closed.
+- A reading that's an hour old is never changed or removed, unless the plan is closed. It only moves
+  to another cycle when an earlier first day brings it back.
 - Only I can enter or take back my readings and my heavy days. The account holder can't.
 
 ### The forecast
@@ -47,7 +42,8 @@
 - Nobody gets onto a plan unless they started it, or were invited and accepted.
 - Only I or the account holder can take me off a plan, and the holder is always on it.
 - Only the account holder or whoever is invited can end an invitation.
-- A plan is only closed once its holder is alone on it. Until then, its past cycles never change.
+- A plan is only closed once its holder is alone on it. Until then, a past cycle only changes by
+  giving up days, and their readings, to an earlier first day.
 - Nobody outside my plan sees anything of it, apart from an invitation's plan and sender.
 
 ## Other rules that a user would notice
@@ -63,17 +59,23 @@
   then stands again. The hour ends early if the cycle does, so a typo can stay in History.
 - The page asks before it saves a reading that's far above the estimate.
 - A new allowance applies to the whole of this cycle. Past cycles keep theirs.
-- A new renewal day or time zone moves this cycle's dates. If that would leave one of its readings
-  outside them, the cycle is closed and a fresh one starts with no readings.
-- If they move the first day later, and the cycle's readings are all within them, the holder says
-  which happened. If the day was wrong, the readings stay. If the plan really renewed, they go to
-  History and everyone starts with none.
-- New dates may overlap a closed cycle's, and its readings still don't count in them.
-- The holder is asked before new dates close a cycle, give its readings a later first day, or take in
-  a closed cycle's readings. If that only comes about while the change is on its way, it's refused,
-  and they're asked when they retry.
-- A new renewal day or time zone is refused if this cycle would then start on the same day as a
-  closed one, or end before a closed one began. The refusal says from which day it can be made.
+- A new renewal day or time zone moves this cycle's dates.
+- If the first day moves later, past one of this cycle's readings, the cycle is closed and a fresh
+  one starts with no readings. If they're all within the new dates, the holder says which happened.
+  If the day was wrong, they stay. If the plan really renewed, they go to History in the same way.
+  A cycle that's closed early keeps its dates, so it can overlap the next.
+- If the first day moves earlier, every reading in History that was taken within the new dates counts
+  again, in the order taken, along with those entered since. That includes a leaver's, and may reopen
+  a closed cycle on its own first day, or give someone more than 500 readings.
+- A closed cycle that overlaps those dates keeps its earlier readings, and then ends the day before
+  the new first day, even if none came back. With none left it leaves History, and the cycle before
+  it sets the first guess.
+- New dates are refused if someone's total would fall, or a reading would lie after the new last day.
+  So is a later first day that a closed cycle already has, which only an earlier release's data
+  allows. The refusal says why, and from which day the change can be made.
+- The holder is asked before new dates close a cycle, give its readings a later first day, or bring
+  readings back. If their answer no longer fits when the change arrives, or there's none, it's
+  refused, and they're asked when they retry.
 - Someone who is invited counts in the estimate before they join, since their phone is using data.
 - An invitation sends no mail. It waits for whoever signs in with that address, until it's withdrawn.
 - Someone who leaves or is removed stays listed for that cycle, even with no reading. Their readings

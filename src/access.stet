@@ -6,6 +6,7 @@ import time { Date }
 import server/backend { Tx, User }
 import server/private_rows { Private, Reader }
 import ../share/cycle { Cycle }
+import ./reopening
 import ./state { Departure, HeavyDay, Invitation, Plan, State }
 import ./tally { Tally }
 import ./wall_clock { WallTime }
@@ -58,9 +59,15 @@ pub fn Viewer.cycle(self, db: State, now: Moment) -> Cycle {
   latest.as_of(@wall_time(now).day, @plan.terms)
 }
 
-pub fn Viewer.saved_cycle(self, db: State, number: Int) -> Cycle? {
-  if db.cycles.get(@plan_id) is some(latest) and latest.number == number { return latest }
-  db.past_cycles.get((@plan_id, number))
+// Up to `limit` cycles before the running one, newest first. Their numbers may have gaps.
+pub fn Viewer.closed_cycles(self, db: State, running: Cycle, limit: Size) -> List<Cycle> {
+  var closed = db.past_cycles.all().under(@plan_id).reversed().limit(limit).values()
+  if db.cycles.get(@plan_id) is some(latest) and latest.number != running.number {
+    closed.insert(0, latest)
+  }
+
+  closed.truncate(limit)
+  closed
 }
 
 // The oldest is first.
@@ -131,7 +138,8 @@ pub fn check_on_no_plan(db: State, user: User) {
 }
 
 // ## Readings
-// Everyone on a plan may see all of its readings, but can only change their own.
+// Everyone on a plan may see all of its readings, but can only change their own. The holder's
+// new dates can move anyone's to another cycle.
 
 pub fn Viewer.tally_of(self, db: State, cycle: Cycle, user_id: Str) -> Tally {
   state.tally_in(db.tallies.get((@plan_id, cycle.number, user_id)), @reader)
@@ -142,6 +150,10 @@ pub fn Viewer.own_tally(self, db: State, cycle: Cycle) -> Tally { @tally_of(db, 
 pub fn Viewer.save_own_tally(self, edit db: State, cycle: Cycle, own: Tally) {
   db.save_cycle(@plan_id, cycle)
   db.tallies.put((@plan_id, cycle.number, @id), Private(@plan_id, own))
+}
+
+pub fn Viewer.bring_back_readings(self, edit db: State, cycle: Cycle) {
+  reopening.bring_back(edit db, @reader, cycle)
 }
 
 // By user id. This has anyone who has left since their reading, too.

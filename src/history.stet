@@ -47,14 +47,9 @@ export query this_cycle(user: User, db: State, now: Now) -> List<Entry> {
 // The newest is first. A cycle that had no readings is left out.
 export query past_cycles(user: User, db: State, now: Now) -> List<PastCycle> {
   viewer = access.member(db, user)
-  current = viewer.cycle(db, now)
-  var past = List<PastCycle>()
-  for number in reverse current.number - cycles_shown..current.number {
-    ended = summary(db, viewer, viewer.saved_cycle(db, number) else continue)
-    if not ended.readings.is_empty() { past.push(ended) }
-  }
-
-  past
+  viewer.closed_cycles(db, viewer.cycle(db, now), cycles_shown)
+    .map(cycle => summary(db, viewer, cycle))
+    .filter(ended => not ended.readings.is_empty())
 }
 
 fn summary(db: State, viewer: Viewer, cycle: Cycle) -> PastCycle {

@@ -1,5 +1,5 @@
 // Starting a plan, and its terms.
-import calls { Edit }
+import calls { CallError, Edit }
 import tzdata
 import zone
 import server/backend { Now, Tx, User }
@@ -40,9 +40,9 @@ export mutation start(user: User, edit db: State, edit tx: Tx, terms: Terms) {
 
 // What new dates can do to readings. Each needs the holder's agreement.
 pub type Outcome =
-  | closes_cycle     // The running cycle's readings all become history.
-  | keeps_readings   // The first day was wrong, so they stay under a later one.
-  | overlaps_closed  // The dates take in a day that has a reading in a closed cycle.
+  | closes_cycle    // The running cycle's readings all become history.
+  | keeps_readings  // The first day was wrong, so they stay under a later one.
+  | brings_back     // An earlier first day takes in readings from History, which count again.
 
 // `agreed` is what the holder chose when they were asked. A reading may have come in since.
 export mutation set_terms(
@@ -77,24 +77,12 @@ export mutation set_terms(
   running = viewer.cycle(db, tx.now)
   moved = cycle_around(wall_time(tx.now, terms.zone).day, terms, running.number)
   choices = choices_between(running, moved, db, viewer)
-  is_chosen = agreed is some(outcome) and choices.has(outcome)
-  if not is_chosen and not choices.is_empty() {
+  outcome = if agreed is some(it) and choices.has(it) { agreed } else { copy choices.first() }
+  move_dates(edit db, viewer, running, moved, outcome)
+
+  // This comes last so that dates which can't be had are refused for that. Failing saves nothing.
+  if outcome is not none and outcome != agreed {
     fail calls.invalid("These dates would now affect a reading. Save again to decide on that.")
-  }
-
-  is_fresh = is_chosen and agreed == :closes_cycle
-  next = if is_fresh { Cycle { ..moved, number: running.number + 1 } } else { moved }
-  spec was_valid = invariants.is_valid(db)
-  db.save_cycle(viewer.plan_id, next)
-
-  // These steps lead the prover to the rules for a cycle's new dates.
-  prove if was_valid { db.has_readings_within(viewer.plan_id, next.number, next) }
-  prove if was_valid and next != Cycle { ..running, allowance: next.allowance } {
-    every number: Int {
-      if db.past_cycles.row((viewer.plan_id, number)) is some(closed) {
-        closed.starts != next.starts and closed.starts < next.renews
-      }
-    }
   }
 
   db.plans.put(viewer.plan_id, Plan { ..viewer.plan, terms })
@@ -108,40 +96,58 @@ export query choices_for(user: User, db: State, now: Now, terms: Terms) -> List<
   check_zone(terms.zone)
   running = viewer.cycle(db, now)
   moved = cycle_around(wall_time(now, terms.zone).day, terms, running.number)
-  choices_between(running, moved, db, viewer)
+  choices = choices_between(running, moved, db, viewer)
+
+  var trial = copy db
+
+  // allow(lost-edit): it's a dry run, so that nobody is asked about dates that would be refused.
+  move_dates(edit trial, viewer, running, moved, copy choices.first())
+  choices
 }
 
 // New terms move the running cycle's dates. But a reading only counts in the cycle that it was
-// taken in, so if one would be left outside the new dates, a fresh cycle has to start.
+// taken in, so if one would be left before the new dates, a fresh cycle has to start.
 fn choices_between(running: Cycle, moved: Cycle, db: State, viewer: Viewer) -> List<Outcome> {
+  if moved.starts < running.starts {
+    takes_in_history = viewer.saved_cycles(db).any(saved => {
+      saved.number != running.number and viewer.tallies(db, saved.number)
+        .any((_, tally) => { tally.readings.any(it => moved.has(it.taken.day)) })
+    })
+
+    return if takes_in_history { [:brings_back] } else { [] }
+  }
+
   tallies = viewer.tallies(db, running.number)
-  if not tallies.all((_, tally) => tally.is_within(moved)) {
-    check_no_repeat(Cycle { ..moved, number: running.number + 1 }, viewer.saved_cycles(db))
-    return [:closes_cycle]
+  if moved.starts == running.starts or tallies.is_empty() { return [] }
+
+  // Only the holder knows whether totals within the new dates were counted from their first day.
+  if tallies.all((_, tally) => tally.is_within(moved)) {
+    [:keeps_readings, :closes_cycle]
+  } else {
+    [:closes_cycle]
   }
+}
 
-  if moved == Cycle { ..running, allowance: moved.allowance } { return [] }
-  check_no_repeat(moved, viewer.saved_cycles(db))
-
-  // Only the holder knows whether these totals were counted from the new first day.
-  if moved.starts > running.starts and not tallies.is_empty() {
-    return [:keeps_readings, :closes_cycle]
-  }
-
-  for saved in viewer.saved_cycles(db) {
-    if saved.renews <= moved.starts { continue }
-    for _, tally in viewer.tallies(db, saved.number) {
-      if tally.readings.any(it => moved.has(it.taken.day) and not running.has(it.taken.day)) {
-        return [:overlaps_closed]
-      }
+fn move_dates(edit db: State, viewer: Viewer, running: Cycle, moved: Cycle, outcome: Outcome?) {
+  next = if outcome == :closes_cycle { Cycle { ..moved, number: moved.number + 1 } } else { moved }
+  db.save_cycle(viewer.plan_id, next)
+  if next == Cycle { ..running, allowance: next.allowance } { return }
+  if next.starts < running.starts {
+    _ = viewer.bring_back_readings(edit db, next) catch fall {
+      name = account.name_of(db, fall.user_id)
+      fail too_soon("Readings would come back from History, and {name}'s total would fall.", next)
     }
   }
 
-  []
+  if not viewer.tallies(db, next.number).all((_, tally) => tally.is_within(next)) {
+    fail too_soon("A reading would lie after this cycle's new last day.", next)
+  }
+
+  check_no_repeat(next, viewer.saved_cycles(db))
 }
 
-// A closed cycle keeps its readings, so if its first day began another, everyone's total since that
-// day would fall to 0. That day may also be still to come, if a new time zone turns the date back.
+// An earlier release could leave a closed cycle that began after the running one. It keeps its
+// readings, so if its first day began another, everyone's total since that day would fall to 0.
 fn check_no_repeat(next: Cycle, saved: [Cycle]) {
   claim succeeds == every closed in saved {
     closed.number == next.number or (closed.starts != next.starts and closed.starts < next.renews)
@@ -150,12 +156,15 @@ fn check_no_repeat(next: Cycle, saved: [Cycle]) {
   for closed in saved {
     if closed.number == next.number { continue }
     if closed.starts == next.starts or closed.starts >= next.renews {
-      day = zone.format("%b %-d", next.renews.start_of_day())
-      fail calls.invalid(
-        "That would start a closed cycle over, without its readings. You can make this change from {day}."
-      )
+      fail too_soon("That would start a closed cycle over, without its readings.", next)
     }
   }
+}
+
+// Once the dates that were refused are over, the same terms give others.
+fn too_soon(why: Str, refused: Cycle) -> CallError {
+  day = zone.format("%b %-d", refused.renews.start_of_day())
+  calls.invalid("{why} You can make this change from {day}.")
 }
 
 fn check_zone(name: Str) {

@@ -1,7 +1,10 @@
 import test_tabs { css, open_blank_tab, open_tab, wait }
 import server/scenarios { TestClient, anonymous }
+import ../share/cycle { date }
+import ./access { viewer_in }
 import ./account { join_by_form, joined, sign_in_by_form }
 import ./main { play }
+import ./state { family, march }
 
 // A scene starts on March 1, so this plan has 1 GB for each day of its first cycle.
 pub const family_terms = Terms { name: "The Parks", allowance: 31, renewal_day: 1, zone: "UTC" }
@@ -104,4 +107,21 @@ test "the time zone starts as the device's, and can be picked by typing" with sc
     tab.click("Save")
     expect ann.send(Server.plans.overview()).terms.zone == "America/Los_Angeles"
   })
+}
+
+// An earlier release could close March, with Bo's reading, and then run from February 20.
+test "a closed cycle that overlaps from an earlier release isn't started over, but can come back" {
+  var db = family()
+  running = cycle_around(date("2027-03-10"), Terms { ..family_terms, renewal_day: 20 }, 3)
+  db.save_cycle("p", running)
+  viewer = viewer_in(db, "ann")
+
+  var trial = copy db
+  expect move_dates(edit trial, viewer, running, Cycle { ..march(), number: 3 }, none) fails e
+    and e.message.starts_with("That would start a closed cycle over")
+
+  earlier = cycle_around(date("2027-03-10"), Terms { ..family_terms, renewal_day: 19 }, 3)
+  expect choices_between(running, earlier, db, viewer) == [:brings_back]
+  move_dates(edit db, viewer, running, earlier, :brings_back)
+  expect viewer.tally_of(db, earlier, "bo").total() == 3 and db.past_cycles.size() == 0
 }

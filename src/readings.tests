@@ -8,7 +8,7 @@ import ./account { joined }
 import ./board { board_of }
 import ./invitations { relative }
 import ./main { play }
-import ./plans { change_terms, family_terms, with_plan }
+import ./plans { Outcome, change_terms, family_terms, with_plan }
 import ./history
 
 // Enters a reading in the cycle that's running, as taken now or on `day`.
@@ -187,30 +187,30 @@ test "a reading that arrives as new dates are being saved doesn't close the cycl
   })
 }
 
-test "the holder is asked before new dates take in readings that won't count"
+test "a reading that goes to History as earlier dates are being saved doesn't come back unasked"
     with scenarios, test_tabs {
+  agreed: Outcome? = each(none, :closes_cycle, :keeps_readings)
   play(() => {
-    ann = with_plan("ann", Terms { ..family_terms, renewal_day: 2 })
+    terms = Terms { ..family_terms, renewal_day: 2 }
+    ann = with_plan("ann", terms)
+    on_the_tenth = Terms { ..terms, renewal_day: 10 }
+    expect ann.send(Server.plans.choices_for(on_the_tenth)).is_empty()
     report(ann, 30)
     wait(15h)
-    tab = ann.open_tab("/plan")
-    tab.type("Renews on day", "10")
-    tab.click("Save")
-    expect tab.is_visible("This cycle runs Mar 2 – Apr 1.")
-    expect tab.is_visible("Leave earlier readings out?")
-    tab.click("Change the dates")
-    expect tab.is_visible("This cycle runs Feb 10 – Mar 9.")
-    expect ann.send(Server.history.past_cycles()).map(it => it.known) == [30]
+    expect ann.send(Server.plans.set_terms(Edit.of(terms, on_the_tenth), agreed: agreed)) fails e
+      and e.message.contains("Save again")
+    expect past_cycles(ann) == ["2027-02-02 to 2027-03-01: ann 30.00"]
   })
 }
 
-test "agreeing to an overlap isn't agreeing to close the cycle" with scenarios {
+test "agreeing to anything else isn't agreeing to close the cycle" with scenarios {
+  agreed: Outcome = each(:brings_back, :keeps_readings)
   play(() => {
     terms = Terms { ..family_terms, renewal_day: 10 }
     ann = with_plan("ann", terms)
     report(ann, 5, day: "2027-02-15")
     change = Edit.of(terms, Terms { ..terms, renewal_day: 21 })
-    expect ann.send(Server.plans.set_terms(change, agreed: :overlaps_closed)) fails e
+    expect ann.send(Server.plans.set_terms(change, agreed: agreed)) fails e
       and e.message.contains("Save again")
   })
 }
@@ -357,29 +357,51 @@ test "a mistyped day can be put back, which reopens its cycle" with scenarios, t
   })
 }
 
-// ## Dates that come back
-// Each of these once gave a cycle that had readings a second run, with every total at 0.
-
-test "the renewal day can't go back to a closed cycle's, until those dates are over"
-    with scenarios, test_tabs {
+test "readings come back in the order taken, among those entered since" with scenarios, test_tabs {
   play(() => {
     terms = Terms { ..family_terms, renewal_day: 3 }
     ann = with_plan("ann", terms)
     report(ann, 5, day: "2027-02-20")
+    report(ann, 9, day: "2027-02-27")
     change_terms(ann, Terms { ..terms, renewal_day: 21 })
-    expect change_terms(ann, terms) fails e and e.message.ends_with("from Mar 3.")
-
-    tab = ann.open_tab("/plan")
-    tab.type("Renews on day", "3")
-    tab.click("Save")
-    expect tab.screen().contains("That would start a closed cycle over")
-    expect tab.is_visible("This cycle runs Feb 21 – Mar 20.")
-    tab.close()
-
-    wait(39h)
+    report(ann, 7, day: "2027-02-24")
     change_terms(ann, terms)
-    expect ann.send(Server.plans.overview()).cycle.starts == date("2027-03-03")
+    expect ann.send(Server.history.this_cycle()).map(it => it.total) == [9, 7, 5]
   })
+}
+
+test "a reopened cycle still takes its first guess from the one before it"
+    with scenarios, test_tabs {
+  play(() => {
+    ann = with_plan("ann", on_the_second)
+    report(ann, 10)
+    wait(48h)
+    report(ann, 1)
+    before = board_of(ann)
+    change_terms(ann, Terms { ..on_the_second, renewal_day: 3 }, has_renewed: true)
+    change_terms(ann, on_the_second)
+    expect board_of(ann).outlook == before.outlook
+    expect past_cycles(ann) == ["2027-02-02 to 2027-03-01: ann 10.00"]
+  })
+}
+
+test "a reading that arrives with an earlier first day is never lost, or followed by a lower one"
+    with scenarios, test_tabs {
+  simulate(only: [], () => play(() => {
+    ann = with_plan("ann", on_the_second)
+    bo = relative(ann, "bo")
+    report(bo, 30)
+    wait(15h)
+    change = Edit.of(on_the_second, Terms { ..on_the_second, renewal_day: 10 })
+    statuses = tasks.all(
+      () => bo.post_call(Server.readings.enter(date("2027-03-02"), 1, none)).status(),
+      () => ann.post_call(Server.plans.set_terms(change, agreed: :brings_back)).status(),
+    )
+
+    is_back = past_cycles(ann).is_empty()
+    expect statuses == if is_back { (400, 200) } else { (200, 400) }
+    expect board_of(ann).known.units == if is_back { 3000 } else { 100 }
+  }))
 }
 
 // It's March 1 in UTC, and February 28 in Honolulu for one more hour.
@@ -388,21 +410,25 @@ test "a new time zone can't go back over a renewal" with scenarios, test_tabs {
     ann = with_plan("ann")
     report(ann, 5)
     honolulu = Terms { ..family_terms, zone: "Pacific/Honolulu" }
-    expect change_terms(ann, honolulu) fails e and e.message.ends_with("from Mar 1.")
+    expect change_terms(ann, honolulu) fails e
+      and e.message
+        == "A reading would lie after this cycle's new last day. You can make this change from Mar 1."
     wait(1h)
     change_terms(ann, honolulu)
     expect latest(ann).total == 5
   })
 }
 
-test "a new time zone can't bring back the cycle that has just ended" with scenarios, test_tabs {
+test "a new time zone can reopen the cycle that has just ended" with scenarios, test_tabs {
   play(() => {
     terms = Terms { ..family_terms, renewal_day: 2 }
     ann = with_plan("ann", terms)
     report(ann, 5)
     wait(15h)
-    expect change_terms(ann, Terms { ..terms, zone: "America/New_York" }) fails e
-      and e.message.ends_with("from Mar 2.")
+    change_terms(ann, Terms { ..terms, zone: "America/New_York" })
+    expect board_of(ann).cycle.starts == date("2027-02-02") and latest(ann).total == 5
+    wait(5h)
+    expect past_cycles(ann) == ["2027-02-02 to 2027-03-01: ann 5.00"]
   })
 }
 

@@ -1,8 +1,10 @@
 // What every change to the saved data has to satisfy. `State.rules` asks each of these, and
 // state.tests breaks each on purpose. `actor` is the user who is making the change.
+import time { Date }
 import server/private_rows
 import ../share/cycle { Cycle, cycle_around }
 import ./state { State, tally_in }
+import ./tally { Reading }
 import ./wall_clock { wall_time }
 
 // ## Plans and their people
@@ -125,19 +127,10 @@ pub fn cycles_close_for_a_reason(before: State, after: State, now: Moment) -> Bo
     if next.number == closed.number { return true }
     plan = before.plans.get(plan_id) else return false
     is_over = closed.renews <= wall_time(now, plan.terms.zone).day
+    has_readings = before.has_readings(private_rows.read_as(plan_id), closed.number)
     next.number > closed.number
-      and after.past_cycles.get((plan_id, closed.number)) == closed
-      and (is_over
-        or not has_readings_within(before, plan_id, closed.number, next)
-        or (next.starts > closed.starts and has_readings(before, plan_id, closed.number)))
-  })
-}
-
-fn has_readings(db: State, plan_id: Str, number: Int) -> Bool {
-  claim result or every user_id: Text { db.readings_of(plan_id, number, user_id).is_empty() }
-
-  db.tallies.keys_in(:under((plan_id, number))).any(key => {
-    not tally_in(db.tallies.get(key), private_rows.read_as(plan_id)).readings.is_empty()
+      and is_kept(closed, (plan_id, closed.number), before, after, now)
+      and (is_over or (next.starts > closed.starts and has_readings))
   })
 }
 
@@ -184,18 +177,31 @@ fn repeats_no_past_cycle(db: State, plan_id: Str, cycle: Cycle) -> Bool {
   true
 }
 
-pub fn past_cycles_really_ran(before: State, after: State) -> Bool {
-  after.past_cycles.all_changes(before.past_cycles, ((plan_id, number), _, new_cycle) => {
-    closed = new_cycle else return true
-    running = after.cycles.get(plan_id) else return false
-    before.cycles.get(plan_id) == closed and number == closed.number and number != running.number
+pub fn past_cycles_really_ran(before: State, after: State, now: Moment) -> Bool {
+  after.past_cycles.all_changes(before.past_cycles, (key, old_cycle, _) => {
+    if old_cycle is not none { return true }
+    ended = before.cycles.get(key.0) else return false
+    running = after.cycles.get(key.0) else return false
+    key.1 == ended.number and key.1 != running.number and is_kept(ended, key, before, after, now)
   })
 }
 
-pub fn past_cycles_stay(before: State, after: State) -> Bool {
-  after.past_cycles.all_changes(before.past_cycles, ((plan_id, _), old_cycle, _) => {
-    old_cycle is none or not after.plans.has(plan_id)
+pub fn past_cycles_stay(before: State, after: State, now: Moment) -> Bool {
+  after.past_cycles.all_changes(before.past_cycles, (key, old_cycle, _) => {
+    closed = old_cycle else return true
+    not after.plans.has(key.0) or is_kept(closed, key, before, after, now)
   })
+}
+
+// Whether `closed` is saved as a past cycle. If an earlier first day takes some of its days, it
+// ends there, or goes if it has no readings left.
+fn is_kept(closed: Cycle, key: (Text, Int), before: State, after: State, now: Moment) -> Bool {
+  saved = after.past_cycles.get(key)
+  if saved == closed { return true }
+  first = earlier_first_day(before, after, key.0, now) else return false
+  if closed.renews <= first { return false }
+  saved == Cycle { ..closed, renews: first }
+    or (saved is none and not after.has_readings(private_rows.read_as(key.0), key.1))
 }
 
 pub fn new_dates_hold_readings(before: State, after: State) -> Bool {
@@ -220,18 +226,20 @@ fn has_readings_within(db: State, plan_id: Str, number: Int, dates: Cycle) -> Bo
 }
 
 // ## People's figures
-// Closing a plan deletes these, whoever's they are.
+// Closing a plan deletes these, whoever's they are. An earlier first day moves readings from one
+// cycle to another, and the last section has the rules for that.
 
-pub fn only_own_readings(before: State, after: State, actor: Str) -> Bool {
+pub fn only_own_readings(before: State, after: State, actor: Str, now: Moment) -> Bool {
   after.tallies.all_changes(before.tallies, ((plan_id, _, user_id), _, stored) => {
     if stored is none and not after.plans.has(plan_id) { return true }
+    if moves_earlier(before, after, plan_id, now) { return true }
     user_id == actor and before.is_on_plan(actor, plan_id) and stored?.owner == plan_id
   })
 }
 
-pub fn readings_are_in_their_cycle(before: State, after: State) -> Bool {
+pub fn readings_are_in_their_cycle(before: State, after: State, now: Moment) -> Bool {
   after.tallies.all_changes(before.tallies, ((plan_id, number, _), old_row, new_row) => {
-    if new_row is none { return true }
+    if new_row is none or moves_earlier(before, after, plan_id, now) { return true }
     cycle = after.cycles.get(plan_id) else return false
     reader = private_rows.read_as(plan_id)
     earlier = tally_in(old_row, reader).readings
@@ -244,6 +252,7 @@ pub fn readings_are_in_their_cycle(before: State, after: State) -> Bool {
 pub fn readings_are_not_postdated(before: State, after: State, now: Moment) -> Bool {
   after.tallies.all_changes(before.tallies, ((plan_id, _, _), old_row, new_row) => {
     plan = after.plans.get(plan_id) else return new_row is none
+    if moves_earlier(before, after, plan_id, now) { return true }
     clock = wall_time(now, plan.terms.zone)
     reader = private_rows.read_as(plan_id)
     earlier = tally_in(old_row, reader).readings
@@ -256,9 +265,9 @@ pub fn readings_are_not_postdated(before: State, after: State, now: Moment) -> B
 }
 
 // The rule below limits taking back to the first hour.
-pub fn totals_never_fall(before: State, after: State) -> Bool {
+pub fn totals_never_fall(before: State, after: State, now: Moment) -> Bool {
   after.tallies.all_changes(before.tallies, ((plan_id, _, _), old_row, new_row) => {
-    if not after.plans.has(plan_id) { return true }
+    if not after.plans.has(plan_id) or moves_earlier(before, after, plan_id, now) { return true }
     reader = private_rows.read_as(plan_id)
     (earlier, later) = (tally_in(old_row, reader), tally_in(new_row, reader))
     later.total() >= earlier.total()
@@ -268,7 +277,7 @@ pub fn totals_never_fall(before: State, after: State) -> Bool {
 
 pub fn settled_readings_stay(before: State, after: State, now: Moment) -> Bool {
   after.tallies.all_changes(before.tallies, ((plan_id, _, _), old_row, new_row) => {
-    if not after.plans.has(plan_id) { return true }
+    if not after.plans.has(plan_id) or moves_earlier(before, after, plan_id, now) { return true }
     reader = private_rows.read_as(plan_id)
     tally_in(old_row, reader).is_kept_by(tally_in(new_row, reader), now)
   })
@@ -286,4 +295,44 @@ pub fn heavy_days_are_their_plans(before: State, after: State) -> Bool {
   after.heavy_days.all_changes(before.heavy_days, ((plan_id, _, _), _, stored) => {
     stored is none or stored?.owner == plan_id
   })
+}
+
+// ## An earlier first day
+
+// The running cycle's new first day, if this change has moved that earlier. Only the holder can.
+fn earlier_first_day(before: State, after: State, plan_id: Str, now: Moment) -> Date? {
+  terms = (try before.plans.get(plan_id)).terms
+  running = (try before.cycles.get(plan_id)).as_of(wall_time(now, terms.zone).day, terms)
+  first = (try after.cycles.get(plan_id)).starts
+  if first < running.starts { first } else { none }
+}
+
+pub fn moves_earlier(before: State, after: State, plan_id: Str, now: Moment) -> Bool {
+  earlier_first_day(before, after, plan_id, now) is not none
+}
+
+pub fn closed_cycles_keep_earlier_readings(before: State, after: State, now: Moment) -> Bool {
+  after.tallies.all_changes(before.tallies, ((plan_id, number, _), old_row, new_row) => {
+    first = earlier_first_day(before, after, plan_id, now) else return true
+    if new_row is some(row) and row.owner != plan_id { return false }
+    reader = private_rows.read_as(plan_id)
+    after.cycles.get(plan_id)?.number == number
+      or tally_in(new_row, reader).readings
+        == tally_in(old_row, reader).readings.filter(it => it.taken.day < first)
+  })
+}
+
+pub fn readings_are_only_moved(before: State, after: State, now: Moment) -> Bool {
+  after.tallies.all_changes(before.tallies, ((plan_id, _, user_id), _, _) => {
+    not moves_earlier(before, after, plan_id, now)
+      or all_readings(after, plan_id, user_id) == all_readings(before, plan_id, user_id)
+  })
+}
+
+// One person's readings from every cycle, in an order that doesn't depend on where they're saved.
+fn all_readings(db: State, plan_id: Str, user_id: Str) -> List<Reading> {
+  db.tallies.keys_in(:under(plan_id))
+    .filter(key => key.2 == user_id)
+    .flat_map(key => tally_in(db.tallies.get(key), private_rows.read_as(plan_id)).readings)
+    .sorted_by(it => (it.entered_at, it.taken.hours(), it.total.units))
 }

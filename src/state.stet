@@ -154,7 +154,7 @@ pub State is saved_state.Stored {
 
     kept_readings = tx.keeps_rule(
       "people only enter their own readings",
-      rules.only_own_readings(before, after, actor),
+      rules.only_own_readings(before, after, actor, now),
     )
     proved require kept_readings
 
@@ -166,7 +166,7 @@ pub State is saved_state.Stored {
 
     kept_totals = tx.keeps_rule(
       "a total only falls when its latest reading is taken back",
-      rules.totals_never_fall(before, after),
+      rules.totals_never_fall(before, after, now),
     )
     proved require kept_totals
 
@@ -189,14 +189,14 @@ pub State is saved_state.Stored {
     proved require kept_cycles
 
     kept_past = tx.keeps_rule(
-      "a past cycle never changes while its plan is open",
-      rules.past_cycles_stay(before, after),
+      "a past cycle only changes by giving up days to an earlier first day",
+      rules.past_cycles_stay(before, after, now),
     )
     proved require kept_past
 
     kept_history = tx.keeps_rule(
       "only the cycle that was running becomes a past one",
-      rules.past_cycles_really_ran(before, after),
+      rules.past_cycles_really_ran(before, after, now),
     )
     proved require kept_history
 
@@ -214,7 +214,7 @@ pub State is saved_state.Stored {
 
     kept_in_cycle = tx.keeps_rule(
       "a reading is only saved in the cycle that it was taken in",
-      rules.readings_are_in_their_cycle(before, after),
+      rules.readings_are_in_their_cycle(before, after, now),
     )
     proved require kept_in_cycle
 
@@ -230,13 +230,24 @@ pub State is saved_state.Stored {
     )
     proved require kept_terms
 
+    kept_earlier = tx.keeps_rule(
+      "a closed cycle keeps its readings from before an earlier first day",
+      rules.closed_cycles_keep_earlier_readings(before, after, now),
+    )
+    proved require kept_earlier
+
+    tx.guard_rule(
+      "an earlier first day never alters, loses or doubles a reading",
+      rules.readings_are_only_moved(before, after, now),
+    )
+
     // These are proved too. Their proofs rest on the invariants below, which each mutation keeps.
     dates_hold = rules.new_dates_hold_readings(before, after)
     tx.guard_rule("new dates never carry a reading into another cycle", dates_hold)
 
     closes_fairly = rules.cycles_close_for_a_reason(before, after, now)
     tx.guard_rule(
-      "a cycle only closes when it's over, or new dates move from under a reading",
+      "a cycle only closes when it's over, or has readings and gets a later first day",
       closes_fairly,
     )
 
@@ -319,6 +330,20 @@ pub fn tally_in(stored: Private<Tally>?, reader: Reader) -> Tally {
 
   row = stored else return Tally {}
   row.read(reader) else Tally {}
+}
+
+// Whether anyone has a reading in this cycle of the reader's plan.
+pub fn State.has_readings(self, reader: Reader, number: Int) -> Bool {
+  claim result == any user_id: Text { @readings_of(reader.owner, number, user_id).size > 0 }
+
+  for key in @tallies.keys_in(:under((reader.owner, number))) {
+    if not tally_in(@tallies.get(key), reader).readings.is_empty() {
+      prove @readings_of(reader.owner, number, key.2).size > 0
+      return true
+    }
+  }
+
+  false
 }
 
 // For claims: the readings that are saved for one person in one cycle, oldest first.

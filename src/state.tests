@@ -163,8 +163,8 @@ test "a member can only move a cycle on, once it has ended" {
   expect broken_rule("bo", on: "2027-04-01", db => db.save_cycle("p", april)) is none
 }
 
-test "a past cycle never changes" {
-  rule = "a past cycle never changes while its plan is open"
+test "a past cycle doesn't change while the first day stands" {
+  rule = "a past cycle only changes by giving up days to an earlier first day"
   expect broken_rule("ann", db => db.past_cycles.put(("p", 1), march())) == rule
   expect broken_rule("ann", db => db.past_cycles.remove(("p", 1))) == rule
 }
@@ -196,8 +196,8 @@ test "a cycle is saved with today's dates, by its plan's terms" {
     == rule
 }
 
-test "a cycle only closes when it's over, or new dates move from under a reading" {
-  rule = "a cycle only closes when it's over, or new dates move from under a reading"
+test "a cycle only closes when it's over, or has readings and gets a later first day" {
+  rule = "a cycle only closes when it's over, or has readings and gets a later first day"
   (fifth, sixth) = (Terms { ..bigger, renewal_day: 5 }, Terms { ..bigger, renewal_day: 6 })
   for later in [fifth, sixth] {
     expect broken_rule("ann", db => set_terms(edit db, later, number: 3)) is none
@@ -226,9 +226,11 @@ test "no cycle starts over" {
 
   // At midnight on March 1 in UTC, it's still February in Honolulu.
   honolulu = Terms { ..family_terms, zone: "Pacific/Honolulu" }
-  expect broken_rule("ann", on: "2027-03-01", db => {
+  var unread = family()
+  unread.tallies.remove(("p", 2, "bo"))
+  expect broken_rule("ann", on: "2027-03-01", from: unread, db => {
     db.plans.put("p", Plan { holder_id: "ann", terms: honolulu })
-    db.save_cycle("p", cycle_around(date("2027-02-28"), honolulu, 3))
+    db.save_cycle("p", cycle_around(date("2027-02-28"), honolulu, 2))
   }) == rule
 
   // The holder has started afresh from March 6, and goes back to the 1st.
@@ -241,7 +243,7 @@ test "no cycle starts over" {
   }) is none
 
   // With no February saved, it's the renewal to come that would repeat March.
-  var young = family()
+  var young = copy restarted
   young.past_cycles.remove(("p", 1))
   expect broken_rule("ann", on: "2027-03-01", from: young, db => {
     db.plans.put("p", Plan { holder_id: "ann", terms: honolulu })
@@ -387,4 +389,60 @@ test "a closed plan leaves nothing behind" {
       else => db.heavy_days.put(("p", date("2027-03-12"), "ann"), Private("p", film))
     }
   }) == "a closed plan leaves nothing behind"
+}
+
+// ## An earlier first day
+
+// Bo also read twice in February, on either side of the 20th.
+fn with_february() -> State {
+  var db = family()
+  db.tallies.insert(("p", 1, "bo"), row_of([reading(1, "2027-02-10"), reading(2, "2027-02-25")]))
+  db
+}
+
+fn february(renews: Str) -> Cycle {
+  Cycle { number: 1, starts: date("2027-02-01"), renews: date(renews), allowance: 31 }
+}
+
+// Returns the rule that's broken if `user_id` moves the first day to February 20, with this slip.
+fn broken_by_slip(user_id: Str = "ann", slip: fn(edit State)) -> Text? {
+  broken_rule(user_id, from: with_february(), db => {
+    set_terms(edit db, Terms { ..family_terms, renewal_day: 20 })
+    db.past_cycles.put(("p", 1), february("2027-02-20"))
+    db.tallies.put(("p", 1, "bo"), row_of([reading(1, "2027-02-10")]))
+    db.tallies.put(("p", 2, "bo"), row_of([reading(2, "2027-02-25"), reading(3, "2027-03-05")]))
+    slip(edit db)
+  })
+}
+
+test "only the account holder brings readings back" {
+  expect broken_by_slip(_ => {}) is none
+  expect broken_by_slip(user_id: "bo", _ => {}) == "only the account holder changes a plan"
+}
+
+test "an earlier first day never alters, loses or doubles a reading" {
+  rule = "an earlier first day never alters, loses or doubles a reading"
+  (back, own) = (reading(2, "2027-02-25"), reading(3, "2027-03-05"))
+  wrong: List<Reading> = each(
+    [own],
+    [back],
+    [back, back, own],
+    [Reading { ..back, total: 2.5 }, own],
+    [Reading { ..back, entered_at: own.entered_at }, own],
+  )
+  expect broken_by_slip(db => db.tallies.put(("p", 2, "bo"), row_of(wrong))) == rule
+  expect broken_by_slip(db => db.tallies.put(("p", 2, "ann"), row_of([back]))) == rule
+}
+
+test "a closed cycle keeps its readings from before an earlier first day" {
+  rule = "a closed cycle keeps its readings from before an earlier first day"
+  expect broken_by_slip(db => db.tallies.remove(("p", 1, "bo"))) == rule
+  expect broken_by_slip(db => db.tallies.put(("p", 2, "ann"), Private("q", Tally {}))) == rule
+}
+
+test "a closed cycle ends the day before an earlier first day, and only goes if it's empty" {
+  rule = "a past cycle only changes by giving up days to an earlier first day"
+  wrong = each(february("2027-02-19"), Cycle { ..february("2027-02-20"), allowance: 50 })
+  expect broken_by_slip(db => db.past_cycles.put(("p", 1), wrong)) == rule
+  expect broken_by_slip(db => db.past_cycles.remove(("p", 1))) == rule
 }

@@ -1,4 +1,5 @@
 // One person's readings in one cycle.
+import time { Date }
 import ../share/cycle { Cycle }
 import ../share/gigabytes { Total }
 import ./wall_clock { WallTime }
@@ -76,6 +77,23 @@ pub fn Tally.without_latest(self, now: Moment) -> Tally? {
 
   if (try @readings.last()).is_settled(now) { return none }
   Tally { readings: @readings[..@readings.size - 1] }
+}
+
+pub fn Tally.before(self, day: Date) -> Tally {
+  claim never panics
+  claim result.readings == @readings.filter(it => it.taken.day < day)
+
+  Tally { readings: @readings.filter(it => it.taken.day < day) }
+}
+
+// Puts readings from a closed cycle among these, in the order taken. Within an hour they go first,
+// since they were entered first. Returns none if the total would then fall.
+pub fn Tally.joined_by(self, returning: [Reading]) -> Tally? {
+  claim never panics
+  claim if result is some(joined) { is_permutation(joined.readings, returning + @readings) }
+
+  readings = (returning + @readings).sorted_by(it => it.taken.hours())
+  if never_falls(readings) { Tally { readings } } else { none }
 }
 
 // Whether `later` still has each of these readings that can no longer be taken back.

@@ -91,15 +91,15 @@ fn is_agreed(outcome: Outcome) -> Bool {
   match outcome {
     :closes_cycle => await dialog.confirm(
       "Start a fresh cycle?",
-      detail: "With these dates, the plan has renewed since some of the readings were taken. All of them will move to History, and everyone will need to enter a new one. You won't be able to go back to this cycle's dates.",
+      detail: "With these dates, the plan has renewed since some of the readings were taken. All of them will move to History, and everyone will need to enter a new one.",
       accept: "Start afresh",
       is_destructive: true,
     )
     :keeps_readings => panic("that's never the only choice")
-    :overlaps_closed => await dialog.confirm(
-      "Leave earlier readings out?",
-      detail: "These dates take in readings that are already in History. Those won't count in this cycle, so the board will show too little until everyone has entered a new one.",
-      accept: "Change the dates",
+    :brings_back => await dialog.confirm(
+      "Bring earlier readings back?",
+      detail: "These dates take in readings that are now in History. They'll come back, and count in this cycle along with any entered since.",
+      accept: "Bring them back",
     )
   }
 }
