@@ -154,6 +154,7 @@ pub fn Viewer.save_own_tally(self, edit db: State, cycle: Cycle, own: Tally) {
 
 pub fn Viewer.bring_back_readings(self, edit db: State, cycle: Cycle) {
   reopening.bring_back(edit db, @reader, cycle)
+  reopening.shorten_closed(edit db, @reader, cycle)
 }
 
 // By user id. This has anyone who has left since their reading, too.

@@ -8,6 +8,9 @@ import ../share/terms { Terms }
 import ./access { Viewer }
 import ./account
 import ./invariants
+import ./reopening
+import ./rules { EarlierStart }
+import ./same_readings
 import ./state { Membership, Plan, State }
 import ./wall_clock { wall_time }
 
@@ -52,6 +55,17 @@ export mutation set_terms(
   change: Edit<Terms>,
   agreed: Outcome? = none,
 ) -> Terms {
+  // No reading is altered, lost or doubled.
+  claim if succeeds { same_readings.are_kept(old db, db) }
+
+  // If the first day moves earlier, no reading from that day on is left in another cycle.
+  claim if succeeds and rules.earlier_start(old db, db, user.id, old tx.now) is some(start) {
+    every number: Int, user_id: Text {
+      db.cycles.row(start.plan_id)?.number == number
+        or every it in db.readings_of(start.plan_id, number, user_id) { it.taken.day < start.day }
+    }
+  }
+
   // Unless they agree to close it, the cycle keeps its number, and so its readings.
   claim if succeeds and agreed != :closes_cycle and (old db).memberships.row(user.id) is some(own) {
     (old db).plans.row(own.plan_id) is some(plan)
@@ -78,6 +92,7 @@ export mutation set_terms(
   moved = cycle_around(wall_time(tx.now, terms.zone).day, terms, running.number)
   choices = choices_between(running, moved, db, viewer)
   outcome = if agreed is some(it) and choices.has(it) { agreed } else { copy choices.first() }
+  db.plans.put(viewer.plan_id, Plan { ..viewer.plan, terms })
   move_dates(edit db, viewer, running, moved, outcome)
 
   // This comes last so that dates which can't be had are refused for that. Failing saves nothing.
@@ -85,7 +100,40 @@ export mutation set_terms(
     fail calls.invalid("These dates would now affect a reading. Save again to decide on that.")
   }
 
-  db.plans.put(viewer.plan_id, Plan { ..viewer.plan, terms })
+  // These steps lead the prover to the rules for a cycle's new dates.
+  prove rules.earlier_start(old db, db, user.id, tx.now) == earlier(viewer, running, moved)
+  spec was_valid = invariants.is_valid(old db)
+  prove every plan_id: Text {
+    if was_valid
+        and (old db).cycles.row(plan_id) is some(ended)
+        and db.cycles.row(plan_id) is some(next)
+        and next.number != ended.number {
+      plan_id == viewer.plan_id
+        and next.number > ended.number
+        and rules.is_as_closed(ended, (plan_id, ended.number), db, earlier(viewer, running, moved))
+        and (ended.renews <= wall_time(tx.now, viewer.plan.terms.zone).day
+          or (next.starts > ended.starts and not (old db).is_unread(plan_id, ended.number)))
+    }
+  }
+
+  prove if was_valid
+      and (old db).cycles.row(viewer.plan_id) is some(ended)
+      and db.cycles.row(viewer.plan_id) is some(next) {
+    ended.renews <= next.starts
+      or next == Cycle { ..ended, allowance: next.allowance }
+      or every number: Int {
+        if db.past_cycles.row((viewer.plan_id, number)) is some(closed) {
+          closed.starts != next.starts and closed.starts < next.renews
+        }
+      }
+  }
+
+  prove every plan_id: Text {
+    if was_valid and rules.first_days_differ(old db, plan_id) {
+      rules.first_days_differ(db, plan_id)
+    }
+  }
+
   terms
 }
 
@@ -108,6 +156,11 @@ export query choices_for(user: User, db: State, now: Now, terms: Terms) -> List<
 // New terms move the running cycle's dates. But a reading only counts in the cycle that it was
 // taken in, so if one would be left before the new dates, a fresh cycle has to start.
 fn choices_between(running: Cycle, moved: Cycle, db: State, viewer: Viewer) -> List<Outcome> {
+  // A cycle can only close, and has to be asked about, when it has readings and starts later.
+  spec is_later = moved.starts > running.starts and not db.is_unread(viewer.plan_id, running.number)
+  claim result.has(:closes_cycle) == is_later
+  claim if is_later { not result.has(:brings_back) }
+
   if moved.starts < running.starts {
     takes_in_history = viewer.saved_cycles(db).any(saved => {
       saved.number != running.number and viewer.tallies(db, saved.number)
@@ -129,9 +182,57 @@ fn choices_between(running: Cycle, moved: Cycle, db: State, viewer: Viewer) -> L
 }
 
 fn move_dates(edit db: State, viewer: Viewer, running: Cycle, moved: Cycle, outcome: Outcome?) {
+  spec plan_id = viewer.plan_id
+  spec number = if outcome == :closes_cycle { moved.number + 1 } else { moved.number }
+  spec is_earlier = moved.starts < running.starts
+  claim if succeeds { same_readings.are_kept(old db, db) }
+  claim if succeeds {
+    db.cycles.row(plan_id) == Cycle { ..moved, number }
+      and db.cycles.differs_only_at((old db).cycles, plan_id)
+  }
+
+  claim if succeeds {
+    db.has_readings_within(plan_id, number, Cycle { ..moved, number })
+  }
+
+  claim if succeeds and not is_earlier { identical(db.tallies, (old db).tallies) }
+  claim if succeeds and is_earlier {
+    every key: (Text, Int, Text) {
+      reopening.is_split(key, old db, db, plan_id, Cycle { ..moved, number })
+    }
+  }
+
+  // The saved cycle joins the past ones if it has been followed. Only an earlier first day changes
+  // any.
+  claim if succeeds {
+    every key: (Text, Int) {
+      if (old db).past_cycles.row(key) is some(closed) {
+        rules.is_as_closed(closed, key, db, earlier(viewer, running, moved))
+      } else {
+        db.past_cycles.row(key) is none
+          or (key.0 == plan_id
+            and key.1 != number
+            and (old db).cycles.row(plan_id)?.number == key.1)
+      }
+    }
+  }
+
+  claim if succeeds and (old db).cycles.row(plan_id) is some(ended) and ended.number != number {
+    rules.is_as_closed(ended, (plan_id, ended.number), db, earlier(viewer, running, moved))
+  }
+
+  claim if succeeds
+      and db.cycles.row(plan_id) is some(saved)
+      and saved != Cycle { ..running, allowance: saved.allowance } {
+    every other: Int {
+      if db.past_cycles.row((plan_id, other)) is some(closed) and closed.number != number {
+        closed.starts != saved.starts and closed.starts < saved.renews
+      }
+    }
+  }
+
   next = if outcome == :closes_cycle { Cycle { ..moved, number: moved.number + 1 } } else { moved }
   db.save_cycle(viewer.plan_id, next)
-  if next == Cycle { ..running, allowance: next.allowance } { return }
   if next.starts < running.starts {
     _ = viewer.bring_back_readings(edit db, next) catch fall {
       name = account.name_of(db, fall.user_id)
@@ -143,7 +244,17 @@ fn move_dates(edit db: State, viewer: Viewer, running: Cycle, moved: Cycle, outc
     fail too_soon("A reading would lie after this cycle's new last day.", next)
   }
 
-  check_no_repeat(next, viewer.saved_cycles(db))
+  if next != Cycle { ..running, allowance: next.allowance } {
+    check_no_repeat(next, viewer.saved_cycles(db))
+  }
+}
+
+spec fn earlier(viewer: Viewer, running: Cycle, moved: Cycle) -> EarlierStart? {
+  if moved.starts < running.starts {
+    EarlierStart { plan_id: viewer.plan_id, day: moved.starts }
+  } else {
+    none
+  }
 }
 
 // An earlier release could leave a closed cycle that began after the running one. It keeps its

@@ -120,7 +120,12 @@ fn cycle_follows_terms(db: State, plan_id: Str, now: Moment) -> Bool {
 }
 
 // Readings are saved under a cycle's number, so a new number puts every total back to 0.
-pub fn cycles_close_for_a_reason(before: State, after: State, now: Moment) -> Bool {
+pub fn cycles_close_for_a_reason(
+  before: State,
+  after: State,
+  now: Moment,
+  moved: EarlierStart?,
+) -> Bool {
   after.cycles.all_changes(before.cycles, (plan_id, old_cycle, new_cycle) => {
     closed = old_cycle else return true
     next = new_cycle else return true
@@ -129,7 +134,7 @@ pub fn cycles_close_for_a_reason(before: State, after: State, now: Moment) -> Bo
     is_over = closed.renews <= wall_time(now, plan.terms.zone).day
     has_readings = before.has_readings(private_rows.read_as(plan_id), closed.number)
     next.number > closed.number
-      and is_kept(closed, (plan_id, closed.number), before, after, now)
+      and is_kept(closed, (plan_id, closed.number), after, moved)
       and (is_over or (next.starts > closed.starts and has_readings))
   })
 }
@@ -177,31 +182,47 @@ fn repeats_no_past_cycle(db: State, plan_id: Str, cycle: Cycle) -> Bool {
   true
 }
 
-pub fn past_cycles_really_ran(before: State, after: State, now: Moment) -> Bool {
+pub fn past_cycles_really_ran(before: State, after: State, moved: EarlierStart?) -> Bool {
   after.past_cycles.all_changes(before.past_cycles, (key, old_cycle, _) => {
     if old_cycle is not none { return true }
     ended = before.cycles.get(key.0) else return false
     running = after.cycles.get(key.0) else return false
-    key.1 == ended.number and key.1 != running.number and is_kept(ended, key, before, after, now)
+    key.1 == ended.number and key.1 != running.number and is_kept(ended, key, after, moved)
   })
 }
 
-pub fn past_cycles_stay(before: State, after: State, now: Moment) -> Bool {
+pub fn past_cycles_stay(before: State, after: State, moved: EarlierStart?) -> Bool {
   after.past_cycles.all_changes(before.past_cycles, (key, old_cycle, _) => {
     closed = old_cycle else return true
-    not after.plans.has(key.0) or is_kept(closed, key, before, after, now)
+    not after.plans.has(key.0) or is_kept(closed, key, after, moved)
   })
 }
 
 // Whether `closed` is saved as a past cycle. If an earlier first day takes some of its days, it
 // ends there, or goes if it has no readings left.
-fn is_kept(closed: Cycle, key: (Text, Int), before: State, after: State, now: Moment) -> Bool {
-  saved = after.past_cycles.get(key)
+fn is_kept(closed: Cycle, key: (Text, Int), db: State, moved: EarlierStart?) -> Bool {
+  claim result == is_as_closed(closed, key, db, moved)
+
+  saved = db.past_cycles.get(key)
   if saved == closed { return true }
-  first = earlier_first_day(before, after, key.0, now) else return false
-  if closed.renews <= first { return false }
-  saved == Cycle { ..closed, renews: first }
-    or (saved is none and not after.has_readings(private_rows.read_as(key.0), key.1))
+  start = moved else return false
+  if start.plan_id != key.0 or closed.renews <= start.day { return false }
+  saved == Cycle { ..closed, renews: start.day }
+    or (saved is none and not db.has_readings(private_rows.read_as(key.0), key.1))
+}
+
+// The same, for claims, which can't search the rows.
+pub spec fn is_as_closed(closed: Cycle, key: (Text, Int), db: State, moved: EarlierStart?) -> Bool {
+  saved = db.past_cycles.row(key)
+  if saved == closed { return true }
+  start = moved else return false
+  start.plan_id == key.0
+    and closed.renews > start.day
+    and if saved is none {
+      db.is_unread(key.0, key.1)
+    } else {
+      saved == Cycle { ..closed, renews: start.day }
+    }
 }
 
 pub fn new_dates_hold_readings(before: State, after: State) -> Bool {
@@ -229,17 +250,17 @@ fn has_readings_within(db: State, plan_id: Str, number: Int, dates: Cycle) -> Bo
 // Closing a plan deletes these, whoever's they are. An earlier first day moves readings from one
 // cycle to another, and the last section has the rules for that.
 
-pub fn only_own_readings(before: State, after: State, actor: Str, now: Moment) -> Bool {
+pub fn only_own_readings(before: State, after: State, actor: Str, moved: EarlierStart?) -> Bool {
   after.tallies.all_changes(before.tallies, ((plan_id, _, user_id), _, stored) => {
     if stored is none and not after.plans.has(plan_id) { return true }
-    if moves_earlier(before, after, plan_id, now) { return true }
+    if moved?.plan_id == plan_id { return true }
     user_id == actor and before.is_on_plan(actor, plan_id) and stored?.owner == plan_id
   })
 }
 
-pub fn readings_are_in_their_cycle(before: State, after: State, now: Moment) -> Bool {
+pub fn readings_are_in_their_cycle(before: State, after: State, moved: EarlierStart?) -> Bool {
   after.tallies.all_changes(before.tallies, ((plan_id, number, _), old_row, new_row) => {
-    if new_row is none or moves_earlier(before, after, plan_id, now) { return true }
+    if new_row is none or moved?.plan_id == plan_id { return true }
     cycle = after.cycles.get(plan_id) else return false
     reader = private_rows.read_as(plan_id)
     earlier = tally_in(old_row, reader).readings
@@ -249,10 +270,15 @@ pub fn readings_are_in_their_cycle(before: State, after: State, now: Moment) -> 
 }
 
 // An `entered_at` in the future would let a reading be taken back long after its hour.
-pub fn readings_are_not_postdated(before: State, after: State, now: Moment) -> Bool {
+pub fn readings_are_not_postdated(
+  before: State,
+  after: State,
+  now: Moment,
+  moved: EarlierStart?,
+) -> Bool {
   after.tallies.all_changes(before.tallies, ((plan_id, _, _), old_row, new_row) => {
     plan = after.plans.get(plan_id) else return new_row is none
-    if moves_earlier(before, after, plan_id, now) { return true }
+    if moved?.plan_id == plan_id { return true }
     clock = wall_time(now, plan.terms.zone)
     reader = private_rows.read_as(plan_id)
     earlier = tally_in(old_row, reader).readings
@@ -265,9 +291,9 @@ pub fn readings_are_not_postdated(before: State, after: State, now: Moment) -> B
 }
 
 // The rule below limits taking back to the first hour.
-pub fn totals_never_fall(before: State, after: State, now: Moment) -> Bool {
+pub fn totals_never_fall(before: State, after: State, moved: EarlierStart?) -> Bool {
   after.tallies.all_changes(before.tallies, ((plan_id, _, _), old_row, new_row) => {
-    if not after.plans.has(plan_id) or moves_earlier(before, after, plan_id, now) { return true }
+    if not after.plans.has(plan_id) or moved?.plan_id == plan_id { return true }
     reader = private_rows.read_as(plan_id)
     (earlier, later) = (tally_in(old_row, reader), tally_in(new_row, reader))
     later.total() >= earlier.total()
@@ -275,9 +301,14 @@ pub fn totals_never_fall(before: State, after: State, now: Moment) -> Bool {
   })
 }
 
-pub fn settled_readings_stay(before: State, after: State, now: Moment) -> Bool {
+pub fn settled_readings_stay(
+  before: State,
+  after: State,
+  now: Moment,
+  moved: EarlierStart?,
+) -> Bool {
   after.tallies.all_changes(before.tallies, ((plan_id, _, _), old_row, new_row) => {
-    if not after.plans.has(plan_id) or moves_earlier(before, after, plan_id, now) { return true }
+    if not after.plans.has(plan_id) or moved?.plan_id == plan_id { return true }
     reader = private_rows.read_as(plan_id)
     tally_in(old_row, reader).is_kept_by(tally_in(new_row, reader), now)
   })
@@ -299,32 +330,38 @@ pub fn heavy_days_are_their_plans(before: State, after: State) -> Bool {
 
 // ## An earlier first day
 
-// The running cycle's new first day, if this change has moved that earlier. Only the holder can.
-fn earlier_first_day(before: State, after: State, plan_id: Str, now: Moment) -> Date? {
+pub data EarlierStart { plan_id: Text, day: Date }
+
+// The new first day of the actor's running cycle, if this change has moved that earlier. Only the
+// holder can. The rules take this as `moved`.
+pub fn earlier_start(before: State, after: State, actor: Str, now: Moment) -> EarlierStart? {
+  plan_id = (try before.memberships.get(actor)).plan_id
+  saved = try before.cycles.get(plan_id)
+  next = try after.cycles.get(plan_id)
+  if next == saved { return none }  // It may have ended, and so start before the running one.
   terms = (try before.plans.get(plan_id)).terms
-  running = (try before.cycles.get(plan_id)).as_of(wall_time(now, terms.zone).day, terms)
-  first = (try after.cycles.get(plan_id)).starts
-  if first < running.starts { first } else { none }
+  running = saved.as_of(wall_time(now, terms.zone).day, terms)
+  if next.starts < running.starts { EarlierStart { plan_id, day: next.starts } } else { none }
 }
 
-pub fn moves_earlier(before: State, after: State, plan_id: Str, now: Moment) -> Bool {
-  earlier_first_day(before, after, plan_id, now) is not none
-}
-
-pub fn closed_cycles_keep_earlier_readings(before: State, after: State, now: Moment) -> Bool {
+pub fn closed_cycles_keep_earlier_readings(
+  before: State,
+  after: State,
+  moved: EarlierStart?,
+) -> Bool {
+  start = moved else return true
   after.tallies.all_changes(before.tallies, ((plan_id, number, _), old_row, new_row) => {
-    first = earlier_first_day(before, after, plan_id, now) else return true
+    if plan_id != start.plan_id { return true }
     if new_row is some(row) and row.owner != plan_id { return false }
     reader = private_rows.read_as(plan_id)
     after.cycles.get(plan_id)?.number == number
-      or tally_in(new_row, reader).readings
-        == tally_in(old_row, reader).readings.filter(it => it.taken.day < first)
+      or tally_in(new_row, reader).readings == tally_in(old_row, reader).before(start.day).readings
   })
 }
 
-pub fn readings_are_only_moved(before: State, after: State, now: Moment) -> Bool {
+pub fn readings_are_only_moved(before: State, after: State, moved: EarlierStart?) -> Bool {
   after.tallies.all_changes(before.tallies, ((plan_id, _, user_id), _, _) => {
-    not moves_earlier(before, after, plan_id, now)
+    moved?.plan_id != plan_id
       or all_readings(after, plan_id, user_id) == all_readings(before, plan_id, user_id)
   })
 }

@@ -11,6 +11,7 @@ import ../share/terms { Terms }
 import ./invariants
 import ./roles { Role }
 import ./rules
+import ./same_readings
 import ./tally { Reading, Tally }
 import ./wall_clock { WallTime }
 
@@ -114,6 +115,7 @@ pub State is saved_state.Stored {
 
     (actor, now) = (copy tx.user_id, tx.now)
     address = address_of(tx.members, actor)
+    moved = rules.earlier_start(before, after, actor, now)
 
     // These are proved for every mutation, including any that's added later.
     kept_plans = tx.keeps_rule(
@@ -154,19 +156,19 @@ pub State is saved_state.Stored {
 
     kept_readings = tx.keeps_rule(
       "people only enter their own readings",
-      rules.only_own_readings(before, after, actor, now),
+      rules.only_own_readings(before, after, actor, moved),
     )
     proved require kept_readings
 
     kept_settled = tx.keeps_rule(
       "a reading that's an hour old is never changed or removed",
-      rules.settled_readings_stay(before, after, now),
+      rules.settled_readings_stay(before, after, now, moved),
     )
     proved require kept_settled
 
     kept_totals = tx.keeps_rule(
       "a total only falls when its latest reading is taken back",
-      rules.totals_never_fall(before, after, now),
+      rules.totals_never_fall(before, after, moved),
     )
     proved require kept_totals
 
@@ -190,13 +192,13 @@ pub State is saved_state.Stored {
 
     kept_past = tx.keeps_rule(
       "a past cycle only changes by giving up days to an earlier first day",
-      rules.past_cycles_stay(before, after, now),
+      rules.past_cycles_stay(before, after, moved),
     )
     proved require kept_past
 
     kept_history = tx.keeps_rule(
       "only the cycle that was running becomes a past one",
-      rules.past_cycles_really_ran(before, after, now),
+      rules.past_cycles_really_ran(before, after, moved),
     )
     proved require kept_history
 
@@ -214,13 +216,13 @@ pub State is saved_state.Stored {
 
     kept_in_cycle = tx.keeps_rule(
       "a reading is only saved in the cycle that it was taken in",
-      rules.readings_are_in_their_cycle(before, after, now),
+      rules.readings_are_in_their_cycle(before, after, moved),
     )
     proved require kept_in_cycle
 
     kept_times = tx.keeps_rule(
       "a reading is never dated later than now",
-      rules.readings_are_not_postdated(before, after, now),
+      rules.readings_are_not_postdated(before, after, now, moved),
     )
     proved require kept_times
 
@@ -232,20 +234,20 @@ pub State is saved_state.Stored {
 
     kept_earlier = tx.keeps_rule(
       "a closed cycle keeps its readings from before an earlier first day",
-      rules.closed_cycles_keep_earlier_readings(before, after, now),
+      rules.closed_cycles_keep_earlier_readings(before, after, moved),
     )
     proved require kept_earlier
 
     tx.guard_rule(
       "an earlier first day never alters, loses or doubles a reading",
-      rules.readings_are_only_moved(before, after, now),
+      rules.readings_are_only_moved(before, after, moved),
     )
 
     // These are proved too. Their proofs rest on the invariants below, which each mutation keeps.
     dates_hold = rules.new_dates_hold_readings(before, after)
     tx.guard_rule("new dates never carry a reading into another cycle", dates_hold)
 
-    closes_fairly = rules.cycles_close_for_a_reason(before, after, now)
+    closes_fairly = rules.cycles_close_for_a_reason(before, after, now, moved)
     tx.guard_rule(
       "a cycle only closes when it's over, or has readings and gets a later first day",
       closes_fairly,
@@ -255,6 +257,7 @@ pub State is saved_state.Stored {
     tx.guard_rule("no cycle starts over", none_starts_over)
 
     if not tx.skips_proof {
+      proved require if moved is not none { same_readings.are_kept(before, after) }
       proved require if invariants.is_valid(before) { invariants.is_valid(after) }
       proved require if invariants.is_valid(before) { dates_hold }
       proved require if invariants.is_valid(before) { closes_fairly }
@@ -334,7 +337,7 @@ pub fn tally_in(stored: Private<Tally>?, reader: Reader) -> Tally {
 
 // Whether anyone has a reading in this cycle of the reader's plan.
 pub fn State.has_readings(self, reader: Reader, number: Int) -> Bool {
-  claim result == any user_id: Text { @readings_of(reader.owner, number, user_id).size > 0 }
+  claim result == not @is_unread(reader.owner, number)
 
   for key in @tallies.keys_in(:under((reader.owner, number))) {
     if not tally_in(@tallies.get(key), reader).readings.is_empty() {
@@ -350,6 +353,12 @@ pub fn State.has_readings(self, reader: Reader, number: Int) -> Bool {
 pub spec fn State.readings_of(self, plan_id: Str, number: Int, user_id: Str) -> [Reading] {
   row = @tallies.row((plan_id, number, user_id)) else return []
   if row.read(private_rows.read_as(plan_id)) is some(saved) { saved.readings } else { [] }
+}
+
+// For claims: whether no reading is saved under this number.
+pub spec fn State.is_unread(self, plan_id: Str, number: Int) -> Bool {
+  opaque
+  every user_id: Text { @readings_of(plan_id, number, user_id).is_empty() }
 }
 
 // For claims: whether every reading that's saved under this number was taken on one of `dates`.

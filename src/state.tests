@@ -446,3 +446,8 @@ test "a closed cycle ends the day before an earlier first day, and only goes if 
   expect broken_by_slip(db => db.past_cycles.put(("p", 1), wrong)) == rule
   expect broken_by_slip(db => db.past_cycles.remove(("p", 1))) == rule
 }
+
+test "a renewal that hasn't been saved isn't taken for an earlier first day" {
+  expect broken_rule("bo", on: "2027-04-01", db => db.tallies.put(("p", 2, "bo"), row_of([])))
+    == "a reading that's an hour old is never changed or removed"
+}
