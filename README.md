@@ -9,18 +9,19 @@ A board for a family that shares mobile data. Everyone types in their own phone'
 It needs no settings. Create an account, with the code that the terminal prints in place of a mail, and start a plan. That makes you its account holder, and you invite the others from the Plan screen. Only an ASCII address can be invited, though an account can be made with one such as josé@example.com. One server can hold many families. NOTES.md has the rules, and who may do what.
 
 ## How it estimates
-Each person is taken to have kept up their pace since their last reading, plus any heavy days that they've flagged. A pace is their total so far, blended with three days of a first guess, which is their pace last cycle or else an even share of the allowance. A first guess from last cycle is at most this cycle's whole allowance divided by its days, so a typo that's left in History can't run away with the forecast. Heavy days are left out of that total, but only as far as the readings on either side leave room for them, and never more than half of it. A pace is allowed to be off by 60% with no reading, and by about 20% near a cycle's end. A heavy day may be off by half. Someone who has left is estimated up to the hour they left. Of the rest, whoever has the most GB in doubt today is named.
+Each person is taken to have kept up their pace since their last reading, plus any heavy days that they've flagged. A pace is their total so far, blended with three days of a first guess, which is their pace last cycle or else an even share of the allowance. Heavy days are left out of that total, but only as far as the readings on either side leave room for them, and never more than half of it. A first guess from last cycle is at most this cycle's whole allowance divided by its days, so a typo that's left in History can't run away with the forecast. A pace is allowed to be off by 60% with no reading, and by about 20% near a cycle's end. A heavy day may be off by half. Someone who has left is estimated up to the hour they left. Of the rest, whoever has the most GB in doubt today is named.
 
 Those percentages are rules of thumb. They haven't been fitted to real use, so the range isn't a statistical guarantee.
 
 ## What's proved, and what's only tested
 **Proved for every mutation,** and checked again as each change is saved (src/rules.stet):
 - People only enter their own readings and heavy days, on their own plan, and those rows belong to that plan.
+- When the holder moves the first day earlier, readings may move from closed cycles to the running one. None is altered, lost or doubled, and a closed cycle keeps just those from before that day. The next line is about every other change.
 - A person's total in a cycle only falls when they take back their latest reading. A reading that's an hour old is never changed or removed, unless the plan is closed.
-- A reading is only saved in the cycle that it was taken in, and its day always stays within that cycle's dates. The holder can move those dates around it, so its total may have been typed for another first day.
+- A reading is only entered in the cycle that it was taken in, and new dates for the running cycle hold the day of each of its readings.
 - A reading is never dated later than the time when it's saved. If the plan's clock has gone back, it may share the day and hour of the one before it.
-- A cycle is saved with today's dates, by its plan's terms. It only closes when it's over, or when new dates leave one of its readings out. Only then is it added to the past cycles, which never change while the plan is open.
-- No cycle starts over: no two of a plan's cycles have the same number, or the same first day. Dates can still overlap, and a closed cycle's readings never count in a later one, so a total for the same day can be lower there. Two first days that an earlier release repeated are left as they are.
+- A cycle is saved with today's dates, by its plan's terms. It only closes when it's over, or when it has readings and its first day moves later. Only then is it added to the past cycles. While the plan is open, one of those only changes by ending the day before an earlier first day, or by going when that has left it no readings.
+- No cycle starts over: no two of a plan's cycles have the same number, or the same first day. A cycle that's closed early keeps its dates and its readings, so it can overlap the next, where a total for the same day can be lower. Two first days that an earlier release repeated are left as they are.
 - Only the account holder changes the plan or invites someone, and they're always on it. They can only close it once they're alone on it.
 - Nobody gets onto a plan unless they start it or accept an invitation to their address. Only they or the holder take them off it, or end that invitation.
 - When someone goes off an open plan, that hour is saved, and only their leaving again changes it.
@@ -33,7 +34,7 @@ The proofs about cycles take the saved rows to agree with one another (src/invar
 - Every member is listed. Someone who has left is never named. None of the others has more in doubt than the person who is, and someone is named just when one of them has over 0.05 GB in doubt.
 - The range at the renewal never goes below what's known. The board says that the data has run out just when the readings reach the allowance, and never says that it should last if the top of that range does.
 
-**Proved of single functions:** an accepted reading is saved with the total and any day that were chosen, as that person's latest, and the time that's given to one that's taken now is never before their last (src/readings.stet). New terms only close the running cycle if the call says that the holder has agreed to that (src/plans.stet). Leaving or closing only acts on the plan that the call names (src/family.stet), and accepting an invitation uses it up. Nothing in src/tally.stet builds a list of readings that falls. A cycle runs from one month's renewal day to the next month's (share/cycle.stet). Closing a plan deletes its readings, heavy days and past cycles, and no other plan's (src/state.stet).
+**Proved of single functions:** an accepted reading is saved with the total and any day that were chosen, as that person's latest, and the time that's given to one that's taken now is never before their last (src/readings.stet). New terms never alter, lose or double a reading, and an earlier first day leaves no reading from that day on in a closed cycle. They only close the running cycle, or give its readings a later first day, if the call says that the holder chose that (src/plans.stet). The page turns no negative amount into a total (site/src/reading_card.stet). Leaving or closing only acts on the plan that the call names (src/family.stet), and accepting an invitation uses it up. Nothing in src/tally.stet builds a list of readings that falls. A cycle runs from one month's renewal day to the next month's (share/cycle.stet). Closing a plan deletes its readings, heavy days and past cycles, and no other plan's (src/state.stet).
 
 Those proofs are about calls that return, so they don't rule out a panic. They trust Stet's store and sign-in, and stop at the reply.
 
@@ -45,13 +46,14 @@ Those proofs are about calls that return, so they don't rule out a panic. They t
 - The size of each estimate and its doubt. The proofs would hold if all of them were 0, so it's tests that keep the board from saying "should last" too readily.
 - The run-out dates, the chart, History, and that everyone who is invited or has just left is listed.
 - That leaving never lowers the use so far, that raising a flag never lowers the forecast, and the limit on a first guess. Each is tried on generated cases.
-- That the holder is asked before new dates take in a closed cycle's readings.
+- That the holder is asked before readings come back, that they come back in the order taken, that a shortened cycle's dates hold the readings that it keeps, and the day that a refusal names.
 - The limits on people and on a heavy day's date, and who may manage accounts.
 - That outsiders learn nothing of a plan's readings, heavy days or terms. src/access.tests plays a scene with and without each secret, and lists any request that it couldn't make up.
-- Everything on the page, including that estimates are shown apart from readings.
+- Everything else on the page, including that estimates are shown apart from readings.
 
 ## The code
-- src/state.stet is the saved data, and src/access.stet says who may see and do what. src/known.stet defines "Known" for the proofs.
+- src/state.stet is the saved data, and src/access.stet says who may see and do what. src/known.stet defines "Known" for the proofs, and src/same_readings.stet that no reading is altered, lost or doubled.
+- src/plans.stet moves a cycle's dates, and src/reopening.stet brings readings back from closed cycles.
 - src/lines.stet turns that data into phones, src/usage.stet estimates one, and src/forecast.stet adds them up.
 - site/src/ is the page, and share/ is what both sides use. The .tests files in src/ open the page for several people at once.
 

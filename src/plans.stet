@@ -137,16 +137,14 @@ export mutation set_terms(
   terms
 }
 
-// What the holder has to choose from before these terms are saved. It's empty if there's nothing to
-// ask.
+// What the holder has to choose from before these terms are saved, if anything.
 export query choices_for(user: User, db: State, now: Now, terms: Terms) -> List<Outcome> {
   viewer = access.holder(db, user)
   check_zone(terms.zone)
   running = viewer.cycle(db, now)
   moved = cycle_around(wall_time(now, terms.zone).day, terms, running.number)
   choices = choices_between(running, moved, db, viewer)
-
-  var trial = copy db
+  var trial = db.cycles_and_readings_of(viewer.plan_id)
 
   // allow(lost-edit): it's a dry run, so that nobody is asked about dates that would be refused.
   move_dates(edit trial, viewer, running, moved, copy choices.first())
@@ -163,8 +161,9 @@ fn choices_between(running: Cycle, moved: Cycle, db: State, viewer: Viewer) -> L
 
   if moved.starts < running.starts {
     takes_in_history = viewer.saved_cycles(db).any(saved => {
-      saved.number != running.number and viewer.tallies(db, saved.number)
-        .any((_, tally) => { tally.readings.any(it => moved.has(it.taken.day)) })
+      if saved.number == running.number { return false }
+      tallies = viewer.tallies(db, saved.number)
+      tallies.any((_, tally) => tally.readings.any(it => moved.has(it.taken.day)))
     })
 
     return if takes_in_history { [:brings_back] } else { [] }
@@ -181,6 +180,8 @@ fn choices_between(running: Cycle, moved: Cycle, db: State, viewer: Viewer) -> L
   }
 }
 
+// Saves the running cycle's new dates, or fails if they can't be had. `outcome` is one of the
+// holder's choices, or none if there were none.
 fn move_dates(edit db: State, viewer: Viewer, running: Cycle, moved: Cycle, outcome: Outcome?) {
   spec plan_id = viewer.plan_id
   spec number = if outcome == :closes_cycle { moved.number + 1 } else { moved.number }
@@ -202,8 +203,7 @@ fn move_dates(edit db: State, viewer: Viewer, running: Cycle, moved: Cycle, outc
     }
   }
 
-  // The saved cycle joins the past ones if it has been followed. Only an earlier first day changes
-  // any.
+  // The saved cycle joins the past ones if it's followed. Only an earlier first day changes any.
   claim if succeeds {
     every key: (Text, Int) {
       if (old db).past_cycles.row(key) is some(closed) {
@@ -249,6 +249,7 @@ fn move_dates(edit db: State, viewer: Viewer, running: Cycle, moved: Cycle, outc
   }
 }
 
+// For the claims above: what the rules will see of these dates.
 spec fn earlier(viewer: Viewer, running: Cycle, moved: Cycle) -> EarlierStart? {
   if moved.starts < running.starts {
     EarlierStart { plan_id: viewer.plan_id, day: moved.starts }

@@ -380,6 +380,19 @@ pub fn State.save_cycle(edit self, plan_id: Str, cycle: Cycle) {
   @cycles.put(plan_id, cycle)
 }
 
+// A copy of just the rows that new dates are tried on, with their people's names.
+pub fn State.cycles_and_readings_of(self, plan_id: Str) -> State {
+  var part = State {}
+  if @cycles.get(plan_id) is some(latest) { part.cycles.put(plan_id, latest) }
+  for row in @past_cycles.all().under(plan_id) { part.past_cycles.put(row.key(), row.value()) }
+  for row in @tallies.all().under(plan_id) {
+    part.tallies.put(row.key(), row.value())
+    if @names.get(row.key().2) is some(name) { part.names.put(row.key().2, name) }
+  }
+
+  part
+}
+
 pub fn State.delete_plan(edit self, plan_id: Str) {
   // It removes all of this plan's past cycles, readings and heavy days, and none of another's.
   claim every key: (Text, Int) {
