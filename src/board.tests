@@ -9,7 +9,7 @@ import ./heavy_days { flag_day }
 import ./history
 import ./invitations { address, first_offer, relative }
 import ./main { play }
-import ./plans { family_terms, own_plan, with_plan }
+import ./plans { change_terms, family_terms, own_plan, with_plan }
 import ./readings { report }
 
 pub fn board_of(client: TestClient) -> Board {
@@ -140,6 +140,20 @@ test "what someone probably used before leaving stays on the board until it rene
     expect listed(ann, "bo")?.unseen == bos and board_of(ann).most_needed?.name == "ann"
     wait(24h * 7)
     expect listed(signed_in("ann"), "bo") is none
+  })
+}
+
+// It's March 1 in UTC, and February 28 in Honolulu for one more hour.
+test "a time zone that turns the date back doesn't put someone's leaving in the future"
+    with scenarios, test_tabs {
+  play(() => {
+    ann = with_plan("ann", Terms { ..family_terms, allowance: 28 })
+    relative(ann, "bo").send(Server.family.leave(own_plan(ann)))
+    change_terms(ann, Terms { ..family_terms, allowance: 28, zone: "Pacific/Honolulu" })
+    expect board_of(ann).course.points.last()?.hour == 28 * 24
+    expect listed(ann, "bo")?.unseen.likely == 13_979  // 671 hours at 500 MB a day
+    wait(1h)
+    expect listed(ann, "bo") is none
   })
 }
 

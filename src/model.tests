@@ -74,7 +74,7 @@ data Model {
   renewal: Renewal,
   place: Place = :utc,
   statuses: List<Status> = [:member, :member, :member],
-  left_on: List<Date?> = [none, none, none],
+  left_at: List<Moment?> = [none, none, none],
   running: Period,
   closed: List<Period> = [],
 }
@@ -160,7 +160,7 @@ fn Model.set_terms(edit self, renewal: Renewal, place: Place, has_renewed: Bool)
 
   if closed.any(it => it.starts == next.starts or it.starts >= next.renews) { return false }
   next.is_used = true
-  self = Model { renewal, place, statuses: @statuses, left_on: @left_on, running: next, closed }
+  self = Model { renewal, place, statuses: @statuses, left_at: @left_at, running: next, closed }
   true
 }
 
@@ -211,7 +211,7 @@ fn take_step(step: Step, edit model: Model, edit clients: List<TestClient>) {
     :set_place(place) => set_terms(edit model, clients[0], model.renewal, place)
     :move_on(who) => if who is not :ann {
       move_on(edit model.statuses[Int(who)], who, clients)
-      if model.statuses[Int(who)] is :left { model.left_on[Int(who)] = today_in(model.place) }
+      if model.statuses[Int(who)] is :left { model.left_at[Int(who)] = Clock.now() }
     }
     :restart => {
       kill()
@@ -258,7 +258,8 @@ fn compare(model: Model, clients: [TestClient]) {
   for who in Who.all {
     (status, latest) = (model.statuses[Int(who)], model.running.latest(who))
     listed = board.people.filter(it => it.name == who.name)
-    has_just_left = model.left_on[Int(who)] is some(day) and day >= model.running.starts
+    has_just_left = model.left_at[Int(who)] is some(at)
+      and time.date(at + 1h * model.place.offset) >= model.running.starts
     expect listed.size
       == if status is not :left or has_just_left or latest is not none { 1 } else { 0 }
     expect listed.all(it => it.standing.name == status.name)
