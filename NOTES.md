@@ -81,6 +81,7 @@ None.
 - Someone who leaves or is removed stays listed for that cycle, even with no reading. Their readings
   still count, and they're estimated up to the hour they left, with their doubt and their heavy days
   until then. Their even share stays what it was for that many people, while the others' grows.
+  The hour goes by the plan's present time zone.
 - A leaver who is invited back is estimated as any invited person is. If that invitation is withdrawn
   or declined, they're estimated up to the hour they left again, and nothing is added for it.
 - Nothing is estimated for someone who left before the app began to save that hour.

@@ -107,8 +107,7 @@ pub fn Viewer.invitations(self, db: State) -> Map<Text, Invitation> {
 pub fn Viewer.headcount(self, db: State) -> Size { @member_ids(db).size + @invitations(db).size }
 
 pub fn Viewer.take_off_plan(self, edit db: State, person_id: Str, now: Moment) {
-  departure = Departure { at: @wall_time(now), headcount: @headcount(db) }
-  db.departures.put((@plan_id, person_id), departure)
+  db.departures.put((@plan_id, person_id), Departure { at: now, headcount: @headcount(db) })
   db.memberships.remove(person_id)
 }
 
@@ -116,7 +115,7 @@ pub fn Viewer.take_off_plan(self, edit db: State, person_id: Str, now: Moment) {
 pub fn Viewer.departures_from(self, db: State, first: Date) -> Map<Text, Departure> {
   var found = Map<Text, Departure>()
   for row in db.departures.all().under(@plan_id) {
-    if row.value().at.day >= first { found[row.key().1] = row.value() }
+    if @wall_time(row.value().at).day >= first { found[row.key().1] = row.value() }
   }
 
   found

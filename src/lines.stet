@@ -74,7 +74,7 @@ pub fn on_plan(db: State, viewer: Viewer, cycle: Cycle) -> List<Line> {
       guess = first_guess(db, viewer, cycle, id, heavy_days, departure.headcount)
       Phone {
         ..phone_in(cycle, id, tally, heavy_days, guess),
-        left_at: hour_in(cycle, departure.at),
+        left_at: hour_in(cycle, viewer.wall_time(departure.at)),
       }
     } else {
       // An earlier release didn't save when they left, so nothing is estimated.

@@ -62,8 +62,7 @@ pub fn only_self_or_holder_removes(before: State, after: State, actor: Str) -> B
 pub fn departures_are_saved(before: State, after: State, now: Moment) -> Bool {
   each_is_saved = after.memberships.all_changes(before.memberships, (user_id, membership, _) => {
     left = membership else return true
-    plan = after.plans.get(left.plan_id) else return true
-    after.departures.get((left.plan_id, user_id))?.at == wall_time(now, plan.terms.zone)
+    not after.plans.has(left.plan_id) or after.departures.get((left.plan_id, user_id))?.at == now
   })
 
   others_stand = after.departures.all_changes(before.departures, ((plan_id, user_id), _, row) => {

@@ -13,7 +13,6 @@ import ./roles { Role }
 import ./rules
 import ./same_readings
 import ./tally { Reading, Tally }
-import ./wall_clock { WallTime }
 
 // A form shows the message that follows each `where`.
 pub type UserName = Text
@@ -30,7 +29,7 @@ pub MembershipIndexes is store.Indexes<Text, Membership> {
 
 // When someone left or was removed. `headcount` is how many shared the plan until then, counting
 // them and anyone invited, so that their even share doesn't change as others come and go.
-pub data Departure { at: WallTime, headcount: Size }
+pub data Departure { at: Moment, headcount: Size }
 
 // `name` is what the family sees until the invitation is accepted. `email` is in lower case.
 // `user_id` is the account that had that address when they were invited, if any did.

@@ -123,7 +123,7 @@ test "only they or the account holder take someone off a plan" {
 }
 
 fn departure(day: Str = "2027-03-10") -> Departure {
-  Departure { at: WallTime { day: date(day), hour: 0 }, headcount: 2 }
+  Departure { at: date(day).start_of_day(), headcount: 2 }
 }
 
 fn take_off(edit db: State, user_id: Str, on: Str = "2027-03-10") {
