@@ -1,7 +1,8 @@
 # Notes
 
 ## Open questions
-None.
+- Should the "to be safe" amount be exempt from the limits on top-ups? It can be over 10,000 GB, or
+  the cycle may have 30 already. For now the board gives the true amount, and the limits stand.
 
 ## Rules that always hold
 
@@ -10,8 +11,8 @@ None.
 |-|-|-|
 | A visitor | The sign-in form | Create an account |
 | Someone on no plan | Invitations to their own address | Start a plan, or accept or decline an invitation |
-| A member | Their own plan's board, readings, heavy days and people's names | Enter their own readings, flag their own heavy days, and leave |
-| The account holder | The same, and the addresses that are invited | The same, and set the allowance and renewal day, invite and remove people, hand the plan over, and close it once they're alone on it |
+| A member | Their own plan's board, pool, readings, heavy days and people's names | Enter their own readings, flag their own heavy days, and leave |
+| The account holder | The same, and the addresses that are invited | The same, and set the allowance and renewal day, record and remove top-ups, turn carrying over on or off and enter its figure, invite and remove people, hand the plan over, and close it once they're alone on it |
 | The site's staff and admins | Accounts, but nothing of a plan that they aren't on | Invite and disable accounts. Admins also give the site's roles |
 
 ### Readings
@@ -27,12 +28,24 @@ None.
   to another cycle when an earlier first day brings it back.
 - Only I can enter or take back my readings and my heavy days. The account holder can't.
 
+### The pool
+- The pool is a cycle's allowance, plus its top-ups and carried-over data. The verdict, the run-out
+  dates, what's left and the daily budget go by it. Even shares, first guesses and their limit go by
+  the allowance alone.
+- Recording or removing extra data never changes Known, an estimate of use, or who is named, in this
+  cycle or a later one.
+- Only the account holder adds or removes a top-up, and only while its cycle runs.
+- Each top-up counts in exactly one cycle, whose dates hold its day. New dates never alter, lose or
+  double one.
+- Carried-over data is never guessed. Only the account holder enters it, for one first day.
+- A top-up of the "to be safe" amount, recorded at once, always makes the board say "should last".
+
 ### The forecast
 - An estimate is always shown apart from readings, and is marked as one.
 - "Known" is the sum of everyone's latest readings, and holds no estimate.
 - The forecast never says that less has been used than is known.
 - Raising a flag never lowers the forecast.
-- It never says that the data should last if the top of its range reaches the allowance.
+- It never says that the data should last if the top of its range reaches the pool.
 - The person it names is the one whose use since their last reading is most in doubt, among those
   who haven't left.
 - Someone's leaving never lowers what the board says has been used so far.
@@ -43,7 +56,7 @@ None.
 - Only I or the account holder can take me off a plan, and the holder is always on it.
 - Only the account holder or whoever is invited can end an invitation.
 - A plan is only closed once its holder is alone on it. Until then, a past cycle only changes by
-  giving up days, and their readings, to an earlier first day.
+  giving up days, and their readings and top-ups, to an earlier first day.
 - Nobody outside my plan sees anything of it, apart from an invitation's plan and sender.
 
 ## Other rules that a user would notice
@@ -67,15 +80,37 @@ None.
 - If the first day moves earlier, every reading in History that was taken within the new dates counts
   again, in the order taken, along with those entered since. That includes a leaver's, and may reopen
   a closed cycle on its own first day, or give someone more than 500 readings.
-- A closed cycle that overlaps those dates keeps its earlier readings, and then ends the day before
-  the new first day, even if none came back. With none left it leaves History, and the cycle before
-  it sets the first guess.
+- A closed cycle that overlaps those dates keeps its earlier readings and top-ups, and then ends the
+  day before the new first day, even if none came back. With no readings left, the cycle before it
+  sets the first guess. With no top-up either, it leaves History.
 - New dates are refused if someone's total would fall, or a reading would lie after the new last day.
   So is a later first day that a closed cycle already has, which only an earlier release's data
   allows. The refusal says why, and from which day the change can be made.
 - The holder is asked before new dates close a cycle, give its readings a later first day, or bring
-  readings back. If their answer no longer fits when the change arrives, or there's none, it's
-  refused, and they're asked when they retry.
+  readings or top-ups back. If their answer no longer fits when the change arrives, or there's none,
+  it's refused, and they're asked when they retry.
+- A top-up is 0.01 to 10,000 GB, bought today or on an earlier day of this cycle. They add up, even
+  on the same day, and the chart's line steps up as each one's day begins.
+- No top-up can be entered while the cycle has 30. Removing one makes room, and new dates can bring
+  back more than that.
+- A top-up or a carried-over figure is refused if the cycle has ended, or its first day has moved,
+  since it was typed.
+- If a cycle closes, its top-ups from the new first day on go to the fresh one. An earlier first day
+  brings back those within the new dates.
+- New dates that would leave a top-up in no cycle are refused, naming its amount and day. Top-ups
+  alone never close a cycle, and one is never handed to a cycle that had already closed.
+- "Unused data carries over" is on the Plan screen, and is off at first. While it's on, each cycle's
+  board says that none is counted yet, until the holder enters a figure from 0 to 10,000 GB. A new
+  figure replaces the last. Turning it off clears this cycle's figure, and no other.
+- The page asks before it saves a figure above what the newest cycle in History had left, which is
+  its pool less its Known. It never asks about 0.
+- If the first day moves, the figure stays with a cycle that closes, and is otherwise cleared. It
+  never comes back.
+- A cycle in which nobody entered a reading or saved the plan's terms is passed over for the first
+  guess, even if it had extra data.
+- Once there's a reading, and unless the data should last, the board estimates how much to buy.
+  "Probably enough" is the least multiple of 0.1 GB that would put the pool above the forecast, and
+  is left out if it's above already. "To be safe" does the same for the top of the range.
 - Someone who is invited counts in the estimate before they join, since their phone is using data.
 - An invitation sends no mail. It waits for whoever signs in with that address, until it's withdrawn.
 - Someone who leaves or is removed stays listed for that cycle, even with no reading. Their readings
@@ -92,5 +127,7 @@ None.
   explains an earlier reading, so if the plan's clock has gone back, it starts from that reading's
   hour. Lowering a flag undoes the latest raise first.
 - Nobody is named while the use of everyone who hasn't left is known to within 0.05 GB.
-- An estimate of use is rounded up to 0.1 GB, and what's left is rounded down.
-- History shows the last 24 cycles, apart from any that had no readings.
+- An estimate of use is rounded up to 0.1 GB, and what's left is rounded down. The daily use and the
+  daily budget are rounded in the same way to 0.01 GB, and a budget below that is "next to nothing".
+- History shows the last 24 cycles, apart from any that had no reading or top-up, with each one's
+  pool and its parts.
