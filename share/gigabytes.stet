@@ -26,6 +26,13 @@ pub fn rough(mb: Int) -> Text {
   "{(tenths / 10).with_commas()}.{tenths % 10}"
 }
 
+// The same to two places, for a day's data.
+pub fn fine(mb: Int) -> Text {
+  hundredths = mb.ceil_div(10)
+  "{(hundredths / 100).with_commas()}.{(hundredths % 100).zero_pad(2)}"
+}
+
+expect [0, 1, 400, 1_000_001].map(fine) == ["0.00", "0.01", "0.40", "1,000.01"]
 expect [0, 1, 4000, 4040].map(rough) == ["0.0", "0.1", "4.0", "4.1"]
 expect exact(0) == "0 GB" and exact(1200) == "1,200 GB"
 expect exact(4.5) == "4.5 GB" and exact(4.05) == "4.05 GB"

@@ -232,7 +232,7 @@ test "the page shows readings apart from estimates, and names Bo" with scenarios
     expect tab.is_visible("28 GB for Feb 17 – Mar 16 · renews in 16 days")
     expect tab.texts(css(".figures dd"))
       == ["9.5 GB", "from readings", "≈ 4.7 GB", "give or take 1.5 GB", "≈ 13.8 GB", "of 28 GB"]
-    expect tab.texts(css(".budget .estimated")) == ["≈ 1.2 GB", "≈ 0.8 GB"]
+    expect tab.texts(css(".budget .estimated")) == ["≈ 1.11 GB", "≈ 0.89 GB"]
     expect tab.attribute(css(".verdict .bar .known-fill"), "style") == "width: 33.92%;"
     expect tab.attribute(css(".verdict .bar .estimated-fill"), "style") == "width: 16.45%;"
 
@@ -257,6 +257,37 @@ test "the page shows readings apart from estimates, and names Bo" with scenarios
     report(bo, 3)
     expect becomes_true(5s, () => tab.texts(css(".named strong")) == ["Yours"])
     expect tab.texts(css(".figures .known")) == ["11 GB"]
+  })
+}
+
+test "the daily figures are fine enough to agree with what's to spare" with scenarios, test_tabs {
+  play(() => {
+    ann = with_plan("ann", Terms { ..family_terms, allowance: 20 })
+    bo = relative(ann, "bo")
+    wait(24h * 9)
+    report(ann, 3)
+    report(bo, 4)
+    wait(24h * 8)
+    report(ann, 6.5)
+    bo.send(Server.family.leave(own_plan(bo)))
+    tab = ann.open_tab("/")
+    expect tab.has_text(css(".answer p"), "about 0.6 GB to spare")
+    expect tab.texts(css(".budget"))
+      == ["You're using ≈ 0.42 GB a day between you. Up to ≈ 0.46 GB a day would last."]
+  })
+}
+
+// There are 735 hours to go, so 310 MB would give 10 MB a day, and 300 would give 9.
+test "a daily budget is given down to 0.01 GB" with scenarios, test_tabs {
+  (total, budget) = each(
+    (Gb.units(69), "Up to ≈ 0.01 GB a day would last."),
+    (Gb.units(70), "There's next to nothing to spare for ordinary days."),
+  )
+
+  play(() => {
+    ann = with_plan("ann", Terms { ..family_terms, allowance: 1 })
+    report(ann, total)
+    expect ann.open_tab("/").has_text(css(".budget"), budget)
   })
 }
 

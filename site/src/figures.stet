@@ -6,6 +6,8 @@ pub view Known(amount: Gb) { <span class="known">{gigabytes.exact(amount)}</span
 
 pub view Estimated(mb: Int) { <span class="estimated">"≈ {gigabytes.rough(mb)} GB"</span> }
 
+pub view EstimatedDaily(mb: Int) { <span class="estimated">"≈ {gigabytes.fine(mb)} GB"</span> }
+
 // What's known and then what's estimated, in a bar whose whole width is `scale`. All are in MB.
 pub view Bar(known: Int, estimated: Int, scale: Int, ...div) {
   <div class="bar" aria-hidden="true" ...>

@@ -4,7 +4,7 @@ import time { Date }
 import ../../share/gigabytes { in_mb, rough }
 import ../../src/board { Board }
 import ../../src/forecast { Verdict }
-import ./figures { Bar, Estimated, Known }
+import ./figures { Bar, Estimated, EstimatedDaily, Known }
 import ./words
 
 pub view VerdictCard(board: Board) {
@@ -38,9 +38,9 @@ pub view VerdictCard(board: Board) {
     </dl>
     if outlook.verdict is :runs_out | :close | :lasts {
       <p class="budget">
-        "You're using " <Estimated mb={outlook.pace}/> " a day between you. "
-        if outlook.daily_budget >= 100 {
-          "Up to " <Estimated mb={round_down(outlook.daily_budget)}/> " a day would last."
+        "You're using " <EstimatedDaily mb={outlook.pace}/> " a day between you. "
+        if outlook.daily_budget >= 10 {
+          "Up to " <EstimatedDaily mb={round_down(outlook.daily_budget, step: 10)}/> " a day would last."
         } else {
           "There's next to nothing to spare for ordinary days."
         }
@@ -50,7 +50,7 @@ pub view VerdictCard(board: Board) {
 }
 
 // What's to spare is rounded down, just as what's used is rounded up.
-fn round_down(mb: Int) -> Int { max(0, mb) / 100 * 100 }
+fn round_down(mb: Int, step: Int = 100) -> Int { max(0, mb) / step * step }
 
 fn headline(board: Board) -> Text {
   match board.outlook.verdict {
