@@ -7,7 +7,16 @@ import ./terms { RenewalDay, Terms }
 
 // `renews` is the first day of the next cycle. Readings are saved under `number`, which stays the
 // same if the account holder corrects the dates.
-pub data Cycle { number: Int, starts: Date, renews: Date, allowance: Allowance }
+pub data Cycle {
+  number: Int,
+  starts: Date,
+  renews: Date,
+  allowance: Allowance,
+
+  // It's false until a reading or the plan's terms are saved in this cycle. First guesses pass such
+  // a cycle over, so that saving it for its extra data changes no estimate.
+  sets_first_guess: Bool = true,
+}
 
 // Everyone on a plan may see all of its cycle.
 pub Cycle is Json
@@ -48,7 +57,17 @@ pub fn Cycle.as_of(self, today: Date, terms: Terms) -> Cycle {
 
   claim if today >= @renews and terms.renews_on(@renews) { result.starts >= @renews }
 
-  if today < @renews { self } else { cycle_around(today, terms, @number + 1) }
+  if today < @renews { return self }
+  Cycle { ..cycle_around(today, terms, @number + 1), sets_first_guess: false }
+}
+
+// Whether they agree on all that comes from the plan's terms.
+pub fn Cycle.has_terms_of(self, other: Cycle) -> Bool {
+  @has_dates_of(other) and @allowance == other.allowance
+}
+
+pub fn Cycle.has_dates_of(self, other: Cycle) -> Bool {
+  @number == other.number and @starts == other.starts and @renews == other.renews
 }
 
 pub fn Cycle.has(self, day: Date) -> Bool {

@@ -70,6 +70,17 @@ pub fn Viewer.closed_cycles(self, db: State, running: Cycle, limit: Size) -> Lis
   closed
 }
 
+// The closed cycle that first guesses come from, if there is one.
+pub fn Viewer.guessed_from(self, db: State, running: Cycle) -> Cycle? {
+  latest = try db.cycles.get(@plan_id)
+  if latest.number != running.number and latest.sets_first_guess { return latest }
+  for row in db.past_cycles.all().under(@plan_id).reversed() {
+    if row.value().sets_first_guess { return row.value() }
+  }
+
+  none
+}
+
 // The oldest is first.
 pub fn Viewer.saved_cycles(self, db: State) -> List<Cycle> {
   claim every number: Int {
@@ -147,7 +158,7 @@ pub fn Viewer.tally_of(self, db: State, cycle: Cycle, user_id: Str) -> Tally {
 pub fn Viewer.own_tally(self, db: State, cycle: Cycle) -> Tally { @tally_of(db, cycle, @id) }
 
 pub fn Viewer.save_own_tally(self, edit db: State, cycle: Cycle, own: Tally) {
-  db.save_cycle(@plan_id, cycle)
+  db.save_cycle(@plan_id, Cycle { ..cycle, sets_first_guess: true })
   db.tallies.put((@plan_id, cycle.number, @id), Private(@plan_id, own))
 }
 

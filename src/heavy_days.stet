@@ -61,7 +61,7 @@ export mutation add(user: User, edit db: State, now: Now, flag: Flag) {
 fn first_hour_to_come(day: Date, db: State, viewer: Viewer, now: Moment) -> Size {
   running = viewer.cycle(db, now)
   var first = viewer.wall_time(now).hours()
-  for cycle in viewer.closed_cycles(db, running, 1) + [running] {
+  for cycle in [viewer.guessed_from(db, running) else running, running] {
     if viewer.own_tally(db, cycle).readings.last() is some(latest) {
       first = max(first, latest.taken.hours())
     }

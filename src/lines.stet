@@ -26,7 +26,7 @@ pub fn on_plan(db: State, viewer: Viewer, cycle: Cycle) -> List<Line> {
   }
 
   (member_ids, invited) = (viewer.member_ids(db), viewer.invitations(db))
-  last_cycle = copy viewer.closed_cycles(db, cycle, 1).first()
+  last_cycle = viewer.guessed_from(db, cycle)
   heavy_days = viewer.heavy_days_from(db, min(cycle.starts, last_cycle?.starts else cycle.starts))
   (headcount, departures) = (viewer.headcount(db), viewer.departures_from(db, cycle.starts))
 
@@ -125,7 +125,7 @@ fn first_guess(
   headcount: Size,
 ) -> Size {
   share = even_share(cycle, headcount)
-  [last] = viewer.closed_cycles(db, cycle, 1) else return share
+  last = viewer.guessed_from(db, cycle) else return share
   last_pace = phone_in(last, id, viewer.tally_of(db, last, id), heavy_days, share).pace()
   min(last_pace, in_mb(cycle.allowance) / cycle.length())
 }

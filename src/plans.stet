@@ -119,13 +119,11 @@ export mutation set_terms(
   prove if was_valid
       and (old db).cycles.row(viewer.plan_id) is some(ended)
       and db.cycles.row(viewer.plan_id) is some(next) {
-    ended.renews <= next.starts
-      or next == Cycle { ..ended, allowance: next.allowance }
-      or every number: Int {
-        if db.past_cycles.row((viewer.plan_id, number)) is some(closed) {
-          closed.starts != next.starts and closed.starts < next.renews
-        }
+    ended.renews <= next.starts or next.has_dates_of(ended) or every number: Int {
+      if db.past_cycles.row((viewer.plan_id, number)) is some(closed) {
+        closed.starts != next.starts and closed.starts < next.renews
       }
+    }
   }
 
   prove every plan_id: Text {
@@ -221,9 +219,7 @@ fn move_dates(edit db: State, viewer: Viewer, running: Cycle, moved: Cycle, outc
     rules.is_as_closed(ended, (plan_id, ended.number), db, earlier(viewer, running, moved))
   }
 
-  claim if succeeds
-      and db.cycles.row(plan_id) is some(saved)
-      and saved != Cycle { ..running, allowance: saved.allowance } {
+  claim if succeeds and db.cycles.row(plan_id) is some(saved) and not saved.has_dates_of(running) {
     every other: Int {
       if db.past_cycles.row((plan_id, other)) is some(closed) and closed.number != number {
         closed.starts != saved.starts and closed.starts < saved.renews
@@ -244,9 +240,7 @@ fn move_dates(edit db: State, viewer: Viewer, running: Cycle, moved: Cycle, outc
     fail too_soon("A reading would lie after this cycle's new last day.", next)
   }
 
-  if next != Cycle { ..running, allowance: next.allowance } {
-    check_no_repeat(next, viewer.saved_cycles(db))
-  }
+  if not next.has_dates_of(running) { check_no_repeat(next, viewer.saved_cycles(db)) }
 }
 
 // For the claims above: what the rules will see of these dates.

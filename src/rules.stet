@@ -93,16 +93,17 @@ pub fn holder_stays_on_plan(before: State, after: State) -> Bool {
 pub fn only_holder_changes_cycle(before: State, after: State, actor: Str, now: Moment) -> Bool {
   after.cycles.all_changes(before.cycles, (plan_id, old_cycle, new_cycle) => {
     plan = before.plans.get(plan_id) else return true
-    today = wall_time(now, plan.terms.zone).day
-    plan.holder_id == actor
-      or (old_cycle is some(ended) and new_cycle == ended.as_of(today, plan.terms))
+    if plan.holder_id == actor { return true }
+    saved = old_cycle else return false
+    running = saved.as_of(wall_time(now, plan.terms.zone).day, plan.terms)
+    new_cycle == Cycle { ..running, sets_first_guess: true }
   })
 }
 
 // If a cycle and its plan's terms disagreed, it could end early and be followed by its own dates.
 pub fn cycles_follow_terms(before: State, after: State, now: Moment) -> Bool {
-  new_cycles_do = after.cycles.all_changes(before.cycles, (plan_id, _, _) => {
-    cycle_follows_terms(after, plan_id, now)
+  new_cycles_do = after.cycles.all_changes(before.cycles, (plan_id, old_cycle, new_cycle) => {
+    keeps_its_terms(old_cycle, new_cycle) or cycle_follows_terms(after, plan_id, now)
   })
 
   new_terms_do = after.plans.all_changes(before.plans, (plan_id, old_plan, new_plan) => {
@@ -112,10 +113,14 @@ pub fn cycles_follow_terms(before: State, after: State, now: Moment) -> Bool {
   new_cycles_do and new_terms_do
 }
 
+fn keeps_its_terms(old_cycle: Cycle?, new_cycle: Cycle?) -> Bool {
+  old_cycle is some(saved) and new_cycle is some(cycle) and cycle.has_terms_of(saved)
+}
+
 fn cycle_follows_terms(db: State, plan_id: Str, now: Moment) -> Bool {
   plan = db.plans.get(plan_id) else return not db.cycles.has(plan_id)
   cycle = db.cycles.get(plan_id) else return false
-  cycle == cycle_around(wall_time(now, plan.terms.zone).day, plan.terms, cycle.number)
+  cycle.has_terms_of(cycle_around(wall_time(now, plan.terms.zone).day, plan.terms, cycle.number))
 }
 
 // Readings are saved under a cycle's number, so a new number puts every total back to 0.
@@ -156,7 +161,7 @@ pub fn no_cycle_starts_over(before: State, after: State) -> Bool {
     cycle = new_cycle else return true
     if old_cycle is some(saved) {
       if saved.renews <= cycle.starts { return true }
-      if cycle == Cycle { ..saved, allowance: cycle.allowance } { return true }
+      if cycle.has_dates_of(saved) { return true }
     }
 
     repeats_no_past_cycle(after, plan_id, cycle)
@@ -225,9 +230,10 @@ pub spec fn is_as_closed(closed: Cycle, key: (Text, Int), db: State, moved: Earl
 }
 
 pub fn new_dates_hold_readings(before: State, after: State) -> Bool {
-  after.cycles.all_changes(before.cycles, (plan_id, _, new_cycle) => {
+  after.cycles.all_changes(before.cycles, (plan_id, old_cycle, new_cycle) => {
     cycle = new_cycle else return true
-    has_readings_within(after, plan_id, cycle.number, cycle)
+    keeps_its_terms(old_cycle, new_cycle)
+      or has_readings_within(after, plan_id, cycle.number, cycle)
   })
 }
 

@@ -40,7 +40,9 @@ pub view VerdictCard(board: Board) {
       <p class="budget">
         "You're using " <EstimatedDaily mb={outlook.pace}/> " a day between you. "
         if outlook.daily_budget >= 10 {
-          "Up to " <EstimatedDaily mb={round_down(outlook.daily_budget, step: 10)}/> " a day would last."
+          "Up to "
+          <EstimatedDaily mb={round_down(outlook.daily_budget, step: 10)}/>
+          " a day would last."
         } else {
           "There's next to nothing to spare for ordinary days."
         }
