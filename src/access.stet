@@ -9,6 +9,7 @@ import ../share/cycle { Cycle }
 import ./reopening
 import ./state { Departure, HeavyDay, Invitation, Plan, State }
 import ./tally { Tally }
+import ./top_ups { TopUp }
 import ./wall_clock { WallTime }
 
 // A caller who is on a plan. Only this module can make one, so a query can't skip the check, or ask
@@ -217,4 +218,19 @@ pub fn Viewer.heavy_days_from(self, db: State, first: Date) -> Map<(Date, Text),
   }
 
   found
+}
+
+// ## Top-ups
+// Everyone on the plan sees these too, and only its holder changes them.
+
+// The oldest is first.
+pub fn Viewer.top_ups(self, db: State, cycle_number: Int) -> List<TopUp> {
+  db.top_ups.keys_in(:under(@plan_id))
+    .filter(key => db.top_ups.get(key)?.cycle_number == cycle_number)
+    .filter_map(key => @top_up(db, key))
+}
+
+pub fn Viewer.top_up(self, db: State, key: (Text, Date, Text)) -> TopUp? {
+  saved = try db.top_ups.get(key)
+  TopUp { id: key.2, day: key.1, amount: try saved.amount.read(@reader) }
 }

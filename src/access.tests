@@ -14,6 +14,7 @@ import ./main { play }
 import ./people { invited }
 import ./plans { family_terms, own_plan, with_plan }
 import ./readings { Latest, report }
+import ./top_ups { top_up }
 
 // For tests of rows that only an earlier release could have saved.
 pub fn viewer_in(db: State, id: Str) -> Viewer {
@@ -73,9 +74,11 @@ test "an invitation doesn't tell its sender whether the address has an account" 
   })
 }
 
-test "nobody outside a plan can tell what has been read or flagged" with scenarios {
+type Secret = reading | flag | top_up
+
+test "nobody outside a plan can tell what has been read, flagged or bought" with scenarios {
   set_time_limit(5m)
-  is_reading = each(true, false)
+  secret = each(Secret.all)
   two_worlds.run(
     play,
     worlds => {
@@ -86,14 +89,14 @@ test "nobody outside a plan can tell what has been read or flagged" with scenari
       _ = worlds.secretly(
         owner: ann,
         outsiders: [invitee, leaver, with_plan("di"), signed_in("admin"), anonymous()],
-        () => if is_reading {
-          ann.post_call(Server.readings.enter(date("2027-03-01"), 2.5, none))
-        } else {
-          ann.post_call(Server.heavy_days.add(Flag {
+        () => match secret {
+          :reading => ann.post_call(Server.readings.enter(date("2027-03-01"), 2.5, none))
+          :flag => ann.post_call(Server.heavy_days.add(Flag {
             day: date("2027-03-09"),
             extra: 3,
             note: "trip",
           }))
+          :top_up => ann.post_call(Server.top_ups.record(date("2027-03-01"), 5, date("2027-03-01")))
         },
       )
     },
@@ -145,7 +148,7 @@ const only_for_admins = """
   """
 
 const only_for_holders = """
-  /_calls/plans/set_terms /_calls/plans/choices_for
+  /_calls/plans/set_terms /_calls/plans/choices_for /_calls/top_ups/*
   /_calls/invitations/invite /_calls/invitations/withdraw
   /_calls/family/* except /_calls/family/everyone /_calls/family/leave
   """
@@ -184,6 +187,7 @@ fn set_up_family(user: TestClient, name: Str) -> (TestClient, TestClient) {
   terms = user.send(Server.plans.overview()).terms
   _ = user.send(Server.plans.set_terms(Edit.of(terms, Terms { ..terms, name: "The {name}s" })))
   report(user, 1.25)
+  top_up(user, 4.75)
   flag_day(user, "2027-03-20", 3, "{name}'s trip")
   with_plan("aunt-{name}").send(Server.invitations.invite(name, address(name)))
 

@@ -11,6 +11,7 @@ import ./known { known_mb }
 import ./lines { Line, Standing, listed_mb }
 import ./state { State }
 import ./tally { Reading }
+import ./top_ups { TopUp, pool_of }
 import ./usage { Estimate }
 import ./wall_clock { WallTime, wall_time }
 
@@ -26,7 +27,7 @@ pub data Person {
   pace: Int,
 }
 
-// The days on which the top, the middle and the bottom of the range reach the allowance.
+// The days on which the top, the middle and the bottom of the range reach the pool.
 pub data RunOut { earliest: Date?, likely: Date?, latest: Date? }
 
 pub data Outlook {
@@ -43,6 +44,8 @@ pub data Board {
   plan_name: Text,
   cycle: Cycle,
   today: Date,
+  pool: Gb,
+  top_ups: List<TopUp>,
   known: Gb,
   outlook: Outlook,
   course: Course,
@@ -89,15 +92,27 @@ export query current(user: User, db: State, now: Now) -> Board? {
 
   claim if succeeds and result is some(board) { names_most_in_doubt(board) }
   claim if succeeds and result is some(board) {
-    is_honest(board.outlook, board.known.units * 10, board.cycle.allowance.units * 10)
+    is_honest(board.outlook, board.known.units * 10, board.pool.units * 10)
   }
 
   viewer = try access.find_viewer(db, user)
   (cycle, clock) = (viewer.cycle(db, now), viewer.wall_time(now))
-  board_for(viewer, lines.on_plan(db, viewer, cycle), cycle, clock)
+  board_for(
+    viewer,
+    lines.on_plan(db, viewer, cycle),
+    viewer.top_ups(db, cycle.number),
+    cycle,
+    clock,
+  )
 }
 
-fn board_for(viewer: Viewer, on_plan: [Line], cycle: Cycle, clock: WallTime) -> Board {
+fn board_for(
+  viewer: Viewer,
+  on_plan: [Line],
+  top_ups: [TopUp],
+  cycle: Cycle,
+  clock: WallTime,
+) -> Board {
   proved require every line in on_plan { line.agrees() }
   claim result.cycle == cycle and result.today == clock.day
   claim result.known.units * 10 == listed_mb(on_plan)
@@ -111,11 +126,12 @@ fn board_for(viewer: Viewer, on_plan: [Line], cycle: Cycle, clock: WallTime) -> 
   }
 
   claim names_most_in_doubt(result)
-  claim is_honest(result.outlook, result.known.units * 10, cycle.allowance.units * 10)
+  claim is_honest(result.outlook, result.known.units * 10, result.pool.units * 10)
 
+  capacity = pool_of(cycle, top_ups)
   pool = Pool {
     phones: on_plan.map(line => line.phone),
-    allowance: in_mb(cycle.allowance),
+    capacity: in_mb(capacity),
     days: cycle.length(),
     now: lines.hour_in(cycle, clock),
   }
@@ -134,6 +150,8 @@ fn board_for(viewer: Viewer, on_plan: [Line], cycle: Cycle, clock: WallTime) -> 
     plan_name: viewer.plan.terms.name,
     cycle,
     today: clock.day,
+    pool: capacity,
+    top_ups,
     known: gigabytes.from_mb(pool.known()),
     outlook: outlook(pool, cycle),
     course: course.of(pool),
@@ -158,8 +176,8 @@ fn person(line: Line, hour: Size, viewer_id: Str) -> Person {
 }
 
 fn outlook(pool: Pool, cycle: Cycle) -> Outlook {
-  claim if pool.allowance > 0 {
-    is_honest(result, pool.phones.sum(phone => phone.known()), pool.allowance)
+  claim if pool.capacity > 0 {
+    is_honest(result, pool.phones.sum(phone => phone.known()), pool.capacity)
   }
 
   Outlook {
@@ -227,10 +245,10 @@ spec fn names_most_in_doubt(board: Board) -> Bool {
 }
 
 // It never puts use below what's known, or says that the data should last when it may not.
-spec fn is_honest(shown: Outlook, known: Int, allowance: Int) -> Bool {
+spec fn is_honest(shown: Outlook, known: Int, pool: Int) -> Bool {
   range = shown.at_renewal
   known <= range.low <= range.likely <= range.high
     and shown.unseen.doubt <= shown.unseen.likely
-    and (shown.verdict is :used_up) == (known >= allowance)
-    and (if shown.verdict is :lasts { range.high < allowance })
+    and (shown.verdict is :used_up) == (known >= pool)
+    and (if shown.verdict is :lasts { range.high < pool })
 }

@@ -5,14 +5,15 @@ import ./usage { Estimate, Phone }
 // Nobody is asked for a reading that would settle less than this.
 const least_doubt_to_ask = 50
 
-pub data Pool { phones: List<Phone>, allowance: Size, days: Size, now: Size }
+// `capacity` is the allowance and any extra data.
+pub data Pool { phones: List<Phone>, capacity: Size, days: Size, now: Size }
 
 // How much the whole family may have used.
 pub data Range { low: Int, likely: Int, high: Int }
 
 pub type Verdict =
   | no_readings
-  | used_up  // The readings alone reach the allowance.
+  | used_up  // The readings alone reach the capacity.
   | probably_used_up
   | runs_out  // The likely total reaches it before the plan renews.
   | close     // Only the top of the range does.
@@ -55,23 +56,23 @@ pub fn Pool.verdict(self) -> Verdict {
   claim (result is :no_readings) == not has_readings
 
   // An estimate alone never says that the data has run out, or hides that it has.
-  claim (result is :used_up) == (has_readings and @known() >= @allowance)
+  claim (result is :used_up) == (has_readings and @known() >= @capacity)
 
-  // Nobody is told that it should last while any of the range reaches the allowance.
-  claim if result is :lasts { @at_renewal().high < @allowance }
+  // Nobody is told that it should last while any of the range reaches the capacity.
+  claim if result is :lasts { @at_renewal().high < @capacity }
 
   if @phones.all(phone => phone.samples.is_empty()) { return :no_readings }
-  if @known() >= @allowance { return :used_up }
-  if @total_by(@now).likely >= @allowance { return :probably_used_up }
+  if @known() >= @capacity { return :used_up }
+  if @total_by(@now).likely >= @capacity { return :probably_used_up }
   final = @at_renewal()
-  if final.likely >= @allowance { return :runs_out }
-  if final.high >= @allowance { :close } else { :lasts }
+  if final.likely >= @capacity { return :runs_out }
+  if final.high >= @capacity { :close } else { :lasts }
 }
 
-// The first day, from today on, by whose end one part of the range reaches the allowance.
+// The first day, from today on, by whose end one part of the range reaches the capacity.
 pub fn Pool.run_out_day(self, part: fn(Range) -> Int) -> Int? {
   for day in @now / 24..@days {
-    if part(@total_by((day + 1) * 24)) >= @allowance { return day }
+    if part(@total_by((day + 1) * 24)) >= @capacity { return day }
   }
 
   none
@@ -107,6 +108,6 @@ pub fn Pool.pace(self) -> Int { @phones.sum(phone => phone.pace()) }
 pub fn Pool.daily_budget(self) -> Int {
   end = @days * 24
   set_aside = @phones.sum(phone => phone.extra_between(@now, end))
-  left = @allowance - @total_by(@now).likely - set_aside
+  left = @capacity - @total_by(@now).likely - set_aside
   max(0, left) * 24 / max(24, end - @now)
 }

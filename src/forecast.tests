@@ -6,8 +6,8 @@ fn read(day: Size, used: Size, usual_pace: Size) -> Phone {
 
 // It's the end of day 12 of 30. The first phone uses 500 MB a day, and was read just now, with 24%
 // doubt. The second uses 250, and was read 6 days ago, with 30%.
-fn family(allowance: Size) -> Pool {
-  Pool { phones: [read(12, 6000, 500), read(6, 1500, 250)], allowance, days: 30, now: 288 }
+fn family(capacity: Size) -> Pool {
+  Pool { phones: [read(12, 6000, 500), read(6, 1500, 250)], capacity, days: 30, now: 288 }
 }
 
 test "readings from different days are brought up to the same hour" {

@@ -1,10 +1,14 @@
 // How the saved rows agree with one another. `State.invariants` asks each of these after every
 // change, and of all the rows when a new release starts. state.tests breaks each on purpose.
+import time { Date }
 import ./state { State }
 
-// What the proofs of the rules may take for granted. The first two invariants add up to this.
+// What the proofs of the rules may take for granted. The first three invariants add up to this.
 pub spec fn is_valid(db: State) -> Bool {
-  cycles_have_plans(db) and past_cycles_are_earlier(db) and no_readings_are_ahead(db)
+  cycles_have_plans(db)
+    and past_cycles_are_earlier(db)
+    and no_readings_are_ahead(db)
+    and no_top_ups_stray(db)
 }
 
 pub spec fn cycles_have_plans(db: State) -> Bool {
@@ -31,9 +35,25 @@ pub spec fn no_readings_are_ahead(db: State) -> Bool {
   }
 }
 
+pub spec fn no_top_ups_stray(db: State) -> Bool {
+  every key: (Text, Date, Text) { is_placed(db, key) }
+}
+
+// The top-up counts in one cycle, whose dates hold its day. That's the latest, if its dates do.
+pub spec fn is_placed(db: State, key: (Text, Date, Text)) -> Bool {
+  top_up = db.top_ups.row(key) else return true
+  latest = db.cycles.row(key.0) else return false
+  if latest.starts <= key.1 {
+    top_up.cycle_number == latest.number and key.1 < latest.renews
+  } else {
+    db.past_cycles.row((key.0, top_up.cycle_number)) is some(closed)
+      and closed.starts <= key.1 < closed.renews
+  }
+}
+
 pub proof fn new_state_is_valid() { claim is_valid(State {}) }
 
-// This and `latest_cycle_has_highest_number` are inline, so that the proof of a start can see in.
+// This and the next two invariants are inline, so that the proof of a start can see in.
 pub inline fn cycles_end_on_renewal_days(before: State, after: State) -> Bool {
   after.plans.all_changes(before.plans, (plan_id, _, _) => ends_on_renewal_day(after, plan_id))
     and after.cycles.all_changes(
@@ -78,7 +98,15 @@ fn is_not_ahead(db: State, key: (Text, Int, Text)) -> Bool {
   not db.tallies.has(key) or (db.cycles.get(key.0) is some(cycle) and key.1 <= cycle.number)
 }
 
-// Those above already see to its cycles and readings.
+pub inline fn top_ups_are_in_their_cycles(before: State, after: State) -> Bool {
+  after.top_ups.all_changes(before.top_ups, (key, _, _) => after.holds_top_up(key))
+    and after.cycles.all_changes(before.cycles, (id, _, _) => after.stray_top_up(id) is none)
+    and after.past_cycles.all_changes(before.past_cycles, (key, old_cycle, _) => {
+      old_cycle is none or after.stray_top_up(key.0) is none
+    })
+}
+
+// Those above already see to its cycles, readings and top-ups.
 pub fn closed_plans_leave_nothing(before: State, after: State) -> Bool {
   after.plans.all_changes(before.plans, (plan_id, _, plan) => {
     plan is not none

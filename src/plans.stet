@@ -1,9 +1,11 @@
 // Starting a plan, and its terms.
 import calls { CallError, Edit }
+import time { Date }
 import tzdata
 import zone
 import server/backend { Now, Tx, User }
 import ../share/cycle { Cycle, cycle_around }
+import ../share/gigabytes
 import ../share/terms { Terms }
 import ./access { Viewer }
 import ./account
@@ -142,7 +144,7 @@ export query choices_for(user: User, db: State, now: Now, terms: Terms) -> List<
   running = viewer.cycle(db, now)
   moved = cycle_around(wall_time(now, terms.zone).day, terms, running.number)
   choices = choices_between(running, moved, db, viewer)
-  var trial = db.cycles_and_readings_of(viewer.plan_id)
+  var trial = db.dated_rows_of(viewer.plan_id)
 
   // allow(lost-edit): it's a dry run, so that nobody is asked about dates that would be refused.
   move_dates(edit trial, viewer, running, moved, copy choices.first())
@@ -240,6 +242,7 @@ fn move_dates(edit db: State, viewer: Viewer, running: Cycle, moved: Cycle, outc
     fail too_soon("A reading would lie after this cycle's new last day.", next)
   }
 
+  check_top_ups(db, viewer, next)
   if not next.has_dates_of(running) { check_no_repeat(next, viewer.saved_cycles(db)) }
 }
 
@@ -267,11 +270,21 @@ fn check_no_repeat(next: Cycle, saved: [Cycle]) {
   }
 }
 
+fn check_top_ups(db: State, viewer: Viewer, next: Cycle) {
+  key = db.stray_top_up(viewer.plan_id) else return
+  stray = viewer.top_up(db, key) else panic("a top-up can be opened by its own plan")
+  (amount, day) = (gigabytes.exact(stray.amount), short(stray.day))
+  why = "These dates would leave the {amount} top-up from {day} in no cycle."
+  if stray.day >= next.renews { fail too_soon(why, next) }
+  fail calls.invalid(why)
+}
+
 // Once the dates that were refused are over, the same terms give others.
 fn too_soon(why: Str, refused: Cycle) -> CallError {
-  day = zone.format("%b %-d", refused.renews.start_of_day())
-  calls.invalid("{why} You can make this change from {day}.")
+  calls.invalid("{why} You can make this change from {short(refused.renews)}.")
 }
+
+fn short(day: Date) -> Text { zone.format("%b %-d", day.start_of_day()) }
 
 fn check_zone(name: Str) {
   if tzdata.load(name) is none {

@@ -333,6 +333,34 @@ pub fn heavy_days_are_their_plans(before: State, after: State) -> Bool {
   })
 }
 
+// ## Extra data
+
+pub fn only_holder_tops_up(before: State, after: State, actor: Str, now: Moment) -> Bool {
+  after.top_ups.all_changes(before.top_ups, ((plan_id, day, _), old_row, new_row) => {
+    if new_row is none and not after.plans.has(plan_id) { return true }
+    plan = before.plans.get(plan_id) else return false
+    if plan.holder_id != actor { return false }
+    today = wall_time(now, plan.terms.zone).day
+    running = (before.cycles.get(plan_id) else return false).as_of(today, plan.terms)
+    match (old_row, new_row) {
+      (none, some(added)) =>
+        added.cycle_number == running.number and day <= today and added.amount.owner == plan_id
+      (some(removed), none) => removed.cycle_number == running.number
+      else => true
+    }
+  })
+}
+
+// Its day is in its key, so a change of day would be a removal.
+pub fn top_ups_are_only_moved(before: State, after: State) -> Bool {
+  after.top_ups.all_changes(before.top_ups, ((plan_id, _, _), old_row, new_row) => {
+    terms = (after.plans.get(plan_id) else return new_row is none).terms
+    if old_row is none or new_row is none { return before.plans.get(plan_id)?.terms == terms }
+    new_row?.amount == old_row?.amount
+      and new_row?.cycle_number == after.cycles.get(plan_id)?.number
+  })
+}
+
 // ## An earlier first day
 
 pub data EarlierStart { plan_id: Text, day: Date }

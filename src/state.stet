@@ -6,7 +6,7 @@ import server/private_rows { Private, Reader }
 import server/saved_state
 import server/store
 import ../share/cycle { Cycle }
-import ../share/gigabytes { Extra }
+import ../share/gigabytes { Bought, Extra }
 import ../share/terms { Terms }
 import ./invariants
 import ./roles { Role }
@@ -53,6 +53,10 @@ pub data HeavyDay { extra: Extra, note: Note, from_hour: Size, raises: List<Rais
 // What's flagged over `above`, up to any later raise, is used from `from_hour` on.
 pub data Raise { above: Extra, from_hour: Size }
 
+// `cycle_number` is the cycle that it counts in, and is all that new dates can change. The owner of
+// `amount` is its plan.
+pub data SavedTopUp { cycle_number: Int, amount: Private<Bought> }
+
 pub type State {
   // By user id. Show these to others, and not email addresses.
   pub names: store.Table<Text, UserName> = store.Table(),
@@ -74,6 +78,9 @@ pub type State {
 
   // By plan id, day and user id. Each row's owner is its plan.
   pub heavy_days: store.Table<(Text, Date, Text), Private<HeavyDay>> = store.Table(),
+
+  // By plan id, the day that it was bought and its own id.
+  pub top_ups: store.Table<(Text, Date, Text), SavedTopUp> = store.Table(),
 }
 
 pub State is store.Tables
@@ -110,6 +117,7 @@ pub State is saved_state.Stored {
       past_cycles: _,
       tallies: _,
       heavy_days: _,
+      top_ups: _,
     } = after
 
     (actor, now) = (copy tx.user_id, tx.now)
@@ -182,6 +190,18 @@ pub State is saved_state.Stored {
       rules.only_own_heavy_days(before, after, actor),
     )
     proved require kept_heavy_days
+
+    kept_top_ups = tx.keeps_rule(
+      "only the account holder adds or removes a top-up, while its cycle runs",
+      rules.only_holder_tops_up(before, after, actor, now),
+    )
+    proved require kept_top_ups
+
+    kept_amounts = tx.keeps_rule(
+      "a top-up is never altered, and new dates never lose or double one",
+      rules.top_ups_are_only_moved(before, after),
+    )
+    proved require kept_amounts
 
     kept_cycles = tx.keeps_rule(
       "only the account holder changes a cycle's dates or allowance",
@@ -296,6 +316,14 @@ pub State is saved_state.Stored {
       invariants.past_cycles_are_earlier(after) and invariants.no_readings_are_ahead(after)
     }
 
+    checks.guard_rule(
+      "a top-up counts in a cycle whose dates hold its day",
+      invariants.top_ups_are_in_their_cycles(before, after),
+    )
+    proved require if invariants.is_valid(before) and checks.have_passed() {
+      invariants.no_top_ups_stray(after)
+    }
+
     // This is only checked.
     checks.guard_rule(
       "a closed plan leaves nothing behind",
@@ -370,6 +398,28 @@ pub spec fn State.has_readings_within(self, plan_id: Str, number: Int, dates: Cy
   }
 }
 
+// The key of a top-up that isn't where it should be, if the plan has one.
+pub fn State.stray_top_up(self, plan_id: Str) -> (Text, Date, Text)? {
+  claim (result is none)
+    == every key: (Text, Date, Text) { key.0 != plan_id or invariants.is_placed(self, key) }
+
+  for key in @top_ups.keys_in(:under(plan_id)) {
+    if not @holds_top_up(key) { return key }
+  }
+
+  none
+}
+
+// A cycle that was closed early overlaps the next, which has the top-ups of the days they share.
+pub fn State.holds_top_up(self, key: (Text, Date, Text)) -> Bool {
+  claim result == invariants.is_placed(self, key)
+
+  number = (@top_ups.get(key) else return true).cycle_number
+  latest = @cycles.get(key.0) else return false
+  if key.1 >= latest.starts { return number == latest.number and latest.has(key.1) }
+  @past_cycles.get((key.0, number)) is some(closed) and closed.has(key.1)
+}
+
 // Makes `cycle` the plan's latest, and keeps the one that it follows.
 pub fn State.save_cycle(edit self, plan_id: Str, cycle: Cycle) {
   if @cycles.get(plan_id) is some(ended) and ended.number != cycle.number {
@@ -380,10 +430,11 @@ pub fn State.save_cycle(edit self, plan_id: Str, cycle: Cycle) {
 }
 
 // A copy of just the rows that new dates are tried on, with their people's names.
-pub fn State.cycles_and_readings_of(self, plan_id: Str) -> State {
+pub fn State.dated_rows_of(self, plan_id: Str) -> State {
   var part = State {}
   if @cycles.get(plan_id) is some(latest) { part.cycles.put(plan_id, latest) }
   for row in @past_cycles.all().under(plan_id) { part.past_cycles.put(row.key(), row.value()) }
+  for row in @top_ups.all().under(plan_id) { part.top_ups.put(row.key(), row.value()) }
   for row in @tallies.all().under(plan_id) {
     part.tallies.put(row.key(), row.value())
     if @names.get(row.key().2) is some(name) { part.names.put(row.key().2, name) }
@@ -393,7 +444,7 @@ pub fn State.cycles_and_readings_of(self, plan_id: Str) -> State {
 }
 
 pub fn State.delete_plan(edit self, plan_id: Str) {
-  // It removes all of this plan's past cycles, readings and heavy days, and none of another's.
+  // It removes all of this plan's past cycles, readings, heavy days and top-ups, and no other's.
   claim every key: (Text, Int) {
     @past_cycles.row(key) == if key.0 == plan_id { none } else { (old @past_cycles).row(key) }
   }
@@ -406,6 +457,10 @@ pub fn State.delete_plan(edit self, plan_id: Str) {
     @heavy_days.row(key) == if key.0 == plan_id { none } else { (old @heavy_days).row(key) }
   }
 
+  claim every key: (Text, Date, Text) {
+    @top_ups.row(key) == if key.0 == plan_id { none } else { (old @top_ups).row(key) }
+  }
+
   @plans.remove(plan_id)
   @cycles.remove(plan_id)
   for id in @invitations.all_with_key(it => it.plan, plan_id).keys() { @invitations.remove(id) }
@@ -413,4 +468,5 @@ pub fn State.delete_plan(edit self, plan_id: Str) {
   _ = @past_cycles.remove_range(:under(plan_id))
   _ = @tallies.remove_range(:under(plan_id))
   _ = @heavy_days.remove_range(:under(plan_id))
+  _ = @top_ups.remove_range(:under(plan_id))
 }

@@ -345,9 +345,73 @@ test "a row can only be opened by its own plan" {
 test "closing a plan leaves none of its rows" {
   var db = family()
   db.heavy_days.put(("p", date("2027-03-12"), "bo"), Private("p", film))
+  db.top_ups.put(march_top_up, saved_top_up(2))
   db.delete_plan("p")
-  expect db.heavy_days.size() == 0
+  expect db.heavy_days.size() == 0 and db.top_ups.size() == 0
   expect db.plans.size() + db.cycles.size() + db.past_cycles.size() + db.tallies.size() == 0
+}
+
+// ## Extra data
+
+const march_top_up: (Text, Date, Text) = ("p", date("2027-03-08"), "a")
+const february_top_up: (Text, Date, Text) = ("p", date("2027-02-25"), "b")
+
+fn saved_top_up(cycle_number: Int, amount: Bought = 5, owner: Str = "p") -> SavedTopUp {
+  SavedTopUp { cycle_number, amount: Private(owner, amount) }
+}
+
+fn topped_up() -> State {
+  var db = family()
+  db.top_ups.insert(march_top_up, saved_top_up(2))
+  db.top_ups.insert(february_top_up, saved_top_up(1))
+  db
+}
+
+test "only the account holder adds or removes a top-up, while its cycle runs" {
+  rule = "only the account holder adds or removes a top-up, while its cycle runs"
+  for user_id in ["ann", "bo", "cy"] {
+    broken = if user_id == "ann" { none } else { some(rule) }
+    expect broken_rule(user_id, db => db.top_ups.put(march_top_up, saved_top_up(2))) == broken
+    expect broken_rule(user_id, from: topped_up(), db => db.top_ups.remove(march_top_up)) == broken
+  }
+
+  expect broken_rule("ann", db => db.top_ups.put(february_top_up, saved_top_up(1))) == rule
+  expect broken_rule("ann", db => db.top_ups.put(march_top_up, saved_top_up(2, owner: "q"))) == rule
+  expect broken_rule("ann", on: "2027-03-07", db => db.top_ups.put(march_top_up, saved_top_up(2)))
+    == rule
+  expect broken_rule("ann", from: topped_up(), db => db.top_ups.remove(february_top_up)) == rule
+  expect broken_rule("ann", on: "2027-04-01", from: topped_up(), db => {
+    db.top_ups.remove(march_top_up)
+  }) == rule
+}
+
+test "a top-up is never altered, and new dates never lose or double one" {
+  slip = each(0..4)
+  expect broken_rule("ann", from: topped_up(), db => {
+    set_terms(edit db, Terms { ..family_terms, renewal_day: 2 })
+    match slip {
+      0 => db.top_ups.put(march_top_up, saved_top_up(2, amount: 6))
+      1 => db.top_ups.put(march_top_up, saved_top_up(1))
+      2 => db.top_ups.remove(march_top_up)
+      else => db.top_ups.put(("p", march_top_up.1, "copy"), saved_top_up(2))
+    }
+  }) == "a top-up is never altered, and new dates never lose or double one"
+}
+
+test "a top-up counts in a cycle whose dates hold its day" {
+  before = topped_up()
+  expect invariants.top_ups_are_in_their_cycles(State {}, before)
+  var db = copy before
+  match each(0..6) {
+    0 => db.top_ups.put(march_top_up, saved_top_up(1))
+    1 => db.top_ups.put(february_top_up, saved_top_up(2))
+    2 => db.top_ups.put(("p", date("2027-04-01"), "c"), saved_top_up(2))
+    3 => db.cycles.put("p", Cycle { ..march(), starts: date("2027-03-09") })
+    4 => db.past_cycles.put(("p", 1), february("2027-02-25"))
+    else => db.past_cycles.remove(("p", 1))
+  }
+
+  expect not invariants.top_ups_are_in_their_cycles(before, db)
 }
 
 // ## Invariants

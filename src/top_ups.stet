@@ -1,0 +1,61 @@
+// Extra data that the account holder buys. It adds to the pool until the plan renews.
+import calls { Seen }
+import time { Date }
+import server/backend { Now, Tx, User }
+import server/private_rows { Private }
+import ../share/cycle { Cycle }
+import ../share/gigabytes { Bought, Gb }
+import ./access
+import ./state { SavedTopUp, State }
+
+const max_top_ups = 30
+
+pub data TopUp { key id: Text, day: Date, amount: Bought }
+
+// All the data that a cycle has, given its top-ups.
+pub fn pool_of(cycle: Cycle, top_ups: [TopUp]) -> Gb {
+  cycle.allowance + top_ups.sum(it => Gb(it.amount))
+}
+
+// `cycle_start` says which cycle the holder had on their screen.
+export mutation record(
+  user: User,
+  edit db: State,
+  edit tx: Tx,
+  cycle_start: Date,
+  amount: Bought,
+  day: Date,
+) {
+  viewer = access.holder(db, user)
+  cycle = viewer.cycle(db, tx.now)
+  if cycle.starts != cycle_start {
+    fail calls.invalid("A new cycle has begun since this was typed. A top-up ends with its cycle.")
+  }
+
+  if day > viewer.wall_time(tx.now).day {
+    fail calls.invalid("That day hasn't come yet.", field: "day")
+  }
+
+  if not cycle.has(day) {
+    fail calls.invalid("That day was in an earlier cycle, so it no longer counts.", field: "day")
+  }
+
+  if viewer.top_ups(db, cycle.number).size >= max_top_ups {
+    fail calls.invalid("Up to {max_top_ups} top-ups can be entered in a cycle.")
+  }
+
+  db.save_cycle(viewer.plan_id, cycle)
+  db.top_ups.insert((viewer.plan_id, day, tx.new_id()), SavedTopUp {
+    cycle_number: cycle.number,
+    amount: Private(viewer.plan_id, amount),
+  })
+}
+
+export mutation remove(user: User, edit db: State, now: Now, seen: Seen<TopUp>) {
+  viewer = access.holder(db, user)
+  running = viewer.top_ups(db, viewer.cycle(db, now).number)
+  saved = running.first_where(it => it.id == seen.value.id)
+    else fail calls.not_found("That top-up has been removed, or its cycle has ended.")
+  seen.check_unchanged(saved)
+  db.top_ups.remove((viewer.plan_id, saved.day, saved.id))
+}

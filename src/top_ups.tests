@@ -1,0 +1,141 @@
+import tasks
+import test_tabs { wait }
+import server/scenarios { TestClient, kill, start }
+import ../share/cycle { date }
+import ../share/terms { Terms }
+import ./account { joined, signed_in }
+import ./board { Board, board_of, listed }
+import ./family { own_id }
+import ./forecast { Range }
+import ./invitations { relative }
+import ./main { play }
+import ./plans { family_terms, with_plan }
+import ./readings { report }
+
+pub const forty = Terms { ..family_terms, allowance: 40 }
+
+// Records a top-up in the cycle that's running, as bought today or on `day`.
+pub fn top_up(client: TestClient, amount: Bought, day: Str? = none) {
+  board = board_of(client)
+  bought = day.map(text => date(text)) else board.today
+  client.send(Server.top_ups.record(board.cycle.starts, amount, bought))
+}
+
+// Returns Ann and Bo at 09:00 on March 18, with 21 of their 40 GB known to be used.
+pub fn running_short() -> (TestClient, TestClient) {
+  ann = with_plan("ann", forty)
+  bo = relative(ann, "bo")
+  wait(24h * 9)
+  report(ann, 7)
+  report(bo, 8)
+  wait(24h * 8)
+  report(ann, 13)
+  (ann, bo)
+}
+
+fn expect_same_use(board: Board) {
+  expect board.known == 21 and board.most_needed?.name == "bo"
+  expect board.most_needed?.unseen.likely == 6416
+  expect board.outlook.at_renewal == Range { low: 41_898, likely: 48_330, high: 54_762 }
+}
+
+test "top-ups add to the pool, change no estimate, and can be removed" with scenarios, test_tabs {
+  play(() => {
+    (ann, bo) = running_short()
+    first = board_of(ann)
+    expect_same_use(first)
+    expect first.pool == 40 and first.outlook.run_out.likely == date("2027-03-26")
+
+    top_up(ann, 5)
+    second = board_of(ann)
+    expect_same_use(second)
+    expect second.pool == 45 and second.outlook.run_out.likely == date("2027-03-29")
+    expect second.outlook.daily_budget == 1290  // (45,000 − 27,416) × 24 / 327
+
+    top_up(ann, 5, day: "2027-03-15")
+    kill()
+    start([])
+    third = board_of(bo)
+    expect_same_use(third)
+    expect third.pool == 50 and third.outlook.verdict is :close
+    expect third.top_ups.map(it => it.day.day) == [15, 18]
+
+    for it in third.top_ups { ann.send(Server.top_ups.remove(Seen.of(it))) }
+    expect board_of(ann) == first
+  })
+}
+
+test "a top-up is refused for its day, or as a cycle's 31st" with scenarios, test_tabs {
+  play(() => {
+    (ann, _) = running_short()
+    expect top_up(ann, 1, day: "2027-03-19") fails e and e.message == "That day hasn't come yet."
+    expect top_up(ann, 1, day: "2027-02-28") fails e and e.message.contains("an earlier cycle")
+    top_up(ann, 0.01, day: "2027-03-01")
+    for _ in 0..29 { top_up(ann, 10_000) }
+    expect top_up(ann, 1) fails e and e.message == "Up to 30 top-ups can be entered in a cycle."
+    expect board_of(ann).pool == 290_040.01
+
+    ann.send(Server.top_ups.remove(Seen.of(board_of(ann).top_ups[0])))
+    top_up(ann, 1)
+    wait(24h * 14)
+    top_up(signed_in("ann"), 1)
+  })
+}
+
+test "only whoever holds the plan now records or removes a top-up" with scenarios {
+  play(() => {
+    ann = with_plan("ann")
+    bo = relative(ann, "bo")
+    top_up(ann, 5)
+    removal = Server.top_ups.remove(Seen.of(board_of(bo).top_ups[0]))
+    expect top_up(bo, 1) fails e and e.kind is :forbidden
+    expect bo.send(removal) fails e and e.kind is :forbidden
+    expect with_plan("cy").send(removal) fails e and e.kind is :not_found
+    expect joined("di").send(removal) fails e and e.kind is :not_found
+
+    ann.send(Server.family.hand_over(own_id(bo)))
+    expect ann.send(removal) fails e and e.kind is :forbidden
+    bo.send(removal)
+    expect board_of(ann).pool == 31
+    expect bo.send(removal) fails e and e.kind is :not_found
+  })
+}
+
+test "a top-up ends with its cycle, and can't then be removed or arrive late"
+    with scenarios, test_tabs {
+  play(() => {
+    top_up(running_short().0, 5)
+    march = board_of(signed_in("ann"))
+    wait(24h * 14)
+    ann = signed_in("ann")
+    expect board_of(ann).pool == 40 and board_of(ann).outlook.at_renewal.likely == 46_290
+    expect ann.send(Server.top_ups.remove(Seen.of(march.top_ups[0]))) fails e
+      and e.message.contains("its cycle has ended")
+    for day in ["2027-03-31", "2027-04-01"] {
+      expect ann.send(Server.top_ups.record(march.cycle.starts, 1, date(day))) fails e
+        and e.message.starts_with("A new cycle has begun")
+    }
+  })
+}
+
+test "a top-up in a cycle with no readings doesn't change the next one's first guess"
+    with scenarios, test_tabs {
+  is_topped_up = each(false, true)
+  play(() => {
+    _ = running_short()
+    wait(24h * 14)
+    if is_topped_up { top_up(signed_in("ann"), 5) }
+    wait(24h * 30)
+    expect listed(signed_in("ann"), "bo")?.pace == 802  // (8000 + 3 × 645) / 12.375, from March
+  })
+}
+
+test "of top-ups that arrive together, only as many as fit are recorded" with scenarios {
+  simulate(only: [], () => play(() => {
+    ann = with_plan("ann")
+    for _ in 0..29 { top_up(ann, 1) }
+    call = Server.top_ups.record(date("2027-03-01"), 2, date("2027-03-01"))
+    (a, b) = tasks.all(() => ann.post_call(call).status(), () => ann.post_call(call).status())
+    expect [a, b].sorted() == [200, 400] and board_of(ann).pool == 62
+  }))
+}
