@@ -7,6 +7,7 @@ import ../share/gigabytes { Gb }
 import ./access { Viewer }
 import ./account
 import ./state { State }
+import ./top_ups { TopUp, pool_of }
 
 const cycles_shown = 24
 
@@ -21,7 +22,9 @@ pub data PastCycle {
   number: Int,
   starts: Date,
   last_day: Date,
+  pool: Gb,
   allowance: Gb,
+  top_ups: List<TopUp>,
   known: Gb,
   readings: List<FinalReading>,
 }
@@ -44,12 +47,12 @@ export query this_cycle(user: User, db: State, now: Now) -> List<Entry> {
   timed.sorted_by(it => it.0).reversed().map(it => it.1)
 }
 
-// The newest is first. A cycle that had no readings is left out.
+// The newest is first. A cycle that had no reading or top-up is left out.
 export query past_cycles(user: User, db: State, now: Now) -> List<PastCycle> {
   viewer = access.member(db, user)
   viewer.closed_cycles(db, viewer.cycle(db, now), cycles_shown)
     .map(cycle => summary(db, viewer, cycle))
-    .filter(ended => not ended.readings.is_empty())
+    .filter(ended => not ended.readings.is_empty() or not ended.top_ups.is_empty())
 }
 
 fn summary(db: State, viewer: Viewer, cycle: Cycle) -> PastCycle {
@@ -64,11 +67,14 @@ fn summary(db: State, viewer: Viewer, cycle: Cycle) -> PastCycle {
     })
   }
 
+  top_ups = viewer.top_ups(db, cycle.number)
   PastCycle {
     number: cycle.number,
     starts: cycle.starts,
     last_day: cycle.last_day(),
+    pool: pool_of(cycle, top_ups),
     allowance: cycle.allowance,
+    top_ups,
     known: readings.sum(it => it.total),
     readings: readings.sorted_by(it => -it.total.units),
   }

@@ -43,11 +43,12 @@ export mutation start(user: User, edit db: State, edit tx: Tx, terms: Terms) {
   db.cycles.insert(plan_id, cycle_around(wall_time(tx.now, terms.zone).day, terms, 1))
 }
 
-// What new dates can do to readings. Each needs the holder's agreement.
+// What new dates can do to readings and top-ups. Each needs the holder's agreement.
 pub type Outcome =
-  | closes_cycle    // The running cycle's readings all become history.
-  | keeps_readings  // The first day was wrong, so they stay under a later one.
-  | brings_back     // An earlier first day takes in readings from History, which count again.
+  | closes_cycle         // The running cycle's readings all become history.
+  | keeps_readings       // The first day was wrong, so they stay under a later one.
+  | brings_back          // An earlier first day takes in readings from History, which count again.
+  | brings_back_top_ups  // It takes in top-ups, and no readings.
 
 // `agreed` is what the holder chose when they were asked. A reading may have come in since.
 export mutation set_terms(
@@ -93,13 +94,15 @@ export mutation set_terms(
   running = viewer.cycle(db, tx.now)
   moved = cycle_around(wall_time(tx.now, terms.zone).day, terms, running.number)
   choices = choices_between(running, moved, db, viewer)
-  outcome = if agreed is some(it) and choices.has(it) { agreed } else { copy choices.first() }
+  outcome = if agreed is some(it) and choices.has(it) { agreed } else { copy choices.last() }
   db.plans.put(viewer.plan_id, Plan { ..viewer.plan, terms })
   move_dates(edit db, viewer, running, moved, outcome)
 
   // This comes last so that dates which can't be had are refused for that. Failing saves nothing.
   if outcome is not none and outcome != agreed {
-    fail calls.invalid("These dates would now affect a reading. Save again to decide on that.")
+    fail calls.invalid(
+      "These dates would now affect a reading or a top-up. Save again to decide on that."
+    )
   }
 
   // These steps lead the prover to the rules for a cycle's new dates.
@@ -147,26 +150,34 @@ export query choices_for(user: User, db: State, now: Now, terms: Terms) -> List<
   var trial = db.dated_rows_of(viewer.plan_id)
 
   // allow(lost-edit): it's a dry run, so that nobody is asked about dates that would be refused.
-  move_dates(edit trial, viewer, running, moved, copy choices.first())
+  move_dates(edit trial, viewer, running, moved, copy choices.last())
   choices
 }
 
 // New terms move the running cycle's dates. But a reading only counts in the cycle that it was
-// taken in, so if one would be left before the new dates, a fresh cycle has to start.
+// taken in, so if one would be left before the new dates, a fresh cycle has to start. The last
+// choice is only refused if they all are, since closing leaves no earlier top-up without a cycle.
 fn choices_between(running: Cycle, moved: Cycle, db: State, viewer: Viewer) -> List<Outcome> {
   // A cycle can only close, and has to be asked about, when it has readings and starts later.
   spec is_later = moved.starts > running.starts and not db.is_unread(viewer.plan_id, running.number)
   claim result.has(:closes_cycle) == is_later
-  claim if is_later { not result.has(:brings_back) }
+  claim if is_later {
+    not result.has(:brings_back) and not result.has(:brings_back_top_ups)
+  }
 
   if moved.starts < running.starts {
-    takes_in_history = viewer.saved_cycles(db).any(saved => {
-      if saved.number == running.number { return false }
+    closed = viewer.saved_cycles(db).filter(saved => saved.number != running.number)
+    takes_in_readings = closed.any(saved => {
       tallies = viewer.tallies(db, saved.number)
       tallies.any((_, tally) => tally.readings.any(it => moved.has(it.taken.day)))
     })
 
-    return if takes_in_history { [:brings_back] } else { [] }
+    if takes_in_readings { return [:brings_back] }
+    takes_in_top_ups = closed.any(saved => {
+      saved.renews > moved.starts and viewer.top_ups(db, saved.number).any(it => moved.has(it.day))
+    })
+
+    return if takes_in_top_ups { [:brings_back_top_ups] } else { [] }
   }
 
   tallies = viewer.tallies(db, running.number)
@@ -231,6 +242,7 @@ fn move_dates(edit db: State, viewer: Viewer, running: Cycle, moved: Cycle, outc
 
   next = if outcome == :closes_cycle { Cycle { ..moved, number: moved.number + 1 } } else { moved }
   db.save_cycle(viewer.plan_id, next)
+  db.gather_top_ups(viewer.plan_id, next)
   if next.starts < running.starts {
     _ = viewer.bring_back_readings(edit db, next) catch fall {
       name = account.name_of(db, fall.user_id)

@@ -219,7 +219,7 @@ test "agreeing to anything else isn't agreeing to close the cycle" with scenario
 
 const on_the_second = Terms { ..family_terms, allowance: 40, renewal_day: 2 }
 
-fn save_renewal_day(holder: TestClient, day: Str) -> BrowserTab {
+pub fn save_renewal_day(holder: TestClient, day: Str) -> BrowserTab {
   tab = holder.open_tab("/plan")
   tab.type("Renews on day", day)
   tab.click("Save")

@@ -92,7 +92,8 @@ fn save(edit db: State, key: Key, tally: Tally) {
   }
 }
 
-// Each closed cycle that overlaps `cycle` ends the day before it, or goes if it has no readings.
+// Each closed cycle that overlaps `cycle` ends the day before it, or goes if it has no reading or
+// top-up. One that only stays for a top-up sets no first guess, just as if it had gone.
 pub fn shorten_closed(edit db: State, reader: Reader, cycle: Cycle) {
   claim every key: (Text, Int) { is_shortened(key, old db, db, reader.owner, cycle) }
 
@@ -108,8 +109,9 @@ pub fn shorten_closed(edit db: State, reader: Reader, cycle: Cycle) {
 
     closed = db.past_cycles.get(at) else continue
     if closed.renews <= cycle.starts { continue }
-    if db.has_readings(reader, at.1) {
-      db.past_cycles.put(at, Cycle { ..closed, renews: cycle.starts })
+    has_readings = db.has_readings(reader, at.1)
+    if has_readings or db.has_top_ups(reader.owner, at.1) {
+      db.past_cycles.put(at, Cycle { ..closed, renews: cycle.starts, sets_first_guess: has_readings })
     } else {
       db.past_cycles.remove(at)
     }
@@ -140,11 +142,9 @@ pub spec fn is_shortened(
   if key.0 == plan_id
       and before.past_cycles.row(key) is some(closed)
       and closed.renews > cycle.starts {
-    if not after.is_unread(plan_id, key.1) {
-      row == Cycle { ..closed, renews: cycle.starts }
-    } else {
-      row is none
-    }
+    is_unread = after.is_unread(plan_id, key.1)
+    row == Cycle { ..closed, renews: cycle.starts, sets_first_guess: not is_unread }
+      or (row is none and is_unread)
   } else {
     row == before.past_cycles.row(key)
   }

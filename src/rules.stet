@@ -203,7 +203,7 @@ pub fn past_cycles_stay(before: State, after: State, moved: EarlierStart?) -> Bo
 }
 
 // Whether `closed` is saved as a past cycle. If an earlier first day takes some of its days, it
-// ends there, or goes if it has no readings left.
+// ends there, and may go if it has no readings left. An invariant keeps one that has a top-up.
 fn is_kept(closed: Cycle, key: (Text, Int), db: State, moved: EarlierStart?) -> Bool {
   claim result == is_as_closed(closed, key, db, moved)
 
@@ -211,8 +211,9 @@ fn is_kept(closed: Cycle, key: (Text, Int), db: State, moved: EarlierStart?) -> 
   if saved == closed { return true }
   start = moved else return false
   if start.plan_id != key.0 or closed.renews <= start.day { return false }
-  saved == Cycle { ..closed, renews: start.day }
-    or (saved is none and not db.has_readings(private_rows.read_as(key.0), key.1))
+  has_readings = db.has_readings(private_rows.read_as(key.0), key.1)
+  saved == Cycle { ..closed, renews: start.day, sets_first_guess: has_readings }
+    or (saved is none and not has_readings)
 }
 
 // The same, for claims, which can't search the rows.
@@ -225,7 +226,7 @@ pub spec fn is_as_closed(closed: Cycle, key: (Text, Int), db: State, moved: Earl
     and if saved is none {
       db.is_unread(key.0, key.1)
     } else {
-      saved == Cycle { ..closed, renews: start.day }
+      saved == Cycle { ..closed, renews: start.day, sets_first_guess: not db.is_unread(key.0, key.1) }
     }
 }
 

@@ -398,6 +398,20 @@ pub spec fn State.has_readings_within(self, plan_id: Str, number: Int, dates: Cy
   }
 }
 
+pub fn State.has_top_ups(self, plan_id: Str, number: Int) -> Bool {
+  @top_ups.keys_in(:under(plan_id)).any(key => @top_ups.get(key)?.cycle_number == number)
+}
+
+// Every top-up of the plan's from `cycle`'s first day on counts in it.
+pub fn State.gather_top_ups(edit self, plan_id: Str, cycle: Cycle) {
+  for key in @top_ups.keys_in(:under(plan_id)) {
+    saved = @top_ups.get(key) else continue
+    if key.1 >= cycle.starts and saved.cycle_number != cycle.number {
+      @top_ups.put(key, SavedTopUp { ..saved, cycle_number: cycle.number })
+    }
+  }
+}
+
 // The key of a top-up that isn't where it should be, if the plan has one.
 pub fn State.stray_top_up(self, plan_id: Str) -> (Text, Date, Text)? {
   claim (result is none)

@@ -500,13 +500,21 @@ test "an earlier first day never alters, loses or doubles a reading" {
 
 test "a closed cycle keeps its readings from before an earlier first day" {
   rule = "a closed cycle keeps its readings from before an earlier first day"
-  expect broken_by_slip(db => db.tallies.remove(("p", 1, "bo"))) == rule
+  expect broken_by_slip(db => {
+    db.tallies.remove(("p", 1, "bo"))
+    db.past_cycles.put(("p", 1), Cycle { ..february("2027-02-20"), sets_first_guess: false })
+  }) == rule
+
   expect broken_by_slip(db => db.tallies.put(("p", 2, "ann"), Private("q", Tally {}))) == rule
 }
 
 test "a closed cycle ends the day before an earlier first day, and only goes if it's empty" {
   rule = "a past cycle only changes by giving up days to an earlier first day"
-  wrong = each(february("2027-02-19"), Cycle { ..february("2027-02-20"), allowance: 50 })
+  wrong = each(
+    february("2027-02-19"),
+    Cycle { ..february("2027-02-20"), allowance: 50 },
+    Cycle { ..february("2027-02-20"), sets_first_guess: false },
+  )
   expect broken_by_slip(db => db.past_cycles.put(("p", 1), wrong)) == rule
   expect broken_by_slip(db => db.past_cycles.remove(("p", 1))) == rule
 }

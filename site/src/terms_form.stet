@@ -77,7 +77,7 @@ view RenewalQuestion(on.answer: Outcome?) {
     <h2>"Was the day wrong, or has the plan renewed?"</h2>
     <p>"This cycle will start later than it did when its readings were entered."</p>
     <p>
-      "If the day was wrong, they stay as they are. If the plan really renewed, they move to History, and everyone starts with none."
+      "If the day was wrong, they stay as they are. If the plan really renewed, they move to History, and everyone starts with none. Top-ups from before the new first day go with them."
     </p>
     <footer>
       <button on.click={on.answer(none)}>"Cancel"</button>
@@ -91,14 +91,19 @@ fn is_agreed(outcome: Outcome) -> Bool {
   match outcome {
     :closes_cycle => await dialog.confirm(
       "Start a fresh cycle?",
-      detail: "With these dates, the plan has renewed since some of the readings were taken. All of them will move to History, and everyone will need to enter a new one.",
+      detail: "With these dates, the plan has renewed since some of the readings were taken. All of them will move to History, with any top-ups from before the new first day, and everyone will need to enter a new one.",
       accept: "Start afresh",
       is_destructive: true,
     )
     :keeps_readings => panic("that's never the only choice")
     :brings_back => await dialog.confirm(
       "Bring earlier readings back?",
-      detail: "These dates take in readings that are now in History. They'll come back, and count in this cycle along with any entered since.",
+      detail: "These dates take in readings that are now in History. They'll come back, and count in this cycle along with any entered since. So will any top-ups within these dates.",
+      accept: "Bring them back",
+    )
+    :brings_back_top_ups => await dialog.confirm(
+      "Bring earlier top-ups back?",
+      detail: "These dates take in top-ups that are now in History. They'll come back, and add to this cycle's pool.",
       accept: "Bring them back",
     )
   }
