@@ -36,6 +36,7 @@ fieldset[name=code] { display: contents }
 @media (width >= 56rem) {
   .board { grid-template-columns: minmax(0, 1fr) 22rem; grid-auto-flow: dense }
   .board > .most-needed { grid-column: 2 }
+  .board > .pool { grid-column: 2; grid-row: span 2 }
 }
 
 .card > h2 + form { margin-top: 0 }

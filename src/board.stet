@@ -51,6 +51,7 @@ pub data Board {
   course: Course,
   people: List<Person>,
   most_needed: Person?,
+  is_holder: Bool,
   should_invite: Bool,
 }
 
@@ -157,6 +158,7 @@ fn board_for(
     course: course.of(pool),
     people: people.sorted_by(it => -it.unseen.doubt),
     most_needed: pool.most_needed().map(i => people[i]),
+    is_holder: viewer.is_holder(),
     should_invite: viewer.is_holder()
       and people.all(it => it.is_me or (it.standing is :left and it.reading is none)),
   }

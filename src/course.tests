@@ -8,6 +8,7 @@ import ./history
 import ./main { play }
 import ./plans { family_terms, with_plan }
 import ./readings { report }
+import ./top_ups { running_short, top_up }
 
 fn points_of(tab: BrowserTab, shape: Str) -> Text { tab.attribute(css(shape), "points") else "" }
 
@@ -23,13 +24,29 @@ test "the chart draws readings as steps, and the forecast from now on" with scen
     forecast = points_of(tab, "polyline.forecast")
     expect forecast.starts_with("446,263 ") and forecast.ends_with(" 1000,97")  // 31,202 MB
     expect points_of(tab, ".band").contains(" 1000,37 1000,157 ")  // 37,379 and 25,025 MB
-    expect tab.attribute(css("line.allowance"), "y1") == "128"
+    expect points_of(tab, ".pool-line") == "0,128 1000,128"
     expect tab.attribute(css(".known-now"), "style") == "left: 44.64%; bottom: 23.1%;"
 
     expect tab.texts(css(".y-label")) == ["0 GB", "10 GB", "20 GB", "30 GB", "40 GB"]
     expect tab.texts(css(".x-label")) == ["Feb 17", "Feb 24", "Mar 3", "Mar 10"]
     expect tab.texts(css(".run-out")) == ["≈ Mar 14"]
     expect tab.attribute(css(".run-out"), "style") == "left: 89.58%; bottom: 68.1%;"  // hour 602
+  })
+}
+
+// The drawing spans 744 hours, and 60,238 MB.
+test "the pool's line steps up on each top-up's day" with scenarios, test_tabs {
+  play(() => {
+    (ann, _) = running_short()
+    expect ann.open_tab("/").texts(css(".pool-label")) == ["40 GB allowance"]
+    top_up(ann, 5)
+    expect ann.open_tab("/").texts(css(".run-out")) == ["≈ Mar 29"]
+    top_up(ann, 5, day: "2027-03-15")
+    tab = ann.open_tab("/")
+
+    // 40 GB until hour 336, 45 until hour 408, and then 50.
+    expect points_of(tab, ".pool-line") == "0,135 451,135 451,102 548,102 548,68 1000,68"
+    expect tab.texts(css(".pool-label")) == ["50 GB pool"] and tab.count(css(".run-out")) == 0
   })
 }
 

@@ -7,6 +7,7 @@ import ./invitations { relative }
 import ./main { play }
 import ./plans { family_terms, with_plan }
 import ./readings { report }
+import ./top_ups { top_up }
 
 test "this cycle's readings are listed, newest first" with scenarios, test_tabs {
   play(() => {
@@ -42,6 +43,21 @@ test "a past cycle keeps its last readings and its allowance" with scenarios, te
     expect tab.is_visible("Nobody has entered a reading yet.")
     expect tab.is_visible("Feb 2 – Mar 1, 2027")
     expect tab.texts(css(".past-cycles td p")) == ["bo: 9.25 GB on Mar 1", "ann: 7 GB on Feb 26"]
-    expect tab.texts(css(".past-cycles td"))[2..] == ["16.25 GB", "31 GB"]
+    expect tab.texts(css(".past-cycles td"))[2..] == ["16.25 GB", "31 GB", "31 GB allowance"]
+  })
+}
+
+test "a cycle with only top-ups is listed, with its pool and the parts" with scenarios, test_tabs {
+  play(() => {
+    ann = with_plan("ann", Terms { ..family_terms, renewal_day: 2 })
+    top_up(ann, 5)
+    top_up(ann, 2.25, day: "2027-02-05")
+    wait(15h)
+    tab = relative(ann, "bo").open_tab("/history")
+    expect tab.texts(css(".past-cycles td"))[..4]
+      == ["Feb 2 – Mar 1, 2027", "None", "0 GB", "38.25 GB"]
+    expect tab.texts(css(".pool-parts li"))
+      == ["31 GB allowance", "2.25 GB top-up on Feb 5", "5 GB top-up on Mar 1"]
+    expect with_plan("cy").send(Server.history.past_cycles()).is_empty()
   })
 }

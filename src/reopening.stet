@@ -111,7 +111,11 @@ pub fn shorten_closed(edit db: State, reader: Reader, cycle: Cycle) {
     if closed.renews <= cycle.starts { continue }
     has_readings = db.has_readings(reader, at.1)
     if has_readings or db.has_top_ups(reader.owner, at.1) {
-      db.past_cycles.put(at, Cycle { ..closed, renews: cycle.starts, sets_first_guess: has_readings })
+      db.past_cycles.put(at, Cycle {
+        ..closed,
+        renews: cycle.starts,
+        sets_first_guess: has_readings,
+      })
     } else {
       db.past_cycles.remove(at)
     }

@@ -226,7 +226,8 @@ pub spec fn is_as_closed(closed: Cycle, key: (Text, Int), db: State, moved: Earl
     and if saved is none {
       db.is_unread(key.0, key.1)
     } else {
-      saved == Cycle { ..closed, renews: start.day, sets_first_guess: not db.is_unread(key.0, key.1) }
+      saved
+        == Cycle { ..closed, renews: start.day, sets_first_guess: not db.is_unread(key.0, key.1) }
     }
 }
 

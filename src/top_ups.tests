@@ -1,6 +1,6 @@
 import calls { Edit }
 import tasks
-import test_tabs { css, wait }
+import test_tabs { BrowserTab, becomes_true, css, wait }
 import server/scenarios { TestClient, kill, start }
 import ../share/cycle { date }
 import ../share/terms { Terms }
@@ -273,4 +273,89 @@ test "a top-up that arrives with a later first day is refused, or stays with its
     expect (status, ann.send(Server.history.past_cycles())[0].pool.units) is (200, 4200)
       | (400, 4000)
   }))
+}
+
+// ## Through the page
+
+fn record_by_form(tab: BrowserTab, amount: Str, day: Str? = none) {
+  tab.click(css(".pool > button", text: "Record a top-up"))
+  tab.type("GB bought", amount)
+  if day is some(text) { tab.type("Bought on", text) }
+  tab.click("Record it")
+}
+
+pub fn parts_shown(tab: BrowserTab) -> List<Text> {
+  tab.texts(css(".pool li > div, .pool li > :last-child")).chunks(2).map(row => row.join(": "))
+}
+
+test "the holder records and removes top-ups, and a member only sees them"
+    with scenarios, test_tabs {
+  play(() => {
+    (ann, bo) = running_short()
+    (tab, bos_tab) = (ann.open_tab("/"), bo.open_tab("/"))
+    first = tab.screen()
+    expect tab.is_visible("It may run out around Mar 26")
+
+    record_by_form(tab, "5")
+    expect tab.is_visible("45 GB for Mar 1 – Mar 31 · renews in 14 days")
+    expect tab.is_visible("It may run out around Mar 29")
+    expect tab.texts(css(".figures dd"))[4..] == ["≈ 17.5 GB", "of 45 GB"]
+    expect tab.has_text(css(".budget"), "Up to ≈ 1.29 GB a day would last.")
+    expect tab.attribute(css(".verdict .bar .known-fill"), "style") == "width: 46.66%;"
+
+    record_by_form(tab, "5", day: "2027-03-15")
+    expect tab.is_visible("It could be close")
+    expect tab.has_text(css(".answer p"), "about 1.6 GB to spare")
+    expect becomes_true(5s, () => bos_tab.is_visible("The pool is 50 GB"))
+    expect parts_shown(bos_tab)
+      == ["Allowance: 40 GB", "Top-up on Mar 15: 5 GB", "Top-up on Mar 18: 5 GB"]
+    expect bos_tab.count(css(".pool button")) == 0
+
+    for day in [15, 18] { tab.click("Remove the 5 GB top-up from Mar {day}") }
+    expect tab.screen() == first
+  })
+}
+
+test "the form says why a top-up is refused" with scenarios, test_tabs {
+  range = "Enter a top-up from 0.01 to 10,000 GB."
+  (amount, day, why) = each(
+    ("0", "2027-03-01", range),
+    ("-1", "2027-03-01", range),
+    ("10000.01", "2027-03-01", range),
+    ("1", "2027-03-02", "That day hasn't come yet."),
+    ("1", "2027-02-28", "That day was in an earlier cycle, so it no longer counts."),
+  )
+
+  play(() => {
+    ann = with_plan("ann")
+    tab = ann.open_tab("/")
+    record_by_form(tab, amount, day: day)
+    expect tab.texts(css(".field-error")) == [why] and board_of(ann).pool == 31
+  })
+}
+
+test "a top-up whose reply is lost is recorded once" with scenarios, test_tabs {
+  play(() => {
+    ann = with_plan("ann")
+    tab = ann.open_tab("/")
+    tab.set_network(:lost_reply(1), only: "/_calls/top_ups/record")
+    record_by_form(tab, "5")
+    expect becomes_true(1m, () => not tab.is_visible("Record it")) and board_of(ann).pool == 36
+  })
+}
+
+test "a top-up that's left in the form overnight doesn't reach the next cycle"
+    with scenarios, test_tabs {
+  is_reloaded = each(false, true)
+  play(() => {
+    tab = with_plan("ann", Terms { ..family_terms, renewal_day: 2 }).open_tab("/")
+    tab.click("Record a top-up")
+    tab.type("GB bought", "5")
+    tab.hide()
+    wait(15h)
+    tab.show()
+    if is_reloaded { tab.reload() }
+    tab.click("Record a top-up")
+    expect tab.value("GB bought") == "" and tab.value("Bought on") == "2027-03-02"
+  })
 }

@@ -9,6 +9,7 @@ import ./chart_card { ChartCard }
 import ./heavy_days_card { HeavyDaysCard }
 import ./layout { Shell }
 import ./people_cards { MostNeeded, PeopleCard }
+import ./pool_card { PoolCard }
 import ./reading_card { ReadingCard }
 import ./start { OfferCard, Start }
 import ./verdict_card { VerdictCard }
@@ -28,6 +29,8 @@ view BoardScreen() at "/" in Shell {
       <ReadingCard board={board} own={@own_reading}/>
       <MostNeeded board={board}/>
       <ChartCard board={board} flags={@flags}/>
+      // What was typed for one cycle mustn't stay in a field for the next.
+      <PoolCard board={board} key={board.cycle.starts}/>
       <PeopleCard board={board}/>
       <HeavyDaysCard board={board} flags={@flags}/>
     </div>
@@ -43,9 +46,7 @@ view Heading(board: Board) {
   <header>
     <hgroup>
       <h1>{board.plan_name}</h1>
-      <p>
-        "{gigabytes.exact(board.cycle.allowance)} for {words.dates(board.cycle)} · renews {renewal}"
-      </p>
+      <p>"{gigabytes.exact(board.pool)} for {words.dates(board.cycle)} · renews {renewal}"</p>
     </hgroup>
     if board.should_invite { <a class="button" href="/plan">"Invite your family"</a> }
   </header>

@@ -13,12 +13,12 @@ line, polyline { fill: none; vector-effect: non-scaling-stroke }
 .known-area { fill: var(--known) }
 .forecast { stroke: var(--estimated); stroke-width: 2.5; stroke-dasharray: 6 5 }
 .now { stroke: var(--muted-foreground) }
-.allowance { stroke: var(--foreground); stroke-width: 1.5 }
+.pool-line { stroke: var(--foreground); stroke-width: 1.5 }
 
 .y-label { right: 100%; padding-right: .5rem; translate: 0 50% }
 .x-label { top: 100%; padding-top: .375rem; translate: -50% }
 .now-label { bottom: 100%; translate: -50%; font-weight: 600 }
-.plot > .allowance-label { left: .25rem; padding: 0 .25rem; margin-bottom: 2px; color: var(--foreground); background: var(--card); font-weight: 600 }
+.plot > .pool-label { left: .25rem; padding: 0 .25rem; margin-bottom: 2px; color: var(--foreground); background: var(--card); font-weight: 600 }
 .plot > .flag { bottom: .25rem; translate: -50%; color: var(--estimated-text) }
 
 /* A reading from this hour has no width yet as a step, so a dot shows the level. */

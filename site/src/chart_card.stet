@@ -3,7 +3,6 @@ import icons { Icon }
 import time
 import ../../share/gigabytes { in_mb, rough }
 import ../../src/board { Board }
-import ../../src/course { Course }
 import ../../src/heavy_days { ListedFlag }
 import ./figures { Estimated, Known, percent }
 import ./plot { Scale }
@@ -14,7 +13,7 @@ pub view ChartCard(board: Board, flags: [ListedFlag]) {
   var pointed: Int? = none
   live last_day = board.cycle.length() - 1
   live shown_day = min(@pointed else @last_day, @last_day)
-  live scale = plot.scale_for(board.course, in_mb(board.cycle.allowance))
+  live scale = plot.scale_for(board.course, in_mb(board.pool))
 
   fn point_at(day: Int) { @pointed = day.clamp(0, @last_day) }
 
@@ -37,12 +36,7 @@ pub view ChartCard(board: Board, flags: [ListedFlag]) {
       on.keydown.left.prevent={point_at(@shown_day - 1)}
       on.keydown.right.prevent={point_at(@shown_day + 1)}
     >
-      <Drawing
-        course={board.course}
-        scale={@scale}
-        allowance={in_mb(board.cycle.allowance)}
-        pointed={@pointed}
-      />
+      <Drawing board={board} scale={@scale} pointed={@pointed}/>
       <Axes board={board} scale={@scale}/>
       <Marks board={board} scale={@scale} flags={flags}/>
     </div>
@@ -71,7 +65,8 @@ view Readout(board: Board, day: Int) {
   </p>
 }
 
-view Drawing(course: Course, scale: Scale, allowance: Int, pointed: Int?) {
+view Drawing(board: Board, scale: Scale, pointed: Int?) {
+  course = board.course
   ahead = course.points.filter(point => point.hour >= course.now)
 
   <svg viewBox="0 0 {plot.width} {plot.height}" preserveAspectRatio="none" aria-hidden="true">
@@ -98,7 +93,7 @@ view Drawing(course: Course, scale: Scale, allowance: Int, pointed: Int?) {
     <polygon class="known-area" points={scale.known_area(course)}/>
     <polyline class="forecast" points={scale.line(ahead, it => it.likely)}/>
     <line class="now" x1={scale.x(course.now)} x2={scale.x(course.now)} y1="0" y2={plot.height}/>
-    <line class="allowance" x1="0" x2={plot.width} y1={scale.y(allowance)} y2={scale.y(allowance)}/>
+    <polyline class="pool-line" points={scale.pool_line(board)}/>
   </svg>
 }
 
@@ -117,8 +112,8 @@ view Axes(board: Board, scale: Scale) {
 }
 
 view Marks(board: Board, scale: Scale, flags: [ListedFlag]) {
-  allowance = in_mb(board.cycle.allowance)
-  level = percent(allowance, scale.top)
+  pool = in_mb(board.pool)
+  level = percent(pool, scale.top)
 
   <span class="now-label" style.left="{percent(board.course.now, scale.hours)}%">"Now"</span>
   <span
@@ -126,12 +121,12 @@ view Marks(board: Board, scale: Scale, flags: [ListedFlag]) {
     style.left="{percent(board.course.now, scale.hours)}%"
     style.bottom="{percent(in_mb(board.known), scale.top)}%"
   ></span>
-  <span class="allowance-label" style.bottom="{level}%">
-    "{gigabytes.exact(board.cycle.allowance)} allowance"
+  <span class="pool-label" style.bottom="{level}%">
+    "{gigabytes.exact(board.pool)} {words.pool(board)}"
   </span>
   if board.outlook.verdict is :runs_out
       and board.outlook.run_out.likely is some(day)
-      and plot.crossing(board.course.points, allowance) is some(hour) {
+      and plot.crossing(board.course.points, pool) is some(hour) {
     <span class="run-out" style.left="{percent(hour, scale.hours)}%" style.bottom="{level}%">
       <span>"≈ {words.day(day)}"</span>
     </span>

@@ -1,3 +1,3 @@
-.final-readings { padding-block: .375rem }
-.final-readings p { margin: 0 }
-.final-readings span { white-space: nowrap }
+.lines { margin: 0; padding: .375rem 0; list-style: none }
+.lines > * { margin: 0 }
+.lines span { white-space: nowrap }

@@ -63,7 +63,8 @@ view CycleTable(cycles: List<PastCycle>) {
     column("starts", "Cycle"),
     column("readings", "Last readings", sortable: false, has_data: false),
     column("known", "Known used", numeric: true),
-    column("allowance", "Allowance", numeric: true),
+    column("pool", "Pool", numeric: true),
+    column("allowance", "Made up of", sortable: false),
   ]
   live table = data_table.table(cycles, past => "{past.number}", @columns)
 
@@ -77,14 +78,16 @@ view CycleTable(cycles: List<PastCycle>) {
         "starts" => "{words.day(past.starts)} – {locale.date(past.last_day)}"
         "readings" => <FinalReadings past={past}/>
         "known" => <Known amount={past.known}/>
-        else => "{gigabytes.exact(past.allowance)}"
+        "pool" => "{gigabytes.exact(past.pool)}"
+        else => <PoolParts past={past}/>
       }
     }
   </data_table.Table>
 }
 
 view FinalReadings(past: PastCycle) {
-  <div class="final-readings">
+  <div class="lines">
+    if past.readings.is_empty() { <p class="muted">"None"</p> }
     for last in past.readings {
       <p>
         "{last.name}: {gigabytes.exact(last.total)} "
@@ -92,4 +95,16 @@ view FinalReadings(past: PastCycle) {
       </p>
     }
   </div>
+}
+
+view PoolParts(past: PastCycle) {
+  <ul class="lines pool-parts">
+    <li>"{gigabytes.exact(past.allowance)} " <span class="muted">"allowance"</span></li>
+    for top_up in past.top_ups {
+      <li>
+        "{gigabytes.exact(top_up.amount)} "
+        <span class="muted">"top-up on {words.day(top_up.day)}"</span>
+      </li>
+    }
+  </ul>
 }

@@ -1,5 +1,7 @@
 // The chart's geometry. Hours and MB become places in a drawing that's stretched to fit its box.
+import time
 import ../../share/gigabytes { in_mb }
+import ../../src/board { Board }
 import ../../src/course { Course, Point }
 import ../../src/forecast { Range }
 
@@ -9,11 +11,11 @@ pub const height = 400
 // `top` is the amount at the drawing's top edge.
 pub data Scale { hours: Int, top: Int }
 
-// A forecast that's far over the allowance runs off the top, so that the crossing stays readable.
-pub fn scale_for(course: Course, allowance: Int) -> Scale {
+// A forecast that's far over the pool runs off the top, so that the crossing stays readable.
+pub fn scale_for(course: Course, pool: Int) -> Scale {
   last = course.points.last() else panic("a course has a point for each day")
   so_far = course.points.first_where(point => point.hour == course.now)?.total.likely else 0
-  highest = max(max(allowance, so_far), min(last.total.high, allowance * 3 / 2))
+  highest = max(max(pool, so_far), min(last.total.high, pool * 3 / 2))
   Scale { hours: last.hour, top: highest * 11 / 10 }
 }
 
@@ -51,6 +53,21 @@ pub fn Scale.known_area(self, course: Course) -> Text {
   corners.join(" ")
 }
 
+// The pool steps up as each top-up's day begins.
+pub fn Scale.pool_line(self, board: Board) -> Text {
+  var level = in_mb(board.pool) - board.top_ups.sum(it => in_mb(it.amount))
+  var corners: List<Text> = [@place(0, level)]
+  for top_up in board.top_ups {
+    hour = time.days_between(board.cycle.starts, top_up.day) * 24
+    corners.push(@place(hour, level))
+    level += in_mb(top_up.amount)
+    corners.push(@place(hour, level))
+  }
+
+  corners.push(@place(@hours, level))
+  corners.join(" ")
+}
+
 // The amounts to rule a line at, which are at most five round numbers.
 pub fn Scale.ticks(self) -> List<Int> {
   var power = 10
@@ -59,13 +76,13 @@ pub fn Scale.ticks(self) -> List<Int> {
   List.filled_by(@top.ceil_div(step), i => i * step)
 }
 
-// The hour at which the likely total reaches `allowance`.
-pub fn crossing(points: [Point], allowance: Int) -> Int? {
-  at = try points.find_where(point => point.total.likely >= allowance)
+// The hour at which the likely total reaches `pool`.
+pub fn crossing(points: [Point], pool: Int) -> Int? {
+  at = try points.find_where(point => point.total.likely >= pool)
   if at == 0 { return 0 }
   (under, over) = (points[at - 1], points[at])
   rise = over.total.likely - under.total.likely
-  under.hour + (over.hour - under.hour) * (allowance - under.total.likely) / rise
+  under.hour + (over.hour - under.hour) * (pool - under.total.likely) / rise
 }
 
 expect Scale { hours: 1, top: 44_000 }.ticks() == [0, 10_000, 20_000, 30_000, 40_000]

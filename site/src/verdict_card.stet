@@ -9,16 +9,16 @@ import ./words
 
 pub view VerdictCard(board: Board) {
   outlook = board.outlook
-  allowance = in_mb(board.cycle.allowance)
+  pool = in_mb(board.pool)
   known = in_mb(board.known)
-  left = allowance - known - outlook.unseen.likely
+  left = pool - known - outlook.unseen.likely
 
   <section class="card verdict {tone(outlook.verdict)}" aria-label="Forecast">
     <div class="answer">
       <Icon name={icon(outlook.verdict)}/>
       <div><h2>{headline(board)}</h2><p>{detail(board)}</p></div>
     </div>
-    <Bar class="large" known={known} estimated={outlook.unseen.likely} scale={allowance}/>
+    <Bar class="large" known={known} estimated={outlook.unseen.likely} scale={pool}/>
     <dl class="figures">
       <div>
         <dt><span class="swatch known-fill"></span>"Known used"</dt>
@@ -33,7 +33,7 @@ pub view VerdictCard(board: Board) {
       <div>
         <dt><span class="swatch"></span>"Probably left"</dt>
         <dd><Estimated mb={round_down(left)}/></dd>
-        <dd>"of {gigabytes.exact(board.cycle.allowance)}"</dd>
+        <dd>"of {gigabytes.exact(board.pool)}"</dd>
       </div>
     </dl>
     if outlook.verdict is :runs_out | :close | :lasts {
@@ -68,11 +68,11 @@ fn headline(board: Board) -> Text {
 fn detail(board: Board) -> Text {
   (run_out, final) = (board.outlook.run_out, board.outlook.at_renewal)
   renews = words.day(board.cycle.renews)
-  spare = rough(round_down(in_mb(board.cycle.allowance) - final.likely))
+  spare = rough(round_down(in_mb(board.pool) - final.likely))
   earliest = when(run_out.earliest, board, "as early as")
   match board.outlook.verdict {
     :no_readings => "Nothing is known about this cycle yet, so everything here is a guess."
-    :used_up => "The readings alone reach the allowance. It renews on {renews}."
+    :used_up => "The readings alone reach the {words.pool(board)}. It renews on {renews}."
     :probably_used_up =>
       "That's only an estimate, and fresh readings would settle it. It renews on {renews}."
     :runs_out if run_out.latest is none =>

@@ -1,7 +1,8 @@
-// How the page writes dates.
+// How the page writes dates, and names the pool.
 import locale
 import time { Date }
 import ../../share/cycle { Cycle }
+import ../../src/board { Board }
 
 pub fn day(date: Date) -> Text { locale.date(date, :month_and_day) }
 
@@ -12,4 +13,8 @@ pub fn dates(cycle: Cycle) -> Text { "{day(cycle.starts)} – {day(cycle.last_da
 pub fn ago(date: Date, today: Date) -> Text {
   days = time.days_between(date, today)
   if days <= 0 { "today" } else if days == 1 { "yesterday" } else { "{days} days ago" }
+}
+
+pub fn pool(board: Board) -> Text {
+  if board.pool == board.cycle.allowance { "allowance" } else { "pool" }
 }
