@@ -2,7 +2,7 @@
 // plan's zone, so every day has 24 hours.
 import json { Json }
 import time { Date }
-import ./gigabytes { Allowance }
+import ./gigabytes { Allowance, Carried }
 import ./terms { RenewalDay, Terms }
 
 // `renews` is the first day of the next cycle. Readings are saved under `number`, which stays the
@@ -12,6 +12,7 @@ pub data Cycle {
   starts: Date,
   renews: Date,
   allowance: Allowance,
+  carried_over: Carried? = none,  // It's none until the account holder enters it.
 
   // It's false until a reading or the plan's terms are saved in this cycle. First guesses pass such
   // a cycle over, so that saving it for its extra data changes no estimate.
@@ -59,6 +60,12 @@ pub fn Cycle.as_of(self, today: Date, terms: Terms) -> Cycle {
 
   if today < @renews { return self }
   Cycle { ..cycle_around(today, terms, @number + 1), sets_first_guess: false }
+}
+
+// What new terms make of this cycle. A carried-over figure is for one first day.
+pub fn Cycle.under(self, terms: Terms, today: Date) -> Cycle {
+  moved = cycle_around(today, terms, @number)
+  if moved.starts == @starts { Cycle { ..moved, carried_over: @carried_over } } else { moved }
 }
 
 // Whether they agree on all that comes from the plan's terms.

@@ -29,6 +29,7 @@ fieldset[name=code] { display: contents }
 .focused { width: 100%; max-width: 34rem; margin-inline: auto; --gap: 1.25rem }
 .pair { display: grid; grid-template-columns: 1fr 1fr; gap: 1rem; align-items: start }
 .panels { display: grid; grid-template-columns: repeat(auto-fit, minmax(min(100%, 24rem), 1fr)); gap: 1.25rem; align-items: start }
+.setting { display: grid; gap: .375rem; padding-top: 1rem; border-top: 1px solid var(--border) }
 .offer { border-color: var(--ring); background: var(--selected) }
 
 .board { display: grid; grid-template-columns: minmax(0, 1fr); gap: 1.25rem }

@@ -7,6 +7,7 @@ import ../share/cycle { date }
 import ../share/terms { Terms }
 import ./account { joined, signed_in }
 import ./board { Person, board_of }
+import ./carried_over { carry_over }
 import ./family { own_id }
 import ./heavy_days { Flag, flag_day }
 import ./invitations { address, first_offer, relative }
@@ -74,9 +75,10 @@ test "an invitation doesn't tell its sender whether the address has an account" 
   })
 }
 
-type Secret = reading | flag | top_up
+type Secret = reading | flag | top_up | figure
 
-test "nobody outside a plan can tell what has been read, flagged or bought" with scenarios {
+test "nobody outside a plan can tell what has been read, flagged, bought or carried over"
+    with scenarios {
   set_time_limit(5m)
   secret = each(Secret.all)
   two_worlds.run(
@@ -86,6 +88,7 @@ test "nobody outside a plan can tell what has been read, flagged or bought" with
       ann.send(Server.invitations.invite("Cy", address("cy")))
       leaver = relative(ann, "bo")
       leaver.send(Server.family.leave(own_plan(leaver)))
+      ann.send(Server.carried_over.turn(true))
       _ = worlds.secretly(
         owner: ann,
         outsiders: [invitee, leaver, with_plan("di"), signed_in("admin"), anonymous()],
@@ -97,6 +100,7 @@ test "nobody outside a plan can tell what has been read, flagged or bought" with
             note: "trip",
           }))
           :top_up => ann.post_call(Server.top_ups.record(date("2027-03-01"), 5, date("2027-03-01")))
+          :figure => ann.post_call(Server.carried_over.enter(date("2027-03-01"), 3))
         },
       )
     },
@@ -148,7 +152,7 @@ const only_for_admins = """
   """
 
 const only_for_holders = """
-  /_calls/plans/set_terms /_calls/plans/choices_for /_calls/top_ups/*
+  /_calls/plans/set_terms /_calls/plans/choices_for /_calls/top_ups/* /_calls/carried_over/*
   /_calls/invitations/invite /_calls/invitations/withdraw
   /_calls/family/* except /_calls/family/everyone /_calls/family/leave
   """
@@ -188,6 +192,7 @@ fn set_up_family(user: TestClient, name: Str) -> (TestClient, TestClient) {
   _ = user.send(Server.plans.set_terms(Edit.of(terms, Terms { ..terms, name: "The {name}s" })))
   report(user, 1.25)
   top_up(user, 4.75)
+  carry_over(user, 1.75)
   flag_day(user, "2027-03-20", 3, "{name}'s trip")
   with_plan("aunt-{name}").send(Server.invitations.invite(name, address(name)))
 

@@ -46,6 +46,7 @@ pub data Board {
   today: Date,
   pool: Gb,
   top_ups: List<TopUp>,
+  carries_over: Bool,
   known: Gb,
   outlook: Outlook,
   course: Course,
@@ -153,6 +154,7 @@ fn board_for(
     today: clock.day,
     pool: capacity,
     top_ups,
+    carries_over: viewer.plan.carries_over,
     known: gigabytes.from_mb(pool.known()),
     outlook: outlook(pool, cycle),
     course: course.of(pool),

@@ -24,6 +24,7 @@ pub data PastCycle {
   last_day: Date,
   pool: Gb,
   allowance: Gb,
+  carried_over: Gb?,
   top_ups: List<TopUp>,
   known: Gb,
   readings: List<FinalReading>,
@@ -74,6 +75,7 @@ fn summary(db: State, viewer: Viewer, cycle: Cycle) -> PastCycle {
     last_day: cycle.last_day(),
     pool: pool_of(cycle, top_ups),
     allowance: cycle.allowance,
+    carried_over: cycle.carried_over,
     top_ups,
     known: readings.sum(it => it.total),
     readings: readings.sorted_by(it => -it.total.units),

@@ -16,7 +16,14 @@ import ./same_readings
 import ./state { Membership, Plan, State }
 import ./wall_clock { wall_time }
 
-pub data Overview { id: Text, terms: Terms, cycle: Cycle, holder_name: Text, is_holder: Bool }
+pub data Overview {
+  id: Text,
+  terms: Terms,
+  carries_over: Bool,
+  cycle: Cycle,
+  holder_name: Text,
+  is_holder: Bool,
+}
 
 export query has_plan(user: User, db: State) -> Bool { access.find_viewer(db, user) is not none }
 
@@ -25,6 +32,7 @@ export query overview(user: User, db: State, now: Now) -> Overview {
   Overview {
     id: viewer.plan_id,
     terms: viewer.plan.terms,
+    carries_over: viewer.plan.carries_over,
     cycle: viewer.cycle(db, now),
     holder_name: account.name_of(db, viewer.plan.holder_id),
     is_holder: viewer.is_holder(),
@@ -92,7 +100,7 @@ export mutation set_terms(
   terms = change.over(viewer.plan.terms)
   check_zone(terms.zone)
   running = viewer.cycle(db, tx.now)
-  moved = cycle_around(wall_time(tx.now, terms.zone).day, terms, running.number)
+  moved = running.under(terms, wall_time(tx.now, terms.zone).day)
   choices = choices_between(running, moved, db, viewer)
   outcome = if agreed is some(it) and choices.has(it) { agreed } else { copy choices.last() }
   db.plans.put(viewer.plan_id, Plan { ..viewer.plan, terms })
@@ -145,7 +153,7 @@ export query choices_for(user: User, db: State, now: Now, terms: Terms) -> List<
   viewer = access.holder(db, user)
   check_zone(terms.zone)
   running = viewer.cycle(db, now)
-  moved = cycle_around(wall_time(now, terms.zone).day, terms, running.number)
+  moved = running.under(terms, wall_time(now, terms.zone).day)
   choices = choices_between(running, moved, db, viewer)
   var trial = db.dated_rows_of(viewer.plan_id)
 

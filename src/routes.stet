@@ -4,6 +4,7 @@ import server/http
 import ./account
 import ./account_mail
 import ./board
+import ./carried_over
 import ./family
 import ./heavy_days
 import ./history
@@ -26,6 +27,7 @@ pub fn config() -> http.Config {
 pub fn add(edit router: backend.Router) {
   account.add_routes(edit router)
   board.add_routes(edit router)
+  carried_over.add_routes(edit router)
   family.add_routes(edit router)
   heavy_days.add_routes(edit router)
   history.add_routes(edit router)

@@ -363,6 +363,28 @@ pub fn top_ups_are_only_moved(before: State, after: State) -> Bool {
   })
 }
 
+// Only the holder changes a figure, and a past cycle keeps its own, by the rules for cycles.
+pub fn figures_keep_their_first_day(before: State, after: State, now: Moment) -> Bool {
+  days_stand = after.cycles.all_changes(before.cycles, (plan_id, old_cycle, new_cycle) => {
+    cycle = new_cycle else return true
+    if cycle.carried_over is none { return true }
+    saved = old_cycle else return false
+    if cycle.starts == saved.starts and cycle.carried_over == saved.carried_over { return true }
+    plan = before.plans.get(plan_id) else return false
+    plan.carries_over
+      and cycle.starts == saved.as_of(wall_time(now, plan.terms.zone).day, plan.terms).starts
+  })
+
+  off_clears = after.plans.all_changes(before.plans, (plan_id, old_plan, new_plan) => {
+    plan = new_plan else return true
+    if plan.carries_over or old_plan?.carries_over != true { return true }
+    saved = after.cycles.get(plan_id) else return true
+    saved.as_of(wall_time(now, plan.terms.zone).day, plan.terms).carried_over is none
+  })
+
+  days_stand and off_clears
+}
+
 // ## An earlier first day
 
 pub data EarlierStart { plan_id: Text, day: Date }

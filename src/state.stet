@@ -18,7 +18,7 @@ import ./tally { Reading, Tally }
 pub type UserName = Text
   where not it.is_blank() and it.char_count() <= 100, "Enter a name of up to 100 characters."
 
-pub data Plan { holder_id: Text, terms: Terms }
+pub data Plan { holder_id: Text, terms: Terms, carries_over: Bool = false }
 
 pub data Membership { plan_id: Text }
 pub data MembershipIndexes { plan: store.Index<Text> }
@@ -202,6 +202,12 @@ pub State is saved_state.Stored {
       rules.top_ups_are_only_moved(before, after),
     )
     proved require kept_amounts
+
+    kept_figures = tx.keeps_rule(
+      "a carried-over figure is for one first day, while the setting is on",
+      rules.figures_keep_their_first_day(before, after, now),
+    )
+    proved require kept_figures
 
     kept_cycles = tx.keeps_rule(
       "only the account holder changes a cycle's dates or allowance",

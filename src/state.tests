@@ -398,6 +398,27 @@ test "a top-up is never altered, and new dates never lose or double one" {
   }) == "a top-up is never altered, and new dates never lose or double one"
 }
 
+test "a carried-over figure is for one first day, while the setting is on" {
+  rule = "a carried-over figure is for one first day, while the setting is on"
+  (on, figured) =
+    (Plan { ..held_by("ann"), carries_over: true }, Cycle { ..march(), carried_over: 3 })
+  expect broken_rule("ann", db => db.cycles.put("p", figured)) == rule
+
+  var carrying = family()
+  carrying.plans.put("p", on)
+  expect broken_rule("ann", from: carrying, db => db.cycles.put("p", figured)) is none
+  expect broken_rule("bo", from: carrying, db => db.cycles.put("p", figured))
+    == "only the account holder changes a cycle's dates or allowance"
+
+  carrying.cycles.put("p", figured)
+  expect broken_rule("ann", from: carrying, db => db.plans.put("p", held_by("ann"))) == rule
+  expect broken_rule("ann", from: carrying, db => {
+    terms = Terms { ..family_terms, renewal_day: 2 }
+    db.plans.put("p", Plan { ..on, terms })
+    db.cycles.put("p", Cycle { ..cycle_around(date("2027-03-10"), terms, 2), carried_over: 3 })
+  }) == rule
+}
+
 test "a top-up counts in a cycle whose dates hold its day" {
   before = topped_up()
   expect invariants.top_ups_are_in_their_cycles(State {}, before)

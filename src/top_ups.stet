@@ -14,7 +14,7 @@ pub data TopUp { key id: Text, day: Date, amount: Bought }
 
 // All the data that a cycle has, given its top-ups.
 pub fn pool_of(cycle: Cycle, top_ups: [TopUp]) -> Gb {
-  cycle.allowance + top_ups.sum(it => Gb(it.amount))
+  cycle.allowance + (cycle.carried_over else 0) + top_ups.sum(it => it.amount)
 }
 
 // `cycle_start` says which cycle the holder had on their screen.

@@ -100,6 +100,9 @@ view FinalReadings(past: PastCycle) {
 view PoolParts(past: PastCycle) {
   <ul class="lines pool-parts">
     <li>"{gigabytes.exact(past.allowance)} " <span class="muted">"allowance"</span></li>
+    if past.carried_over is some(amount) {
+      <li>"{gigabytes.exact(amount)} " <span class="muted">"carried over"</span></li>
+    }
     for top_up in past.top_ups {
       <li>
         "{gigabytes.exact(top_up.amount)} "

@@ -2,6 +2,7 @@
 import router
 import widgets/dialog
 import ../../share/gigabytes
+import ../../src/carried_over
 import ../../src/family
 import ../../src/plans { Overview }
 import ./family_list { FamilyList, InviteForm }
@@ -28,7 +29,12 @@ view PlanScreen() at "/plan" in Shell {
     </section>
     <section class="card stack">
       <h2>"Allowance and renewal"</h2>
-      if @plan.is_holder { <TermsForm terms={@plan.terms}/> } else { <TermsSummary plan={@plan}/> }
+      if @plan.is_holder {
+        <TermsForm terms={@plan.terms}/>
+        <CarryOverSwitch is_saved_on={@plan.carries_over}/>
+      } else {
+        <TermsSummary plan={@plan}/>
+      }
     </section>
   </div>
   <div class="row">
@@ -68,6 +74,25 @@ action close(plan_id: Text) {
     await Server.family.close(plan_id)
     router.push("/")
   }
+}
+
+view CarryOverSwitch(is_saved_on: Bool) {
+  live is_on = Server.carried_over.turn.pending.last()?.args.is_on else is_saved_on
+
+  <div class="setting">
+    <label>
+      <input
+        type="checkbox"
+        role="switch"
+        checked={@is_on}
+        on.change={Server.carried_over.turn(checked)}
+      />
+      "Unused data carries over"
+    </label>
+    <small class="muted">
+      "Enter your carrier's figure on the board each cycle. Turning this off, or moving the cycle's first day, clears this cycle's figure."
+    </small>
+  </div>
 }
 
 view TermsSummary(plan: Overview) {

@@ -1,9 +1,12 @@
 // The parts of the pool, and where the account holder records extra data.
 import calls
 import icons { Icon }
+import time { Date }
 import widgets/dialog
-import ../../share/gigabytes { exact }
+import ../../share/gigabytes { Carried, Gb, exact }
 import ../../src/board { Board }
+import ../../src/carried_over
+import ../../src/history
 import ../../src/top_ups { TopUp }
 import ./layout { Field }
 import ./words
@@ -15,6 +18,11 @@ pub view PoolCard(board: Board) {
     <h2>"The pool is {exact(board.pool)}"</h2>
     <ul class="list" tabindex="-1">
       <li><div>"Allowance"</div><strong>{exact(board.cycle.allowance)}</strong></li>
+      if board.cycle.carried_over is some(amount) {
+        <li><div>"Carried over"</div><strong>{exact(amount)}</strong></li>
+      } else if board.carries_over {
+        <li><div>"Carried over"</div><span class="muted">"None is counted yet"</span></li>
+      }
       for top_up in board.top_ups {
         <TopUpRow top_up={top_up} may_remove={board.is_holder}/>
       }
@@ -24,6 +32,7 @@ pub view PoolCard(board: Board) {
       if @is_adding {
         <TopUpDialog board={board} on.close={@is_adding = false}/>
       }
+      if board.carries_over { <CarriedOverForm cycle_start={board.cycle.starts}/> }
     }
   </section>
 }
@@ -74,4 +83,37 @@ view TopUpDialog(board: Board, on.close) {
       </footer>
     </form>
   </dialog.Dialog>
+}
+
+view CarriedOverForm(cycle_start: Date) {
+  <form class="setting" on.submit={if await save_figure(cycle_start, form) { form.reset() }}>
+    <Field
+      label="Carried-over GB, from your carrier"
+      name="amount"
+      inputmode="decimal"
+      autocomplete="off"
+      required
+    />
+    <button>"Save the figure"</button>
+  </form>
+}
+
+// Returns false if the holder thought better of it.
+fn save_figure(cycle_start: Date, amount: Carried) -> Bool {
+  past = await Server.history.past_cycles()
+  if past.first() is some(last) {
+    left: Gb = max(last.pool - last.known, 0)
+    if amount > left {
+      is_sure = await dialog.confirm(
+        "Is {exact(amount)} right?",
+        detail: "At most {exact(left)} was left of {words.day(last.starts)} – {words.day(last.last_day)}, going by its readings.",
+        accept: "Yes, save it",
+      )
+
+      if not is_sure { return false }
+    }
+  }
+
+  await Server.carried_over.enter(cycle_start, amount)
+  true
 }

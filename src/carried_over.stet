@@ -1,0 +1,30 @@
+// Unused data that the carrier has moved into this cycle. It's never guessed.
+import calls
+import time { Date }
+import server/backend { Now, User }
+import ../share/cycle { Cycle }
+import ../share/gigabytes { Carried }
+import ./access
+import ./state { Plan, State }
+
+// This isn't one of the plan's terms, since saving those in a cycle affects the next first guess.
+export mutation turn(user: User, edit db: State, now: Now, is_on: Bool) {
+  viewer = access.holder(db, user)
+  cycle = viewer.cycle(db, now)
+  db.plans.put(viewer.plan_id, Plan { ..viewer.plan, carries_over: is_on })
+  if not is_on and cycle.carried_over is not none {
+    db.save_cycle(viewer.plan_id, Cycle { ..cycle, carried_over: none })
+  }
+}
+
+// This replaces any earlier figure. `cycle_start` says which cycle the holder had on their screen.
+export mutation enter(user: User, edit db: State, now: Now, cycle_start: Date, amount: Carried) {
+  viewer = access.holder(db, user)
+  cycle = viewer.cycle(db, now)
+  if cycle.starts != cycle_start {
+    fail calls.invalid("A new cycle has begun since this was typed. Check the figure again.")
+  }
+
+  if not viewer.plan.carries_over { fail calls.invalid("Carrying over is turned off.") }
+  db.save_cycle(viewer.plan_id, Cycle { ..cycle, carried_over: amount })
+}
