@@ -6,7 +6,7 @@ import ../share/cycle { Cycle }
 import ../share/gigabytes { Gb, Total, in_mb }
 import ./access { Viewer }
 import ./course { Course }
-import ./forecast { Pool, Range, Verdict }
+import ./forecast { Pool, Range, ToBuy, Verdict }
 import ./known { known_mb }
 import ./lines { Line, Standing, listed_mb }
 import ./state { State }
@@ -37,6 +37,7 @@ pub data Outlook {
   run_out: RunOut,
   pace: Int,
   daily_budget: Int,
+  to_buy: ToBuy?,
 }
 
 // `people` has those who are most in doubt first.
@@ -195,6 +196,7 @@ fn outlook(pool: Pool, cycle: Cycle) -> Outlook {
     },
     pace: pool.pace(),
     daily_budget: pool.daily_budget(),
+    to_buy: pool.to_buy(),
   }
 }
 

@@ -47,6 +47,7 @@ test "the board combines readings from different days" with scenarios, test_tabs
       run_out: RunOut { earliest: date("2027-03-10"), likely: date("2027-03-14"), latest: none },
       pace: 1103,
       daily_budget: 896,
+      to_buy: ToBuy { probably_enough: 3300, to_be_safe: 9400 },
     }
   })
 }

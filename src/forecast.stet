@@ -5,6 +5,9 @@ import ./usage { Estimate, Phone }
 // Nobody is asked for a reading that would settle less than this.
 const least_doubt_to_ask = 50
 
+// Amounts to buy are given in steps of 0.1 GB.
+const buying_step = 100
+
 // `capacity` is the allowance and any extra data.
 pub data Pool { phones: List<Phone>, capacity: Size, days: Size, now: Size }
 
@@ -18,6 +21,10 @@ pub type Verdict =
   | runs_out  // The likely total reaches it before the plan renews.
   | close     // Only the top of the range does.
   | lasts
+
+// What would put the capacity above the likely total, unless it's there already, and above the top
+// of the range.
+pub data ToBuy { probably_enough: Int?, to_be_safe: Int }
 
 pub fn Pool.known(self) -> Int { @phones.sum(phone => phone.known()) }
 
@@ -67,6 +74,20 @@ pub fn Pool.verdict(self) -> Verdict {
   final = @at_renewal()
   if final.likely >= @capacity { return :runs_out }
   if final.high >= @capacity { :close } else { :lasts }
+}
+
+// Returns none until there's a reading, and when the data should last.
+pub fn Pool.to_buy(self) -> ToBuy? {
+  if @verdict() is :no_readings | :lasts { return none }
+  final = @at_renewal()
+  ToBuy {
+    probably_enough: @needed_to_pass(final.likely),
+    to_be_safe: try @needed_to_pass(final.high),
+  }
+}
+
+fn Pool.needed_to_pass(self, total: Int) -> Int? {
+  if @capacity > total { none } else { ((total - @capacity) / buying_step + 1) * buying_step }
 }
 
 // The first day, from today on, by whose end one part of the range reaches the capacity.

@@ -50,3 +50,12 @@ test "the daily budget sets heavy days aside, and is never negative" {
   expect pool.daily_budget() == 500
   expect family(8000).daily_budget() == 0
 }
+
+test "an amount to buy is the least that passes the total, and doesn't just reach it" {
+  expect family(22_400).to_buy() == ToBuy { probably_enough: 200, to_be_safe: 4100 }
+  expect family(22_401).to_buy() == ToBuy { probably_enough: 100, to_be_safe: 4100 }
+  expect family(22_500).to_buy() == ToBuy { probably_enough: 100, to_be_safe: 4000 }
+  expect family(each(26_361, 26_460)).to_buy() == ToBuy { probably_enough: none, to_be_safe: 100 }
+  expect family(26_461).to_buy() is none
+  expect Pool { ..family(100), phones: [Phone { usual_pace: 500 }] }.to_buy() is none
+}

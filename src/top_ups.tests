@@ -288,6 +288,8 @@ pub fn parts_shown(tab: BrowserTab) -> List<Text> {
   tab.texts(css(".pool li > div, .pool li > :last-child")).chunks(2).map(row => row.join(": "))
 }
 
+fn to_buy(tab: BrowserTab) -> List<Text> { tab.texts(css(".to-buy p")) }
+
 test "the holder records and removes top-ups, and a member only sees them"
     with scenarios, test_tabs {
   play(() => {
@@ -295,16 +297,18 @@ test "the holder records and removes top-ups, and a member only sees them"
     (tab, bos_tab) = (ann.open_tab("/"), bo.open_tab("/"))
     first = tab.screen()
     expect tab.is_visible("It may run out around Mar 26")
+    expect to_buy(tab) == ["Probably enough: ≈ 8.4 GB", "To be safe: ≈ 14.8 GB"]
 
     record_by_form(tab, "5")
     expect tab.is_visible("45 GB for Mar 1 – Mar 31 · renews in 14 days")
     expect tab.is_visible("It may run out around Mar 29")
     expect tab.texts(css(".figures dd"))[4..] == ["≈ 17.5 GB", "of 45 GB"]
     expect tab.has_text(css(".budget"), "Up to ≈ 1.29 GB a day would last.")
+    expect to_buy(tab) == ["Probably enough: ≈ 3.4 GB", "To be safe: ≈ 9.8 GB"]
     expect tab.attribute(css(".verdict .bar .known-fill"), "style") == "width: 46.66%;"
 
     record_by_form(tab, "5", day: "2027-03-15")
-    expect tab.is_visible("It could be close")
+    expect tab.is_visible("It could be close") and to_buy(tab) == ["To be safe: ≈ 4.8 GB"]
     expect tab.has_text(css(".answer p"), "about 1.6 GB to spare")
     expect becomes_true(5s, () => bos_tab.is_visible("The pool is 50 GB"))
     expect parts_shown(bos_tab)
@@ -313,6 +317,36 @@ test "the holder records and removes top-ups, and a member only sees them"
 
     for day in [15, 18] { tab.click("Remove the 5 GB top-up from Mar {day}") }
     expect tab.screen() == first
+  })
+}
+
+test "the last 0.1 GB that's needed to be safe makes it last" with scenarios, test_tabs {
+  play(() => {
+    tab = running_short().0.open_tab("/")
+    record_by_form(tab, "14.7")
+    expect tab.is_visible("It could be close") and to_buy(tab) == ["To be safe: ≈ 0.1 GB"]
+    record_by_form(tab, "0.1")
+    expect tab.is_visible("The data should last") and not tab.is_visible("How much to buy")
+  })
+}
+
+test "a family that has run out is told what to buy, and then that it should last"
+    with scenarios, test_tabs {
+  play(() => {
+    ann = with_plan("ann", Terms { ..family_terms, allowance: 20 })
+    bo = relative(ann, "bo")
+    wait(24h * 27)
+    report(ann, 12)
+    report(bo, 8)
+    tab = ann.open_tab("/")
+    expect tab.is_visible("The data has run out")
+    expect to_buy(tab) == ["Probably enough: ≈ 2.7 GB", "To be safe: ≈ 3.2 GB"]
+    expect board_of(ann).outlook.at_renewal.likely == 22_613
+    record_by_form(tab, "5")
+    expect tab.is_visible("The data should last")
+    expect board_of(ann).outlook.at_renewal.likely == 22_613
+    report(bo, 13)
+    expect becomes_true(5s, () => tab.has_text(css(".answer p"), "readings alone reach the pool."))
   })
 }
 

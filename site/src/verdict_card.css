@@ -12,4 +12,7 @@
 .figures dt, .figures dd { margin: 0; font-size: .8125rem; color: var(--muted-foreground) }
 .figures dt + dd { font-size: clamp(1.0625rem, 3.5vw, 1.625rem); white-space: nowrap }
 .budget { max-width: none; padding-top: 1rem; border-top: 1px solid var(--border) }
+.to-buy { display: flex; flex-wrap: wrap; gap: .25rem 1.5rem; align-items: baseline; padding-top: 1rem; border-top: 1px solid var(--border) }
+.to-buy h3 { flex-basis: 100%; font-size: inherit }
+.to-buy > * { margin: 0 }
 .large:global(.bar) { margin: 0; height: 2rem; border-radius: .5rem }

@@ -3,7 +3,7 @@ import icons { Icon }
 import time { Date }
 import ../../share/gigabytes { in_mb, rough }
 import ../../src/board { Board }
-import ../../src/forecast { Verdict }
+import ../../src/forecast { ToBuy, Verdict }
 import ./figures { Bar, Estimated, EstimatedDaily, Known }
 import ./words
 
@@ -48,7 +48,16 @@ pub view VerdictCard(board: Board) {
         }
       </p>
     }
+    if outlook.to_buy is some(amounts) { <AmountsToBuy amounts={amounts}/> }
   </section>
+}
+
+view AmountsToBuy(amounts: ToBuy) {
+  <div class="to-buy">
+    <h3>"How much to buy"</h3>
+    if amounts.probably_enough is some(mb) { <p>"Probably enough: " <Estimated mb={mb}/></p> }
+    <p>"To be safe: " <Estimated mb={amounts.to_be_safe}/></p>
+  </div>
 }
 
 // What's to spare is rounded down, just as what's used is rounded up.
