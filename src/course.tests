@@ -46,7 +46,8 @@ test "the pool's line steps up on each top-up's day" with scenarios, test_tabs {
 
     // 40 GB until hour 336, 45 until hour 408, and then 50.
     expect points_of(tab, ".pool-line") == "0,135 451,135 451,102 548,102 548,68 1000,68"
-    expect tab.texts(css(".pool-label")) == ["50 GB pool"] and tab.count(css(".run-out")) == 0
+    expect tab.texts(css(".pool-label")) == ["50 GB pool from Mar 18"]
+    expect tab.count(css(".run-out")) == 0
   })
 }
 

@@ -123,6 +123,7 @@ view Marks(board: Board, scale: Scale, flags: [ListedFlag]) {
   ></span>
   <span class="pool-label" style.bottom="{level}%">
     "{gigabytes.exact(board.pool)} {words.pool(board)}"
+    if board.top_ups.last() is some(last) { " from {words.day(last.day)}" }
   </span>
   if board.outlook.verdict is :runs_out
       and board.outlook.run_out.likely is some(day)

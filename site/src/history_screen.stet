@@ -15,7 +15,7 @@ view HistoryScreen() at "/history" in Shell {
   <header>
     <hgroup>
       <h1>"History"</h1>
-      <p>"These are all readings, as people entered them. Nothing here is estimated."</p>
+      <p>"These figures are all as people entered them. Nothing here is estimated."</p>
     </hgroup>
   </header>
   <section class="card stack this-cycle">
