@@ -15,6 +15,8 @@ import ./main { play }
 import ./plans { change_terms, family_terms, own_plan, with_plan }
 import ./readings
 import ./family
+import ./top_ups { TopUp }
+import ./carried_over
 
 // There are few of each, so that steps often collide. Ann is the account holder.
 type Who = ann | bo | cy
@@ -59,6 +61,10 @@ type Step =
   | set_place(Place)
   | move_on(Who)  // A member leaves, a leaver is invited back, and someone who is invited accepts.
   | restart
+  | top_up(Who, Back)
+  | remove_top_up(is_oldest: Bool)  // Of all that Ann can see, on the board and in History.
+  | carry(Who, SmallTotal)
+  | turn_carrying(Bool)
 
 type Steps = List<Step> where it.size <= 24
 
@@ -67,8 +73,18 @@ type Steps = List<Step> where it.size <= 24
 type Status = member | left | invited
 data Entry { who: Who, total: Int, day: Date, hour: Int, entered_at: Moment }
 
-// A cycle that passes with no reading and no change of terms leaves no trace.
-data Period { starts: Date, renews: Date, entries: List<Entry> = [], is_used: Bool = false }
+// No two have the same amount, which is in hundredths of a GB.
+data Purchase { day: Date, amount: Int }
+
+// A cycle that passes with no reading, extra data or change of terms leaves no trace.
+data Period {
+  starts: Date,
+  renews: Date,
+  entries: List<Entry> = [],
+  purchases: List<Purchase> = [],
+  carried: Int? = none,
+  is_used: Bool = false,
+}
 
 data Model {
   renewal: Renewal,
@@ -77,6 +93,8 @@ data Model {
   left_at: List<Moment?> = [none, none, none],
   running: Period,
   closed: List<Period> = [],
+  carries_over: Bool = false,
+  purchases_tried: Int = 0,
 }
 
 fn today_in(place: Place) -> Date { time.date(Clock.now() + 1h * place.offset) }
@@ -96,6 +114,12 @@ fn period_around(today: Date, renewal: Renewal) -> Period {
 fn Period.latest(self, who: Who) -> Entry? { copy try @entries.last_where(it => it.who == who) }
 fn Period.known(self) -> Int { Who.all.sum(who => @latest(who)?.total else 0) }
 
+fn Period.pool(self) -> Int {
+  1000 + (@carried else 0) * 100 + @purchases.sum(it => it.amount)
+}
+
+fn Period.is_listed(self) -> Bool { not @entries.is_empty() or not @purchases.is_empty() }
+
 fn Period.has_a_fall(self) -> Bool {
   Who.all.any(who => {
     totals = @entries.filter(it => it.who == who).map(it => it.total)
@@ -109,7 +133,7 @@ fn Model.renew(edit self) {
   @running = period_around(today_in(@place), @renewal)
 }
 
-// This and the next two return whether the request is accepted. `chosen` is none for a reading
+// This and the next five return whether the request is accepted. `chosen` is none for a reading
 // that's taken now, which is never refused for its date.
 fn Model.enter(edit self, who: Who, total: Int, chosen: Date?) -> Bool {
   today = today_in(@place)
@@ -137,6 +161,29 @@ fn Model.take_back(edit self, who: Who) -> Bool {
   true
 }
 
+fn Model.top_up(edit self, who: Who, bought: Purchase) -> Bool {
+  if who is not :ann or bought.day < @running.starts or bought.day > today_in(@place) {
+    return false
+  }
+
+  @running.purchases.push(bought)
+  @running.is_used = true
+  true
+}
+
+fn Model.remove_top_up(edit self, amount: Int) -> Bool {
+  at = @running.purchases.find_where(it => it.amount == amount) else return false
+  _ = @running.purchases.remove(at)
+  true
+}
+
+fn Model.carry(edit self, who: Who, amount: Int) -> Bool {
+  if who is not :ann or not @carries_over { return false }
+  @running.carried = amount
+  @running.is_used = true
+  true
+}
+
 fn Model.set_terms(edit self, renewal: Renewal, place: Place, has_renewed: Bool) -> Bool {
   var next = period_around(today_in(place), renewal), closed = copy @closed
   is_asked = next.starts > @running.starts and not @running.entries.is_empty()
@@ -145,28 +192,40 @@ fn Model.set_terms(edit self, renewal: Renewal, place: Place, has_renewed: Bool)
       .filter(it => it.day >= next.starts)
       .sorted_by(it => (it.day, it.hour))
     if next.entries.any(it => it.day >= next.renews) or next.has_a_fall() { return false }
+    next.purchases =
+      closed.flat_map(it => it.purchases.filter(one => one.day >= next.starts)) + @running.purchases
     for edit period in closed {
+      period.purchases.retain(it => it.day < next.starts)
       period.entries.retain(it => it.day < next.starts)
       period.renews = min(period.renews, next.starts)
     }
 
-    closed.retain(it => not it.entries.is_empty())
+    closed.retain(it => it.is_listed())
   } else if @running.entries.all(it => next.starts <= it.day < next.renews)
       and not (is_asked and has_renewed) {
     next.entries = @running.entries
+    next.purchases = @running.purchases
+    if next.starts == @running.starts { next.carried = @running.carried }
   } else {
-    closed.push(@running)
+    next.purchases = @running.purchases.filter(it => it.day >= next.starts)
+    closed.push(Period {
+      ..@running,
+      purchases: @running.purchases.filter(it => it.day < next.starts),
+    })
   }
 
+  if next.purchases.any(it => it.day < next.starts or it.day >= next.renews) { return false }
   if closed.any(it => it.starts == next.starts or it.starts >= next.renews) { return false }
   next.is_used = true
-  self = Model { renewal, place, statuses: @statuses, left_at: @left_at, running: next, closed }
+  self = Model { ..self, renewal, place, running: next, closed }
   true
 }
 
-// Whether a reading has stopped counting, counts again, or has been given a later first day.
+// Whether a reading has stopped counting, counts again, or has been given a later first day, or a
+// top-up has come back.
 fn Model.needs_answer_since(self, before: Model) -> Bool {
   @running.entries.size != before.running.entries.size
+    or @running.purchases.size > before.running.purchases.size
     or (@running.starts > before.running.starts and not @running.entries.is_empty())
 }
 
@@ -177,9 +236,14 @@ fn terms_for(renewal: Renewal, place: Place) -> Terms {
 }
 
 // A broken rule or a panic isn't a refusal, and fails the test.
-fn is_accepted(send: fn() fails calls.CallError) -> Bool {
+fn is_accepted(send: fn() fails calls.CallError, is_forbidden: Bool = false) -> Bool {
   send() catch e {
-    expect e.kind is :invalid | :not_found
+    expect if is_forbidden {
+      e.kind is :forbidden | :not_found
+    } else {
+      e.kind is :invalid | :not_found
+    }
+
     return false
   }
 
@@ -216,6 +280,34 @@ fn take_step(step: Step, edit model: Model, edit clients: List<TestClient>) {
     :restart => {
       kill()
       start([])
+    }
+    :top_up(who, back) => {
+      model.purchases_tried += 1
+      bought = Purchase {
+        day: plus(today_in(model.place), -back.days),
+        amount: model.purchases_tried,
+      }
+
+      call = Server.top_ups.record(model.running.starts, Gb.units(bought.amount), bought.day)
+      expect is_accepted(() => clients[Int(who)].send(call), is_forbidden: who is not :ann)
+        == model.top_up(who, bought)
+    }
+    :remove_top_up(is_oldest) => {
+      past = clients[0].send(Server.history.past_cycles())
+      all = past.reversed().flat_map(it => copy it.top_ups) + board_of(clients[0]).top_ups
+      chosen = (if is_oldest { all.first() } else { all.last() }) else return
+      call = Server.top_ups.remove(Seen.of(chosen))
+      expect is_accepted(() => clients[0].send(call)) == model.remove_top_up(chosen.amount.units)
+    }
+    :carry(who, amount) => {
+      call = Server.carried_over.enter(model.running.starts, Gb.units(amount * 100))
+      expect is_accepted(() => clients[Int(who)].send(call), is_forbidden: who is not :ann)
+        == model.carry(who, amount)
+    }
+    :turn_carrying(is_on) => {
+      clients[0].send(Server.carried_over.turn(is_on))
+      model.carries_over = is_on
+      if not is_on { model.running.carried = none }
     }
   }
 }
@@ -278,9 +370,22 @@ fn compare(model: Model, clients: [TestClient]) {
   past = clients[0].send(Server.history.past_cycles())
   expect past.map(it => (it.starts, plus(it.last_day, 1), it.known.units))
     == model.closed.reversed()
-      .filter(it => not it.entries.is_empty())
+      .filter(it => it.is_listed())
       .map(it => (it.starts, it.renews, it.known() * 100))
+
+  expect board.carries_over == model.carries_over
+  expect_pool(model.running, board.pool, board.cycle.carried_over, board.top_ups)
+  for i, period in model.closed.reversed().filter(it => it.is_listed()) {
+    expect_pool(period, past[i].pool, past[i].carried_over, past[i].top_ups)
+  }
+
   expect_parts_agree(board)
+}
+
+fn expect_pool(period: Period, pool: Gb, carried: Gb?, top_ups: [TopUp]) {
+  expect pool.units == period.pool() and carried?.units == period.carried.map(it => it * 100)
+  expect top_ups.map(it => (it.day, it.amount.units))
+    == period.purchases.map(it => (it.day, it.amount)).sorted()
 }
 
 // No claim covers the chart or the run-out dates.
@@ -289,8 +394,10 @@ fn expect_parts_agree(board: Board) {
   expect points.all(it => it.known.units * 10 <= it.total.low <= it.total.likely <= it.total.high)
   expect points.last()?.known == board.known and points.last()?.total == outlook.at_renewal
   expect outlook.unseen.likely == board.people.sum(it => it.unseen.likely)
-  expect (outlook.run_out.earliest is not none) == (outlook.at_renewal.high >= 10_000)
-  expect (outlook.run_out.likely is not none) == (outlook.at_renewal.likely >= 10_000)
+  expect (outlook.run_out.earliest is not none)
+    == (outlook.at_renewal.high >= board.pool.units * 10)
+  expect (outlook.run_out.likely is not none)
+    == (outlook.at_renewal.likely >= board.pool.units * 10)
 }
 
 fn play_steps(renewal: Renewal, steps: [Step]) {
@@ -424,4 +531,66 @@ test "the server agrees with the model when several closed cycles come back at o
     :pause(:days),
     :set_renewal(:late),
   ])
+}
+
+// ## Extra data
+
+type ExtraMove =
+  | read(Back)
+  | top_up(Back)
+  | remove_top_up(is_oldest: Bool)
+  | carry(SmallTotal)
+  | day(Renewal, has_renewed: Bool)
+  | zone(Place)
+  | pause(Pause)
+
+type ExtraMoves = List<ExtraMove> where 6 <= it.size <= 16
+
+fn steps_for(moves: [ExtraMove]) -> List<Step> {
+  var steps: List<Step> = [:turn_carrying(true)]
+  for move in moves {
+    steps.push(match move {
+      :read(back) => :enter(:bo, 2, back)
+      :top_up(back) => :top_up(:ann, back)
+      :remove_top_up(is_oldest) => :remove_top_up(is_oldest)
+      :carry(amount) => :carry(:ann, amount)
+      :day(day, has_renewed) => if has_renewed { :renew_on(day) } else { :set_renewal(day) }
+      :zone(place) => :set_place(place)
+      :pause(pause) => :pause(pause)
+    })
+  }
+
+  steps
+}
+
+test "the server agrees with the model as the dates move around extra data" (
+  renewal: Renewal,
+  moves: ExtraMoves,
+) with scenarios, test_tabs {
+  set_time_limit(5m)
+  play_steps(renewal, steps_for(moves))
+}
+
+test "the server agrees with the model when overlapping cycles have extra data"
+    with scenarios, test_tabs {
+  play_steps(:second, steps_for([
+    :read(:today),
+    :top_up(:last_week),
+    :top_up(:yesterday),
+    :carry(1),
+    :day(:middle, true),
+    :read(:today),
+    :carry(2),
+    :day(:late, false),
+    :day(:late, true),
+    :top_up(:today),
+    :remove_top_up(true),
+    :carry(3),
+    :day(:middle, false),
+    :pause(:weeks),
+    :pause(:days),
+    :top_up(:yesterday),
+    :day(:second, false),
+    :day(:late, false),
+  ]))
 }
