@@ -6,10 +6,11 @@ import ../share/cycle { date }
 import ../share/terms { Terms }
 import ./account { joined, signed_in }
 import ./board { Board, board_of, listed }
+import ./carried_over { carry_over }
 import ./family { own_id }
 import ./forecast { Range }
 import ./history
-import ./invitations { relative }
+import ./invitations { address, relative }
 import ./main { play }
 import ./plans { change_terms, family_terms, with_plan }
 import ./readings { report, save_renewal_day }
@@ -273,6 +274,73 @@ test "a top-up that arrives with a later first day is refused, or stays with its
     expect (status, ann.send(Server.history.past_cycles())[0].pool.units) is (200, 4200)
       | (400, 4000)
   }))
+}
+
+// ## Generated months
+
+type WholeGb = Int where 1 <= it <= 30
+type Days = Int where 1 <= it <= 28
+
+type Step =
+  | read(WholeGb)
+  | top_up(WholeGb, is_first_day: Bool)
+  | remove
+  | carry(WholeGb)
+  | turn_off
+  | move_to(Days, has_renewed: Bool)
+
+type Steps = List<(Days, Step)> where it.size <= 10
+
+// Only Ann's plan gets extra data. Cy's is the same in every other way.
+fn take_step(step: Step, ann: TestClient, cy: TestClient) {
+  board = board_of(ann)
+  match step {
+    :read(rise) => for holder in [ann, cy] { report(holder, board.known + Gb.units(rise * 100)) }
+    :top_up(amount, is_first_day) => {
+      day = if is_first_day { board.cycle.starts } else { board.today }
+      top_up(ann, Gb.units(amount * 100), day: "{day}")
+    }
+    :remove => for it in board.top_ups { ann.send(Server.top_ups.remove(Seen.of(it))) }
+    :carry(amount) => carry_over(ann, Gb.units(amount * 100))
+    :turn_off => ann.send(Server.carried_over.turn(false))
+    :move_to(renewal_day, has_renewed) => {
+      change_terms(ann, Terms { ..forty, renewal_day }, has_renewed: has_renewed) catch e {
+        expect e.kind is :invalid
+        return
+      }
+
+      change_terms(cy, Terms { ..forty, renewal_day }, has_renewed: has_renewed)
+    }
+  }
+}
+
+test "extra data never changes an estimate of use, and the safe amount always lasts" (steps: Steps)
+    with scenarios, test_tabs {
+  set_time_limit(5m)
+  play(() => {
+    for name in ["ann", "cy"] {
+      with_plan(name, forty).send(Server.invitations.invite("Gran", address("gran")))
+    }
+
+    for (days, step) in steps {
+      wait(24h * days)
+      (ann, cy) = (signed_in("ann"), signed_in("cy"))
+      take_step(step, ann, cy)
+      (with_extra, without) = (board_of(ann), board_of(cy))
+      expect with_extra.known == without.known and with_extra.course == without.course
+      expect with_extra.people.map(it => (it.is_me, it.unseen, it.pace))
+        == without.people.map(it => (it.is_me, it.unseen, it.pace))
+      expect with_extra.most_needed?.is_me == without.most_needed?.is_me
+    }
+
+    ann = signed_in("ann")
+    report(ann, board_of(ann).known + 1)
+    if board_of(ann).outlook.to_buy is some(amounts) {
+      top_up(ann, gigabytes.from_mb(amounts.to_be_safe))
+    }
+
+    expect board_of(ann).outlook.verdict is :lasts
+  })
 }
 
 // ## Through the page
