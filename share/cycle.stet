@@ -64,6 +64,9 @@ pub fn Cycle.as_of(self, today: Date, terms: Terms) -> Cycle {
 
 // What new terms make of this cycle. A carried-over figure is for one first day.
 pub fn Cycle.under(self, terms: Terms, today: Date) -> Cycle {
+  claim result.has_terms_of(cycle_around(today, terms, @number))
+  claim result.carried_over == if result.starts == @starts { @carried_over } else { none }
+
   moved = cycle_around(today, terms, @number)
   if moved.starts == @starts { Cycle { ..moved, carried_over: @carried_over } } else { moved }
 }

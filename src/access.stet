@@ -225,9 +225,30 @@ pub fn Viewer.heavy_days_from(self, db: State, first: Date) -> Map<(Date, Text),
 
 // The oldest is first.
 pub fn Viewer.top_ups(self, db: State, cycle_number: Int) -> List<TopUp> {
-  db.top_ups.keys_in(:under(@plan_id))
-    .filter(key => db.top_ups.get(key)?.cycle_number == cycle_number)
-    .filter_map(key => @top_up(db, key))
+  claim db.has_just_top_ups(@plan_id, cycle_number, result)
+
+  keys = db.top_ups.keys_in(:under(@plan_id))
+  var found = List<TopUp>()
+  for done, key in keys {
+    invariant every it in found {
+      keys[..done].has((@plan_id, it.day, it.id))
+        and db.amount_of((@plan_id, it.day, it.id), cycle_number) == it.amount
+    }
+
+    invariant every i in 0..done {
+      db.amount_of(keys[i], cycle_number) is none
+        or any it in found { it.day == keys[i].1 and it.id == keys[i].2 }
+    }
+
+    invariant every j in 0..found.size {
+      every i in 0..j { found[i].day != found[j].day or found[i].id != found[j].id }
+    }
+
+    if db.top_ups.get(key)?.cycle_number != cycle_number { continue }
+    found.push(@top_up(db, key) else continue)
+  }
+
+  found
 }
 
 pub fn Viewer.top_up(self, db: State, key: (Text, Date, Text)) -> TopUp? {

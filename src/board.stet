@@ -93,6 +93,15 @@ export query current(user: User, db: State, now: Now) -> Board? {
     }
   }
 
+  // The pool is the allowance, any carried-over data, and each of that cycle's top-ups once.
+  claim if succeeds and result is some(board) and membership is some(own) {
+    db.has_just_top_ups(own.plan_id, board.cycle.number, board.top_ups) and adds_up_pool(board)
+  }
+
+  claim if succeeds and result is some(board) {
+    says_what_to_buy(board.outlook, board.pool.units * 10)
+  }
+
   claim if succeeds and result is some(board) { names_most_in_doubt(board) }
   claim if succeeds and result is some(board) {
     is_honest(board.outlook, board.known.units * 10, board.pool.units * 10)
@@ -128,6 +137,8 @@ fn board_for(
     any it in result.people { shows(it, line) }
   }
 
+  claim result.top_ups == top_ups and adds_up_pool(result)
+  claim says_what_to_buy(result.outlook, result.pool.units * 10)
   claim names_most_in_doubt(result)
   claim is_honest(result.outlook, result.known.units * 10, result.pool.units * 10)
 
@@ -184,6 +195,8 @@ fn outlook(pool: Pool, cycle: Cycle) -> Outlook {
   claim if pool.capacity > 0 {
     is_honest(result, pool.phones.sum(phone => phone.known()), pool.capacity)
   }
+
+  claim says_what_to_buy(result, pool.capacity)
 
   Outlook {
     verdict: pool.verdict(),
@@ -257,4 +270,21 @@ spec fn is_honest(shown: Outlook, known: Int, pool: Int) -> Bool {
     and shown.unseen.doubt <= shown.unseen.likely
     and (shown.verdict is :used_up) == (known >= pool)
     and (if shown.verdict is :lasts { range.high < pool })
+}
+
+spec fn adds_up_pool(board: Board) -> Bool {
+  board.pool.units
+    == board.cycle.allowance.units
+      + (board.cycle.carried_over?.units else 0)
+      + board.top_ups.sum(it => it.amount.units)
+}
+
+// Once there's a reading, either the pool is above the range and should last, or the board gives
+// the least amounts that would put it above the forecast and the range.
+spec fn says_what_to_buy(shown: Outlook, pool: Int) -> Bool {
+  if shown.to_buy is some(amounts) {
+    shown.verdict is not :no_readings and amounts.are_least_for(shown.at_renewal, pool)
+  } else {
+    shown.verdict is :no_readings | :lasts
+  }
 }

@@ -9,6 +9,8 @@ import ./state { Plan, State }
 
 // This isn't one of the plan's terms, since saving those in a cycle affects the next first guess.
 export mutation turn(user: User, edit db: State, now: Now, is_on: Bool) {
+  claim identical(db.tallies, (old db).tallies)
+
   viewer = access.holder(db, user)
   cycle = viewer.cycle(db, now)
   db.plans.put(viewer.plan_id, Plan { ..viewer.plan, carries_over: is_on })
@@ -19,6 +21,15 @@ export mutation turn(user: User, edit db: State, now: Now, is_on: Bool) {
 
 // This replaces any earlier figure. `cycle_start` says which cycle the holder had on their screen.
 export mutation enter(user: User, edit db: State, now: Now, cycle_start: Date, amount: Carried) {
+  claim if succeeds {
+    db.memberships.row(user.id) is some(own)
+      and db.cycles.row(own.plan_id) is some(running)
+      and running.starts == cycle_start
+      and running.carried_over == amount
+  }
+
+  claim identical(db.tallies, (old db).tallies)
+
   viewer = access.holder(db, user)
   cycle = viewer.cycle(db, now)
   if cycle.starts != cycle_start {

@@ -65,19 +65,23 @@ pub fn Pool.verdict(self) -> Verdict {
   // An estimate alone never says that the data has run out, or hides that it has.
   claim (result is :used_up) == (has_readings and @known() >= @capacity)
 
-  // Nobody is told that it should last while any of the range reaches the capacity.
-  claim if result is :lasts { @at_renewal().high < @capacity }
+  // Nobody is told that it should last while any of the range reaches the capacity. Once none of it
+  // does, they're told so, which is what makes the safe amount enough.
+  claim (result is :lasts) == (has_readings and @at_renewal().high < @capacity)
 
   if @phones.all(phone => phone.samples.is_empty()) { return :no_readings }
+  final = @at_renewal()
+  if final.high < @capacity { return :lasts }
   if @known() >= @capacity { return :used_up }
   if @total_by(@now).likely >= @capacity { return :probably_used_up }
-  final = @at_renewal()
-  if final.likely >= @capacity { return :runs_out }
-  if final.high >= @capacity { :close } else { :lasts }
+  if final.likely >= @capacity { :runs_out } else { :close }
 }
 
 // Returns none until there's a reading, and when the data should last.
 pub fn Pool.to_buy(self) -> ToBuy? {
+  claim (result is none) == (@verdict() is :no_readings | :lasts)
+  claim if result is some(amounts) { amounts.are_least_for(@at_renewal(), @capacity) }
+
   if @verdict() is :no_readings | :lasts { return none }
   final = @at_renewal()
   ToBuy {
@@ -131,4 +135,20 @@ pub fn Pool.daily_budget(self) -> Int {
   set_aside = @phones.sum(phone => phone.extra_between(@now, end))
   left = @capacity - @total_by(@now).likely - set_aside
   max(0, left) * 24 / max(24, end - @now)
+}
+
+// ## For the claims above
+
+pub spec fn ToBuy.are_least_for(self, final: Range, capacity: Int) -> Bool {
+  is_least(@to_be_safe, final.high, capacity)
+    and if @probably_enough is some(amount) {
+      is_least(amount, final.likely, capacity)
+    } else {
+      capacity > final.likely
+    }
+}
+
+// It's the least multiple of 0.1 GB that puts `capacity` above `total`.
+spec fn is_least(amount: Int, total: Int, capacity: Int) -> Bool {
+  amount > 0 and amount % 100 == 0 and capacity + amount - 100 <= total < capacity + amount
 }

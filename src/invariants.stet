@@ -43,8 +43,9 @@ pub spec fn no_top_ups_stray(db: State) -> Bool {
 pub spec fn is_placed(db: State, key: (Text, Date, Text)) -> Bool {
   top_up = db.top_ups.row(key) else return true
   latest = db.cycles.row(key.0) else return false
+  if key.1 >= latest.renews { return false }
   if latest.starts <= key.1 {
-    top_up.cycle_number == latest.number and key.1 < latest.renews
+    top_up.cycle_number == latest.number
   } else {
     db.past_cycles.row((key.0, top_up.cycle_number)) is some(closed)
       and closed.starts <= key.1 < closed.renews

@@ -96,6 +96,27 @@ export mutation set_terms(
         or every user_id: Text { db.readings_of(own.plan_id, next.number, user_id).is_empty() })
   }
 
+  // The rest are what the rules need to know of new dates.
+  claim if succeeds {
+    only_moves_readings(old db, db, rules.earlier_start(old db, db, user.id, old tx.now))
+  }
+
+  claim if succeeds {
+    keeps_closed_cycles(old db, db, rules.earlier_start(old db, db, user.id, old tx.now))
+  }
+
+  claim if succeeds and invariants.is_valid(old db) { invariants.is_valid(db) }
+  claim if succeeds and invariants.is_valid(old db) {
+    closes_fairly(old db, db, old tx.now, rules.earlier_start(old db, db, user.id, old tx.now))
+  }
+
+  claim if succeeds and invariants.is_valid(old db) { repeats_no_cycle(old db, db) }
+  claim every plan_id: Text {
+    if succeeds and invariants.is_valid(old db) and rules.first_days_differ(old db, plan_id) {
+      rules.first_days_differ(db, plan_id)
+    }
+  }
+
   viewer = access.holder(db, user)
   terms = change.over(viewer.plan.terms)
   check_zone(terms.zone)
@@ -113,37 +134,8 @@ export mutation set_terms(
     )
   }
 
-  // These steps lead the prover to the rules for a cycle's new dates.
+  // This leads the prover to the rules for a cycle's new dates.
   prove rules.earlier_start(old db, db, user.id, tx.now) == earlier(viewer, running, moved)
-  spec was_valid = invariants.is_valid(old db)
-  prove every plan_id: Text {
-    if was_valid
-        and (old db).cycles.row(plan_id) is some(ended)
-        and db.cycles.row(plan_id) is some(next)
-        and next.number != ended.number {
-      plan_id == viewer.plan_id
-        and next.number > ended.number
-        and rules.is_as_closed(ended, (plan_id, ended.number), db, earlier(viewer, running, moved))
-        and (ended.renews <= wall_time(tx.now, viewer.plan.terms.zone).day
-          or (next.starts > ended.starts and not (old db).is_unread(plan_id, ended.number)))
-    }
-  }
-
-  prove if was_valid
-      and (old db).cycles.row(viewer.plan_id) is some(ended)
-      and db.cycles.row(viewer.plan_id) is some(next) {
-    ended.renews <= next.starts or next.has_dates_of(ended) or every number: Int {
-      if db.past_cycles.row((viewer.plan_id, number)) is some(closed) {
-        closed.starts != next.starts and closed.starts < next.renews
-      }
-    }
-  }
-
-  prove every plan_id: Text {
-    if was_valid and rules.first_days_differ(old db, plan_id) {
-      rules.first_days_differ(db, plan_id)
-    }
-  }
 
   terms
 }
@@ -215,6 +207,13 @@ fn move_dates(edit db: State, viewer: Viewer, running: Cycle, moved: Cycle, outc
     db.has_readings_within(plan_id, number, Cycle { ..moved, number })
   }
 
+  claim if succeeds {
+    every key: (Text, Date, Text) {
+      db.is_gathered(key, old db, plan_id, Cycle { ..moved, number })
+        and (key.0 != plan_id or invariants.is_placed(db, key))
+    }
+  }
+
   claim if succeeds and not is_earlier { identical(db.tallies, (old db).tallies) }
   claim if succeeds and is_earlier {
     every key: (Text, Int, Text) {
@@ -266,7 +265,59 @@ fn move_dates(edit db: State, viewer: Viewer, running: Cycle, moved: Cycle, outc
   if not next.has_dates_of(running) { check_no_repeat(next, viewer.saved_cycles(db)) }
 }
 
-// For the claims above: what the rules will see of these dates.
+// ## For the claims above
+
+spec fn only_moves_readings(before: State, after: State, moved: EarlierStart?) -> Bool {
+  start = moved else return identical(after.tallies, before.tallies)
+  next = after.cycles.row(start.plan_id) else return false
+  next.starts == start.day
+    and every key: (Text, Int, Text) { reopening.is_split(key, before, after, start.plan_id, next) }
+}
+
+spec fn keeps_closed_cycles(before: State, after: State, moved: EarlierStart?) -> Bool {
+  every key: (Text, Int) {
+    if before.past_cycles.row(key) is some(closed) {
+      rules.is_as_closed(closed, key, after, moved)
+    } else if after.past_cycles.row(key) is not none {
+      before.cycles.row(key.0) is some(ended)
+        and after.cycles.row(key.0) is some(next)
+        and ended.number == key.1
+        and next.number != key.1
+        and rules.is_as_closed(ended, key, after, moved)
+    } else {
+      true
+    }
+  }
+}
+
+spec fn closes_fairly(before: State, after: State, now: Moment, moved: EarlierStart?) -> Bool {
+  every plan_id: Text {
+    if before.cycles.row(plan_id) is some(ended)
+        and after.cycles.row(plan_id) is some(next)
+        and next.number != ended.number {
+      before.plans.row(plan_id) is some(plan)
+        and next.number > ended.number
+        and rules.is_as_closed(ended, (plan_id, ended.number), after, moved)
+        and (ended.renews <= wall_time(now, plan.terms.zone).day
+          or (next.starts > ended.starts and not before.is_unread(plan_id, ended.number)))
+    }
+  }
+}
+
+spec fn repeats_no_cycle(before: State, after: State) -> Bool {
+  every plan_id: Text {
+    if after.cycles.row(plan_id) is some(next) {
+      before.cycles.row(plan_id) is some(ended)
+        and (ended.renews <= next.starts or next.has_dates_of(ended) or every number: Int {
+          if after.past_cycles.row((plan_id, number)) is some(closed) {
+            closed.starts != next.starts and closed.starts < next.renews
+          }
+        })
+    }
+  }
+}
+
+// What the rules will see of these dates.
 spec fn earlier(viewer: Viewer, running: Cycle, moved: Cycle) -> EarlierStart? {
   if moved.starts < running.starts {
     EarlierStart { plan_id: viewer.plan_id, day: moved.starts }

@@ -13,6 +13,7 @@ import ./roles { Role }
 import ./rules
 import ./same_readings
 import ./tally { Reading, Tally }
+import ./top_ups { TopUp }
 
 // A form shows the message that follows each `where`.
 pub type UserName = Text
@@ -410,11 +411,37 @@ pub fn State.has_top_ups(self, plan_id: Str, number: Int) -> Bool {
 
 // Every top-up of the plan's from `cycle`'s first day on counts in it.
 pub fn State.gather_top_ups(edit self, plan_id: Str, cycle: Cycle) {
-  for key in @top_ups.keys_in(:under(plan_id)) {
-    saved = @top_ups.get(key) else continue
-    if key.1 >= cycle.starts and saved.cycle_number != cycle.number {
-      @top_ups.put(key, SavedTopUp { ..saved, cycle_number: cycle.number })
+  claim every key: (Text, Date, Text) { @is_gathered(key, old self, plan_id, cycle) }
+
+  keys = @top_ups.keys_in(:under(plan_id))
+  for done, at in keys {
+    invariant every key: (Text, Date, Text) {
+      if keys[done..].has(key) {
+        @top_ups.row(key) == (old @top_ups).row(key)
+      } else {
+        @is_gathered(key, old self, plan_id, cycle)
+      }
     }
+
+    saved = @top_ups.get(at) else continue
+    if at.1 >= cycle.starts and saved.cycle_number != cycle.number {
+      @top_ups.put(at, SavedTopUp { ..saved, cycle_number: cycle.number })
+    }
+  }
+}
+
+// For claims: what `gather_top_ups` makes of one row.
+pub spec fn State.is_gathered(
+  self,
+  key: (Text, Date, Text),
+  before: State,
+  plan_id: Str,
+  cycle: Cycle,
+) -> Bool {
+  if key.0 == plan_id and key.1 >= cycle.starts and before.top_ups.row(key) is some(saved) {
+    @top_ups.row(key) == SavedTopUp { ..saved, cycle_number: cycle.number }
+  } else {
+    @top_ups.row(key) == before.top_ups.row(key)
   }
 }
 
@@ -436,8 +463,32 @@ pub fn State.holds_top_up(self, key: (Text, Date, Text)) -> Bool {
 
   number = (@top_ups.get(key) else return true).cycle_number
   latest = @cycles.get(key.0) else return false
-  if key.1 >= latest.starts { return number == latest.number and latest.has(key.1) }
+  if key.1 >= latest.renews { return false }
+  if key.1 >= latest.starts { return number == latest.number }
   @past_cycles.get((key.0, number)) is some(closed) and closed.has(key.1)
+}
+
+// For claims: whether `listed` has each top-up that's saved under this number once, and no other.
+pub spec fn State.has_just_top_ups(self, plan_id: Str, number: Int, listed: [TopUp]) -> Bool {
+  opaque
+  (every it in listed { @amount_of((plan_id, it.day, it.id), number) == it.amount })
+    and (every key: (Text, Date, Text) {
+      if key.0 == plan_id and @amount_of(key, number) is not none {
+        any it in listed { it.day == key.1 and it.id == key.2 }
+      }
+    })
+    and every j in 0..listed.size {
+      every i in 0..j {
+        listed[i].day != listed[j].day or listed[i].id != listed[j].id
+      }
+    }
+}
+
+// For claims: it's none unless that top-up is saved under this number.
+pub spec fn State.amount_of(self, key: (Text, Date, Text), number: Int) -> Bought? {
+  saved = try @top_ups.row(key)
+  if saved.cycle_number != number { return none }
+  try saved.amount.read(private_rows.read_as(key.0))
 }
 
 // Makes `cycle` the plan's latest, and keeps the one that it follows.

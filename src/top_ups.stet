@@ -26,6 +26,20 @@ export mutation record(
   amount: Bought,
   day: Date,
 ) {
+  // It saves one top-up, as it was typed, in the cycle that it was typed for.
+  claim if succeeds {
+    db.memberships.row(user.id) is some(own)
+      and db.cycles.row(own.plan_id) is some(running)
+      and running.starts == cycle_start
+      and any id: Text {
+        (old db).top_ups.row((own.plan_id, day, id)) is none
+          and db.top_ups.differs_only_at((old db).top_ups, (own.plan_id, day, id))
+          and db.amount_of((own.plan_id, day, id), running.number) == amount
+      }
+  }
+
+  claim identical(db.tallies, (old db).tallies)
+
   viewer = access.holder(db, user)
   cycle = viewer.cycle(db, tx.now)
   if cycle.starts != cycle_start {
@@ -52,6 +66,14 @@ export mutation record(
 }
 
 export mutation remove(user: User, edit db: State, now: Now, seen: Seen<TopUp>) {
+  // It removes the one that was shown, and no other.
+  claim if succeeds and db.memberships.row(user.id) is some(own) {
+    db.top_ups.row((own.plan_id, seen.value.day, seen.value.id)) is none
+      and db.top_ups.differs_only_at((old db).top_ups, (own.plan_id, seen.value.day, seen.value.id))
+  }
+
+  claim identical(db.tallies, (old db).tallies)
+
   viewer = access.holder(db, user)
   running = viewer.top_ups(db, viewer.cycle(db, now).number)
   saved = running.first_where(it => it.id == seen.value.id)
