@@ -73,10 +73,17 @@ pub fn Cycle.under(self, terms: Terms, today: Date) -> Cycle {
 
 // Whether they agree on all that comes from the plan's terms.
 pub fn Cycle.has_terms_of(self, other: Cycle) -> Bool {
+  // The rules and the code both call this and the next, so only these claims would notice a slip.
+  claim result
+    == ((@number, @starts, @renews, @allowance)
+      == (other.number, other.starts, other.renews, other.allowance))
+
   @has_dates_of(other) and @allowance == other.allowance
 }
 
 pub fn Cycle.has_dates_of(self, other: Cycle) -> Bool {
+  claim result == ((@number, @starts, @renews) == (other.number, other.starts, other.renews))
+
   @number == other.number and @starts == other.starts and @renews == other.renews
 }
 

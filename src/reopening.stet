@@ -147,8 +147,11 @@ pub spec fn is_shortened(
       and before.past_cycles.row(key) is some(closed)
       and closed.renews > cycle.starts {
     is_unread = after.is_unread(plan_id, key.1)
-    row == Cycle { ..closed, renews: cycle.starts, sets_first_guess: not is_unread }
-      or (row is none and is_unread)
+    if is_unread and after.lacks_top_ups(plan_id, key.1) {
+      row is none
+    } else {
+      row == Cycle { ..closed, renews: cycle.starts, sets_first_guess: not is_unread }
+    }
   } else {
     row == before.past_cycles.row(key)
   }

@@ -406,7 +406,17 @@ pub spec fn State.has_readings_within(self, plan_id: Str, number: Int, dates: Cy
 }
 
 pub fn State.has_top_ups(self, plan_id: Str, number: Int) -> Bool {
+  claim result == not @lacks_top_ups(plan_id, number)
+
   @top_ups.keys_in(:under(plan_id)).any(key => @top_ups.get(key)?.cycle_number == number)
+}
+
+// For claims: whether no top-up is saved under this number.
+pub spec fn State.lacks_top_ups(self, plan_id: Str, number: Int) -> Bool {
+  opaque
+  every key: (Text, Date, Text) {
+    key.0 != plan_id or @top_ups.row(key)?.cycle_number != number
+  }
 }
 
 // Every top-up of the plan's from `cycle`'s first day on counts in it.
