@@ -8,8 +8,13 @@ A board for a family that shares mobile data. Everyone types in their own phone'
 
 It needs no settings. Create an account, with the code that the terminal prints in place of a mail, and start a plan. That makes you its account holder, and you invite the others from the Plan screen. Only an ASCII address can be invited, though an account can be made with one such as josé@example.com. One server can hold many families. NOTES.md has the rules, and who may do what.
 
+## Extra data
+The pool is a cycle's allowance, plus its top-ups and any data that was carried over. The account holder records a top-up from the board, up to 30 in a cycle. **A top-up lasts until the plan renews,** even if your carrier lets it run on for longer. To count what's left of one, enter that as carried-over data in the next cycle.
+
+For carried-over data, turn on "Unused data carries over" on the Plan screen, and enter your carrier's figure on the board each cycle. The app never guesses it. When the data may not last, the board estimates how much to buy.
+
 ## How it estimates
-Each person is taken to have kept up their pace since their last reading, plus any heavy days that they've flagged. A pace is their total so far, blended with three days of a first guess, which is their pace last cycle or else an even share of the allowance. Heavy days are left out of that total, but only as far as the readings on either side leave room for them, and never more than half of it. A first guess from last cycle is at most this cycle's whole allowance divided by its days, so a typo that's left in History can't run away with the forecast. A pace is allowed to be off by 60% with no reading, and by about 20% near a cycle's end. A heavy day may be off by half. Someone who has left is estimated up to the hour they left. Of the rest, whoever has the most GB in doubt today is named.
+Each person is taken to have kept up their pace since their last reading, plus any heavy days that they've flagged. A pace is their total so far, blended with three days of a first guess, which is their pace last cycle or else an even share of the allowance. Heavy days are left out of that total, but only as far as the readings on either side leave room for them, and never more than half of it. A first guess from last cycle is at most this cycle's whole allowance divided by its days, so a typo that's left in History can't run away with the forecast. A pace is allowed to be off by 60% with no reading, and by about 20% near a cycle's end. A heavy day may be off by half. Someone who has left is estimated up to the hour they left. Of the rest, whoever has the most GB in doubt today is named. Extra data changes none of this.
 
 Those percentages are rules of thumb. They haven't been fitted to real use, so the range isn't a statistical guarantee.
 
@@ -20,44 +25,51 @@ Those percentages are rules of thumb. They haven't been fitted to real use, so t
 - A person's total in a cycle only falls when they take back their latest reading. A reading that's an hour old is never changed or removed, unless the plan is closed.
 - A reading is only entered in the cycle that it was taken in, and new dates for the running cycle hold the day of each of its readings.
 - A reading is never dated later than the time when it's saved. If the plan's clock has gone back, it may share the day and hour of the one before it.
-- A cycle is saved with today's dates, by its plan's terms. It only closes when it's over, or when it has readings and its first day moves later. Only then is it added to the past cycles. While the plan is open, one of those only changes by ending the day before an earlier first day, or by going when that has left it no readings.
+- A cycle is saved with today's dates, by its plan's terms. It only closes when it's over, or when it has readings and its first day moves later. Only then is it added to the past cycles. While the plan is open, one of those only changes by ending the day before an earlier first day, or by going when that has left it no reading or top-up.
 - No cycle starts over: no two of a plan's cycles have the same number, or the same first day. A cycle that's closed early keeps its dates and its readings, so it can overlap the next, where a total for the same day can be lower. Two first days that an earlier release repeated are left as they are.
+- Only the account holder adds or removes a top-up, and only in the running cycle. Its day is never in the future when it's added. Each counts in exactly one cycle, whose dates hold its day, and new dates never alter, lose or double one.
+- Only the account holder changes a carried-over figure, and only enters one while the setting is on. It never follows the running cycle to another first day, and turning the setting off clears it.
 - Only the account holder changes the plan or invites someone, and they're always on it. They can only close it once they're alone on it.
 - Nobody gets onto a plan unless they start it or accept an invitation to their address. Only they or the holder take them off it, or end that invitation.
 - When someone goes off an open plan, that hour is saved, and only their leaving again changes it.
 
-The proofs about cycles take the saved rows to agree with one another (src/invariants.stet). Every mutation is proved to keep that true, and a new release checks it before it starts.
+The proofs about cycles and top-ups take the saved rows to agree with one another (src/invariants.stet). Every mutation is proved to keep that true, and a new release checks it before it starts.
 
 **Proved of the board that the server sends** (src/board.stet), whatever rows are saved:
 - Everyone on a plan gets its board for the running cycle, and nobody else gets one.
 - "Known" is the sum of everyone's latest saved readings in that cycle, counting those who have left. The readings that are listed add up to it, and each is that person's latest.
 - Every member is listed. Someone who has left is never named. None of the others has more in doubt than the person who is, and someone is named just when one of them has over 0.05 GB in doubt.
-- The range at the renewal never goes below what's known. The board says that the data has run out just when the readings reach the allowance, and never says that it should last if the top of that range does.
+- The range at the renewal never goes below what's known. The board says that the data has run out just when the readings reach the pool, and never says that it should last if the top of that range does.
+- The pool is the cycle's allowance, plus its carried-over figure, plus each of its saved top-ups once.
+- Unless the board is waiting for a reading or says that the data should last, it gives amounts to buy. Each is the least multiple of 0.1 GB that would put the pool above the forecast, or above the top of its range.
 
-**Proved of single functions:** an accepted reading is saved with the total and any day that were chosen, as that person's latest, and the time that's given to one that's taken now is never before their last (src/readings.stet). New terms never alter, lose or double a reading, and an earlier first day leaves no reading from that day on in a closed cycle. They only close the running cycle, or give its readings a later first day, if the call says that the holder chose that (src/plans.stet). The page turns no negative amount into a total (site/src/reading_card.stet). Leaving or closing only acts on the plan that the call names (src/family.stet), and accepting an invitation uses it up. Nothing in src/tally.stet builds a list of readings that falls. A cycle runs from one month's renewal day to the next month's (share/cycle.stet). Closing a plan deletes its readings, heavy days and past cycles, and no other plan's (src/state.stet).
+**Proved of single functions:** an accepted reading is saved with the total and any day that were chosen, as that person's latest, and the time that's given to one that's taken now is never before their last (src/readings.stet). New terms never alter, lose or double a reading, and an earlier first day leaves no reading from that day on in a closed cycle. They only close the running cycle, or give its readings a later first day, if the call says that the holder chose that (src/plans.stet). An accepted top-up or figure is saved as it was typed, for the first day that it was typed for, and removing a top-up removes no other. None of those changes a reading (src/top_ups.stet, src/carried_over.stet). Once there's a reading, a pool that's above the range always gets "should last" (src/forecast.stet). The page turns no negative amount into a total (site/src/reading_card.stet). Leaving or closing only acts on the plan that the call names (src/family.stet), and accepting an invitation uses it up. Nothing in src/tally.stet builds a list of readings that falls. A cycle runs from one month's renewal day to the next month's (share/cycle.stet). Closing a plan deletes its readings, heavy days, top-ups and past cycles, and no other plan's (src/state.stet).
 
 Those proofs are about calls that return, so they don't rule out a panic. They trust Stet's store and sign-in, and stop at the reply.
 
-**Checked as the program runs:** only staff set someone else's name, a closed plan leaves no members, invitations or record of who left, and any list of readings that's built or loaded never falls. The compiler checks that saved readings and heavy days can only be opened for a member of their plan, or by the rules.
+**Checked as the program runs:** only staff set someone else's name, a closed plan leaves no members, invitations or record of who left, and any list of readings that's built or loaded never falls. The compiler checks that saved readings, heavy days and top-ups' amounts can only be opened for a member of their plan, or by the rules.
 
 **Only tested:**
-- That a fair request is accepted. src/model.tests compares the server with a plain model for that, over generated weeks of readings, renewals and new terms.
+- That a fair request is accepted. src/model.tests compares the server with a plain model for that, over generated weeks of readings, extra data, renewals and new terms.
 - What day and hour it is in a plan's time zone, and which address is a person's. The rules share those helpers with the code.
 - The size of each estimate and its doubt. The proofs would hold if all of them were 0, so it's tests that keep the board from saying "should last" too readily.
-- The run-out dates, the chart, History, and that everyone who is invited or has just left is listed.
+- That extra data never changes an estimate of use or who is named, in its own cycle or a later one. src/top_ups.tests compares a plan with a twin that has none, over generated months. That the safe amount makes the data last rests on this too.
+- That a figure stays while its first day does and never comes back, and that the page asks about one that's too large.
+- The run-out dates, the daily figures, the chart, History, and that everyone who is invited or has just left is listed.
 - That leaving never lowers the use so far, that raising a flag never lowers the forecast, and the limit on a first guess. Each is tried on generated cases.
-- That the holder is asked before readings come back, that they come back in the order taken, that a shortened cycle's dates hold the readings that it keeps, and the day that a refusal names.
-- The limits on people and on a heavy day's date, and who may manage accounts.
-- That outsiders learn nothing of a plan's readings, heavy days or terms. src/access.tests plays a scene with and without each secret, and lists any request that it couldn't make up.
+- That the holder is asked before readings or top-ups come back, that readings come back in the order taken, that a shortened cycle's dates hold the readings that it keeps, and the day or top-up that a refusal names.
+- The limits on people, on a cycle's top-ups and on a heavy day's date, and who may manage accounts.
+- That outsiders learn nothing of a plan's readings, heavy days, extra data or terms. src/access.tests plays a scene with and without each secret, and lists any request that it couldn't make up.
 - Everything else on the page, including that estimates are shown apart from readings.
 
 ## The code
 - src/state.stet is the saved data, and src/access.stet says who may see and do what. src/known.stet defines "Known" for the proofs, and src/same_readings.stet that no reading is altered, lost or doubled.
 - src/plans.stet moves a cycle's dates, and src/reopening.stet brings readings back from closed cycles.
+- src/top_ups.stet and src/carried_over.stet add to the pool.
 - src/lines.stet turns that data into phones, src/usage.stet estimates one, and src/forecast.stet adds them up.
 - site/src/ is the page, and share/ is what both sides use. The .tests files in src/ open the page for several people at once.
 
-The page uses Stet's look, data tables, dialogs, toasts and combobox. The board's people are a list and not a data table, since each row is mostly a bar and their order is the point. It leaves out widgets/relative_time, since a reading's age is counted in the plan's days and not the device's.
+The page uses Stet's look, data tables, dialogs, toasts and combobox. The board's people are a list and not a data table, since each row is mostly a bar and their order is the point. So are the pool's parts, which read as a sum and have nothing to sort. It leaves out widgets/relative_time, since a reading's age is counted in the plan's days and not the device's.
 
 ## Putting it online
 Stet's pages are experimental, and `stet doc KNOWN.pages` lists their known bugs.
