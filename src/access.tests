@@ -88,10 +88,11 @@ test "nobody outside a plan can tell what has been read, flagged, bought or carr
       ann.send(Server.invitations.invite("Cy", address("cy")))
       leaver = relative(ann, "bo")
       leaver.send(Server.family.leave(own_plan(leaver)))
-      ann.send(Server.carried_over.turn(true))
+      di = with_plan("di")
+      for holder in [ann, di] { holder.send(Server.carried_over.turn(true)) }
       _ = worlds.secretly(
         owner: ann,
-        outsiders: [invitee, leaver, with_plan("di"), signed_in("admin"), anonymous()],
+        outsiders: [invitee, leaver, copy di, signed_in("admin"), anonymous()],
         () => match secret {
           :reading => ann.post_call(Server.readings.enter(date("2027-03-01"), 2.5, none))
           :flag => ann.post_call(Server.heavy_days.add(Flag {
@@ -103,6 +104,9 @@ test "nobody outside a plan can tell what has been read, flagged, bought or carr
           :figure => ann.post_call(Server.carried_over.enter(date("2027-03-01"), 3))
         },
       )
+
+      // The test can't make up this request, which needs a cycle's first day.
+      _ = di.post_call(Server.carried_over.enter(date("2027-03-01"), 1))
     },
     except: ["POST /_calls/invitations/accept"],
   )  // Accepting is the way in.
@@ -131,6 +135,7 @@ test "nobody outside a plan can tell what its terms are, or that a cycle has clo
       for outsider in [invitee, di] {
         _ = outsider.post_call(Server.plans.set_terms(change, agreed: :closes_cycle))
         _ = outsider.post_call(Server.readings.take_back(anns_reading))
+        _ = outsider.post_call(Server.carried_over.enter(date("2027-02-20"), 1))
         _ = outsider.post_call(Server.family.leave(own_plan(ann)))
       }
     },

@@ -170,6 +170,29 @@ test "a figure that's being asked about at the renewal doesn't reach the next cy
   })
 }
 
+test "a figure that's left in the field isn't put back in the next cycle"
+    with scenarios, test_tabs {
+  is_reloaded = each(false, true)
+  play(() => {
+    ann = with_plan("ann", Terms { ..forty, renewal_day: 2 })
+    flip_setting(ann)
+    tab = ann.open_tab("/")
+    tab.type("Carried-over GB, from your carrier", "3")
+    if not is_reloaded { tab.click("History") }
+    tab.hide()
+    wait(15h)
+    if is_reloaded {
+      tab.reload()
+    } else {
+      tab.show()
+      tab.back()
+    }
+
+    expect tab.is_visible("Total used since Mar 2")
+    expect tab.value("Carried-over GB, from your carrier") == ""
+  })
+}
+
 test "an earlier first day clears the figure as it brings a top-up back" with scenarios, test_tabs {
   play(() => {
     ann = with_plan("ann", Terms { ..forty, renewal_day: 2 })
