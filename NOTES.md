@@ -1,8 +1,9 @@
 # Notes
 
 ## Open questions
-- Should the "to be safe" amount be exempt from the limits on top-ups? It can be over 10,000 GB, or
-  the cycle may have 30 already. For now the board gives the true amount, and the limits stand.
+- What should become of a starting figure when the plan renews, or its first day moves? Subtracting
+  the old one would carry last cycle's use into this one, and the app can't know the new one. For
+  now it stops being subtracted, and the page asks its owner for the new first day's figure.
 
 ## Rules that always hold
 
@@ -11,7 +12,7 @@
 |-|-|-|
 | A visitor | The sign-in form | Create an account |
 | Someone on no plan | Invitations to their own address | Start a plan, or accept or decline an invitation |
-| A member | Their own plan's board, pool, readings, heavy days and people's names | Enter their own readings, flag their own heavy days, and leave |
+| A member | Their own plan's board, pool, readings, heavy days and people's names, and their own starting figure | Enter their own readings, save or clear their own starting figure, flag their own heavy days, and leave |
 | The account holder | The same, and the addresses that are invited | The same, and set the allowance and renewal day, record and remove top-ups, turn carrying over on or off and enter its figure, invite and remove people, hand the plan over, and close it once they're alone on it |
 | The site's staff and admins | Accounts, but nothing of a plan that they aren't on | Invite and disable accounts. Admins also give the site's roles |
 
@@ -28,6 +29,13 @@
   to another cycle when an earlier first day brings it back.
 - Only I can enter or take back my readings and my heavy days. The account holder can't.
 
+### Starting figures
+- Known, the forecast and History go by people's totals, and never by their counters.
+- Only I can see, save or clear my starting figure. The account holder can't.
+- A starting figure is only subtracted in a cycle with the first day that it was saved for, so it
+  never carries one cycle's use into the next.
+- Saving, changing or clearing one never alters a reading.
+
 ### The pool
 - The pool is a cycle's allowance, plus its top-ups and carried-over data. The verdict, the run-out
   dates, what's left and the daily budget go by it. Even shares, first guesses and their limit go by
@@ -38,7 +46,8 @@
 - Each top-up counts in exactly one cycle, whose dates hold its day. New dates never alter, lose or
   double one.
 - Carried-over data is never guessed. Only the account holder enters it, for one first day.
-- A top-up of the "to be safe" amount, recorded at once, always makes the board say "should last".
+- Whenever a top-up of the "to be safe" amount can be recorded, recording it at once makes the board
+  say "should last".
 
 ### The forecast
 - An estimate is always shown apart from readings, and is marked as one.
@@ -70,7 +79,18 @@
 - A reading typed for one cycle is refused if the plan has renewed before it arrives.
 - A person can take back their latest reading for an hour after they enter it, and the one before it
   then stands again. The hour ends early if the cycle does, so a typo can stay in History.
-- The page asks before it saves a reading that's far above the estimate.
+- The page asks before it saves a reading whose total is far above the estimate, and quotes that total.
+- A starting figure is what a phone's counter showed when the cycle began, from 0 to 10,000 GB. A
+  person has one on each plan, which they can change or clear at any time.
+- While it applies, the form asks for the counter, and the total is the counter less the figure. A
+  counter in MB is rounded first. One that's above 10,000 GB is refused, and so is one below the
+  figure, with a message that gives the figure. A total still can't fall, even if the figure is raised.
+- Once the cycle has another first day, the form asks for a total, and says that the figure is out of
+  date until it's replaced or cleared. If its own first day is put back before that, it applies again.
+- A reading is refused if the figure that applies isn't the one that its form showed. A figure is
+  refused if the cycle has ended, or its first day has moved, since it was typed.
+- A starting figure stays when its owner leaves or is removed, and is there if they come back. It
+  doesn't follow them to another plan.
 - A new allowance applies to the whole of this cycle. Past cycles keep theirs.
 - A new renewal day or time zone moves this cycle's dates.
 - If the first day moves later, past one of this cycle's readings, the cycle is closed and a fresh
@@ -110,7 +130,8 @@
   guess, even if it had extra data.
 - Once there's a reading, and unless the data should last, the board estimates how much to buy.
   "Probably enough" is the least multiple of 0.1 GB that would put the pool above the forecast, and
-  is left out if it's above already. "To be safe" does the same for the top of the range.
+  is left out if it's above already. "To be safe" does the same for the top of the range. The board
+  gives the true amount, even if the limits on top-ups won't let it be recorded.
 - Someone who is invited counts in the estimate before they join, since their phone is using data.
 - An invitation sends no mail. It waits for whoever signs in with that address, until it's withdrawn.
 - Someone who leaves or is removed stays listed for that cycle, even with no reading. Their readings
@@ -120,7 +141,7 @@
 - A leaver who is invited back is estimated as any invited person is. If that invitation is withdrawn
   or declined, they're estimated up to the hour they left again, and nothing is added for it.
 - Nothing is estimated for someone who left before the app began to save that hour.
-- Closing a plan deletes all of its figures.
+- Closing a plan deletes all of its figures, including the starting figures of those who have left.
 - A heavy day is today or within the next 60 days. Each person has one flag for a day, so a second
   replaces the first. Once a reading covers that day, the reading counts in its place.
 - Whatever is added to today's flag is use to come, spread from that hour until midnight. It never
