@@ -8,6 +8,7 @@ pub type Total = Gb where 0 <= it <= 10_000, "Enter a total from 0 to 10,000 GB.
 pub type Extra = Gb where 0 < it <= 1_000, "Enter an amount from 0.01 to 1,000 GB."
 pub type Bought = Gb where 0 < it <= 10_000, "Enter a top-up from 0.01 to 10,000 GB."
 pub type Carried = Gb where 0 <= it <= 10_000, "Enter a figure from 0 to 10,000 GB."
+pub type Counter = Gb where 0 <= it <= 10_000, "Enter a figure from 0 to 10,000 GB."
 
 // The forecast works in whole MB.
 pub fn in_mb(amount: Gb) -> Int { amount.units * 10 }

@@ -6,8 +6,9 @@ import time { Date }
 import server/backend { Tx, User }
 import server/private_rows { Private, Reader }
 import ../share/cycle { Cycle }
+import ../share/starting_figure { StartingFigure }
 import ./reopening
-import ./state { Departure, HeavyDay, Invitation, Plan, State }
+import ./state { Departure, HeavyDay, Invitation, Plan, SavedFigure, State }
 import ./tally { Tally }
 import ./top_ups { TopUp }
 import ./wall_clock { WallTime }
@@ -19,13 +20,15 @@ pub check Viewer {
   pub readonly plan_id: Text,
   pub readonly plan: Plan,
   reader: Reader,
-} where reader.owner == plan_id
+  own_reader: Reader,  // For what the rest of the plan may not see.
+} where reader.owner == plan_id and own_reader.owner == id
 
 // Returns none if the user is on no plan.
 pub fn find_viewer(db: State, user: User) -> Viewer? {
   claim if result is some(found) {
     found.id == user.id
       and found.reader.owner == found.plan_id
+      and found.own_reader.owner == user.id
       and db.is_on_plan(user.id, found.plan_id)
   }
 
@@ -35,6 +38,7 @@ pub fn find_viewer(db: State, user: User) -> Viewer? {
     plan_id,
     plan: try db.plans.get(plan_id),
     reader: private_rows.read_as(plan_id),
+    own_reader: private_rows.read_as(user.id),
   }
 }
 
@@ -196,6 +200,23 @@ pub fn Viewer.tallies(self, db: State, cycle_number: Int) -> Map<Text, Tally> {
   }
 
   found
+}
+
+// ## Starting figures
+// Nobody else may see or change a person's, not even the account holder.
+
+pub fn Viewer.own_starting_figure(self, db: State) -> StartingFigure? {
+  saved = try (try db.starting_figures.get((@plan_id, @id))).read(@own_reader)
+  StartingFigure { amount: saved.amount, day: saved.day }
+}
+
+pub fn Viewer.save_own_starting_figure(self, edit db: State, own: StartingFigure) {
+  saved = SavedFigure { amount: own.amount, day: own.day }
+  db.starting_figures.put((@plan_id, @id), Private(@id, saved))
+}
+
+pub fn Viewer.clear_own_starting_figure(self, edit db: State) {
+  db.starting_figures.remove((@plan_id, @id))
 }
 
 // ## Heavy days

@@ -4,6 +4,7 @@ import server/request_search
 import server/scenarios { TestClient, anonymous }
 import server/two_worlds
 import ../share/cycle { date }
+import ../share/starting_figure { StartingFigure }
 import ../share/terms { Terms }
 import ./account { joined, signed_in }
 import ./board { Person, board_of }
@@ -15,13 +16,20 @@ import ./main { play }
 import ./people { invited }
 import ./plans { family_terms, own_plan, with_plan }
 import ./readings { Latest, report }
+import ./starting_figures { start_from }
 import ./top_ups { top_up }
 
 // For tests of rows that only an earlier release could have saved.
 pub fn viewer_in(db: State, id: Str) -> Viewer {
   plan_id = (db.memberships.get(id) else panic("they're on no plan")).plan_id
   plan = db.plans.get(plan_id) else panic("there's no such plan")
-  Viewer { id, plan_id, plan, reader: private_rows.read_as(plan_id) }
+  Viewer {
+    id,
+    plan_id,
+    plan,
+    reader: private_rows.read_as(plan_id),
+    own_reader: private_rows.read_as(id),
+  }
 }
 
 // This fails if a user can see or change what's another's, or use what's only for staff. It finds
@@ -112,6 +120,25 @@ test "nobody outside a plan can tell what has been read, flagged, bought or carr
   )  // Accepting is the way in.
 }
 
+test "not even the account holder can tell that someone has a starting figure" with scenarios {
+  set_time_limit(5m)
+  two_worlds.run(play, worlds => {
+    ann = with_plan("ann")
+    (bo, cy) = (relative(ann, "bo"), relative(ann, "cy"))
+    figure = StartingFigure { amount: 61.4, day: date("2027-03-01") }
+    _ = worlds.secretly(
+      owner: bo,
+      outsiders: [copy ann, copy cy, signed_in("admin"), anonymous()],
+      () => bo.post_call(Server.starting_figures.save(figure.day, figure.amount)),
+    )
+
+    // The test can't make up this request, which guesses the figure.
+    for outsider in [ann, cy] {
+      _ = outsider.post_call(Server.starting_figures.clear(Seen.of(figure)))
+    }
+  })
+}
+
 // The new renewal day leaves Ann's reading behind, so the secret is a past cycle too.
 test "nobody outside a plan can tell what its terms are, or that a cycle has closed"
     with scenarios {
@@ -196,6 +223,7 @@ fn set_up_family(user: TestClient, name: Str) -> (TestClient, TestClient) {
   terms = user.send(Server.plans.overview()).terms
   _ = user.send(Server.plans.set_terms(Edit.of(terms, Terms { ..terms, name: "The {name}s" })))
   report(user, 1.25)
+  start_from(user, 61.25)
   top_up(user, 4.75)
   carry_over(user, 1.75)
   flag_day(user, "2027-03-20", 3, "{name}'s trip")

@@ -114,6 +114,7 @@ pub fn closed_plans_leave_nothing(before: State, after: State) -> Bool {
       or (after.memberships.count_by(it => it.plan, plan_id) == 0
         and after.invitations.count_by(it => it.plan, plan_id) == 0
         and after.departures.count_under(plan_id) == 0
-        and after.heavy_days.count_under(plan_id) == 0)
+        and after.heavy_days.count_under(plan_id) == 0
+        and after.starting_figures.count_under(plan_id) == 0)
   })
 }

@@ -17,7 +17,8 @@ import ./people
 import ./routes
 import ./state { database }
 
-// Only a plan's own members, and the rules, can look inside its saved figures.
+// Only a plan's own members, and the rules, can look inside its saved figures. A starting figure is
+// for its owner alone.
 claim never uses private_rows.read_as except [access.find_viewer, state.State.rules]
 
 fn main() {

@@ -13,6 +13,7 @@ import ./people
 import ./plans
 import ./readings
 import ./reset
+import ./starting_figures
 import ./state { database }
 import ./top_ups
 
@@ -36,6 +37,7 @@ pub fn add(edit router: backend.Router) {
   plans.add_routes(edit router)
   readings.add_routes(edit router)
   reset.add_routes(edit router)
+  starting_figures.add_routes(edit router)
   top_ups.add_routes(edit router)
   backend.add_sign_out(edit router, database)
   router.background(() => account_mail.send_codes(database))

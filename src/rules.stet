@@ -335,6 +335,15 @@ pub fn heavy_days_are_their_plans(before: State, after: State) -> Bool {
   })
 }
 
+pub fn only_own_starting_figures(before: State, after: State, actor: Str) -> Bool {
+  after.starting_figures.all_changes(before.starting_figures, ((plan_id, user_id), _, stored) => {
+    if stored is none and not after.plans.has(plan_id) { return true }
+    user_id == actor
+      and before.is_on_plan(actor, plan_id)
+      and (stored is none or stored?.owner == actor)
+  })
+}
+
 // ## Extra data
 
 pub fn only_holder_tops_up(before: State, after: State, actor: Str, now: Moment) -> Bool {

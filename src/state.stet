@@ -6,7 +6,7 @@ import server/private_rows { Private, Reader }
 import server/saved_state
 import server/store
 import ../share/cycle { Cycle }
-import ../share/gigabytes { Bought, Extra }
+import ../share/gigabytes { Bought, Counter, Extra }
 import ../share/terms { Terms }
 import ./invariants
 import ./roles { Role }
@@ -58,6 +58,9 @@ pub data Raise { above: Extra, from_hour: Size }
 // `amount` is its plan.
 pub data SavedTopUp { cycle_number: Int, amount: Private<Bought> }
 
+// A starting figure. `day` is the first day of the cycle that it was saved for.
+pub data SavedFigure { amount: Counter, day: Date }
+
 pub type State {
   // By user id. Show these to others, and not email addresses.
   pub names: store.Table<Text, UserName> = store.Table(),
@@ -82,6 +85,9 @@ pub type State {
 
   // By plan id, the day that it was bought and its own id.
   pub top_ups: store.Table<(Text, Date, Text), SavedTopUp> = store.Table(),
+
+  // By plan id and user id. Each row's owner is that person, and not their plan.
+  pub starting_figures: store.Table<(Text, Text), Private<SavedFigure>> = store.Table(),
 }
 
 pub State is store.Tables
@@ -119,6 +125,7 @@ pub State is saved_state.Stored {
       tallies: _,
       heavy_days: _,
       top_ups: _,
+      starting_figures: _,
     } = after
 
     (actor, now) = (copy tx.user_id, tx.now)
@@ -191,6 +198,12 @@ pub State is saved_state.Stored {
       rules.only_own_heavy_days(before, after, actor),
     )
     proved require kept_heavy_days
+
+    kept_starting_figures = tx.keeps_rule(
+      "people only save or clear their own starting figure",
+      rules.only_own_starting_figures(before, after, actor),
+    )
+    proved require kept_starting_figures
 
     kept_top_ups = tx.keeps_rule(
       "only the account holder adds or removes a top-up, while its cycle runs",
@@ -525,7 +538,8 @@ pub fn State.dated_rows_of(self, plan_id: Str) -> State {
 }
 
 pub fn State.delete_plan(edit self, plan_id: Str) {
-  // It removes all of this plan's past cycles, readings, heavy days and top-ups, and no other's.
+  // It removes all of this plan's past cycles, readings, heavy days, top-ups and starting figures,
+  // and no other's.
   claim every key: (Text, Int) {
     @past_cycles.row(key) == if key.0 == plan_id { none } else { (old @past_cycles).row(key) }
   }
@@ -542,6 +556,11 @@ pub fn State.delete_plan(edit self, plan_id: Str) {
     @top_ups.row(key) == if key.0 == plan_id { none } else { (old @top_ups).row(key) }
   }
 
+  claim every key: (Text, Text) {
+    @starting_figures.row(key)
+      == if key.0 == plan_id { none } else { (old @starting_figures).row(key) }
+  }
+
   @plans.remove(plan_id)
   @cycles.remove(plan_id)
   for id in @invitations.all_with_key(it => it.plan, plan_id).keys() { @invitations.remove(id) }
@@ -550,4 +569,5 @@ pub fn State.delete_plan(edit self, plan_id: Str) {
   _ = @tallies.remove_range(:under(plan_id))
   _ = @heavy_days.remove_range(:under(plan_id))
   _ = @top_ups.remove_range(:under(plan_id))
+  _ = @starting_figures.remove_range(:under(plan_id))
 }

@@ -342,12 +342,39 @@ test "a row can only be opened by its own plan" {
     == "people only enter their own readings"
 }
 
+fn figure_for(owner: Str, amount: Counter = 61.4) -> Private<SavedFigure> {
+  Private(owner, SavedFigure { amount, day: date("2027-03-01") })
+}
+
+test "people only save or clear their own starting figure, on their own plan" {
+  rule = "people only save or clear their own starting figure"
+  var saved = family()
+  saved.starting_figures.put(("p", "bo"), figure_for("bo", 614))
+  for user_id in ["ann", "bo", "cy"] {
+    broken = if user_id == "bo" { none } else { some(rule) }
+    for from in [family(), copy saved] {
+      expect broken_rule(user_id, from: from, db => {
+        db.starting_figures.put(("p", "bo"), figure_for(user_id))
+      }) == broken
+    }
+
+    expect broken_rule(user_id, from: saved, db => db.starting_figures.remove(("p", "bo")))
+      == broken
+  }
+
+  expect broken_rule("cy", db => db.starting_figures.put(("p", "cy"), figure_for("cy"))) == rule
+
+  // The whole plan could open this one.
+  expect broken_rule("bo", db => db.starting_figures.put(("p", "bo"), figure_for("p"))) == rule
+}
+
 test "closing a plan leaves none of its rows" {
   var db = family()
   db.heavy_days.put(("p", date("2027-03-12"), "bo"), Private("p", film))
   db.top_ups.put(march_top_up, saved_top_up(2))
+  db.starting_figures.put(("p", "bo"), figure_for("bo"))
   db.delete_plan("p")
-  expect db.heavy_days.size() == 0 and db.top_ups.size() == 0
+  expect db.heavy_days.size() == 0 and db.top_ups.size() == 0 and db.starting_figures.size() == 0
   expect db.plans.size() + db.cycles.size() + db.past_cycles.size() + db.tallies.size() == 0
 }
 
@@ -462,15 +489,17 @@ test "a closed plan leaves nothing behind" {
   take_off(edit alone, "bo")
   alone.invitations.insert("i", invitation)
   alone.heavy_days.insert(("p", date("2027-03-12"), "ann"), Private("p", film))
+  alone.starting_figures.insert(("p", "bo"), figure_for("bo"))
   expect broken_rule("ann", from: alone, db => close(edit db)) is none
 
-  left_behind = each(0..4)
+  left_behind = each(0..5)
   expect broken_rule("ann", from: alone, db => {
     close(edit db)
     match left_behind {
       0 => db.memberships.put("ann", Membership { plan_id: "p" })
       1 => db.invitations.put("i", invitation)
       2 => db.departures.put(("p", "bo"), departure())
+      3 => db.starting_figures.put(("p", "bo"), figure_for("bo"))
       else => db.heavy_days.put(("p", date("2027-03-12"), "ann"), Private("p", film))
     }
   }) == "a closed plan leaves nothing behind"

@@ -1,0 +1,6 @@
+// For a phone whose counter doesn't reset when the plan renews.
+import time { Date }
+import ./gigabytes { Counter }
+
+// What the counter showed when `day` began, which was then the cycle's first day.
+pub data StartingFigure { amount: Counter, day: Date }

@@ -1,0 +1,30 @@
+// What a person's counter showed when the cycle began. None of these takes a person's id, since a
+// figure is its owner's alone.
+import calls { Seen }
+import time { Date }
+import server/backend { Now, User }
+import ../share/gigabytes { Counter }
+import ../share/starting_figure { StartingFigure }
+import ./access
+import ./state { State }
+
+// It may be for another first day than the running cycle's.
+export query mine(user: User, db: State) -> StartingFigure? {
+  (try access.find_viewer(db, user)).own_starting_figure(db)
+}
+
+// This replaces any earlier figure. `cycle_start` says which cycle the person had on their screen.
+export mutation save(user: User, edit db: State, now: Now, cycle_start: Date, amount: Counter) {
+  viewer = access.member(db, user)
+  if viewer.cycle(db, now).starts != cycle_start {
+    fail calls.invalid("A new cycle has begun since this was typed. Check the figure again.")
+  }
+
+  viewer.save_own_starting_figure(edit db, StartingFigure { amount, day: cycle_start })
+}
+
+export mutation clear(user: User, edit db: State, seen: Seen<StartingFigure>) {
+  viewer = access.member(db, user)
+  seen.check_unchanged(viewer.own_starting_figure(db) else return)
+  viewer.clear_own_starting_figure(edit db)
+}
