@@ -4,3 +4,10 @@ import ./gigabytes { Counter }
 
 // What the counter showed when `day` began, which was then the cycle's first day.
 pub data StartingFigure { amount: Counter, day: Date }
+
+// Returns none if the figure was saved for another first day. Subtracting last cycle's would carry
+// that cycle's use into this one.
+pub fn to_subtract(saved: StartingFigure?, cycle_start: Date) -> Counter? {
+  figure = try saved
+  if figure.day == cycle_start { figure.amount } else { none }
+}

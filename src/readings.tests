@@ -17,7 +17,7 @@ pub fn report(client: TestClient, total: Total, day: Str? = none) {
   client.send(Server.readings.enter(starts, total, day.map(text => date(text))))
 }
 
-fn latest(client: TestClient) -> Latest {
+pub fn latest(client: TestClient) -> Latest {
   (client.send(Server.readings.mine()) else panic("there's no reading")).latest
 }
 
@@ -434,7 +434,7 @@ test "a new time zone can reopen the cycle that has just ended" with scenarios, 
 
 // ## Through the page
 
-fn save_by_form(tab: BrowserTab, total: Str) {
+pub fn save_by_form(tab: BrowserTab, total: Str) {
   tab.type(css("#total"), total)
   tab.click("Save my reading")
 }

@@ -1,14 +1,17 @@
-import test_tabs { wait }
-import server/scenarios { TestClient }
+import test_tabs { BrowserTab, css, wait }
+import server/scenarios { TestClient, kill, start }
 import ../share/cycle { date }
 import ../share/terms { Terms }
-import ./account { joined }
-import ./board { board_of }
+import ./account { joined, signed_in }
+import ./board { Board, board_of }
 import ./family { own_id }
+import ./forecast { Range }
+import ./history
 import ./invitations { address, first_offer, relative }
 import ./main { play }
 import ./plans { own_plan, with_plan }
-import ./top_ups { forty }
+import ./readings { Latest, latest, report, save_by_form }
+import ./top_ups { forty, running_short }
 
 // Saves the figure for the cycle that's running.
 pub fn start_from(client: TestClient, amount: Counter) {
@@ -75,5 +78,197 @@ test "a figure waits for someone who is removed, and doesn't follow them to anot
     ann.send(Server.invitations.invite("Bo", address("bo")))
     bo.send(Server.invitations.accept(first_offer(bo)))
     expect figure_of(bo) == for_march(61.4)
+  })
+}
+
+// ## Through the page
+
+fn open_setting(client: TestClient) -> BrowserTab {
+  tab = client.open_tab("/")
+  tab.click("My phone's counter doesn't reset")
+  tab
+}
+
+fn save_figure_by_form(tab: BrowserTab, amount: Str) {
+  tab.type(css("#starting-figure input"), amount)
+  tab.click("Save my starting figure")
+}
+
+fn asks_for_counter(tab: BrowserTab, less: Str) -> Bool {
+  tab.texts(css("label[for=total]")) == ["What does your counter show?"]
+    and tab.texts(css("#subtracted")) == ["Your starting figure of {less} will be subtracted."]
+}
+
+fn asks_for_total(tab: BrowserTab, since: Str) -> Bool {
+  tab.texts(css("label[for=total]")) == ["Total used since {since}"]
+    and tab.count(css("#subtracted")) == 0
+}
+
+// Bo saves his figure on March 1. Returns his page on March 10.
+fn nine_days_after(bo: TestClient, figure: Str) -> BrowserTab {
+  tab = open_setting(bo)
+  save_figure_by_form(tab, figure)
+  expect tab.is_visible("Waiting for a first reading")
+  tab.close()
+  wait(24h * 9)
+  bo.open_tab("/")
+}
+
+// Returns Ann and Bo on March 18, as `running_short` does, but Bo has typed his counter.
+fn counted_from_61_4() -> (TestClient, TestClient) {
+  (ann, bo) = ann_and_bo()
+  tab = nine_days_after(bo, "61.4")
+  report(ann, 7)
+  expect asks_for_counter(tab, "61.4 GB")
+  save_by_form(tab, "69.4")
+  expect tab.is_visible("Your total is now 8 GB.")
+  tab.close()
+  wait(24h * 8)
+  report(ann, 13)
+  (ann, bo)
+}
+
+test "the board is the same whether Bo types his counter or his total" with scenarios, test_tabs {
+  has_figure = each(true, false)
+  play(() => {
+    board = board_of((if has_figure { counted_from_61_4() } else { running_short() }).0)
+    expect board.known == 21 and board.most_needed?.name == "bo"
+    expect board.outlook.at_renewal == Range { low: 41_898, likely: 48_330, high: 54_762 }
+  })
+}
+
+test "a second counter replaces the first total, and can be taken back" with scenarios, test_tabs {
+  play(() => {
+    (ann, bo) = counted_from_61_4()
+    (before, tab) = (board_of(ann), bo.open_tab("/"))
+    save_by_form(tab, "75.4")
+    expect tab.is_visible("Your total is now 14 GB.")
+    expect board_of(ann).known == 27 and board_of(ann).outlook.at_renewal.likely == 47_641
+    expect ann.open_tab("/history").texts(css(".this-cycle td"))[..4].join(" | ")
+      == "bo | Thu, Mar 18 | 14 GB | 6 GB"
+    tab.click("Typo? Take it back")
+    expect board_of(ann) == before
+  })
+}
+
+test "a starting figure is from 0 to 10,000 GB" with scenarios, test_tabs {
+  play(() => {
+    (_, bo) = ann_and_bo()
+    tab = open_setting(bo)
+    for typed in ["-1", "10000.01"] {
+      save_figure_by_form(tab, typed)
+      expect tab.is_visible("Enter a figure from 0 to 10,000 GB.") and figure_of(bo) is none
+    }
+
+    save_figure_by_form(tab, "10000")
+    expect asks_for_counter(tab, "10,000 GB")
+    save_figure_by_form(tab, "0")
+    expect asks_for_counter(tab, "0 GB")
+  })
+}
+
+test "a counter is from the figure to 10,000 GB" with scenarios, test_tabs {
+  play(() => {
+    (_, bo) = ann_and_bo()
+    tab = nine_days_after(bo, "61.4")
+    for typed in ["61.39", "-1"] {
+      save_by_form(tab, typed)
+      expect tab.has_text(css(".field-error"), "below your starting figure of 61.4 GB")
+    }
+
+    save_by_form(tab, "10000.01")
+    expect tab.is_visible("Enter a counter of up to 10,000 GB.")
+    expect bo.send(Server.readings.mine()) is none
+
+    save_by_form(tab, "61.4")
+    expect latest(bo) == Latest { number: 1, total: 0, day: date("2027-03-10") }
+    save_by_form(tab, "10000")
+    tab.click("Yes, save it")
+    expect latest(bo).total == 9938.6
+  })
+}
+
+test "a counter can be in MB, and from an earlier day" with scenarios, test_tabs {
+  play(() => {
+    (ann, bo) = ann_and_bo()
+    tab = nine_days_after(bo, "0.75")
+    tab.type("Unit", "MB")
+    tab.type("As of", "Mon, Mar 8")
+    save_by_form(tab, "1254")
+    expect latest(bo) == Latest { number: 1, total: 0.5, day: date("2027-03-08") }
+    expect board_of(ann).outlook.at_renewal.likely == 25_923
+  })
+}
+
+test "a counter in MB is rounded before it's compared with the figure" with scenarios, test_tabs {
+  play(() => {
+    (_, bo) = ann_and_bo()
+    start_from(bo, 0.75)
+    tab = bo.open_tab("/")
+    tab.type("Unit", "MB")
+    save_by_form(tab, "744")
+    expect tab.has_text(css(".field-error"), "below your starting figure of 0.75 GB")
+    save_by_form(tab, "745")
+    expect latest(bo).total == 0
+  })
+}
+
+test "the question about a lost decimal point quotes the total" with scenarios, test_tabs {
+  play(() => {
+    (_, bo) = ann_and_bo()
+    tab = nine_days_after(bo, "61.4")
+    save_by_form(tab, "694")
+    expect tab.is_visible("Is 632.6 GB right?")
+    tab.click("Cancel")
+    expect bo.send(Server.readings.mine()) is none
+  })
+}
+
+test "once a figure is cleared, the form asks for a total again" with scenarios, test_tabs {
+  play(() => {
+    (_, bo) = ann_and_bo()
+    first = open_setting(bo)
+    save_figure_by_form(first, "614")
+    expect asks_for_counter(first, "614 GB")
+    save_figure_by_form(first, "61.4")
+    expect asks_for_counter(first, "61.4 GB") and first.is_visible("Yours is 61.4 GB, for Mar 1.")
+    first.type(css("#total"), "62")
+    first.click("Clear my starting figure")
+    expect asks_for_total(first, "Mar 1") and first.value(css("#total")) == ""
+    first.close()
+
+    wait(24h * 9)
+    tab = bo.open_tab("/")
+    expect asks_for_total(tab, "Mar 1") and tab.value(css("#total")) == ""
+    save_by_form(tab, "8")
+    expect tab.is_visible("Your total is now 8 GB.") and latest(bo).total == 8
+  })
+}
+
+test "a figure outlasts a restart, on any of its owner's devices and nobody else's"
+    with scenarios, test_tabs {
+  play(() => {
+    (ann, _) = counted_from_61_4()
+    kill()
+    start([])
+    expect asks_for_counter(signed_in("bo").open_tab("/", browser: "tablet"), "61.4 GB")
+
+    tab = open_setting(ann)
+    expect asks_for_total(tab, "Mar 1")
+    sent = [
+      ann.post_call(Server.board.current()),
+      ann.post_call(Server.readings.mine()),
+      ann.post_call(Server.starting_figures.mine()),
+      ann.post_call(Server.history.this_cycle()),
+      ann.post_call(Server.history.past_cycles()),
+      ann.post_call(Server.family.everyone()),
+      ann.post_call(Server.plans.overview()),
+    ]
+      .map(reply => Text(reply.body))
+      .join("\n")
+    expect sent.contains("21.00")  // This is how an amount is written.
+    for secret in ["61.4", "69.4"] {
+      expect not sent.contains(secret) and not tab.screen().contains(secret)
+    }
   })
 }

@@ -5,6 +5,7 @@ import ../../src/board { Board }
 import ../../src/heavy_days
 import ../../src/invitations
 import ../../src/readings
+import ../../src/starting_figures
 import ./chart_card { ChartCard }
 import ./heavy_days_card { HeavyDaysCard }
 import ./layout { Shell }
@@ -18,6 +19,7 @@ import ./words
 view BoardScreen() at "/" in Shell {
   live board = await Server.board.current()
   live own_reading = await Server.readings.mine()
+  live figure = await Server.starting_figures.mine()
   live flags = await Server.heavy_days.upcoming()
   live offers = await Server.invitations.mine()
 
@@ -26,7 +28,7 @@ view BoardScreen() at "/" in Shell {
     <Heading board={board}/>
     <div class="board">
       <VerdictCard board={board}/>
-      <ReadingCard board={board} own={@own_reading}/>
+      <ReadingCard board={board} own={@own_reading} figure={@figure}/>
       <MostNeeded board={board}/>
       <ChartCard board={board} flags={@flags}/>
       // What was typed for one cycle mustn't stay in a field for the next.

@@ -64,7 +64,7 @@ action leave(plan_id: Text) {
 action close(plan_id: Text) {
   skip if running
 
-  detail = "All of its readings, top-ups and invitations will be deleted. That can't be undone."
+  detail = "All of its readings, starting figures, top-ups and invitations will be deleted. That can't be undone."
   if await dialog.confirm(
     "Close this plan?",
     detail: detail,

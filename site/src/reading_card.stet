@@ -1,31 +1,38 @@
-// Where a person enters the running total from their own phone.
+// Where a person enters the running total from their own phone, or a counter that doesn't reset.
+// The subtraction is done here, so the server is only ever sent totals.
 import calls
 import time { Date }
 import widgets/dialog
 import widgets/toasts
-import ../../share/gigabytes { Gb, Total, in_mb }
+import ../../share/gigabytes { Counter, Gb, Total, in_mb }
+import ../../share/starting_figure { StartingFigure, to_subtract }
 import ../../src/board { Board }
 import ../../src/readings { OwnReading }
+import ./counter_setting { CounterSetting }
 import ./figures { Known }
 import ./words
 
 type Unit = gb | mb
 
-pub view ReadingCard(board: Board, own: OwnReading?) {
+pub view ReadingCard(board: Board, own: OwnReading?, figure: StartingFigure?) {
+  subtracted = to_subtract(figure, board.cycle.starts)
+
   <section class="card stack reading">
     <h2>"Your reading"</h2>
-    // A total that was typed for one cycle mustn't stay in the field for the next.
+    // What was typed for one cycle mustn't stay in a field for the next, or a counter for a total.
     <ReadingForm
       board={board}
       since={own?.latest.day else board.cycle.starts}
-      key={board.cycle.starts}
+      subtracted={subtracted}
+      key={(board.cycle.starts, subtracted is none)}
     />
     if own is some(reading) { <LatestReading own={reading} today={board.today}/> }
+    <CounterSetting cycle_start={board.cycle.starts} saved={figure} key={board.cycle.starts}/>
     <details>
       <summary>"Where do I find this?"</summary>
       <p>
         <strong>"iPhone: "</strong>
-        "Settings › Cellular › Current Period. Most iPhones don't reset this by themselves, so tap Reset Statistics each time that the plan renews."
+        "Settings › Cellular › Current Period. Most iPhones don't reset this by themselves. Each time that the plan renews, save what it shows as your starting figure, under “My phone's counter doesn't reset”. Then type the counter just as it's shown. If you'd rather tap Reset Statistics at each renewal, you need no starting figure."
       </p>
       <p>
         <strong>"Android: "</strong>
@@ -36,17 +43,26 @@ pub view ReadingCard(board: Board, own: OwnReading?) {
 }
 
 // `since` is the earliest day that a new reading can be from.
-view ReadingForm(board: Board, since: Date) {
-  <form id="reading" on.submit={if await save(board, form) { form.reset() }}>
+view ReadingForm(board: Board, since: Date, subtracted: Counter?) {
+  first_day = words.day(board.cycle.starts)
+
+  <form id="reading" on.submit={if await save(board, subtracted, form) { form.reset() }}>
     <fieldset name="total">
-      <label for="total">"Total used since {words.day(board.cycle.starts)}"</label>
+      <label for="total">
+        if subtracted is none { "Total used since {first_day}" } else { "What does your counter show?" }
+      </label>
       <div class="with-unit">
-        <input id="total" name="total" inputmode="decimal" autocomplete="off" required/>
+        <input id="total" name="total" inputmode="decimal" autocomplete="off" aria-describedby={if subtracted is not none { "subtracted" }} required/>
         <select name="unit" aria-label="Unit">
           <option value="gb">"GB"</option>
           <option value="mb">"MB"</option>
         </select>
       </div>
+      if subtracted is some(figure) {
+        <small id="subtracted" class="muted">
+          "Your starting figure of {gigabytes.exact(figure)} will be subtracted."
+        </small>
+      }
     </fieldset>
     <div>
       <label>
@@ -63,10 +79,14 @@ view ReadingForm(board: Board, since: Date) {
   </form>
 }
 
-// `total` is in the unit that was chosen. Returns false if the person thought better of it.
-fn save(board: Board, total: Gb, unit: Unit, day: Date?) -> Bool {
-  amount =
+// `total` is what was typed, in the unit that was chosen. Returns false if the person thought better
+// of it.
+fn save(board: Board, subtracted: Counter?, total: Gb, unit: Unit, day: Date?) -> Bool {
+  amount = if subtracted is some(figure) {
+    counter_less(figure, total, unit)
+  } else {
     in_gb(total, unit) else fail calls.invalid("Enter a total from 0 to 10,000 GB.", field: "total")
+  }
 
   if is_surprising(amount, board) {
     is_sure = await dialog.confirm(
@@ -90,6 +110,19 @@ fn in_gb(typed: Gb, unit: Unit) -> Total? {
 
   if typed < 0 { return none }  // Rounding would turn a few MB below zero into 0 GB.
   Total.of(if unit is :gb { typed } else { typed.div(1000, :half_up) })
+}
+
+fn counter_less(figure: Counter, typed: Gb, unit: Unit) -> Total {
+  counter = in_gb(typed, unit)
+  if counter is some(shown) and shown >= figure { return shown - figure }
+  fail calls.invalid(
+    if counter is none and typed > 0 {
+      "Enter a counter of up to 10,000 GB."
+    } else {
+      "Your counter can't be below your starting figure of {gigabytes.exact(figure)}. If it has been reset, change or clear that figure."
+    },
+    field: "total",
+  )
 }
 
 // This catches a lost decimal point, or MB that are entered as GB.
