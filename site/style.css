@@ -36,6 +36,7 @@ fieldset[name=code] { display: contents }
 .board > .stack { align-content: start }
 @media (width >= 56rem) {
   .board { grid-template-columns: minmax(0, 1fr) 22rem; grid-auto-flow: dense }
+  .board:has(.counter[open]) > .verdict { align-self: start }
   .board > .most-needed { grid-column: 2 }
   .board > .pool { grid-column: 2; grid-row: span 2 }
 }

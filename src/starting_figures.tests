@@ -1,4 +1,4 @@
-import test_tabs { BrowserTab, css, wait }
+import test_tabs { BrowserTab, becomes_true, css, wait }
 import server/scenarios { TestClient, kill, start }
 import ../share/cycle { date }
 import ../share/terms { Terms }
@@ -9,7 +9,7 @@ import ./forecast { Range }
 import ./history
 import ./invitations { address, first_offer, relative }
 import ./main { play }
-import ./plans { own_plan, with_plan }
+import ./plans { change_terms, own_plan, with_plan }
 import ./readings { Latest, latest, report, save_by_form }
 import ./top_ups { forty, running_short }
 
@@ -270,5 +270,55 @@ test "a figure outlasts a restart, on any of its owner's devices and nobody else
     for secret in ["61.4", "69.4"] {
       expect not sent.contains(secret) and not tab.screen().contains(secret)
     }
+  })
+}
+
+// ## Another first day
+
+test "last cycle's figure isn't subtracted, and the page asks for the new one"
+    with scenarios, test_tabs {
+  is_replaced = each(true, false)
+  play(() => {
+    (ann, bo) = ann_and_bo(Terms { ..forty, renewal_day: 2 })
+    start_from(bo, 61.4)
+    tab = bo.open_tab("/")
+    save_by_form(tab, "81.4")
+    expect tab.count(css(".reading .alert")) == 0
+    tab.type(css("#total"), "82")
+    tab.hide()
+    wait(15h)
+    tab.show()
+    expect asks_for_total(tab, "Mar 2") and tab.value(css("#total")) == ""
+    expect tab.texts(css(".reading .alert")) == [
+      "Your starting figure of 61.4 GB was for Feb 2, so it's no longer subtracted. Before you type your counter, save a new figure for Mar 2.",
+    ]
+
+    if is_replaced { save_figure_by_form(tab, "82") } else { tab.click("Clear my starting figure") }
+    expect tab.count(css(".reading .alert")) == 0
+    save_by_form(tab, if is_replaced { "82.5" } else { "0.5" })
+    expect board_of(ann).known == 0.5
+    expect ann.send(Server.history.past_cycles()).map(it => it.known) == [20]
+  })
+}
+
+test "a figure lapses if the first day moves, and applies again if that's put back"
+    with scenarios, test_tabs {
+  (renewal_day, has_renewed) = each((12, false), (12, true), (8, false))
+  play(() => {
+    terms = Terms { ..forty, renewal_day: 10 }
+    (ann, bo) = ann_and_bo(terms)
+    start_from(bo, 61.4)
+    tab = bo.open_tab("/")
+    save_by_form(tab, "69.4")
+    change_terms(ann, Terms { ..terms, allowance: 50, zone: "Asia/Tokyo" })
+    tab.reload()
+    expect asks_for_counter(tab, "61.4 GB")
+
+    change_terms(ann, Terms { ..terms, renewal_day }, has_renewed: has_renewed)
+    expect becomes_true(5s, () => asks_for_total(tab, "Feb {renewal_day}"))
+    expect tab.has_text(css(".reading .alert"), "61.4 GB was for Feb 10")
+
+    change_terms(ann, terms)
+    expect becomes_true(5s, () => asks_for_counter(tab, "61.4 GB")) and latest(bo).total == 8
   })
 }

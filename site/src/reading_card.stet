@@ -19,6 +19,11 @@ pub view ReadingCard(board: Board, own: OwnReading?, figure: StartingFigure?) {
 
   <section class="card stack reading">
     <h2>"Your reading"</h2>
+    if figure is some(earlier) and subtracted is none {
+      <p class="alert warning">
+        "Your starting figure of {gigabytes.exact(earlier.amount)} was for {words.day(earlier.day)}, so it's no longer subtracted. Before you type your counter, save a new figure for {words.day(board.cycle.starts)}."
+      </p>
+    }
     // What was typed for one cycle mustn't stay in a field for the next, or a counter for a total.
     <ReadingForm
       board={board}
@@ -119,7 +124,7 @@ fn counter_less(figure: Counter, typed: Gb, unit: Unit) -> Total {
     if counter is none and typed > 0 {
       "Enter a counter of up to 10,000 GB."
     } else {
-      "Your counter can't be below your starting figure of {gigabytes.exact(figure)}. If it has been reset, change or clear that figure."
+      "Your counter can't be below your starting figure of {gigabytes.exact(figure)}. If that figure is wrong, change it below."
     },
     field: "total",
   )
