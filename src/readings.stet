@@ -4,7 +4,8 @@ import calls { CallError, Seen }
 import time { Date }
 import server/backend { Now, Tx, User }
 import ../share/cycle { Cycle }
-import ../share/gigabytes { Total }
+import ../share/gigabytes { Counter, Total }
+import ../share/starting_figure { to_subtract }
 import ./access
 import ./invariants
 import ./state { State }
@@ -30,6 +31,7 @@ fn latest_of(own: Tally) -> Latest? {
 
 // `cycle_start` says which cycle the person had on their screen. Without it, a total that was typed
 // just before midnight could land in the next cycle. `day` is none for a reading that's taken now.
+// `subtracted` is the starting figure that the page took off their counter to get `total`, if any.
 export mutation enter(
   user: User,
   edit db: State,
@@ -37,6 +39,7 @@ export mutation enter(
   cycle_start: Date,
   total: Total,
   day: Date?,
+  subtracted: Counter? = none,
 ) {
   // What was typed becomes the person's latest reading, after those that they had.
   claim if succeeds {
@@ -57,10 +60,14 @@ export mutation enter(
     fail calls.invalid("A new cycle has begun since this was typed. Check your phone again.")
   }
 
+  if subtracted != to_subtract(viewer.own_starting_figure(db), cycle.starts) {
+    fail calls.invalid("Your starting figure has changed since this was typed. Try again.")
+  }
+
   earlier = viewer.own_tally(db, cycle)
   taken = time_taken(day, viewer.wall_time(tx.now), cycle, earlier)
   updated = earlier.with_reading(Reading { total, taken, entered_at: tx.now }) catch refusal {
-    fail explained(refusal, earlier)
+    fail explained(refusal, earlier, total, subtracted)
   }
 
   // These steps lead the prover to the rules for a new reading, and for those before it.
@@ -136,8 +143,12 @@ fn time_taken(chosen: Date?, now: WallTime, cycle: Cycle, earlier: Tally) -> Wal
   taken
 }
 
-fn explained(refusal: Refusal, earlier: Tally) -> CallError {
+fn explained(refusal: Refusal, earlier: Tally, total: Total, subtracted: Counter?) -> CallError {
   match refusal {
+    :lower if subtracted is not none => calls.invalid(
+      "That makes your total {gigabytes.exact(total)}. Your last reading was {gigabytes.exact(earlier.total())}, and a total can't fall until the plan renews. Check your counter and your starting figure.",
+      field: "total",
+    )
     :lower => calls.invalid(
       "Your last reading was {gigabytes.exact(earlier.total())}, and a total can't fall until the plan renews. Enter all that you've used in this cycle.",
       field: "total",

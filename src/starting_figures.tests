@@ -1,3 +1,4 @@
+import tasks
 import test_tabs { BrowserTab, becomes_true, css, wait }
 import server/scenarios { TestClient, kill, start }
 import ../share/cycle { date }
@@ -271,6 +272,68 @@ test "a figure outlasts a restart, on any of its owner's devices and nobody else
       expect not sent.contains(secret) and not tab.screen().contains(secret)
     }
   })
+}
+
+// ## A figure that changes
+
+test "a new figure alters no reading, and can't make a total fall" with scenarios, test_tabs {
+  play(() => {
+    (ann, bo) = counted_from_61_4()
+    before = board_of(ann)
+    start_from(bo, 64.1)
+    expect board_of(ann) == before
+
+    tab = bo.open_tab("/")
+    save_by_form(tab, "70")
+    expect tab.has_text(
+      css(".field-error"),
+      "That makes your total 5.9 GB. Your last reading was 8 GB",
+    )
+    expect board_of(ann) == before
+    save_by_form(tab, "74.1")
+    expect latest(bo).total == 10
+  })
+}
+
+test "a reading is refused if another device has changed the figure that its form showed"
+    with scenarios, test_tabs {
+  (shown, next): (Counter?, Counter?) = each((none, 1), (1, 1.5), (1, none))
+  play(() => {
+    (_, bo) = ann_and_bo()
+    if shown is some(amount) { start_from(bo, amount) }
+    tab = bo.open_tab("/")
+    tab.set_network(:late_request(5s), only: "/_calls/readings/enter")
+    save_by_form(tab, "2")
+    if next is some(amount) {
+      start_from(bo, amount)
+    } else {
+      bo.send(Server.starting_figures.clear(Seen.of(for_march(1))))
+    }
+
+    wait(6s)
+    expect bo.send(Server.readings.mine()) is none
+    expect tab.screen().contains("Your starting figure has changed since this was typed.")
+
+    tab.set_network(:ok)
+    save_by_form(tab, "2")
+    expect latest(bo).total == 2 - (next else 0)
+  })
+}
+
+test "two people can save figures and readings at once" with scenarios {
+  simulate(only: [], () => play(() => {
+    (ann, bo) = ann_and_bo()
+    start_from(bo, 61.4)
+    reading = Server.readings.enter(date("2027-03-01"), 8, none, subtracted: 61.4)
+    (status, _, _) = tasks.all(
+      () => bo.post_call(reading).status(),
+      () => start_from(bo, 64.1),
+      () => start_from(ann, 5),
+    )
+
+    expect (status, board_of(ann).known.units) is (200, 800) | (400, 0)
+    expect figure_of(bo) == for_march(64.1) and figure_of(ann) == for_march(5)
+  }))
 }
 
 // ## Another first day

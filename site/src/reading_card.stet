@@ -1,5 +1,5 @@
 // Where a person enters the running total from their own phone, or a counter that doesn't reset.
-// The subtraction is done here, so the server is only ever sent totals.
+// The subtraction is done here, so the server is never sent a counter.
 import calls
 import time { Date }
 import widgets/dialog
@@ -103,7 +103,7 @@ fn save(board: Board, subtracted: Counter?, total: Gb, unit: Unit, day: Date?) -
     if not is_sure { return false }
   }
 
-  await Server.readings.enter(board.cycle.starts, amount, day)
+  await Server.readings.enter(board.cycle.starts, amount, day, subtracted: subtracted)
   toasts.show("Your total is now {gigabytes.exact(amount)}.", kind: :success)
   true
 }
