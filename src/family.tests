@@ -107,8 +107,9 @@ test "agreeing to close or leave one plan does nothing to the next" with scenari
       ("Leave this plan", "Leave")
     }
 
-    (stale, other) = (ann.open_tab("/plan"), ann.open_tab("/plan"))
+    (stale, other) = (ann.open_tab("/plan", browser: "tablet"), ann.open_tab("/plan"))
     stale.click(ask)
+    stale.set_network(:offline)  // If it saw her between plans, it would withdraw the question.
     other.click(ask)
     other.click(agree)
     if is_holder {
@@ -118,6 +119,7 @@ test "agreeing to close or leave one plan does nothing to the next" with scenari
       ann.send(Server.invitations.accept(first_offer(ann)))
     }
 
+    stale.set_network(:ok)
     wait(2s)
     stale.click(agree)
     expect ann.send(Server.plans.has_plan())
