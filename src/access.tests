@@ -132,8 +132,9 @@ test "not even the account holder can tell that someone has a starting figure" w
       () => bo.post_call(Server.starting_figures.save(figure.day, figure.amount)),
     )
 
-    // The test can't make up this request, which guesses the figure.
+    // The test can't make up these requests, which guess the figure.
     for outsider in [ann, cy] {
+      _ = outsider.post_call(Server.readings.enter(figure.day, 1, none, subtracted: figure.amount))
       _ = outsider.post_call(Server.starting_figures.clear(Seen.of(figure)))
     }
   })
@@ -224,6 +225,7 @@ fn set_up_family(user: TestClient, name: Str) -> (TestClient, TestClient) {
   _ = user.send(Server.plans.set_terms(Edit.of(terms, Terms { ..terms, name: "The {name}s" })))
   report(user, 1.25)
   start_from(user, 61.25)
+  user.send(Server.readings.enter(date("2027-03-01"), 1.5, none, subtracted: 61.25))
   top_up(user, 4.75)
   carry_over(user, 1.75)
   flag_day(user, "2027-03-20", 3, "{name}'s trip")

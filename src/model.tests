@@ -5,7 +5,8 @@ import calls { Edit, Seen }
 import test_tabs { wait }
 import time { Date }
 import server/scenarios { TestClient, kill, start }
-import ../share/gigabytes { Gb }
+import ../share/gigabytes { Counter, Gb }
+import ../share/starting_figure { StartingFigure }
 import ../share/terms { Terms }
 import ./account { signed_in }
 import ./board { Board, board_of }
@@ -17,6 +18,7 @@ import ./readings
 import ./family
 import ./top_ups { TopUp }
 import ./carried_over
+import ./starting_figures
 
 // There are few of each, so that steps often collide. Ann is the account holder.
 type Who = ann | bo | cy
@@ -65,6 +67,9 @@ type Step =
   | remove_top_up(is_oldest: Bool)  // Of all that Ann can see, on the board and in History.
   | carry(Who, SmallTotal)
   | turn_carrying(Bool)
+  | save_figure(Who, SmallTotal)
+  | clear_figure(Who)
+  | enter_unaware(Who, SmallTotal)  // From a form that shows no starting figure.
 
 type Steps = List<Step> where it.size <= 24
 
@@ -95,6 +100,7 @@ data Model {
   closed: List<Period> = [],
   carries_over: Bool = false,
   purchases_tried: Int = 0,
+  figures: List<StartingFigure?> = [none, none, none],
 }
 
 fn today_in(place: Place) -> Date { time.date(Clock.now() + 1h * place.offset) }
@@ -133,7 +139,13 @@ fn Model.renew(edit self) {
   @running = period_around(today_in(@place), @renewal)
 }
 
-// This and the next five return whether the request is accepted. `chosen` is none for a reading
+fn Model.subtracted(self, who: Who) -> Counter? {
+  figure = try @figures[Int(who)]
+  if figure.day != @running.starts { return none }
+  figure.amount
+}
+
+// This and the next six return whether the request is accepted. `chosen` is none for a reading
 // that's taken now, which is never refused for its date.
 fn Model.enter(edit self, who: Who, total: Int, chosen: Date?) -> Bool {
   today = today_in(@place)
@@ -181,6 +193,12 @@ fn Model.carry(edit self, who: Who, amount: Int) -> Bool {
   if who is not :ann or not @carries_over { return false }
   @running.carried = amount
   @running.is_used = true
+  true
+}
+
+fn Model.save_figure(edit self, who: Who, amount: Counter) -> Bool {
+  if @statuses[Int(who)] is not :member { return false }
+  @figures[Int(who)] = StartingFigure { amount, day: @running.starts }
   true
 }
 
@@ -254,11 +272,21 @@ fn take_step(step: Step, edit model: Model, edit clients: List<TestClient>) {
   match step {
     :enter(who, total, back) => {
       day = plus(today_in(model.place), -back.days)
-      call = Server.readings.enter(model.running.starts, Gb.units(total * 100), day)
+      call = Server.readings.enter(
+        model.running.starts,
+        Gb.units(total * 100),
+        day,
+        subtracted: model.subtracted(who),
+      )
       expect is_accepted(() => clients[Int(who)].send(call)) == model.enter(who, total, day)
     }
     :enter_now(who, total) => {
-      call = Server.readings.enter(model.running.starts, Gb.units(total * 100), none)
+      call = Server.readings.enter(
+        model.running.starts,
+        Gb.units(total * 100),
+        none,
+        subtracted: model.subtracted(who),
+      )
       expect is_accepted(() => clients[Int(who)].send(call)) == model.enter(who, total, none)
     }
     :take_back(who) => if clients[Int(who)].send(Server.readings.mine()) is some(own) {
@@ -308,6 +336,20 @@ fn take_step(step: Step, edit model: Model, edit clients: List<TestClient>) {
       clients[0].send(Server.carried_over.turn(is_on))
       model.carries_over = is_on
       if not is_on { model.running.carried = none }
+    }
+    :save_figure(who, whole) => {
+      amount = Gb.units(whole * 100)
+      call = Server.starting_figures.save(model.running.starts, amount)
+      expect is_accepted(() => clients[Int(who)].send(call)) == model.save_figure(who, amount)
+    }
+    :clear_figure(who) => if clients[Int(who)].send(Server.starting_figures.mine()) is some(own) {
+      clients[Int(who)].send(Server.starting_figures.clear(Seen.of(own)))
+      model.figures[Int(who)] = none
+    }
+    :enter_unaware(who, total) => {
+      call = Server.readings.enter(model.running.starts, Gb.units(total * 100), none)
+      expect is_accepted(() => clients[Int(who)].send(call))
+        == (model.subtracted(who) is none and model.enter(who, total, none))
     }
   }
 }
@@ -359,6 +401,8 @@ fn compare(model: Model, clients: [TestClient]) {
       == latest.map(it => (it.total * 100, it.day))
     expect clients[Int(who)].send(Server.board.current())?.known
       == if status is :member { some(board.known) } else { none }
+    expect clients[Int(who)].send(Server.starting_figures.mine())
+      == if status is :member { model.figures[Int(who)] } else { none }
   }
 
   entries = clients[0].send(Server.history.this_cycle()).reversed()
@@ -593,4 +637,31 @@ test "the server agrees with the model when overlapping cycles have extra data"
     :day(:second, false),
     :day(:late, false),
   ]))
+}
+
+// ## Starting figures
+
+test "the server agrees with the model as a figure outlasts its cycle and its owner's leaving"
+    with scenarios, test_tabs {
+  play_steps(:second, [
+    :save_figure(:bo, 3),
+    :enter_unaware(:bo, 1),
+    :enter(:bo, 1, :last_week),
+    :renew_on(:first),
+    :enter_unaware(:bo, 2),
+    :set_renewal(:second),
+    :enter_unaware(:bo, 3),
+    :move_on(:bo),
+    :save_figure(:bo, 4),
+    :move_on(:bo),
+    :move_on(:bo),
+    :enter_now(:bo, 3),
+    :pause(:overnight),
+    :save_figure(:cy, 0),
+    :restart,
+    :enter_now(:bo, 1),
+    :enter_unaware(:cy, 1),
+    :clear_figure(:cy),
+    :enter_unaware(:cy, 1),
+  ])
 }

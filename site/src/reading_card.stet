@@ -54,10 +54,21 @@ view ReadingForm(board: Board, since: Date, subtracted: Counter?) {
   <form id="reading" on.submit={if await save(board, subtracted, form) { form.reset() }}>
     <fieldset name="total">
       <label for="total">
-        if subtracted is none { "Total used since {first_day}" } else { "What does your counter show?" }
+        if subtracted is none {
+          "Total used since {first_day}"
+        } else {
+          "What does your counter show?"
+        }
       </label>
       <div class="with-unit">
-        <input id="total" name="total" inputmode="decimal" autocomplete="off" aria-describedby={if subtracted is not none { "subtracted" }} required/>
+        <input
+          id="total"
+          name="total"
+          inputmode="decimal"
+          autocomplete="off"
+          aria-describedby={if subtracted is not none { "subtracted" }}
+          required
+        />
         <select name="unit" aria-label="Unit">
           <option value="gb">"GB"</option>
           <option value="mb">"MB"</option>
@@ -84,8 +95,8 @@ view ReadingForm(board: Board, since: Date, subtracted: Counter?) {
   </form>
 }
 
-// `total` is what was typed, in the unit that was chosen. Returns false if the person thought better
-// of it.
+// `total` is what was typed, in the unit that was chosen. Returns false if the person thought
+// better of it.
 fn save(board: Board, subtracted: Counter?, total: Gb, unit: Unit, day: Date?) -> Bool {
   amount = if subtracted is some(figure) {
     counter_less(figure, total, unit)
