@@ -14,12 +14,21 @@ import server/private_rows
 import server/saved_state
 import ./access
 import ./people
+import ./readings
 import ./routes
+import ./starting_figures
 import ./state { database }
 
 // Only a plan's own members, and the rules, can look inside its saved figures. A starting figure is
 // for its owner alone.
 claim never uses private_rows.read_as except [access.find_viewer, state.State.rules]
+
+// Nothing that works out the board or History looks at a starting figure.
+claim never uses access.Viewer.own_starting_figure except [
+  starting_figures.mine,
+  starting_figures.clear,
+  readings.enter,
+]
 
 fn main() {
   system.private_file_modes()  // so that this machine's other users can't read what it saves

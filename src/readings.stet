@@ -54,6 +54,12 @@ export mutation enter(
       )
   }
 
+  // What was subtracted is their own figure for this first day, and never another cycle's.
+  claim if succeeds {
+    figure = (old db).figure_of(user.id)
+    subtracted == if figure?.day == cycle_start { figure?.amount } else { none }
+  }
+
   viewer = access.member(db, user)
   cycle = viewer.cycle(db, tx.now)
   if cycle.starts != cycle_start {

@@ -6,15 +6,25 @@ import server/backend { Now, User }
 import ../share/gigabytes { Counter }
 import ../share/starting_figure { StartingFigure }
 import ./access
-import ./state { State }
+import ./state { SavedFigure, State }
 
 // It may be for another first day than the running cycle's.
 export query mine(user: User, db: State) -> StartingFigure? {
+  claim succeeds
+    and result?.amount == db.figure_of(user.id)?.amount
+    and result?.day == db.figure_of(user.id)?.day
+
   (try access.find_viewer(db, user)).own_starting_figure(db)
 }
 
 // This replaces any earlier figure. `cycle_start` says which cycle the person had on their screen.
 export mutation save(user: User, edit db: State, now: Now, cycle_start: Date, amount: Counter) {
+  claim if succeeds {
+    db.figure_of(user.id) == SavedFigure { amount, day: cycle_start }
+  }
+
+  claim identical(db, State { ..old db, starting_figures: db.starting_figures })
+
   viewer = access.member(db, user)
   if viewer.cycle(db, now).starts != cycle_start {
     fail calls.invalid("A new cycle has begun since this was typed. Check the figure again.")
@@ -24,6 +34,9 @@ export mutation save(user: User, edit db: State, now: Now, cycle_start: Date, am
 }
 
 export mutation clear(user: User, edit db: State, seen: Seen<StartingFigure>) {
+  claim if succeeds { db.figure_of(user.id) is none }
+  claim identical(db, State { ..old db, starting_figures: db.starting_figures })
+
   viewer = access.member(db, user)
   seen.check_unchanged(viewer.own_starting_figure(db) else return)
   viewer.clear_own_starting_figure(edit db)

@@ -418,6 +418,13 @@ pub spec fn State.has_readings_within(self, plan_id: Str, number: Int, dates: Cy
   }
 }
 
+// For claims: the starting figure that someone has saved on the plan that they're on.
+pub spec fn State.figure_of(self, user_id: Str) -> SavedFigure? {
+  plan_id = (try @memberships.row(user_id)).plan_id
+  if @plans.row(plan_id) is none { return none }
+  try (try @starting_figures.row((plan_id, user_id))).read(private_rows.read_as(user_id))
+}
+
 pub fn State.has_top_ups(self, plan_id: Str, number: Int) -> Bool {
   claim result == not @lacks_top_ups(plan_id, number)
 

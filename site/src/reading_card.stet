@@ -129,6 +129,12 @@ fn in_gb(typed: Gb, unit: Unit) -> Total? {
 }
 
 fn counter_less(figure: Counter, typed: Gb, unit: Unit) -> Total {
+  claim never panics
+  claim succeeds == (in_gb(typed, unit) is some(shown) and shown >= figure)
+  claim if succeeds { in_gb(typed, unit)?.units == result.units + figure.units }
+  claim if unit is :gb { succeeds == (figure <= typed <= 10_000) }
+  claim if succeeds and unit is :gb { result.units == typed.units - figure.units }
+
   counter = in_gb(typed, unit)
   if counter is some(shown) and shown >= figure { return shown - figure }
   fail calls.invalid(
