@@ -8,6 +8,11 @@ A board for a family that shares mobile data. Everyone types in their own phone'
 
 It needs no settings. Create an account, with the code that the terminal prints in place of a mail, and start a plan. That makes you its account holder, and you invite the others from the Plan screen. Only an ASCII address can be invited, though an account can be made with one such as josé@example.com. One server can hold many families. NOTES.md has the rules, and who may do what.
 
+## A counter that doesn't reset
+Most iPhones keep counting when the plan renews. Under "Your reading", open "My phone's counter doesn't reset" and save a starting figure, which is what your counter showed when the cycle began. Then type the counter as it's shown, and the page saves the difference as your total. The rest of the family only sees that total.
+
+**A starting figure is for one cycle.** When the plan renews, or the first day moves, it stops being subtracted and the page asks for a new one. The app never guesses it from your last counter.
+
 ## Extra data
 The pool is a cycle's allowance, plus its top-ups and any data that was carried over. The account holder records a top-up from the board, up to 30 in a cycle. **A top-up lasts until the plan renews,** even if your carrier lets it run on for longer. To count what's left of one, enter that as carried-over data in the next cycle.
 
@@ -21,6 +26,7 @@ Those percentages are rules of thumb. They haven't been fitted to real use, so t
 ## What's proved, and what's only tested
 **Proved for every mutation,** and checked again as each change is saved (src/rules.stet):
 - People only enter their own readings and heavy days, on their own plan, and those rows belong to that plan.
+- People only save or clear their own starting figure, on their own plan, and that row belongs to them alone. Only closing the plan removes anyone else's.
 - When the holder moves the first day earlier, readings may move from closed cycles to the running one. None is altered, lost or doubled, and a closed cycle keeps just those from before that day. The next line is about every other change.
 - A person's total in a cycle only falls when they take back their latest reading. A reading that's an hour old is never changed or removed, unless the plan is closed.
 - A reading is only entered in the cycle that it was taken in, and new dates for the running cycle hold the day of each of its readings.
@@ -43,28 +49,31 @@ The proofs about cycles and top-ups take the saved rows to agree with one anothe
 - The pool is the cycle's allowance, plus its carried-over figure, plus each of its saved top-ups once.
 - Unless the board is waiting for a reading or says that the data should last, it gives amounts to buy. Each is the least multiple of 0.1 GB that would put the pool above the forecast, or above the top of its range.
 
-**Proved of single functions:** an accepted reading is saved with the total and any day that were chosen, as that person's latest, and the time that's given to one that's taken now is never before their last (src/readings.stet). New terms never alter, lose or double a reading, and an earlier first day leaves no reading from that day on in a closed cycle. They only close the running cycle, or give its readings a later first day, if the call says that the holder chose that (src/plans.stet). An accepted top-up or figure is saved as it was typed, for the first day that it was typed for, and removing a top-up removes no other. None of those changes a reading (src/top_ups.stet, src/carried_over.stet). Once there's a reading, a pool that's above the range always gets "should last" (src/forecast.stet). The page turns no negative amount into a total (site/src/reading_card.stet). Leaving or closing only acts on the plan that the call names (src/family.stet), and accepting an invitation uses it up. Nothing in src/tally.stet builds a list of readings that falls. A cycle runs from one month's renewal day to the next month's (share/cycle.stet). Closing a plan deletes its readings, heavy days, top-ups and past cycles, and no other plan's (src/state.stet).
+**Proved of starting figures** (src/starting_figures.stet): you're only ever given your own, for the plan that you're on. An accepted one is saved as it was typed, for the first day that it was typed for, and saving or clearing one changes nothing else. The page's subtraction accepts a counter just when it's from the figure to 10,000 GB, and gives the difference (site/src/reading_card.stet). A reading is only accepted if the figure that the page says it subtracted is that person's own for the running cycle's first day, or there's none and it subtracted none (src/readings.stet). The server is never sent the counter, so that the form really passes it through that subtraction is only tested.
+
+**Proved of single functions:** an accepted reading is saved with the total and any day that were chosen, as that person's latest, and the time that's given to one that's taken now is never before their last (src/readings.stet). New terms never alter, lose or double a reading, and an earlier first day leaves no reading from that day on in a closed cycle. They only close the running cycle, or give its readings a later first day, if the call says that the holder chose that (src/plans.stet). An accepted top-up or carried-over figure is saved as it was typed, for the first day that it was typed for, and removing a top-up removes no other. None of those changes a reading (src/top_ups.stet, src/carried_over.stet). Once there's a reading, a pool that's above the range always gets "should last" (src/forecast.stet). The page turns no negative amount into a total (site/src/reading_card.stet). Leaving or closing only acts on the plan that the call names (src/family.stet), and accepting an invitation uses it up. Nothing in src/tally.stet builds a list of readings that falls. A cycle runs from one month's renewal day to the next month's (share/cycle.stet). Closing a plan deletes its readings, heavy days, top-ups, starting figures and past cycles, and no other plan's (src/state.stet).
 
 Those proofs are about calls that return, so they don't rule out a panic. They trust Stet's store and sign-in, and stop at the reply.
 
-**Checked as the program runs:** only staff set someone else's name, a closed plan leaves no members, invitations or record of who left, and any list of readings that's built or loaded never falls. The compiler checks that saved readings, heavy days and top-ups' amounts can only be opened for a member of their plan, or by the rules.
+**Checked as the program runs:** only staff set someone else's name, a closed plan leaves no members, invitations or record of who left, and any list of readings that's built or loaded never falls. The compiler checks that saved readings, heavy days and top-ups' amounts can only be opened for a member of their plan, or by the rules. A starting figure can only be opened for its owner, and the code for the board and History never asks for one.
 
 **Only tested:**
-- That a fair request is accepted. src/model.tests compares the server with a plain model for that, over generated weeks of readings, extra data, renewals and new terms.
+- That a fair request is accepted. src/model.tests compares the server with a plain model for that, over generated weeks of readings, starting figures, extra data, renewals and new terms.
 - What day and hour it is in a plan's time zone, and which address is a person's. The rules share those helpers with the code.
 - The size of each estimate and its doubt. The proofs would hold if all of them were 0, so it's tests that keep the board from saying "should last" too readily.
-- That extra data never changes an estimate of use or who is named, in its own cycle or a later one. src/top_ups.tests compares a plan with a twin that has none, over generated months. That the safe amount makes the data last rests on this too.
-- That a figure stays while its first day does and never comes back, and that the page asks about one that's too large.
+- That extra data never changes an estimate of use or who is named, in its own cycle or a later one. src/top_ups.tests compares a plan with a twin that has none, over generated months. That the safe amount makes the data last, where it can be recorded, rests on this too.
+- That a carried-over figure stays while its first day does and never comes back, and that the page asks about one that's too large.
 - The run-out dates, the daily figures, the chart, History, and that everyone who is invited or has just left is listed.
 - That leaving never lowers the use so far, that raising a flag never lowers the forecast, and the limit on a first guess. Each is tried on generated cases.
 - That the holder is asked before readings or top-ups come back, that readings come back in the order taken, that a shortened cycle's dates hold the readings that it keeps, and the day or top-up that a refusal names.
 - The limits on people, on a cycle's top-ups and on a heavy day's date, and who may manage accounts.
-- That outsiders learn nothing of a plan's readings, heavy days, extra data or terms. src/access.tests plays a scene with and without each secret, and lists any request that it couldn't make up.
+- That outsiders learn nothing of a plan's readings, heavy days, extra data or terms, and that not even the holder can tell who has a starting figure. src/access.tests plays a scene with and without each secret, and lists any request that it couldn't make up.
 - Everything else on the page, including that estimates are shown apart from readings.
 
 ## The code
 - src/state.stet is the saved data, and src/access.stet says who may see and do what. src/known.stet defines "Known" for the proofs, and src/same_readings.stet that no reading is altered, lost or doubled.
 - src/plans.stet moves a cycle's dates, and src/reopening.stet brings readings back from closed cycles.
+- src/starting_figures.stet keeps each person's starting figure, and site/src/reading_card.stet subtracts it.
 - src/top_ups.stet and src/carried_over.stet add to the pool.
 - src/lines.stet turns that data into phones, src/usage.stet estimates one, and src/forecast.stet adds them up.
 - site/src/ is the page, and share/ is what both sides use. The .tests files in src/ open the page for several people at once.
