@@ -49,7 +49,7 @@ The proofs about cycles and top-ups take the saved rows to agree with one anothe
 - The pool is the cycle's allowance, plus its carried-over figure, plus each of its saved top-ups once.
 - Unless the board is waiting for a reading or says that the data should last, it gives amounts to buy. Each is the least multiple of 0.1 GB that would put the pool above the forecast, or above the top of its range.
 
-**Proved of starting figures** (src/starting_figures.stet): you're only ever given your own, for the plan that you're on. An accepted one is saved as it was typed, for the first day that it was typed for, and saving or clearing one changes nothing else. The page's subtraction accepts a counter just when it's from the figure to 10,000 GB, and gives the difference (site/src/reading_card.stet). A reading is only accepted if the figure that the page says it subtracted is that person's own for the running cycle's first day, or there's none and it subtracted none (src/readings.stet). The server is never sent the counter, so that the form really passes it through that subtraction is only tested.
+**Proved of starting figures** (src/starting_figures.stet): asking for a figure gives you just your own, for the plan that you're on. An accepted one is saved as it was typed, for the first day that it was typed for, and saving or clearing one changes nothing else. The page's subtraction accepts a counter just when it's from the figure to 10,000 GB, and gives the difference (site/src/reading_card.stet). A reading is only accepted if the figure that the page says it subtracted is that person's own for the running cycle's first day, or there's none and it subtracted none (src/readings.stet). The server is never sent the counter, so it's only tested that the form sends the result of that subtraction, and how it rounds MB.
 
 **Proved of single functions:** an accepted reading is saved with the total and any day that were chosen, as that person's latest, and the time that's given to one that's taken now is never before their last (src/readings.stet). New terms never alter, lose or double a reading, and an earlier first day leaves no reading from that day on in a closed cycle. They only close the running cycle, or give its readings a later first day, if the call says that the holder chose that (src/plans.stet). An accepted top-up or carried-over figure is saved as it was typed, for the first day that it was typed for, and removing a top-up removes no other. None of those changes a reading (src/top_ups.stet, src/carried_over.stet). Once there's a reading, a pool that's above the range always gets "should last" (src/forecast.stet). The page turns no negative amount into a total (site/src/reading_card.stet). Leaving or closing only acts on the plan that the call names (src/family.stet), and accepting an invitation uses it up. Nothing in src/tally.stet builds a list of readings that falls. A cycle runs from one month's renewal day to the next month's (share/cycle.stet). Closing a plan deletes its readings, heavy days, top-ups, starting figures and past cycles, and no other plan's (src/state.stet).
 
