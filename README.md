@@ -24,51 +24,79 @@ Each person is taken to have kept up their pace since their last reading, plus a
 Those percentages are rules of thumb. They haven't been fitted to real use, so the range isn't a statistical guarantee.
 
 ## What's proved, and what's only tested
-**Proved for every mutation,** and checked again as each change is saved (src/rules.stet):
-- People only enter their own readings and heavy days, on their own plan, and those rows belong to that plan.
-- People only save or clear their own starting figure, on their own plan, and that row belongs to them alone. Only closing the plan removes anyone else's.
-- When the holder moves the first day earlier, readings may move from closed cycles to the running one. None is altered, lost or doubled, and a closed cycle keeps just those from before that day. The next line is about every other change.
-- A person's total in a cycle only falls when they take back their latest reading. A reading that's an hour old is never changed or removed, unless the plan is closed.
-- A reading is only entered in the cycle that it was taken in, and new dates for the running cycle hold the day of each of its readings.
-- A reading is never dated later than the time when it's saved. If the plan's clock has gone back, it may share the day and hour of the one before it.
-- A cycle is saved with today's dates, by its plan's terms. It only closes when it's over, or when it has readings and its first day moves later. Only then is it added to the past cycles. While the plan is open, one of those only changes by ending the day before an earlier first day, or by going when that has left it no reading or top-up.
-- No cycle starts over: no two of a plan's cycles have the same number, or the same first day. A cycle that's closed early keeps its dates and its readings, so it can overlap the next, where a total for the same day can be lower. Two first days that an earlier release repeated are left as they are.
-- Only the account holder adds or removes a top-up, and only in the running cycle. Its day is never in the future when it's added. Each counts in exactly one cycle, whose dates hold its day, and new dates never alter, lose or double one.
-- Only the account holder changes a carried-over figure, and only enters one while the setting is on. It never follows the running cycle to another first day, and turning the setting off clears it.
-- Only the account holder changes the plan or invites someone, and they're always on it. They can only close it once they're alone on it.
-- Nobody gets onto a plan unless they start it or accept an invitation to their address. Only they or the holder take them off it, or end that invitation.
-- When someone goes off an open plan, that hour is saved, and only their leaving again changes it.
+The proofs start at the request that the server gets, and stop at its reply. So apart from the counter's arithmetic, **the page is only tested,** including that it sends what you typed. They don't rule out a request that panics, and they trust Stet's store and sign-in.
 
-The proofs about cycles and top-ups take the saved rows to agree with one another (src/invariants.stet). Every mutation is proved to keep that true, and a new release checks it before it starts.
+### Proved of every change
+These hold for every mutation, and are checked again as each change is saved (src/rules.stet). Closing a plan deletes its data, and is the exception to any rule here that says something is kept.
 
-**Proved of the board that the server sends** (src/board.stet), whatever rows are saved:
-- Everyone on a plan gets its board for the running cycle, and nobody else gets one.
-- "Known" is the sum of everyone's latest saved readings in that cycle, counting those who have left. The readings that are listed add up to it, and each is that person's latest.
-- Every member is listed. Someone who has left is never named. None of the others has more in doubt than the person who is, and someone is named just when one of them has over 0.05 GB in doubt.
-- The range at the renewal never goes below what's known. The board says that the data has run out just when the readings reach the pool, and never says that it should last if the top of that range does.
-- The pool is the cycle's allowance, plus its carried-over figure, plus each of its saved top-ups once.
-- Unless the board is waiting for a reading or says that the data should last, it gives amounts to buy. Each is the least multiple of 0.1 GB that would put the pool above the forecast, or above the top of its range.
+**People**
+- Only the account holder changes the plan or invites someone. They're always on it, and can only close it once they're alone on it.
+- You only get onto a plan by starting it, or by accepting an invitation to your address. Only you or the holder can take you off it, or end that invitation.
+- When you go off a plan, that hour is saved. It only changes if you come back and go off it again.
+- Only you can enter your readings and heavy days, or save or clear your starting figure, and only on your own plan. Readings and heavy days are saved as the plan's, and a starting figure as yours alone.
 
-**Proved of starting figures** (src/starting_figures.stet): asking for a figure gives you just your own, for the plan that you're on. An accepted one is saved as it was typed, for the first day that it was typed for, and saving or clearing one changes nothing else. The page's subtraction accepts a counter just when it's from the figure to 10,000 GB, and gives the difference (site/src/reading_card.stet). A reading is only accepted if the figure that the page says it subtracted is that person's own for the running cycle's first day, or there's none and it subtracted none (src/readings.stet). The server is never sent the counter, so it's only tested that the form sends the result of that subtraction, and how it rounds MB.
+**Readings**
+- A reading is only entered in the cycle that it was taken in. New dates for the running cycle have to hold all of its readings.
+- A reading is never dated in the future, except that it may share the day and hour of your last one if the plan's clock has gone back.
+- Your total in a cycle only falls if you take back your latest reading, and a reading that's an hour old is never changed or removed. The next line is the one exception.
+- When the holder moves the first day earlier, readings can move from closed cycles to the running one. None is altered, lost or doubled, and a closed cycle keeps just those from before that day.
 
-**Proved of single functions:** an accepted reading is saved with the total and any day that were chosen, as that person's latest, and the time that's given to one that's taken now is never before their last (src/readings.stet). New terms never alter, lose or double a reading, and an earlier first day leaves no reading from that day on in a closed cycle. They only close the running cycle, or give its readings a later first day, if the call says that the holder chose that (src/plans.stet). An accepted top-up or carried-over figure is saved as it was typed, for the first day that it was typed for, and removing a top-up removes no other. None of those changes a reading (src/top_ups.stet, src/carried_over.stet). Once there's a reading, a pool that's above the range always gets "should last" (src/forecast.stet). The page turns no negative amount into a total (site/src/reading_card.stet). Leaving or closing only acts on the plan that the call names (src/family.stet), and accepting an invitation uses it up. Nothing in src/tally.stet builds a list of readings that falls. A cycle runs from one month's renewal day to the next month's (share/cycle.stet). Closing a plan deletes its readings, heavy days, top-ups, starting figures and past cycles, and no other plan's (src/state.stet).
+**Cycles**
+- A cycle is saved with the dates that the plan's terms give for that day.
+- It only closes when it's over, or when it has readings and its first day moves later. One that's closed early keeps its dates and readings, so it can overlap the next, where your total for the same day can be lower.
+- A closed cycle only changes when an earlier first day takes some of its days. It then ends the day before, and can only be deleted if it has no reading or top-up left.
+- No cycle starts over: no two of a plan's cycles have the same number or first day. Any first day that an earlier release repeated is left as it is.
 
-Those proofs are about calls that return, so they don't rule out a panic. They trust Stet's store and sign-in, and stop at the reply.
+**Extra data**
+- Only the holder adds or removes a top-up, and only in the running cycle. It can't be added for a day in the future.
+- Each top-up counts in exactly one cycle, whose dates hold its day. New dates never alter, lose or double one.
+- Only the holder changes a carried-over figure, and only enters one while the setting is on. Turning the setting off clears it.
+- A carried-over figure never follows the cycle to another first day. That's proved for when the holder moves the day. That the next cycle starts with none after a renewal is only tested.
 
-**Checked as the program runs:** only staff set someone else's name, a closed plan leaves no members, invitations or record of who left, and any list of readings that's built or loaded never falls. The compiler checks that saved readings, heavy days and top-ups' amounts can only be opened for a member of their plan, or by the rules. A starting figure can only be opened for its owner, and the code for the board and History never asks for one.
+The proofs about cycles and top-ups assume that the saved rows agree with one another (src/invariants.stet). Every change is proved to keep that true, and a new release checks it before it starts.
 
-**Only tested:**
+### Proved of the board
+These are about the board that the server sends (src/board.stet).
+- Everyone on a plan gets its board for the running cycle, and nobody else gets one. Every member is listed on it.
+- "Known" is the sum of everyone's latest readings in that cycle, counting those who have left. The readings that are listed add up to it, and each is that person's latest.
+- Someone who is marked as having left is never named. Of the rest, the board names whoever has the most in doubt, or nobody if that's 0.05 GB or less. That everyone who has left is marked so is only tested.
+- The pool is the cycle's allowance, plus its carried-over figure, plus each of its top-ups once.
+- The range at the renewal never goes below what's known.
+- The board says that the data has run out if the readings reach the pool, and never otherwise. It never says that the data should last if the top of the range reaches the pool.
+- Unless it's waiting for a reading or says that the data should last, it says how much to buy. The amounts are the least multiples of 0.1 GB that would put the pool above the forecast, and above the top of its range.
+
+### Proved of single requests and functions
+- **A reading** that's accepted becomes your latest, with the total and any day that were sent. One that's taken "right now" is never dated before your last (src/readings.stet).
+- **A starting figure** that's accepted is saved as it was sent, for the first day that it was typed for. Saving or clearing one changes nothing else, and asking for one gives you just your own, for the plan that you're on (src/starting_figures.stet).
+- **A counter** in GB is accepted if it's from your figure to 10,000 GB, and refused otherwise. Your total is the difference. That holds for MB too, but rounding them to GB is only tested. No negative amount becomes a total (site/src/reading_card.stet).
+- **The figure that the page subtracts** is sent with the total, so the server could work out your counter, though it doesn't save it. The reading is refused unless that figure is your own for this cycle's first day, or you have none for that day and none was subtracted (src/readings.stet).
+- **New terms** never alter, lose or double a reading. They only close the running cycle, or give its readings a later first day, if the request says that the holder chose that (src/plans.stet).
+- **A top-up or a carried-over figure** that's accepted is saved as it was sent, for the first day that it was typed for. Removing a top-up removes no other, and none of this changes a reading (src/top_ups.stet, src/carried_over.stet).
+- **The verdict** is always "should last" once there's a reading and the pool is above the range (src/forecast.stet).
+- **A cycle** runs from one month's renewal day to the next month's (share/cycle.stet).
+- **An invitation** can only be accepted once (src/invitations.stet).
+- **Leaving or closing** only acts on the plan that the request names (src/family.stet). Closing deletes its readings, heavy days, top-ups, starting figures and past cycles, and no other plan's (src/state.stet).
+
+### Checked by the compiler
+Saved readings, and the amounts of heavy days and top-ups, can only be opened for a member of their plan. A starting figure can only be opened for its owner, and the code for the board and History never asks for one. The rules that check each change are allowed to open any of these. This limits the app's code, and hides nothing from whoever has the server's disk.
+
+### Checked as the program runs
+- Only staff set someone else's name.
+- A closed plan leaves no members, invitations or record of who left.
+- A list of readings never falls, whether it's built or loaded. For those that src/tally.stet builds, that's proved too.
+
+### Only tested
 - That a fair request is accepted. src/model.tests compares the server with a plain model for that, over generated weeks of readings, starting figures, extra data, renewals and new terms.
 - What day and hour it is in a plan's time zone, and which address is a person's. The rules share those helpers with the code.
 - The size of each estimate and its doubt. The proofs would hold if all of them were 0, so it's tests that keep the board from saying "should last" too readily.
 - That extra data never changes an estimate of use or who is named, in its own cycle or a later one. src/top_ups.tests compares a plan with a twin that has none, over generated months. That the safe amount makes the data last, where it can be recorded, rests on this too.
-- That a carried-over figure stays while its first day does and never comes back, and that the page asks about one that's too large.
+- That a carried-over figure stays while its first day does, and never comes back.
 - The run-out dates, the daily figures, the chart, History, and that everyone who is invited or has just left is listed.
 - That leaving never lowers the use so far, that raising a flag never lowers the forecast, and the limit on a first guess. Each is tried on generated cases.
-- That the holder is asked before readings or top-ups come back, that readings come back in the order taken, that a shortened cycle's dates hold the readings that it keeps, and the day or top-up that a refusal names.
+- When dates move: that the holder is asked before readings or top-ups come back, that readings come back in the order taken, that a shortened cycle's dates hold the readings that it keeps, and the day or top-up that a refusal names.
 - The limits on people, on a cycle's top-ups and on a heavy day's date, and who may manage accounts.
 - That outsiders learn nothing of a plan's readings, heavy days, extra data or terms, and that not even the holder can tell who has a starting figure. src/access.tests plays a scene with and without each secret, and lists any request that it couldn't make up.
-- Everything else on the page, including that estimates are shown apart from readings.
+- That the page shows estimates apart from readings, and asks about a reading or a carried-over figure that looks too large.
 
 ## The code
 - src/state.stet is the saved data, and src/access.stet says who may see and do what. src/known.stet defines "Known" for the proofs, and src/same_readings.stet that no reading is altered, lost or doubled.
