@@ -385,3 +385,49 @@ test "a figure lapses if the first day moves, and applies again if that's put ba
     expect becomes_true(5s, () => asks_for_counter(tab, "61.4 GB")) and latest(bo).total == 8
   })
 }
+
+fn is_asked_for_figure(tab: BrowserTab) -> Bool {
+  tab.count(css(".reading .alert")) == 1 and tab.count(css("#reading")) == 0
+}
+
+test "no reading is taken until last month's figure is replaced or cleared"
+    with scenarios, test_tabs {
+  is_replaced = each(true, false)
+  play(() => {
+    start_from(ann_and_bo().1, 10)
+    wait(24h * 29)
+    signed_in("bo").send(Server.readings.enter(date("2027-03-01"), 18, none, subtracted: 10))
+    wait(24h * 21)
+    (ann, bo) = (signed_in("ann"), signed_in("bo"))
+    report(ann, 7)
+
+    why = "Your starting figure of 10 GB was for Mar 1. Save a new one for Apr 1, or clear it, before you enter a reading."
+    april = date("2027-04-01")
+    expect bo.send(Server.readings.enter(april, 36, none)) fails e and e.message == why
+    expect bo.send(Server.readings.enter(april, 26, none, subtracted: 10)) fails e
+      and e.message == why
+    tab = bo.open_tab("/")
+    expect is_asked_for_figure(tab) and board_of(ann).known == 7
+
+    if is_replaced { save_figure_by_form(tab, "28") } else { tab.click("Clear my starting figure") }
+    save_by_form(tab, if is_replaced { "36" } else { "8" })
+    board = board_of(ann)
+    expect latest(bo).total == 8 and board.known == 15
+    expect board.outlook.at_renewal.likely == 23_946 and board.outlook.verdict is :lasts
+  })
+}
+
+test "no reading is taken while new dates have left a figure behind" with scenarios, test_tabs {
+  play(() => {
+    (ann, bo) = ann_and_bo()
+    tab = nine_days_after(bo, "10")
+    change_terms(ann, Terms { ..forty, renewal_day: 5 })
+    expect report(bo, 12) fails e and e.message.contains("Save a new one for Mar 5")
+    expect becomes_true(5s, () => is_asked_for_figure(tab))
+
+    change_terms(ann, forty)
+    expect becomes_true(5s, () => asks_for_counter(tab, "10 GB"))
+    save_by_form(tab, "12")
+    expect latest(bo).total == 2
+  })
+}
