@@ -150,6 +150,7 @@ fn Model.subtracted(self, who: Who) -> Counter? {
 fn Model.enter(edit self, who: Who, total: Int, chosen: Date?) -> Bool {
   today = today_in(@place)
   if @statuses[Int(who)] is not :member { return false }
+  if @figures[Int(who)] is some(figure) and figure.day != @running.starts { return false }
   if chosen is some(day) and (day < @running.starts or day > today) { return false }
   day = chosen else max(today, @running.latest(who)?.day else today)
   if @running.entries.any(it => it.who == who and (it.total > total or it.day > day)) {
@@ -663,5 +664,23 @@ test "the server agrees with the model as a figure outlasts its cycle and its ow
     :enter_unaware(:cy, 1),
     :clear_figure(:cy),
     :enter_unaware(:cy, 1),
+  ])
+}
+
+test "the server agrees with the model as readings move or are taken back under an old figure"
+    with scenarios, test_tabs {
+  play_steps(:second, [
+    :save_figure(:bo, 3),
+    :enter_now(:bo, 1),
+    :enter_now(:bo, 2),
+    :set_renewal(:middle),
+    :enter_now(:bo, 3),
+    :take_back(:bo),
+    :renew_on(:late),
+    :set_renewal(:middle),
+    :take_back(:bo),
+    :enter_unaware(:bo, 1),
+    :save_figure(:bo, 2),
+    :enter_now(:bo, 1),
   ])
 }

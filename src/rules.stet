@@ -344,6 +344,19 @@ pub fn only_own_starting_figures(before: State, after: State, actor: Str) -> Boo
   })
 }
 
+// With a figure for another first day, nobody can tell whether a counter or a total was typed.
+pub fn readings_wait_for_starting_figures(before: State, after: State, moved: EarlierStart?) -> Bool {
+  after.tallies.all_changes(before.tallies, ((plan_id, _, user_id), old_row, new_row) => {
+    if moved?.plan_id == plan_id { return true }
+    stored = after.starting_figures.get((plan_id, user_id)) else return true
+    figure = stored.read(private_rows.read_as(user_id)) else return true
+    reader = private_rows.read_as(plan_id)
+    (earlier, later) = (tally_in(old_row, reader).readings, tally_in(new_row, reader).readings)
+    figure.day == after.cycles.get(plan_id)?.starts
+      or (later.size <= earlier.size and later == earlier[..later.size])
+  })
+}
+
 // ## Extra data
 
 pub fn only_holder_tops_up(before: State, after: State, actor: Str, now: Moment) -> Bool {

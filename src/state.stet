@@ -271,6 +271,12 @@ pub State is saved_state.Stored {
     )
     proved require kept_terms
 
+    kept_waiting = tx.keeps_rule(
+      "nobody enters a reading while their starting figure is for another first day",
+      rules.readings_wait_for_starting_figures(before, after, moved),
+    )
+    proved require kept_waiting
+
     kept_earlier = tx.keeps_rule(
       "a closed cycle keeps its readings from before an earlier first day",
       rules.closed_cycles_keep_earlier_readings(before, after, moved),

@@ -368,6 +368,23 @@ test "people only save or clear their own starting figure, on their own plan" {
   expect broken_rule("bo", db => db.starting_figures.put(("p", "bo"), figure_for("p"))) == rule
 }
 
+test "nobody enters a reading while their starting figure is for another first day" {
+  rule = "nobody enters a reading while their starting figure is for another first day"
+  day = each("2027-02-01", "2027-03-01", "2027-03-05")
+  var saved = family()
+  saved.starting_figures.put(("p", "bo"), Private("bo", SavedFigure { amount: 10, day: date(day) }))
+  (first, second) = (reading(3, "2027-03-05"), reading(4, "2027-03-05"))
+  readings: List<Reading> = each([first, second], [second], [])
+  is_allowed = day == "2027-03-01" or readings.is_empty()
+  expect broken_rule("bo", on: "2027-03-05", from: saved, db => {
+    db.tallies.put(("p", 2, "bo"), row_of(readings))
+  }) == if is_allowed { none } else { some(rule) }
+
+  expect broken_rule("ann", from: saved, db => db.tallies.put(("p", 2, "ann"), row_of([
+    reading(1, "2027-03-10"),
+  ]))) is none
+}
+
 test "closing a plan leaves none of its rows" {
   var db = family()
   db.heavy_days.put(("p", date("2027-03-12"), "bo"), Private("p", film))
