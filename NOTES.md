@@ -1,9 +1,7 @@
 # Notes
 
 ## Open questions
-- What should become of a starting figure when the plan renews, or its first day moves? Subtracting
-  the old one would carry last cycle's use into this one, and the app can't know the new one. For
-  now it stops being subtracted, and the page asks its owner for the new first day's figure.
+None.
 
 ## Rules that always hold
 
@@ -33,7 +31,8 @@
 - Known, the forecast and History go by people's totals, and never by their counters.
 - Only I can see, save or clear my starting figure. The account holder can't.
 - A starting figure is only subtracted in a cycle with the first day that it was saved for, so it
-  never carries one cycle's use into the next.
+  never carries one cycle's use into the next. The app never guesses the next one.
+- No reading of mine is saved while my starting figure is for another first day.
 - Saving, changing or clearing one never alters a reading.
 
 ### The pool
@@ -85,8 +84,9 @@
 - While it applies, the form asks for the counter, and the total is the counter less the figure. A
   counter in MB is rounded first. One that's above 10,000 GB is refused, and so is one below the
   figure, with a message that gives the figure. A total still can't fall, even if the figure is raised.
-- Once the cycle has another first day, the form asks for a total, and says that the figure is out of
-  date until it's replaced or cleared. If its own first day is put back before that, it applies again.
+- Once the cycle has another first day, the page says so in place of the form for a reading, until the
+  figure is replaced or cleared. If its own first day is put back before that, it applies again. A
+  reading can still be taken back meanwhile.
 - A reading is refused if the figure that applies isn't the one that its form showed. A figure is
   refused if the cycle has ended, or its first day has moved, since it was typed.
 - A starting figure stays when its owner leaves or is removed, and is there if they come back. It

@@ -11,7 +11,9 @@ It needs no settings. Create an account, with the code that the terminal prints 
 ## A counter that doesn't reset
 Most iPhones keep counting when the plan renews. Under "Your reading", open "My phone's counter doesn't reset" and save a starting figure, which is what your counter showed when the cycle began. Then type the counter as it's shown, and the page saves the difference as your total. The rest of the family only sees that total.
 
-**A starting figure is for one cycle.** When the plan renews, or the first day moves, it stops being subtracted and the page asks for a new one. The app never guesses it from your last counter.
+**A starting figure is for one cycle.** When the plan renews, or the first day moves, you can't enter a reading until you've replaced or cleared it. The app never guesses it from your last counter.
+
+**Check the figure before you use it.** One that's mistyped or badly guessed can't be taken out of readings that are an hour old. Correcting it only affects later readings, and your total still can't fall until the plan renews.
 
 ## Extra data
 The pool is a cycle's allowance, plus its top-ups and any data that was carried over. The account holder records a top-up from the board, up to 30 in a cycle. **A top-up lasts until the plan renews,** even if your carrier lets it run on for longer. To count what's left of one, enter that as carried-over data in the next cycle.
@@ -37,6 +39,7 @@ These hold for every mutation, and are checked again as each change is saved (sr
 
 **Readings**
 - A reading is only entered in the cycle that it was taken in. New dates for the running cycle have to hold all of its readings.
+- You can't enter a reading while your starting figure is for another first day.
 - A reading is never dated in the future, except that it may share the day and hour of your last one if the plan's clock has gone back.
 - Your total in a cycle only falls if you take back your latest reading, and a reading that's an hour old is never changed or removed. The next line is the one exception.
 - When the holder moves the first day earlier, readings can move from closed cycles to the running one. None is altered, lost or doubled, and a closed cycle keeps just those from before that day.
@@ -69,7 +72,7 @@ These are about the board that the server sends (src/board.stet).
 - **A reading** that's accepted becomes your latest, with the total and any day that were sent. One that's taken "right now" is never dated before your last (src/readings.stet).
 - **A starting figure** that's accepted is saved as it was sent, for the first day that it was typed for. Saving or clearing one changes nothing else, and asking for one gives you just your own, for the plan that you're on (src/starting_figures.stet).
 - **A counter** in GB is accepted if it's from your figure to 10,000 GB, and refused otherwise. Your total is the difference. That holds for MB too, but rounding them to GB is only tested. No negative amount becomes a total (site/src/reading_card.stet).
-- **The figure that the page subtracts** is sent with the total, so the server could work out your counter, though it doesn't save it. The reading is refused unless that figure is your own for this cycle's first day, or you have none for that day and none was subtracted (src/readings.stet).
+- **The figure that the page subtracts** is sent with the total, so the server could work out your counter, though it doesn't save it. The reading is refused unless that figure is your own for this cycle's first day, or you have no figure and none was subtracted (src/readings.stet).
 - **New terms** never alter, lose or double a reading. They only close the running cycle, or give its readings a later first day, if the request says that the holder chose that (src/plans.stet).
 - **A top-up or a carried-over figure** that's accepted is saved as it was sent, for the first day that it was typed for. Removing a top-up removes no other, and none of this changes a reading (src/top_ups.stet, src/carried_over.stet).
 - **The verdict** is always "should last" once there's a reading and the pool is above the range (src/forecast.stet).

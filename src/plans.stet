@@ -2,7 +2,6 @@
 import calls { CallError, Edit }
 import time { Date }
 import tzdata
-import zone
 import server/backend { Now, Tx, User }
 import ../share/cycle { Cycle, cycle_around }
 import ../share/gigabytes
@@ -14,7 +13,7 @@ import ./reopening
 import ./rules { EarlierStart }
 import ./same_readings
 import ./state { Membership, Plan, State }
-import ./wall_clock { wall_time }
+import ./wall_clock { short, wall_time }
 
 pub data Overview {
   id: Text,
@@ -354,8 +353,6 @@ fn check_top_ups(db: State, viewer: Viewer, next: Cycle) {
 fn too_soon(why: Str, refused: Cycle) -> CallError {
   calls.invalid("{why} You can make this change from {short(refused.renews)}.")
 }
-
-fn short(day: Date) -> Text { zone.format("%b %-d", day.start_of_day()) }
 
 fn check_zone(name: Str) {
   if tzdata.load(name) is none {

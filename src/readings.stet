@@ -5,12 +5,11 @@ import time { Date }
 import server/backend { Now, Tx, User }
 import ../share/cycle { Cycle }
 import ../share/gigabytes { Counter, Total }
-import ../share/starting_figure { to_subtract }
 import ./access
 import ./invariants
 import ./state { State }
 import ./tally { Reading, Refusal, Tally, max_readings }
-import ./wall_clock { WallTime }
+import ./wall_clock { WallTime, short }
 
 // `number` counts a person's readings in this cycle.
 pub data Latest { number: Int, total: Total, day: Date }
@@ -54,10 +53,10 @@ export mutation enter(
       )
   }
 
-  // What was subtracted is their own figure for this first day, and never another cycle's.
+  // If they have a starting figure, it's for this first day, and it's what was subtracted.
   claim if succeeds {
-    figure = (old db).figure_of(user.id)
-    subtracted == if figure?.day == cycle_start { figure?.amount } else { none }
+    saved = (old db).figure_of(user.id)
+    subtracted == saved?.amount and (saved is none or saved?.day == cycle_start)
   }
 
   viewer = access.member(db, user)
@@ -66,7 +65,14 @@ export mutation enter(
     fail calls.invalid("A new cycle has begun since this was typed. Check your phone again.")
   }
 
-  if subtracted != to_subtract(viewer.own_starting_figure(db), cycle.starts) {
+  figure = viewer.own_starting_figure(db)
+  if figure is some(lapsed) and lapsed.day != cycle.starts {
+    fail calls.invalid(
+      "Your starting figure of {gigabytes.exact(lapsed.amount)} was for {short(lapsed.day)}. Save a new one for {short(cycle.starts)}, or clear it, before you enter a reading."
+    )
+  }
+
+  if subtracted != figure?.amount {
     fail calls.invalid("Your starting figure has changed since this was typed. Try again.")
   }
 

@@ -351,13 +351,13 @@ test "last cycle's figure isn't subtracted, and the page asks for the new one"
     tab.hide()
     wait(15h)
     tab.show()
-    expect asks_for_total(tab, "Mar 2") and tab.value(css("#total")) == ""
+    expect is_asked_for_figure(tab)
     expect tab.texts(css(".reading .alert")) == [
-      "Your starting figure of 61.4 GB was for Feb 2, so it's no longer subtracted. Before you type your counter, save a new figure for Mar 2.",
+      "Your starting figure of 61.4 GB was for Feb 2. Save a new one for Mar 2, or clear it, before you enter a reading.",
     ]
 
     if is_replaced { save_figure_by_form(tab, "82") } else { tab.click("Clear my starting figure") }
-    expect tab.count(css(".reading .alert")) == 0
+    expect tab.count(css(".reading .alert")) == 0 and tab.value(css("#total")) == ""
     save_by_form(tab, if is_replaced { "82.5" } else { "0.5" })
     expect board_of(ann).known == 0.5
     expect ann.send(Server.history.past_cycles()).map(it => it.known) == [20]
@@ -378,8 +378,11 @@ test "a figure lapses if the first day moves, and applies again if that's put ba
     expect asks_for_counter(tab, "61.4 GB")
 
     change_terms(ann, Terms { ..terms, renewal_day }, has_renewed: has_renewed)
-    expect becomes_true(5s, () => asks_for_total(tab, "Feb {renewal_day}"))
-    expect tab.has_text(css(".reading .alert"), "61.4 GB was for Feb 10")
+    expect becomes_true(5s, () => is_asked_for_figure(tab))
+    expect tab.has_text(
+      css(".reading .alert"),
+      "61.4 GB was for Feb 10. Save a new one for Feb {renewal_day},",
+    )
 
     change_terms(ann, terms)
     expect becomes_true(5s, () => asks_for_counter(tab, "61.4 GB")) and latest(bo).total == 8
@@ -429,5 +432,17 @@ test "no reading is taken while new dates have left a figure behind" with scenar
     expect becomes_true(5s, () => asks_for_counter(tab, "10 GB"))
     save_by_form(tab, "12")
     expect latest(bo).total == 2
+  })
+}
+
+test "a reading can still be taken back once its figure is out of date" with scenarios, test_tabs {
+  play(() => {
+    (ann, bo) = ann_and_bo()
+    tab = nine_days_after(bo, "10")
+    save_by_form(tab, "12")
+    change_terms(ann, Terms { ..forty, renewal_day: 5 })
+    expect becomes_true(5s, () => is_asked_for_figure(tab)) and board_of(ann).known == 2
+    tab.click("Typo? Take it back")
+    expect board_of(ann).known == 0
   })
 }

@@ -1,6 +1,7 @@
 // The time where a family lives. An hour is as fine as the forecast needs.
 import time { Date }
 import tzdata
+import zone { format }
 
 pub data WallTime { day: Date, hour: time.Hour }
 
@@ -11,6 +12,9 @@ pub fn wall_time(now: Moment, zone: Str) -> WallTime {
   local = (tzdata.load(zone) else panic("a plan's zone is checked as it's saved")).to_local(now)
   WallTime { day: local.date, hour: local.time.hour }
 }
+
+// How a refusal writes a day, as in "Mar 5".
+pub fn short(day: Date) -> Text { format("%b %-d", day.start_of_day()) }
 
 // The rules compare times by their hours, so those have to be in the calendar's order.
 pub proof fn hours_are_in_order(a: WallTime, b: WallTime) {

@@ -1,5 +1,4 @@
 form { gap: .75rem }
-.alert + form { margin-top: 0 }
 form > button { width: 100% }
 fieldset { display: grid; gap: .375rem }
 .with-unit { display: grid; grid-template-columns: minmax(0, 1fr) 5rem; gap: .5rem }

@@ -5,7 +5,7 @@ import time { Date }
 import widgets/dialog
 import widgets/toasts
 import ../../share/gigabytes { Counter, Gb, Total, in_mb }
-import ../../share/starting_figure { StartingFigure, to_subtract }
+import ../../share/starting_figure { StartingFigure }
 import ../../src/board { Board }
 import ../../src/readings { OwnReading }
 import ./counter_setting { CounterSetting }
@@ -15,22 +15,21 @@ import ./words
 type Unit = gb | mb
 
 pub view ReadingCard(board: Board, own: OwnReading?, figure: StartingFigure?) {
-  subtracted = to_subtract(figure, board.cycle.starts)
-
   <section class="card stack reading">
     <h2>"Your reading"</h2>
-    if figure is some(earlier) and subtracted is none {
+    if figure is some(lapsed) and lapsed.day != board.cycle.starts {
       <p class="alert warning">
-        "Your starting figure of {gigabytes.exact(earlier.amount)} was for {words.day(earlier.day)}, so it's no longer subtracted. Before you type your counter, save a new figure for {words.day(board.cycle.starts)}."
+        "Your starting figure of {gigabytes.exact(lapsed.amount)} was for {words.day(lapsed.day)}. Save a new one for {words.day(board.cycle.starts)}, or clear it, before you enter a reading."
       </p>
+    } else {
+      // What was typed for one cycle mustn't stay in a field for the next, or a counter for a total.
+      <ReadingForm
+        board={board}
+        since={own?.latest.day else board.cycle.starts}
+        subtracted={figure?.amount}
+        key={(board.cycle.starts, figure is none)}
+      />
     }
-    // What was typed for one cycle mustn't stay in a field for the next, or a counter for a total.
-    <ReadingForm
-      board={board}
-      since={own?.latest.day else board.cycle.starts}
-      subtracted={subtracted}
-      key={(board.cycle.starts, subtracted is none)}
-    />
     if own is some(reading) { <LatestReading own={reading} today={board.today}/> }
     <CounterSetting cycle_start={board.cycle.starts} saved={figure} key={board.cycle.starts}/>
     <details>
