@@ -1,10 +1,14 @@
 import calls { Edit }
-import test_tabs { css }
+import test_tabs { becomes_true, css, wait }
 import server/scenarios { TestClient }
-import ./account { joined }
+import ../share/cycle { date }
+import ./account { joined, signed_in }
+import ./board { board_of, listed }
 import ./family
 import ./main { play }
 import ./plans { with_plan }
+import ./readings { report }
+import ./top_ups { forty }
 
 pub fn address(name: Str) -> Email {
   Email.read("{name}@example.com") else panic("not an address")
@@ -101,5 +105,92 @@ test "a member can't invite, withdraw or set the terms" with scenarios {
     expect bo.send(Server.invitations.invite("Di", address("di"))) fails e and e.kind is :forbidden
     expect bo.send(Server.invitations.withdraw(cy.id)) fails e and e.kind is :forbidden
     expect bo.send(Server.plans.set_terms(Edit.of(terms, terms))) fails e and e.kind is :forbidden
+  })
+}
+
+// ## Declining
+
+// Returns Ann and Gran on March 20. Gran hasn't answered, and her share is 645 MB a day.
+fn waiting_for_gran() -> (TestClient, TestClient) {
+  (ann, gran) = (with_plan("ann", forty), joined("gran"))
+  ann.send(Server.invitations.invite("Gran", address("gran")))
+  wait(24h * 19)
+  report(ann, 16)
+  (ann, gran)
+}
+
+fn expect_gran_counts(ann: TestClient) {
+  board = board_of(ann)
+  expect board.people.size == 2 and board.most_needed?.is_me == false
+  expect board.most_needed?.unseen.likely == 12_496
+  expect board.outlook.at_renewal.likely == 45_306 and board.outlook.verdict is :runs_out
+  expect board.outlook.run_out.likely == date("2027-03-28")
+}
+
+test "someone who declines still counts, until the holder withdraws the invitation"
+    with scenarios, test_tabs {
+  play(() => {
+    (ann, gran) = waiting_for_gran()
+    expect_gran_counts(ann)
+    (offer, grans_tab) = (first_offer(gran), gran.open_tab("/"))
+    grans_tab.click("Decline The Parks")
+    expect_gran_counts(ann)
+    expect grans_tab.count(css(".offer")) == 0 and gran.send(Server.invitations.mine()).is_empty()
+    expect gran.send(Server.invitations.accept(offer)) fails e and e.kind is :not_found
+    expect gran.send(Server.invitations.decline(offer)) fails e and e.kind is :not_found
+    expect gran.send(Server.board.current()) is none
+
+    tab = ann.open_tab("/")
+    expect tab.is_visible("It may run out around Mar 28")
+    expect tab.texts(css(".named strong, .named small")) == ["Gran", "Declined"]
+    expect tab.texts(css(".everyone .who small")) == ["Declined", "Read today"]
+    expect tab.texts(css(".everyone .estimated"))[0] == "≈ 12.5 GB"
+
+    tab.click("Plan")
+    expect tab.texts(css(".family li:last-child :is(strong, .badge, small, button)"))
+      == ["Gran", "Declined", "Invited as gran@example.com", "Withdraw"]
+    tab.click("Withdraw the invitation to Gran")
+    board = board_of(ann)
+    expect board.people.size == 1 and tab.texts(css(".family strong")) == ["ann"]
+    expect board.outlook.at_renewal.likely == 26_323 and board.outlook.verdict is :lasts
+  })
+}
+
+test "a new invitation takes the place of one that was declined" with scenarios, test_tabs {
+  play(() => {
+    (ann, gran) = waiting_for_gran()
+    tab = ann.open_tab("/plan")
+    gran.send(Server.invitations.decline(first_offer(gran)))
+    expect_gran_counts(ann)
+    expect becomes_true(5s, () => tab.is_visible("Declined"))
+
+    tab.type("Their name", "Granny")
+    tab.type("Their email", "Gran@example.com")
+    tab.click("Invite")
+    expect tab.texts(css(".family strong")) == ["ann", "Granny"] and not tab.is_visible("Declined")
+    expect listed(ann, "Granny")?.standing == :invited
+    expect_gran_counts(ann)
+    gran.send(Server.invitations.accept(first_offer(gran)))
+    expect_gran_counts(ann)
+  })
+}
+
+test "someone who has declined counts among the ten, and in later cycles"
+    with scenarios, test_tabs {
+  play(() => {
+    (ann, gran) = waiting_for_gran()
+    for n in 1..=8 {
+      ann.send(Server.invitations.invite("Kid", address("kid{n}")))
+    }
+
+    gran.send(Server.invitations.decline(first_offer(gran)))
+    wait(24h * 14)
+
+    holder = signed_in("ann")
+    expect listed(holder, "Gran")?.unseen.likely == 315  // 57 hours at 133 MB a day
+    expect holder.send(Server.invitations.invite("Kid", address("kid9"))) fails e
+      and e.message.contains("up to 10 people")
+    holder.send(Server.invitations.invite("Gran", address("gran")))
+    expect board_of(holder).people.size == 10
   })
 }
