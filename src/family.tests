@@ -180,3 +180,35 @@ test "leaving never lowers the use so far, and the leaver's estimate then stands
     expect board_of(ann).most_needed?.standing != :left
   })
 }
+
+// ## Generated answers
+
+// All that the board says about use, whatever order it lists people in.
+fn expect_same_use(board: Board, before: Board) {
+  expect board.known == before.known and board.outlook == before.outlook
+  expect board.course == before.course
+  expect board.people.sorted_by(it => it.name[..]).map(it => (it.reading, it.unseen, it.pace))
+    == before.people.sorted_by(it => it.name[..]).map(it => (it.reading, it.unseen, it.pace))
+}
+
+// Bo is invited back, and Di is new. The plan renews 15 hours in.
+test "answering an invitation never changes Known, an estimate or the verdict" (
+  steps: Steps,
+  away: Hours,
+) with scenarios, test_tabs {
+  set_time_limit(5m)
+  play(() => {
+    ann = with_plan("ann", Terms { ..family_terms, renewal_day: 2 })
+    clients: List<TestClient> = [copy ann, relative(ann, "bo"), relative(ann, "cy")]
+    for step in steps { take_step(step, clients) }
+    ann.send(Server.family.remove(own_id(clients[1])))
+    wait(1h * away)
+
+    for (name, invitee) in [("bo", copy clients[1]), ("di", joined("di"))] {
+      ann.send(Server.invitations.invite(name, address(name)))
+      before = board_of(ann)
+      invitee.send(Server.invitations.decline(first_offer(invitee)))
+      expect_same_use(board_of(ann), before)
+    }
+  })
+}

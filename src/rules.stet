@@ -28,15 +28,19 @@ pub fn only_holder_invites(before: State, after: State, actor: Str) -> Bool {
   })
 }
 
-// Here and below, `address` is the actor's.
-pub fn only_holder_or_invitee_ends_invitation(
+// Only the holder knows whether a phone shares the data, so nobody else can stop it counting. Here
+// and below, `address` is the actor's.
+pub fn only_holder_or_joining_ends_invitation(
   before: State,
   after: State,
   actor: Str,
   address: Str,
 ) -> Bool {
-  after.invitations.all_old_rows(before.invitations, sent => {
-    sent.email == address or before.is_held_by(sent.plan_id, actor)
+  after.invitations.all_changes(before.invitations, (_, old_row, new_row) => {
+    sent = old_row else return true
+    if before.is_held_by(sent.plan_id, actor) { return true }
+    still_counts = new_row?.plan_id == sent.plan_id or after.is_on_plan(actor, sent.plan_id)
+    sent.email == address and still_counts
   })
 }
 

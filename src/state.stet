@@ -152,8 +152,8 @@ pub State is saved_state.Stored {
     proved require kept_closing
 
     kept_offers = tx.keeps_rule(
-      "only the account holder or whoever is invited ends an invitation",
-      rules.only_holder_or_invitee_ends_invitation(before, after, actor, address),
+      "only the account holder ends an invitation, unless it's accepted",
+      rules.only_holder_or_joining_ends_invitation(before, after, actor, address),
     )
     proved require kept_offers
 

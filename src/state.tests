@@ -103,8 +103,8 @@ test "only the account holder invites someone" {
 }
 
 // These users have no accounts, so the scenes in invitations.tests have the person who is invited.
-test "only the account holder or whoever is invited ends an invitation" {
-  rule = "only the account holder or whoever is invited ends an invitation"
+test "only the account holder ends an invitation, unless it's accepted" {
+  rule = "only the account holder ends an invitation, unless it's accepted"
   var inviting = family()
   inviting.invitations.insert("i", invitation)
   expect broken_rule("ann", from: inviting, db => db.invitations.remove("i")) is none
