@@ -57,18 +57,21 @@ None.
 - The person it names is the one whose use since their last reading is most in doubt, among those
   who haven't left.
 - Someone's leaving never lowers what the board says has been used so far.
+- Declining an invitation never changes Known, anyone's estimate or the verdict.
 
 ### The plan
 - Only the account holder changes the allowance or the renewal day.
 - Nobody gets onto a plan unless they started it, or were invited and accepted.
 - Only I or the account holder can take me off a plan, and the holder is always on it.
-- Only the account holder or whoever is invited can end an invitation.
+- Only the account holder can end an invitation, unless it's accepted. Only whoever is invited can
+  decline it, and it can't then be accepted.
 - A plan is only closed once its holder is alone on it. Until then, a past cycle only changes by
   giving up days, and their readings and top-ups, to an earlier first day.
 - Nobody outside my plan sees anything of it, apart from an invitation's plan and sender.
 
 ## Other rules that a user would notice
-- A person is on one plan at a time. A plan has up to 10 people, counting those invited.
+- A person is on one plan at a time. A plan has up to 10 people, counting those invited,
+  even if they've declined.
 - A cycle starts at midnight in the plan's time zone. In a month that's too short for the renewal
   day, it renews on the last day.
 - Amounts are in GB to two places, up to 10,000. A GB is 1,000 MB. A total in MB is rounded to the
@@ -134,12 +137,15 @@ None.
   gives the true amount, even if the limits on top-ups won't let it be recorded.
 - Someone who is invited counts in the estimate before they join, since their phone is using data.
 - An invitation sends no mail. It waits for whoever signs in with that address, until it's withdrawn.
+- Someone who declines no longer sees the invitation. They stay on the board and the Plan screen,
+  marked "Declined", and are estimated and named as any invited person is, in later cycles too. That
+  lasts until the holder withdraws the invitation, or invites that address again, which replaces it.
 - Someone who leaves or is removed stays listed for that cycle, even with no reading. Their readings
   still count, and they're estimated up to the hour they left, with their doubt and their heavy days
   until then. Their even share stays what it was for that many people, while the others' grows.
   The hour goes by the plan's present time zone.
-- A leaver who is invited back is estimated as any invited person is. If that invitation is withdrawn
-  or declined, they're estimated up to the hour they left again, and nothing is added for it.
+- A leaver who is invited back is estimated as any invited person is. If that invitation is withdrawn,
+  they're estimated up to the hour they left again, and nothing is added for it.
 - Nothing is estimated for someone who left before the app began to save that hour.
 - Closing a plan deletes all of its figures, including the starting figures of those who have left.
 - A heavy day is today or within the next 60 days. Each person has one flag for a day, so a second

@@ -6,7 +6,7 @@ A board for a family that shares mobile data. Everyone types in their own phone'
     stet test           # runs the tests
     stet prove          # proves the claims
 
-It needs no settings. Create an account, with the code that the terminal prints in place of a mail, and start a plan. That makes you its account holder, and you invite the others from the Plan screen. Only an ASCII address can be invited, though an account can be made with one such as josé@example.com. One server can hold many families. NOTES.md has the rules, and who may do what.
+It needs no settings. Create an account, with the code that the terminal prints in place of a mail, and start a plan. That makes you its account holder, and you invite the others from the Plan screen. Someone who declines keeps counting in the forecast until you withdraw their invitation. Only an ASCII address can be invited, though an account can be made with one such as josé@example.com. One server can hold many families. NOTES.md has the rules, and who may do what.
 
 ## A counter that doesn't reset
 Most iPhones keep counting when the plan renews. Under "Your reading", open "My phone's counter doesn't reset" and save a starting figure, which is what your counter showed when the cycle began. Then type the counter as it's shown, and the page saves the difference as your total. The rest of the family only sees that total.
@@ -33,7 +33,8 @@ These hold for every mutation, and are checked again as each change is saved (sr
 
 **People**
 - Only the account holder changes the plan or invites someone. They're always on it, and can only close it once they're alone on it.
-- You only get onto a plan by starting it, or by accepting an invitation to your address. Only you or the holder can take you off it, or end that invitation.
+- You only get onto a plan by starting it, or by accepting an invitation to your address that hasn't been declined. Only you or the holder can take you off it.
+- An invitation stays until it's accepted or the holder ends it, even if it's declined.
 - When you go off a plan, that hour is saved. It only changes if you come back and go off it again.
 - Only you can enter your readings and heavy days, or save or clear your starting figure, and only on your own plan. Readings and heavy days are saved as the plan's, and a starting figure as yours alone.
 
@@ -94,7 +95,7 @@ Saved readings, and the amounts of heavy days and top-ups, can only be opened fo
 - The size of each estimate and its doubt. The proofs would hold if all of them were 0, so it's tests that keep the board from saying "should last" too readily.
 - That extra data never changes an estimate of use or who is named, in its own cycle or a later one. src/top_ups.tests compares a plan with a twin that has none, over generated months. That the safe amount makes the data last, where it can be recorded, rests on this too.
 - That a carried-over figure stays while its first day does, and never comes back.
-- The run-out dates, the daily figures, the chart, History, and that everyone who is invited or has just left is listed.
+- The run-out dates, the daily figures, the chart, History, and that everyone who is invited, has declined or has just left is listed.
 - That leaving never lowers the use so far, that raising a flag never lowers the forecast, and the limit on a first guess. Each is tried on generated cases.
 - When dates move: that the holder is asked before readings or top-ups come back, that readings come back in the order taken, that a shortened cycle's dates hold the readings that it keeps, and the day or top-up that a refusal names.
 - The limits on people, on a cycle's top-ups and on a heavy day's date, and who may manage accounts.

@@ -114,7 +114,7 @@ pub fn Viewer.member_ids(self, db: State) -> List<Text> {
   db.memberships.all_with_key(it => it.plan, @plan_id).keys()
 }
 
-// The plan's unanswered invitations, by id.
+// The plan's invitations, by id. This has those that were declined, too.
 pub fn Viewer.invitations(self, db: State) -> Map<Text, Invitation> {
   db.invitations.all_with_key(it => it.plan, @plan_id).to_map()
 }
@@ -139,11 +139,12 @@ pub fn Viewer.departures_from(self, db: State, first: Date) -> Map<Text, Departu
 
 pub fn own_invitation(db: State, tx: Tx, id: Str) -> Invitation {
   if db.invitations.get(id) is some(invitation)
-      and invitation.email == state.address_of(tx.members, tx.user_id) {
+      and invitation.email == state.address_of(tx.members, tx.user_id)
+      and not invitation.is_declined {
     return invitation
   }
 
-  fail calls.not_found("That invitation has been withdrawn.")
+  fail calls.not_found("That invitation has been declined or withdrawn.")
 }
 
 pub fn check_on_no_plan(db: State, user: User) {

@@ -234,7 +234,7 @@ spec fn read_mb(listed: Person) -> Int {
 
 // Someone who is invited goes by their invitation's id, and may have read before leaving.
 spec fn shows_latest_reading(listed: Person, db: State, plan_id: Str, number: Int) -> Bool {
-  if listed.standing is :invited {
+  if listed.standing is :invited | :declined {
     invitation = db.invitations.row(listed.id) else return false
     invitation.plan_id == plan_id
       and (listed.reading is none

@@ -8,7 +8,7 @@ import ./state { Plan, State }
 pub data Relative { key id: Text, name: Text, is_holder: Bool, is_me: Bool }
 
 // Only the account holder is given `email`.
-pub data Invitee { key id: Text, name: Text, email: Text? }
+pub data Invitee { key id: Text, name: Text, email: Text?, is_declined: Bool }
 
 pub data Family { members: List<Relative>, invited: List<Invitee> }
 
@@ -25,6 +25,7 @@ export query everyone(user: User, db: State) -> Family {
     id,
     name: invitation.name,
     email: if viewer.is_holder() { invitation.email } else { none },
+    is_declined: invitation.is_declined,
   })
 
   Family { members, invited }

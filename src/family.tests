@@ -96,6 +96,21 @@ test "if a plan is closed as its invitation is accepted, just one of them works"
   }))
 }
 
+test "if an invitation is accepted and declined at once, just one of them works" with scenarios {
+  simulate(only: [], () => play(() => {
+    (ann, bo) = (with_plan("ann"), joined("bo"))
+    ann.send(Server.invitations.invite("bo", address("bo")))
+    offer = first_offer(bo)
+    statuses = tasks.all(
+      () => bo.post_call(Server.invitations.accept(offer)).status(),
+      () => bo.post_call(Server.invitations.decline(offer)).status(),
+    )
+
+    expect (statuses, listed(ann, "bo")?.standing) is ((200, 404), some(:member))
+      | ((404, 200), some(:declined))
+  }))
+}
+
 // The question is left open on one device, while Ann moves to another plan on a second.
 test "agreeing to close or leave one plan does nothing to the next" with scenarios, test_tabs {
   is_holder = each(true, false)

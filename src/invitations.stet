@@ -15,30 +15,33 @@ pub data Offer { key id: Text, plan_name: Text, holder_name: Text }
 export query mine(user: User) -> List<Offer> {
   db = database.state()
   address = state.address_of(database.members(), user.id)
-  db.invitations.all_with_key(it => it.email, address).map(row => {
-    plan = db.plans.get(row.value().plan_id) else panic("a plan's invitations go with it")
-    Offer {
-      id: row.key(),
-      plan_name: plan.terms.name,
-      holder_name: account.name_of(db, plan.holder_id),
-    }
+  var open = db.invitations.all_with_key(it => it.email, address).to_map()
+  open.retain((_, invitation) => not invitation.is_declined)
+  open.map((id, invitation) => {
+    plan = db.plans.get(invitation.plan_id) else panic("a plan's invitations go with it")
+    Offer { id, plan_name: plan.terms.name, holder_name: account.name_of(db, plan.holder_id) }
   })
 }
 
-// The reply is the same whether or not the address has an account.
+// The reply is the same whether or not the address has an account. If it has declined an
+// invitation, this one takes its place.
 export mutation invite(user: User, edit db: State, edit tx: Tx, name: UserName, email: Email) {
   viewer = access.holder(db, user)
   address = "{email}".lower_ascii()
-  (member_ids, invited) = (viewer.member_ids(db), viewer.invitations(db))
-  if member_ids.any(id => state.address_of(tx.members, id) == address) {
+  if viewer.member_ids(db).any(id => state.address_of(tx.members, id) == address) {
     fail calls.invalid("They're already on the plan.", field: "email")
   }
 
-  if invited.any((_, invitation) => invitation.email == address) {
-    fail calls.invalid("You've already invited that address.", field: "email")
+  for id, earlier in viewer.invitations(db) {
+    if earlier.email != address { continue }
+    if not earlier.is_declined {
+      fail calls.invalid("You've already invited that address.", field: "email")
+    }
+
+    db.invitations.remove(id)
   }
 
-  if member_ids.size + invited.size >= max_people {
+  if viewer.headcount(db) >= max_people {
     fail calls.invalid("A plan can have up to {max_people} people, counting those invited.")
   }
 
@@ -70,6 +73,5 @@ export mutation accept(user: User, edit db: State, edit tx: Tx, id: Text) {
 }
 
 export mutation decline(_user: User, edit db: State, edit tx: Tx, id: Text) {
-  _ = access.own_invitation(db, tx, id)
-  db.invitations.remove(id)
+  db.invitations.put(id, Invitation { ..access.own_invitation(db, tx, id), is_declined: true })
 }

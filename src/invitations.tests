@@ -74,7 +74,7 @@ test "someone on another plan can decline, but can't accept" with scenarios {
     expect bo.send(Server.invitations.accept(first_offer(bo))) fails e
       and e.message.contains("already on a plan")
     bo.send(Server.invitations.decline(first_offer(bo)))
-    expect ann.send(Server.family.everyone()).invited.is_empty()
+    expect ann.send(Server.family.everyone()).invited.map(it => it.is_declined) == [true]
   })
 }
 

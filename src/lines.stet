@@ -10,7 +10,7 @@ import ./tally { Tally }
 import ./usage { Burst, Phone, Sample }
 import ./wall_clock { WallTime }
 
-pub type Standing = member | invited | left
+pub type Standing = member | invited | declined | left
 
 // Someone whose phone counts in this cycle. `id` is their invitation's until they join.
 pub data Line { id: Text, name: Text, standing: Standing, tally: Tally, phone: Phone }
@@ -62,7 +62,8 @@ pub fn on_plan(db: State, viewer: Viewer, cycle: Cycle) -> List<Line> {
 
     tally = unlisted.swap_remove(invitation.user_id else "") else Tally {}
     phone = Phone { samples: samples(tally, cycle), usual_pace: even_share(cycle, headcount) }
-    lines.push(Line { id, name: invitation.name, standing: :invited, tally, phone })
+    standing = if invitation.is_declined { Standing.declined } else { Standing.invited }
+    lines.push(Line { id, name: invitation.name, standing, tally, phone })
   }
 
   leavers = unlisted.map((id, tally) => Line {
@@ -192,7 +193,7 @@ spec fn holds_readings(tallies: Map<Text, Tally>, db: State, plan_id: Str, numbe
 // The line has that person's saved readings.
 pub spec fn is_faithful(line: Line, db: State, plan_id: Str, number: Int) -> Bool {
   readings = line.tally.readings
-  is_theirs = if line.standing is :invited {
+  is_theirs = if line.standing is :invited | :declined {
     db.invitations.row(line.id) is some(invitation)
       and invitation.plan_id == plan_id
       and (readings.is_empty()

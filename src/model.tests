@@ -62,6 +62,7 @@ type Step =
   | renew_on(Renewal)  // The same, but if Ann is asked, she says that the plan really renewed.
   | set_place(Place)
   | move_on(Who)  // A member leaves, a leaver is invited back, and someone who is invited accepts.
+  | decline(Who)  // If they're invited. Moving on then invites them again.
   | restart
   | top_up(Who, Back)
   | remove_top_up(is_oldest: Bool)  // Of all that Ann can see, on the board and in History.
@@ -75,7 +76,7 @@ type Steps = List<Step> where it.size <= 24
 
 // ## The model
 
-type Status = member | left | invited
+type Status = member | left | invited | declined
 data Entry { who: Who, total: Int, day: Date, hour: Int, entered_at: Moment }
 
 // No two have the same amount, which is in hundredths of a GB.
@@ -306,6 +307,10 @@ fn take_step(step: Step, edit model: Model, edit clients: List<TestClient>) {
       move_on(edit model.statuses[Int(who)], who, clients)
       if model.statuses[Int(who)] is :left { model.left_at[Int(who)] = Clock.now() }
     }
+    :decline(who) => if model.statuses[Int(who)] is :invited {
+      clients[Int(who)].send(Server.invitations.decline(first_offer(clients[Int(who)])))
+      model.statuses[Int(who)] = :declined
+    }
     :restart => {
       kill()
       start([])
@@ -375,13 +380,13 @@ fn move_on(edit status: Status, who: Who, clients: [TestClient]) {
   client = clients[Int(who)]
   match status {
     :member => client.send(Server.family.leave(own_plan(client)))
-    :left => clients[0].send(Server.invitations.invite(who.name, address(who.name)))
+    :left | :declined => clients[0].send(Server.invitations.invite(who.name, address(who.name)))
     :invited => client.send(Server.invitations.accept(first_offer(client)))
   }
 
   status = match status {
     :member => :left
-    :left => :invited
+    :left | :declined => :invited
     :invited => :member
   }
 }
@@ -402,6 +407,8 @@ fn compare(model: Model, clients: [TestClient]) {
       == latest.map(it => (it.total * 100, it.day))
     expect clients[Int(who)].send(Server.board.current())?.known
       == if status is :member { some(board.known) } else { none }
+    expect clients[Int(who)].send(Server.invitations.mine()).size
+      == if status is :invited { 1 } else { 0 }
     expect clients[Int(who)].send(Server.starting_figures.mine())
       == if status is :member { model.figures[Int(who)] } else { none }
   }
@@ -489,6 +496,22 @@ test "the server agrees with the model through fresh starts, renewals and a chan
     :enter_now(:ann, 1),
     :set_place(:tokyo),
     :set_renewal(:second),
+  ])
+}
+
+test "the server agrees with the model when a leaver declines, and is asked again next cycle"
+    with scenarios, test_tabs {
+  play_steps(:second, [
+    :enter_now(:bo, 2),
+    :move_on(:bo),
+    :move_on(:bo),
+    :decline(:bo),
+    :enter_now(:bo, 3),
+    :restart,
+    :pause(:days),
+    :move_on(:bo),
+    :move_on(:bo),
+    :enter_now(:bo, 1),
   ])
 }
 

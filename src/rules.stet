@@ -3,7 +3,7 @@
 import time { Date }
 import server/private_rows
 import ../share/cycle { Cycle, cycle_around }
-import ./state { State, tally_in }
+import ./state { Invitation, State, tally_in }
 import ./tally { Reading }
 import ./wall_clock { wall_time }
 
@@ -21,9 +21,11 @@ pub fn holder_closes_alone(before: State, after: State, actor: Str) -> Bool {
   })
 }
 
+// The next rule says who may decline.
 pub fn only_holder_invites(before: State, after: State, actor: Str) -> Bool {
-  after.invitations.all_changes(before.invitations, (_, _, invitation) => {
-    sent = invitation else return true
+  after.invitations.all_changes(before.invitations, (_, old_row, new_row) => {
+    sent = new_row else return true
+    if old_row is some(open) and sent == Invitation { ..open, is_declined: true } { return true }
     before.is_held_by(sent.plan_id, actor)
   })
 }
@@ -48,7 +50,7 @@ pub fn joins_by_invitation(before: State, after: State, actor: Str, address: Str
   after.memberships.all_changes(before.memberships, (user_id, _, membership) => {
     joined = membership else return true
     offers = before.invitations.all_with_key(it => it.email, address).values()
-    is_invited = offers.any(offer => offer.plan_id == joined.plan_id)
+    is_invited = offers.any(offer => offer.plan_id == joined.plan_id and not offer.is_declined)
     has_started_it =
       not before.plans.has(joined.plan_id) and after.is_held_by(joined.plan_id, actor)
     user_id == actor and (is_invited or has_started_it)
@@ -349,7 +351,11 @@ pub fn only_own_starting_figures(before: State, after: State, actor: Str) -> Boo
 }
 
 // With a figure for another first day, nobody can tell whether a counter or a total was typed.
-pub fn readings_wait_for_starting_figures(before: State, after: State, moved: EarlierStart?) -> Bool {
+pub fn readings_wait_for_starting_figures(
+  before: State,
+  after: State,
+  moved: EarlierStart?,
+) -> Bool {
   after.tallies.all_changes(before.tallies, ((plan_id, _, user_id), old_row, new_row) => {
     if moved?.plan_id == plan_id { return true }
     stored = after.starting_figures.get((plan_id, user_id)) else return true

@@ -33,8 +33,16 @@ pub MembershipIndexes is store.Indexes<Text, Membership> {
 pub data Departure { at: Moment, headcount: Size }
 
 // `name` is what the family sees until the invitation is accepted. `email` is in lower case.
-// `user_id` is the account that had that address when they were invited, if any did.
-pub data Invitation { plan_id: Text, name: UserName, email: Text, user_id: Text? = none }
+// `user_id` is the account that had that address when they were invited, if any did. One that's
+// declined can't be accepted, but stays, since that phone may still share the data.
+pub data Invitation {
+  plan_id: Text,
+  name: UserName,
+  email: Text,
+  user_id: Text? = none,
+  is_declined: Bool = false,
+}
+
 pub data InvitationIndexes { plan: store.Index<Text>, email: store.Index<Text> }
 
 pub InvitationIndexes is store.Indexes<Text, Invitation> {

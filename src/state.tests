@@ -102,7 +102,6 @@ test "only the account holder invites someone" {
     == "only the account holder invites someone"
 }
 
-// These users have no accounts, so the scenes in invitations.tests have the person who is invited.
 test "only the account holder ends an invitation, unless it's accepted" {
   rule = "only the account holder ends an invitation, unless it's accepted"
   var inviting = family()
@@ -110,10 +109,38 @@ test "only the account holder ends an invitation, unless it's accepted" {
   expect broken_rule("ann", from: inviting, db => db.invitations.remove("i")) is none
   expect broken_rule(each("bo", "cy"), from: inviting, db => db.invitations.remove("i")) == rule
 
+  declined = Invitation { ..invitation, is_declined: true }
+  expect broken_rule("bo", from: inviting, db => db.invitations.put("i", declined)) == rule
+
   // Nor can another plan's holder save their own over it.
   inviting.plans.insert("q", held_by("cy"))
   theirs = Invitation { ..invitation, plan_id: "q" }
   expect broken_rule("cy", from: inviting, db => db.invitations.put("i", theirs)) == rule
+}
+
+// These users have no accounts, so an empty address is theirs.
+test "whoever is invited can accept or decline, and nothing else" {
+  (open, joined) = (Invitation { ..invitation, email: "" }, Membership { plan_id: "p" })
+  declined = Invitation { ..open, is_declined: true }
+  var inviting = family()
+  inviting.invitations.insert("i", open)
+  expect broken_rule("cy", from: inviting, db => db.invitations.put("i", declined)) is none
+  expect broken_rule("cy", from: inviting, db => {
+    db.invitations.remove("i")
+    db.memberships.put("cy", joined)
+  }) is none
+
+  expect broken_rule("cy", from: inviting, db => db.invitations.remove("i"))
+    == "only the account holder ends an invitation, unless it's accepted"
+  renamed = Invitation { ..declined, name: "Cy" }
+  expect broken_rule("cy", from: inviting, db => db.invitations.put("i", renamed))
+    == "only the account holder invites someone"
+
+  inviting.invitations.put("i", declined)
+  expect broken_rule("cy", from: inviting, db => db.invitations.put("i", open))
+    == "only the account holder invites someone"
+  expect broken_rule("cy", from: inviting, db => db.memberships.put("cy", joined))
+    == "nobody gets onto a plan unless they start it or accept"
 }
 
 test "only they or the account holder take someone off a plan" {

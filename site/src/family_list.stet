@@ -72,19 +72,22 @@ view InviteeRow(invitee: Invitee) {
     <Avatar name={invitee.name}/>
     <div>
       <strong>{invitee.name}</strong>
+      if invitee.is_declined { " " <span class="badge warning">"Declined"</span> }
       <small>
         if invitee.email is some(address) { "Invited as {address}" } else { "Invited" }
       </small>
     </div>
     if invitee.email is some(address) {
       <span class="row-buttons">
-        <CopyButton
-          class="small"
-          aria-label="Copy a message for {invitee.name}"
-          message="Hi {invitee.name}, please join our phone plan's board, so we can see if the data will last. Sign up as {address} at"
-        >
-          "Copy message"
-        </CopyButton>
+        if not invitee.is_declined {
+          <CopyButton
+            class="small"
+            aria-label="Copy a message for {invitee.name}"
+            message="Hi {invitee.name}, please join our phone plan's board, so we can see if the data will last. Sign up as {address} at"
+          >
+            "Copy message"
+          </CopyButton>
+        }
         <button
           class="ghost small"
           aria-label="Withdraw the invitation to {invitee.name}"

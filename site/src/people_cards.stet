@@ -50,6 +50,7 @@ view PersonRow(person: Person, today: Date, scale: Int) {
 fn last_heard(person: Person, today: Date) -> Text {
   match (person.standing, person.reading) {
     (:invited, _) => "Hasn't joined yet"
+    (:declined, _) => "Declined"
     (:left, _) => "Has left the plan"
     (:member, none) => "No reading this cycle"
     (:member, some(reading)) => "Read {words.ago(reading.day, today)}"

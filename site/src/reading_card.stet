@@ -22,7 +22,8 @@ pub view ReadingCard(board: Board, own: OwnReading?, figure: StartingFigure?) {
         "Your starting figure of {gigabytes.exact(lapsed.amount)} was for {words.day(lapsed.day)}. Save a new one for {words.day(board.cycle.starts)}, or clear it, before you enter a reading."
       </p>
     } else {
-      // What was typed for one cycle mustn't stay in a field for the next, or a counter for a total.
+      // What was typed for one cycle mustn't stay in a field for the next, or a counter for a
+      // total.
       <ReadingForm
         board={board}
         since={own?.latest.day else board.cycle.starts}
