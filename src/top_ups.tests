@@ -133,6 +133,29 @@ test "a top-up in a cycle with no readings doesn't change the next one's first g
   })
 }
 
+// March's 10 GB and 40 more allow 1666 MB a day in April, and Bo's pace was 1405.
+test "a family that lives on top-ups is estimated at last month's pace" with scenarios, test_tabs {
+  (bos_total, estimate) = each((Gb.units(4500), "≈ 27.3 GB"), (Gb.units(45_000), "≈ 32.3 GB"))
+  play(() => {
+    first = with_plan("ann", Terms { ..family_terms, allowance: 10 })
+    _ = relative(first, "bo")
+    top_up(first, 40)
+    wait(24h * 29)
+    report(signed_in("ann"), 3)
+    report(signed_in("bo"), bos_total)
+    wait(24h * 2)
+    ann = signed_in("ann")
+    top_up(ann, 15)
+    wait(24h * 19)
+    report(ann, 2)
+
+    tab = ann.open_tab("/")
+    expect tab.texts(css(".everyone strong"))[0] == "bo"
+    expect tab.texts(css(".everyone .estimated"))[0] == estimate
+    expect tab.is_visible("The pool is 25 GB") and tab.is_visible("It has probably run out")
+  })
+}
+
 test "of top-ups that arrive together, only as many as fit are recorded" with scenarios {
   simulate(only: [], () => play(() => {
     ann = with_plan("ann")
