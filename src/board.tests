@@ -4,6 +4,7 @@ import server/scenarios { TestClient }
 import ../share/cycle { date }
 import ../share/terms { Terms }
 import ./account { signed_in }
+import ./carried_over { carry_over }
 import ./family { own_id }
 import ./heavy_days { flag_day }
 import ./history
@@ -11,6 +12,7 @@ import ./invitations { address, first_offer, relative }
 import ./main { play }
 import ./plans { change_terms, family_terms, own_plan, with_plan }
 import ./readings { report }
+import ./top_ups { top_up }
 
 pub fn board_of(client: TestClient) -> Board {
   client.send(Server.board.current()) else panic("they're on no plan")
@@ -221,6 +223,47 @@ test "a first guess is last cycle's pace, up to the whole of this cycle's allowa
     outlook = board_of(ann).outlook
     expect outlook.at_renewal.likely <= in_mb(allowance)
     expect outlook.pace == min(last_pace, whole)
+  })
+}
+
+type FewTopUps = List<gigabytes.Bought> where it.size <= 2
+data ExtraData { top_ups: FewTopUps, carried: gigabytes.Carried? }
+
+// Returns how many MB it comes to.
+fn add_extra(holder: TestClient, extra: ExtraData) -> Int {
+  for amount in extra.top_ups { top_up(holder, amount) }
+  if extra.carried is some(amount) { carry_over(holder, amount) }
+  extra.top_ups.sum(it => in_mb(it)) + in_mb(extra.carried else 0)
+}
+
+// Ann reads after 657 hours of a cycle from Feb 2. The next has 31 days, and the one after it 30.
+test "the limit on a first guess has the extra data of the cycle that it comes from, and no other" (
+  total: Total,
+  allowance: gigabytes.Allowance,
+  extras: [ExtraData; 3],
+  is_month_skipped: Bool,
+) with scenarios, test_tabs {
+  set_time_limit(5m)
+  play(() => {
+    first = with_plan("ann", Terms { ..family_terms, renewal_day: 2 })
+    first.send(Server.invitations.invite("Gran", address("gran")))
+    report(first, total)
+    extra = add_extra(first, extras[0])
+    wait(15h)
+    if is_month_skipped {
+      _ = add_extra(first, extras[1])
+      wait(24h * 31)
+    }
+
+    ann = signed_in("ann")
+    set_allowance(ann, allowance)
+    _ = add_extra(ann, extras[2])
+
+    days = if is_month_skipped { 30 } else { 31 }
+    share = in_mb(allowance) / days / 2
+    last_pace = (in_mb(total) * 24 + share * 72) / (657 + 72)
+    expect listed(ann, "ann")?.pace == min(last_pace, (in_mb(allowance) + extra) / days)
+    expect listed(ann, "Gran")?.pace == share
   })
 }
 
