@@ -37,10 +37,11 @@ None.
 
 ### The pool
 - The pool is a cycle's allowance, plus its top-ups and carried-over data. The verdict, the run-out
-  dates, what's left and the daily budget go by it. Even shares, first guesses and their limit go by
-  the allowance alone.
-- Recording or removing extra data never changes Known, an estimate of use, or who is named, in this
-  cycle or a later one.
+  dates, what's left and the daily budget go by it. Even shares go by the allowance alone.
+- A first guess is at most this cycle's allowance, plus the top-ups and carried-over data of the cycle
+  that it comes from, divided by this cycle's days.
+- Recording or removing extra data never changes Known, or its own cycle's estimates of use or who is
+  named there. It only changes a later cycle's through that limit.
 - Only the account holder adds or removes a top-up, and only while its cycle runs.
 - Each top-up counts in exactly one cycle, whose dates hold its day. New dates never alter, lose or
   double one.

@@ -15,7 +15,7 @@ pub data Cycle {
   carried_over: Carried? = none,  // It's none until the account holder enters it.
 
   // It's false until a reading or the plan's terms are saved in this cycle. First guesses pass such
-  // a cycle over, so that saving it for its extra data changes no estimate.
+  // a cycle over, so that saving it for its extra data doesn't hide the last pace.
   sets_first_guess: Bool = true,
 }
 

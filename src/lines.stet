@@ -7,6 +7,7 @@ import ./account
 import ./known { known_mb, latest_mb }
 import ./state { Departure, HeavyDay, State }
 import ./tally { Tally }
+import ./top_ups { pool_of }
 import ./usage { Burst, Phone, Sample }
 import ./wall_clock { WallTime }
 
@@ -116,7 +117,7 @@ fn even_share(cycle: Cycle, headcount: Size) -> Size {
 }
 
 // This is all that's taken from an earlier cycle. With no reading there, it's the even share. It's
-// limited to the whole allowance, since that cycle may have ended on a typo.
+// limited to the whole allowance and that cycle's extra data, since it may have ended on a typo.
 fn first_guess(
   db: State,
   viewer: Viewer,
@@ -128,7 +129,8 @@ fn first_guess(
   share = even_share(cycle, headcount)
   last = viewer.guessed_from(db, cycle) else return share
   last_pace = phone_in(last, id, viewer.tally_of(db, last, id), heavy_days, share).pace()
-  min(last_pace, in_mb(cycle.allowance) / cycle.length())
+  extra = pool_of(last, viewer.top_ups(db, last.number)) - last.allowance
+  min(last_pace, in_mb(cycle.allowance + extra) / cycle.length())
 }
 
 fn phone_in(

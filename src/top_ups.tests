@@ -337,7 +337,29 @@ fn take_step(step: Step, ann: TestClient, cy: TestClient) {
   }
 }
 
-test "extra data never changes an estimate of use, and the safe amount always lasts" (steps: Steps)
+fn expect_same_estimates(board: Board, other: Board) {
+  expect board.known == other.known and board.course == other.course
+  expect board.people.map(it => (it.is_me, it.unseen, it.pace))
+    == other.people.map(it => (it.is_me, it.unseen, it.pace))
+  expect board.most_needed?.is_me == other.most_needed?.is_me
+}
+
+// Only the extra data of the cycle that sets the first guess may tell the twins apart, and only by
+// raising that guess. board.tests says how far.
+fn expect_twins_agree(ann: TestClient, cy: TestClient) {
+  (with_extra, without) = (board_of(ann), board_of(cy))
+  past = ann.send(Server.history.past_cycles())
+  if past.first_where(it => not it.readings.is_empty()) is some(last)
+      and last.pool > last.allowance {
+    expect with_extra.known == without.known
+    expect listed(ann, "Gran")?.unseen == listed(cy, "Gran")?.unseen
+    expect with_extra.outlook.pace >= without.outlook.pace
+  } else {
+    expect_same_estimates(with_extra, without)
+  }
+}
+
+test "extra data only changes a later first guess, and the safe amount always lasts" (steps: Steps)
     with scenarios, test_tabs {
   set_time_limit(5m)
   play(() => {
@@ -348,12 +370,10 @@ test "extra data never changes an estimate of use, and the safe amount always la
     for (days, step) in steps {
       wait(24h * days)
       (ann, cy) = (signed_in("ann"), signed_in("cy"))
+      before = board_of(ann)
       take_step(step, ann, cy)
-      (with_extra, without) = (board_of(ann), board_of(cy))
-      expect with_extra.known == without.known and with_extra.course == without.course
-      expect with_extra.people.map(it => (it.is_me, it.unseen, it.pace))
-        == without.people.map(it => (it.is_me, it.unseen, it.pace))
-      expect with_extra.most_needed?.is_me == without.most_needed?.is_me
+      if step is not :read(_) | :move_to(_, _) { expect_same_estimates(board_of(ann), before) }
+      expect_twins_agree(ann, cy)
     }
 
     ann = signed_in("ann")
