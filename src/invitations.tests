@@ -2,9 +2,11 @@ import calls { Edit }
 import test_tabs { becomes_true, css, wait }
 import server/scenarios { TestClient }
 import ../share/cycle { date }
+import ../share/terms { Terms }
 import ./account { joined, signed_in }
 import ./board { board_of, listed }
-import ./family
+import ./family { own_id }
+import ./heavy_days { flag_day }
 import ./main { play }
 import ./plans { with_plan }
 import ./readings { report }
@@ -192,5 +194,88 @@ test "someone who has declined counts among the ten, and in later cycles"
       and e.message.contains("up to 10 people")
     holder.send(Server.invitations.invite("Gran", address("gran")))
     expect board_of(holder).people.size == 10
+  })
+}
+
+// ## Invited back
+
+fn forecast_for(client: TestClient) -> Int { board_of(client).outlook.at_renewal.likely }
+
+// Returns Ann and Bo on March 18, when she has just removed him.
+fn after_heavy_day() -> (TestClient, TestClient) {
+  ann = with_plan("ann", Terms { ..forty, allowance: 30 })
+  bo = relative(ann, "bo")
+  wait(24h * 9)
+  report(bo, 2)
+  flag_day(bo, "2027-03-12", 15)
+  wait(24h * 8)
+  report(ann, 5)
+  ann.send(Server.family.remove(own_id(bo)))
+  (ann, bo)
+}
+
+fn withdraw_all(holder: TestClient) {
+  for it in holder.send(Server.family.everyone()).invited {
+    holder.send(Server.invitations.withdraw(it.id))
+  }
+}
+
+test "someone who is invited back keeps their heavy days" with scenarios, test_tabs {
+  answer = each("none", "accept", "decline")
+  play(() => {
+    (ann, bo) = after_heavy_day()
+    expect listed(ann, "bo")?.unseen.likely == 17_224 and forecast_for(ann) == 29_496
+
+    ann.send(Server.invitations.invite("bo", address("bo")))
+    if answer == "accept" { bo.send(Server.invitations.accept(first_offer(bo))) }
+    if answer == "decline" { bo.send(Server.invitations.decline(first_offer(bo))) }
+    expect listed(ann, "bo")?.unseen.likely == 17_224 and forecast_for(ann) == 32_316
+    tab = ann.open_tab("/")
+    expect tab.texts(css(".everyone .estimated"))[0] == "≈ 17.3 GB"
+    expect tab.is_visible("It may run out around Mar 28")
+
+    withdraw_all(ann)
+    expect forecast_for(ann) == if answer == "accept" { 32_316 } else { 29_496 }
+  })
+}
+
+test "someone who is invited back keeps last month's pace" with scenarios, test_tabs {
+  play(() => {
+    _ = relative(with_plan("ann", forty), "bo")
+    wait(24h * 29)
+    report(signed_in("ann"), 4)
+    report(signed_in("bo"), 33)
+    wait(24h * 11)
+    ann = signed_in("ann")
+    report(ann, 2)
+    ann.send(Server.family.remove(own_id(signed_in("bo"))))
+    ann.send(Server.invitations.invite("bo", address("bo")))
+
+    tab = ann.open_tab("/")
+    expect tab.texts(css(".everyone .estimated"))[0] == "≈ 10.2 GB"
+    expect forecast_for(ann) == 38_678 and tab.is_visible("It could be close")
+  })
+}
+
+test "the coming heavy days of someone who is invited back are listed while they count"
+    with scenarios, test_tabs {
+  play(() => {
+    ann = with_plan("ann")
+    bo = relative(ann, "bo")
+    flag_day(bo, "2027-03-12", 15)
+    ann.send(Server.family.remove(own_id(bo)))
+    expect ann.send(Server.heavy_days.upcoming()).is_empty()
+
+    ann.send(Server.invitations.invite("Bobby", address("bo")))
+    tab = ann.open_tab("/")
+    expect tab.texts(css(".heavy-days li p")) == ["Bobby, ≈ 15.0 GB extra"]
+    bo.send(Server.invitations.decline(first_offer(bo)))
+    expect ann.send(Server.heavy_days.upcoming()).map(it => (it.name, it.is_mine))
+      == [("Bobby", false)]
+    expect forecast_for(ann) == 31_000 + 15_000
+    expect bo.send(Server.heavy_days.upcoming()).is_empty()
+
+    withdraw_all(ann)
+    expect becomes_true(5s, () => tab.count(css(".heavy-days li")) == 0)
   })
 }
