@@ -198,6 +198,8 @@ test "leaving never lowers the use so far, and the leaver's estimate then stands
 
 // ## Generated answers
 
+type Answer = decline | ask_again | accept
+
 // All that the board says about use, whatever order it lists people in.
 fn expect_same_use(board: Board, before: Board) {
   expect board.known == before.known and board.outlook == before.outlook
@@ -221,9 +223,17 @@ test "answering an invitation never changes Known, an estimate or the verdict" (
 
     for (name, invitee) in [("bo", copy clients[1]), ("di", joined("di"))] {
       ann.send(Server.invitations.invite(name, address(name)))
-      before = board_of(ann)
-      invitee.send(Server.invitations.decline(first_offer(invitee)))
-      expect_same_use(board_of(ann), before)
+      (before, flags) = (board_of(ann), ann.send(Server.heavy_days.upcoming()))
+      for answer in Answer.all {
+        match answer {
+          :decline => invitee.send(Server.invitations.decline(first_offer(invitee)))
+          :ask_again => ann.send(Server.invitations.invite(name, address(name)))
+          :accept => invitee.send(Server.invitations.accept(first_offer(invitee)))
+        }
+
+        expect_same_use(board_of(ann), before)
+        expect ann.send(Server.heavy_days.upcoming()) == flags
+      }
     }
   })
 }
