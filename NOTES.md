@@ -58,7 +58,7 @@ None.
 - The person it names is the one whose use since their last reading is most in doubt, among those
   who haven't left.
 - Someone's leaving never lowers what the board says has been used so far.
-- Declining an invitation never changes Known, anyone's estimate or the verdict.
+- Accepting or declining an invitation never changes Known, anyone's estimate or the verdict.
 
 ### The plan
 - Only the account holder changes the allowance or the renewal day.
@@ -145,8 +145,9 @@ None.
   still count, and they're estimated up to the hour they left, with their doubt and their heavy days
   until then. Their even share stays what it was for that many people, while the others' grows.
   The hour goes by the plan's present time zone.
-- A leaver who is invited back is estimated as any invited person is. If that invitation is withdrawn,
-  they're estimated up to the hour they left again, and nothing is added for it.
+- A leaver who is invited back is estimated just as they will be once they accept, with their heavy
+  days and their pace from last cycle. Their coming heavy days are listed, under the invitation's name.
+  If it's withdrawn, they're estimated up to the hour they left again, and nothing is added for it.
 - Nothing is estimated for someone who left before the app began to save that hour.
 - Closing a plan deletes all of its figures, including the starting figures of those who have left.
 - A heavy day is today or within the next 60 days. Each person has one flag for a day, so a second

@@ -21,7 +21,7 @@ The pool is a cycle's allowance, plus its top-ups and any data that was carried 
 For carried-over data, turn on "Unused data carries over" on the Plan screen, and enter your carrier's figure on the board each cycle. The app never guesses it. When the data may not last, the board estimates how much to buy.
 
 ## How it estimates
-Each person is taken to have kept up their pace since their last reading, plus any heavy days that they've flagged. A pace is their total so far, blended with three days of a first guess, which is their pace last cycle or else an even share of the allowance. Heavy days are left out of that total, but only as far as the readings on either side leave room for them, and never more than half of it. A first guess from last cycle is at most this cycle's whole allowance, plus last cycle's top-ups and carried-over data, divided by this cycle's days. So a typo that's left in History can't run away with the forecast. A pace is allowed to be off by 60% with no reading, and by about 20% near a cycle's end. A heavy day may be off by half. Someone who has left is estimated up to the hour they left. Of the rest, whoever has the most GB in doubt today is named. A cycle's own extra data changes none of this.
+Each person is taken to have kept up their pace since their last reading, plus any heavy days that they've flagged. A pace is their total so far, blended with three days of a first guess, which is their pace last cycle or else an even share of the allowance. Heavy days are left out of that total, but only as far as the readings on either side leave room for them, and never more than half of it. A first guess from last cycle is at most this cycle's whole allowance, plus last cycle's top-ups and carried-over data, divided by this cycle's days. So a typo that's left in History can't run away with the forecast. A pace is allowed to be off by 60% with no reading, and by about 20% near a cycle's end. A heavy day may be off by half. Someone who has left is estimated up to the hour they left, unless they're invited back, when they're estimated as a member is. Of the rest, whoever has the most GB in doubt today is named. A cycle's own extra data changes none of this.
 
 Those percentages are rules of thumb. They haven't been fitted to real use, so the range isn't a statistical guarantee.
 
@@ -96,7 +96,7 @@ Saved readings, and the amounts of heavy days and top-ups, can only be opened fo
 - That extra data never changes an estimate of use or who is named in its own cycle, and only changes a later one's through the limit on a first guess. src/top_ups.tests compares a plan with a twin that has none, over generated months. That the safe amount makes the data last, where it can be recorded, rests on this too.
 - That a carried-over figure stays while its first day does, and never comes back.
 - The run-out dates, the daily figures, the chart, History, and that everyone who is invited, has declined or has just left is listed.
-- That leaving never lowers the use so far, that raising a flag never lowers the forecast, and the limit on a first guess. Each is tried on generated cases.
+- That accepting or declining an invitation never changes Known, an estimate or the verdict, that leaving never lowers the use so far, that raising a flag never lowers the forecast, and the limit on a first guess. Each is tried on generated cases.
 - When dates move: that the holder is asked before readings or top-ups come back, that readings come back in the order taken, that a shortened cycle's dates hold the readings that it keeps, and the day or top-up that a refusal names.
 - The limits on people, on a cycle's top-ups and on a heavy day's date, and who may manage accounts.
 - That outsiders learn nothing of a plan's readings, heavy days, extra data or terms, and that not even the holder can tell who has a starting figure. src/access.tests plays a scene with and without each secret, and lists any request that it couldn't make up.

@@ -16,18 +16,31 @@ pub data Flag { day: Date, extra: Extra, note: Note }
 
 pub data ListedFlag { key id: Text, flag: Flag, name: Text, is_mine: Bool }
 
-// Today's and later ones, soonest first. This leaves out anyone who has left.
+// Today's and later ones, soonest first. This leaves out anyone who has left, unless they've been
+// invited back.
 export query upcoming(user: User, db: State, now: Now) -> List<ListedFlag> {
   viewer = access.find_viewer(db, user) else return []
   today = viewer.wall_time(now).day
   var flags = viewer.heavy_days_from(db, today)
-  flags.retain(((_, person_id), _) => db.is_on_plan(person_id, viewer.plan_id))
+  names = names_of_counted(db, viewer)
+  flags.retain(((_, person_id), _) => names.has(person_id))
   flags.map(((day, person_id), saved) => ListedFlag {
     id: "{day} {person_id}",
     flag: shown(day, saved),
-    name: account.name_of(db, person_id),
+    name: names[person_id],
     is_mine: person_id == viewer.id,
   })
+}
+
+// By user id, as the board has them.
+fn names_of_counted(db: State, viewer: Viewer) -> Map<Text, Text> {
+  var names = Map<Text, Text>()
+  for id in viewer.member_ids(db) { names[id] = account.name_of(db, id) }
+  for _, invitation in viewer.invitations(db) {
+    if invitation.user_id is some(id) { names[id] = invitation.name }
+  }
+
+  names
 }
 
 fn shown(day: Date, saved: HeavyDay) -> Flag { Flag { day, extra: saved.extra, note: saved.note } }

@@ -53,7 +53,7 @@ pub fn on_plan(db: State, viewer: Viewer, cycle: Cycle) -> List<Line> {
     lines.push(Line { id, name: account.name_of(db, id), standing: :member, tally, phone })
   }
 
-  // Someone who left and has been asked back may have readings already.
+  // Someone who left and has been asked back is estimated just as they will be once they accept.
   spec members = lines
   for id, invitation in invited {
     invariant listed_mb(lines) + unlisted_mb(unlisted) == unlisted_mb(all_tallies)
@@ -61,8 +61,10 @@ pub fn on_plan(db: State, viewer: Viewer, cycle: Cycle) -> List<Line> {
     invariant every user_id, tally in unlisted { all_tallies.get(user_id) == tally }
     invariant members.is_prefix_of(lines)
 
-    tally = unlisted.swap_remove(invitation.user_id else "") else Tally {}
-    phone = Phone { samples: samples(tally, cycle), usual_pace: even_share(cycle, headcount) }
+    account_id = invitation.user_id else ""
+    tally = unlisted.swap_remove(account_id) else Tally {}
+    guess = first_guess(db, viewer, cycle, account_id, heavy_days, headcount)
+    phone = phone_in(cycle, account_id, tally, heavy_days, guess)
     standing = if invitation.is_declined { Standing.declined } else { Standing.invited }
     lines.push(Line { id, name: invitation.name, standing, tally, phone })
   }
