@@ -242,6 +242,64 @@ test "a new time zone can't leave a top-up after the last day" with scenarios, t
   })
 }
 
+// Returns Ann on April 2, when she has started afresh. Renewal day 5 would bring back her 10 GB
+// from March 30, and then her 1 GB from April 1.
+fn started_afresh() -> TestClient {
+  _ = with_plan("ann", forty)
+  wait(24h * 29)
+  report(signed_in("ann"), 10)
+  wait(24h * 2)
+  ann = signed_in("ann")
+  report(ann, 1)
+  wait(24h)
+  change_terms(ann, Terms { ..forty, renewal_day: 2 })
+  ann
+}
+
+const would_fall = "Readings would come back from History, and ann's total would fall."
+
+test "a refusal promises no day on which a top-up would be in the way" with scenarios, test_tabs {
+  play(() => {
+    ann = started_afresh()
+    top_up(ann, 5)
+    expect change_terms(ann, Terms { ..forty, renewal_day: 5 }) fails e and e.message == would_fall
+
+    wait(24h * 3)
+    tab = save_renewal_day(ann, "5")
+    expect tab.texts(css(".form-error")) == [
+      "These dates would leave the 5 GB top-up from Apr 2 in no cycle. You can remove that top-up on the board.",
+    ]
+
+    tab.click("Board")
+    tab.click("Remove the 5 GB top-up from Apr 2")
+    expect save_renewal_day(ann, "5").is_visible("This cycle runs Apr 5 – May 4.")
+  })
+}
+
+test "with no top-up in the way, a refusal promises the day and keeps to it"
+    with scenarios, test_tabs {
+  play(() => {
+    (ann, on_the_fifth) = (started_afresh(), Terms { ..forty, renewal_day: 5 })
+    expect change_terms(ann, on_the_fifth) fails e
+      and e.message == "{would_fall} You can make this change from Apr 5."
+    wait(24h * 3)
+    change_terms(ann, on_the_fifth)
+  })
+}
+
+// At 09:00 on April 5 in UTC, it's still April 4 in Honolulu.
+test "a day that's promised for a new time zone says whose clock it goes by"
+    with scenarios, test_tabs {
+  play(() => {
+    (ann, moved) = (started_afresh(), Terms { ..forty, renewal_day: 5, zone: "Pacific/Honolulu" })
+    wait(24h * 3)
+    expect change_terms(ann, moved) fails e
+      and e.message.ends_with("from Apr 5. That's by the clock in Pacific/Honolulu.")
+    wait(1h)
+    change_terms(ann, moved)
+  })
+}
+
 test "an earlier first day asks before top-ups come back, though no reading does"
     with scenarios, test_tabs {
   play(() => {
