@@ -19,6 +19,7 @@ import ./family
 import ./top_ups { TopUp }
 import ./carried_over
 import ./starting_figures
+import ./wall_clock { short }
 
 // There are few of each, so that steps often collide. Ann is the account holder.
 type Who = ann | bo | cy
@@ -452,17 +453,21 @@ fn expect_parts_agree(board: Board) {
     == (outlook.at_renewal.likely >= board.pool.units * 10)
 }
 
+fn model_after(renewal: Renewal, steps: [Step]) -> Model {
+  ann = with_plan("ann", terms_for(renewal, :utc))
+  var clients: List<TestClient> = [copy ann, relative(ann, "bo"), relative(ann, "cy")]
+  running = Period { ..period_around(today_in(:utc), renewal), is_used: true }
+  var model = Model { renewal, running }
+  for step in steps {
+    take_step(step, edit model, edit clients)
+    compare(model, clients)
+  }
+
+  model
+}
+
 fn play_steps(renewal: Renewal, steps: [Step]) {
-  play(() => {
-    ann = with_plan("ann", terms_for(renewal, :utc))
-    var clients: List<TestClient> = [copy ann, relative(ann, "bo"), relative(ann, "cy")]
-    running = Period { ..period_around(today_in(:utc), renewal), is_used: true }
-    var model = Model { renewal, running }
-    for step in steps {
-      take_step(step, edit model, edit clients)
-      compare(model, clients)
-    }
-  })
+  play(() => { _ = model_after(renewal, steps) })
 }
 
 test "the server agrees with a plain model" (renewal: Renewal, steps: Steps)
@@ -706,4 +711,90 @@ test "the server agrees with the model as readings move or are taken back under 
     :save_figure(:bo, 2),
     :enter_now(:bo, 1),
   ])
+}
+
+// ## Days that refusals promise
+
+// `begins` is when the day after the refused dates begins, as the holder would read the message.
+data Refused { renewal: Renewal, place: Place, message: Text, begins: Moment, is_promised: Bool }
+
+// Tries every renewal day in every zone.
+fn refusals(model: Model, holder: TestClient) -> List<Refused> {
+  var found = List<Refused>()
+  for renewal in Renewal.all {
+    for place in Place.all {
+      terms = terms_for(renewal, place)
+      _ = holder.send(Server.plans.choices_for(terms)) catch e {
+        change = Edit.of(terms_for(model.renewal, model.place), terms)
+        expect holder.send(Server.plans.set_terms(change)) fails same and same.message == e.message
+
+        day = period_around(today_in(place), renewal).renews
+        is_promised = e.message.contains("You can make this change")
+        expect is_promised == e.message.contains("this change from {short(day)}.")
+        clock = if is_promised and not e.message.contains(place.zone) { model.place } else { place }
+        begins = day.start_of_day() - 1h * clock.offset
+        found.push(Refused { renewal, place, message: e.message, begins, is_promised })
+      }
+    }
+  }
+
+  found
+}
+
+// Ann waits for the first and last hours of each such day, and enters nothing meanwhile.
+fn expect_promises_kept(take model: Model) {
+  ann = signed_in("ann")
+  (refused, removable) = (refusals(model, ann), board_of(ann).top_ups)
+  for it in refused {
+    expect it.message.contains("You can remove")
+      == removable.any(one => it.message.contains("the {gigabytes.exact(one.amount)} top-up"))
+  }
+
+  var tries = List<(Moment, Int)>(), goes_through = List.filled(refused.size, true)
+  for i, it in refused { tries.extend([(it.begins, i), (it.begins + 23h + 50m, i)]) }
+  for (at, i) in tries.sorted() {
+    if at > Clock.now() { wait(at - Clock.now()) }
+    model.renew()
+    it = refused[i]
+    for has_renewed in [false, true] {
+      var trial = copy model
+      if not trial.set_terms(it.renewal, it.place, has_renewed) { goes_through[i] = false }
+    }
+
+    if it.is_promised {
+      expect signed_in("ann")
+        .send(Server.plans.choices_for(terms_for(it.renewal, it.place))) succeeds
+    }
+  }
+
+  // A top-up from before the new first day is the one refusal that isn't about waiting.
+  for i, it in refused {
+    expect it.is_promised == goes_through[i] or (goes_through[i] and it.message.contains("top-up"))
+  }
+}
+
+type Turn = renew_on(Renewal) | zone(Place) | pause(Pause)
+
+// Each reading is lower than the last, so that bringing two back together is refused.
+data Round { is_read: Bool, turn: Turn, top_up: Back? }
+type Rounds = List<Round> where 2 <= it.size <= 5
+
+test "a refusal promises a day just when the change would go through on it" (
+  renewal: Renewal,
+  rounds: Rounds,
+) with scenarios, test_tabs {
+  set_time_limit(5m)
+  var steps = List<Step>()
+  for i, round in rounds {
+    if i < 2 or round.is_read { steps.push(:enter_now(:bo, 4 - i)) }
+    steps.push(match round.turn {
+      :renew_on(day) => :renew_on(day)
+      :zone(place) => :set_place(place)
+      :pause(pause) => :pause(pause)
+    })
+
+    if round.top_up is some(back) { steps.push(:top_up(:ann, back)) }
+  }
+
+  play(() => expect_promises_kept(model_after(renewal, steps)))
 }
