@@ -62,6 +62,7 @@ None.
 
 ### The plan
 - Only the account holder changes the allowance or the renewal day.
+- A day that a refusal promises is one on which the change goes through, if nothing is entered meanwhile.
 - Nobody gets onto a plan unless they started it, or were invited and accepted.
 - Only I or the account holder can take me off a plan, and the holder is always on it.
 - Only the account holder can end an invitation, unless it's accepted. Only whoever is invited can
@@ -109,7 +110,10 @@ None.
   sets the first guess. With no top-up either, it leaves History.
 - New dates are refused if someone's total would fall, or a reading would lie after the new last day.
   So is a later first day that a closed cycle already has, which only an earlier release's data
-  allows. The refusal says why, and from which day the change can be made.
+  allows. The refusal says why.
+- A refusal names the day after the dates that were refused, if the same terms would be accepted all
+  through that day, whatever the holder then chose. Otherwise it names none, and nor does one for a
+  top-up from before the new first day. With a new time zone, it says that the day is that zone's.
 - The holder is asked before new dates close a cycle, give its readings a later first day, or bring
   readings or top-ups back. If their answer no longer fits when the change arrives, or there's none,
   it's refused, and they're asked when they retry.
@@ -121,8 +125,9 @@ None.
   since it was typed.
 - If a cycle closes, its top-ups from the new first day on go to the fresh one. An earlier first day
   brings back those within the new dates.
-- New dates that would leave a top-up in no cycle are refused, naming its amount and day. Top-ups
-  alone never close a cycle, and one is never handed to a cycle that had already closed.
+- New dates that would leave a top-up in no cycle are refused, naming its amount and day. If it's in
+  the running cycle, the refusal says that the holder can remove it. Top-ups alone never close a
+  cycle, and one is never handed to a cycle that had already closed.
 - "Unused data carries over" is on the Plan screen, and is off at first. While it's on, each cycle's
   board says that none is counted yet, until the holder enters a figure from 0 to 10,000 GB. A new
   figure replaces the last. Turning it off clears this cycle's figure, and no other.

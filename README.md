@@ -86,6 +86,7 @@ Saved readings, and the amounts of heavy days and top-ups, can only be opened fo
 
 ### Checked as the program runs
 - Only staff set someone else's name.
+- A refusal of new dates only names a day once the same change has been tried for that day, on a copy of the plan's rows.
 - A closed plan leaves no members, invitations or record of who left.
 - A list of readings never falls, whether it's built or loaded. For those that src/tally.stet builds, that's proved too.
 
@@ -97,7 +98,7 @@ Saved readings, and the amounts of heavy days and top-ups, can only be opened fo
 - That a carried-over figure stays while its first day does, and never comes back.
 - The run-out dates, the daily figures, the chart, History, and that everyone who is invited, has declined or has just left is listed.
 - That accepting or declining an invitation never changes Known, an estimate or the verdict, that leaving never lowers the use so far, that raising a flag never lowers the forecast, and the limit on a first guess. Each is tried on generated cases.
-- When dates move: that the holder is asked before readings or top-ups come back, that readings come back in the order taken, that a shortened cycle's dates hold the readings that it keeps, and the day or top-up that a refusal names.
+- When dates move: that the holder is asked before readings or top-ups come back, that readings come back in the order taken, that a shortened cycle's dates hold the readings that it keeps, and the top-up that a refusal names. src/model.tests also waits for each day that a refusal promises, and tries the change again.
 - The limits on people, on a cycle's top-ups and on a heavy day's date, and who may manage accounts.
 - That outsiders learn nothing of a plan's readings, heavy days, extra data or terms, and that not even the holder can tell who has a starting figure. src/access.tests plays a scene with and without each secret, and lists any request that it couldn't make up.
 - That the page shows estimates apart from readings, and asks about a reading or a carried-over figure that looks too large.

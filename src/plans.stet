@@ -13,6 +13,7 @@ import ./reopening
 import ./rules { EarlierStart }
 import ./same_readings
 import ./state { Membership, Plan, State }
+import ./top_ups { TopUp }
 import ./wall_clock { short, wall_time }
 
 pub data Overview {
@@ -123,8 +124,11 @@ export mutation set_terms(
   moved = running.under(terms, wall_time(tx.now, terms.zone).day)
   choices = choices_between(running, moved, db, viewer)
   outcome = if agreed is some(it) and choices.has(it) { agreed } else { copy choices.last() }
+  unmoved = db.dated_rows_of(viewer.plan_id)  // A refusal leaves `db` partly edited.
   db.plans.put(viewer.plan_id, Plan { ..viewer.plan, terms })
-  move_dates(edit db, viewer, running, moved, outcome)
+  _ = move_dates(edit db, viewer, running, moved, outcome) catch obstacle {
+    fail explained(obstacle, unmoved, viewer, terms, tx.now)
+  }
 
   // This comes last so that dates which can't be had are refused for that. Failing saves nothing.
   if outcome is not none and outcome != agreed {
@@ -143,13 +147,28 @@ export mutation set_terms(
 export query choices_for(user: User, db: State, now: Now, terms: Terms) -> List<Outcome> {
   viewer = access.holder(db, user)
   check_zone(terms.zone)
-  running = viewer.cycle(db, now)
-  moved = running.under(terms, wall_time(now, terms.zone).day)
+
+  // Nobody is asked about dates that would be refused.
+  dry_run(db, viewer, terms, now, choices => copy choices.last()) catch obstacle {
+    fail explained(obstacle, db, viewer, terms, now)
+  }
+}
+
+// Tries these terms on a copy, as if they were saved at `at`. Returns the holder's choices.
+fn dry_run(
+  db: State,
+  viewer: Viewer,
+  terms: Terms,
+  at: Moment,
+  choose: fn([Outcome]) -> Outcome?,
+) -> List<Outcome> {
+  running = viewer.cycle(db, at)
+  moved = running.under(terms, wall_time(at, terms.zone).day)
   choices = choices_between(running, moved, db, viewer)
   var trial = db.dated_rows_of(viewer.plan_id)
 
-  // allow(lost-edit): it's a dry run, so that nobody is asked about dates that would be refused.
-  move_dates(edit trial, viewer, running, moved, copy choices.last())
+  // allow(lost-edit): all that matters is whether it fails.
+  move_dates(edit trial, viewer, running, moved, choose(choices))
   choices
 }
 
@@ -190,7 +209,10 @@ fn choices_between(running: Cycle, moved: Cycle, db: State, viewer: Viewer) -> L
   }
 }
 
-// Saves the running cycle's new dates, or fails if they can't be had. `outcome` is one of the
+// Why new dates can't be had.
+type Obstacle = falling_total(user_id: Text) | late_reading | stray_top_up(TopUp) | repeated_cycle
+
+// Saves the running cycle's new dates, or fails with an Obstacle. `outcome` is one of the
 // holder's choices, or none if there were none.
 fn move_dates(edit db: State, viewer: Viewer, running: Cycle, moved: Cycle, outcome: Outcome?) {
   spec plan_id = viewer.plan_id
@@ -251,16 +273,15 @@ fn move_dates(edit db: State, viewer: Viewer, running: Cycle, moved: Cycle, outc
   db.gather_top_ups(viewer.plan_id, next)
   if next.starts < running.starts {
     _ = viewer.bring_back_readings(edit db, next) catch fall {
-      name = account.name_of(db, fall.user_id)
-      fail too_soon("Readings would come back from History, and {name}'s total would fall.", next)
+      fail Obstacle.falling_total(fall.user_id)
     }
   }
 
   if not viewer.tallies(db, next.number).all((_, tally) => tally.is_within(next)) {
-    fail too_soon("A reading would lie after this cycle's new last day.", next)
+    fail Obstacle.late_reading
   }
 
-  check_top_ups(db, viewer, next)
+  check_top_ups(db, viewer)
   if not next.has_dates_of(running) { check_no_repeat(next, viewer.saved_cycles(db)) }
 }
 
@@ -334,24 +355,59 @@ fn check_no_repeat(next: Cycle, saved: [Cycle]) {
 
   for closed in saved {
     if closed.number == next.number { continue }
-    if closed.starts == next.starts or closed.starts >= next.renews {
-      fail too_soon("That would start a closed cycle over, without its readings.", next)
-    }
+    if closed.starts == next.starts or closed.starts >= next.renews { fail Obstacle.repeated_cycle }
   }
 }
 
-fn check_top_ups(db: State, viewer: Viewer, next: Cycle) {
+fn check_top_ups(db: State, viewer: Viewer) {
   key = db.stray_top_up(viewer.plan_id) else return
   stray = viewer.top_up(db, key) else panic("a top-up can be opened by its own plan")
-  (amount, day) = (gigabytes.exact(stray.amount), short(stray.day))
-  why = "These dates would leave the {amount} top-up from {day} in no cycle."
-  if stray.day >= next.renews { fail too_soon(why, next) }
-  fail calls.invalid(why)
+  fail Obstacle.stray_top_up(stray)
 }
 
-// Once the dates that were refused are over, the same terms give others.
-fn too_soon(why: Str, refused: Cycle) -> CallError {
-  calls.invalid("{why} You can make this change from {short(refused.renews)}.")
+// `db` has the plan's rows as they were before these terms were tried.
+fn explained(
+  obstacle: Obstacle,
+  db: State,
+  viewer: Viewer,
+  terms: Terms,
+  now: Moment,
+) -> CallError {
+  var message: Text = match obstacle {
+    :falling_total(user_id) => "Readings would come back from History, and {account.name_of(db, user_id)}'s total would fall."
+    :late_reading => "A reading would lie after this cycle's new last day."
+    :stray_top_up(stray) => "These dates would leave the {gigabytes.exact(stray.amount)} top-up from {short(stray.day)} in no cycle."
+    :repeated_cycle => "That would start a closed cycle over, without its readings."
+  }
+
+  running = viewer.cycle(db, now)
+  refused = running.under(terms, wall_time(now, terms.zone).day)
+  if obstacle is :stray_top_up(stray) {
+    if viewer.top_ups(db, running.number).has(stray) {
+      message += " You can remove that top-up on the board."
+    }
+
+    if stray.day < refused.starts { return calls.invalid(message) }
+  }
+
+  // Once the dates that were refused are over, the same terms give others.
+  if goes_through_on(refused.renews, db, viewer, terms) {
+    message += " You can make this change from {short(refused.renews)}."
+    if terms.zone != viewer.plan.terms.zone { message += " That's by the clock in {terms.zone}." }
+  }
+
+  calls.invalid(message)
+}
+
+// Whether these terms would be accepted all through `day` in their zone, whatever the holder then
+// chose. The plan may renew partway through it, by its own zone, so both ends are tried. If the
+// first choice is accepted, so is the last.
+fn goes_through_on(day: Date, db: State, viewer: Viewer, terms: Terms) -> Bool {
+  for at in wall_clock.ends_of(day, terms.zone) {
+    _ = dry_run(db, viewer, terms, at, choices => copy choices.first()) catch _ { return false }
+  }
+
+  true
 }
 
 fn check_zone(name: Str) {

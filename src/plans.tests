@@ -116,9 +116,10 @@ test "a closed cycle that overlaps from an earlier release isn't started over, b
   db.save_cycle("p", running)
   viewer = viewer_in(db, "ann")
 
-  var trial = copy db
-  expect move_dates(edit trial, viewer, running, Cycle { ..march(), number: 3 }, none) fails e
-    and e.message.starts_with("That would start a closed cycle over")
+  now = date("2027-03-10").start_of_day()
+  expect dry_run(db, viewer, family_terms, now, _ => none) fails e
+    and explained(e, db, viewer, family_terms, now).message
+      == "That would start a closed cycle over, without its readings. You can make this change from Apr 1."
 
   earlier = cycle_around(date("2027-03-10"), Terms { ..family_terms, renewal_day: 19 }, 3)
   expect choices_between(running, earlier, db, viewer) == [:brings_back]

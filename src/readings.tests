@@ -412,7 +412,7 @@ test "a new time zone can't go back over a renewal" with scenarios, test_tabs {
     honolulu = Terms { ..family_terms, zone: "Pacific/Honolulu" }
     expect change_terms(ann, honolulu) fails e
       and e.message
-        == "A reading would lie after this cycle's new last day. You can make this change from Mar 1."
+        == "A reading would lie after this cycle's new last day. You can make this change from Mar 1. That's by the clock in Pacific/Honolulu."
     wait(1h)
     change_terms(ann, honolulu)
     expect latest(ann).total == 5

@@ -190,8 +190,9 @@ test "a later first day splits the top-ups if the plan renewed, and going back j
 
     tab = save_renewal_day(ann, "20")
     tab.click("The day was wrong")
-    expect tab.texts(css(".form-error"))
-      == ["These dates would leave the 2 GB top-up from Feb 15 in no cycle."]
+    expect tab.texts(css(".form-error")) == [
+      "These dates would leave the 2 GB top-up from Feb 15 in no cycle. You can remove that top-up on the board.",
+    ]
     expect board_of(ann) == first and ann.send(Server.plans.overview()).terms.renewal_day == 10
 
     tab.click("Save")
@@ -235,7 +236,9 @@ test "a new time zone can't leave a top-up after the last day" with scenarios, t
     top_up(ann, 5)
     honolulu = Terms { ..forty, zone: "Pacific/Honolulu" }
     expect change_terms(ann, honolulu) fails e
-      and e.message.ends_with("from Mar 1 in no cycle. You can make this change from Mar 1.")
+      and e.message.ends_with(
+        "from Mar 1 in no cycle. You can remove that top-up on the board. You can make this change from Mar 1. That's by the clock in Pacific/Honolulu."
+      )
     wait(1h)
     change_terms(ann, honolulu)
     expect board_of(ann).pool == 45
@@ -297,6 +300,17 @@ test "a day that's promised for a new time zone says whose clock it goes by"
       and e.message.ends_with("from Apr 5. That's by the clock in Pacific/Honolulu.")
     wait(1h)
     change_terms(ann, moved)
+  })
+}
+
+// At 10:00 on March 1 in UTC, March 2 begins in Kiritimati, and it's February 28 in Pago Pago.
+test "a refusal doesn't offer to remove a top-up whose cycle has ended" with scenarios, test_tabs {
+  play(() => {
+    ann = with_plan("ann", Terms { ..forty, renewal_day: 2, zone: "Pacific/Kiritimati" })
+    top_up(ann, 5)
+    wait(1h)
+    expect change_terms(ann, Terms { ..forty, zone: "Pacific/Pago_Pago" }) fails e
+      and e.message.contains("from Mar 1 in no cycle. You can make this change from Mar 1.")
   })
 }
 

@@ -13,6 +13,13 @@ pub fn wall_time(now: Moment, zone: Str) -> WallTime {
   WallTime { day: local.date, hour: local.time.hour }
 }
 
+// The first and last moments of a day in that zone.
+pub fn ends_of(day: Date, zone: Str) -> [Moment; 2] {
+  clock = tzdata.load(zone) else panic("a plan's zone is checked as it's saved")
+  next = day.plus_days(1) else panic("the year is from 1 to 9998")
+  [clock.start_of_day(day), clock.start_of_day(next) - 1ms]
+}
+
 // How a refusal writes a day, as in "Mar 5".
 pub fn short(day: Date) -> Text { format("%b %-d", day.start_of_day()) }
 
