@@ -29,6 +29,7 @@ pub fn on_plan(db: State, viewer: Viewer, cycle: Cycle) -> List<Line> {
   (member_ids, invited) = (viewer.member_ids(db), viewer.invitations(db))
   last_cycle = viewer.guessed_from(db, cycle)
   heavy_days = viewer.heavy_days_from(db, min(cycle.starts, last_cycle?.starts else cycle.starts))
+  limit = guess_limit(db, viewer, cycle, last_cycle)
   (headcount, departures) = (viewer.headcount(db), viewer.departures_from(db, cycle.starts))
 
   // Each tally is taken out of this as it's given a line.
@@ -48,7 +49,7 @@ pub fn on_plan(db: State, viewer: Viewer, cycle: Cycle) -> List<Line> {
     }
 
     tally = unlisted.swap_remove(id) else Tally {}
-    guess = first_guess(db, viewer, cycle, id, heavy_days, headcount)
+    guess = first_guess(db, viewer, cycle, id, heavy_days, headcount, limit)
     phone = phone_in(cycle, id, tally, heavy_days, guess)
     lines.push(Line { id, name: account.name_of(db, id), standing: :member, tally, phone })
   }
@@ -63,7 +64,7 @@ pub fn on_plan(db: State, viewer: Viewer, cycle: Cycle) -> List<Line> {
 
     account_id = invitation.user_id else ""
     tally = unlisted.swap_remove(account_id) else Tally {}
-    guess = first_guess(db, viewer, cycle, account_id, heavy_days, headcount)
+    guess = first_guess(db, viewer, cycle, account_id, heavy_days, headcount, limit)
     phone = phone_in(cycle, account_id, tally, heavy_days, guess)
     standing = if invitation.is_declined { Standing.declined } else { Standing.invited }
     lines.push(Line { id, name: invitation.name, standing, tally, phone })
@@ -75,7 +76,7 @@ pub fn on_plan(db: State, viewer: Viewer, cycle: Cycle) -> List<Line> {
     standing: :left,
     tally,
     phone: if departures.get(id) is some(departure) {
-      guess = first_guess(db, viewer, cycle, id, heavy_days, departure.headcount)
+      guess = first_guess(db, viewer, cycle, id, heavy_days, departure.headcount, limit)
       Phone {
         ..phone_in(cycle, id, tally, heavy_days, guess),
         left_at: hour_in(cycle, viewer.wall_time(departure.at)),
@@ -118,8 +119,14 @@ fn even_share(cycle: Cycle, headcount: Size) -> Size {
   in_mb(cycle.allowance) / cycle.length() / headcount
 }
 
-// This is all that's taken from an earlier cycle. With no reading there, it's the even share. It's
-// limited to the whole allowance and that cycle's extra data, since it may have ended on a typo.
+// The cycle that a first guess comes from may have ended on a typo. So nobody is guessed to use
+// more than the whole allowance and that cycle's extra data.
+fn guess_limit(db: State, viewer: Viewer, cycle: Cycle, last_cycle: Cycle?) -> Size {
+  extra = last_cycle.map(last => pool_of(last, viewer.top_ups(db, last.number)) - last.allowance)
+  in_mb(cycle.allowance + (extra else 0)) / cycle.length()
+}
+
+// This is all that's taken from an earlier cycle. With no reading there, it's the even share.
 fn first_guess(
   db: State,
   viewer: Viewer,
@@ -127,12 +134,12 @@ fn first_guess(
   id: Str,
   heavy_days: Map<(Date, Text), HeavyDay>,
   headcount: Size,
+  limit: Size,
 ) -> Size {
   share = even_share(cycle, headcount)
   last = viewer.guessed_from(db, cycle) else return share
   last_pace = phone_in(last, id, viewer.tally_of(db, last, id), heavy_days, share).pace()
-  extra = pool_of(last, viewer.top_ups(db, last.number)) - last.allowance
-  min(last_pace, in_mb(cycle.allowance + extra) / cycle.length())
+  min(last_pace, limit)
 }
 
 fn phone_in(
