@@ -87,7 +87,10 @@ pub fn on_plan(db: State, viewer: Viewer, cycle: Cycle) -> List<Line> {
     },
   })
 
+  // These steps keep the proof about those who have left quick.
   prove listed_mb(leavers) == unlisted_mb(unlisted)
+  prove every line in leavers { line.standing is :left and line.agrees() }
+  prove every line in leavers { unlisted.get(line.id) == line.tally }
   prove every line in leavers { is_faithful(line, db, viewer.plan_id, cycle.number) }
   lines + leavers
 }
