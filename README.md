@@ -6,24 +6,45 @@ A board for a family that shares mobile data. Everyone types in their own phone'
     stet test           # runs the tests
     stet prove          # proves the claims
 
-It needs no settings. Create an account, with the code that the terminal prints in place of a mail, and start a plan. That makes you its account holder, and you invite the others from the Plan screen. Someone who declines keeps counting in the forecast until you withdraw their invitation. Only an ASCII address can be invited, though an account can be made with one such as josé@example.com. One server can hold many families. NOTES.md has the rules, and who may do what.
+It needs no settings. Create an account, with the code that the terminal prints in place of a mail, and start a plan. That makes you its account holder, and you invite the others from the Plan screen. An invitation sends no mail. Whoever is invited counts in the forecast at once, since their phone is using data, and even if they decline, they count until you withdraw it. One server can hold many families. NOTES.md has the rules, and who may do what.
 
 ## A counter that doesn't reset
 Most iPhones keep counting when the plan renews. Under "Your reading", open "My phone's counter doesn't reset" and save a starting figure, which is what your counter showed when the cycle began. Then type the counter as it's shown, and the page saves the difference as your total. The rest of the family only sees that total.
 
 **A starting figure is for one cycle.** When the plan renews, or the first day moves, you can't enter a reading until you've replaced or cleared it. The app never guesses it from your last counter.
 
-**Check the figure before you use it.** One that's mistyped or badly guessed can't be taken out of readings that are an hour old. Correcting it only affects later readings, and your total still can't fall until the plan renews.
-
 ## Extra data
-The pool is a cycle's allowance, plus its top-ups and any data that was carried over. The account holder records a top-up from the board, up to 30 in a cycle. **A top-up lasts until the plan renews,** even if your carrier lets it run on for longer. To count what's left of one, enter that as carried-over data in the next cycle.
+The pool is a cycle's allowance, plus its top-ups and any data that was carried over. The account holder records a top-up from the board.
 
 For carried-over data, turn on "Unused data carries over" on the Plan screen, and enter your carrier's figure on the board each cycle. The app never guesses it. When the data may not last, the board estimates how much to buy.
 
 ## How it estimates
 Each person is taken to have kept up their pace since their last reading, plus any heavy days that they've flagged. A pace is their total so far, blended with three days of a first guess, which is their pace last cycle or else an even share of the allowance. Heavy days are left out of that total, but only as far as the readings on either side leave room for them, and never more than half of it. A first guess from last cycle is at most this cycle's whole allowance, plus last cycle's top-ups and carried-over data, divided by this cycle's days. So a typo that's left in History can't run away with the forecast. A pace is allowed to be off by 60% with no reading, and by about 20% near a cycle's end. A heavy day may be off by half. Someone who has left is estimated up to the hour they left, unless they're invited back, when they're estimated as a member is. Of the rest, whoever has the most GB in doubt today is named. A cycle's own extra data changes none of this.
 
-Those percentages are rules of thumb. They haven't been fitted to real use, so the range isn't a statistical guarantee.
+## Limits
+**Sizes**
+- A person is on one plan at a time. A plan has up to 10 people, counting those who are invited or have declined.
+- Amounts are in GB to two places, and go up to 10,000. An allowance, a top-up or a heavy day is at least 0.01 GB.
+- A person can enter 500 readings in a cycle, and the holder can record top-ups until it has 30. An earlier first day can bring back more of either.
+- A heavy day is today or within the next 60 days. It can have up to 1,000 GB, and a note of 80 characters.
+- History shows the last 24 cycles.
+
+**Mistakes that stay**
+- You can only take back your latest reading, and only for an hour, or until the cycle ends if that's sooner. After that, your total can't fall until the plan renews, and a typo can stay in History.
+- Correcting a starting figure only affects later readings, so check it before you use it.
+- A second flag for a day replaces your first with no warning.
+- Someone who was let in by mistake stays in the estimate until the renewal.
+- Someone who was removed can still change the name that the board and History show.
+
+**Where the forecast can mislead**
+- Its percentages are rules of thumb. They haven't been fitted to real use, so the range isn't a statistical guarantee.
+- After the first day moves earlier, a total that was counted from the later day replaces the one that comes back from History. What was used before the later day is then missed.
+- When someone leaves, the others' even share grows for past days too.
+- A reading as of an earlier day counts as taken at noon, so half of that day's flag can count twice.
+- A top-up ends when the plan renews, even if your carrier lets it run on. To count what's left of one, enter that as carried-over data in the next cycle.
+
+**Addresses**
+- An address such as josé@example.com or a/b=c@example.com can sign up, but can't be invited.
 
 ## What's proved, and what's only tested
 The proofs start at the request that the server gets, and stop at its reply. So apart from the counter's arithmetic, **the page is only tested,** including that it sends what you typed. They don't rule out a request that panics, and they trust Stet's store and sign-in.
