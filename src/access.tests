@@ -7,17 +7,21 @@ import ../share/cycle { date }
 import ../share/starting_figure { StartingFigure }
 import ../share/terms { Terms }
 import ./account { joined, signed_in }
-import ./board { Person, board_of }
-import ./carried_over { carry_over }
-import ./family { own_id }
-import ./heavy_days { Flag, flag_day }
-import ./invitations { address, first_offer, relative }
+import ./board { Person }
+import ./carried_over
+import ./family
+import ./heavy_days { Flag }
+import ./helpers {
+  address, board_of, carry_over, family_terms, first_offer, flag_day, own_id, own_plan, relative,
+  report, start_from, top_up, with_plan,
+}
+import ./invitations
 import ./main { play }
 import ./people { invited }
-import ./plans { family_terms, own_plan, with_plan }
-import ./readings { Latest, report }
-import ./starting_figures { start_from }
-import ./top_ups { top_up }
+import ./plans
+import ./readings { Latest }
+import ./starting_figures
+import ./top_ups
 
 // For tests of rows that only an earlier release could have saved.
 pub fn viewer_in(db: State, id: Str) -> Viewer {

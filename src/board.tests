@@ -4,37 +4,15 @@ import server/scenarios { TestClient }
 import ../share/cycle { date }
 import ../share/terms { Terms }
 import ./account { signed_in }
-import ./carried_over { carry_over }
-import ./family { own_id }
-import ./heavy_days { flag_day }
+import ./family
+import ./helpers {
+  address, board_of, carry_over, change_terms, family_terms, first_offer, flag_day, listed,
+  mid_cycle, own_id, own_plan, relative, report, top_up, with_plan,
+}
 import ./history
-import ./invitations { address, first_offer, relative }
+import ./invitations
 import ./main { play }
-import ./plans { change_terms, family_terms, own_plan, with_plan }
-import ./readings { report }
-import ./top_ups { top_up }
-
-pub fn board_of(client: TestClient) -> Board {
-  client.send(Server.board.current()) else panic("they're on no plan")
-}
-
-pub fn listed(client: TestClient, name: Str) -> Person? {
-  copy try board_of(client).people.first_where(it => it.name == name)
-}
-
-// Returns Ann and Bo at noon on March 1, which is 12.5 days into a cycle of 28. An even share of
-// their 28 GB is 500 MB a day.
-// - Ann read 8 GB after 10.5 days. Her pace is (8000 + 3 × 500) / 13.5 = 703 MB, give or take 25%.
-// - Bo read 1.5 GB after 4.5 days. His is (1500 + 3 × 500) / 7.5 = 400 MB, give or take 33%.
-pub fn mid_cycle() -> (TestClient, TestClient) {
-  ann = with_plan("ann", Terms { ..family_terms, allowance: 28, renewal_day: 17 })
-  bo = relative(ann, "bo")
-  report(ann, 2, day: "2027-02-19")
-  report(ann, 8, day: "2027-02-27")
-  report(bo, 1.5, day: "2027-02-21")
-  wait(3h)
-  (ann, bo)
-}
+import ./plans
 
 test "the board combines readings from different days" with scenarios, test_tabs {
   play(() => {

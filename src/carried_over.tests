@@ -3,18 +3,11 @@ import server/scenarios { TestClient }
 import ../share/cycle { date }
 import ../share/terms { Terms }
 import ./account { signed_in }
-import ./board { board_of }
-import ./invitations { relative }
-import ./main { play }
-import ./plans { change_terms, with_plan }
-import ./readings { report, save_renewal_day }
-import ./top_ups { forty, parts_shown, past_pools, running_pool, running_short, top_up }
-
-// Turns the setting on, and enters the figure for the cycle that's running.
-pub fn carry_over(holder: TestClient, amount: Carried) {
-  holder.send(Server.carried_over.turn(true))
-  holder.send(Server.carried_over.enter(board_of(holder).cycle.starts, amount))
+import ./helpers {
+  board_of, carry_over, change_terms, forty, parts_shown, past_pools, relative, report,
+  running_pool, running_short, save_renewal_day, top_up, with_plan,
 }
+import ./main { play }
 
 test "only the holder turns it on or enters a figure, and only while it's on" with scenarios {
   play(() => {

@@ -2,13 +2,9 @@ import test_tabs { BrowserTab, css, wait }
 import server/scenarios
 import ../share/gigabytes { Allowance, Gb, Total }
 import ../share/terms { Terms }
-import ./board { mid_cycle }
-import ./heavy_days { flag_day }
+import ./helpers { family_terms, flag_day, mid_cycle, report, running_short, top_up, with_plan }
 import ./history
 import ./main { play }
-import ./plans { family_terms, with_plan }
-import ./readings { report }
-import ./top_ups { running_short, top_up }
 
 fn points_of(tab: BrowserTab, shape: Str) -> Text { tab.attribute(css(shape), "points") else "" }
 

@@ -4,17 +4,15 @@ import server/scenarios { TestClient }
 import ../share/gigabytes { Gb, in_mb }
 import ../share/terms { Terms }
 import ./account { joined }
-import ./board { Board, board_of, listed }
-import ./heavy_days { flag_day }
-import ./invitations { address, first_offer, relative }
-import ./main { play }
-import ./plans { family_terms, own_plan, with_plan }
-import ./readings { report }
-
-pub fn own_id(client: TestClient) -> Text {
-  members = client.send(Server.family.everyone()).members
-  copy (members.first_where(it => it.is_me) else panic("not listed")).id
+import ./board { Board }
+import ./heavy_days
+import ./helpers {
+  address, board_of, family_terms, first_offer, flag_day, listed, own_id, own_plan, relative,
+  report, with_plan,
 }
+import ./invitations
+import ./main { play }
+import ./plans
 
 test "the holder hands the plan over, and then leaves it" with scenarios, test_tabs {
   play(() => {

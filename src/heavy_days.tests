@@ -1,20 +1,14 @@
 import test_tabs { css, wait }
 import server/scenarios { TestClient }
-import ../share/cycle { date }
 import ../share/gigabytes { Gb }
 import ../share/terms { Terms }
-import ./board { board_of, mid_cycle }
-import ./invitations { relative }
-import ./main { play }
-import ./plans { change_terms, family_terms, own_plan, with_plan }
-import ./readings { report }
-import ./family
-
-pub fn flag_day(client: TestClient, day: Str, extra: Extra, note: Note = "") {
-  client.send(Server.heavy_days.add(Flag { day: date(day), extra, note }))
+import ./helpers {
+  board_of, change_terms, family_terms, flag_day, forecast_for, mid_cycle, own_plan, relative,
+  report, with_plan,
 }
-
-fn final_total(client: TestClient) -> Int { board_of(client).outlook.at_renewal.likely }
+import ./main { play }
+import ./plans
+import ./family
 
 test "a flag brings the run-out forward, until it's removed" with scenarios, test_tabs {
   play(() => {
@@ -33,7 +27,7 @@ test "a flag brings the run-out forward, until it's removed" with scenarios, tes
     expect tab.texts(css(".heavy-days li p")) == ["bo, ≈ 4.0 GB extra", "ann, ≈ 9.0 GB extra"]
     expect tab.texts(css(".heavy-days li div small")) == ["Coach trip", "After the plan renews"]
     expect tab.is_visible("It may run out around Mar 10")
-    expect tab.texts(css(".figures .known")) == ["9.5 GB"] and final_total(bo) == 31_202 + 4000
+    expect tab.texts(css(".figures .known")) == ["9.5 GB"] and forecast_for(bo) == 31_202 + 4000
 
     expect not tab.is_visible("Remove your flag for Mar 17")
     tab.click("Remove your flag for Mar 5")
@@ -49,7 +43,7 @@ test "a second flag replaces the first, and only its owner removes it" with scen
     expect ann.send(Server.heavy_days.remove(seen)) fails e and e.kind is :not_found
     flag_day(bo, "2027-03-05", 1)
     expect bo.send(Server.heavy_days.remove(seen)) fails e and e.message.contains("changed since")
-    expect final_total(ann) == 31_202 + 1000
+    expect forecast_for(ann) == 31_202 + 1000
 
     flag_day(bo, "2027-04-30", 1)
     expect flag_day(bo, "2027-05-01", 1) fails e and e.message.contains("next 60 days")
@@ -62,7 +56,7 @@ test "today's flag counts from now, until a reading takes its place" with scenar
   play(() => {
     (ann, _) = mid_cycle()
     flag_day(ann, "2027-03-01", 6)
-    expect board_of(ann).most_needed?.name == "bo" and final_total(ann) == 31_202 + 6000
+    expect board_of(ann).most_needed?.name == "bo" and forecast_for(ann) == 31_202 + 6000
 
     wait(12h)
     board = board_of(ann)

@@ -2,12 +2,9 @@ import calls { Edit }
 import test_tabs { css, wait }
 import server/scenarios { kill, start }
 import ../share/terms { Terms }
-import ./board { mid_cycle }
-import ./invitations { relative }
+import ./helpers { family_terms, mid_cycle, relative, report, top_up, with_plan }
 import ./main { play }
-import ./plans { family_terms, with_plan }
-import ./readings { report }
-import ./top_ups { top_up }
+import ./plans
 
 test "this cycle's readings are listed, newest first" with scenarios, test_tabs {
   play(() => {

@@ -4,27 +4,15 @@ import server/scenarios { TestClient }
 import ../share/cycle { date }
 import ../share/terms { Terms }
 import ./account { joined, signed_in }
-import ./board { board_of, listed }
-import ./family { own_id }
-import ./heavy_days { flag_day }
+import ./board
+import ./family
+import ./heavy_days
+import ./helpers {
+  address, board_of, first_offer, flag_day, forecast_for, forty, listed, own_id, relative, report,
+  with_plan, withdraw_all,
+}
 import ./main { play }
-import ./plans { with_plan }
-import ./readings { report }
-import ./top_ups { forty }
-
-pub fn address(name: Str) -> Email {
-  Email.read("{name}@example.com") else panic("not an address")
-}
-
-// Returns someone whom `inviter` has invited, and who has accepted.
-pub fn relative(inviter: TestClient, name: Str) -> TestClient {
-  inviter.send(Server.invitations.invite(name, address(name)))
-  client = joined(name)
-  client.send(Server.invitations.accept(first_offer(client)))
-  client
-}
-
-pub fn first_offer(client: TestClient) -> Text { copy client.send(Server.invitations.mine())[0].id }
+import ./plans
 
 test "the holder invites someone, who signs up and accepts" with scenarios, test_tabs {
   play(() => {
@@ -199,8 +187,6 @@ test "someone who has declined counts among the ten, and in later cycles"
 
 // ## Invited back
 
-fn forecast_for(client: TestClient) -> Int { board_of(client).outlook.at_renewal.likely }
-
 // Returns Ann and Bo on March 18, when she has just removed him.
 fn after_heavy_day() -> (TestClient, TestClient) {
   ann = with_plan("ann", Terms { ..forty, allowance: 30 })
@@ -212,12 +198,6 @@ fn after_heavy_day() -> (TestClient, TestClient) {
   report(ann, 5)
   ann.send(Server.family.remove(own_id(bo)))
   (ann, bo)
-}
-
-fn withdraw_all(holder: TestClient) {
-  for it in holder.send(Server.family.everyone()).invited {
-    holder.send(Server.invitations.withdraw(it.id))
-  }
 }
 
 test "someone who is invited back keeps their heavy days" with scenarios, test_tabs {

@@ -9,11 +9,15 @@ import ../share/gigabytes { Counter, Gb }
 import ../share/starting_figure { StartingFigure }
 import ../share/terms { Terms }
 import ./account { signed_in }
-import ./board { Board, board_of }
+import ./board { Board }
+import ./helpers {
+  address, board_of, change_terms, family_terms, first_offer, latest, own_plan, relative, top_up,
+  with_plan,
+}
 import ./history
-import ./invitations { address, first_offer, relative }
+import ./invitations
 import ./main { play }
-import ./plans { change_terms, family_terms, own_plan, with_plan }
+import ./plans
 import ./readings
 import ./family
 import ./top_ups { TopUp }

@@ -3,28 +3,9 @@ import server/scenarios { TestClient, anonymous }
 import ../share/cycle { date }
 import ./access { viewer_in }
 import ./account { join_by_form, joined, sign_in_by_form }
+import ./helpers { family_terms, with_plan }
 import ./main { play }
 import ./state { family, march }
-
-// A scene starts on March 1, so this plan has 1 GB for each day of its first cycle.
-pub const family_terms = Terms { name: "The Parks", allowance: 31, renewal_day: 1, zone: "UTC" }
-
-pub fn with_plan(name: Str, terms: Terms = family_terms) -> TestClient {
-  client = joined(name)
-  client.send(Server.plans.start(terms))
-  client
-}
-
-pub fn own_plan(client: TestClient) -> Text { copy client.send(Server.plans.overview()).id }
-
-// The holder agrees to whatever they're asked. Given a choice, they say that the day was wrong,
-// unless `has_renewed`.
-pub fn change_terms(holder: TestClient, terms: Terms, has_renewed: Bool = false) {
-  saved = holder.send(Server.plans.overview()).terms
-  choices = holder.send(Server.plans.choices_for(terms))
-  agreed = copy (if has_renewed { choices.last() } else { choices.first() })
-  _ = holder.send(Server.plans.set_terms(Edit.of(saved, terms), agreed: agreed))
-}
 
 test "someone signs up and starts a plan, after a mistake" with scenarios, test_tabs {
   play(() => {

@@ -5,21 +5,13 @@ import server/scenarios { TestClient, kill, start }
 import ../share/cycle { date }
 import ../share/terms { Terms }
 import ./account { joined }
-import ./board { board_of }
-import ./invitations { relative }
+import ./helpers {
+  board_of, change_terms, family_terms, latest, on_the_second, relative, report, save_by_form,
+  save_renewal_day, with_plan,
+}
 import ./main { play }
-import ./plans { Outcome, change_terms, family_terms, with_plan }
+import ./plans { Outcome }
 import ./history
-
-// Enters a reading in the cycle that's running, as taken now or on `day`.
-pub fn report(client: TestClient, total: Total, day: Str? = none) {
-  starts = client.send(Server.plans.overview()).cycle.starts
-  client.send(Server.readings.enter(starts, total, day.map(text => date(text))))
-}
-
-pub fn latest(client: TestClient) -> Latest {
-  (client.send(Server.readings.mine()) else panic("there's no reading")).latest
-}
 
 test "a reading replaces the last one, can't be lower, and is only that person's" with scenarios {
   play(() => {
@@ -216,15 +208,6 @@ test "agreeing to anything else isn't agreeing to close the cycle" with scenario
 }
 
 // ## A wrong day, or a renewal
-
-const on_the_second = Terms { ..family_terms, allowance: 40, renewal_day: 2 }
-
-pub fn save_renewal_day(holder: TestClient, day: Str) -> BrowserTab {
-  tab = holder.open_tab("/plan")
-  tab.type("Renews on day", day)
-  tab.click("Save")
-  tab
-}
 
 // Returns Ann, and her page as it asks about her 25 GB.
 fn asked_about_first_day() -> (TestClient, BrowserTab) {
@@ -433,11 +416,6 @@ test "a new time zone can reopen the cycle that has just ended" with scenarios, 
 }
 
 // ## Through the page
-
-pub fn save_by_form(tab: BrowserTab, total: Str) {
-  tab.type(css("#total"), total)
-  tab.click("Save my reading")
-}
 
 fn known_total(tab: BrowserTab) -> Text { copy tab.texts(css(".figures .known"))[0] }
 

@@ -4,20 +4,18 @@ import server/scenarios { TestClient, kill, start }
 import ../share/cycle { date }
 import ../share/terms { Terms }
 import ./account { joined, signed_in }
-import ./board { Board, board_of }
-import ./family { own_id }
+import ./board { Board }
+import ./family
 import ./forecast { Range }
-import ./history
-import ./invitations { address, first_offer, relative }
-import ./main { play }
-import ./plans { change_terms, own_plan, with_plan }
-import ./readings { Latest, latest, report, save_by_form }
-import ./top_ups { forty, running_short }
-
-// Saves the figure for the cycle that's running.
-pub fn start_from(client: TestClient, amount: Counter) {
-  client.send(Server.starting_figures.save(board_of(client).cycle.starts, amount))
+import ./helpers {
+  address, ann_and_bo, board_of, change_terms, first_offer, forty, latest, own_id, own_plan, report,
+  running_short, save_by_form, start_from, with_plan,
 }
+import ./history
+import ./invitations
+import ./main { play }
+import ./plans
+import ./readings { Latest }
 
 fn figure_of(client: TestClient) -> StartingFigure? { client.send(Server.starting_figures.mine()) }
 
@@ -25,15 +23,9 @@ fn for_march(amount: Counter) -> StartingFigure {
   StartingFigure { amount, day: date("2027-03-01") }
 }
 
-fn ann_and_bo(terms: Terms = forty) -> (TestClient, TestClient) {
-  ann = with_plan("ann", terms)
-  bo = relative(ann, "bo")
-  (ann, bo)
-}
-
 test "a starting figure is saved, changed and cleared by its owner alone" with scenarios {
   play(() => {
-    (ann, bo) = ann_and_bo()
+    (ann, bo) = ann_and_bo(forty)
     before = board_of(ann)
     start_from(bo, 614)
     start_from(bo, 61.4)
@@ -66,7 +58,7 @@ test "a figure that was typed before a renewal is refused after it" with scenari
 test "a figure waits for someone who is removed, and doesn't follow them to another plan"
     with scenarios {
   play(() => {
-    (ann, bo) = ann_and_bo()
+    (ann, bo) = ann_and_bo(forty)
     start_from(bo, 61.4)
     ann.send(Server.family.remove(own_id(bo)))
     expect figure_of(bo) is none
@@ -117,7 +109,7 @@ fn nine_days_after(bo: TestClient, figure: Str) -> BrowserTab {
 
 // Returns Ann and Bo on March 18, as `running_short` does, but Bo has typed his counter.
 fn counted_from_61_4() -> (TestClient, TestClient) {
-  (ann, bo) = ann_and_bo()
+  (ann, bo) = ann_and_bo(forty)
   tab = nine_days_after(bo, "61.4")
   report(ann, 7)
   expect asks_for_counter(tab, "61.4 GB")
@@ -154,7 +146,7 @@ test "a second counter replaces the first total, and can be taken back" with sce
 
 test "a starting figure is from 0 to 10,000 GB" with scenarios, test_tabs {
   play(() => {
-    (_, bo) = ann_and_bo()
+    (_, bo) = ann_and_bo(forty)
     tab = open_setting(bo)
     for typed in ["-1", "10000.01"] {
       save_figure_by_form(tab, typed)
@@ -170,7 +162,7 @@ test "a starting figure is from 0 to 10,000 GB" with scenarios, test_tabs {
 
 test "a counter is from the figure to 10,000 GB" with scenarios, test_tabs {
   play(() => {
-    (_, bo) = ann_and_bo()
+    (_, bo) = ann_and_bo(forty)
     tab = nine_days_after(bo, "61.4")
     for typed in ["61.39", "-1"] {
       save_by_form(tab, typed)
@@ -191,7 +183,7 @@ test "a counter is from the figure to 10,000 GB" with scenarios, test_tabs {
 
 test "a counter can be in MB, and from an earlier day" with scenarios, test_tabs {
   play(() => {
-    (ann, bo) = ann_and_bo()
+    (ann, bo) = ann_and_bo(forty)
     tab = nine_days_after(bo, "0.75")
     tab.type("Unit", "MB")
     tab.type("As of", "Mon, Mar 8")
@@ -203,7 +195,7 @@ test "a counter can be in MB, and from an earlier day" with scenarios, test_tabs
 
 test "a counter in MB is rounded before it's compared with the figure" with scenarios, test_tabs {
   play(() => {
-    (_, bo) = ann_and_bo()
+    (_, bo) = ann_and_bo(forty)
     start_from(bo, 0.75)
     tab = bo.open_tab("/")
     tab.type("Unit", "MB")
@@ -216,7 +208,7 @@ test "a counter in MB is rounded before it's compared with the figure" with scen
 
 test "the question about a lost decimal point quotes the total" with scenarios, test_tabs {
   play(() => {
-    (_, bo) = ann_and_bo()
+    (_, bo) = ann_and_bo(forty)
     tab = nine_days_after(bo, "61.4")
     save_by_form(tab, "694")
     expect tab.is_visible("Is 632.6 GB right?")
@@ -227,7 +219,7 @@ test "the question about a lost decimal point quotes the total" with scenarios, 
 
 test "once a figure is cleared, the form asks for a total again" with scenarios, test_tabs {
   play(() => {
-    (_, bo) = ann_and_bo()
+    (_, bo) = ann_and_bo(forty)
     first = open_setting(bo)
     save_figure_by_form(first, "614")
     expect asks_for_counter(first, "614 GB")
@@ -299,7 +291,7 @@ test "a reading is refused if another device has changed the figure that its for
     with scenarios, test_tabs {
   (shown, next): (Counter?, Counter?) = each((none, 1), (1, 1.5), (1, none))
   play(() => {
-    (_, bo) = ann_and_bo()
+    (_, bo) = ann_and_bo(forty)
     if shown is some(amount) { start_from(bo, amount) }
     tab = bo.open_tab("/")
     tab.set_network(:late_request(5s), only: "/_calls/readings/enter")
@@ -322,7 +314,7 @@ test "a reading is refused if another device has changed the figure that its for
 
 test "two people can save figures and readings at once" with scenarios {
   simulate(only: [], () => play(() => {
-    (ann, bo) = ann_and_bo()
+    (ann, bo) = ann_and_bo(forty)
     start_from(bo, 61.4)
     reading = Server.readings.enter(date("2027-03-01"), 8, none, subtracted: 61.4)
     (status, _, _) = tasks.all(
@@ -397,7 +389,7 @@ test "no reading is taken until last month's figure is replaced or cleared"
     with scenarios, test_tabs {
   is_replaced = each(true, false)
   play(() => {
-    start_from(ann_and_bo().1, 10)
+    start_from(ann_and_bo(forty).1, 10)
     wait(24h * 29)
     signed_in("bo").send(Server.readings.enter(date("2027-03-01"), 18, none, subtracted: 10))
     wait(24h * 21)
@@ -422,7 +414,7 @@ test "no reading is taken until last month's figure is replaced or cleared"
 
 test "no reading is taken while new dates have left a figure behind" with scenarios, test_tabs {
   play(() => {
-    (ann, bo) = ann_and_bo()
+    (ann, bo) = ann_and_bo(forty)
     tab = nine_days_after(bo, "10")
     change_terms(ann, Terms { ..forty, renewal_day: 5 })
     expect report(bo, 12) fails e and e.message.contains("Save a new one for Mar 5")
@@ -437,7 +429,7 @@ test "no reading is taken while new dates have left a figure behind" with scenar
 
 test "a reading can still be taken back once its figure is out of date" with scenarios, test_tabs {
   play(() => {
-    (ann, bo) = ann_and_bo()
+    (ann, bo) = ann_and_bo(forty)
     tab = nine_days_after(bo, "10")
     save_by_form(tab, "12")
     change_terms(ann, Terms { ..forty, renewal_day: 5 })

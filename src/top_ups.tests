@@ -5,36 +5,18 @@ import server/scenarios { TestClient, kill, start }
 import ../share/cycle { date }
 import ../share/terms { Terms }
 import ./account { joined, signed_in }
-import ./board { Board, board_of, listed }
-import ./carried_over { carry_over }
-import ./family { own_id }
+import ./board { Board }
+import ./carried_over
+import ./family
 import ./forecast { Range }
+import ./helpers {
+  address, board_of, carry_over, change_terms, family_terms, forty, listed, own_id, parts_shown,
+  past_pools, relative, report, running_pool, running_short, save_renewal_day, top_up, with_plan,
+}
 import ./history
-import ./invitations { address, relative }
+import ./invitations
 import ./main { play }
-import ./plans { change_terms, family_terms, with_plan }
-import ./readings { report, save_renewal_day }
-
-pub const forty = Terms { ..family_terms, allowance: 40 }
-
-// Records a top-up in the cycle that's running, as bought today or on `day`.
-pub fn top_up(client: TestClient, amount: Bought, day: Str? = none) {
-  board = board_of(client)
-  bought = day.map(text => date(text)) else board.today
-  client.send(Server.top_ups.record(board.cycle.starts, amount, bought))
-}
-
-// Returns Ann and Bo at 09:00 on March 18, with 21 of their 40 GB known to be used.
-pub fn running_short() -> (TestClient, TestClient) {
-  ann = with_plan("ann", forty)
-  bo = relative(ann, "bo")
-  wait(24h * 9)
-  report(ann, 7)
-  report(bo, 8)
-  wait(24h * 8)
-  report(ann, 13)
-  (ann, bo)
-}
+import ./plans
 
 fn expect_same_use(board: Board) {
   expect board.known == 21 and board.most_needed?.name == "bo"
@@ -167,16 +149,6 @@ test "of top-ups that arrive together, only as many as fit are recorded" with sc
 }
 
 // ## When dates move
-
-pub fn running_pool(client: TestClient) -> Text {
-  board = board_of(client)
-  "{board.cycle.starts} to {board.cycle.last_day()}: {board.known} of {board.pool}"
-}
-
-pub fn past_pools(client: TestClient) -> List<Text> {
-  client.send(Server.history.past_cycles())
-    .map(past => "{past.starts} to {past.last_day}: {past.known} of {past.pool}")
-}
 
 test "a later first day splits the top-ups if the plan renewed, and going back joins them"
     with scenarios, test_tabs {
@@ -465,10 +437,6 @@ fn record_by_form(tab: BrowserTab, amount: Str, day: Str? = none) {
   tab.type("GB bought", amount)
   if day is some(text) { tab.type("Bought on", text) }
   tab.click("Record it")
-}
-
-pub fn parts_shown(tab: BrowserTab) -> List<Text> {
-  tab.texts(css(".pool li > div, .pool li > :last-child")).chunks(2).map(row => row.join(": "))
 }
 
 fn to_buy(tab: BrowserTab) -> List<Text> { tab.texts(css(".to-buy p")) }
