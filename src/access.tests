@@ -12,8 +12,8 @@ import ./carried_over
 import ./family
 import ./heavy_days { Flag }
 import ./helpers {
-  address, board_of, carry_over, family_terms, first_offer, flag_day, own_id, own_plan, relative,
-  report, start_from, top_up, with_plan,
+  address, ann_and_bo, board_of, carry_over, family_terms, first_offer, flag_day, own_id, own_plan,
+  relative, report, start_from, terms_of, top_up, with_plan,
 }
 import ./invitations
 import ./main { play }
@@ -127,8 +127,8 @@ test "nobody outside a plan can tell what has been read, flagged, bought or carr
 test "not even the account holder can tell that someone has a starting figure" with scenarios {
   set_time_limit(5m)
   two_worlds.run(play, worlds => {
-    ann = with_plan("ann")
-    (bo, cy) = (relative(ann, "bo"), relative(ann, "cy"))
+    (ann, bo) = ann_and_bo()
+    cy = relative(ann, "cy")
     figure = StartingFigure { amount: 61.4, day: date("2027-03-01") }
     _ = worlds.secretly(
       owner: bo,
@@ -225,7 +225,7 @@ fn set_up_users(name: Str) -> Customer {
 // Returns a member, and someone who hasn't answered their invitation. Between them, they send each
 // request that the test can't work out for itself.
 fn set_up_family(user: TestClient, name: Str) -> (TestClient, TestClient) {
-  terms = user.send(Server.plans.overview()).terms
+  terms = terms_of(user)
   _ = user.send(Server.plans.set_terms(Edit.of(terms, Terms { ..terms, name: "The {name}s" })))
   report(user, 1.25)
   start_from(user, 61.25)

@@ -6,13 +6,12 @@ import ../share/terms { Terms }
 import ./account { signed_in }
 import ./family
 import ./helpers {
-  address, board_of, carry_over, change_terms, family_terms, first_offer, flag_day, listed,
-  mid_cycle, own_id, own_plan, relative, report, top_up, with_plan,
+  address, ann_and_bo, board_of, carry_over, change_terms, family_terms, first_offer, flag_day,
+  listed, mid_cycle, own_id, own_plan, relative, report, terms_of, top_up, with_plan, withdraw_all,
 }
 import ./history
 import ./invitations
 import ./main { play }
-import ./plans
 
 test "the board combines readings from different days" with scenarios, test_tabs {
   play(() => {
@@ -72,8 +71,7 @@ test "a leaver who is invited back is estimated once, and as before if that fall
     with scenarios, test_tabs {
   is_declined = each(false, true)
   play(() => {
-    ann = with_plan("ann")
-    bo = relative(ann, "bo")
+    (ann, bo) = ann_and_bo()
     wait(15h)
     bo.send(Server.family.leave(own_plan(bo)))
     wait(24h)
@@ -84,10 +82,7 @@ test "a leaver who is invited back is estimated once, and as before if that fall
     expect board_of(ann).people.map(it => it.unseen.likely) == [666, 666, 666]
 
     if is_declined { bo.send(Server.invitations.decline(first_offer(bo))) }
-    for it in ann.send(Server.family.everyone()).invited {
-      ann.send(Server.invitations.withdraw(it.id))
-    }
-
+    withdraw_all(ann)
     expect board_of(ann) == before
   })
 }
@@ -96,8 +91,7 @@ test "what someone probably used before leaving stays on the board until it rene
     with scenarios, test_tabs {
   is_removed = each(false, true)
   play(() => {
-    ann = with_plan("ann", Terms { ..family_terms, allowance: 20 })
-    bo = relative(ann, "bo")
+    (ann, bo) = ann_and_bo(Terms { ..family_terms, allowance: 20 })
     wait(24h * 9)
     report(ann, 3)
     report(bo, 4)
@@ -128,8 +122,8 @@ test "what someone probably used before leaving stays on the board until it rene
 test "a time zone that turns the date back doesn't put someone's leaving in the future"
     with scenarios, test_tabs {
   play(() => {
-    ann = with_plan("ann", Terms { ..family_terms, allowance: 28 })
-    relative(ann, "bo").send(Server.family.leave(own_plan(ann)))
+    (ann, bo) = ann_and_bo(Terms { ..family_terms, allowance: 28 })
+    bo.send(Server.family.leave(own_plan(ann)))
     change_terms(ann, Terms { ..family_terms, allowance: 28, zone: "Pacific/Honolulu" })
     expect board_of(ann).course.points.last()?.hour == 28 * 24
     expect listed(ann, "bo")?.unseen.likely == 13_979  // 671 hours at 500 MB a day
@@ -170,8 +164,7 @@ test "a new cycle has no readings, and starts from each person's last pace"
 test "a typo just before a renewal is held to the allowance in the next forecast"
     with scenarios, test_tabs {
   play(() => {
-    ann = with_plan("ann", Terms { ..family_terms, allowance: 40, renewal_day: 2 })
-    bo = relative(ann, "bo")
+    (ann, bo) = ann_and_bo(Terms { ..family_terms, allowance: 40, renewal_day: 2 })
     wait(14h + 40m)
     report(ann, 450)
     wait(30m)
@@ -193,7 +186,7 @@ test "a first guess is last cycle's pace, up to the whole of this cycle's allowa
     ann = with_plan("ann", Terms { ..family_terms, renewal_day: 2 })
     report(ann, total)
     wait(15h)
-    set_allowance(ann, allowance)
+    change_terms(ann, Terms { ..terms_of(ann), allowance })
 
     // The reading was taken after 657 hours.
     whole = in_mb(allowance) / 31
@@ -234,7 +227,7 @@ test "the limit on a first guess has the extra data of the cycle that it comes f
     }
 
     ann = signed_in("ann")
-    set_allowance(ann, allowance)
+    change_terms(ann, Terms { ..terms_of(ann), allowance })
     _ = add_extra(ann, extras[2])
 
     days = if is_month_skipped { 30 } else { 31 }
@@ -284,8 +277,7 @@ test "the page shows readings apart from estimates, and names Bo" with scenarios
 
 test "the daily figures are fine enough to agree with what's to spare" with scenarios, test_tabs {
   play(() => {
-    ann = with_plan("ann", Terms { ..family_terms, allowance: 20 })
-    bo = relative(ann, "bo")
+    (ann, bo) = ann_and_bo(Terms { ..family_terms, allowance: 20 })
     wait(24h * 9)
     report(ann, 3)
     report(bo, 4)
@@ -313,11 +305,6 @@ test "a daily budget is given down to 0.01 GB" with scenarios, test_tabs {
   })
 }
 
-fn set_allowance(holder: TestClient, allowance: gigabytes.Allowance) {
-  terms = holder.send(Server.plans.overview()).terms
-  _ = holder.send(Server.plans.set_terms(Edit.of(terms, Terms { ..terms, allowance })))
-}
-
 // The allowance also sets the first guess at each pace, so each case has its own figures.
 test "the page has words for each verdict" with scenarios, test_tabs {
   (allowance, headline, detail) = each(
@@ -335,7 +322,7 @@ test "the page has words for each verdict" with scenarios, test_tabs {
 
   play(() => {
     (ann, _) = mid_cycle()
-    set_allowance(ann, allowance)
+    change_terms(ann, Terms { ..terms_of(ann), allowance })
     tab = ann.open_tab("/")
     expect tab.texts(css(".answer h2")) == [headline]
     expect tab.texts(css(".answer p"))[0].contains(detail)

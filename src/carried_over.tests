@@ -4,15 +4,14 @@ import ../share/cycle { date }
 import ../share/terms { Terms }
 import ./account { signed_in }
 import ./helpers {
-  board_of, carry_over, change_terms, forty, parts_shown, past_pools, relative, report,
+  ann_and_bo, board_of, carry_over, change_terms, forty, parts_shown, past_pools, report,
   running_pool, running_short, save_renewal_day, top_up, with_plan,
 }
 import ./main { play }
 
 test "only the holder turns it on or enters a figure, and only while it's on" with scenarios {
   play(() => {
-    ann = with_plan("ann", forty)
-    bo = relative(ann, "bo")
+    (ann, bo) = ann_and_bo(forty)
     figure = Server.carried_over.enter(date("2027-03-01"), 3)
     expect not board_of(bo).carries_over
     expect ann.send(figure) fails e and e.message == "Carrying over is turned off."

@@ -7,8 +7,8 @@ import ./account { joined }
 import ./board { Board }
 import ./heavy_days
 import ./helpers {
-  address, board_of, family_terms, first_offer, flag_day, listed, own_id, own_plan, relative,
-  report, with_plan,
+  address, ann_and_bo, board_of, expect_same_use, family_terms, first_offer, flag_day, listed,
+  own_id, own_plan, relative, report, with_plan,
 }
 import ./invitations
 import ./main { play }
@@ -16,8 +16,8 @@ import ./plans
 
 test "the holder hands the plan over, and then leaves it" with scenarios, test_tabs {
   play(() => {
-    ann = with_plan("ann")
-    (bo, tab) = (relative(ann, "bo"), ann.open_tab("/plan"))
+    (ann, bo) = ann_and_bo()
+    tab = ann.open_tab("/plan")
     expect not tab.is_visible("Leave this plan") and not tab.is_visible("Close this plan")
     expect ann.send(Server.family.leave(own_plan(ann))) fails e
       and e.message.contains("Make someone else")
@@ -36,8 +36,8 @@ test "the holder hands the plan over, and then leaves it" with scenarios, test_t
 
 test "someone who is removed loses the plan, even on an open screen" with scenarios, test_tabs {
   play(() => {
-    ann = with_plan("ann")
-    (bos_tab, anns_tab) = (relative(ann, "bo").open_tab("/plan"), ann.open_tab("/plan"))
+    (ann, bo) = ann_and_bo()
+    (bos_tab, anns_tab) = (bo.open_tab("/plan"), ann.open_tab("/plan"))
     anns_tab.click("Remove bo")
     anns_tab.click("Remove")
     expect anns_tab.texts(css(".family strong")) == ["ann"]
@@ -69,8 +69,8 @@ test "closing a plan ends its invitations" with scenarios, test_tabs {
 
 test "the family sees a new name" with scenarios, test_tabs {
   play(() => {
-    ann = with_plan("ann")
-    tab = relative(ann, "bo").open_tab("/account")
+    (ann, bo) = ann_and_bo()
+    tab = bo.open_tab("/account")
     tab.type("What your family calls you", "Bobby")
     tab.click("Change name")
     expect ann.send(Server.family.everyone()).members.map(it => it.name).sorted()
@@ -173,13 +173,13 @@ test "leaving never lowers the use so far, and the leaver's estimate then stands
     with scenarios, test_tabs {
   set_time_limit(5m)
   play(() => {
-    ann = with_plan("ann", Terms { ..family_terms, renewal_day: 2 })
-    clients: List<TestClient> = [copy ann, relative(ann, "bo"), relative(ann, "cy")]
+    (ann, bo) = ann_and_bo(Terms { ..family_terms, renewal_day: 2 })
+    clients: List<TestClient> = [copy ann, bo, relative(ann, "cy")]
     for step in steps { take_step(step, clients) }
     wait(16h)
 
     (before, bos) = (board_of(ann), listed(ann, "bo")?.unseen)
-    clients[1].send(Server.family.leave(own_plan(ann)))
+    bo.send(Server.family.leave(own_plan(ann)))
     between = board_of(ann)
     expect used_so_far(between) >= used_so_far(before)
     expect listed(ann, "bo")?.unseen == bos
@@ -198,14 +198,6 @@ test "leaving never lowers the use so far, and the leaver's estimate then stands
 
 type Answer = decline | ask_again | accept
 
-// All that the board says about use, whatever order it lists people in.
-fn expect_same_use(board: Board, before: Board) {
-  expect board.known == before.known and board.outlook == before.outlook
-  expect board.course == before.course
-  expect board.people.sorted_by(it => it.name[..]).map(it => (it.reading, it.unseen, it.pace))
-    == before.people.sorted_by(it => it.name[..]).map(it => (it.reading, it.unseen, it.pace))
-}
-
 // Bo is invited back, and Di is new. The plan renews 15 hours in.
 test "answering an invitation never changes Known, an estimate or the verdict" (
   steps: Steps,
@@ -213,13 +205,13 @@ test "answering an invitation never changes Known, an estimate or the verdict" (
 ) with scenarios, test_tabs {
   set_time_limit(5m)
   play(() => {
-    ann = with_plan("ann", Terms { ..family_terms, renewal_day: 2 })
-    clients: List<TestClient> = [copy ann, relative(ann, "bo"), relative(ann, "cy")]
+    (ann, bo) = ann_and_bo(Terms { ..family_terms, renewal_day: 2 })
+    clients: List<TestClient> = [copy ann, bo, relative(ann, "cy")]
     for step in steps { take_step(step, clients) }
-    ann.send(Server.family.remove(own_id(clients[1])))
+    ann.send(Server.family.remove(own_id(bo)))
     wait(1h * away)
 
-    for (name, invitee) in [("bo", copy clients[1]), ("di", joined("di"))] {
+    for (name, invitee) in [("bo", copy bo), ("di", joined("di"))] {
       ann.send(Server.invitations.invite(name, address(name)))
       (before, flags) = (board_of(ann), ann.send(Server.heavy_days.upcoming()))
       for answer in Answer.all {
@@ -229,7 +221,9 @@ test "answering an invitation never changes Known, an estimate or the verdict" (
           :accept => invitee.send(Server.invitations.accept(first_offer(invitee)))
         }
 
-        expect_same_use(board_of(ann), before)
+        after = board_of(ann)
+        expect_same_use(after, before)
+        expect after.outlook == before.outlook
         expect ann.send(Server.heavy_days.upcoming()) == flags
       }
     }

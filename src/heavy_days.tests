@@ -3,11 +3,10 @@ import server/scenarios { TestClient }
 import ../share/gigabytes { Gb }
 import ../share/terms { Terms }
 import ./helpers {
-  board_of, change_terms, family_terms, flag_day, forecast_for, mid_cycle, own_plan, relative,
-  report, with_plan,
+  ann_and_bo, board_of, change_terms, family_terms, flag_day, forecast_for, mid_cycle, own_plan,
+  report, terms_of, with_plan,
 }
 import ./main { play }
-import ./plans
 import ./family
 
 test "a flag brings the run-out forward, until it's removed" with scenarios, test_tabs {
@@ -109,8 +108,7 @@ test "a raise explains none of an earlier reading, even once a later one covers 
 test "raising today's flag after a reading adds use to come, and lowering it undoes that"
     with scenarios, test_tabs {
   play(() => {
-    ann = with_plan("ann", Terms { ..family_terms, allowance: 40 })
-    _ = relative(ann, "bo")
+    (ann, _) = ann_and_bo(Terms { ..family_terms, allowance: 40 })
     wait(24h * 9)
     flag_day(ann, "2027-03-10", 1)
     wait(11h)
@@ -202,7 +200,7 @@ fn own_flag(client: TestClient, day: Date) -> Gb {
 }
 
 fn take_step(ann: TestClient, step: Step) {
-  (board, terms) = (board_of(ann), ann.send(Server.plans.overview()).terms)
+  (board, terms) = (board_of(ann), terms_of(ann))
   match step {
     :pause(hours) => wait(1h * hours)
     :read(rise) => report(ann, board.known + Gb.units(rise * 100))

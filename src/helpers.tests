@@ -11,10 +11,11 @@ import ./account { joined }
 import ./board { Board, Person }
 import ./carried_over
 import ./family
+import ./forecast { Range }
 import ./heavy_days { Flag, Note }
 import ./history
 import ./invitations
-import ./plans
+import ./plans { Outcome }
 import ./readings { Latest }
 import ./starting_figures
 import ./top_ups
@@ -76,8 +77,7 @@ pub fn own_plan(client: TestClient) -> Text { copy client.send(Server.plans.over
 // - Ann read 8 GB after 10.5 days. Her pace is (8000 + 3 × 500) / 13.5 = 703 MB, give or take 25%.
 // - Bo read 1.5 GB after 4.5 days. His is (1500 + 3 × 500) / 7.5 = 400 MB, give or take 33%.
 pub fn mid_cycle() -> (TestClient, TestClient) {
-  ann = with_plan("ann", Terms { ..family_terms, allowance: 28, renewal_day: 17 })
-  bo = relative(ann, "bo")
+  (ann, bo) = ann_and_bo(Terms { ..family_terms, allowance: 28, renewal_day: 17 })
   report(ann, 2, day: "2027-02-19")
   report(ann, 8, day: "2027-02-27")
   report(bo, 1.5, day: "2027-02-21")
@@ -87,14 +87,20 @@ pub fn mid_cycle() -> (TestClient, TestClient) {
 
 // Returns Ann and Bo at 09:00 on March 18, with 21 of their 40 GB known to be used.
 pub fn running_short() -> (TestClient, TestClient) {
-  ann = with_plan("ann", forty)
-  bo = relative(ann, "bo")
+  (ann, bo) = ann_and_bo(forty)
   wait(24h * 9)
   report(ann, 7)
   report(bo, 8)
   wait(24h * 8)
   report(ann, 13)
   (ann, bo)
+}
+
+// What the board says of that family's use, whatever their pool is.
+pub fn expect_running_short(board: Board) {
+  expect board.known == 21 and board.most_needed?.name == "bo"
+  expect board.most_needed?.unseen.likely == 6416
+  expect board.outlook.at_renewal == Range { low: 41_898, likely: 48_330, high: 54_762 }
 }
 
 // ## Requests
@@ -130,13 +136,20 @@ pub fn carry_over(holder: TestClient, amount: Carried) {
 // The holder agrees to whatever they're asked. Given a choice, they say that the day was wrong,
 // unless `has_renewed`.
 pub fn change_terms(holder: TestClient, terms: Terms, has_renewed: Bool = false) {
-  saved = holder.send(Server.plans.overview()).terms
-  choices = holder.send(Server.plans.choices_for(terms))
-  agreed = copy (if has_renewed { choices.last() } else { choices.first() })
-  _ = holder.send(Server.plans.set_terms(Edit.of(saved, terms), agreed: agreed))
+  change = Edit.of(terms_of(holder), terms)
+  agreed: Outcome? = match holder.send(Server.plans.choices_for(terms)) {
+    [] => none
+    [only] => only
+    [:keeps_readings, :closes_cycle] => if has_renewed { :closes_cycle } else { :keeps_readings }
+    else => panic("the page can't offer those choices")
+  }
+
+  _ = holder.send(Server.plans.set_terms(change, agreed: agreed))
 }
 
 // ## Reading back
+
+pub fn terms_of(client: TestClient) -> Terms { copy client.send(Server.plans.overview()).terms }
 
 pub fn board_of(client: TestClient) -> Board {
   client.send(Server.board.current()) else panic("they're on no plan")
@@ -160,6 +173,13 @@ pub fn running_pool(client: TestClient) -> Text {
 pub fn past_pools(client: TestClient) -> List<Text> {
   client.send(Server.history.past_cycles())
     .map(past => "{past.starts} to {past.last_day}: {past.known} of {past.pool}")
+}
+
+// Compares Known, the chart and each person's use, whatever order the people are listed in.
+pub fn expect_same_use(board: Board, other: Board) {
+  expect board.known == other.known and board.course == other.course
+  expect board.people.sorted_by(it => it.name[..]).map(it => (it.reading, it.unseen, it.pace))
+    == other.people.sorted_by(it => it.name[..]).map(it => (it.reading, it.unseen, it.pace))
 }
 
 // ## Through the page

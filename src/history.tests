@@ -2,7 +2,7 @@ import calls { Edit }
 import test_tabs { css, wait }
 import server/scenarios { kill, start }
 import ../share/terms { Terms }
-import ./helpers { family_terms, mid_cycle, relative, report, top_up, with_plan }
+import ./helpers { family_terms, mid_cycle, relative, report, terms_of, top_up, with_plan }
 import ./main { play }
 import ./plans
 
@@ -32,7 +32,7 @@ test "a past cycle keeps its last readings and its allowance" with scenarios, te
     expect ann.send(Server.history.past_cycles()).map(it => it.known) == [16.25]
     expect with_plan("cy").send(Server.history.past_cycles()).is_empty()
 
-    terms = ann.send(Server.plans.overview()).terms
+    terms = terms_of(ann)
     _ = ann.send(Server.plans.set_terms(Edit.of(terms, Terms { ..terms, allowance: 50 })))
     kill()
     start([])

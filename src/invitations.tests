@@ -8,8 +8,8 @@ import ./board
 import ./family
 import ./heavy_days
 import ./helpers {
-  address, board_of, first_offer, flag_day, forecast_for, forty, listed, own_id, relative, report,
-  with_plan, withdraw_all,
+  address, ann_and_bo, board_of, first_offer, flag_day, forecast_for, forty, listed, own_id,
+  relative, report, terms_of, with_plan, withdraw_all,
 }
 import ./main { play }
 import ./plans
@@ -86,11 +86,10 @@ test "nobody is invited twice, and a plan stops at ten people" with scenarios {
 
 test "a member can't invite, withdraw or set the terms" with scenarios {
   play(() => {
-    ann = with_plan("ann")
-    bo = relative(ann, "bo")
+    (ann, bo) = ann_and_bo()
     ann.send(Server.invitations.invite("Cy", address("cy")))
     cy = copy bo.send(Server.family.everyone()).invited[0]
-    terms = bo.send(Server.plans.overview()).terms
+    terms = terms_of(bo)
     expect cy.email is none
     expect bo.send(Server.invitations.invite("Di", address("di"))) fails e and e.kind is :forbidden
     expect bo.send(Server.invitations.withdraw(cy.id)) fails e and e.kind is :forbidden
@@ -189,8 +188,7 @@ test "someone who has declined counts among the ten, and in later cycles"
 
 // Returns Ann and Bo on March 18, when she has just removed him.
 fn after_heavy_day() -> (TestClient, TestClient) {
-  ann = with_plan("ann", Terms { ..forty, allowance: 30 })
-  bo = relative(ann, "bo")
+  (ann, bo) = ann_and_bo(Terms { ..forty, allowance: 30 })
   wait(24h * 9)
   report(bo, 2)
   flag_day(bo, "2027-03-12", 15)
@@ -221,7 +219,7 @@ test "someone who is invited back keeps their heavy days" with scenarios, test_t
 
 test "someone who is invited back keeps last month's pace" with scenarios, test_tabs {
   play(() => {
-    _ = relative(with_plan("ann", forty), "bo")
+    _ = ann_and_bo(forty)
     wait(24h * 29)
     report(signed_in("ann"), 4)
     report(signed_in("bo"), 33)
@@ -240,8 +238,7 @@ test "someone who is invited back keeps last month's pace" with scenarios, test_
 test "the coming heavy days of someone who is invited back are listed while they count"
     with scenarios, test_tabs {
   play(() => {
-    ann = with_plan("ann")
-    bo = relative(ann, "bo")
+    (ann, bo) = ann_and_bo()
     flag_day(bo, "2027-03-12", 15)
     ann.send(Server.family.remove(own_id(bo)))
     expect ann.send(Server.heavy_days.upcoming()).is_empty()

@@ -3,7 +3,7 @@ import server/scenarios { TestClient, anonymous }
 import ../share/cycle { date }
 import ./access { viewer_in }
 import ./account { join_by_form, joined, sign_in_by_form }
-import ./helpers { family_terms, with_plan }
+import ./helpers { family_terms, terms_of, with_plan }
 import ./main { play }
 import ./state { family, march }
 
@@ -55,7 +55,7 @@ test "terms from an out-of-date form don't undo a newer change" with scenarios {
 
     stale = Edit.of(family_terms, Terms { ..family_terms, renewal_day: 5 })
     expect ann.send(Server.plans.set_terms(stale)) fails _
-    expect ann.send(Server.plans.overview()).terms == Terms { ..family_terms, allowance: 50 }
+    expect terms_of(ann) == Terms { ..family_terms, allowance: 50 }
   })
 }
 
@@ -80,13 +80,13 @@ test "the time zone starts as the device's, and can be picked by typing" with sc
     tab.type("Allowance in GB", "40")
     tab.type("Renews on day", "12")
     tab.click("Start the plan")
-    expect ann.send(Server.plans.overview()).terms.zone == "America/New_York"
+    expect terms_of(ann).zone == "America/New_York"
 
     tab.click("Plan")
     tab.type("Time zone", "los ang")
     tab.click("America/Los Angeles")
     tab.click("Save")
-    expect ann.send(Server.plans.overview()).terms.zone == "America/Los_Angeles"
+    expect terms_of(ann).zone == "America/Los_Angeles"
   })
 }
 

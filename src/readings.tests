@@ -6,8 +6,8 @@ import ../share/cycle { date }
 import ../share/terms { Terms }
 import ./account { joined }
 import ./helpers {
-  board_of, change_terms, family_terms, latest, on_the_second, relative, report, save_by_form,
-  save_renewal_day, with_plan,
+  ann_and_bo, board_of, change_terms, family_terms, latest, on_the_second, report, save_by_form,
+  save_renewal_day, terms_of, with_plan,
 }
 import ./main { play }
 import ./plans { Outcome }
@@ -15,8 +15,7 @@ import ./history
 
 test "a reading replaces the last one, can't be lower, and is only that person's" with scenarios {
   play(() => {
-    ann = with_plan("ann")
-    bo = relative(ann, "bo")
+    (ann, bo) = ann_and_bo()
     report(ann, 2)
     report(ann, 3.5)
     report(ann, 3.5)
@@ -142,8 +141,7 @@ test "a reading that arrives with a new renewal day is kept in the cycle that it
     with scenarios {
   simulate(only: [], () => play(() => {
     terms = Terms { ..family_terms, renewal_day: 20 }
-    ann = with_plan("ann", terms)
-    bo = relative(ann, "bo")
+    (ann, bo) = ann_and_bo(terms)
     change = Edit.of(terms, Terms { ..terms, renewal_day: 27 })
     (is_saved, _) = tasks.all(
       () => bo.post_call(Server.readings.enter(date("2027-02-20"), 2, date("2027-02-25"))).status()
@@ -160,8 +158,8 @@ test "a reading that arrives with a new renewal day is kept in the cycle that it
 test "a reading that arrives as new dates are being saved doesn't close the cycle unasked"
     with scenarios, test_tabs {
   play(() => {
-    ann = with_plan("ann", Terms { ..family_terms, renewal_day: 10 })
-    (bo, tab) = (relative(ann, "bo"), ann.open_tab("/plan"))
+    (ann, bo) = ann_and_bo(Terms { ..family_terms, renewal_day: 10 })
+    tab = ann.open_tab("/plan")
     report(ann, 5)
     tab.set_network(:late_request(1s), only: "/_calls/plans/set_terms")
     tab.type("Renews on day", "21")
@@ -211,8 +209,7 @@ test "agreeing to anything else isn't agreeing to close the cycle" with scenario
 
 // Returns Ann, and her page as it asks about her 25 GB.
 fn asked_about_first_day() -> (TestClient, BrowserTab) {
-  ann = with_plan("ann", on_the_second)
-  _ = relative(ann, "bo")
+  (ann, _) = ann_and_bo(on_the_second)
   report(ann, 25)
   tab = save_renewal_day(ann, "1")
   expect tab.is_visible("This cycle runs Feb 2 – Mar 1.")
@@ -245,7 +242,7 @@ test "with no answer nothing is saved, and the holder is asked again" with scena
   play(() => {
     (ann, tab) = asked_about_first_day()
     if is_escaped { tab.press("escape") } else { tab.click("Cancel") }
-    expect ann.send(Server.plans.overview()).terms == on_the_second and board_of(ann).known == 25
+    expect terms_of(ann) == on_the_second and board_of(ann).known == 25
     tab.click("Save")
     expect tab.is_visible("Was the day wrong, or has the plan renewed?")
   })
@@ -254,14 +251,14 @@ test "with no answer nothing is saved, and the holder is asked again" with scena
 test "a first reading that arrives as a later day is being saved isn't carried over unasked"
     with scenarios, test_tabs {
   play(() => {
-    ann = with_plan("ann", on_the_second)
-    (bo, tab) = (relative(ann, "bo"), ann.open_tab("/plan"))
+    (ann, bo) = ann_and_bo(on_the_second)
+    tab = ann.open_tab("/plan")
     tab.set_network(:late_request(1s), only: "/_calls/plans/set_terms")
     tab.type("Renews on day", "1")
     tab.click("Save")
     report(bo, 25)
     wait(5s)
-    expect ann.send(Server.plans.overview()).terms == on_the_second
+    expect terms_of(ann) == on_the_second
     expect tab.has_text(css(".form-error"), "Save again")
   })
 }
@@ -276,8 +273,7 @@ fn past_cycles(client: TestClient) -> List<Text> {
 
 test "a late correction brings back the readings within its dates" with scenarios, test_tabs {
   play(() => {
-    ann = with_plan("ann", on_the_second)
-    bo = relative(ann, "bo")
+    (ann, bo) = ann_and_bo(on_the_second)
     report(ann, 2, day: "2027-02-05")
     report(ann, 30)
     wait(24h)
@@ -302,8 +298,7 @@ test "a late correction brings back the readings within its dates" with scenario
 test "a correction that would make a total fall is refused, until the day that it names"
     with scenarios, test_tabs {
   play(() => {
-    ann = with_plan("ann", on_the_second)
-    _ = relative(ann, "bo")
+    (ann, _) = ann_and_bo(on_the_second)
     report(ann, 30)
     wait(24h)
     report(ann, 1)
@@ -325,8 +320,7 @@ test "a correction that would make a total fall is refused, until the day that i
 test "a mistyped day can be put back, which reopens its cycle" with scenarios, test_tabs {
   play(() => {
     terms = Terms { ..on_the_second, renewal_day: 10 }
-    ann = with_plan("ann", terms)
-    bo = relative(ann, "bo")
+    (ann, bo) = ann_and_bo(terms)
     report(ann, 5, day: "2027-02-15")
     report(bo, 12)
     change_terms(ann, Terms { ..terms, renewal_day: 20 })
@@ -371,8 +365,7 @@ test "a reopened cycle still takes its first guess from the one before it"
 test "a reading that arrives with an earlier first day is never lost, or followed by a lower one"
     with scenarios, test_tabs {
   simulate(only: [], () => play(() => {
-    ann = with_plan("ann", on_the_second)
-    bo = relative(ann, "bo")
+    (ann, bo) = ann_and_bo(on_the_second)
     report(bo, 30)
     wait(15h)
     change = Edit.of(on_the_second, Terms { ..on_the_second, renewal_day: 10 })
@@ -503,8 +496,8 @@ test "a total that's left in the field overnight doesn't reach the next cycle"
 test "whichever of two devices is slower, the higher reading stands" with scenarios, test_tabs {
   is_lower_late = each(true, false)
   play(() => {
-    ann = with_plan("ann")
-    (tab, bos_tab) = (ann.open_tab("/"), relative(ann, "bo").open_tab("/"))
+    (ann, bo) = ann_and_bo()
+    (tab, bos_tab) = (ann.open_tab("/"), bo.open_tab("/"))
     for slow in [tab, bos_tab] {
       slow.set_network(:late_request(5s), only: "/_calls/readings/enter")
     }

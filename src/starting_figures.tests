@@ -6,10 +6,9 @@ import ../share/terms { Terms }
 import ./account { joined, signed_in }
 import ./board { Board }
 import ./family
-import ./forecast { Range }
 import ./helpers {
-  address, ann_and_bo, board_of, change_terms, first_offer, forty, latest, own_id, own_plan, report,
-  running_short, save_by_form, start_from, with_plan,
+  address, ann_and_bo, board_of, change_terms, expect_running_short, first_offer, forty, latest,
+  own_id, own_plan, report, running_short, save_by_form, start_from, with_plan,
 }
 import ./history
 import ./invitations
@@ -125,8 +124,7 @@ test "the board is the same whether Bo types his counter or his total" with scen
   has_figure = each(true, false)
   play(() => {
     board = board_of((if has_figure { counted_from_61_4() } else { running_short() }).0)
-    expect board.known == 21 and board.most_needed?.name == "bo"
-    expect board.outlook.at_renewal == Range { low: 41_898, likely: 48_330, high: 54_762 }
+    expect_running_short(board)
   })
 }
 

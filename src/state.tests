@@ -3,10 +3,9 @@
 
 import ../share/cycle { cycle_around, date }
 import ../share/gigabytes { Total }
+import ./helpers { family_terms }
 import ./tally { Reading }
 import ./wall_clock { WallTime }
-
-const family_terms = Terms { name: "Family", allowance: 31, renewal_day: 1, zone: "UTC" }
 
 pub fn march() -> Cycle { cycle_around(date("2027-03-01"), family_terms, 2) }
 

@@ -8,32 +8,26 @@ import ./account { joined, signed_in }
 import ./board { Board }
 import ./carried_over
 import ./family
-import ./forecast { Range }
 import ./helpers {
-  address, board_of, carry_over, change_terms, family_terms, forty, listed, own_id, parts_shown,
-  past_pools, relative, report, running_pool, running_short, save_renewal_day, top_up, with_plan,
+  address, ann_and_bo, board_of, carry_over, change_terms, expect_running_short, expect_same_use,
+  family_terms, forty, listed, own_id, parts_shown, past_pools, report, running_pool, running_short,
+  save_renewal_day, terms_of, top_up, with_plan,
 }
 import ./history
 import ./invitations
 import ./main { play }
 import ./plans
 
-fn expect_same_use(board: Board) {
-  expect board.known == 21 and board.most_needed?.name == "bo"
-  expect board.most_needed?.unseen.likely == 6416
-  expect board.outlook.at_renewal == Range { low: 41_898, likely: 48_330, high: 54_762 }
-}
-
 test "top-ups add to the pool, change no estimate, and can be removed" with scenarios, test_tabs {
   play(() => {
     (ann, bo) = running_short()
     first = board_of(ann)
-    expect_same_use(first)
+    expect_running_short(first)
     expect first.pool == 40 and first.outlook.run_out.likely == date("2027-03-26")
 
     top_up(ann, 5)
     second = board_of(ann)
-    expect_same_use(second)
+    expect_running_short(second)
     expect second.pool == 45 and second.outlook.run_out.likely == date("2027-03-29")
     expect second.outlook.daily_budget == 1290  // (45,000 − 27,416) × 24 / 327
 
@@ -41,7 +35,7 @@ test "top-ups add to the pool, change no estimate, and can be removed" with scen
     kill()
     start([])
     third = board_of(bo)
-    expect_same_use(third)
+    expect_running_short(third)
     expect third.pool == 50 and third.outlook.verdict is :close
     expect third.top_ups.map(it => it.day.day) == [15, 18]
 
@@ -69,8 +63,7 @@ test "a top-up is refused for its day, or as a cycle's 31st" with scenarios, tes
 
 test "only whoever holds the plan now records or removes a top-up" with scenarios {
   play(() => {
-    ann = with_plan("ann")
-    bo = relative(ann, "bo")
+    (ann, bo) = ann_and_bo()
     top_up(ann, 5)
     removal = Server.top_ups.remove(Seen.of(board_of(bo).top_ups[0]))
     expect top_up(bo, 1) fails e and e.kind is :forbidden
@@ -119,8 +112,7 @@ test "a top-up in a cycle with no readings doesn't change the next one's first g
 test "a family that lives on top-ups is estimated at last month's pace" with scenarios, test_tabs {
   (bos_total, estimate) = each((Gb.units(4500), "≈ 27.3 GB"), (Gb.units(45_000), "≈ 32.3 GB"))
   play(() => {
-    first = with_plan("ann", Terms { ..family_terms, allowance: 10 })
-    _ = relative(first, "bo")
+    (first, _) = ann_and_bo(Terms { ..family_terms, allowance: 10 })
     top_up(first, 40)
     wait(24h * 29)
     report(signed_in("ann"), 3)
@@ -153,8 +145,8 @@ test "of top-ups that arrive together, only as many as fit are recorded" with sc
 test "a later first day splits the top-ups if the plan renewed, and going back joins them"
     with scenarios, test_tabs {
   play(() => {
-    ann = with_plan("ann", Terms { ..forty, renewal_day: 10 })
-    report(relative(ann, "bo"), 12)
+    (ann, bo) = ann_and_bo(Terms { ..forty, renewal_day: 10 })
+    report(bo, 12)
     top_up(ann, 2, day: "2027-02-15")
     top_up(ann, 5, day: "2027-02-25")
     first = board_of(ann)
@@ -165,7 +157,7 @@ test "a later first day splits the top-ups if the plan renewed, and going back j
     expect tab.texts(css(".form-error")) == [
       "These dates would leave the 2 GB top-up from Feb 15 in no cycle. You can remove that top-up on the board.",
     ]
-    expect board_of(ann) == first and ann.send(Server.plans.overview()).terms.renewal_day == 10
+    expect board_of(ann) == first and terms_of(ann).renewal_day == 10
 
     tab.click("Save")
     tab.click("The plan renewed")
@@ -381,11 +373,9 @@ fn take_step(step: Step, ann: TestClient, cy: TestClient) {
   }
 }
 
-fn expect_same_estimates(board: Board, other: Board) {
-  expect board.known == other.known and board.course == other.course
-  expect board.people.map(it => (it.is_me, it.unseen, it.pace))
-    == other.people.map(it => (it.is_me, it.unseen, it.pace))
-  expect board.most_needed?.is_me == other.most_needed?.is_me
+// Whether the holder comes before Gran in the list, and which of them is named.
+fn ranking(board: Board) -> (List<Bool>, Bool?) {
+  (board.people.map(it => it.is_me), board.most_needed?.is_me)
 }
 
 // Only the extra data of the cycle that sets the first guess may tell the twins apart, and only by
@@ -399,7 +389,8 @@ fn expect_twins_agree(ann: TestClient, cy: TestClient) {
     expect listed(ann, "Gran")?.unseen == listed(cy, "Gran")?.unseen
     expect with_extra.outlook.pace >= without.outlook.pace
   } else {
-    expect_same_estimates(with_extra, without)
+    expect_same_use(with_extra, without)
+    expect ranking(with_extra) == ranking(without)
   }
 }
 
@@ -416,7 +407,12 @@ test "extra data only changes a later first guess, and the safe amount always la
       (ann, cy) = (signed_in("ann"), signed_in("cy"))
       before = board_of(ann)
       take_step(step, ann, cy)
-      if step is not :read(_) | :move_to(_, _) { expect_same_estimates(board_of(ann), before) }
+      if step is not :read(_) | :move_to(_, _) {
+        after = board_of(ann)
+        expect_same_use(after, before)
+        expect ranking(after) == ranking(before)
+      }
+
       expect_twins_agree(ann, cy)
     }
 
@@ -484,8 +480,7 @@ test "the last 0.1 GB that's needed to be safe makes it last" with scenarios, te
 test "a family that has run out is told what to buy, and then that it should last"
     with scenarios, test_tabs {
   play(() => {
-    ann = with_plan("ann", Terms { ..family_terms, allowance: 20 })
-    bo = relative(ann, "bo")
+    (ann, bo) = ann_and_bo(Terms { ..family_terms, allowance: 20 })
     wait(24h * 27)
     report(ann, 12)
     report(bo, 8)
