@@ -7,7 +7,8 @@ import ./account { signed_in }
 import ./family
 import ./helpers {
   address, ann_and_bo, board_of, carry_over, change_terms, family_terms, first_offer, flag_day,
-  listed, mid_cycle, own_id, own_plan, relative, report, terms_of, top_up, with_plan, withdraw_all,
+  forecast_for, forty, listed, mid_cycle, own_id, own_plan, relative, report, save_renewal_day,
+  terms_of, top_up, with_plan, withdraw_all,
 }
 import ./history
 import ./invitations
@@ -197,6 +198,25 @@ test "a first guess is last cycle's pace, up to the whole of this cycle's allowa
   })
 }
 
+// Bo's pace was (30,000 + 3 × 645) / 12.375 = 2580 MB a day, and the limit is 60 GB over 31 days.
+test "the limit on a first guess has the top-ups of a cycle that closed early"
+    with scenarios, test_tabs {
+  play(() => {
+    (ann, bo) = ann_and_bo(forty)
+    top_up(ann, 20)
+    wait(24h * 9)
+    report(bo, 30)
+    wait(24h * 10)
+    tab = save_renewal_day(ann, "20")
+    tab.click("Start afresh")
+    tab.close()
+    report(ann, 0)
+    wait(24h * 5)
+    expect board_of(ann).pool == 40 and forecast_for(ann) == 77_533
+    expect listed(ann, "bo")?.pace == 1935 and listed(ann, "bo")?.unseen.likely == 10_400
+  })
+}
+
 type FewTopUps = List<gigabytes.Bought> where it.size <= 2
 data ExtraData { top_ups: FewTopUps, carried: gigabytes.Carried? }
 
@@ -302,6 +322,38 @@ test "a daily budget is given down to 0.01 GB" with scenarios, test_tabs {
     ann = with_plan("ann", Terms { ..family_terms, allowance: 1 })
     report(ann, total)
     expect ann.open_tab("/").has_text(css(".budget"), budget)
+  })
+}
+
+// There are 15 hours to go, and Ann's pace is (30,000 + 3 × 1290) / 33.375 = 1014 MB a day.
+test "on the last day, the daily budget is all that's left" with scenarios, test_tabs {
+  play(() => {
+    _ = with_plan("ann", forty)
+    wait(24h * 30)
+    ann = signed_in("ann")
+    report(ann, 30)
+    tab = ann.open_tab("/")
+    expect tab.is_visible("40 GB for Mar 1 – Mar 31 · renews tomorrow")
+    expect forecast_for(ann) == 30_633
+    expect tab.has_text(css(".budget"), "Up to ≈ 10.00 GB a day would last.")
+  })
+}
+
+// Ann's pace is (8000 + 3 × 1290) / 12.375 = 959 MB a day, give or take 25%.
+test "someone is named once their doubt is over 0.05 GB" with scenarios, test_tabs {
+  play(() => {
+    ann = with_plan("ann", forty)
+    wait(24h * 9)
+    report(ann, 8)
+    wait(5h)
+    expect listed(ann, "ann")?.unseen.doubt == 49
+    tab = ann.open_tab("/")
+    expect tab.is_visible("Nobody's, for now. There's hardly any use that a reading hasn't shown.")
+
+    wait(1h)
+    tab.reload()
+    expect listed(ann, "ann")?.unseen.doubt == 59
+    expect tab.texts(css(".named strong")) == ["Yours"]
   })
 }
 

@@ -1,10 +1,11 @@
 import test_tabs { css, wait }
 import server/scenarios { TestClient }
+import ../share/cycle { date }
 import ../share/gigabytes { Gb }
 import ../share/terms { Terms }
 import ./helpers {
-  ann_and_bo, board_of, change_terms, family_terms, flag_day, forecast_for, mid_cycle, own_plan,
-  report, terms_of, with_plan,
+  ann_and_bo, board_of, change_terms, family_terms, flag_day, forecast_for, forty, mid_cycle,
+  own_plan, report, terms_of, with_plan,
 }
 import ./main { play }
 import ./family
@@ -31,6 +32,32 @@ test "a flag brings the run-out forward, until it's removed" with scenarios, tes
     expect not tab.is_visible("Remove your flag for Mar 17")
     tab.click("Remove your flag for Mar 5")
     expect tab.is_visible("It may run out around Mar 14")
+  })
+}
+
+test "a flag is from 0.01 to 1,000 GB, with a note of up to 80 characters"
+    with scenarios, test_tabs {
+  play(() => {
+    ann = with_plan("ann", forty)
+    tab = ann.open_tab("/")
+    tab.click("Flag a heavy day")
+    for (amount, note_size, why) in [
+      ("0", 0, "Enter an amount from 0.01 to 1,000 GB."),
+      ("1000.01", 0, "Enter an amount from 0.01 to 1,000 GB."),
+      ("1000", 81, "Keep the note to 80 characters."),
+    ] {
+      tab.type("Extra GB", amount)
+      tab.type("What for? (optional)", "x".repeat(note_size))
+      tab.click("Flag it")
+      expect tab.texts(css(".field-error")) == [why]
+      expect ann.send(Server.heavy_days.upcoming()).is_empty()
+    }
+
+    tab.type("What for? (optional)", "x".repeat(80))
+    tab.click("Flag it")
+    expect ann.send(Server.heavy_days.upcoming()).map(it => it.flag)
+      == [Flag { day: date("2027-03-02"), extra: 1000, note: "x".repeat(80) }]
+    expect forecast_for(ann) == 1_039_990  // 31 days at 1290 MB, and the flag
   })
 }
 

@@ -1,8 +1,12 @@
 import calls { Edit }
 import test_tabs { css, wait }
 import server/scenarios { kill, start }
+import ../share/cycle { date }
 import ../share/terms { Terms }
-import ./helpers { family_terms, mid_cycle, relative, report, terms_of, top_up, with_plan }
+import ./account { signed_in }
+import ./helpers {
+  board_of, family_terms, forty, mid_cycle, relative, report, terms_of, top_up, with_plan,
+}
 import ./main { play }
 import ./plans
 
@@ -56,5 +60,25 @@ test "a cycle with only top-ups is listed, with its pool and the parts" with sce
     expect tab.texts(css(".pool-parts li"))
       == ["31 GB allowance", "2.25 GB top-up on Feb 5", "5 GB top-up on Mar 1"]
     expect with_plan("cy").send(Server.history.past_cycles()).is_empty()
+  })
+}
+
+test "History lists the last 24 cycles" with scenarios, test_tabs {
+  play(() => {
+    _ = with_plan("ann", forty)
+    for _ in 0..26 {
+      holder = signed_in("ann")  // A session only lasts for 30 days.
+      report(holder, 1)
+      wait(24h * board_of(holder).cycle.length())
+    }
+
+    ann = signed_in("ann")
+    past = ann.send(Server.history.past_cycles())
+    expect board_of(ann).today == date("2029-05-01") and past.size == 24
+    expect past[0].starts == date("2029-04-01") and past[23].starts == date("2027-05-01")
+
+    rows = ann.open_tab("/history").texts(css(".past-cycles td:first-child"))
+    expect rows.size == 24
+    expect rows[0] == "Apr 1 – Apr 30, 2029" and rows[23] == "May 1 – May 31, 2027"
   })
 }

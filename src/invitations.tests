@@ -48,6 +48,18 @@ test "an invitation only works for its address, and only until it's withdrawn" w
   })
 }
 
+test "an invitation that has been accepted can't be withdrawn" with scenarios {
+  play(() => {
+    (ann, bo) = (with_plan("ann", forty), joined("bo"))
+    ann.send(Server.invitations.invite("Bo", address("bo")))
+    id = first_offer(bo)
+    bo.send(Server.invitations.accept(id))
+    expect ann.send(Server.invitations.withdraw(id)) fails e
+      and e.message == "That invitation has already been answered or withdrawn."
+    expect listed(ann, "bo")?.standing == :member
+  })
+}
+
 test "capitals in an account's address make no difference" with scenarios {
   play(() => {
     ann = with_plan("ann")
@@ -181,6 +193,26 @@ test "someone who has declined counts among the ten, and in later cycles"
       and e.message.contains("up to 10 people")
     holder.send(Server.invitations.invite("Gran", address("gran")))
     expect board_of(holder).people.size == 10
+  })
+}
+
+test "a declined invitation passes to a new account holder" with scenarios, test_tabs {
+  play(() => {
+    ((ann, bo), gran) = (ann_and_bo(forty), joined("gran"))
+    ann.send(Server.invitations.invite("Gran", address("gran")))
+    id = first_offer(gran)
+    gran.send(Server.invitations.decline(id))
+    ann.send(Server.family.hand_over(own_id(bo)))
+
+    grans_row = css(".family li:last-child :is(strong, .badge, small, button)")
+    expect ann.open_tab("/plan").texts(grans_row) == ["Gran", "Declined", "Invited"]
+    expect ann.send(Server.family.everyone()).invited.map(it => it.email) == [none]
+    expect ann.send(Server.invitations.withdraw(id)) fails e and e.kind is :forbidden
+
+    tab = bo.open_tab("/plan")
+    expect tab.texts(grans_row) == ["Gran", "Declined", "Invited as gran@example.com", "Withdraw"]
+    tab.click("Withdraw the invitation to Gran")
+    expect listed(ann, "Gran") is none
   })
 }
 

@@ -6,8 +6,8 @@ import ../share/cycle { date }
 import ../share/terms { Terms }
 import ./account { joined }
 import ./helpers {
-  ann_and_bo, board_of, change_terms, family_terms, latest, on_the_second, report, save_by_form,
-  save_renewal_day, terms_of, with_plan,
+  ann_and_bo, board_of, change_terms, family_terms, forty, latest, on_the_second, report,
+  save_by_form, save_renewal_day, terms_of, with_plan,
 }
 import ./main { play }
 import ./plans { Outcome }
@@ -465,6 +465,21 @@ test "the page asks about a likely typo, which can be taken back for an hour"
     wait(1h)
     tab.show()
     expect not tab.is_visible("Typo? Take it back")
+  })
+}
+
+// Ann's estimate is 6046 MB. Three times that, and a tenth of the allowance, come to 22,138.
+test "the page only asks about a total that's over the line" with scenarios, test_tabs {
+  play(() => {
+    (ann, _) = ann_and_bo(forty)
+    wait(24h * 9)
+    tab = ann.open_tab("/")
+    save_by_form(tab, "22.14")
+    expect tab.is_visible("Is 22.14 GB right?")
+    tab.click("Cancel")
+    expect ann.send(Server.readings.mine()) is none
+    save_by_form(tab, "22.13")
+    expect not tab.is_visible("Is 22.13 GB right?") and latest(ann).total == 22.13
   })
 }
 

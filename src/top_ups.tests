@@ -8,11 +8,7 @@ import ./account { joined, signed_in }
 import ./board { Board }
 import ./carried_over
 import ./family
-import ./helpers {
-  address, ann_and_bo, board_of, carry_over, change_terms, expect_running_short, expect_same_use,
-  family_terms, forty, listed, own_id, parts_shown, past_pools, report, running_pool, running_short,
-  save_renewal_day, terms_of, top_up, with_plan,
-}
+import ./helpers { address, ann_and_bo, board_of, carry_over, change_terms, expect_running_short, expect_same_use, family_terms, forty, listed, own_id, parts_shown, past_pools, report, running_pool, running_short, save_renewal_day, terms_of, top_up, with_plan }
 import ./history
 import ./invitations
 import ./main { play }
