@@ -11,7 +11,10 @@ import ./board { Person }
 import ./carried_over
 import ./family
 import ./heavy_days { Flag }
-import ./helpers { address, ann_and_bo, board_of, carry_over, family_terms, first_offer, flag_day, own_id, own_plan, relative, report, start_from, terms_of, top_up, with_plan }
+import ./helpers {
+  address, ann_and_bo, board_of, carry_over, family_terms, first_offer, flag_day, own_id, own_plan,
+  relative, report, start_from, terms_of, top_up, with_plan,
+}
 import ./invitations
 import ./main { play }
 import ./people { invited }

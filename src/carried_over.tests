@@ -3,7 +3,10 @@ import server/scenarios { TestClient }
 import ../share/cycle { date }
 import ../share/terms { Terms }
 import ./account { signed_in }
-import ./helpers { ann_and_bo, board_of, carry_over, change_terms, forty, parts_shown, past_pools, report, running_pool, running_short, save_renewal_day, top_up, with_plan }
+import ./helpers {
+  ann_and_bo, board_of, carry_over, change_terms, forty, parts_shown, past_pools, report,
+  running_pool, running_short, save_renewal_day, top_up, with_plan,
+}
 import ./main { play }
 
 test "only the holder turns it on or enters a figure, and only while it's on" with scenarios {

@@ -6,7 +6,10 @@ import ../share/terms { Terms }
 import ./account { joined }
 import ./board { Board }
 import ./heavy_days
-import ./helpers { address, ann_and_bo, board_of, expect_same_use, family_terms, first_offer, flag_day, listed, own_id, own_plan, relative, report, with_plan }
+import ./helpers {
+  address, ann_and_bo, board_of, expect_same_use, family_terms, first_offer, flag_day, listed,
+  own_id, own_plan, relative, report, with_plan,
+}
 import ./invitations
 import ./main { play }
 import ./plans

@@ -170,6 +170,12 @@ pub fn running_pool(client: TestClient) -> Text {
   "{board.cycle.starts} to {board.cycle.last_day()}: {board.known} of {board.pool}"
 }
 
+pub fn past_readings(client: TestClient) -> List<Text> {
+  client.send(Server.history.past_cycles()).map(past => {
+    "{past.starts} to {past.last_day}: {past.readings.map(it => "{it.name} {it.total}").join(", ")}"
+  })
+}
+
 pub fn past_pools(client: TestClient) -> List<Text> {
   client.send(Server.history.past_cycles())
     .map(past => "{past.starts} to {past.last_day}: {past.known} of {past.pool}")

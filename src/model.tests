@@ -10,7 +10,10 @@ import ../share/starting_figure { StartingFigure }
 import ../share/terms { Terms }
 import ./account { signed_in }
 import ./board { Board }
-import ./helpers { address, board_of, change_terms, family_terms, first_offer, latest, own_plan, relative, top_up, with_plan }
+import ./helpers {
+  address, board_of, change_terms, family_terms, first_offer, latest, own_plan, relative, top_up,
+  with_plan,
+}
 import ./history
 import ./invitations
 import ./main { play }

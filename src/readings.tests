@@ -6,12 +6,9 @@ import ../share/cycle { date }
 import ../share/terms { Terms }
 import ./account { joined }
 import ./helpers {
-  ann_and_bo, board_of, change_terms, family_terms, forty, latest, on_the_second, report,
-  save_by_form, save_renewal_day, terms_of, with_plan,
+  ann_and_bo, change_terms, family_terms, forty, latest, report, save_by_form, with_plan,
 }
 import ./main { play }
-import ./plans { Outcome }
-import ./history
 
 test "a reading replaces the last one, can't be lower, and is only that person's" with scenarios {
   play(() => {
@@ -113,298 +110,6 @@ test "a reading is saved once, even if it's sent again after the server is kille
     start([])
     same_call.send(Server.readings.enter(date("2027-03-01"), 2, none))
     expect latest(ann) == Latest { number: 1, total: 2, day: date("2027-03-01") }
-  })
-}
-
-test "a new renewal day keeps the readings, unless it leaves one behind" with scenarios, test_tabs {
-  play(() => {
-    ann = with_plan("ann", Terms { ..family_terms, renewal_day: 10 })
-    report(ann, 5, day: "2027-02-20")
-    tab = ann.open_tab("/plan")
-    tab.type("Renews on day", "20")
-    tab.click("Save")
-    tab.click("The day was wrong")
-    expect tab.is_visible("This cycle runs Feb 20 – Mar 19.") and latest(ann).total == 5
-
-    tab.type("Renews on day", "21")
-    tab.click("Save")
-    tab.click("Cancel")
-    expect latest(ann).total == 5
-    tab.click("Save")
-    tab.click("Start afresh")
-    expect tab.is_visible("This cycle runs Feb 21 – Mar 20.")
-    expect ann.send(Server.readings.mine()) is none
-  })
-}
-
-test "a reading that arrives with a new renewal day is kept in the cycle that it was typed for"
-    with scenarios {
-  simulate(only: [], () => play(() => {
-    terms = Terms { ..family_terms, renewal_day: 20 }
-    (ann, bo) = ann_and_bo(terms)
-    change = Edit.of(terms, Terms { ..terms, renewal_day: 27 })
-    (is_saved, _) = tasks.all(
-      () => bo.post_call(Server.readings.enter(date("2027-02-20"), 2, date("2027-02-25"))).status()
-        == 200,
-      () => ann.send(Server.plans.set_terms(change, agreed: :closes_cycle)),
-    )
-
-    expect bo.send(Server.readings.mine()) is none
-    expect bo.send(Server.history.past_cycles()).map(it => it.known.units)
-      == if is_saved { [200] } else { [] }
-  }))
-}
-
-test "a reading that arrives as new dates are being saved doesn't close the cycle unasked"
-    with scenarios, test_tabs {
-  play(() => {
-    (ann, bo) = ann_and_bo(Terms { ..family_terms, renewal_day: 10 })
-    tab = ann.open_tab("/plan")
-    report(ann, 5)
-    tab.set_network(:late_request(1s), only: "/_calls/plans/set_terms")
-    tab.type("Renews on day", "21")
-    tab.click("Save")
-    tab.click("The day was wrong")
-    report(bo, 2, day: "2027-02-15")
-    wait(5s)
-    expect ann.send(Server.readings.mine())?.latest.total == 5
-    expect tab.has_text(css(".form-error"), "Save again")
-
-    tab.set_network(:ok)
-    tab.click("Save")
-    tab.click("Start afresh")
-    expect tab.is_visible("This cycle runs Feb 21 – Mar 20.")
-  })
-}
-
-test "a reading that goes to History as earlier dates are being saved doesn't come back unasked"
-    with scenarios, test_tabs {
-  agreed: Outcome? = each(none, :closes_cycle, :keeps_readings)
-  play(() => {
-    terms = Terms { ..family_terms, renewal_day: 2 }
-    ann = with_plan("ann", terms)
-    on_the_tenth = Terms { ..terms, renewal_day: 10 }
-    expect ann.send(Server.plans.choices_for(on_the_tenth)).is_empty()
-    report(ann, 30)
-    wait(15h)
-    expect ann.send(Server.plans.set_terms(Edit.of(terms, on_the_tenth), agreed: agreed)) fails e
-      and e.message.contains("Save again")
-    expect past_cycles(ann) == ["2027-02-02 to 2027-03-01: ann 30.00"]
-  })
-}
-
-test "agreeing to anything else isn't agreeing to close the cycle" with scenarios {
-  agreed: Outcome = each(:brings_back, :keeps_readings)
-  play(() => {
-    terms = Terms { ..family_terms, renewal_day: 10 }
-    ann = with_plan("ann", terms)
-    report(ann, 5, day: "2027-02-15")
-    change = Edit.of(terms, Terms { ..terms, renewal_day: 21 })
-    expect ann.send(Server.plans.set_terms(change, agreed: agreed)) fails e
-      and e.message.contains("Save again")
-  })
-}
-
-// ## A wrong day, or a renewal
-
-// Returns Ann, and her page as it asks about her 25 GB.
-fn asked_about_first_day() -> (TestClient, BrowserTab) {
-  (ann, _) = ann_and_bo(on_the_second)
-  report(ann, 25)
-  tab = save_renewal_day(ann, "1")
-  expect tab.is_visible("This cycle runs Feb 2 – Mar 1.")
-  expect tab.is_visible("Was the day wrong, or has the plan renewed?")
-  (ann, tab)
-}
-
-test "if the plan really renewed, its readings go to History" with scenarios, test_tabs {
-  play(() => {
-    (ann, tab) = asked_about_first_day()
-    tab.click("The plan renewed")
-    expect tab.is_visible("This cycle runs Mar 1 – Mar 31.") and board_of(ann).known == 0
-    expect ann.send(Server.history.past_cycles()).map(it => it.known) == [25]
-    report(ann, 0.3)
-  })
-}
-
-test "if the day was wrong, the readings stay" with scenarios, test_tabs {
-  play(() => {
-    (ann, tab) = asked_about_first_day()
-    tab.click("The day was wrong")
-    expect tab.is_visible("This cycle runs Mar 1 – Mar 31.") and board_of(ann).known == 25
-    expect ann.send(Server.history.past_cycles()).is_empty()
-    expect report(ann, 0.3) fails e and e.message.starts_with("Your last reading was 25 GB")
-  })
-}
-
-test "with no answer nothing is saved, and the holder is asked again" with scenarios, test_tabs {
-  is_escaped = each(false, true)
-  play(() => {
-    (ann, tab) = asked_about_first_day()
-    if is_escaped { tab.press("escape") } else { tab.click("Cancel") }
-    expect terms_of(ann) == on_the_second and board_of(ann).known == 25
-    tab.click("Save")
-    expect tab.is_visible("Was the day wrong, or has the plan renewed?")
-  })
-}
-
-test "a first reading that arrives as a later day is being saved isn't carried over unasked"
-    with scenarios, test_tabs {
-  play(() => {
-    (ann, bo) = ann_and_bo(on_the_second)
-    tab = ann.open_tab("/plan")
-    tab.set_network(:late_request(1s), only: "/_calls/plans/set_terms")
-    tab.type("Renews on day", "1")
-    tab.click("Save")
-    report(bo, 25)
-    wait(5s)
-    expect terms_of(ann) == on_the_second
-    expect tab.has_text(css(".form-error"), "Save again")
-  })
-}
-
-// ## An earlier first day
-
-fn past_cycles(client: TestClient) -> List<Text> {
-  client.send(Server.history.past_cycles()).map(past => {
-    "{past.starts} to {past.last_day}: {past.readings.map(it => "{it.name} {it.total}").join(", ")}"
-  })
-}
-
-test "a late correction brings back the readings within its dates" with scenarios, test_tabs {
-  play(() => {
-    (ann, bo) = ann_and_bo(on_the_second)
-    report(ann, 2, day: "2027-02-05")
-    report(ann, 30)
-    wait(24h)
-    report(bo, 6)
-    tab = save_renewal_day(ann, "10")
-    expect tab.is_visible("Bring earlier readings back?")
-    tab.click("Cancel")
-    expect board_of(ann).known == 6
-
-    tab.click("Save")
-    tab.click("Bring them back")
-    expect tab.is_visible("This cycle runs Feb 10 – Mar 9.") and board_of(ann).known == 36
-    expect report(ann, 1) fails e and e.message.starts_with("Your last reading was 30 GB")
-    tab.click("History")
-    expect tab.texts(css(".this-cycle td")).chunks(4).map(row => row.join(" | "))
-      == ["bo | Tue, Mar 2 | 6 GB | 6 GB", "ann | Mon, Mar 1 | 30 GB | 30 GB"]
-    expect tab.texts(css(".past-cycles td"))[0] == "Feb 2 – Feb 9, 2027"
-    expect tab.texts(css(".past-cycles td p")) == ["ann: 2 GB on Feb 5"]
-  })
-}
-
-test "a correction that would make a total fall is refused, until the day that it names"
-    with scenarios, test_tabs {
-  play(() => {
-    (ann, _) = ann_and_bo(on_the_second)
-    report(ann, 30)
-    wait(24h)
-    report(ann, 1)
-    tab = save_renewal_day(ann, "10")
-    expect tab.has_text(css(".form-error"), "ann's total would fall")
-    expect tab.has_text(css(".form-error"), "You can make this change from Mar 10.")
-    expect tab.is_visible("This cycle runs Mar 2 – Apr 1.") and board_of(ann).known == 1
-    expect past_cycles(ann) == ["2027-02-02 to 2027-03-01: ann 30.00"]
-    tab.close()
-
-    on_the_tenth = Terms { ..on_the_second, renewal_day: 10 }
-    wait(24h * 7)
-    expect change_terms(ann, on_the_tenth) fails e and e.message.ends_with("from Mar 10.")
-    wait(15h)
-    change_terms(ann, on_the_tenth)
-  })
-}
-
-test "a mistyped day can be put back, which reopens its cycle" with scenarios, test_tabs {
-  play(() => {
-    terms = Terms { ..on_the_second, renewal_day: 10 }
-    (ann, bo) = ann_and_bo(terms)
-    report(ann, 5, day: "2027-02-15")
-    report(bo, 12)
-    change_terms(ann, Terms { ..terms, renewal_day: 20 })
-    expect board_of(ann).known == 0
-
-    tab = save_renewal_day(ann, "10")
-    tab.click("Bring them back")
-    expect tab.is_visible("This cycle runs Feb 10 – Mar 9.") and board_of(ann).known == 17
-    expect past_cycles(ann).is_empty()
-    expect report(bo, 11) fails e and e.message.starts_with("Your last reading was 12 GB")
-  })
-}
-
-test "readings come back in the order taken, among those entered since" with scenarios, test_tabs {
-  play(() => {
-    terms = Terms { ..family_terms, renewal_day: 3 }
-    ann = with_plan("ann", terms)
-    report(ann, 5, day: "2027-02-20")
-    report(ann, 9, day: "2027-02-27")
-    change_terms(ann, Terms { ..terms, renewal_day: 21 })
-    report(ann, 7, day: "2027-02-24")
-    change_terms(ann, terms)
-    expect ann.send(Server.history.this_cycle()).map(it => it.total) == [9, 7, 5]
-  })
-}
-
-test "a reopened cycle still takes its first guess from the one before it"
-    with scenarios, test_tabs {
-  play(() => {
-    ann = with_plan("ann", on_the_second)
-    report(ann, 10)
-    wait(48h)
-    report(ann, 1)
-    before = board_of(ann)
-    change_terms(ann, Terms { ..on_the_second, renewal_day: 3 }, has_renewed: true)
-    change_terms(ann, on_the_second)
-    expect board_of(ann).outlook == before.outlook
-    expect past_cycles(ann) == ["2027-02-02 to 2027-03-01: ann 10.00"]
-  })
-}
-
-test "a reading that arrives with an earlier first day is never lost, or followed by a lower one"
-    with scenarios, test_tabs {
-  simulate(only: [], () => play(() => {
-    (ann, bo) = ann_and_bo(on_the_second)
-    report(bo, 30)
-    wait(15h)
-    change = Edit.of(on_the_second, Terms { ..on_the_second, renewal_day: 10 })
-    statuses = tasks.all(
-      () => bo.post_call(Server.readings.enter(date("2027-03-02"), 1, none)).status(),
-      () => ann.post_call(Server.plans.set_terms(change, agreed: :brings_back)).status(),
-    )
-
-    is_back = past_cycles(ann).is_empty()
-    expect statuses == if is_back { (400, 200) } else { (200, 400) }
-    expect board_of(ann).known.units == if is_back { 3000 } else { 100 }
-  }))
-}
-
-// It's March 1 in UTC, and February 28 in Honolulu for one more hour.
-test "a new time zone can't go back over a renewal" with scenarios, test_tabs {
-  play(() => {
-    ann = with_plan("ann")
-    report(ann, 5)
-    honolulu = Terms { ..family_terms, zone: "Pacific/Honolulu" }
-    expect change_terms(ann, honolulu) fails e
-      and e.message
-        == "A reading would lie after this cycle's new last day. You can make this change from Mar 1. That's by the clock in Pacific/Honolulu."
-    wait(1h)
-    change_terms(ann, honolulu)
-    expect latest(ann).total == 5
-  })
-}
-
-test "a new time zone can reopen the cycle that has just ended" with scenarios, test_tabs {
-  play(() => {
-    terms = Terms { ..family_terms, renewal_day: 2 }
-    ann = with_plan("ann", terms)
-    report(ann, 5)
-    wait(15h)
-    change_terms(ann, Terms { ..terms, zone: "America/New_York" })
-    expect board_of(ann).cycle.starts == date("2027-02-02") and latest(ann).total == 5
-    wait(5h)
-    expect past_cycles(ann) == ["2027-02-02 to 2027-03-01: ann 5.00"]
   })
 }
 

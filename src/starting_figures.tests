@@ -6,7 +6,10 @@ import ../share/terms { Terms }
 import ./account { joined, signed_in }
 import ./board { Board }
 import ./family
-import ./helpers { address, ann_and_bo, board_of, change_terms, expect_running_short, first_offer, forty, latest, own_id, own_plan, report, running_short, save_by_form, start_from, with_plan }
+import ./helpers {
+  address, ann_and_bo, board_of, change_terms, expect_running_short, first_offer, forty, latest,
+  own_id, own_plan, report, running_short, save_by_form, start_from, with_plan,
+}
 import ./history
 import ./invitations
 import ./main { play }

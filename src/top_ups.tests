@@ -8,11 +8,13 @@ import ./account { joined, signed_in }
 import ./board { Board }
 import ./carried_over
 import ./family
-import ./helpers { address, ann_and_bo, board_of, carry_over, change_terms, expect_running_short, expect_same_use, family_terms, forty, listed, own_id, parts_shown, past_pools, report, running_pool, running_short, save_renewal_day, terms_of, top_up, with_plan }
+import ./helpers {
+  address, ann_and_bo, board_of, carry_over, change_terms, expect_running_short, expect_same_use,
+  family_terms, forty, listed, own_id, parts_shown, report, running_short, top_up, with_plan,
+}
 import ./history
 import ./invitations
 import ./main { play }
-import ./plans
 
 test "top-ups add to the pool, change no estimate, and can be removed" with scenarios, test_tabs {
   play(() => {
@@ -133,201 +135,6 @@ test "of top-ups that arrive together, only as many as fit are recorded" with sc
     call = Server.top_ups.record(date("2027-03-01"), 2, date("2027-03-01"))
     (a, b) = tasks.all(() => ann.post_call(call).status(), () => ann.post_call(call).status())
     expect [a, b].sorted() == [200, 400] and board_of(ann).pool == 62
-  }))
-}
-
-// ## When dates move
-
-test "a later first day splits the top-ups if the plan renewed, and going back joins them"
-    with scenarios, test_tabs {
-  play(() => {
-    (ann, bo) = ann_and_bo(Terms { ..forty, renewal_day: 10 })
-    report(bo, 12)
-    top_up(ann, 2, day: "2027-02-15")
-    top_up(ann, 5, day: "2027-02-25")
-    first = board_of(ann)
-    expect first.pool == 47
-
-    tab = save_renewal_day(ann, "20")
-    tab.click("The day was wrong")
-    expect tab.texts(css(".form-error")) == [
-      "These dates would leave the 2 GB top-up from Feb 15 in no cycle. You can remove that top-up on the board.",
-    ]
-    expect board_of(ann) == first and terms_of(ann).renewal_day == 10
-
-    tab.click("Save")
-    tab.click("The plan renewed")
-    expect running_pool(ann) == "2027-02-20 to 2027-03-19: 0.00 of 45.00"
-    expect past_pools(ann) == ["2027-02-10 to 2027-03-09: 12.00 of 42.00"]
-
-    save_renewal_day(ann, "10").click("Bring them back")
-    expect running_pool(ann) == "2027-02-10 to 2027-03-09: 12.00 of 47.00"
-    expect board_of(ann).top_ups == first.top_ups and past_pools(ann).is_empty()
-  })
-}
-
-test "with no readings there's no cycle to close, so a top-up stops a later first day"
-    with scenarios {
-  play(() => {
-    ann = with_plan("ann", Terms { ..forty, renewal_day: 10 })
-    top_up(ann, 2.5, day: "2027-02-15")
-    expect ann.send(Server.plans.choices_for(Terms { ..forty, renewal_day: 16 })) fails e
-      and e.message.contains("the 2.5 GB top-up from Feb 15")
-    change_terms(ann, Terms { ..forty, renewal_day: 15 })
-    expect running_pool(ann) == "2027-02-15 to 2027-03-14: 0.00 of 42.50"
-  })
-}
-
-test "a top-up isn't handed to a closed cycle whose dates still hold its day" with scenarios {
-  play(() => {
-    ann = with_plan("ann", Terms { ..forty, renewal_day: 10 })
-    report(ann, 1, day: "2027-02-12")
-    change_terms(ann, Terms { ..forty, renewal_day: 20 })
-    top_up(ann, 2, day: "2027-02-22")
-    expect change_terms(ann, Terms { ..forty, renewal_day: 25 }) fails e
-      and e.message.contains("from Feb 22 in no cycle")
-  })
-}
-
-// It's March 1 in UTC, and February 28 in Honolulu for one more hour.
-test "a new time zone can't leave a top-up after the last day" with scenarios, test_tabs {
-  play(() => {
-    ann = with_plan("ann", forty)
-    top_up(ann, 5)
-    honolulu = Terms { ..forty, zone: "Pacific/Honolulu" }
-    expect change_terms(ann, honolulu) fails e
-      and e.message.ends_with(
-        "from Mar 1 in no cycle. You can remove that top-up on the board. You can make this change from Mar 1. That's by the clock in Pacific/Honolulu."
-      )
-    wait(1h)
-    change_terms(ann, honolulu)
-    expect board_of(ann).pool == 45
-  })
-}
-
-// Returns Ann on April 2, when she has started afresh. Renewal day 5 would bring back her 10 GB
-// from March 30, and then her 1 GB from April 1.
-fn started_afresh() -> TestClient {
-  _ = with_plan("ann", forty)
-  wait(24h * 29)
-  report(signed_in("ann"), 10)
-  wait(24h * 2)
-  ann = signed_in("ann")
-  report(ann, 1)
-  wait(24h)
-  change_terms(ann, Terms { ..forty, renewal_day: 2 })
-  ann
-}
-
-const would_fall = "Readings would come back from History, and ann's total would fall."
-
-test "a refusal promises no day on which a top-up would be in the way" with scenarios, test_tabs {
-  play(() => {
-    ann = started_afresh()
-    top_up(ann, 5)
-    expect change_terms(ann, Terms { ..forty, renewal_day: 5 }) fails e and e.message == would_fall
-
-    wait(24h * 3)
-    tab = save_renewal_day(ann, "5")
-    expect tab.texts(css(".form-error")) == [
-      "These dates would leave the 5 GB top-up from Apr 2 in no cycle. You can remove that top-up on the board.",
-    ]
-
-    tab.click("Board")
-    tab.click("Remove the 5 GB top-up from Apr 2")
-    expect save_renewal_day(ann, "5").is_visible("This cycle runs Apr 5 – May 4.")
-  })
-}
-
-test "with no top-up in the way, a refusal promises the day and keeps to it"
-    with scenarios, test_tabs {
-  play(() => {
-    (ann, on_the_fifth) = (started_afresh(), Terms { ..forty, renewal_day: 5 })
-    expect change_terms(ann, on_the_fifth) fails e
-      and e.message == "{would_fall} You can make this change from Apr 5."
-    wait(24h * 3)
-    change_terms(ann, on_the_fifth)
-  })
-}
-
-// At 09:00 on April 5 in UTC, it's still April 4 in Honolulu.
-test "a day that's promised for a new time zone says whose clock it goes by"
-    with scenarios, test_tabs {
-  play(() => {
-    (ann, moved) = (started_afresh(), Terms { ..forty, renewal_day: 5, zone: "Pacific/Honolulu" })
-    wait(24h * 3)
-    expect change_terms(ann, moved) fails e
-      and e.message.ends_with("from Apr 5. That's by the clock in Pacific/Honolulu.")
-    wait(1h)
-    change_terms(ann, moved)
-  })
-}
-
-// At 10:00 on March 1 in UTC, March 2 begins in Kiritimati, and it's February 28 in Pago Pago.
-test "a refusal doesn't offer to remove a top-up whose cycle has ended" with scenarios, test_tabs {
-  play(() => {
-    ann = with_plan("ann", Terms { ..forty, renewal_day: 2, zone: "Pacific/Kiritimati" })
-    top_up(ann, 5)
-    wait(1h)
-    expect change_terms(ann, Terms { ..forty, zone: "Pacific/Pago_Pago" }) fails e
-      and e.message.contains("from Mar 1 in no cycle. You can make this change from Mar 1.")
-  })
-}
-
-test "an earlier first day asks before top-ups come back, though no reading does"
-    with scenarios, test_tabs {
-  play(() => {
-    terms = Terms { ..forty, renewal_day: 2 }
-    ann = with_plan("ann", terms)
-    top_up(ann, 2, day: "2027-02-05")
-    top_up(ann, 5)
-    wait(24h)
-    expect past_pools(ann) == ["2027-02-02 to 2027-03-01: 0.00 of 47.00"]
-    expect ann.send(Server.plans.set_terms(Edit.of(terms, Terms {
-      ..terms,
-      renewal_day: 10,
-    }))) fails e and e.message.contains("Save again")
-
-    tab = save_renewal_day(ann, "10")
-    expect tab.is_visible("Bring earlier top-ups back?") and board_of(ann).pool == 40
-    tab.click("Bring them back")
-    expect running_pool(ann) == "2027-02-10 to 2027-03-09: 0.00 of 45.00"
-    expect past_pools(ann) == ["2027-02-02 to 2027-02-09: 0.00 of 42.00"]
-  })
-}
-
-test "a closed cycle that only stays for its top-up doesn't set the first guess"
-    with scenarios, test_tabs {
-  is_topped_up = each(false, true)
-  play(() => {
-    _ = running_short()
-    wait(24h * 28)
-    report(signed_in("ann"), 1)
-    if is_topped_up { top_up(signed_in("ann"), 5, day: "2027-04-02") }
-    wait(24h * 17)
-    ann = signed_in("ann")
-    change_terms(ann, Terms { ..forty, renewal_day: 10 })
-    expect past_pools(ann).size == if is_topped_up { 2 } else { 1 }
-    expect listed(ann, "bo")?.pace == 807  // (8000 + 3 × 666) / 12.375, from March
-  })
-}
-
-test "a top-up that arrives with a later first day is refused, or stays with its cycle"
-    with scenarios {
-  simulate(only: [], () => play(() => {
-    terms = Terms { ..forty, renewal_day: 10 }
-    ann = with_plan("ann", terms)
-    report(ann, 1, day: "2027-02-12")
-    change = Edit.of(terms, Terms { ..terms, renewal_day: 20 })
-    (status, _) = tasks.all(
-      () => ann.post_call(Server.top_ups.record(date("2027-02-10"), 2, date("2027-02-15")))
-        .status(),
-      () => ann.send(Server.plans.set_terms(change, agreed: :closes_cycle)),
-    )
-
-    expect board_of(ann).pool == 40
-    expect (status, ann.send(Server.history.past_cycles())[0].pool.units) is (200, 4200)
-      | (400, 4000)
   }))
 }
 
