@@ -1,4 +1,3 @@
-import calls { Edit }
 import test_tabs { becomes_true, css, wait }
 import server/scenarios { TestClient }
 import ../share/cycle { date }

@@ -15,7 +15,8 @@ import ./forecast { Range }
 import ./heavy_days { Flag, Note }
 import ./history
 import ./invitations
-import ./plans { Outcome }
+import ./new_dates { Outcome }
+import ./plans
 import ./readings { Latest }
 import ./starting_figures
 import ./top_ups

@@ -4,8 +4,8 @@ import calls { Edit }
 import tasks
 import test_tabs { BrowserTab, css, wait }
 import server/scenarios { TestClient }
-import ../share/cycle { date }
-import ../share/terms { Terms }
+import ../share/cycle { cycle_around, date }
+import ./access { viewer_in }
 import ./account { signed_in }
 import ./helpers {
   ann_and_bo, board_of, change_terms, family_terms, forty, latest, listed, on_the_second,
@@ -14,9 +14,10 @@ import ./helpers {
 }
 import ./history
 import ./main { play }
-import ./plans { Outcome }
+import ./plans
 import ./readings
-import ./top_ups
+import ./refused_dates
+import ./state { family }
 
 // ## A later first day
 
@@ -267,6 +268,25 @@ test "a reading that goes to History as earlier dates are being saved doesn't co
       and e.message.contains("Save again")
     expect past_readings(ann) == ["2027-02-02 to 2027-03-01: ann 30.00"]
   })
+}
+
+// An earlier release could close March, with Bo's reading, and then run from February 20.
+test "a closed cycle that overlaps from an earlier release isn't started over, but can come back" {
+  var db = family()
+  running = cycle_around(date("2027-03-10"), Terms { ..family_terms, renewal_day: 20 }, 3)
+  db.save_cycle("p", running)
+  viewer = viewer_in(db, "ann")
+
+  now = date("2027-03-10").start_of_day()
+  repeating = propose(db, viewer, family_terms, now)
+  expect repeating.try_on_copy(db, viewer, each(Answer.all)) fails e
+    and refused_dates.explained(e, repeating, db, viewer).message
+      == "That would start a closed cycle over, without its readings. You can make this change from Apr 1."
+
+  earlier = propose(db, viewer, Terms { ..family_terms, renewal_day: 19 }, now)
+  expect earlier.question.choices() == [:brings_back]
+  earlier.save(edit db, viewer, :brings_back)
+  expect viewer.tally_of(db, earlier.proposed, "bo").total() == 3 and db.past_cycles.size() == 0
 }
 
 // ## Top-ups

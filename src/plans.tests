@@ -1,11 +1,8 @@
 import test_tabs { css, open_blank_tab, open_tab, wait }
-import server/scenarios { TestClient, anonymous }
-import ../share/cycle { date }
-import ./access { viewer_in }
+import server/scenarios { anonymous }
 import ./account { join_by_form, joined, sign_in_by_form }
 import ./helpers { family_terms, terms_of, with_plan }
 import ./main { play }
-import ./state { family, march }
 
 test "someone signs up and starts a plan, after a mistake" with scenarios, test_tabs {
   play(() => {
@@ -88,22 +85,4 @@ test "the time zone starts as the device's, and can be picked by typing" with sc
     tab.click("Save")
     expect terms_of(ann).zone == "America/Los_Angeles"
   })
-}
-
-// An earlier release could close March, with Bo's reading, and then run from February 20.
-test "a closed cycle that overlaps from an earlier release isn't started over, but can come back" {
-  var db = family()
-  running = cycle_around(date("2027-03-10"), Terms { ..family_terms, renewal_day: 20 }, 3)
-  db.save_cycle("p", running)
-  viewer = viewer_in(db, "ann")
-
-  now = date("2027-03-10").start_of_day()
-  expect dry_run(db, viewer, family_terms, now, _ => none) fails e
-    and explained(e, db, viewer, family_terms, now).message
-      == "That would start a closed cycle over, without its readings. You can make this change from Apr 1."
-
-  earlier = cycle_around(date("2027-03-10"), Terms { ..family_terms, renewal_day: 19 }, 3)
-  expect choices_between(running, earlier, db, viewer) == [:brings_back]
-  move_dates(edit db, viewer, running, earlier, :brings_back)
-  expect viewer.tally_of(db, earlier, "bo").total() == 3 and db.past_cycles.size() == 0
 }

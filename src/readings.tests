@@ -1,7 +1,6 @@
-import calls { Edit }
 import tasks
 import test_tabs { BrowserTab, becomes_true, css, wait }
-import server/scenarios { TestClient, kill, start }
+import server/scenarios { kill, start }
 import ../share/cycle { date }
 import ../share/terms { Terms }
 import ./account { joined }

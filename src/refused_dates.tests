@@ -1,7 +1,6 @@
 // The days that refusals of new dates promise. model.tests waits for them on generated plans too.
 import test_tabs { css, wait }
 import server/scenarios { TestClient }
-import ../share/terms { Terms }
 import ./account { signed_in }
 import ./helpers {
   ann_and_bo, board_of, change_terms, family_terms, forty, latest, on_the_second, past_readings,

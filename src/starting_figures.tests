@@ -4,7 +4,7 @@ import server/scenarios { TestClient, kill, start }
 import ../share/cycle { date }
 import ../share/terms { Terms }
 import ./account { joined, signed_in }
-import ./board { Board }
+import ./board
 import ./family
 import ./helpers {
   address, ann_and_bo, board_of, change_terms, expect_running_short, first_offer, forty, latest,

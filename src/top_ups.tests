@@ -1,4 +1,3 @@
-import calls { Edit }
 import tasks
 import test_tabs { BrowserTab, becomes_true, css, wait }
 import server/scenarios { TestClient, kill, start }

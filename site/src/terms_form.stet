@@ -3,7 +3,8 @@ import widgets/combobox
 import widgets/dialog
 import widgets/toasts
 import ../../share/terms { Terms }
-import ../../src/plans { Outcome }
+import ../../src/new_dates { Outcome }
+import ../../src/plans
 import ./layout { Field }
 import ./zones
 
