@@ -238,7 +238,8 @@ spec fn shows_latest_reading(listed: Person, db: State, plan_id: Str, number: In
     invitation = db.invitations.row(listed.id) else return false
     invitation.plan_id == plan_id
       and (listed.reading is none
-        or is_latest(listed.reading, db.readings_of(plan_id, number, invitation.user_id else "")))
+        or (invitation.user_id is some(user_id)
+          and is_latest(listed.reading, db.readings_of(plan_id, number, user_id))))
   } else {
     is_latest(listed.reading, db.readings_of(plan_id, number, listed.id))
   }

@@ -1,7 +1,7 @@
 // Turns what's saved about a plan into the phones that the forecast adds up.
 import time { Date }
 import ../share/cycle { Cycle }
-import ../share/gigabytes { in_mb }
+import ../share/gigabytes { Gb, in_mb }
 import ./access { Viewer }
 import ./account
 import ./known { known_mb, latest_mb }
@@ -27,10 +27,8 @@ pub fn on_plan(db: State, viewer: Viewer, cycle: Cycle) -> List<Line> {
   }
 
   (member_ids, invited) = (viewer.member_ids(db), viewer.invitations(db))
-  last_cycle = viewer.guessed_from(db, cycle)
-  heavy_days = viewer.heavy_days_from(db, min(cycle.starts, last_cycle?.starts else cycle.starts))
-  limit = guess_limit(db, viewer, cycle, last_cycle)
   (headcount, departures) = (viewer.headcount(db), viewer.departures_from(db, cycle.starts))
+  estimator = Estimator(db, viewer, cycle)
 
   // Each tally is taken out of this as it's given a line.
   var unlisted = tallies_to_list(db, viewer, cycle, departures)
@@ -49,8 +47,7 @@ pub fn on_plan(db: State, viewer: Viewer, cycle: Cycle) -> List<Line> {
     }
 
     tally = unlisted.swap_remove(id) else Tally {}
-    guess = first_guess(db, viewer, cycle, id, heavy_days, headcount, limit)
-    phone = phone_in(cycle, id, tally, heavy_days, guess)
+    phone = estimator.phone(id, tally, headcount)
     lines.push(Line { id, name: account.name_of(db, id), standing: :member, tally, phone })
   }
 
@@ -62,10 +59,9 @@ pub fn on_plan(db: State, viewer: Viewer, cycle: Cycle) -> List<Line> {
     invariant every user_id, tally in unlisted { all_tallies.get(user_id) == tally }
     invariant members.is_prefix_of(lines)
 
-    account_id = invitation.user_id else ""
-    tally = unlisted.swap_remove(account_id) else Tally {}
-    guess = first_guess(db, viewer, cycle, account_id, heavy_days, headcount, limit)
-    phone = phone_in(cycle, account_id, tally, heavy_days, guess)
+    var tally = Tally {}
+    if invitation.user_id is some(user_id) { tally = unlisted.swap_remove(user_id) else Tally {} }
+    phone = estimator.phone(invitation.user_id, tally, headcount)
     standing = if invitation.is_declined { Standing.declined } else { Standing.invited }
     lines.push(Line { id, name: invitation.name, standing, tally, phone })
   }
@@ -76,9 +72,8 @@ pub fn on_plan(db: State, viewer: Viewer, cycle: Cycle) -> List<Line> {
     standing: :left,
     tally,
     phone: if departures.get(id) is some(departure) {
-      guess = first_guess(db, viewer, cycle, id, heavy_days, departure.headcount, limit)
       Phone {
-        ..phone_in(cycle, id, tally, heavy_days, guess),
+        ..estimator.phone(id, tally, departure.headcount),
         left_at: hour_in(cycle, viewer.wall_time(departure.at)),
       }
     } else {
@@ -117,42 +112,47 @@ fn tallies_to_list(
   tallies
 }
 
-// In MB a day.
-fn even_share(cycle: Cycle, headcount: Size) -> Size {
-  in_mb(cycle.allowance) / cycle.length() / headcount
+// ## One person's phone
+
+// What everyone's phone in `cycle` is estimated from. It's looked up once for each board.
+data Estimator { cycle: Cycle, heavy_days: Map<(Date, Text), HeavyDay>, last: LastCycle? }
+
+// The closed cycle that first guesses come from. `tallies` is by user id.
+data LastCycle { cycle: Cycle, tallies: Map<Text, Tally>, extra_data: Gb }
+
+fn Estimator.new(db: State, viewer: Viewer, cycle: Cycle) -> Estimator {
+  last = viewer.guessed_from(db, cycle).map(closed => LastCycle {
+    cycle: closed,
+    tallies: viewer.tallies(db, closed.number),
+    extra_data: pool_of(closed, viewer.top_ups(db, closed.number)) - closed.allowance,
+  })
+
+  first_day = min(cycle.starts, last?.cycle.starts else cycle.starts)
+  Estimator { cycle, heavy_days: viewer.heavy_days_from(db, first_day), last }
 }
 
-// The cycle that a first guess comes from may have ended on a typo. So nobody is guessed to use
-// more than the whole allowance and that cycle's extra data.
-fn guess_limit(db: State, viewer: Viewer, cycle: Cycle, last_cycle: Cycle?) -> Size {
-  extra = last_cycle.map(last => pool_of(last, viewer.top_ups(db, last.number)) - last.allowance)
-  in_mb(cycle.allowance + (extra else 0)) / cycle.length()
+// `user_id` is none for an address that had no account when it was invited. Nothing can be saved
+// for them yet, so they get an even share. `headcount` is how many share the allowance.
+fn Estimator.phone(self, user_id: Str?, tally: Tally, headcount: Size) -> Phone {
+  even_share = @per_day(@cycle.allowance) / headcount
+  id = user_id else return Phone { samples: samples(tally, @cycle), usual_pace: even_share }
+  @phone_in(@cycle, id, tally, @first_guess(id, even_share))
 }
 
-// This is all that's taken from an earlier cycle. With no reading there, it's the even share.
-fn first_guess(
-  db: State,
-  viewer: Viewer,
-  cycle: Cycle,
-  id: Str,
-  heavy_days: Map<(Date, Text), HeavyDay>,
-  headcount: Size,
-  limit: Size,
-) -> Size {
-  share = even_share(cycle, headcount)
-  last = viewer.guessed_from(db, cycle) else return share
-  last_pace = phone_in(last, id, viewer.tally_of(db, last, id), heavy_days, share).pace()
-  min(last_pace, limit)
+// Their pace last cycle, or with no reading there, the even share. That cycle may have ended on a
+// typo, so nobody is guessed to use more than the whole allowance and that cycle's extra data.
+fn Estimator.first_guess(self, user_id: Str, even_share: Size) -> Size {
+  last = @last else return even_share
+  tally = last.tallies.get(user_id) else return even_share
+  last_pace = @phone_in(last.cycle, user_id, tally, even_share).pace()
+  min(last_pace, @per_day(@cycle.allowance + last.extra_data))
 }
 
-fn phone_in(
-  cycle: Cycle,
-  member_id: Str,
-  tally: Tally,
-  heavy_days: Map<(Date, Text), HeavyDay>,
-  usual_pace: Size,
-) -> Phone {
-  Phone { samples: samples(tally, cycle), bursts: bursts(heavy_days, member_id, cycle), usual_pace }
+// In MB, over this cycle's days.
+fn Estimator.per_day(self, amount: Gb) -> Size { in_mb(amount) / @cycle.length() }
+
+fn Estimator.phone_in(self, cycle: Cycle, user_id: Str, tally: Tally, usual_pace: Size) -> Phone {
+  Phone { samples: samples(tally, cycle), bursts: bursts(@heavy_days, user_id, cycle), usual_pace }
 }
 
 fn samples(tally: Tally, cycle: Cycle) -> List<Sample> {
@@ -211,7 +211,8 @@ pub spec fn is_faithful(line: Line, db: State, plan_id: Str, number: Int) -> Boo
     db.invitations.row(line.id) is some(invitation)
       and invitation.plan_id == plan_id
       and (readings.is_empty()
-        or readings == db.readings_of(plan_id, number, invitation.user_id else ""))
+        or (invitation.user_id is some(user_id)
+          and readings == db.readings_of(plan_id, number, user_id)))
   } else {
     readings == db.readings_of(plan_id, number, line.id)
   }

@@ -25,6 +25,6 @@ test "a first guess passes over a cycle in which no reading or terms were saved"
   if each(false, true) { db.save_cycle("p", may) }
 
   // (3000 + 3 × 500) / 7
-  expect first_guess(db, viewer, may, "bo", Map(), 2, 1000)
+  expect Estimator(db, viewer, may).phone("bo", Tally {}, 2).usual_pace
     == if is_april_touched { 500 } else { 642 }
 }
