@@ -62,7 +62,7 @@ pub fn Cycle.as_of(self, today: Date, terms: Terms) -> Cycle {
   Cycle { ..cycle_around(today, terms, @number + 1), sets_first_guess: false }
 }
 
-// What new terms make of this cycle. A carried-over figure is for one first day.
+// What new terms make of this cycle. Carried-over data is for one first day.
 pub fn Cycle.under(self, terms: Terms, today: Date) -> Cycle {
   claim result.has_terms_of(cycle_around(today, terms, @number))
   claim result.carried_over == if result.starts == @starts { @carried_over } else { none }

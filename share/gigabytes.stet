@@ -2,10 +2,11 @@
 
 pub type Gb = Decimal(2)
 
-// A form shows the message that follows each `where`.
+// A form shows the message that follows each `where`. `Flagged` is a heavy day's amount. "Extra
+// data" always means what's `Bought` or `Carried`.
 pub type Allowance = Gb where 0 < it <= 10_000, "Enter an allowance from 0.01 to 10,000 GB."
 pub type Total = Gb where 0 <= it <= 10_000, "Enter a total from 0 to 10,000 GB."
-pub type Extra = Gb where 0 < it <= 1_000, "Enter an amount from 0.01 to 1,000 GB."
+pub type Flagged = Gb where 0 < it <= 1_000, "Enter an amount from 0.01 to 1,000 GB."
 pub type Bought = Gb where 0 < it <= 10_000, "Enter a top-up from 0.01 to 10,000 GB."
 pub type Carried = Gb where 0 <= it <= 10_000, "Enter a figure from 0 to 10,000 GB."
 pub type Counter = Gb where 0 <= it <= 10_000, "Enter a figure from 0 to 10,000 GB."

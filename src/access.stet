@@ -8,7 +8,7 @@ import server/private_rows { Private, Reader }
 import ../share/cycle { Cycle }
 import ../share/starting_figure { StartingFigure }
 import ./reopening
-import ./state { Departure, HeavyDay, Invitation, Plan, SavedFigure, State }
+import ./state { Departure, HeavyDay, Invitation, Plan, State }
 import ./tally { Tally }
 import ./top_ups { TopUp }
 import ./wall_clock { WallTime }
@@ -207,13 +207,11 @@ pub fn Viewer.tallies(self, db: State, cycle_number: Int) -> Map<Text, Tally> {
 // Nobody else may see or change a person's, not even the account holder.
 
 pub fn Viewer.own_starting_figure(self, db: State) -> StartingFigure? {
-  saved = try (try db.starting_figures.get((@plan_id, @id))).read(@own_reader)
-  StartingFigure { amount: saved.amount, day: saved.day }
+  (try db.starting_figures.get((@plan_id, @id))).read(@own_reader)
 }
 
 pub fn Viewer.save_own_starting_figure(self, edit db: State, own: StartingFigure) {
-  saved = SavedFigure { amount: own.amount, day: own.day }
-  db.starting_figures.put((@plan_id, @id), Private(@id, saved))
+  db.starting_figures.put((@plan_id, @id), Private(@id, own))
 }
 
 pub fn Viewer.clear_own_starting_figure(self, edit db: State) {

@@ -87,7 +87,7 @@ test "an invitation doesn't tell its sender whether the address has an account" 
   })
 }
 
-type Secret = reading | flag | top_up | figure
+type Secret = reading | flag | top_up | carried_over
 
 test "nobody outside a plan can tell what has been read, flagged, bought or carried over"
     with scenarios {
@@ -113,7 +113,7 @@ test "nobody outside a plan can tell what has been read, flagged, bought or carr
             note: "trip",
           }))
           :top_up => ann.post_call(Server.top_ups.record(date("2027-03-01"), 5, date("2027-03-01")))
-          :figure => ann.post_call(Server.carried_over.enter(date("2027-03-01"), 3))
+          :carried_over => ann.post_call(Server.carried_over.enter(date("2027-03-01"), 3))
         },
       )
 

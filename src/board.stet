@@ -6,7 +6,7 @@ import ../share/cycle { Cycle }
 import ../share/gigabytes { Gb, Total, in_mb }
 import ./access { Viewer }
 import ./course { Course }
-import ./forecast { Pool, Range, ToBuy, Verdict }
+import ./forecast { Forecast, Range, ToBuy, Verdict }
 import ./known { known_mb }
 import ./lines { Line, Standing, listed_mb }
 import ./state { State }
@@ -142,36 +142,36 @@ fn board_for(
   claim names_most_in_doubt(result)
   claim is_honest(result.outlook, result.known.units * 10, result.pool.units * 10)
 
-  capacity = pool_of(cycle, top_ups)
-  pool = Pool {
+  pool = pool_of(cycle, top_ups)
+  forecast = Forecast {
     phones: on_plan.map(line => line.phone),
-    capacity: in_mb(capacity),
+    pool: in_mb(pool),
     days: cycle.length(),
     now: lines.hour_in(cycle, clock),
   }
 
-  people = on_plan.map(line => person(line, pool.now, viewer.id))
+  people = on_plan.map(line => person(line, forecast.now, viewer.id))
 
-  // The pool and the list are made from the same lines, and the sum needs no rounding.
-  prove pool.phones.sum(phone => phone.known()) == listed_mb(on_plan)
+  // The forecast and the list are made from the same lines, and the sum needs no rounding.
+  prove forecast.phones.sum(phone => phone.known()) == listed_mb(on_plan)
   prove listed_mb(on_plan)
     == 10 * on_plan.sum(line => line.tally.readings.last()?.total.units else 0)
   prove every i in 0..people.size {
-    shows(people[i], on_plan[i]) and people[i].unseen == pool.phones[i].unseen_by(pool.now)
+    shows(people[i], on_plan[i]) and people[i].unseen == forecast.phones[i].unseen_by(forecast.now)
   }
 
   Board {
     plan_name: viewer.plan.terms.name,
     cycle,
     today: clock.day,
-    pool: capacity,
+    pool,
     top_ups,
     carries_over: viewer.plan.carries_over,
-    known: gigabytes.from_mb(pool.known()),
-    outlook: outlook(pool, cycle),
-    course: course.of(pool),
+    known: gigabytes.from_mb(forecast.known()),
+    outlook: outlook(forecast, cycle),
+    course: course.of(forecast),
     people: people.sorted_by(it => -it.unseen.doubt),
-    most_needed: pool.most_needed().map(i => people[i]),
+    most_needed: forecast.most_needed().map(i => people[i]),
     is_holder: viewer.is_holder(),
     should_invite: viewer.is_holder()
       and people.all(it => it.is_me or (it.standing is :left and it.reading is none)),
@@ -191,25 +191,25 @@ fn person(line: Line, hour: Size, viewer_id: Str) -> Person {
   }
 }
 
-fn outlook(pool: Pool, cycle: Cycle) -> Outlook {
-  claim if pool.capacity > 0 {
-    is_honest(result, pool.phones.sum(phone => phone.known()), pool.capacity)
+fn outlook(forecast: Forecast, cycle: Cycle) -> Outlook {
+  claim if forecast.pool > 0 {
+    is_honest(result, forecast.phones.sum(phone => phone.known()), forecast.pool)
   }
 
-  claim says_what_to_buy(result, pool.capacity)
+  claim says_what_to_buy(result, forecast.pool)
 
   Outlook {
-    verdict: pool.verdict(),
-    unseen: pool.unseen_by(pool.now),
-    at_renewal: pool.at_renewal(),
+    verdict: forecast.verdict(),
+    unseen: forecast.unseen_by(forecast.now),
+    at_renewal: forecast.at_renewal(),
     run_out: RunOut {
-      earliest: pool.run_out_day(it => it.high).map(day => cycle.day(day)),
-      likely: pool.run_out_day(it => it.likely).map(day => cycle.day(day)),
-      latest: pool.run_out_day(it => it.low).map(day => cycle.day(day)),
+      earliest: forecast.run_out_day(it => it.high).map(day => cycle.day(day)),
+      likely: forecast.run_out_day(it => it.likely).map(day => cycle.day(day)),
+      latest: forecast.run_out_day(it => it.low).map(day => cycle.day(day)),
     },
-    pace: pool.pace(),
-    daily_budget: pool.daily_budget(),
-    to_buy: pool.to_buy(),
+    pace: forecast.pace(),
+    daily_budget: forecast.daily_budget(),
+    to_buy: forecast.to_buy(),
   }
 }
 

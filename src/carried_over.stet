@@ -19,7 +19,7 @@ export mutation turn(user: User, edit db: State, now: Now, is_on: Bool) {
   }
 }
 
-// This replaces any earlier figure. `cycle_start` says which cycle the holder had on their screen.
+// This replaces any earlier amount. `cycle_start` says which cycle the holder had on their screen.
 export mutation enter(user: User, edit db: State, now: Now, cycle_start: Date, amount: Carried) {
   claim if succeeds {
     db.memberships.row(user.id) is some(own)

@@ -9,24 +9,24 @@ import ./helpers {
 }
 import ./main { play }
 
-test "only the holder turns it on or enters a figure, and only while it's on" with scenarios {
+test "only the holder turns it on or enters an amount, and only while it's on" with scenarios {
   play(() => {
     (ann, bo) = ann_and_bo(forty)
-    figure = Server.carried_over.enter(date("2027-03-01"), 3)
+    entering = Server.carried_over.enter(date("2027-03-01"), 3)
     expect not board_of(bo).carries_over
-    expect ann.send(figure) fails e and e.message == "Carrying over is turned off."
+    expect ann.send(entering) fails e and e.message == "Carrying over is turned off."
     expect bo.send(Server.carried_over.turn(true)) fails e and e.kind is :forbidden
     ann.send(Server.carried_over.turn(true))
-    expect bo.send(figure) fails e and e.kind is :forbidden
-    ann.send(figure)
+    expect bo.send(entering) fails e and e.kind is :forbidden
+    ann.send(entering)
     expect bo.send(Server.carried_over.turn(false)) fails e and e.kind is :forbidden
     report(bo, 1)
     expect board_of(bo).pool == 43
   })
 }
 
-test "a figure stays with its cycle, even once the setting is off" with scenarios, test_tabs {
-  has_next_figure = each(false, true)
+test "an amount stays with its cycle, even once the setting is off" with scenarios, test_tabs {
+  has_next_amount = each(false, true)
   play(() => {
     ann = with_plan("ann", Terms { ..forty, renewal_day: 2 })
     report(ann, 1)
@@ -36,7 +36,7 @@ test "a figure stays with its cycle, even once the setting is off" with scenario
     expect ann.send(Server.carried_over.enter(date("2027-02-02"), 4)) fails e
       and e.message.starts_with("A new cycle has begun")
 
-    if has_next_figure { carry_over(ann, 7) }
+    if has_next_amount { carry_over(ann, 7) }
     for is_on in [false, true] { ann.send(Server.carried_over.turn(is_on)) }
     expect board_of(ann).pool == 40
     expect past_pools(ann) == ["2027-02-02 to 2027-03-01: 1.00 of 43.00"]
@@ -45,7 +45,7 @@ test "a figure stays with its cycle, even once the setting is off" with scenario
   })
 }
 
-test "a figure is for one first day, and never comes back" with scenarios {
+test "an amount is for one first day, and never comes back" with scenarios {
   play(() => {
     terms = Terms { ..forty, renewal_day: 10 }
     ann = with_plan("ann", terms)
@@ -79,7 +79,7 @@ fn flip_setting(holder: TestClient) {
   tab.close()
 }
 
-test "after a renewal none is counted, until the holder enters the figure"
+test "after a renewal none is counted, until the holder enters the amount"
     with scenarios, test_tabs {
   play(() => {
     (in_march, _) = running_short()
@@ -113,7 +113,7 @@ test "after a renewal none is counted, until the holder enters the figure"
   })
 }
 
-test "with no last cycle nothing is asked, but a figure has to be in range"
+test "with no last cycle nothing is asked, but an amount has to be in range"
     with scenarios, test_tabs {
   play(() => {
     ann = with_plan("ann", forty)
@@ -143,7 +143,7 @@ test "if the last cycle went over its pool, only 0 is saved unasked" with scenar
   })
 }
 
-test "a figure that's being asked about at the renewal doesn't reach the next cycle"
+test "an amount that's being asked about at the renewal doesn't reach the next cycle"
     with scenarios, test_tabs {
   play(() => {
     _ = running_short()
@@ -162,7 +162,7 @@ test "a figure that's being asked about at the renewal doesn't reach the next cy
   })
 }
 
-test "a figure that's left in the field isn't put back in the next cycle"
+test "an amount that's left in the field isn't put back in the next cycle"
     with scenarios, test_tabs {
   is_reloaded = each(false, true)
   play(() => {
@@ -185,7 +185,7 @@ test "a figure that's left in the field isn't put back in the next cycle"
   })
 }
 
-test "an earlier first day clears the figure as it brings a top-up back" with scenarios, test_tabs {
+test "an earlier first day clears the amount as it brings a top-up back" with scenarios, test_tabs {
   play(() => {
     ann = with_plan("ann", Terms { ..forty, renewal_day: 2 })
     top_up(ann, 2, day: "2027-02-05")

@@ -2,7 +2,7 @@
 import calls { Seen }
 import time { Date }
 import server/backend { Now, User }
-import ../share/gigabytes { Extra }
+import ../share/gigabytes { Flagged }
 import ./access { Viewer }
 import ./account
 import ./state { HeavyDay, Raise, State }
@@ -12,7 +12,7 @@ const days_to_flag_ahead = 60
 
 pub type Note = state.Note
 
-pub data Flag { day: Date, extra: Extra, note: Note }
+pub data Flag { day: Date, extra: Flagged, note: Note }
 
 pub data ListedFlag { key id: Text, flag: Flag, name: Text, is_mine: Bool }
 
@@ -84,7 +84,7 @@ fn first_hour_to_come(day: Date, db: State, viewer: Viewer, now: Moment) -> Size
 }
 
 // Lowering a flag undoes its latest raises. Two raises in the same hour are one.
-fn raises_to(extra: Extra, saved: HeavyDay, from_hour: Size) -> List<Raise> {
+fn raises_to(extra: Flagged, saved: HeavyDay, from_hour: Size) -> List<Raise> {
   var raises = saved.raises.filter(it => it.above < extra)
   if extra > saved.extra and from_hour != (raises.last()?.from_hour else saved.from_hour) {
     raises.push(Raise { above: saved.extra, from_hour })

@@ -5,7 +5,7 @@ import email { Email }
 import test_tabs { BrowserTab, css, wait }
 import server/scenarios { TestClient }
 import ../share/cycle { date }
-import ../share/gigabytes { Bought, Carried, Counter, Extra, Total }
+import ../share/gigabytes { Bought, Carried, Counter, Flagged, Total }
 import ../share/terms { Terms }
 import ./account { joined }
 import ./board { Board, Person }
@@ -112,12 +112,12 @@ pub fn report(client: TestClient, total: Total, day: Str? = none) {
   client.send(Server.readings.enter(starts, total, day.map(text => date(text))))
 }
 
-// Saves the figure for the cycle that's running.
+// Saves the starting figure for the cycle that's running.
 pub fn start_from(client: TestClient, amount: Counter) {
   client.send(Server.starting_figures.save(board_of(client).cycle.starts, amount))
 }
 
-pub fn flag_day(client: TestClient, day: Str, extra: Extra, note: Note = "") {
+pub fn flag_day(client: TestClient, day: Str, extra: Flagged, note: Note = "") {
   client.send(Server.heavy_days.add(Flag { day: date(day), extra, note }))
 }
 
@@ -128,7 +128,7 @@ pub fn top_up(client: TestClient, amount: Bought, day: Str? = none) {
   client.send(Server.top_ups.record(board.cycle.starts, amount, bought))
 }
 
-// Turns the setting on, and enters the figure for the cycle that's running.
+// Turns the setting on, and enters the amount for the cycle that's running.
 pub fn carry_over(holder: TestClient, amount: Carried) {
   holder.send(Server.carried_over.turn(true))
   holder.send(Server.carried_over.enter(board_of(holder).cycle.starts, amount))

@@ -180,8 +180,8 @@ fn bursts(heavy_days: Map<(Date, Text), HeavyDay>, id: Str, cycle: Cycle) -> Lis
   own.sorted_by(it => it.from)
 }
 
-fn until_midnight(from: Size, extra: Size) -> Burst {
-  Burst { from, until: (from / 24 + 1) * 24, extra }
+fn until_midnight(from: Size, flagged: Size) -> Burst {
+  Burst { from, until: (from / 24 + 1) * 24, flagged }
 }
 
 // A time is only before its cycle if the server's clock has been set back.

@@ -19,7 +19,7 @@ import ./routes
 import ./starting_figures
 import ./state { database }
 
-// Only a plan's own members, and the rules, can look inside its saved figures. A starting figure is
+// Only a plan's own members, and the rules, can look inside its private rows. A starting figure is
 // for its owner alone.
 claim never uses private_rows.read_as except [access.find_viewer, state.State.rules]
 

@@ -73,8 +73,8 @@ type Step =
   | remove_top_up(is_oldest: Bool)  // Of all that Ann can see, on the board and in History.
   | carry(Who, SmallTotal)
   | turn_carrying(Bool)
-  | save_figure(Who, SmallTotal)
-  | clear_figure(Who)
+  | save_starting_figure(Who, SmallTotal)
+  | clear_starting_figure(Who)
   | enter_unaware(Who, SmallTotal)  // From a form that shows no starting figure.
 
 type Steps = List<Step> where it.size <= 24
@@ -106,7 +106,7 @@ data Model {
   closed: List<Period> = [],
   carries_over: Bool = false,
   purchases_tried: Int = 0,
-  figures: List<StartingFigure?> = [none, none, none],
+  starting_figures: List<StartingFigure?> = [none, none, none],
 }
 
 fn today_in(place: Place) -> Date { time.date(Clock.now() + 1h * place.offset) }
@@ -146,7 +146,7 @@ fn Model.renew(edit self) {
 }
 
 fn Model.subtracted(self, who: Who) -> Counter? {
-  figure = try @figures[Int(who)]
+  figure = try @starting_figures[Int(who)]
   if figure.day != @running.starts { return none }
   figure.amount
 }
@@ -156,7 +156,7 @@ fn Model.subtracted(self, who: Who) -> Counter? {
 fn Model.enter(edit self, who: Who, total: Int, chosen: Date?) -> Bool {
   today = today_in(@place)
   if @statuses[Int(who)] is not :member { return false }
-  if @figures[Int(who)] is some(figure) and figure.day != @running.starts { return false }
+  if @starting_figures[Int(who)] is some(figure) and figure.day != @running.starts { return false }
   if chosen is some(day) and (day < @running.starts or day > today) { return false }
   day = chosen else max(today, @running.latest(who)?.day else today)
   if @running.entries.any(it => it.who == who and (it.total > total or it.day > day)) {
@@ -203,9 +203,9 @@ fn Model.carry(edit self, who: Who, amount: Int) -> Bool {
   true
 }
 
-fn Model.save_figure(edit self, who: Who, amount: Counter) -> Bool {
+fn Model.save_starting_figure(edit self, who: Who, amount: Counter) -> Bool {
   if @statuses[Int(who)] is not :member { return false }
-  @figures[Int(who)] = StartingFigure { amount, day: @running.starts }
+  @starting_figures[Int(who)] = StartingFigure { amount, day: @running.starts }
   true
 }
 
@@ -348,14 +348,16 @@ fn take_step(step: Step, edit model: Model, edit clients: List<TestClient>) {
       model.carries_over = is_on
       if not is_on { model.running.carried = none }
     }
-    :save_figure(who, whole) => {
+    :save_starting_figure(who, whole) => {
       amount = Gb.units(whole * 100)
       call = Server.starting_figures.save(model.running.starts, amount)
-      expect is_accepted(() => clients[Int(who)].send(call)) == model.save_figure(who, amount)
+      expect is_accepted(() => clients[Int(who)].send(call))
+        == model.save_starting_figure(who, amount)
     }
-    :clear_figure(who) => if clients[Int(who)].send(Server.starting_figures.mine()) is some(own) {
+    :clear_starting_figure(who) => if clients[Int(who)].send(Server.starting_figures.mine())
+        is some(own) {
       clients[Int(who)].send(Server.starting_figures.clear(Seen.of(own)))
-      model.figures[Int(who)] = none
+      model.starting_figures[Int(who)] = none
     }
     :enter_unaware(who, total) => {
       call = Server.readings.enter(model.running.starts, Gb.units(total * 100), none)
@@ -415,7 +417,7 @@ fn compare(model: Model, clients: [TestClient]) {
     expect clients[Int(who)].send(Server.invitations.mine()).size
       == if status is :invited { 1 } else { 0 }
     expect clients[Int(who)].send(Server.starting_figures.mine())
-      == if status is :member { model.figures[Int(who)] } else { none }
+      == if status is :member { model.starting_figures[Int(who)] } else { none }
   }
 
   entries = clients[0].send(Server.history.this_cycle()).reversed()
@@ -677,7 +679,7 @@ test "the server agrees with the model when overlapping cycles have extra data"
 test "the server agrees with the model as a figure outlasts its cycle and its owner's leaving"
     with scenarios, test_tabs {
   play_steps(:second, [
-    :save_figure(:bo, 3),
+    :save_starting_figure(:bo, 3),
     :enter_unaware(:bo, 1),
     :enter(:bo, 1, :last_week),
     :renew_on(:first),
@@ -685,16 +687,16 @@ test "the server agrees with the model as a figure outlasts its cycle and its ow
     :set_renewal(:second),
     :enter_unaware(:bo, 3),
     :move_on(:bo),
-    :save_figure(:bo, 4),
+    :save_starting_figure(:bo, 4),
     :move_on(:bo),
     :move_on(:bo),
     :enter_now(:bo, 3),
     :pause(:overnight),
-    :save_figure(:cy, 0),
+    :save_starting_figure(:cy, 0),
     :restart,
     :enter_now(:bo, 1),
     :enter_unaware(:cy, 1),
-    :clear_figure(:cy),
+    :clear_starting_figure(:cy),
     :enter_unaware(:cy, 1),
   ])
 }
@@ -702,7 +704,7 @@ test "the server agrees with the model as a figure outlasts its cycle and its ow
 test "the server agrees with the model as readings move or are taken back under an old figure"
     with scenarios, test_tabs {
   play_steps(:second, [
-    :save_figure(:bo, 3),
+    :save_starting_figure(:bo, 3),
     :enter_now(:bo, 1),
     :enter_now(:bo, 2),
     :set_renewal(:middle),
@@ -712,7 +714,7 @@ test "the server agrees with the model as readings move or are taken back under 
     :set_renewal(:middle),
     :take_back(:bo),
     :enter_unaware(:bo, 1),
-    :save_figure(:bo, 2),
+    :save_starting_figure(:bo, 2),
     :enter_now(:bo, 1),
   ])
 }

@@ -1,5 +1,5 @@
 // Entering a reading, and taking back a typo. Neither takes a person's id, since people only enter
-// their own figures.
+// their own readings.
 import calls { CallError, Seen }
 import time { Date }
 import server/backend { Now, Tx, User }
@@ -55,7 +55,7 @@ export mutation enter(
 
   // If they have a starting figure, it's for this first day, and it's what was subtracted.
   claim if succeeds {
-    saved = (old db).figure_of(user.id)
+    saved = (old db).starting_figure_of(user.id)
     subtracted == saved?.amount and (saved is none or saved?.day == cycle_start)
   }
 

@@ -13,7 +13,7 @@ pub fn only_holder_changes_plan(before: State, after: State, actor: Str) -> Bool
   after.plans.all_old_rows(before.plans, plan => plan.holder_id == actor)
 }
 
-// Closing a plan deletes everyone's figures.
+// Closing a plan deletes everyone's readings.
 pub fn holder_closes_alone(before: State, after: State, actor: Str) -> Bool {
   after.plans.all_changes(before.plans, (plan_id, _, plan) => {
     if plan is not none { return true }
@@ -350,7 +350,7 @@ pub fn only_own_starting_figures(before: State, after: State, actor: Str) -> Boo
   })
 }
 
-// With a figure for another first day, nobody can tell whether a counter or a total was typed.
+// With one for another first day, nobody can tell whether a counter or a total was typed.
 pub fn readings_wait_for_starting_figures(
   before: State,
   after: State,
@@ -395,8 +395,8 @@ pub fn top_ups_are_only_moved(before: State, after: State) -> Bool {
   })
 }
 
-// Only the holder changes a figure, and a past cycle keeps its own, by the rules for cycles.
-pub fn figures_keep_their_first_day(before: State, after: State, now: Moment) -> Bool {
+// Only the holder changes the amount, and a past cycle keeps its own, by the rules for cycles.
+pub fn carried_over_keeps_its_first_day(before: State, after: State, now: Moment) -> Bool {
   days_stand = after.cycles.all_changes(before.cycles, (plan_id, old_cycle, new_cycle) => {
     cycle = new_cycle else return true
     if cycle.carried_over is none { return true }

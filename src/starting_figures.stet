@@ -6,13 +6,11 @@ import server/backend { Now, User }
 import ../share/gigabytes { Counter }
 import ../share/starting_figure { StartingFigure }
 import ./access
-import ./state { SavedFigure, State }
+import ./state { State }
 
 // It may be for another first day than the running cycle's.
 export query mine(user: User, db: State) -> StartingFigure? {
-  claim succeeds
-    and result?.amount == db.figure_of(user.id)?.amount
-    and result?.day == db.figure_of(user.id)?.day
+  claim succeeds and result == db.starting_figure_of(user.id)
 
   (try access.find_viewer(db, user)).own_starting_figure(db)
 }
@@ -20,7 +18,7 @@ export query mine(user: User, db: State) -> StartingFigure? {
 // This replaces any earlier figure. `cycle_start` says which cycle the person had on their screen.
 export mutation save(user: User, edit db: State, now: Now, cycle_start: Date, amount: Counter) {
   claim if succeeds {
-    db.figure_of(user.id) == SavedFigure { amount, day: cycle_start }
+    db.starting_figure_of(user.id) == StartingFigure { amount, day: cycle_start }
   }
 
   claim identical(db, State { ..old db, starting_figures: db.starting_figures })
@@ -33,8 +31,9 @@ export mutation save(user: User, edit db: State, now: Now, cycle_start: Date, am
   viewer.save_own_starting_figure(edit db, StartingFigure { amount, day: cycle_start })
 }
 
+// allow(mass-assignment): `seen` is only compared with the saved figure.
 export mutation clear(user: User, edit db: State, seen: Seen<StartingFigure>) {
-  claim if succeeds { db.figure_of(user.id) is none }
+  claim if succeeds { db.starting_figure_of(user.id) is none }
   claim identical(db, State { ..old db, starting_figures: db.starting_figures })
 
   viewer = access.member(db, user)

@@ -16,7 +16,9 @@ import ./main { play }
 import ./plans
 import ./readings { Latest }
 
-fn figure_of(client: TestClient) -> StartingFigure? { client.send(Server.starting_figures.mine()) }
+fn own_starting_figure(client: TestClient) -> StartingFigure? {
+  client.send(Server.starting_figures.mine())
+}
 
 fn for_march(amount: Counter) -> StartingFigure {
   StartingFigure { amount, day: date("2027-03-01") }
@@ -28,17 +30,19 @@ test "a starting figure is saved, changed and cleared by its owner alone" with s
     before = board_of(ann)
     start_from(bo, 614)
     start_from(bo, 61.4)
-    expect figure_of(bo) == for_march(61.4) and figure_of(ann) is none and board_of(ann) == before
+    expect own_starting_figure(bo) == for_march(61.4)
+      and own_starting_figure(ann) is none
+      and board_of(ann) == before
 
     clear = Server.starting_figures.clear(Seen.of(for_march(61.4)))
     start_from(ann, 61.4)
     ann.send(clear)
-    expect figure_of(bo) == for_march(61.4) and figure_of(ann) is none
+    expect own_starting_figure(bo) == for_march(61.4) and own_starting_figure(ann) is none
 
     expect bo.send(Server.starting_figures.clear(Seen.of(for_march(614)))) fails e
       and e.message.contains("changed since")
     bo.send(clear)
-    expect figure_of(bo) is none
+    expect own_starting_figure(bo) is none
     expect joined("cy").send(Server.starting_figures.save(date("2027-03-01"), 1)) fails e
       and e.message == "You aren't on a plan."
   })
@@ -50,7 +54,7 @@ test "a figure that was typed before a renewal is refused after it" with scenari
     wait(15h)
     expect ann.send(Server.starting_figures.save(date("2027-02-02"), 5)) fails e
       and e.message.starts_with("A new cycle has begun")
-    expect figure_of(ann) is none
+    expect own_starting_figure(ann) is none
   })
 }
 
@@ -60,16 +64,16 @@ test "a figure waits for someone who is removed, and doesn't follow them to anot
     (ann, bo) = ann_and_bo(forty)
     start_from(bo, 61.4)
     ann.send(Server.family.remove(own_id(bo)))
-    expect figure_of(bo) is none
+    expect own_starting_figure(bo) is none
 
     bo.send(Server.plans.start(forty))
-    expect figure_of(bo) is none
+    expect own_starting_figure(bo) is none
     start_from(bo, 70)
     bo.send(Server.family.close(own_plan(bo)))
 
     ann.send(Server.invitations.invite("Bo", address("bo")))
     bo.send(Server.invitations.accept(first_offer(bo)))
-    expect figure_of(bo) == for_march(61.4)
+    expect own_starting_figure(bo) == for_march(61.4)
   })
 }
 
@@ -81,7 +85,7 @@ fn open_setting(client: TestClient) -> BrowserTab {
   tab
 }
 
-fn save_figure_by_form(tab: BrowserTab, amount: Str) {
+fn start_from_by_form(tab: BrowserTab, amount: Str) {
   tab.type(css("#starting-figure input"), amount)
   tab.click("Save my starting figure")
 }
@@ -99,7 +103,7 @@ fn asks_for_total(tab: BrowserTab, since: Str) -> Bool {
 // Bo saves his figure on March 1. Returns his page on March 10.
 fn nine_days_after(bo: TestClient, figure: Str) -> BrowserTab {
   tab = open_setting(bo)
-  save_figure_by_form(tab, figure)
+  start_from_by_form(tab, figure)
   expect tab.is_visible("Waiting for a first reading")
   tab.close()
   wait(24h * 9)
@@ -147,13 +151,14 @@ test "a starting figure is from 0 to 10,000 GB" with scenarios, test_tabs {
     (_, bo) = ann_and_bo(forty)
     tab = open_setting(bo)
     for typed in ["-1", "10000.01"] {
-      save_figure_by_form(tab, typed)
-      expect tab.is_visible("Enter a figure from 0 to 10,000 GB.") and figure_of(bo) is none
+      start_from_by_form(tab, typed)
+      expect tab.is_visible("Enter a figure from 0 to 10,000 GB.")
+        and own_starting_figure(bo) is none
     }
 
-    save_figure_by_form(tab, "10000")
+    start_from_by_form(tab, "10000")
     expect asks_for_counter(tab, "10,000 GB")
-    save_figure_by_form(tab, "0")
+    start_from_by_form(tab, "0")
     expect asks_for_counter(tab, "0 GB")
   })
 }
@@ -219,9 +224,9 @@ test "once a figure is cleared, the form asks for a total again" with scenarios,
   play(() => {
     (_, bo) = ann_and_bo(forty)
     first = open_setting(bo)
-    save_figure_by_form(first, "614")
+    start_from_by_form(first, "614")
     expect asks_for_counter(first, "614 GB")
-    save_figure_by_form(first, "61.4")
+    start_from_by_form(first, "61.4")
     expect asks_for_counter(first, "61.4 GB") and first.is_visible("Yours is 61.4 GB, for Mar 1.")
     first.type(css("#total"), "62")
     first.click("Clear my starting figure")
@@ -322,7 +327,7 @@ test "two people can save figures and readings at once" with scenarios {
     )
 
     expect (status, board_of(ann).known.units) is (200, 800) | (400, 0)
-    expect figure_of(bo) == for_march(64.1) and figure_of(ann) == for_march(5)
+    expect own_starting_figure(bo) == for_march(64.1) and own_starting_figure(ann) == for_march(5)
   }))
 }
 
@@ -346,7 +351,7 @@ test "last cycle's figure isn't subtracted, and the page asks for the new one"
       "Your starting figure of 61.4 GB was for Feb 2. Save a new one for Mar 2, or clear it, before you enter a reading.",
     ]
 
-    if is_replaced { save_figure_by_form(tab, "82") } else { tab.click("Clear my starting figure") }
+    if is_replaced { start_from_by_form(tab, "82") } else { tab.click("Clear my starting figure") }
     expect tab.count(css(".reading .alert")) == 0 and tab.value(css("#total")) == ""
     save_by_form(tab, if is_replaced { "82.5" } else { "0.5" })
     expect board_of(ann).known == 0.5
@@ -402,7 +407,7 @@ test "no reading is taken until last month's figure is replaced or cleared"
     tab = bo.open_tab("/")
     expect is_asked_for_figure(tab) and board_of(ann).known == 7
 
-    if is_replaced { save_figure_by_form(tab, "28") } else { tab.click("Clear my starting figure") }
+    if is_replaced { start_from_by_form(tab, "28") } else { tab.click("Clear my starting figure") }
     save_by_form(tab, if is_replaced { "36" } else { "8" })
     board = board_of(ann)
     expect latest(bo).total == 8 and board.known == 15

@@ -6,7 +6,8 @@ import server/private_rows { Private, Reader }
 import server/saved_state
 import server/store
 import ../share/cycle { Cycle }
-import ../share/gigabytes { Bought, Counter, Extra }
+import ../share/gigabytes { Bought, Flagged }
+import ../share/starting_figure { StartingFigure }
 import ../share/terms { Terms }
 import ./invariants
 import ./roles { Role }
@@ -57,17 +58,14 @@ pub type Note = Text where it.char_count() <= 80, "Keep the note to 80 character
 // `extra` is all that's flagged, and `raises` say how it got there, oldest first. `from_hour`
 // counts from the day's start. It's 0 unless it was flagged on the day itself, and is only past the
 // day's end if the plan's date had gone back.
-pub data HeavyDay { extra: Extra, note: Note, from_hour: Size, raises: List<Raise> = [] }
+pub data HeavyDay { extra: Flagged, note: Note, from_hour: Size, raises: List<Raise> = [] }
 
 // What's flagged over `above`, up to any later raise, is used from `from_hour` on.
-pub data Raise { above: Extra, from_hour: Size }
+pub data Raise { above: Flagged, from_hour: Size }
 
 // `cycle_number` is the cycle that it counts in, and is all that new dates can change. The owner of
 // `amount` is its plan.
 pub data SavedTopUp { cycle_number: Int, amount: Private<Bought> }
-
-// A starting figure. `day` is the first day of the cycle that it was saved for.
-pub data SavedFigure { amount: Counter, day: Date }
 
 pub type State {
   // By user id. Show these to others, and not email addresses.
@@ -95,7 +93,7 @@ pub type State {
   pub top_ups: store.Table<(Text, Date, Text), SavedTopUp> = store.Table(),
 
   // By plan id and user id. Each row's owner is that person, and not their plan.
-  pub starting_figures: store.Table<(Text, Text), Private<SavedFigure>> = store.Table(),
+  pub starting_figures: store.Table<(Text, Text), Private<StartingFigure>> = store.Table(),
 }
 
 pub State is store.Tables
@@ -227,7 +225,7 @@ pub State is saved_state.Stored {
 
     kept_figures = tx.keeps_rule(
       "a carried-over figure is for one first day, while the setting is on",
-      rules.figures_keep_their_first_day(before, after, now),
+      rules.carried_over_keeps_its_first_day(before, after, now),
     )
     proved require kept_figures
 
@@ -433,7 +431,7 @@ pub spec fn State.has_readings_within(self, plan_id: Str, number: Int, dates: Cy
 }
 
 // For claims: the starting figure that someone has saved on the plan that they're on.
-pub spec fn State.figure_of(self, user_id: Str) -> SavedFigure? {
+pub spec fn State.starting_figure_of(self, user_id: Str) -> StartingFigure? {
   plan_id = (try @memberships.row(user_id)).plan_id
   if @plans.row(plan_id) is none { return none }
   try (try @starting_figures.row((plan_id, user_id))).read(private_rows.read_as(user_id))

@@ -2,7 +2,7 @@
 // would notice if a rule were weakened or removed.
 
 import ../share/cycle { cycle_around, date }
-import ../share/gigabytes { Total }
+import ../share/gigabytes { Counter, Total }
 import ./helpers { family_terms }
 import ./tally { Reading }
 import ./wall_clock { WallTime }
@@ -368,19 +368,19 @@ test "a row can only be opened by its own plan" {
     == "people only enter their own readings"
 }
 
-fn figure_for(owner: Str, amount: Counter = 61.4) -> Private<SavedFigure> {
-  Private(owner, SavedFigure { amount, day: date("2027-03-01") })
+fn starting_figure_for(owner: Str, amount: Counter = 61.4) -> Private<StartingFigure> {
+  Private(owner, StartingFigure { amount, day: date("2027-03-01") })
 }
 
 test "people only save or clear their own starting figure, on their own plan" {
   rule = "people only save or clear their own starting figure"
   var saved = family()
-  saved.starting_figures.put(("p", "bo"), figure_for("bo", 614))
+  saved.starting_figures.put(("p", "bo"), starting_figure_for("bo", 614))
   for user_id in ["ann", "bo", "cy"] {
     broken = if user_id == "bo" { none } else { some(rule) }
     for from in [family(), copy saved] {
       expect broken_rule(user_id, from: from, db => {
-        db.starting_figures.put(("p", "bo"), figure_for(user_id))
+        db.starting_figures.put(("p", "bo"), starting_figure_for(user_id))
       }) == broken
     }
 
@@ -388,17 +388,23 @@ test "people only save or clear their own starting figure, on their own plan" {
       == broken
   }
 
-  expect broken_rule("cy", db => db.starting_figures.put(("p", "cy"), figure_for("cy"))) == rule
+  expect broken_rule("cy", db => db.starting_figures.put(("p", "cy"), starting_figure_for("cy")))
+    == rule
 
   // The whole plan could open this one.
-  expect broken_rule("bo", db => db.starting_figures.put(("p", "bo"), figure_for("p"))) == rule
+  expect broken_rule("bo", db => db.starting_figures.put(("p", "bo"), starting_figure_for("p")))
+    == rule
 }
 
 test "nobody enters a reading while their starting figure is for another first day" {
   rule = "nobody enters a reading while their starting figure is for another first day"
   day = each("2027-02-01", "2027-03-01", "2027-03-05")
   var saved = family()
-  saved.starting_figures.put(("p", "bo"), Private("bo", SavedFigure { amount: 10, day: date(day) }))
+  saved.starting_figures.put(("p", "bo"), Private("bo", StartingFigure {
+    amount: 10,
+    day: date(day),
+  }))
+
   (first, second) = (reading(3, "2027-03-05"), reading(4, "2027-03-05"))
   readings: List<Reading> = each([first, second], [second], [])
   is_allowed = day == "2027-03-01" or readings.is_empty()
@@ -415,7 +421,7 @@ test "closing a plan leaves none of its rows" {
   var db = family()
   db.heavy_days.put(("p", date("2027-03-12"), "bo"), Private("p", film))
   db.top_ups.put(march_top_up, saved_top_up(2))
-  db.starting_figures.put(("p", "bo"), figure_for("bo"))
+  db.starting_figures.put(("p", "bo"), starting_figure_for("bo"))
   db.delete_plan("p")
   expect db.heavy_days.size() == 0 and db.top_ups.size() == 0 and db.starting_figures.size() == 0
   expect db.plans.size() + db.cycles.size() + db.past_cycles.size() + db.tallies.size() == 0
@@ -470,17 +476,17 @@ test "a top-up is never altered, and new dates never lose or double one" {
 
 test "a carried-over figure is for one first day, while the setting is on" {
   rule = "a carried-over figure is for one first day, while the setting is on"
-  (on, figured) =
+  (on, carried) =
     (Plan { ..held_by("ann"), carries_over: true }, Cycle { ..march(), carried_over: 3 })
-  expect broken_rule("ann", db => db.cycles.put("p", figured)) == rule
+  expect broken_rule("ann", db => db.cycles.put("p", carried)) == rule
 
   var carrying = family()
   carrying.plans.put("p", on)
-  expect broken_rule("ann", from: carrying, db => db.cycles.put("p", figured)) is none
-  expect broken_rule("bo", from: carrying, db => db.cycles.put("p", figured))
+  expect broken_rule("ann", from: carrying, db => db.cycles.put("p", carried)) is none
+  expect broken_rule("bo", from: carrying, db => db.cycles.put("p", carried))
     == "only the account holder changes a cycle's dates or allowance"
 
-  carrying.cycles.put("p", figured)
+  carrying.cycles.put("p", carried)
   expect broken_rule("ann", from: carrying, db => db.plans.put("p", held_by("ann"))) == rule
   expect broken_rule("ann", from: carrying, db => {
     terms = Terms { ..family_terms, renewal_day: 2 }
@@ -532,7 +538,7 @@ test "a closed plan leaves nothing behind" {
   take_off(edit alone, "bo")
   alone.invitations.insert("i", invitation)
   alone.heavy_days.insert(("p", date("2027-03-12"), "ann"), Private("p", film))
-  alone.starting_figures.insert(("p", "bo"), figure_for("bo"))
+  alone.starting_figures.insert(("p", "bo"), starting_figure_for("bo"))
   expect broken_rule("ann", from: alone, db => close(edit db)) is none
 
   left_behind = each(0..5)
@@ -542,7 +548,7 @@ test "a closed plan leaves nothing behind" {
       0 => db.memberships.put("ann", Membership { plan_id: "p" })
       1 => db.invitations.put("i", invitation)
       2 => db.departures.put(("p", "bo"), departure())
-      3 => db.starting_figures.put(("p", "bo"), figure_for("bo"))
+      3 => db.starting_figures.put(("p", "bo"), starting_figure_for("bo"))
       else => db.heavy_days.put(("p", date("2027-03-12"), "ann"), Private("p", film))
     }
   }) == "a closed plan leaves nothing behind"

@@ -10,8 +10,8 @@ const least_doubt_percent = 15
 
 pub data Sample { hour: Size, used: Size }
 
-// A heavy day's extra data, or one raise of it, which is spread evenly over its hours.
-pub data Burst { from: Size, until: Size, extra: Size } where from < until
+// What's flagged for a heavy day, or one raise of it, which is spread evenly over its hours.
+pub data Burst { from: Size, until: Size, flagged: Size } where from < until
 
 // `samples` are the readings. They and `bursts` are in order of time. `usual_pace` is the first
 // guess, in MB a day. Nothing is used after `left_at`, when its owner left the plan.
@@ -49,18 +49,18 @@ pub fn Phone.pace(self) -> Size {
 // They may not have happened, so they explain at most half of the total.
 fn Phone.pace_on_plan(self) -> Size {
   latest = @latest()
-  ordinary = latest.used - min(@extra_seen(), latest.used / 2)
+  ordinary = latest.used - min(@flagged_seen(), latest.used / 2)
   (ordinary * 24 + @usual_pace * guess_weight) / (latest.hour + guess_weight)
 }
 
 // How much of the latest reading the heavy days can explain. Each has to fit between the readings
 // on either side of it, above what the earlier heavy days have taken.
-fn Phone.extra_seen(self) -> Int {
+fn Phone.flagged_seen(self) -> Int {
   var seen = 0, level = 0
   for burst in @bursts {
     next = @samples.get(@samples.partition_point(it => it.hour < burst.until)) else @latest()
     level = max(level, @known_at(burst.from))
-    part = min(burst.extra_between(0, next.hour), @known_at(next.hour) - level)
+    part = min(burst.flagged_between(0, next.hour), @known_at(next.hour) - level)
     seen += part
     level += part
   }
@@ -75,13 +75,13 @@ fn Phone.doubt_percent(self) -> Int {
 
 fn Phone.on_plan_until(self, hour: Size) -> Size { min(hour, @left_at else hour) }
 
-pub fn Phone.extra_between(self, from: Size, until: Size) -> Size {
-  @bursts.sum(burst => burst.extra_between(from, @on_plan_until(until)))
+pub fn Phone.flagged_between(self, from: Size, until: Size) -> Size {
+  @bursts.sum(burst => burst.flagged_between(from, @on_plan_until(until)))
 }
 
-fn Burst.extra_between(self, from: Size, until: Size) -> Size {
+fn Burst.flagged_between(self, from: Size, until: Size) -> Size {
   hours = max(0, min(until, @until) - max(from, @from))
-  @extra * hours / (@until - @from)
+  @flagged * hours / (@until - @from)
 }
 
 // What's used between the latest reading and `hour`. A heavy day may be off by half.
@@ -94,8 +94,8 @@ pub fn Phone.unseen_by(self, hour: Size) -> Estimate {
   (since, until) = (@latest().hour, @on_plan_until(hour))
   if until <= since { return Estimate {} }
   ordinary = @pace_on_plan() * (until - since) / 24
-  extra = @extra_between(since, until)
-  Estimate { likely: ordinary + extra, doubt: ordinary * @doubt_percent() / 100 + extra / 2 }
+  flagged = @flagged_between(since, until)
+  Estimate { likely: ordinary + flagged, doubt: ordinary * @doubt_percent() / 100 + flagged / 2 }
 }
 
 // What readings show was used by `hour`, if it was used steadily between one and the next.

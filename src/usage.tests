@@ -15,43 +15,43 @@ test "with no reading, all of the cycle so far is estimated, with the most doubt
   expect Phone { usual_pace: 1000 }.unseen_by(48) == Estimate { likely: 2000, doubt: 1200 }
 }
 
-test "a heavy day adds its extra as it passes" {
-  phone = Phone { ..steady, bursts: [Burst { from: 240, until: 264, extra: 2000 }] }
+test "a heavy day adds its amount as it passes" {
+  phone = Phone { ..steady, bursts: [Burst { from: 240, until: 264, flagged: 2000 }] }
   expect phone.unseen_by(240).likely == 750
   expect phone.unseen_by(252).likely == 1125 + 1000
   expect phone.unseen_by(312) == Estimate { likely: 5000, doubt: 1780 }
 }
 
 test "a heavy day that a reading covers isn't counted again, or taken for a habit" {
-  phone = Phone { ..steady, bursts: [Burst { from: 24, until: 48, extra: 1200 }] }
+  phone = Phone { ..steady, bursts: [Burst { from: 24, until: 48, flagged: 1200 }] }
   expect phone.pace() == 650 and phone.unseen_by(240).likely == 650
-  expect Phone { ..steady, bursts: [Burst { from: 24, until: 48, extra: 9000 }] }.pace() == 500
+  expect Phone { ..steady, bursts: [Burst { from: 24, until: 48, flagged: 9000 }] }.pace() == 500
 }
 
 test "two heavy days can't both explain the same rise" {
   samples = [Sample { hour: 120, used: 4800 }] + steady.samples
   bursts = [
-    Burst { from: 144, until: 168, extra: 1200 },
-    Burst { from: 168, until: 192, extra: 1200 },
+    Burst { from: 144, until: 168, flagged: 1200 },
+    Burst { from: 168, until: 192, flagged: 1200 },
   ]
   expect Phone { ..steady, samples, bursts }.pace() == 650
 }
 
 test "a reading that's corrected within its hour still shows a heavy day" {
   too_low = Sample { hour: 216, used: 100 }
-  bursts = [Burst { from: 24, until: 48, extra: 1200 }]
+  bursts = [Burst { from: 24, until: 48, flagged: 1200 }]
   expect Phone { ..steady, samples: [too_low] + steady.samples, bursts }.pace() == 650
 }
 
 test "someone who has left is estimated up to that hour, with their heavy days until then" {
   bursts = [
-    Burst { from: 240, until: 264, extra: 2000 },
-    Burst { from: 288, until: 312, extra: 9000 },
+    Burst { from: 240, until: 264, flagged: 2000 },
+    Burst { from: 288, until: 312, flagged: 9000 },
   ]
   gone = Phone { ..steady, bursts, left_at: 252 }
   expect gone.known() == 6000 and gone.pace() == 0 and gone.unseen_by(240).likely == 750
   expect gone.unseen_by(each(252, 700)) == Estimate { likely: 1125 + 1000, doubt: 292 + 500 }
-  expect gone.extra_between(252, 700) == 0
+  expect gone.flagged_between(252, 700) == 0
 }
 
 test "use is spread evenly between readings" {
@@ -71,7 +71,7 @@ fn phone_after(days: [Day]) -> Phone {
   var phone = Phone { usual_pace: 500 }, used = 0
   for i, day in days {
     if day.flagged > 0 {
-      phone.bursts.push(Burst { from: i * 24, until: i * 24 + 24, extra: day.flagged * 200 })
+      phone.bursts.push(Burst { from: i * 24, until: i * 24 + 24, flagged: day.flagged * 200 })
     }
 
     for half, is_read in day.is_read {

@@ -4,7 +4,7 @@ import time
 import ../../share/gigabytes { in_mb, rough }
 import ../../src/board { Board }
 import ../../src/heavy_days { ListedFlag }
-import ./figures { Estimated, Known, percent }
+import ./amounts { Estimated, Known, percent }
 import ./plot { Scale }
 import ./words
 

@@ -15,7 +15,7 @@ pub view CounterSetting(cycle_start: Date, saved: StartingFigure?) {
       <p class="muted">
         "Save what your counter showed when this cycle began, and it's subtracted from what you type. Only you can see it. Changing it doesn't alter your earlier readings."
       </p>
-      if saved is some(figure) { <SavedFigure figure={figure}/> }
+      if saved is some(figure) { <OwnStartingFigure figure={figure}/> }
       <form
         id="starting-figure"
         on.submit={
@@ -41,7 +41,7 @@ fn save(cycle_start: Date, amount: Counter) {
   toasts.show("Your starting figure is now {exact(amount)}.", kind: :success)
 }
 
-view SavedFigure(figure: StartingFigure) {
+view OwnStartingFigure(figure: StartingFigure) {
   live decision = calls.deciding_on(figure)
 
   <div>

@@ -7,7 +7,7 @@ import widgets/dialog
 import ../../share/gigabytes { in_mb }
 import ../../src/board { Board }
 import ../../src/heavy_days { ListedFlag }
-import ./figures { Estimated }
+import ./amounts { Estimated }
 import ./layout { Field }
 import ./words
 

@@ -3,7 +3,7 @@ import locale
 import extra/data_table { column }
 import ../../share/gigabytes
 import ../../src/history { Entry, PastCycle }
-import ./figures { Known }
+import ./amounts { Known }
 import ./layout { Shell }
 import ./words
 

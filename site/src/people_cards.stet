@@ -4,7 +4,7 @@ import time { Date }
 import ../../share/gigabytes { in_mb, rough }
 import ../../src/board { Board, Person }
 import ./copy_button { CopyButton }
-import ./figures { Bar, Estimated, Known, percent }
+import ./amounts { Bar, Estimated, Known, percent }
 import ./words
 
 pub view PeopleCard(board: Board) {

@@ -86,7 +86,7 @@ view TopUpDialog(board: Board, on.close) {
 }
 
 view CarriedOverForm(cycle_start: Date) {
-  <form class="setting" on.submit={if await save_figure(cycle_start, form) { form.reset() }}>
+  <form class="setting" on.submit={if await save_carried_over(cycle_start, form) { form.reset() }}>
     <Field
       label="Carried-over GB, from your carrier"
       name="amount"
@@ -99,7 +99,7 @@ view CarriedOverForm(cycle_start: Date) {
 }
 
 // Returns false if the holder thought better of it.
-fn save_figure(cycle_start: Date, amount: Carried) -> Bool {
+fn save_carried_over(cycle_start: Date, amount: Carried) -> Bool {
   past = await Server.history.past_cycles()
   if past.first() is some(last) {
     left: Gb = max(last.pool - last.known, 0)

@@ -9,7 +9,7 @@ import ../../share/starting_figure { StartingFigure }
 import ../../src/board { Board }
 import ../../src/readings { OwnReading }
 import ./counter_setting { CounterSetting }
-import ./figures { Known }
+import ./amounts { Known }
 import ./words
 
 type Unit = gb | mb

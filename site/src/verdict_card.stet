@@ -4,7 +4,7 @@ import time { Date }
 import ../../share/gigabytes { in_mb, rough }
 import ../../src/board { Board }
 import ../../src/forecast { ToBuy, Verdict }
-import ./figures { Bar, Estimated, EstimatedDaily, Known }
+import ./amounts as figures { Bar, Estimated, EstimatedDaily, Known }
 import ./words
 
 pub view VerdictCard(board: Board) {

@@ -1,6 +1,6 @@
 // What a visitor sees: the idea in a sentence and a picture, beside the form to sign in.
 import icons { Icon }
-import ./figures { Bar, Estimated, Known }
+import ./amounts { Bar, Estimated, Known }
 import ./sign_in { SignInForm }
 
 pub view Welcome() {
