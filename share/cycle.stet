@@ -67,8 +67,8 @@ pub fn Cycle.under(self, terms: Terms, today: Date) -> Cycle {
   claim result.has_terms_of(cycle_around(today, terms, @number))
   claim result.carried_over == if result.starts == @starts { @carried_over } else { none }
 
-  moved = cycle_around(today, terms, @number)
-  if moved.starts == @starts { Cycle { ..moved, carried_over: @carried_over } } else { moved }
+  proposed = cycle_around(today, terms, @number)
+  if proposed.starts == @starts { Cycle { ..proposed, carried_over: @carried_over } } else { proposed }
 }
 
 // Whether they agree on all that comes from the plan's terms.

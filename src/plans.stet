@@ -156,37 +156,37 @@ fn check_zone(name: Str) {
 
 // ## For the claims above
 
-spec fn only_moves_readings(before: State, after: State, moved: EarlierStart?) -> Bool {
-  start = moved else return identical(after.tallies, before.tallies)
+spec fn only_moves_readings(before: State, after: State, moved_back: EarlierStart?) -> Bool {
+  start = moved_back else return identical(after.tallies, before.tallies)
   next = after.cycles.row(start.plan_id) else return false
   next.starts == start.day
     and every key: (Text, Int, Text) { reopening.is_split(key, before, after, start.plan_id, next) }
 }
 
-spec fn keeps_closed_cycles(before: State, after: State, moved: EarlierStart?) -> Bool {
+spec fn keeps_closed_cycles(before: State, after: State, moved_back: EarlierStart?) -> Bool {
   every key: (Text, Int) {
     if before.past_cycles.row(key) is some(closed) {
-      rules.is_as_closed(closed, key, after, moved)
+      rules.is_as_closed(closed, key, after, moved_back)
     } else if after.past_cycles.row(key) is not none {
       before.cycles.row(key.0) is some(ended)
         and after.cycles.row(key.0) is some(next)
         and ended.number == key.1
         and next.number != key.1
-        and rules.is_as_closed(ended, key, after, moved)
+        and rules.is_as_closed(ended, key, after, moved_back)
     } else {
       true
     }
   }
 }
 
-spec fn closes_fairly(before: State, after: State, now: Moment, moved: EarlierStart?) -> Bool {
+spec fn closes_fairly(before: State, after: State, now: Moment, moved_back: EarlierStart?) -> Bool {
   every plan_id: Text {
     if before.cycles.row(plan_id) is some(ended)
         and after.cycles.row(plan_id) is some(next)
         and next.number != ended.number {
       before.plans.row(plan_id) is some(plan)
         and next.number > ended.number
-        and rules.is_as_closed(ended, (plan_id, ended.number), after, moved)
+        and rules.is_as_closed(ended, (plan_id, ended.number), after, moved_back)
         and (ended.renews <= wall_time(now, plan.terms.zone).day
           or (next.starts > ended.starts and not before.is_unread(plan_id, ended.number)))
     }

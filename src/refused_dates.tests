@@ -110,12 +110,13 @@ test "with no top-up in the way, a refusal promises the day and keeps to it"
 test "a day that's promised for a new time zone says whose clock it goes by"
     with scenarios, test_tabs {
   play(() => {
-    (ann, moved) = (started_afresh(), Terms { ..forty, renewal_day: 5, zone: "Pacific/Honolulu" })
+    (ann, honolulu) =
+      (started_afresh(), Terms { ..forty, renewal_day: 5, zone: "Pacific/Honolulu" })
     wait(24h * 3)
-    expect change_terms(ann, moved) fails e
+    expect change_terms(ann, honolulu) fails e
       and e.message.ends_with("from Apr 5. That's by the clock in Pacific/Honolulu.")
     wait(1h)
-    change_terms(ann, moved)
+    change_terms(ann, honolulu)
   })
 }
 

@@ -134,7 +134,7 @@ pub fn cycles_close_for_a_reason(
   before: State,
   after: State,
   now: Moment,
-  moved: EarlierStart?,
+  moved_back: EarlierStart?,
 ) -> Bool {
   after.cycles.all_changes(before.cycles, (plan_id, old_cycle, new_cycle) => {
     closed = old_cycle else return true
@@ -144,7 +144,7 @@ pub fn cycles_close_for_a_reason(
     is_over = closed.renews <= wall_time(now, plan.terms.zone).day
     has_readings = before.has_readings(private_rows.read_as(plan_id), closed.number)
     next.number > closed.number
-      and is_kept(closed, (plan_id, closed.number), after, moved)
+      and is_kept(closed, (plan_id, closed.number), after, moved_back)
       and (is_over or (next.starts > closed.starts and has_readings))
   })
 }
@@ -192,30 +192,30 @@ fn repeats_no_past_cycle(db: State, plan_id: Str, cycle: Cycle) -> Bool {
   true
 }
 
-pub fn past_cycles_really_ran(before: State, after: State, moved: EarlierStart?) -> Bool {
+pub fn past_cycles_really_ran(before: State, after: State, moved_back: EarlierStart?) -> Bool {
   after.past_cycles.all_changes(before.past_cycles, (key, old_cycle, _) => {
     if old_cycle is not none { return true }
     ended = before.cycles.get(key.0) else return false
     running = after.cycles.get(key.0) else return false
-    key.1 == ended.number and key.1 != running.number and is_kept(ended, key, after, moved)
+    key.1 == ended.number and key.1 != running.number and is_kept(ended, key, after, moved_back)
   })
 }
 
-pub fn past_cycles_stay(before: State, after: State, moved: EarlierStart?) -> Bool {
+pub fn past_cycles_stay(before: State, after: State, moved_back: EarlierStart?) -> Bool {
   after.past_cycles.all_changes(before.past_cycles, (key, old_cycle, _) => {
     closed = old_cycle else return true
-    not after.plans.has(key.0) or is_kept(closed, key, after, moved)
+    not after.plans.has(key.0) or is_kept(closed, key, after, moved_back)
   })
 }
 
 // Whether `closed` is saved as a past cycle. If an earlier first day takes some of its days, it
 // ends there, and may go if it has no readings left. An invariant keeps one that has a top-up.
-fn is_kept(closed: Cycle, key: (Text, Int), db: State, moved: EarlierStart?) -> Bool {
-  claim result == is_as_closed(closed, key, db, moved)
+fn is_kept(closed: Cycle, key: (Text, Int), db: State, moved_back: EarlierStart?) -> Bool {
+  claim result == is_as_closed(closed, key, db, moved_back)
 
   saved = db.past_cycles.get(key)
   if saved == closed { return true }
-  start = moved else return false
+  start = moved_back else return false
   if start.plan_id != key.0 or closed.renews <= start.day { return false }
   has_readings = db.has_readings(private_rows.read_as(key.0), key.1)
   saved == Cycle { ..closed, renews: start.day, sets_first_guess: has_readings }
@@ -223,10 +223,10 @@ fn is_kept(closed: Cycle, key: (Text, Int), db: State, moved: EarlierStart?) -> 
 }
 
 // The same, for claims, which can't search the rows.
-pub spec fn is_as_closed(closed: Cycle, key: (Text, Int), db: State, moved: EarlierStart?) -> Bool {
+pub spec fn is_as_closed(closed: Cycle, key: (Text, Int), db: State, moved_back: EarlierStart?) -> Bool {
   saved = db.past_cycles.row(key)
   if saved == closed { return true }
-  start = moved else return false
+  start = moved_back else return false
   start.plan_id == key.0
     and closed.renews > start.day
     and if saved is none {
@@ -263,17 +263,17 @@ fn has_readings_within(db: State, plan_id: Str, number: Int, dates: Cycle) -> Bo
 // Closing a plan deletes these, whoever's they are. An earlier first day moves readings from one
 // cycle to another, and the last section has the rules for that.
 
-pub fn only_own_readings(before: State, after: State, actor: Str, moved: EarlierStart?) -> Bool {
+pub fn only_own_readings(before: State, after: State, actor: Str, moved_back: EarlierStart?) -> Bool {
   after.tallies.all_changes(before.tallies, ((plan_id, _, user_id), _, stored) => {
     if stored is none and not after.plans.has(plan_id) { return true }
-    if moved?.plan_id == plan_id { return true }
+    if moved_back?.plan_id == plan_id { return true }
     user_id == actor and before.is_on_plan(actor, plan_id) and stored?.owner == plan_id
   })
 }
 
-pub fn readings_are_in_their_cycle(before: State, after: State, moved: EarlierStart?) -> Bool {
+pub fn readings_are_in_their_cycle(before: State, after: State, moved_back: EarlierStart?) -> Bool {
   after.tallies.all_changes(before.tallies, ((plan_id, number, _), old_row, new_row) => {
-    if new_row is none or moved?.plan_id == plan_id { return true }
+    if new_row is none or moved_back?.plan_id == plan_id { return true }
     cycle = after.cycles.get(plan_id) else return false
     reader = private_rows.read_as(plan_id)
     earlier = tally_in(old_row, reader).readings
@@ -287,11 +287,11 @@ pub fn readings_are_not_postdated(
   before: State,
   after: State,
   now: Moment,
-  moved: EarlierStart?,
+  moved_back: EarlierStart?,
 ) -> Bool {
   after.tallies.all_changes(before.tallies, ((plan_id, _, _), old_row, new_row) => {
     plan = after.plans.get(plan_id) else return new_row is none
-    if moved?.plan_id == plan_id { return true }
+    if moved_back?.plan_id == plan_id { return true }
     clock = wall_time(now, plan.terms.zone)
     reader = private_rows.read_as(plan_id)
     earlier = tally_in(old_row, reader).readings
@@ -304,9 +304,9 @@ pub fn readings_are_not_postdated(
 }
 
 // The rule below limits taking back to the first hour.
-pub fn totals_never_fall(before: State, after: State, moved: EarlierStart?) -> Bool {
+pub fn totals_never_fall(before: State, after: State, moved_back: EarlierStart?) -> Bool {
   after.tallies.all_changes(before.tallies, ((plan_id, _, _), old_row, new_row) => {
-    if not after.plans.has(plan_id) or moved?.plan_id == plan_id { return true }
+    if not after.plans.has(plan_id) or moved_back?.plan_id == plan_id { return true }
     reader = private_rows.read_as(plan_id)
     (earlier, later) = (tally_in(old_row, reader), tally_in(new_row, reader))
     later.total() >= earlier.total()
@@ -318,10 +318,10 @@ pub fn settled_readings_stay(
   before: State,
   after: State,
   now: Moment,
-  moved: EarlierStart?,
+  moved_back: EarlierStart?,
 ) -> Bool {
   after.tallies.all_changes(before.tallies, ((plan_id, _, _), old_row, new_row) => {
-    if not after.plans.has(plan_id) or moved?.plan_id == plan_id { return true }
+    if not after.plans.has(plan_id) or moved_back?.plan_id == plan_id { return true }
     reader = private_rows.read_as(plan_id)
     tally_in(old_row, reader).is_kept_by(tally_in(new_row, reader), now)
   })
@@ -354,10 +354,10 @@ pub fn only_own_starting_figures(before: State, after: State, actor: Str) -> Boo
 pub fn readings_wait_for_starting_figures(
   before: State,
   after: State,
-  moved: EarlierStart?,
+  moved_back: EarlierStart?,
 ) -> Bool {
   after.tallies.all_changes(before.tallies, ((plan_id, _, user_id), old_row, new_row) => {
-    if moved?.plan_id == plan_id { return true }
+    if moved_back?.plan_id == plan_id { return true }
     stored = after.starting_figures.get((plan_id, user_id)) else return true
     figure = stored.read(private_rows.read_as(user_id)) else return true
     reader = private_rows.read_as(plan_id)
@@ -422,7 +422,7 @@ pub fn carried_over_keeps_its_first_day(before: State, after: State, now: Moment
 pub data EarlierStart { plan_id: Text, day: Date }
 
 // The new first day of the actor's running cycle, if this change has moved that earlier. Only the
-// holder can. The rules take this as `moved`.
+// holder can. The rules take this as `moved_back`.
 pub fn earlier_start(before: State, after: State, actor: Str, now: Moment) -> EarlierStart? {
   plan_id = (try before.memberships.get(actor)).plan_id
   saved = try before.cycles.get(plan_id)
@@ -436,9 +436,9 @@ pub fn earlier_start(before: State, after: State, actor: Str, now: Moment) -> Ea
 pub fn closed_cycles_keep_earlier_readings(
   before: State,
   after: State,
-  moved: EarlierStart?,
+  moved_back: EarlierStart?,
 ) -> Bool {
-  start = moved else return true
+  start = moved_back else return true
   after.tallies.all_changes(before.tallies, ((plan_id, number, _), old_row, new_row) => {
     if plan_id != start.plan_id { return true }
     if new_row is some(row) and row.owner != plan_id { return false }
@@ -448,9 +448,9 @@ pub fn closed_cycles_keep_earlier_readings(
   })
 }
 
-pub fn readings_are_only_moved(before: State, after: State, moved: EarlierStart?) -> Bool {
+pub fn readings_are_only_moved(before: State, after: State, moved_back: EarlierStart?) -> Bool {
   after.tallies.all_changes(before.tallies, ((plan_id, _, user_id), _, _) => {
-    moved?.plan_id != plan_id
+    moved_back?.plan_id != plan_id
       or all_readings(after, plan_id, user_id) == all_readings(before, plan_id, user_id)
   })
 }

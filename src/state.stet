@@ -136,7 +136,7 @@ pub State is saved_state.Stored {
 
     (actor, now) = (copy tx.user_id, tx.now)
     address = address_of(tx.members, actor)
-    moved = rules.earlier_start(before, after, actor, now)
+    moved_back = rules.earlier_start(before, after, actor, now)
 
     // These are proved for every mutation, including any that's added later.
     kept_plans = tx.keeps_rule(
@@ -177,19 +177,19 @@ pub State is saved_state.Stored {
 
     kept_readings = tx.keeps_rule(
       "people only enter their own readings",
-      rules.only_own_readings(before, after, actor, moved),
+      rules.only_own_readings(before, after, actor, moved_back),
     )
     proved require kept_readings
 
     kept_settled = tx.keeps_rule(
       "a reading that's an hour old is never changed or removed",
-      rules.settled_readings_stay(before, after, now, moved),
+      rules.settled_readings_stay(before, after, now, moved_back),
     )
     proved require kept_settled
 
     kept_totals = tx.keeps_rule(
       "a total only falls when its latest reading is taken back",
-      rules.totals_never_fall(before, after, moved),
+      rules.totals_never_fall(before, after, moved_back),
     )
     proved require kept_totals
 
@@ -237,13 +237,13 @@ pub State is saved_state.Stored {
 
     kept_past = tx.keeps_rule(
       "a past cycle only changes by giving up days to an earlier first day",
-      rules.past_cycles_stay(before, after, moved),
+      rules.past_cycles_stay(before, after, moved_back),
     )
     proved require kept_past
 
     kept_history = tx.keeps_rule(
       "only the cycle that was running becomes a past one",
-      rules.past_cycles_really_ran(before, after, moved),
+      rules.past_cycles_really_ran(before, after, moved_back),
     )
     proved require kept_history
 
@@ -261,13 +261,13 @@ pub State is saved_state.Stored {
 
     kept_in_cycle = tx.keeps_rule(
       "a reading is only saved in the cycle that it was taken in",
-      rules.readings_are_in_their_cycle(before, after, moved),
+      rules.readings_are_in_their_cycle(before, after, moved_back),
     )
     proved require kept_in_cycle
 
     kept_times = tx.keeps_rule(
       "a reading is never dated later than now",
-      rules.readings_are_not_postdated(before, after, now, moved),
+      rules.readings_are_not_postdated(before, after, now, moved_back),
     )
     proved require kept_times
 
@@ -279,26 +279,26 @@ pub State is saved_state.Stored {
 
     kept_waiting = tx.keeps_rule(
       "nobody enters a reading while their starting figure is for another first day",
-      rules.readings_wait_for_starting_figures(before, after, moved),
+      rules.readings_wait_for_starting_figures(before, after, moved_back),
     )
     proved require kept_waiting
 
     kept_earlier = tx.keeps_rule(
       "a closed cycle keeps its readings from before an earlier first day",
-      rules.closed_cycles_keep_earlier_readings(before, after, moved),
+      rules.closed_cycles_keep_earlier_readings(before, after, moved_back),
     )
     proved require kept_earlier
 
     tx.guard_rule(
       "an earlier first day never alters, loses or doubles a reading",
-      rules.readings_are_only_moved(before, after, moved),
+      rules.readings_are_only_moved(before, after, moved_back),
     )
 
     // These are proved too. Their proofs rest on the invariants below, which each mutation keeps.
     dates_hold = rules.new_dates_hold_readings(before, after)
     tx.guard_rule("new dates never carry a reading into another cycle", dates_hold)
 
-    closes_fairly = rules.cycles_close_for_a_reason(before, after, now, moved)
+    closes_fairly = rules.cycles_close_for_a_reason(before, after, now, moved_back)
     tx.guard_rule(
       "a cycle only closes when it's over, or has readings and gets a later first day",
       closes_fairly,
@@ -308,7 +308,7 @@ pub State is saved_state.Stored {
     tx.guard_rule("no cycle starts over", none_starts_over)
 
     if not tx.skips_proof {
-      proved require if moved is not none { same_readings.are_kept(before, after) }
+      proved require if moved_back is not none { same_readings.are_kept(before, after) }
       proved require if invariants.is_valid(before) { invariants.is_valid(after) }
       proved require if invariants.is_valid(before) { dates_hold }
       proved require if invariants.is_valid(before) { closes_fairly }
