@@ -1,11 +1,20 @@
-// What every change to the saved data has to satisfy. `State.rules` asks each of these, and
-// state.tests breaks each on purpose. `actor` is the user who is making the change.
+// What every change to the saved data has to satisfy. `State.rules` asks each of these in the same
+// order, and state.tests breaks each on purpose. `actor` is the user who is making the change.
 import time { Date }
 import server/private_rows
 import ../share/cycle { Cycle, cycle_around }
+import ./roles { Role }
 import ./state { Invitation, State, tally_in }
 import ./tally { Reading }
 import ./wall_clock { wall_time }
+
+// ## Accounts
+
+// `role` is the actor's rank.
+pub fn only_staff_rename_others(before: State, after: State, actor: Str, role: Int) -> Bool {
+  after.names.all_changes(before.names, (user_id, _, _) => user_id == actor)
+    or role >= Role.staff.rank()
+}
 
 // ## Plans and their people
 
@@ -129,67 +138,11 @@ fn cycle_follows_terms(db: State, plan_id: Str, now: Moment) -> Bool {
   cycle.has_terms_of(cycle_around(wall_time(now, plan.terms.zone).day, plan.terms, cycle.number))
 }
 
-// Readings are saved under a cycle's number, so a new number puts every total back to 0.
-pub fn cycles_close_for_a_reason(
-  before: State,
-  after: State,
-  now: Moment,
-  moved_back: EarlierStart?,
-) -> Bool {
-  after.cycles.all_changes(before.cycles, (plan_id, old_cycle, new_cycle) => {
+pub fn past_cycles_stay(before: State, after: State, moved_back: EarlierStart?) -> Bool {
+  after.past_cycles.all_changes(before.past_cycles, (key, old_cycle, _) => {
     closed = old_cycle else return true
-    next = new_cycle else return true
-    if next.number == closed.number { return true }
-    plan = before.plans.get(plan_id) else return false
-    is_over = closed.renews <= wall_time(now, plan.terms.zone).day
-    has_readings = before.has_readings(private_rows.read_as(plan_id), closed.number)
-    next.number > closed.number
-      and is_kept(closed, (plan_id, closed.number), after, moved_back)
-      and (is_over or (next.starts > closed.starts and has_readings))
+    not after.plans.has(key.0) or is_kept(closed, key, after, moved_back)
   })
-}
-
-// No two of a plan's cycles have the same first day, and nor will one that a renewal brings.
-pub spec fn first_days_differ(db: State, plan_id: Str) -> Bool {
-  latest = db.cycles.row(plan_id) else return true
-  latest.starts < latest.renews and every number: Int {
-    if db.past_cycles.row((plan_id, number)) is some(past) {
-      past.starts != latest.starts and past.starts < latest.renews and every other: Int {
-        other == number or db.past_cycles.row((plan_id, other))?.starts != past.starts
-      }
-    }
-  }
-}
-
-// Every earlier cycle began before the saved one ends, so one that follows it needs no search.
-pub fn no_cycle_starts_over(before: State, after: State) -> Bool {
-  after.cycles.all_changes(before.cycles, (plan_id, old_cycle, new_cycle) => {
-    cycle = new_cycle else return true
-    if old_cycle is some(saved) {
-      if saved.renews <= cycle.starts { return true }
-      if cycle.has_dates_of(saved) { return true }
-    }
-
-    repeats_no_past_cycle(after, plan_id, cycle)
-  })
-}
-
-fn repeats_no_past_cycle(db: State, plan_id: Str, cycle: Cycle) -> Bool {
-  claim result == every number: Int {
-    if db.past_cycles.row((plan_id, number)) is some(closed) {
-      closed.starts != cycle.starts and closed.starts < cycle.renews
-    }
-  }
-
-  for key in db.past_cycles.keys_in(:under(plan_id)) {
-    closed = db.past_cycles.get(key) else continue
-    if closed.starts == cycle.starts or closed.starts >= cycle.renews {
-      prove db.past_cycles.row((plan_id, key.1)) == closed
-      return false
-    }
-  }
-
-  true
 }
 
 pub fn past_cycles_really_ran(before: State, after: State, moved_back: EarlierStart?) -> Bool {
@@ -198,13 +151,6 @@ pub fn past_cycles_really_ran(before: State, after: State, moved_back: EarlierSt
     ended = before.cycles.get(key.0) else return false
     running = after.cycles.get(key.0) else return false
     key.1 == ended.number and key.1 != running.number and is_kept(ended, key, after, moved_back)
-  })
-}
-
-pub fn past_cycles_stay(before: State, after: State, moved_back: EarlierStart?) -> Bool {
-  after.past_cycles.all_changes(before.past_cycles, (key, old_cycle, _) => {
-    closed = old_cycle else return true
-    not after.plans.has(key.0) or is_kept(closed, key, after, moved_back)
   })
 }
 
@@ -259,15 +205,103 @@ fn has_readings_within(db: State, plan_id: Str, number: Int, dates: Cycle) -> Bo
   true
 }
 
-// ## People's figures
-// Closing a plan deletes these, whoever's they are. An earlier first day moves readings from one
-// cycle to another, and the last section has the rules for that.
+// Readings are saved under a cycle's number, so a new number puts every total back to 0.
+pub fn cycles_close_for_a_reason(
+  before: State,
+  after: State,
+  now: Moment,
+  moved_back: EarlierStart?,
+) -> Bool {
+  after.cycles.all_changes(before.cycles, (plan_id, old_cycle, new_cycle) => {
+    closed = old_cycle else return true
+    next = new_cycle else return true
+    if next.number == closed.number { return true }
+    plan = before.plans.get(plan_id) else return false
+    is_over = closed.renews <= wall_time(now, plan.terms.zone).day
+    has_readings = before.has_readings(private_rows.read_as(plan_id), closed.number)
+    next.number > closed.number
+      and is_kept(closed, (plan_id, closed.number), after, moved_back)
+      and (is_over or (next.starts > closed.starts and has_readings))
+  })
+}
+
+// Every earlier cycle began before the saved one ends, so one that follows it needs no search.
+pub fn no_cycle_starts_over(before: State, after: State) -> Bool {
+  after.cycles.all_changes(before.cycles, (plan_id, old_cycle, new_cycle) => {
+    cycle = new_cycle else return true
+    if old_cycle is some(saved) {
+      if saved.renews <= cycle.starts { return true }
+      if cycle.has_dates_of(saved) { return true }
+    }
+
+    repeats_no_past_cycle(after, plan_id, cycle)
+  })
+}
+
+fn repeats_no_past_cycle(db: State, plan_id: Str, cycle: Cycle) -> Bool {
+  claim result == every number: Int {
+    if db.past_cycles.row((plan_id, number)) is some(closed) {
+      closed.starts != cycle.starts and closed.starts < cycle.renews
+    }
+  }
+
+  for key in db.past_cycles.keys_in(:under(plan_id)) {
+    closed = db.past_cycles.get(key) else continue
+    if closed.starts == cycle.starts or closed.starts >= cycle.renews {
+      prove db.past_cycles.row((plan_id, key.1)) == closed
+      return false
+    }
+  }
+
+  true
+}
+
+// No two of a plan's cycles have the same first day, and nor will one that a renewal brings.
+pub spec fn first_days_differ(db: State, plan_id: Str) -> Bool {
+  latest = db.cycles.row(plan_id) else return true
+  latest.starts < latest.renews and every number: Int {
+    if db.past_cycles.row((plan_id, number)) is some(past) {
+      past.starts != latest.starts and past.starts < latest.renews and every other: Int {
+        other == number or db.past_cycles.row((plan_id, other))?.starts != past.starts
+      }
+    }
+  }
+}
+
+// ## Readings
+// Closing a plan deletes these, whoever's they are, along with its heavy days and starting figures.
+// An earlier first day moves readings from one cycle to another, and the last section has the rules
+// for that.
 
 pub fn only_own_readings(before: State, after: State, actor: Str, moved_back: EarlierStart?) -> Bool {
   after.tallies.all_changes(before.tallies, ((plan_id, _, user_id), _, stored) => {
     if stored is none and not after.plans.has(plan_id) { return true }
     if moved_back?.plan_id == plan_id { return true }
     user_id == actor and before.is_on_plan(actor, plan_id) and stored?.owner == plan_id
+  })
+}
+
+pub fn settled_readings_stay(
+  before: State,
+  after: State,
+  now: Moment,
+  moved_back: EarlierStart?,
+) -> Bool {
+  after.tallies.all_changes(before.tallies, ((plan_id, _, _), old_row, new_row) => {
+    if not after.plans.has(plan_id) or moved_back?.plan_id == plan_id { return true }
+    reader = private_rows.read_as(plan_id)
+    tally_in(old_row, reader).is_kept_by(tally_in(new_row, reader), now)
+  })
+}
+
+// The rule above limits taking back to the first hour.
+pub fn totals_never_fall(before: State, after: State, moved_back: EarlierStart?) -> Bool {
+  after.tallies.all_changes(before.tallies, ((plan_id, _, _), old_row, new_row) => {
+    if not after.plans.has(plan_id) or moved_back?.plan_id == plan_id { return true }
+    reader = private_rows.read_as(plan_id)
+    (earlier, later) = (tally_in(old_row, reader), tally_in(new_row, reader))
+    later.total() >= earlier.total()
+      or later.readings == earlier.readings[..earlier.readings.size - 1]
   })
 }
 
@@ -303,29 +337,7 @@ pub fn readings_are_not_postdated(
   })
 }
 
-// The rule below limits taking back to the first hour.
-pub fn totals_never_fall(before: State, after: State, moved_back: EarlierStart?) -> Bool {
-  after.tallies.all_changes(before.tallies, ((plan_id, _, _), old_row, new_row) => {
-    if not after.plans.has(plan_id) or moved_back?.plan_id == plan_id { return true }
-    reader = private_rows.read_as(plan_id)
-    (earlier, later) = (tally_in(old_row, reader), tally_in(new_row, reader))
-    later.total() >= earlier.total()
-      or later.readings == earlier.readings[..earlier.readings.size - 1]
-  })
-}
-
-pub fn settled_readings_stay(
-  before: State,
-  after: State,
-  now: Moment,
-  moved_back: EarlierStart?,
-) -> Bool {
-  after.tallies.all_changes(before.tallies, ((plan_id, _, _), old_row, new_row) => {
-    if not after.plans.has(plan_id) or moved_back?.plan_id == plan_id { return true }
-    reader = private_rows.read_as(plan_id)
-    tally_in(old_row, reader).is_kept_by(tally_in(new_row, reader), now)
-  })
-}
+// ## Heavy days
 
 pub fn only_own_heavy_days(before: State, after: State, actor: Str) -> Bool {
   after.heavy_days.all_changes(before.heavy_days, ((plan_id, _, user_id), _, stored) => {
@@ -340,6 +352,8 @@ pub fn heavy_days_are_their_plans(before: State, after: State) -> Bool {
     stored is none or stored?.owner == plan_id
   })
 }
+
+// ## Starting figures
 
 pub fn only_own_starting_figures(before: State, after: State, actor: Str) -> Bool {
   after.starting_figures.all_changes(before.starting_figures, ((plan_id, user_id), _, stored) => {

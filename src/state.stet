@@ -117,11 +117,12 @@ pub State is saved_state.Stored {
   staff_role = Role.staff.rank()  // The lowest rank for an export that takes `Staff`.
 
   // This runs after every change, whichever mutation, job or sign-up made it. If a rule is broken,
-  // nothing is saved. state.tests breaks each one on purpose.
+  // nothing is saved. Each `proved require` also has its rule proved for every mutation, including
+  // any that's added later. The order is that of rules.stet.
   fn rules(before: State, after: State, edit tx: saved_state.Tx) {
     // A new table won't compile until it's listed here, as a reminder to give it a rule.
     State {
-      names,
+      names: _,
       plans: _,
       memberships: _,
       invitations: _,
@@ -138,196 +139,215 @@ pub State is saved_state.Stored {
     address = address_of(tx.members, actor)
     moved_back = rules.earlier_start(before, after, actor, now)
 
-    // These are proved for every mutation, including any that's added later.
-    kept_plans = tx.keeps_rule(
+    // ## Accounts
+
+    // This one is only checked.
+    tx.guard_rule(
+      "only staff can set someone else's name",
+      rules.only_staff_rename_others(before, after, actor, tx.role),
+    )
+
+    // ## Plans and their people
+
+    only_holder_changes_plan = tx.keeps_rule(
       "only the account holder changes a plan",
       rules.only_holder_changes_plan(before, after, actor),
     )
-    proved require kept_plans
+    proved require only_holder_changes_plan
 
-    kept_invitations = tx.keeps_rule(
-      "only the account holder invites someone",
-      rules.only_holder_invites(before, after, actor),
-    )
-    proved require kept_invitations
-
-    kept_closing = tx.keeps_rule(
+    holder_closes_alone = tx.keeps_rule(
       "a plan is only closed once its holder is alone on it",
       rules.holder_closes_alone(before, after, actor),
     )
-    proved require kept_closing
+    proved require holder_closes_alone
 
-    kept_offers = tx.keeps_rule(
+    only_holder_invites = tx.keeps_rule(
+      "only the account holder invites someone",
+      rules.only_holder_invites(before, after, actor),
+    )
+    proved require only_holder_invites
+
+    only_holder_or_joining_ends_invitation = tx.keeps_rule(
       "only the account holder ends an invitation, unless it's accepted",
       rules.only_holder_or_joining_ends_invitation(before, after, actor, address),
     )
-    proved require kept_offers
+    proved require only_holder_or_joining_ends_invitation
 
-    kept_leaving = tx.keeps_rule(
-      "only they or the account holder take someone off a plan",
-      rules.only_self_or_holder_removes(before, after, actor),
-    )
-    proved require kept_leaving
-
-    kept_departures = tx.keeps_rule(
-      "the hour that someone leaves is saved, and then stands",
-      rules.departures_are_saved(before, after, now),
-    )
-    proved require kept_departures
-
-    kept_readings = tx.keeps_rule(
-      "people only enter their own readings",
-      rules.only_own_readings(before, after, actor, moved_back),
-    )
-    proved require kept_readings
-
-    kept_settled = tx.keeps_rule(
-      "a reading that's an hour old is never changed or removed",
-      rules.settled_readings_stay(before, after, now, moved_back),
-    )
-    proved require kept_settled
-
-    kept_totals = tx.keeps_rule(
-      "a total only falls when its latest reading is taken back",
-      rules.totals_never_fall(before, after, moved_back),
-    )
-    proved require kept_totals
-
-    kept_owners = tx.keeps_rule(
-      "a heavy day can only be opened by its own plan",
-      rules.heavy_days_are_their_plans(before, after),
-    )
-    proved require kept_owners
-
-    kept_heavy_days = tx.keeps_rule(
-      "people only flag their own heavy days",
-      rules.only_own_heavy_days(before, after, actor),
-    )
-    proved require kept_heavy_days
-
-    kept_starting_figures = tx.keeps_rule(
-      "people only save or clear their own starting figure",
-      rules.only_own_starting_figures(before, after, actor),
-    )
-    proved require kept_starting_figures
-
-    kept_top_ups = tx.keeps_rule(
-      "only the account holder adds or removes a top-up, while its cycle runs",
-      rules.only_holder_tops_up(before, after, actor, now),
-    )
-    proved require kept_top_ups
-
-    kept_amounts = tx.keeps_rule(
-      "a top-up is never altered, and new dates never lose or double one",
-      rules.top_ups_are_only_moved(before, after),
-    )
-    proved require kept_amounts
-
-    kept_figures = tx.keeps_rule(
-      "a carried-over figure is for one first day, while the setting is on",
-      rules.carried_over_keeps_its_first_day(before, after, now),
-    )
-    proved require kept_figures
-
-    kept_cycles = tx.keeps_rule(
-      "only the account holder changes a cycle's dates or allowance",
-      rules.only_holder_changes_cycle(before, after, actor, now),
-    )
-    proved require kept_cycles
-
-    kept_past = tx.keeps_rule(
-      "a past cycle only changes by giving up days to an earlier first day",
-      rules.past_cycles_stay(before, after, moved_back),
-    )
-    proved require kept_past
-
-    kept_history = tx.keeps_rule(
-      "only the cycle that was running becomes a past one",
-      rules.past_cycles_really_ran(before, after, moved_back),
-    )
-    proved require kept_history
-
-    kept_joining = tx.keeps_rule(
+    joins_by_invitation = tx.keeps_rule(
       "nobody gets onto a plan unless they start it or accept",
       rules.joins_by_invitation(before, after, actor, address),
     )
-    proved require kept_joining
+    proved require joins_by_invitation
 
-    kept_holder = tx.keeps_rule(
+    only_self_or_holder_removes = tx.keeps_rule(
+      "only they or the account holder take someone off a plan",
+      rules.only_self_or_holder_removes(before, after, actor),
+    )
+    proved require only_self_or_holder_removes
+
+    departures_are_saved = tx.keeps_rule(
+      "the hour that someone leaves is saved, and then stands",
+      rules.departures_are_saved(before, after, now),
+    )
+    proved require departures_are_saved
+
+    holder_stays_on_plan = tx.keeps_rule(
       "the account holder is always on the plan",
       rules.holder_stays_on_plan(before, after),
     )
-    proved require kept_holder
+    proved require holder_stays_on_plan
 
-    kept_in_cycle = tx.keeps_rule(
-      "a reading is only saved in the cycle that it was taken in",
-      rules.readings_are_in_their_cycle(before, after, moved_back),
+    // ## Cycles
+
+    only_holder_changes_cycle = tx.keeps_rule(
+      "only the account holder changes a cycle's dates or allowance",
+      rules.only_holder_changes_cycle(before, after, actor, now),
     )
-    proved require kept_in_cycle
+    proved require only_holder_changes_cycle
 
-    kept_times = tx.keeps_rule(
-      "a reading is never dated later than now",
-      rules.readings_are_not_postdated(before, after, now, moved_back),
-    )
-    proved require kept_times
-
-    kept_terms = tx.keeps_rule(
+    cycles_follow_terms = tx.keeps_rule(
       "a cycle is saved with today's dates, by its plan's terms",
       rules.cycles_follow_terms(before, after, now),
     )
-    proved require kept_terms
+    proved require cycles_follow_terms
 
-    kept_waiting = tx.keeps_rule(
+    past_cycles_stay = tx.keeps_rule(
+      "a past cycle only changes by giving up days to an earlier first day",
+      rules.past_cycles_stay(before, after, moved_back),
+    )
+    proved require past_cycles_stay
+
+    past_cycles_really_ran = tx.keeps_rule(
+      "only the cycle that was running becomes a past one",
+      rules.past_cycles_really_ran(before, after, moved_back),
+    )
+    proved require past_cycles_really_ran
+
+    // The next three are proved at the end.
+    new_dates_hold_readings = rules.new_dates_hold_readings(before, after)
+    tx.guard_rule("new dates never carry a reading into another cycle", new_dates_hold_readings)
+
+    cycles_close_for_a_reason = rules.cycles_close_for_a_reason(before, after, now, moved_back)
+    tx.guard_rule(
+      "a cycle only closes when it's over, or has readings and gets a later first day",
+      cycles_close_for_a_reason,
+    )
+
+    no_cycle_starts_over = rules.no_cycle_starts_over(before, after)
+    tx.guard_rule("no cycle starts over", no_cycle_starts_over)
+
+    // ## Readings
+
+    only_own_readings = tx.keeps_rule(
+      "people only enter their own readings",
+      rules.only_own_readings(before, after, actor, moved_back),
+    )
+    proved require only_own_readings
+
+    settled_readings_stay = tx.keeps_rule(
+      "a reading that's an hour old is never changed or removed",
+      rules.settled_readings_stay(before, after, now, moved_back),
+    )
+    proved require settled_readings_stay
+
+    totals_never_fall = tx.keeps_rule(
+      "a total only falls when its latest reading is taken back",
+      rules.totals_never_fall(before, after, moved_back),
+    )
+    proved require totals_never_fall
+
+    readings_are_in_their_cycle = tx.keeps_rule(
+      "a reading is only saved in the cycle that it was taken in",
+      rules.readings_are_in_their_cycle(before, after, moved_back),
+    )
+    proved require readings_are_in_their_cycle
+
+    readings_are_not_postdated = tx.keeps_rule(
+      "a reading is never dated later than now",
+      rules.readings_are_not_postdated(before, after, now, moved_back),
+    )
+    proved require readings_are_not_postdated
+
+    // ## Heavy days
+
+    only_own_heavy_days = tx.keeps_rule(
+      "people only flag their own heavy days",
+      rules.only_own_heavy_days(before, after, actor),
+    )
+    proved require only_own_heavy_days
+
+    heavy_days_are_their_plans = tx.keeps_rule(
+      "a heavy day can only be opened by its own plan",
+      rules.heavy_days_are_their_plans(before, after),
+    )
+    proved require heavy_days_are_their_plans
+
+    // ## Starting figures
+
+    only_own_starting_figures = tx.keeps_rule(
+      "people only save or clear their own starting figure",
+      rules.only_own_starting_figures(before, after, actor),
+    )
+    proved require only_own_starting_figures
+
+    readings_wait_for_starting_figures = tx.keeps_rule(
       "nobody enters a reading while their starting figure is for another first day",
       rules.readings_wait_for_starting_figures(before, after, moved_back),
     )
-    proved require kept_waiting
+    proved require readings_wait_for_starting_figures
 
-    kept_earlier = tx.keeps_rule(
+    // ## Extra data
+
+    only_holder_tops_up = tx.keeps_rule(
+      "only the account holder adds or removes a top-up, while its cycle runs",
+      rules.only_holder_tops_up(before, after, actor, now),
+    )
+    proved require only_holder_tops_up
+
+    top_ups_are_only_moved = tx.keeps_rule(
+      "a top-up is never altered, and new dates never lose or double one",
+      rules.top_ups_are_only_moved(before, after),
+    )
+    proved require top_ups_are_only_moved
+
+    carried_over_keeps_its_first_day = tx.keeps_rule(
+      "a carried-over figure is for one first day, while the setting is on",
+      rules.carried_over_keeps_its_first_day(before, after, now),
+    )
+    proved require carried_over_keeps_its_first_day
+
+    // ## An earlier first day
+
+    closed_cycles_keep_earlier_readings = tx.keeps_rule(
       "a closed cycle keeps its readings from before an earlier first day",
       rules.closed_cycles_keep_earlier_readings(before, after, moved_back),
     )
-    proved require kept_earlier
+    proved require closed_cycles_keep_earlier_readings
 
+    // What's proved of this one is `same_readings.are_kept`, below.
     tx.guard_rule(
       "an earlier first day never alters, loses or doubles a reading",
       rules.readings_are_only_moved(before, after, moved_back),
     )
 
-    // These are proved too. Their proofs rest on the invariants below, which each mutation keeps.
-    dates_hold = rules.new_dates_hold_readings(before, after)
-    tx.guard_rule("new dates never carry a reading into another cycle", dates_hold)
-
-    closes_fairly = rules.cycles_close_for_a_reason(before, after, now, moved_back)
-    tx.guard_rule(
-      "a cycle only closes when it's over, or has readings and gets a later first day",
-      closes_fairly,
-    )
-
-    none_starts_over = rules.no_cycle_starts_over(before, after)
-    tx.guard_rule("no cycle starts over", none_starts_over)
+    // ## Proofs that need more than a rule's own test
+    // Most rest on the invariants below, which each mutation keeps.
 
     if not tx.skips_proof {
       proved require if moved_back is not none { same_readings.are_kept(before, after) }
       proved require if invariants.is_valid(before) { invariants.is_valid(after) }
-      proved require if invariants.is_valid(before) { dates_hold }
-      proved require if invariants.is_valid(before) { closes_fairly }
-      proved require if invariants.is_valid(before) { none_starts_over }
+      proved require if invariants.is_valid(before) { new_dates_hold_readings }
+      proved require if invariants.is_valid(before) { cycles_close_for_a_reason }
+      proved require if invariants.is_valid(before) { no_cycle_starts_over }
 
-      // This is what those are for. It's never run, since it's about all of a plan's cycles.
+      // This is what the last three are for. It's never run, since it's about all of a plan's
+      // cycles.
       proved require every plan_id: Text {
         if invariants.is_valid(before) and rules.first_days_differ(before, plan_id) {
           rules.first_days_differ(after, plan_id)
         }
       }
     }
-
-    // This is only checked, at every change.
-    only_own_name = names.all_changes(before.names, (member_id, _, _) => member_id == actor)
-    tx.guard_rule(
-      "only staff can set someone else's name",
-      only_own_name or tx.role >= Role.staff.rank(),
-    )
   }
 
   // These run after every change too, and on all of the rows when a new release starts.

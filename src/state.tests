@@ -82,6 +82,16 @@ test "a plan is only closed once its holder is alone on it" {
   expect broken_rule("ann", from: alone, db => close(edit db)) is none
 }
 
+test "closing a plan leaves none of its rows" {
+  var db = family()
+  db.heavy_days.put(("p", date("2027-03-12"), "bo"), Private("p", film))
+  db.top_ups.put(march_top_up, saved_top_up(2))
+  db.starting_figures.put(("p", "bo"), starting_figure_for("bo"))
+  db.delete_plan("p")
+  expect db.heavy_days.size() == 0 and db.top_ups.size() == 0 and db.starting_figures.size() == 0
+  expect db.plans.size() + db.cycles.size() + db.past_cycles.size() + db.tallies.size() == 0
+}
+
 fn close(edit db: State) {
   db.memberships.remove("ann")
   db.delete_plan("p")
@@ -289,7 +299,7 @@ test "a plan whose cycle did start over can still be used" {
     is none
 }
 
-// ## People's figures
+// ## Readings
 
 test "people only enter their own readings, on their own plan" {
   rule = "people only enter their own readings"
@@ -349,6 +359,8 @@ test "a total only falls when its latest reading is taken back" {
     == "a total only falls when its latest reading is taken back"
 }
 
+// ## Heavy days
+
 const film = HeavyDay { extra: 3, note: "A film", from_hour: 0 }
 
 test "people only flag their own heavy days, on their own plan" {
@@ -367,6 +379,8 @@ test "a row can only be opened by its own plan" {
   expect broken_rule("ann", db => db.tallies.put(("p", 2, "ann"), theirs))
     == "people only enter their own readings"
 }
+
+// ## Starting figures
 
 fn starting_figure_for(owner: Str, amount: Counter = 61.4) -> Private<StartingFigure> {
   Private(owner, StartingFigure { amount, day: date("2027-03-01") })
@@ -415,16 +429,6 @@ test "nobody enters a reading while their starting figure is for another first d
   expect broken_rule("ann", from: saved, db => db.tallies.put(("p", 2, "ann"), row_of([
     reading(1, "2027-03-10"),
   ]))) is none
-}
-
-test "closing a plan leaves none of its rows" {
-  var db = family()
-  db.heavy_days.put(("p", date("2027-03-12"), "bo"), Private("p", film))
-  db.top_ups.put(march_top_up, saved_top_up(2))
-  db.starting_figures.put(("p", "bo"), starting_figure_for("bo"))
-  db.delete_plan("p")
-  expect db.heavy_days.size() == 0 and db.top_ups.size() == 0 and db.starting_figures.size() == 0
-  expect db.plans.size() + db.cycles.size() + db.past_cycles.size() + db.tallies.size() == 0
 }
 
 // ## Extra data
