@@ -16,6 +16,8 @@ import ./same_readings
 import ./tally { Reading, Tally }
 import ./top_ups { TopUp }
 
+part state/reading_rows, state/top_up_rows
+
 // A form shows the message that follows each `where`.
 pub type UserName = Text
   where not it.is_blank() and it.char_count() <= 100, "Enter a name of up to 100 characters."
@@ -384,6 +386,8 @@ pub State is saved_state.Stored {
   }
 }
 
+// ## Plans and their people
+
 pub fn State.is_on_plan(self, user_id: Str, plan_id: Str) -> Bool {
   // The rules and the code both call this and the next, so only these claims would notice a slip.
   claim result == (@memberships.row(user_id)?.plan_id == plan_id)
@@ -400,180 +404,6 @@ pub fn State.is_held_by(self, plan_id: Str, user_id: Str) -> Bool {
 // A person's confirmed email address, as invitations have it. Their account keeps any capitals.
 pub fn address_of(accounts: members.Members, user_id: Str) -> Text {
   (accounts.get(user_id)?.name else "").lower_ascii()
-}
-
-// Someone who has no row has no readings.
-pub fn tally_in(stored: Private<Tally>?, reader: Reader) -> Tally {
-  claim if stored is some(row) and row.read(reader) is some(saved) {
-    result == saved
-  } else {
-    result.readings.is_empty()
-  }
-
-  row = stored else return Tally {}
-  row.read(reader) else Tally {}
-}
-
-// Whether anyone has a reading in this cycle of the reader's plan.
-pub fn State.has_readings(self, reader: Reader, number: Int) -> Bool {
-  claim result == not @is_unread(reader.owner, number)
-
-  for key in @tallies.keys_in(:under((reader.owner, number))) {
-    if not tally_in(@tallies.get(key), reader).readings.is_empty() {
-      prove @readings_of(reader.owner, number, key.2).size > 0
-      return true
-    }
-  }
-
-  false
-}
-
-// For claims: the readings that are saved for one person in one cycle, oldest first.
-pub spec fn State.readings_of(self, plan_id: Str, number: Int, user_id: Str) -> [Reading] {
-  row = @tallies.row((plan_id, number, user_id)) else return []
-  if row.read(private_rows.read_as(plan_id)) is some(saved) { saved.readings } else { [] }
-}
-
-// For claims: whether no reading is saved under this number.
-pub spec fn State.is_unread(self, plan_id: Str, number: Int) -> Bool {
-  opaque
-  every user_id: Text { @readings_of(plan_id, number, user_id).is_empty() }
-}
-
-// For claims: whether every reading that's saved under this number was taken on one of `dates`.
-pub spec fn State.has_readings_within(self, plan_id: Str, number: Int, dates: Cycle) -> Bool {
-  opaque
-  every user_id: Text {
-    every it in @readings_of(plan_id, number, user_id) {
-      dates.starts <= it.taken.day < dates.renews
-    }
-  }
-}
-
-// For claims: the starting figure that someone has saved on the plan that they're on.
-pub spec fn State.starting_figure_of(self, user_id: Str) -> StartingFigure? {
-  plan_id = (try @memberships.row(user_id)).plan_id
-  if @plans.row(plan_id) is none { return none }
-  try (try @starting_figures.row((plan_id, user_id))).read(private_rows.read_as(user_id))
-}
-
-pub fn State.has_top_ups(self, plan_id: Str, number: Int) -> Bool {
-  claim result == not @lacks_top_ups(plan_id, number)
-
-  @top_ups.keys_in(:under(plan_id)).any(key => @top_ups.get(key)?.cycle_number == number)
-}
-
-// For claims: whether no top-up is saved under this number.
-pub spec fn State.lacks_top_ups(self, plan_id: Str, number: Int) -> Bool {
-  opaque
-  every key: (Text, Date, Text) {
-    key.0 != plan_id or @top_ups.row(key)?.cycle_number != number
-  }
-}
-
-// Every top-up of the plan's from `cycle`'s first day on counts in it.
-pub fn State.gather_top_ups(edit self, plan_id: Str, cycle: Cycle) {
-  claim every key: (Text, Date, Text) { @is_gathered(key, old self, plan_id, cycle) }
-
-  keys = @top_ups.keys_in(:under(plan_id))
-  for done, at in keys {
-    invariant every key: (Text, Date, Text) {
-      if keys[done..].has(key) {
-        @top_ups.row(key) == (old @top_ups).row(key)
-      } else {
-        @is_gathered(key, old self, plan_id, cycle)
-      }
-    }
-
-    saved = @top_ups.get(at) else continue
-    if at.1 >= cycle.starts and saved.cycle_number != cycle.number {
-      @top_ups.put(at, SavedTopUp { ..saved, cycle_number: cycle.number })
-    }
-  }
-}
-
-// For claims: what `gather_top_ups` makes of one row.
-pub spec fn State.is_gathered(
-  self,
-  key: (Text, Date, Text),
-  before: State,
-  plan_id: Str,
-  cycle: Cycle,
-) -> Bool {
-  if key.0 == plan_id and key.1 >= cycle.starts and before.top_ups.row(key) is some(saved) {
-    @top_ups.row(key) == SavedTopUp { ..saved, cycle_number: cycle.number }
-  } else {
-    @top_ups.row(key) == before.top_ups.row(key)
-  }
-}
-
-// The key of a top-up that isn't where it should be, if the plan has one.
-pub fn State.stray_top_up(self, plan_id: Str) -> (Text, Date, Text)? {
-  claim (result is none)
-    == every key: (Text, Date, Text) { key.0 != plan_id or invariants.is_placed(self, key) }
-
-  for key in @top_ups.keys_in(:under(plan_id)) {
-    if not @holds_top_up(key) { return key }
-  }
-
-  none
-}
-
-// A cycle that was closed early overlaps the next, which has the top-ups of the days they share.
-pub fn State.holds_top_up(self, key: (Text, Date, Text)) -> Bool {
-  claim result == invariants.is_placed(self, key)
-
-  number = (@top_ups.get(key) else return true).cycle_number
-  latest = @cycles.get(key.0) else return false
-  if key.1 >= latest.renews { return false }
-  if key.1 >= latest.starts { return number == latest.number }
-  @past_cycles.get((key.0, number)) is some(closed) and closed.has(key.1)
-}
-
-// For claims: whether `listed` has each top-up that's saved under this number once, and no other.
-pub spec fn State.has_just_top_ups(self, plan_id: Str, number: Int, listed: [TopUp]) -> Bool {
-  opaque
-  (every it in listed { @amount_of((plan_id, it.day, it.id), number) == it.amount })
-    and (every key: (Text, Date, Text) {
-      if key.0 == plan_id and @amount_of(key, number) is not none {
-        any it in listed { it.day == key.1 and it.id == key.2 }
-      }
-    })
-    and every j in 0..listed.size {
-      every i in 0..j {
-        listed[i].day != listed[j].day or listed[i].id != listed[j].id
-      }
-    }
-}
-
-// For claims: it's none unless that top-up is saved under this number.
-pub spec fn State.amount_of(self, key: (Text, Date, Text), number: Int) -> Bought? {
-  saved = try @top_ups.row(key)
-  if saved.cycle_number != number { return none }
-  try saved.amount.read(private_rows.read_as(key.0))
-}
-
-// Makes `cycle` the plan's latest, and keeps the one that it follows.
-pub fn State.save_cycle(edit self, plan_id: Str, cycle: Cycle) {
-  if @cycles.get(plan_id) is some(ended) and ended.number != cycle.number {
-    @past_cycles.insert((plan_id, ended.number), ended)
-  }
-
-  @cycles.put(plan_id, cycle)
-}
-
-// A copy of just the rows that new dates are tried on, with their people's names.
-pub fn State.dated_rows_of(self, plan_id: Str) -> State {
-  var part = State {}
-  if @cycles.get(plan_id) is some(latest) { part.cycles.put(plan_id, latest) }
-  for row in @past_cycles.all().under(plan_id) { part.past_cycles.put(row.key(), row.value()) }
-  for row in @top_ups.all().under(plan_id) { part.top_ups.put(row.key(), row.value()) }
-  for row in @tallies.all().under(plan_id) {
-    part.tallies.put(row.key(), row.value())
-    if @names.get(row.key().2) is some(name) { part.names.put(row.key().2, name) }
-  }
-
-  part
 }
 
 pub fn State.delete_plan(edit self, plan_id: Str) {
@@ -609,4 +439,29 @@ pub fn State.delete_plan(edit self, plan_id: Str) {
   _ = @heavy_days.remove_range(:under(plan_id))
   _ = @top_ups.remove_range(:under(plan_id))
   _ = @starting_figures.remove_range(:under(plan_id))
+}
+
+// ## Cycles
+
+// Makes `cycle` the plan's latest, and keeps the one that it follows.
+pub fn State.save_cycle(edit self, plan_id: Str, cycle: Cycle) {
+  if @cycles.get(plan_id) is some(ended) and ended.number != cycle.number {
+    @past_cycles.insert((plan_id, ended.number), ended)
+  }
+
+  @cycles.put(plan_id, cycle)
+}
+
+// A copy of just the rows that new dates are tried on, with their people's names.
+pub fn State.dated_rows_of(self, plan_id: Str) -> State {
+  var part = State {}
+  if @cycles.get(plan_id) is some(latest) { part.cycles.put(plan_id, latest) }
+  for row in @past_cycles.all().under(plan_id) { part.past_cycles.put(row.key(), row.value()) }
+  for row in @top_ups.all().under(plan_id) { part.top_ups.put(row.key(), row.value()) }
+  for row in @tallies.all().under(plan_id) {
+    part.tallies.put(row.key(), row.value())
+    if @names.get(row.key().2) is some(name) { part.names.put(row.key().2, name) }
+  }
+
+  part
 }
