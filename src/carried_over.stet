@@ -5,6 +5,7 @@ import server/backend { Now, User }
 import ../share/cycle { Cycle }
 import ../share/gigabytes { Carried }
 import ./access
+import ./date_checks { check_same_cycle }
 import ./state { Plan, State }
 
 // This isn't one of the plan's terms, since saving those in a cycle affects the next first guess.
@@ -19,7 +20,7 @@ export mutation turn(user: User, edit db: State, now: Now, is_on: Bool) {
   }
 }
 
-// This replaces any earlier amount. `cycle_start` says which cycle the holder had on their screen.
+// This replaces any earlier amount.
 export mutation enter(user: User, edit db: State, now: Now, cycle_start: Date, amount: Carried) {
   claim if succeeds {
     db.memberships.row(user.id) is some(own)
@@ -32,10 +33,7 @@ export mutation enter(user: User, edit db: State, now: Now, cycle_start: Date, a
 
   viewer = access.holder(db, user)
   cycle = viewer.cycle(db, now)
-  if cycle.starts != cycle_start {
-    fail calls.invalid("A new cycle has begun since this was typed. Check the figure again.")
-  }
-
+  check_same_cycle(cycle, cycle_start, "Check the figure again.")
   if not viewer.plan.carries_over { fail calls.invalid("Carrying over is turned off.") }
   db.save_cycle(viewer.plan_id, Cycle { ..cycle, carried_over: amount })
 }

@@ -6,6 +6,7 @@ import server/backend { Now, Tx, User }
 import ../share/cycle { Cycle }
 import ../share/gigabytes { Counter, Total }
 import ./access
+import ./date_checks { check_has_come, check_in_cycle, check_same_cycle }
 import ./invariants
 import ./state { State }
 import ./tally { Reading, Refusal, Tally, max_readings }
@@ -28,9 +29,8 @@ fn latest_of(own: Tally) -> Latest? {
   Latest { number: own.readings.size, total: reading.total, day: reading.taken.day }
 }
 
-// `cycle_start` says which cycle the person had on their screen. Without it, a total that was typed
-// just before midnight could land in the next cycle. `day` is none for a reading that's taken now.
-// `subtracted` is the starting figure that the page took off their counter to get `total`, if any.
+// `day` is none for a reading that's taken now. `subtracted` is the starting figure that the page
+// took off their counter to get `total`, if any.
 export mutation enter(
   user: User,
   edit db: State,
@@ -61,15 +61,10 @@ export mutation enter(
 
   viewer = access.member(db, user)
   cycle = viewer.cycle(db, tx.now)
-  if cycle.starts != cycle_start {
-    fail calls.invalid("A new cycle has begun since this was typed. Check your phone again.")
-  }
-
+  check_same_cycle(cycle, cycle_start, "Check your phone again.")
   figure = viewer.own_starting_figure(db)
-  if figure is some(lapsed) and lapsed.day != cycle.starts {
-    fail calls.invalid(
-      "Your starting figure of {gigabytes.exact(lapsed.amount)} was for {short(lapsed.day)}. Save a new one for {short(cycle.starts)}, or clear it, before you enter a reading."
-    )
+  if figure is some(own) and own.is_out_of_date(cycle.starts) {
+    fail calls.invalid(own.why_out_of_date(cycle.starts, short))
   }
 
   if subtracted != figure?.amount {
@@ -137,10 +132,7 @@ fn time_taken(chosen: Date?, now: WallTime, cycle: Cycle, earlier: Tally) -> Wal
   }
 
   day = chosen else now.day
-  if day > now.day {
-    fail calls.invalid("That day hasn't come yet.", field: "day")
-  }
-
+  check_has_come(day, now.day)
   var taken = WallTime { day, hour: if day == now.day { now.hour } else { 12 } }
   if earlier.readings.last() is some(latest)
       and latest.taken.hours() > taken.hours()
@@ -148,10 +140,7 @@ fn time_taken(chosen: Date?, now: WallTime, cycle: Cycle, earlier: Tally) -> Wal
     taken = latest.taken
   }
 
-  if not cycle.has(taken.day) {
-    fail calls.invalid("That day was in an earlier cycle, so it no longer counts.", field: "day")
-  }
-
+  check_in_cycle(taken.day, cycle)
   taken
 }
 

@@ -6,6 +6,7 @@ import server/backend { Now, User }
 import ../share/gigabytes { Counter }
 import ../share/starting_figure { StartingFigure }
 import ./access
+import ./date_checks { check_same_cycle }
 import ./state { State }
 
 // It may be for another first day than the running cycle's.
@@ -15,7 +16,7 @@ export query mine(user: User, db: State) -> StartingFigure? {
   (try access.find_viewer(db, user)).own_starting_figure(db)
 }
 
-// This replaces any earlier figure. `cycle_start` says which cycle the person had on their screen.
+// This replaces any earlier figure.
 export mutation save(user: User, edit db: State, now: Now, cycle_start: Date, amount: Counter) {
   claim if succeeds {
     db.starting_figure_of(user.id) == StartingFigure { amount, day: cycle_start }
@@ -24,10 +25,7 @@ export mutation save(user: User, edit db: State, now: Now, cycle_start: Date, am
   claim identical(db, State { ..old db, starting_figures: db.starting_figures })
 
   viewer = access.member(db, user)
-  if viewer.cycle(db, now).starts != cycle_start {
-    fail calls.invalid("A new cycle has begun since this was typed. Check the figure again.")
-  }
-
+  check_same_cycle(viewer.cycle(db, now), cycle_start, "Check the figure again.")
   viewer.save_own_starting_figure(edit db, StartingFigure { amount, day: cycle_start })
 }
 

@@ -6,6 +6,7 @@ import server/private_rows { Private }
 import ../share/cycle { Cycle }
 import ../share/gigabytes { Bought, Gb }
 import ./access
+import ./date_checks { check_has_come, check_in_cycle, check_same_cycle }
 import ./state { SavedTopUp, State }
 
 const max_top_ups = 30
@@ -17,7 +18,6 @@ pub fn pool_of(cycle: Cycle, top_ups: [TopUp]) -> Gb {
   cycle.allowance + (cycle.carried_over else 0) + top_ups.sum(it => it.amount)
 }
 
-// `cycle_start` says which cycle the holder had on their screen.
 export mutation record(
   user: User,
   edit db: State,
@@ -42,18 +42,9 @@ export mutation record(
 
   viewer = access.holder(db, user)
   cycle = viewer.cycle(db, tx.now)
-  if cycle.starts != cycle_start {
-    fail calls.invalid("A new cycle has begun since this was typed. A top-up ends with its cycle.")
-  }
-
-  if day > viewer.wall_time(tx.now).day {
-    fail calls.invalid("That day hasn't come yet.", field: "day")
-  }
-
-  if not cycle.has(day) {
-    fail calls.invalid("That day was in an earlier cycle, so it no longer counts.", field: "day")
-  }
-
+  check_same_cycle(cycle, cycle_start, "A top-up ends with its cycle.")
+  check_has_come(day, viewer.wall_time(tx.now).day)
+  check_in_cycle(day, cycle)
   if viewer.top_ups(db, cycle.number).size >= max_top_ups {
     fail calls.invalid("Up to {max_top_ups} top-ups can be entered in a cycle.")
   }

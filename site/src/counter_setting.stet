@@ -9,7 +9,7 @@ import ./layout { Field }
 import ./words
 
 pub view CounterSetting(cycle_start: Date, saved: StartingFigure?) {
-  <details class="counter" open={saved is some(figure) and figure.day != cycle_start}>
+  <details class="counter" open={saved is some(figure) and figure.is_out_of_date(cycle_start)}>
     <summary>"My phone's counter doesn't reset"</summary>
     <div class="stack" tabindex="-1">
       <p class="muted">

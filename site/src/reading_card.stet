@@ -17,10 +17,8 @@ type Unit = gb | mb
 pub view ReadingCard(board: Board, own: OwnReading?, figure: StartingFigure?) {
   <section class="card stack reading">
     <h2>"Your reading"</h2>
-    if figure is some(lapsed) and lapsed.day != board.cycle.starts {
-      <p class="alert warning">
-        "Your starting figure of {gigabytes.exact(lapsed.amount)} was for {words.day(lapsed.day)}. Save a new one for {words.day(board.cycle.starts)}, or clear it, before you enter a reading."
-      </p>
+    if figure is some(saved) and saved.is_out_of_date(board.cycle.starts) {
+      <p class="alert warning">{saved.why_out_of_date(board.cycle.starts, words.day)}</p>
     } else {
       // What was typed for one cycle mustn't stay in a field for the next, or a counter for a
       // total.
