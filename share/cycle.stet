@@ -68,7 +68,11 @@ pub fn Cycle.under(self, terms: Terms, today: Date) -> Cycle {
   claim result.carried_over == if result.starts == @starts { @carried_over } else { none }
 
   proposed = cycle_around(today, terms, @number)
-  if proposed.starts == @starts { Cycle { ..proposed, carried_over: @carried_over } } else { proposed }
+  if proposed.starts == @starts {
+    Cycle { ..proposed, carried_over: @carried_over }
+  } else {
+    proposed
+  }
 }
 
 // Whether they agree on all that comes from the plan's terms.

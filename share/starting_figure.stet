@@ -12,6 +12,10 @@ pub StartingFigure is Json
 pub fn StartingFigure.is_out_of_date(self, cycle_start: Date) -> Bool { @day != cycle_start }
 
 // The page writes a day in its reader's way, and the server in English.
-pub fn StartingFigure.why_out_of_date(self, cycle_start: Date, write_day: fn(Date) -> Text) -> Text {
+pub fn StartingFigure.why_out_of_date(
+  self,
+  cycle_start: Date,
+  write_day: fn(Date) -> Text,
+) -> Text {
   "Your starting figure of {exact(@amount)} was for {write_day(@day)}. Save a new one for {write_day(cycle_start)}, or clear it, before you enter a reading."
 }

@@ -53,6 +53,12 @@ pub fn on_plan(db: State, viewer: Viewer, cycle: Cycle) -> List<Line> {
 
   // Someone who left and has been asked back is estimated just as they will be once they accept.
   spec members = lines
+  prove every user_id: Text {
+    if db.is_on_plan(user_id, viewer.plan_id) {
+      any line in members { line.id == user_id and line.standing is :member }
+    }
+  }
+
   for id, invitation in invited {
     invariant listed_mb(lines) + unlisted_mb(unlisted) == unlisted_mb(all_tallies)
     invariant every line in lines { is_faithful(line, db, viewer.plan_id, cycle.number) }
@@ -87,6 +93,9 @@ pub fn on_plan(db: State, viewer: Viewer, cycle: Cycle) -> List<Line> {
   prove every line in leavers { line.standing is :left and line.agrees() }
   prove every line in leavers { unlisted.get(line.id) == line.tally }
   prove every line in leavers { is_faithful(line, db, viewer.plan_id, cycle.number) }
+
+  // And this one the proof that every member is listed.
+  prove members.is_prefix_of(lines + leavers)
   lines + leavers
 }
 

@@ -88,6 +88,13 @@ export mutation set_terms(
         or every user_id: Text { db.readings_of(own.plan_id, next.number, user_id).is_empty() })
   }
 
+  // Nobody joins or leaves, and no plan changes hands. Without these, the prover gives up on the
+  // rules that come after `holder_stays_on_plan`.
+  claim identical(db.memberships, (old db).memberships)
+  claim every plan_id: Text {
+    db.plans.row(plan_id)?.holder_id == (old db).plans.row(plan_id)?.holder_id
+  }
+
   // The rest are what the rules need to know of new dates.
   claim if succeeds {
     only_moves_readings(old db, db, rules.earlier_start(old db, db, user.id, old tx.now))

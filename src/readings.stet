@@ -10,7 +10,7 @@ import ./date_checks { check_has_come, check_in_cycle, check_same_cycle }
 import ./invariants
 import ./state { State }
 import ./tally { Reading, Refusal, Tally, max_readings }
-import ./wall_clock { WallTime, short }
+import ./wall_clock { WallTime, short, wall_time }
 
 // `number` counts a person's readings in this cycle.
 pub data Latest { number: Int, total: Total, day: Date }
@@ -57,6 +57,18 @@ export mutation enter(
   claim if succeeds {
     saved = (old db).starting_figure_of(user.id)
     subtracted == saved?.amount and (saved is none or saved?.day == cycle_start)
+  }
+
+  // It saves the cycle that's running, and no other. The rules for cycles are proved from this.
+  claim if succeeds {
+    (old db).memberships.row(user.id) is some(own)
+      and (old db).plans.row(own.plan_id) is some(plan)
+      and (old db).cycles.row(own.plan_id) is some(saved)
+      and db.cycles.differs_only_at((old db).cycles, own.plan_id)
+      and db.cycles.row(own.plan_id) == Cycle {
+        ..saved.as_of(wall_time(old tx.now, plan.terms.zone).day, plan.terms),
+        sets_first_guess: true,
+      }
   }
 
   viewer = access.member(db, user)

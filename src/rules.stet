@@ -169,7 +169,12 @@ fn is_kept(closed: Cycle, key: (Text, Int), db: State, moved_back: EarlierStart?
 }
 
 // The same, for claims, which can't search the rows.
-pub spec fn is_as_closed(closed: Cycle, key: (Text, Int), db: State, moved_back: EarlierStart?) -> Bool {
+pub spec fn is_as_closed(
+  closed: Cycle,
+  key: (Text, Int),
+  db: State,
+  moved_back: EarlierStart?,
+) -> Bool {
   saved = db.past_cycles.row(key)
   if saved == closed { return true }
   start = moved_back else return false
@@ -273,7 +278,12 @@ pub spec fn first_days_differ(db: State, plan_id: Str) -> Bool {
 // An earlier first day moves readings from one cycle to another, and the last section has the rules
 // for that.
 
-pub fn only_own_readings(before: State, after: State, actor: Str, moved_back: EarlierStart?) -> Bool {
+pub fn only_own_readings(
+  before: State,
+  after: State,
+  actor: Str,
+  moved_back: EarlierStart?,
+) -> Bool {
   after.tallies.all_changes(before.tallies, ((plan_id, _, user_id), _, stored) => {
     if stored is none and not after.plans.has(plan_id) { return true }
     if moved_back?.plan_id == plan_id { return true }
